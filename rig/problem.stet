@@ -1,0 +1,23 @@
+// Why the library refused its input. A number is the position of the item that's at fault.
+pub type Problem =
+  | no_joints
+  | bad_parent(Int)
+  | bad_offset(Int)
+  | bad_rest(Int)
+  | bad_limits(Int)
+  | bad_stiffness(Int)
+  | bad_travel
+
+// Says what was wrong, for a person to read.
+export fn Problem.message(self) -> Text {
+  match self {
+    :no_joints => "a skeleton needs at least one joint"
+    :bad_parent(joint) =>
+      "joint {joint} needs an earlier joint as its parent, unless it's the first"
+    :bad_offset(joint) => "joint {joint} needs an offset of finite numbers, up to 1e150"
+    :bad_rest(joint) => "joint {joint} has a rest rotation that's zero or isn't finite"
+    :bad_limits(joint) => "joint {joint} needs limits from low to high, in radians within 2 pi of 0"
+    :bad_stiffness(joint) => "joint {joint} needs a finite stiffness above 0"
+    :bad_travel => "the root's travel has to go from low to high, within 1e150 of 0"
+  }
+}

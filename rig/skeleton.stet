@@ -1,0 +1,92 @@
+// A skeleton, its poses, and where a pose puts each joint.
+
+import math { tau }
+import ./geometry { Axis, Quat, Range, Transform, Vec3, cube, zero }
+import ./problem { Problem }
+
+// A joint, with the bone that leads to it. A hinge is a joint whose limits are both 0 on two axes.
+pub data Joint {
+  // The position of an earlier joint in the list. The first joint is the root, and has none.
+  parent: Int?,
+  // The bone: where this joint is, in its parent's frame.
+  offset: Vec3,
+  // How this joint's frame is turned from its parent's while all of its angles are 0.
+  rest: Quat = Quat.identity(),
+  // The axis of this joint's frame that its limb runs along. The angle on this axis twists the
+  // limb, and the other two swing it, as one rotation vector.
+  twist_axis: Axis,
+  // The least and greatest angle on each axis, in radians.
+  limits: Range,
+  // How reluctant this joint is to leave the animator's pose, compared with the other joints.
+  stiffness: F64 = 1.0,
+}
+
+// All that can change about a skeleton. It has no lengths, so no pose can stretch a bone.
+pub data Pose {
+  // How far the root is from its offset, in the character's frame.
+  shift: Vec3,
+  // Each joint's angles, in radians.
+  angles: List<Vec3>,
+}
+
+// A character's joints, which have been checked. It never changes, so threads can share one.
+pub type Skeleton { pub readonly joints: List<Joint>, pub readonly travel: Range }
+
+// Lengths get squared, and the squares have to fit in an F64.
+const max_length = 1e150
+
+// Checks a list of joints, in which parents come before their children. `travel` limits a pose's
+// shift, so a range of zeros holds the root in place.
+export fn Skeleton.new(joints: [Joint], travel: Range) -> Skeleton fails Problem {
+  if joints.is_empty() { fail :no_joints }
+  if not travel.is_within(max_length) { fail :bad_travel }
+
+  var checked = List<Joint>()
+  for index, joint in joints { checked.push(check_joint(joint, index)) }
+  Skeleton { joints: checked, travel }
+}
+
+fn check_joint(joint: Joint, index: Size) -> Joint fails Problem {
+  has_good_parent = if joint.parent is some(parent) { 0 <= parent < index } else { index == 0 }
+  if not has_good_parent { fail :bad_parent(index) }
+  if not cube(max_length).has(joint.offset) { fail :bad_offset(index) }
+  if not (joint.stiffness.is_finite() and joint.stiffness > 0.0) { fail :bad_stiffness(index) }
+
+  // A limit beyond a full turn is most likely in degrees, and would limit nothing.
+  if not joint.limits.is_within(tau) { fail :bad_limits(index) }
+
+  // A quaternion that isn't of length 1 would scale the bones below it.
+  Joint { ..joint, rest: joint.rest.normalize() else fail :bad_rest(index) }
+}
+
+// Returns the part of the angles that swings the limb, as a rotation vector.
+pub fn Joint.swing(self, angles: Vec3) -> Vec3 {
+  angles - @twist_axis.times(@twist_axis.of(angles))
+}
+
+// Returns the joint's rotation from its parent's frame. Unlike Euler angles, a swing and a twist
+// have no gimbal lock until the limb points straight backward, so a shoulder moves evenly.
+pub fn Joint.rotation(self, angles: Vec3) -> Quat {
+  swing = @swing(angles)
+  @rest.times(Quat.from_rotation_vector(swing)).times(Quat.from_rotation_vector(angles - swing))
+}
+
+// Returns the pose in which the shift and every angle are 0.
+pub fn Skeleton.rest_pose(self) -> Pose {
+  Pose { shift: zero, angles: List.filled(@joints.size, zero) }
+}
+
+// Returns each joint's frame, within the character's own.
+pub fn Skeleton.frames(self, pose: Pose) -> List<Transform> {
+  require pose.angles.size == @joints.size
+
+  base = Transform { turn: Quat.identity(), at: pose.shift }
+  var frames = List<Transform>()
+  for index, joint in @joints {
+    local = Transform { turn: joint.rotation(pose.angles[index]), at: joint.offset }
+    above = if joint.parent is some(parent) { frames[parent] } else { base }
+    frames.push(above.times(local))
+  }
+
+  frames
+}
