@@ -39,6 +39,15 @@ pub fn Range.has(self, value: Vec3) -> Bool {
   @low.x <= value.x <= @high.x and @low.y <= value.y <= @high.y and @low.z <= value.z <= @high.z
 }
 
+// Returns the nearest value that's in the range.
+pub fn Range.nearest(self, value: Vec3) -> Vec3 {
+  Vec3 {
+    x: value.x.clamp(@low.x, @high.x),
+    y: value.y.clamp(@low.y, @high.y),
+    z: value.z.clamp(@low.z, @high.z),
+  }
+}
+
 // A range with a NaN in it is empty too.
 pub fn Range.is_empty(self) -> Bool { not @has(@low) }
 

@@ -7,6 +7,8 @@ pub type Problem =
   | bad_limits(Int)
   | bad_stiffness(Int)
   | bad_travel
+  | bad_placement
+  | bad_pose
 
 // Says what was wrong, for a person to read.
 export fn Problem.message(self) -> Text {
@@ -19,5 +21,7 @@ export fn Problem.message(self) -> Text {
     :bad_limits(joint) => "joint {joint} needs limits from low to high, in radians within 2 pi of 0"
     :bad_stiffness(joint) => "joint {joint} needs a finite stiffness above 0"
     :bad_travel => "the root's travel has to go from low to high, within 1e150 of 0"
+    :bad_placement => "the placement needs a position within 1e150 of 0, and a rotation"
+    :bad_pose => "the pose needs a finite shift, and finite angles for each joint"
   }
 }

@@ -33,7 +33,7 @@ pub data Pose {
 pub type Skeleton { pub readonly joints: List<Joint>, pub readonly travel: Range }
 
 // Lengths get squared, and the squares have to fit in an F64.
-const max_length = 1e150
+pub const max_length = 1e150
 
 // Checks a list of joints, in which parents come before their children. `travel` limits a pose's
 // shift, so a range of zeros holds the root in place.
@@ -74,6 +74,13 @@ pub fn Joint.rotation(self, angles: Vec3) -> Quat {
 // Returns the pose in which the shift and every angle are 0.
 pub fn Skeleton.rest_pose(self) -> Pose {
   Pose { shift: zero, angles: List.filled(@joints.size, zero) }
+}
+
+// Whether the pose is one of this skeleton's, and is all finite. It may be past the limits.
+pub fn Skeleton.fits(self, pose: Pose) -> Bool {
+  pose.angles.size == @joints.size
+    and pose.shift.is_finite()
+    and pose.angles.all(angles => angles.is_finite())
 }
 
 // Returns each joint's frame, within the character's own.
