@@ -1,0 +1,46 @@
+// Tests the built library from C++, on a whole character.
+#include "checks.hpp"
+#include "human.hpp"
+
+using namespace checks;
+
+namespace {
+
+const std::vector<Joint> joints = human::joints();
+const Skeleton skeleton(joints, human::travel);
+
+Solution checked_solve(const Request &request) {
+  Solution solution = skeleton.solve(request);
+  check_solution(joints, human::travel, request, solution);
+  return solution;
+}
+
+template <typename Call>
+std::string refusal_of(Call call) {
+  try {
+    call();
+  } catch (const Error &error) {
+    return error.what();
+  }
+  return "accepted";
+}
+
+void the_character_stands_where_it_is_placed() {
+  Transform placement{from_rotation_vector({0, 90 * human::degree, 0}), {5, 0, 0}};
+  Solution solution = checked_solve({human::standing(), placement});
+  CHECK(distance(solution.world[human::left_toe].at, {5.16, 0, -0.1}) < 1e-12);
+}
+
+void bad_input_is_thrown_with_its_reason() {
+  CHECK(refusal_of([] { Skeleton({Joint{}, Joint{7}}); }) ==
+        "joint 1 needs an earlier joint as its parent, unless it's the first");
+  CHECK(refusal_of([] { skeleton.solve({}); }) ==
+        "the pose needs a finite shift, and finite angles for each joint");
+}
+
+}  // namespace
+
+int main() {
+  the_character_stands_where_it_is_placed();
+  bad_input_is_thrown_with_its_reason();
+}

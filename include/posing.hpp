@@ -1,0 +1,128 @@
+// The library's C interface in C++17, with vectors, destructors and exceptions. The generated
+// posing.h documents each field of the structs that are named here.
+#pragma once
+
+#include <memory>
+#include <optional>
+#include <stdexcept>
+#include <string>
+#include <vector>
+
+// Otherwise the C structs are hidden types, and g++ warns about each struct that holds one.
+#ifndef STET_HIDES_NOTHING
+#define STET_HIDES_NOTHING
+#endif
+#include "posing.h"
+
+namespace posing {
+
+using Vec3 = posing_Vec3F64;       // {x, y, z}
+using Quat = posing_QuatF64;       // {x, y, z, w}
+using Transform = posing_PoseF64;  // {turn, at}
+using Range = posing_Range;        // {low, high}
+
+inline constexpr Quat no_turn{{{0, 0, 0, 1}}};
+
+enum class Axis : posing_Axis { x = posing_Axis_x, y = posing_Axis_y, z = posing_Axis_z };
+
+struct Joint {
+  std::optional<int> parent;  // An earlier joint. Only the first has none.
+  Vec3 offset{};              // The bone, in the parent's frame.
+  Range limits{};             // In radians.
+  Axis twist_axis = Axis::y;
+  double stiffness = 1;
+  Quat rest = no_turn;
+};
+
+struct Pose {
+  Vec3 shift{};
+  std::vector<Vec3> angles;
+};
+
+struct Request {
+  Pose pose;
+  Transform placement{no_turn, {}};
+};
+
+struct Solution {
+  Pose pose;
+  std::vector<Quat> rotations;
+  std::vector<Transform> world;
+};
+
+// What's thrown for input that the library refuses.
+class Error : public std::invalid_argument {
+ public:
+  explicit Error(posing_Problem reason) : std::invalid_argument(message(reason)), problem(reason) {}
+
+  posing_Problem problem;
+
+ private:
+  static std::string message(const posing_Problem &reason) {
+    posing_Text text = posing_Problem_message(&reason);
+    std::unique_ptr<posing_Text, void (*)(posing_Text *)> owner(&text, posing_drop_Text);
+    return {text.data, text.size};
+  }
+};
+
+// A skeleton never changes, so copies share it, and any number of threads may solve with it at once.
+class Skeleton {
+ public:
+  explicit Skeleton(const std::vector<Joint> &joints, const Range &travel = {})
+      : joint_count_(joints.size()) {
+    std::vector<posing_Joint> plain;
+    for (const Joint &joint : joints) plain.push_back(to_c(joint));
+
+    auto result = posing_Skeleton_new({plain.data(), plain.size()}, &travel);
+    if (result.kind != posing_SkeletonOrProblem_ok) throw Error(result.failed);
+    handle_.reset(new posing_Skeleton(result.ok), [](posing_Skeleton *handle) {
+      posing_drop_Skeleton(handle);
+      delete handle;
+    });
+  }
+
+  // There are no moves, which would leave a Skeleton with no handle.
+  Skeleton(const Skeleton &) = default;
+  Skeleton &operator=(const Skeleton &) = default;
+
+  Pose rest_pose() const { return {{}, std::vector<Vec3>(joint_count_)}; }
+
+  // Poses a frame that stands alone, such as the first of a clip.
+  Solution solve(const Request &request) const {
+    posing_Request plain{request.placement, lend(request.pose)};
+    return receive(posing_solve(handle_.get(), &plain));
+  }
+
+ private:
+  static posing_Joint to_c(const Joint &joint) {
+    posing_Joint plain{};
+    plain.parent = {joint.parent.has_value(), joint.parent.value_or(0)};
+    plain.offset = joint.offset;
+    plain.rest = joint.rest;
+    plain.twist_axis = static_cast<posing_Axis>(joint.twist_axis);
+    plain.limits = joint.limits;
+    plain.stiffness = joint.stiffness;
+    return plain;
+  }
+
+  // A capacity of 0 tells the library that a list is only lent, so it won't write to it or free it.
+  static posing_Pose lend(const Pose &pose) {
+    return {pose.shift, {const_cast<Vec3 *>(pose.angles.data()), pose.angles.size(), 0}};
+  }
+
+  template <typename List>
+  static auto to_vector(const List &list) {
+    return std::vector(list.data, list.data + list.size);
+  }
+
+  static Solution receive(posing_SolutionOrProblem result) {
+    if (result.kind != posing_SolutionOrProblem_ok) throw Error(result.failed);
+    std::unique_ptr<posing_Solution, void (*)(posing_Solution *)> ok(&result.ok, posing_drop_Solution);
+    return {{ok->pose.shift, to_vector(ok->pose.angles)}, to_vector(ok->rotations), to_vector(ok->world)};
+  }
+
+  std::size_t joint_count_;
+  std::shared_ptr<posing_Skeleton> handle_;
+};
+
+}  // namespace posing
