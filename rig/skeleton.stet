@@ -30,7 +30,13 @@ pub data Pose {
 }
 
 // A character's joints, which have been checked. It never changes, so threads can share one.
-pub type Skeleton { pub readonly joints: List<Joint>, pub readonly travel: Range }
+pub type Skeleton {
+  pub readonly joints: List<Joint>,
+  pub readonly travel: Range,
+  // The length of the longest chain of bones below the root. The solver measures in these, so it
+  // does the same in meters as in centimeters.
+  pub readonly span: F64,
+}
 
 // Lengths get squared, and the squares have to fit in an F64.
 pub const max_length = 1e150
@@ -43,7 +49,19 @@ export fn Skeleton.new(joints: [Joint], travel: Range) -> Skeleton fails Problem
 
   var checked = List<Joint>()
   for index, joint in joints { checked.push(check_joint(joint, index)) }
-  Skeleton { joints: checked, travel }
+  Skeleton { joints: checked, travel, span: span_of(checked) }
+}
+
+fn span_of(joints: [Joint]) -> F64 {
+  var lengths = List<F64>()
+  for joint in joints {
+    lengths.push(
+      if joint.parent is some(parent) { lengths[parent] + joint.offset.length() } else { 0.0 }
+    )
+  }
+
+  // A skeleton with no bones has no length of its own to measure by.
+  if lengths.max() is some(longest) and longest > 0.0 { longest } else { 1.0 }
 }
 
 fn check_joint(joint: Joint, index: Size) -> Joint fails Problem {
@@ -69,6 +87,25 @@ pub fn Joint.swing(self, angles: Vec3) -> Vec3 {
 pub fn Joint.rotation(self, angles: Vec3) -> Quat {
   swing = @swing(angles)
   @rest.times(Quat.from_rotation_vector(swing)).times(Quat.from_rotation_vector(angles - swing))
+}
+
+// Returns how fast the joint turns, and about what line of its parent's frame, as its angle on one
+// axis grows.
+pub fn Joint.spin(self, angles: Vec3, axis: Axis) -> Vec3 {
+  (swing, unit) = (@swing(angles), axis.times(1.0))
+  if axis == @twist_axis {
+    return @rest.rotate(Quat.from_rotation_vector(swing).rotate(unit))
+  }
+
+  // This is the left Jacobian of a rotation vector. Its factors are 0 / 0 near no swing.
+  angle = swing.length()
+  (across, inward) = if angle < 1e-4 {
+    (1.0 / 2.0, 1.0 / 6.0)
+  } else {
+    ((1.0 - angle.cos()) / (angle * angle), (angle - angle.sin()) / (angle * angle * angle))
+  }
+
+  @rest.rotate(unit + swing.cross(unit) * across + swing.cross(swing.cross(unit)) * inward)
 }
 
 // Returns the pose in which the shift and every angle are 0.

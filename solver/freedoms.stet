@@ -1,0 +1,185 @@
+// The numbers of a pose that a search may change, and how each of them moves a marker.
+
+import ../rig/geometry { Axis, Range, Transform, Vec3, zero }
+import ../rig/skeleton { Pose, Skeleton }
+import ./bounds { Bounds }
+import ./marker { Marker }
+import ./quadratic { Quadratic, Room }
+import ./tree_matrix { Matrix, Shape }
+
+// One of a joint's angles, in radians, or with no joint, one part of the root's shift, in spans.
+data Freedom { joint: Int?, axis: Axis }
+
+// Each freedom is a row of the search's equations.
+pub type Freedoms {
+  skeleton: read Skeleton,
+  rows: List<Freedom> = [],
+  shape: Shape = Shape(),
+  last_shift_row: Int? = none,
+  // For each joint, the last row that moves its frame.
+  last_rows: List<Int?> = [],
+}
+
+// Finds the freedoms that move any of the markers and aren't locked.
+pub fn Freedoms.new(skeleton: Skeleton, markers: [Marker]) -> Freedoms {
+  var carries = List.filled(skeleton.joints.size, false)
+  for marker in markers {
+    if marker.carrier(skeleton) is some(joint) { carries[joint] = true }
+  }
+
+  for index, joint in reverse skeleton.joints {
+    if carries[index] and joint.parent is some(parent) { carries[parent] = true }
+  }
+
+  var freedoms = Freedoms { skeleton }
+  freedoms.last_shift_row = freedoms.add(none, Axis.all, skeleton.travel, none)
+  for index, joint in skeleton.joints {
+    // The twist comes last, since a swing carries the twist's axis with it.
+    axes = Axis.all.sorted_by(axis => axis == joint.twist_axis)
+    above = freedoms.last_row(joint.parent)
+    last = if carries[index] { freedoms.add(index, axes, joint.limits, above) } else { above }
+    freedoms.last_rows.push(last)
+  }
+
+  freedoms
+}
+
+// Adds a chain of rows below `above`, and returns the chain's new end.
+fn Freedoms.add(edit self, joint: Int?, axes: [Axis], limits: Range, above: Int?) -> Int? {
+  var last = above
+  for axis in axes {
+    if axis.of(limits.low) == axis.of(limits.high) { continue }
+    @rows.push(Freedom { joint, axis })
+    last = @shape.add_row(last)
+  }
+
+  last
+}
+
+fn Freedoms.last_row(self, joint: Int?) -> Int? {
+  if joint is some(index) { @last_rows[index] } else { @last_shift_row }
+}
+
+// Returns the pose's number for each row.
+pub fn Freedoms.values(self, pose: Pose) -> List<F64> {
+  @rows.map(row => {
+    if row.joint is some(joint) {
+      row.axis.of(pose.angles[joint])
+    } else {
+      row.axis.of(pose.shift) / @skeleton.span
+    }
+  })
+}
+
+// Returns how far each row can move from a pose that's within the bounds. An angle gets no more
+// than `max_turn`.
+pub fn Freedoms.rooms(self, bounds: Bounds, pose: Pose, max_turn: F64) -> List<Room> {
+  @rows.map(row => {
+    if row.joint is some(joint) {
+      room = room_in(bounds.angles[joint], pose.angles[joint], row.axis, 1.0)
+      Room { low: max(room.low, -max_turn), high: min(room.high, max_turn) }
+    } else {
+      room_in(bounds.shift, pose.shift, row.axis, @skeleton.span)
+    }
+  })
+}
+
+fn room_in(range: Range, value: Vec3, axis: Axis, unit: F64) -> Room {
+  Room { low: axis.of(range.low - value) / unit, high: axis.of(range.high - value) / unit }
+}
+
+// Returns the pose with each row changed by its part of the step.
+pub fn Freedoms.moved(self, take pose: Pose, step: [F64]) -> Pose {
+  var moved = pose
+  for index, row in @rows {
+    change = row.axis.times(step[index])
+    if row.joint is some(joint) {
+      moved.angles[joint] += change
+    } else {
+      moved.shift += change * @skeleton.span
+    }
+  }
+
+  moved
+}
+
+// Returns the function that's 0 everywhere, for terms to be added to.
+pub fn Freedoms.flat(self) -> Quadratic {
+  Quadratic { gradient: List.filled(@rows.size, 0.0), curvature: Matrix.zeros(@shape) }
+}
+
+// What a freedom does to the frames below it, for each unit that it grows.
+pub data Motion { spin: Vec3, pivot: Vec3, slide: Vec3 }
+
+pub fn Freedoms.motions(self, pose: Pose, frames: [Transform]) -> List<Motion> {
+  @rows.map(row => {
+    index = row.joint else return Motion { spin: zero, pivot: zero, slide: row.axis.times(1.0) }
+    joint = @skeleton.joints[index]
+    local = joint.spin(pose.angles[index], row.axis)
+    spin = if joint.parent is some(parent) { frames[parent].turn.rotate(local) } else { local }
+    Motion { spin, pivot: frames[index].at / @skeleton.span, slide: zero }
+  })
+}
+
+// How a marker moves with one row.
+data Lever { row: Int, spin: Vec3, velocity: Vec3 }
+
+// A marker's levers, from the root down. They're its Jacobian.
+pub type Linkage { levers: List<Lever> }
+
+pub fn Freedoms.linkage(self, marker: Marker, frames: [Transform], motions: [Motion]) -> Linkage {
+  last = @last_row(marker.carrier(@skeleton)) else return Linkage { levers: [] }
+  value = marker.value(@skeleton, frames)
+  levers = @shape.path(last).map(row => {
+    motion = motions[row]
+    Lever {
+      row,
+      spin: motion.spin,
+      velocity: motion.spin.cross(value - motion.pivot) + motion.slide,
+    }
+  })
+
+  Linkage { levers }
+}
+
+// Returns how far a small step would move the marker.
+pub fn Linkage.movement(self, step: [F64]) -> Vec3 {
+  var total = zero
+  for lever in @levers { total += lever.velocity * step[lever.row] }
+  total
+}
+
+// A spring that draws a marker to its goal, and whose energy is `weight` * `miss`^2 / 2.
+pub data Spring {
+  weight: F64,
+  miss: Vec3,
+  // The force that the spring is expected to settle at. A marker moves along arcs, so a force
+  // makes the energy curve even where the marker has no leverage, as at the end of a straight arm.
+  force: Vec3,
+}
+
+// Adds the spring's energy, as a function of the step.
+pub fn Freedoms.add_spring(self, edit energy: Quadratic, linkage: Linkage, spring: Spring) {
+  levers = linkage.levers[..]
+  responses = levers.map(lever => lever.velocity * spring.weight + spring.force.cross(lever.spin))
+  for depth, lever in levers {
+    energy.gradient[lever.row] += spring.weight * spring.miss.dot(lever.velocity)
+    edit row = energy.curvature.row(lever.row)
+    for above, response in responses[..depth + 1] { row[above] += response.dot(lever.velocity) }
+
+    // Neither of a joint's two swings is above the other, so they get the mean of both orders.
+    if depth > 0 and @is_second_swing(lever.row) {
+      first = levers[depth - 1]
+      row[depth - 1] += (
+        responses[depth].dot(first.velocity) - responses[depth - 1].dot(lever.velocity)
+      ) / 2.0
+    }
+  }
+}
+
+fn Freedoms.is_second_swing(self, row: Int) -> Bool {
+  joint = @rows[row].joint else return false
+  row > 0
+    and @rows[row - 1].joint == some(joint)
+    and @rows[row].axis != @skeleton.joints[joint].twist_axis
+}
