@@ -4,6 +4,8 @@ import ./rig/geometry { Quat, Transform, cube }
 import ./rig/problem { Problem }
 import ./rig/skeleton { Pose, Skeleton, max_length }
 import ./solver/bounds { Bounds }
+import ./solver/descent { Objective, descend }
+import ./solver/target { Shortfall, Target }
 
 // What the animator wants in one frame.
 pub data Request {
@@ -11,6 +13,7 @@ pub data Request {
   placement: Transform = Transform.identity(),
   // The keyed pose.
   pose: Pose,
+  targets: List<Target> = [],
 }
 
 pub data Solution {
@@ -19,12 +22,19 @@ pub data Solution {
   rotations: List<Quat>,
   // Each joint's position and rotation in the world.
   world: List<Transform>,
+  // One for each of the request's targets, in the same order.
+  shortfalls: List<Shortfall>,
 }
 
 // Poses a frame that stands alone, such as the first of a clip.
 export fn solve(skeleton: Skeleton, request: Request) -> Solution fails Problem {
   checked = check_request(skeleton, request)
-  describe(skeleton, checked, Bounds.of(skeleton).nearest(checked.pose))
+  aims = checked.targets.map(target => target.position_aim(skeleton, checked.placement))
+  describe(
+    skeleton,
+    checked,
+    descend(skeleton, Bounds.of(skeleton), Objective { aims }, checked.pose),
+  )
 }
 
 // Returns the request with its quaternions scaled to a length of 1.
@@ -32,14 +42,21 @@ fn check_request(skeleton: Skeleton, request: Request) -> Request fails Problem 
   if not skeleton.fits(request.pose) { fail :bad_pose }
   if not cube(max_length).has(request.placement.at) { fail :bad_placement }
   turn = request.placement.turn.normalize() else fail :bad_placement
+  for index, target in request.targets {
+    if not 0 <= target.joint < skeleton.joints.size { fail :bad_target_joint(index) }
+    if not target.position.is_finite() { fail :bad_target(index) }
+  }
+
   Request { ..request, placement: Transform { turn, at: request.placement.at } }
 }
 
 fn describe(skeleton: Skeleton, request: Request, pose: Pose) -> Solution {
   joints = skeleton.joints
+  world = skeleton.frames(pose).map(frame => request.placement.times(frame))
   Solution {
     pose,
     rotations: List.filled_by(joints.size, index => joints[index].rotation(pose.angles[index])),
-    world: skeleton.frames(pose).map(frame => request.placement.times(frame)),
+    shortfalls: request.targets.map(target => target.shortfall(world[target.joint])),
+    world,
   }
 }

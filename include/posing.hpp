@@ -20,6 +20,7 @@ using Vec3 = posing_Vec3F64;       // {x, y, z}
 using Quat = posing_QuatF64;       // {x, y, z, w}
 using Transform = posing_PoseF64;  // {turn, at}
 using Range = posing_Range;        // {low, high}
+using Shortfall = posing_Shortfall;  // {distance}
 
 inline constexpr Quat no_turn{{{0, 0, 0, 1}}};
 
@@ -39,8 +40,14 @@ struct Pose {
   std::vector<Vec3> angles;
 };
 
+struct Target {
+  int joint;
+  Vec3 position;  // In the world.
+};
+
 struct Request {
   Pose pose;
+  std::vector<Target> targets{};
   Transform placement{no_turn, {}};
 };
 
@@ -48,6 +55,7 @@ struct Solution {
   Pose pose;
   std::vector<Quat> rotations;
   std::vector<Transform> world;
+  std::vector<Shortfall> shortfalls;  // In the order of the targets.
 };
 
 // What's thrown for input that the library refuses.
@@ -70,9 +78,7 @@ class Skeleton {
  public:
   explicit Skeleton(const std::vector<Joint> &joints, const Range &travel = {})
       : joint_count_(joints.size()) {
-    std::vector<posing_Joint> plain;
-    for (const Joint &joint : joints) plain.push_back(to_c(joint));
-
+    auto plain = all_to_c<posing_Joint>(joints);
     auto result = posing_Skeleton_new({plain.data(), plain.size()}, &travel);
     if (result.kind != posing_SkeletonOrProblem_ok) throw Error(result.failed);
     handle_.reset(new posing_Skeleton(result.ok), [](posing_Skeleton *handle) {
@@ -89,7 +95,8 @@ class Skeleton {
 
   // Poses a frame that stands alone, such as the first of a clip.
   Solution solve(const Request &request) const {
-    posing_Request plain{request.placement, lend(request.pose)};
+    auto targets = all_to_c<posing_Target>(request.targets);
+    posing_Request plain = lend(request, targets);
     return receive(posing_solve(handle_.get(), &plain));
   }
 
@@ -105,9 +112,27 @@ class Skeleton {
     return plain;
   }
 
+  static posing_Target to_c(const Target &target) {
+    posing_Target plain{};
+    plain.joint = target.joint;
+    plain.position = target.position;
+    return plain;
+  }
+
+  template <typename Plain, typename Item>
+  static std::vector<Plain> all_to_c(const std::vector<Item> &items) {
+    std::vector<Plain> plain;
+    for (const Item &item : items) plain.push_back(to_c(item));
+    return plain;
+  }
+
   // A capacity of 0 tells the library that a list is only lent, so it won't write to it or free it.
   static posing_Pose lend(const Pose &pose) {
     return {pose.shift, {const_cast<Vec3 *>(pose.angles.data()), pose.angles.size(), 0}};
+  }
+
+  static posing_Request lend(const Request &request, std::vector<posing_Target> &targets) {
+    return {request.placement, lend(request.pose), {targets.data(), targets.size(), 0}};
   }
 
   template <typename List>
@@ -118,7 +143,8 @@ class Skeleton {
   static Solution receive(posing_SolutionOrProblem result) {
     if (result.kind != posing_SolutionOrProblem_ok) throw Error(result.failed);
     std::unique_ptr<posing_Solution, void (*)(posing_Solution *)> ok(&result.ok, posing_drop_Solution);
-    return {{ok->pose.shift, to_vector(ok->pose.angles)}, to_vector(ok->rotations), to_vector(ok->world)};
+    return {{ok->pose.shift, to_vector(ok->pose.angles)}, to_vector(ok->rotations),
+            to_vector(ok->world), to_vector(ok->shortfalls)};
   }
 
   std::size_t joint_count_;

@@ -9,6 +9,8 @@ pub type Problem =
   | bad_travel
   | bad_placement
   | bad_pose
+  | bad_target_joint(Int)
+  | bad_target(Int)
 
 // Says what was wrong, for a person to read.
 export fn Problem.message(self) -> Text {
@@ -23,5 +25,7 @@ export fn Problem.message(self) -> Text {
     :bad_travel => "the root's travel has to go from low to high, within 1e150 of 0"
     :bad_placement => "the placement needs a position within 1e150 of 0, and a rotation"
     :bad_pose => "the pose needs a finite shift, and finite angles for each joint"
+    :bad_target_joint(target) => "target {target} is for a joint that the skeleton doesn't have"
+    :bad_target(target) => "target {target} needs a finite position"
   }
 }

@@ -86,6 +86,13 @@ inline void check_solution(const std::vector<Joint> &joints, Range travel, const
     CHECK(angle_between(here.turn, solution.world[index].turn) < 1e-9);
     drawn.push_back(here);
   }
+
+  CHECK(solution.shortfalls.size() == request.targets.size());
+  for (std::size_t index = 0; index < request.targets.size(); index++) {
+    const Target &target = request.targets[index];
+    double gap = distance(drawn[target.joint].at, target.position);
+    CHECK(std::abs(solution.shortfalls[index].distance - gap) <= 1e-9 * (1 + gap));
+  }
 }
 
 }  // namespace checks

@@ -27,8 +27,14 @@ std::string refusal_of(Call call) {
 
 void the_character_stands_where_it_is_placed() {
   Transform placement{from_rotation_vector({0, 90 * human::degree, 0}), {5, 0, 0}};
-  Solution solution = checked_solve({human::standing(), placement});
+  Solution solution = checked_solve({human::standing(), {}, placement});
   CHECK(distance(solution.world[human::left_toe].at, {5.16, 0, -0.1}) < 1e-12);
+}
+
+void a_placed_character_reaches_a_target_in_the_world() {
+  Transform placement{from_rotation_vector({0, 90 * human::degree, 0}), {5, 0, 0}};
+  Solution solution = checked_solve({human::standing(), {{human::right_hand, {5.6, 1.2, 0.2}}}, placement});
+  CHECK(solution.shortfalls[0].distance < 1e-6);
 }
 
 void bad_input_is_thrown_with_its_reason() {
@@ -42,5 +48,6 @@ void bad_input_is_thrown_with_its_reason() {
 
 int main() {
   the_character_stands_where_it_is_placed();
+  a_placed_character_reaches_a_target_in_the_world();
   bad_input_is_thrown_with_its_reason();
 }
