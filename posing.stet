@@ -4,8 +4,8 @@ import ./rig/geometry { Quat, Transform, cube }
 import ./rig/problem { Problem }
 import ./rig/skeleton { Pose, Skeleton, max_length }
 import ./solver/bounds { Bounds }
-import ./solver/descent { Objective, descend }
-import ./solver/target { Shortfall, Target }
+import ./solver/search { search }
+import ./solver/target { Shortfall, Target, stages_of }
 
 // What the animator wants in one frame.
 pub data Request {
@@ -29,12 +29,8 @@ pub data Solution {
 // Poses a frame that stands alone, such as the first of a clip.
 export fn solve(skeleton: Skeleton, request: Request) -> Solution fails Problem {
   checked = check_request(skeleton, request)
-  aims = checked.targets.map(target => target.position_aim(skeleton, checked.placement))
-  describe(
-    skeleton,
-    checked,
-    descend(skeleton, Bounds.of(skeleton), Objective { aims }, checked.pose),
-  )
+  stages = stages_of(checked.targets, skeleton, checked.placement)
+  describe(skeleton, checked, search(skeleton, Bounds.of(skeleton), stages, checked.pose))
 }
 
 // Returns the request with its quaternions scaled to a length of 1.

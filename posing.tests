@@ -1,6 +1,9 @@
 import math { pi }
+import random
 import ./rig/geometry { Vec3, vec3, zero }
-import ./rig/samples { arm, arm_hand, is_near }
+import ./rig/samples {
+  JointCount, arm, arm_elbow, arm_hand, is_near, random_pose, random_skeleton, random_vector,
+}
 
 test "a pose is brought within the limits" {
   pose = Pose {
@@ -78,4 +81,46 @@ test "a target that means nothing is refused" {
   expect reach_with_arm([
     hand_at(vec3(0.0, each(F64.nan(), F64.infinity()), 0.0)),
   ]) fails :bad_target(0)
+}
+
+test "the greater rank wins, wherever it is in the list" {
+  (low, high) = each((0, 1), (Int.min_value(), Int.max_value()))
+  loser = Target { joint: arm_hand, position: vec3(0.1, -0.3, 0.2), rank: low }
+  winner = Target { joint: arm_hand, position: vec3(-0.1, -0.3, 0.2), rank: high }
+  solution = reach_with_arm(if each(true, false) { [loser, winner] } else { [winner, loser] })
+  expect is_near(solution.world[arm_hand].at, winner.position, 1e-7)
+}
+
+test "a hand comes as close as it can around a pinned elbow" {
+  pin = Target { joint: arm_elbow, position: vec3(0.0, -0.3, 0.0), rank: 1 }
+  solution = reach_with_arm([hand_at(vec3(3.0, -0.3, 4.0)), pin])
+  expect is_near(solution.world[arm_elbow].at, pin.position, 1e-7)
+  expect is_near(solution.world[arm_hand].at, vec3(0.15, -0.3, 0.2), 1e-5)
+}
+
+// About half are in reach on their own.
+fn random_targets(edit rng: random.Rng, skeleton: Skeleton) -> List<Target> {
+  List.filled_by(1 + rng.below(4), _ => {
+    joint = rng.below(skeleton.joints.size)
+    reachable = skeleton.frames(random_pose(edit rng, skeleton))[joint].at
+    position = reachable + random_vector(edit rng, cube([0.0, 0.0, 1.0, 1e9][rng.below(4)]))
+    Target { joint, position, rank: rng.below(3) }
+  })
+}
+
+test "a target does as well as it would with no lower ranks" (seed: Int, size: JointCount) {
+  var rng = random.new(seed)
+  skeleton = random_skeleton(edit rng, size)
+  (pose, targets) = (random_pose(edit rng, skeleton), random_targets(edit rng, skeleton))
+  together = solve(skeleton, Request { pose, targets })
+
+  for target in targets {
+    alone =
+      solve(skeleton, Request { pose, targets: targets.filter(other => other.rank >= target.rank) })
+    expect is_near(
+      together.world[target.joint].at,
+      alone.world[target.joint].at,
+      2e-4 * skeleton.span,
+    )
+  }
 }

@@ -43,6 +43,7 @@ struct Pose {
 struct Target {
   int joint;
   Vec3 position;  // In the world.
+  int rank = 0;   // The greater rank wins.
 };
 
 struct Request {
@@ -116,6 +117,7 @@ class Skeleton {
     posing_Target plain{};
     plain.joint = target.joint;
     plain.position = target.position;
+    plain.rank = target.rank;
     return plain;
   }
 

@@ -1,18 +1,23 @@
 // Lowers a cost from a starting pose, by Newton's method with damping (Levenberg-Marquardt). It
 // finds the best pose near the start, which needn't be the best of all.
 
-import ../rig/geometry { Transform, Vec3 }
+import ../rig/geometry { Transform, Vec3, zero }
 import ../rig/skeleton { Pose, Skeleton }
 import ./bounds { Bounds }
-import ./freedoms { Freedoms, Spring }
-import ./marker { Aim }
-import ./quadratic { Quadratic }
+import ./freedoms { Freedoms, Linkage, Spring }
+import ./marker { Aim, are_held }
+import ./quadratic { Quadratic, Room }
 
 // What a descent is after.
 pub data Objective {
   // The markers to bring to their goals.
   aims: List<Aim>,
+  // The markers that are at their goals, and have to stay there.
+  holds: List<Aim>,
 }
+
+// A hold is a very stiff spring. A rigid one would have no solution where its limb is straight.
+const hold_weight = 1e8
 
 // A descent that hasn't settled after this many steps returns the best pose that it has found.
 const max_steps = 200
@@ -23,6 +28,8 @@ const max_step_turn = 0.5
 // A step that's expected to gain less than this, or this share of the cost, isn't worth taking.
 const least_gain = 1e-17
 const least_share = 1e-12
+
+const max_repairs = 4
 
 const first_damping = 1e-2
 const least_damping = 1e-7
@@ -40,19 +47,20 @@ type Descent {
   freedoms: Freedoms,
 }
 
-// A pose, with its frames.
-data Stance { pose: Pose, frames: List<Transform> }
+// A pose, with its frames and how far each hold has slipped.
+data Stance { pose: Pose, frames: List<Transform>, slips: List<Vec3> }
 
 pub fn descend(skeleton: Skeleton, bounds: Bounds, objective: Objective, start: Pose) -> Pose {
-  freedoms = Freedoms(skeleton, objective.aims.map(aim => aim.marker))
+  freedoms = Freedoms(skeleton, (objective.aims + objective.holds).map(aim => aim.marker))
   Descent { skeleton, bounds, objective, freedoms }.run(start)
 }
 
 fn Descent.run(self, start: Pose) -> Pose {
   var stance = @stance(start), damping = first_damping
+  var hold_forces = List.filled(@objective.holds.size, zero)
   for _ in 0..max_steps {
-    model = @model(stance, damping)
-    step = model.lowest_point(@freedoms.rooms(@bounds, stance.pose, max_step_turn)) else {
+    (model, linkages) = @model(stance, hold_forces, damping)
+    step = model.lowest_point(@rooms(stance)) else {
       damping *= 4.0
       continue
     }
@@ -60,9 +68,16 @@ fn Descent.run(self, start: Pose) -> Pose {
     (cost, expected_gain) = (@cost(stance), -model.value_at(step))
     if not expected_gain > least_gain + least_share * cost { break }
 
-    trial = @stance(@freedoms.moved(stance.pose, step))
-    gain = cost - @cost(trial)
-    if gain > 0.0 { stance = trial }
+    expected_slips =
+      List.filled_by(linkages.size, hold => stance.slips[hold] + linkages[hold].movement(step))
+    trial = @repaired(@moved(stance, step), expected_slips, expected_gain)
+    is_held = are_held(@objective.holds, @skeleton, trial.frames)
+    gain = if is_held { cost - @cost(trial) } else { 0.0 }
+    if gain > 0.0 {
+      stance = trial
+      hold_forces = expected_slips.map(slip => slip * hold_weight)
+    }
+
     damping = next_damping(damping, gain / expected_gain)
   }
 
@@ -78,19 +93,35 @@ fn next_damping(damping: F64, share_gained: F64) -> F64 {
 fn Descent.stance(self, wanted: Pose) -> Stance {
   pose = @bounds.nearest(wanted)
   frames = @skeleton.frames(pose)
-  Stance { pose, frames }
+  slips = @objective.holds.map(hold => hold.miss(@skeleton, frames))
+  Stance { pose, frames, slips }
+}
+
+fn Descent.moved(self, stance: Stance, step: [F64]) -> Stance {
+  @stance(@freedoms.moved(stance.pose, step))
+}
+
+fn Descent.rooms(self, stance: Stance) -> List<Room> {
+  @freedoms.rooms(@bounds, stance.pose, max_step_turn)
 }
 
 fn Descent.cost(self, stance: Stance) -> F64 {
-  var cost = 0.0
+  var cost = hold_weight * sum_of_squares(stance.slips) / 2.0
   for aim in @objective.aims { cost += miss_cost(aim.miss(@skeleton, stance.frames)) }
   cost
 }
 
-// Returns the change in cost, as a function of a short step.
-fn Descent.model(self, stance: Stance, damping: F64) -> Quadratic {
+fn sum_of_squares(vectors: [Vec3]) -> F64 { vectors.sum(vector => vector.length_squared()) }
+
+// Returns the change in cost as a function of a short step, and each hold's linkage.
+fn Descent.model(
+  self,
+  stance: Stance,
+  hold_forces: [Vec3],
+  damping: F64,
+) -> (Quadratic, List<Linkage>) {
   motions = @freedoms.motions(stance.pose, stance.frames)
-  var model = @freedoms.flat()
+  var model = @freedoms.damped(damping)
   for aim in @objective.aims {
     miss = aim.miss(@skeleton, stance.frames)
     weight = 1.0 / softened_length(miss)
@@ -98,6 +129,42 @@ fn Descent.model(self, stance: Stance, damping: F64) -> Quadratic {
     @freedoms.add_spring(edit model, linkage, Spring { weight, miss, force: miss * weight })
   }
 
-  for row in 0..model.gradient.size { model.curvature.add_to_diagonal(row, damping) }
-  model
+  linkages = @objective.holds.map(hold => @freedoms.linkage(hold.marker, stance.frames, motions))
+  for hold, linkage in linkages {
+    spring = Spring { weight: hold_weight, miss: stance.slips[hold], force: hold_forces[hold] }
+    @freedoms.add_spring(edit model, linkage, spring)
+  }
+
+  (model, linkages)
+}
+
+// A step that's planned along straight lines moves the held markers along arcs, and so off their
+// goals. This puts them back where the plan had them, or else only tiny steps would ever gain.
+fn Descent.repaired(
+  self,
+  take trial: Stance,
+  expected_slips: [Vec3],
+  expected_gain: F64,
+) -> Stance {
+  var stance = trial
+  for _ in 0..max_repairs {
+    errors = List.filled_by(expected_slips.size, hold => stance.slips[hold] - expected_slips[hold])
+    if hold_weight * sum_of_squares(errors) <= 0.01 * expected_gain { break }
+
+    // Damping that shrinks with the error is safe on a straight limb, and still converges quickly.
+    var model = @freedoms.damped(0.01 * sum_of_squares(errors).sqrt() + 1e-12)
+    motions = @freedoms.motions(stance.pose, stance.frames)
+    for index, hold in @objective.holds {
+      linkage = @freedoms.linkage(hold.marker, stance.frames, motions)
+      @freedoms.add_spring(edit model, linkage, Spring {
+        weight: 1.0,
+        miss: errors[index],
+        force: zero,
+      })
+    }
+
+    stance = @moved(stance, model.lowest_point(@rooms(stance)) else break)
+  }
+
+  stance
 }

@@ -103,9 +103,11 @@ pub fn Freedoms.moved(self, take pose: Pose, step: [F64]) -> Pose {
   moved
 }
 
-// Returns the function that's 0 everywhere, for terms to be added to.
-pub fn Freedoms.flat(self) -> Quadratic {
-  Quadratic { gradient: List.filled(@rows.size, 0.0), curvature: Matrix.zeros(@shape) }
+// Returns a function that only charges for a step's length, for terms to be added to.
+pub fn Freedoms.damped(self, damping: F64) -> Quadratic {
+  var curvature = Matrix.zeros(@shape)
+  for row in 0..@rows.size { curvature.add_to_diagonal(row, damping) }
+  Quadratic { gradient: List.filled(@rows.size, 0.0), curvature }
 }
 
 // What a freedom does to the frames below it, for each unit that it grows.

@@ -32,7 +32,7 @@ test "a spring's energy is right to the second order, even on a straight arm" (s
 
   frames = skeleton.frames(pose)
   miss = marker.value(skeleton, frames) - Vec3 { x: 1.0, y: 2.0, z: 3.0 }
-  var energy = freedoms.flat()
+  var energy = freedoms.damped(0.0)
   linkage = freedoms.linkage(marker, frames, freedoms.motions(pose, frames))
   freedoms.add_spring(edit energy, linkage, Spring { weight: 1.0, miss, force: miss })
 

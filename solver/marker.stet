@@ -19,3 +19,11 @@ pub data Aim { marker: Marker, goal: Vec3 }
 pub fn Aim.miss(self, skeleton: Skeleton, frames: [Transform]) -> Vec3 {
   @marker.value(skeleton, frames) - @goal
 }
+
+// How far a lower rank may draw a marker from where it's held. That's 0.1 mm on a human. The usual
+// slip is thousands of times less, and only nears this when the held limb is at full stretch.
+pub const max_slip = 1e-4
+
+pub fn are_held(holds: [Aim], skeleton: Skeleton, frames: [Transform]) -> Bool {
+  holds.all(hold => hold.miss(skeleton, frames).length() <= max_slip)
+}

@@ -5,7 +5,12 @@ import ../rig/skeleton { Skeleton }
 import ./marker { Aim, Marker }
 
 // Where a joint should be, in the world.
-pub data Target { joint: Int, position: Vec3 }
+pub data Target {
+  joint: Int,
+  position: Vec3,
+  // A target with a greater rank wins. Targets of equal rank share their shortfall.
+  rank: Int = 0,
+}
 
 // How far a joint ended up from its target.
 pub data Shortfall { distance: F64 }
@@ -16,11 +21,23 @@ pub fn Target.shortfall(self, reached: Transform) -> Shortfall {
   Shortfall { distance: gap.x.hypot(gap.y).hypot(gap.z) }
 }
 
+// Returns the groups of aims to serve, the most important first.
+pub fn stages_of(targets: [Target], skeleton: Skeleton, placement: Transform) -> List<List<Aim>> {
+  var ranks = targets.map(target => target.rank).sorted(), stages = List<List<Aim>>()
+  ranks.dedup()
+  for rank in reverse ranks {
+    equals = targets.filter(target => target.rank == rank)
+    stages.push(equals.map(target => target.position_aim(skeleton, placement)))
+  }
+
+  stages
+}
+
 // A target that's over this many times the character's reach away is aimed at as though it were
 // that far, in the same direction. Any farther, and rounding would hide what the joints can gain.
 const horizon = 1e4
 
-pub fn Target.position_aim(self, skeleton: Skeleton, placement: Transform) -> Aim {
+fn Target.position_aim(self, skeleton: Skeleton, placement: Transform) -> Aim {
   (root, travel) = (skeleton.joints[0].offset, skeleton.travel)
   reach = skeleton.span + travel.low.abs().max(travel.high.abs()).max_abs_component()
 

@@ -37,6 +37,19 @@ void a_placed_character_reaches_a_target_in_the_world() {
   CHECK(solution.shortfalls[0].distance < 1e-6);
 }
 
+std::vector<Target> with_feet_planted(Target other) {
+  return {{human::left_foot, {0.1, 0.07, 0}, 9}, {human::right_foot, {-0.1, 0.07, 0}, 9}, other};
+}
+
+void feet_stay_planted_however_absurd_the_target() {
+  for (double far : {2.0, 1e3, 1e30, 1e300}) {
+    for (Vec3 position : {Vec3{far, 1, 0}, {0, far, 0}, {0, -far, far}, {-far, far, -far}}) {
+      Solution solution = checked_solve({human::standing(), with_feet_planted({human::right_hand, position})});
+      CHECK(solution.shortfalls[0].distance < 1e-6 && solution.shortfalls[1].distance < 1e-6);
+    }
+  }
+}
+
 void bad_input_is_thrown_with_its_reason() {
   CHECK(refusal_of([] { Skeleton({Joint{}, Joint{7}}); }) ==
         "joint 1 needs an earlier joint as its parent, unless it's the first");
@@ -49,5 +62,6 @@ void bad_input_is_thrown_with_its_reason() {
 int main() {
   the_character_stands_where_it_is_placed();
   a_placed_character_reaches_a_target_in_the_world();
+  feet_stay_planted_however_absurd_the_target();
   bad_input_is_thrown_with_its_reason();
 }
