@@ -38,12 +38,17 @@ fn check_request(skeleton: Skeleton, request: Request) -> Request fails Problem 
   if not skeleton.fits(request.pose) { fail :bad_pose }
   if not cube(max_length).has(request.placement.at) { fail :bad_placement }
   turn = request.placement.turn.normalize() else fail :bad_placement
-  for index, target in request.targets {
-    if not 0 <= target.joint < skeleton.joints.size { fail :bad_target_joint(index) }
-    if not target.position.is_finite() { fail :bad_target(index) }
-  }
 
-  Request { ..request, placement: Transform { turn, at: request.placement.at } }
+  var targets = List<Target>()
+  for index, target in request.targets { targets.push(check_target(skeleton, target, index)) }
+  Request { placement: Transform { turn, at: request.placement.at }, pose: request.pose, targets }
+}
+
+fn check_target(skeleton: Skeleton, target: Target, index: Int) -> Target fails Problem {
+  if not 0 <= target.joint < skeleton.joints.size { fail :bad_target_joint(index) }
+  if not target.position.is_finite() { fail :bad_target(index) }
+  rotation = target.rotation else return target
+  Target { ..target, rotation: some(rotation.normalize() else fail :bad_target(index)) }
 }
 
 fn describe(skeleton: Skeleton, request: Request, pose: Pose) -> Solution {

@@ -98,13 +98,37 @@ test "a hand comes as close as it can around a pinned elbow" {
   expect is_near(solution.world[arm_hand].at, vec3(0.15, -0.3, 0.2), 1e-5)
 }
 
+test "a target's rotation is met where it can be, and never costs its position" {
+  // With the hand here and a right angle at the elbow, the arm can only swivel about this line.
+  position = vec3(0.0, -0.3, 0.25)
+  bent = Quat.from_rotation_vector(vec3(-pi / 2.0, 0.0, 0.0))
+  swiveled = Quat.from_rotation_vector(position / position.length() * 0.7).times(bent)
+  met = reach_with_arm([Target { ..hand_at(position), rotation: swiveled }]).shortfalls[0]
+  expect met.distance < 1e-7 and met.angle < 1e-6
+
+  tipped = Quat.from_rotation_vector(vec3(0.4, 0.0, 0.0)).times(bent)
+  missed = reach_with_arm([Target { ..hand_at(position), rotation: tipped }]).shortfalls[0]
+  expect missed.distance < 1e-7 and missed.angle.is_near(0.4, 1e-6)
+}
+
+test "a target's rotation has to be one" {
+  rotation = Quat { parts: [each(0.0, F64.nan()); 4] }
+  expect reach_with_arm([Target { ..hand_at(zero), rotation }]) fails :bad_target(0)
+}
+
 // About half are in reach on their own.
 fn random_targets(edit rng: random.Rng, skeleton: Skeleton) -> List<Target> {
   List.filled_by(1 + rng.below(4), _ => {
     joint = rng.below(skeleton.joints.size)
     reachable = skeleton.frames(random_pose(edit rng, skeleton))[joint].at
     position = reachable + random_vector(edit rng, cube([0.0, 0.0, 1.0, 1e9][rng.below(4)]))
-    Target { joint, position, rank: rng.below(3) }
+    turn = Quat.from_rotation_vector(random_vector(edit rng, cube(2.0)))
+    Target {
+      joint,
+      position,
+      rotation: if rng.below(3) == 0 { turn } else { none },
+      rank: rng.below(3),
+    }
   })
 }
 
@@ -114,13 +138,17 @@ test "a target does as well as it would with no lower ranks" (seed: Int, size: J
   (pose, targets) = (random_pose(edit rng, skeleton), random_targets(edit rng, skeleton))
   together = solve(skeleton, Request { pose, targets })
 
-  for target in targets {
+  for index, target in targets {
     alone =
       solve(skeleton, Request { pose, targets: targets.filter(other => other.rank >= target.rank) })
     expect is_near(
       together.world[target.joint].at,
       alone.world[target.joint].at,
       2e-4 * skeleton.span,
+    )
+    expect together.shortfalls[index].angle.is_near(
+      target.shortfall(alone.world[target.joint]).angle,
+      3e-4,
     )
   }
 }

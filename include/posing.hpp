@@ -20,7 +20,7 @@ using Vec3 = posing_Vec3F64;       // {x, y, z}
 using Quat = posing_QuatF64;       // {x, y, z, w}
 using Transform = posing_PoseF64;  // {turn, at}
 using Range = posing_Range;        // {low, high}
-using Shortfall = posing_Shortfall;  // {distance}
+using Shortfall = posing_Shortfall;  // {distance, angle}
 
 inline constexpr Quat no_turn{{{0, 0, 0, 1}}};
 
@@ -44,6 +44,7 @@ struct Target {
   int joint;
   Vec3 position;  // In the world.
   int rank = 0;   // The greater rank wins.
+  std::optional<Quat> rotation{};
 };
 
 struct Request {
@@ -117,6 +118,7 @@ class Skeleton {
     posing_Target plain{};
     plain.joint = target.joint;
     plain.position = target.position;
+    plain.rotation = {target.rotation.has_value(), target.rotation.value_or(no_turn)};
     plain.rank = target.rank;
     return plain;
   }

@@ -26,6 +26,6 @@ export fn Problem.message(self) -> Text {
     :bad_placement => "the placement needs a position within 1e150 of 0, and a rotation"
     :bad_pose => "the pose needs a finite shift, and finite angles for each joint"
     :bad_target_joint(target) => "target {target} is for a joint that the skeleton doesn't have"
-    :bad_target(target) => "target {target} needs a finite position"
+    :bad_target(target) => "target {target} has a number that isn't finite, or a rotation of zeros"
   }
 }

@@ -34,12 +34,6 @@ const max_repairs = 4
 const first_damping = 1e-2
 const least_damping = 1e-7
 
-// Returns the cost of a miss. A small one costs half its square, so equal aims share a shortfall
-// evenly. A large one costs its length, so no goal pulls with a force over 1, however far it is.
-pub fn miss_cost(miss: Vec3) -> F64 { miss.length_squared() / (1.0 + softened_length(miss)) }
-
-fn softened_length(miss: Vec3) -> F64 { (1.0 + miss.length_squared()).sqrt() }
-
 type Descent {
   skeleton: read Skeleton,
   bounds: read Bounds,
@@ -107,7 +101,7 @@ fn Descent.rooms(self, stance: Stance) -> List<Room> {
 
 fn Descent.cost(self, stance: Stance) -> F64 {
   var cost = hold_weight * sum_of_squares(stance.slips) / 2.0
-  for aim in @objective.aims { cost += miss_cost(aim.miss(@skeleton, stance.frames)) }
+  for aim in @objective.aims { cost += aim.marker.cost(aim.miss(@skeleton, stance.frames)) }
   cost
 }
 
@@ -124,7 +118,7 @@ fn Descent.model(
   var model = @freedoms.damped(damping)
   for aim in @objective.aims {
     miss = aim.miss(@skeleton, stance.frames)
-    weight = 1.0 / softened_length(miss)
+    weight = 1.0 / aim.marker.softening(miss)
     linkage = @freedoms.linkage(aim.marker, stance.frames, motions)
     @freedoms.add_spring(edit model, linkage, Spring { weight, miss, force: miss * weight })
   }

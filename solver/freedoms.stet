@@ -134,11 +134,13 @@ pub fn Freedoms.linkage(self, marker: Marker, frames: [Transform], motions: [Mot
   value = marker.value(@skeleton, frames)
   levers = @shape.path(last).map(row => {
     motion = motions[row]
-    Lever {
-      row,
-      spin: motion.spin,
-      velocity: motion.spin.cross(value - motion.pivot) + motion.slide,
+    velocity = if marker.axis is none {
+      motion.spin.cross(value - motion.pivot) + motion.slide
+    } else {
+      motion.spin.cross(value)
     }
+
+    Lever { row, spin: motion.spin, velocity }
   })
 
   Linkage { levers }

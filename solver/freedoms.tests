@@ -13,7 +13,7 @@ test "a linkage predicts where a small step takes its marker" (seed: Int, size: 
   var rng = random.new(seed)
   skeleton = random_skeleton(edit rng, size)
   pose = random_pose(edit rng, skeleton)
-  marker = Marker { joint: size - 1 }
+  marker = Marker { joint: size - 1, axis: Axis.all.get(rng.below(6)) }
   freedoms = Freedoms(skeleton, [marker, Marker { joint: rng.below(size) }])
   step = freedoms.rows.map(_ => 1e-6 * (rng.float() - 0.5))
 

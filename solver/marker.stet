@@ -1,17 +1,32 @@
 // The solver sees every target as markers, which are vectors that move with a joint.
 
-import ../rig/geometry { Transform, Vec3 }
+import ../rig/geometry { Axis, Transform, Vec3 }
 import ../rig/skeleton { Skeleton }
 
-// A joint's position in the character's frame, measured in spans.
-pub data Marker { joint: Int }
+// Either a joint's position, measured in spans, or one of its axes. Both are in the character's
+// frame.
+pub data Marker { joint: Int, axis: Axis? = none }
 
 pub fn Marker.value(self, skeleton: Skeleton, frames: [Transform]) -> Vec3 {
-  frames[@joint].at / skeleton.span
+  frame = frames[@joint]
+  if @axis is some(axis) { frame.turn.rotate(axis.times(1.0)) } else { frame.at / skeleton.span }
 }
 
 // Returns the lowest joint whose angles move the marker, or none if only the root's shift does.
-pub fn Marker.carrier(self, skeleton: Skeleton) -> Int? { skeleton.joints[@joint].parent }
+pub fn Marker.carrier(self, skeleton: Skeleton) -> Int? {
+  if @axis is none { skeleton.joints[@joint].parent } else { @joint }
+}
+
+// Returns the cost of a miss. A small one costs half its square, so equal aims share a shortfall
+// evenly. A large one costs its length, so no position pulls with a force over 1, however far it
+// is.
+pub fn Marker.cost(self, miss: Vec3) -> F64 { miss.length_squared() / (1.0 + @softening(miss)) }
+
+// Returns how many times weaker than a plain spring's the pull is. The squares of a frame's three
+// axes' misses add up to a measure of its angle alone, so those aren't softened.
+pub fn Marker.softening(self, miss: Vec3) -> F64 {
+  if @axis is none { (1.0 + miss.length_squared()).sqrt() } else { 1.0 }
+}
 
 // A marker, and where it should be.
 pub data Aim { marker: Marker, goal: Vec3 }

@@ -1,6 +1,6 @@
 // Targets as the animator gives them, and as the solver sees them.
 
-import ../rig/geometry { Transform, Vec3 }
+import ../rig/geometry { Axis, Quat, Transform, Vec3 }
 import ../rig/skeleton { Skeleton }
 import ./marker { Aim, Marker }
 
@@ -8,17 +8,26 @@ import ./marker { Aim, Marker }
 pub data Target {
   joint: Int,
   position: Vec3,
+  // Which way the joint should face, as for a foot that's flat on the floor. It gives way to the
+  // positions of its own rank.
+  rotation: Quat? = none,
   // A target with a greater rank wins. Targets of equal rank share their shortfall.
   rank: Int = 0,
 }
 
 // How far a joint ended up from its target.
-pub data Shortfall { distance: F64 }
+pub data Shortfall {
+  distance: F64,
+  // In radians. It's 0 for a target that has no rotation.
+  angle: F64,
+}
 
 pub fn Target.shortfall(self, reached: Transform) -> Shortfall {
   // Unlike `length`, `hypot` doesn't overflow on a far target.
   gap = @position - reached.at
-  Shortfall { distance: gap.x.hypot(gap.y).hypot(gap.z) }
+  angle =
+    @rotation.map(wanted => wanted.inverse().times(reached.turn).to_rotation_vector().length())
+  Shortfall { distance: gap.x.hypot(gap.y).hypot(gap.z), angle: angle else 0.0 }
 }
 
 // Returns the groups of aims to serve, the most important first.
@@ -28,6 +37,8 @@ pub fn stages_of(targets: [Target], skeleton: Skeleton, placement: Transform) ->
   for rank in reverse ranks {
     equals = targets.filter(target => target.rank == rank)
     stages.push(equals.map(target => target.position_aim(skeleton, placement)))
+    rotations = equals.flat_map(target => target.rotation_aims(placement))
+    if not rotations.is_empty() { stages.push(rotations) }
   }
 
   stages
@@ -48,4 +59,12 @@ fn Target.position_aim(self, skeleton: Skeleton, placement: Transform) -> Aim {
 
   goal = (root + placement.turn.inverse().rotate(away)) / skeleton.span
   Aim { marker: Marker { joint: @joint }, goal }
+}
+
+fn Target.rotation_aims(self, placement: Transform) -> List<Aim> {
+  turn = placement.turn.inverse().times(@rotation else return [])
+  Axis.all.map(axis => Aim {
+    marker: Marker { joint: @joint, axis },
+    goal: turn.rotate(axis.times(1.0)),
+  })
 }

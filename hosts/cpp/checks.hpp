@@ -92,6 +92,8 @@ inline void check_solution(const std::vector<Joint> &joints, Range travel, const
     const Target &target = request.targets[index];
     double gap = distance(drawn[target.joint].at, target.position);
     CHECK(std::abs(solution.shortfalls[index].distance - gap) <= 1e-9 * (1 + gap));
+    double angle = target.rotation ? angle_between(drawn[target.joint].turn, *target.rotation) : 0;
+    CHECK(std::abs(solution.shortfalls[index].angle - angle) < 1e-9);
   }
 }
 

@@ -38,7 +38,9 @@ void a_placed_character_reaches_a_target_in_the_world() {
 }
 
 std::vector<Target> with_feet_planted(Target other) {
-  return {{human::left_foot, {0.1, 0.07, 0}, 9}, {human::right_foot, {-0.1, 0.07, 0}, 9}, other};
+  return {{human::left_foot, {0.1, 0.07, 0}, 9, no_turn},
+          {human::right_foot, {-0.1, 0.07, 0}, 9, no_turn},
+          other};
 }
 
 void feet_stay_planted_however_absurd_the_target() {
@@ -46,6 +48,7 @@ void feet_stay_planted_however_absurd_the_target() {
     for (Vec3 position : {Vec3{far, 1, 0}, {0, far, 0}, {0, -far, far}, {-far, far, -far}}) {
       Solution solution = checked_solve({human::standing(), with_feet_planted({human::right_hand, position})});
       CHECK(solution.shortfalls[0].distance < 1e-6 && solution.shortfalls[1].distance < 1e-6);
+      CHECK(solution.shortfalls[0].angle < 1e-6 && solution.shortfalls[1].angle < 1e-6);
     }
   }
 }
