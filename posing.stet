@@ -11,7 +11,7 @@ import ./solver/target { Shortfall, Target, stages_of }
 pub data Request {
   // Where the character's own frame is in the world. The solver never moves it.
   placement: Transform = Transform.identity(),
-  // The keyed pose.
+  // The keyed pose, which the solution stays as near to as the targets allow.
   pose: Pose,
   targets: List<Target> = [],
 }

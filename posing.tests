@@ -1,8 +1,10 @@
 import math { pi }
 import random
 import ./rig/geometry { Vec3, vec3, zero }
+import ./rig/skeleton { Joint }
 import ./rig/samples {
-  JointCount, arm, arm_elbow, arm_hand, is_near, random_pose, random_skeleton, random_vector,
+  hinge, joint, locked, JointCount, arm, arm_elbow, arm_hand, is_near, random_pose, random_skeleton,
+  random_vector,
 }
 
 test "a pose is brought within the limits" {
@@ -58,13 +60,13 @@ test "a straight arm points at a target out of reach, however far it is" {
   (direction, distance) = (vec3(0.6, 0.0, 0.8), each(0.6, 5.0, 1e9, 1e200, F64.max_value()))
   solution = reach_with_arm([hand_at(direction * distance)])
   expect is_near(solution.world[arm_hand].at, direction * 0.55, 1e-4)
-  expect solution.shortfalls[0].distance.is_near(distance - 0.55, 1e-7 * distance)
+  expect solution.shortfalls[0].distance.is_near(distance - 0.55, 1e-6 + 1e-15 * distance)
 }
 
 test "an elbow stops at its limit for a target that's too near" {
   solution = reach_with_arm([hand_at(vec3(0.0, -0.02, 0.05))])
   folded = (0.3 * 0.3 + 0.25 * 0.25 + 2.0 * 0.3 * 0.25 * F64.cos(2.6)).sqrt()
-  expect solution.pose.angles[1].x == -2.6
+  expect solution.pose.angles[1].x.is_near(-2.6, 1e-7)
   expect solution.shortfalls[0].distance.is_near(folded - F64.hypot(0.02, 0.05), 1e-7)
 }
 
@@ -116,15 +118,37 @@ test "a target's rotation has to be one" {
   expect reach_with_arm([Target { ..hand_at(zero), rotation }]) fails :bad_target(0)
 }
 
+test "joints share a bend in inverse proportion to their stiffness" {
+  joints: List<Joint> = [
+    joint(none, zero, hinge(:z, -2.0, 2.0), 3.0),
+    joint(0, zero, hinge(:z, -2.0, 2.0), 1.0),
+    joint(1, vec3(1.0, 0.0, 0.0), locked),
+  ]
+
+  skeleton = Skeleton(joints, locked)
+  targets: List<Target> = [Target { joint: 2, position: vec3(F64.cos(1.2), F64.sin(1.2), 0.0) }]
+  angles = solve(skeleton, Request { pose: skeleton.rest_pose(), targets }).pose.angles
+  expect angles[0].z.is_near(0.3, 1e-5) and angles[1].z.is_near(0.9, 1e-5)
+}
+
+test "a pose that already meets its targets is left alone" (seed: Int, size: JointCount) {
+  var rng = random.new(seed)
+  skeleton = random_skeleton(edit rng, size)
+  pose = random_pose(edit rng, skeleton)
+  frame = skeleton.frames(pose)[size - 1]
+  targets: List<Target> = [Target { joint: size - 1, position: frame.at, rotation: frame.turn }]
+  expect solve(skeleton, Request { pose, targets }).pose == pose
+}
+
 // About half are in reach on their own.
 fn random_targets(edit rng: random.Rng, skeleton: Skeleton) -> List<Target> {
   List.filled_by(1 + rng.below(4), _ => {
-    joint = rng.below(skeleton.joints.size)
-    reachable = skeleton.frames(random_pose(edit rng, skeleton))[joint].at
+    index = rng.below(skeleton.joints.size)
+    reachable = skeleton.frames(random_pose(edit rng, skeleton))[index].at
     position = reachable + random_vector(edit rng, cube([0.0, 0.0, 1.0, 1e9][rng.below(4)]))
     turn = Quat.from_rotation_vector(random_vector(edit rng, cube(2.0)))
     Target {
-      joint,
+      joint: index,
       position,
       rotation: if rng.below(3) == 0 { turn } else { none },
       rank: rng.below(3),

@@ -36,6 +36,7 @@ pub type Skeleton {
   // The length of the longest chain of bones below the root. The solver measures in these, so it
   // does the same in meters as in centimeters.
   pub readonly span: F64,
+  pub readonly greatest_stiffness: F64,
 }
 
 // Lengths get squared, and the squares have to fit in an F64.
@@ -47,9 +48,13 @@ export fn Skeleton.new(joints: [Joint], travel: Range) -> Skeleton fails Problem
   if joints.is_empty() { fail :no_joints }
   if not travel.is_within(max_length) { fail :bad_travel }
 
-  var checked = List<Joint>()
-  for index, joint in joints { checked.push(check_joint(joint, index)) }
-  Skeleton { joints: checked, travel, span: span_of(checked) }
+  var checked = List<Joint>(), greatest_stiffness = 0.0
+  for index, joint in joints {
+    checked.push(check_joint(joint, index))
+    greatest_stiffness = max(greatest_stiffness, joint.stiffness)
+  }
+
+  Skeleton { joints: checked, travel, span: span_of(checked), greatest_stiffness }
 }
 
 fn span_of(joints: [Joint]) -> F64 {

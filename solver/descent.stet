@@ -4,7 +4,7 @@
 import ../rig/geometry { Transform, Vec3, zero }
 import ../rig/skeleton { Pose, Skeleton }
 import ./bounds { Bounds }
-import ./freedoms { Freedoms, Linkage, Spring }
+import ./freedoms { Freedoms, Habit, Linkage, Spring }
 import ./marker { Aim, are_held }
 import ./quadratic { Quadratic, Room }
 
@@ -14,10 +14,11 @@ pub data Objective {
   aims: List<Aim>,
   // The markers that are at their goals, and have to stay there.
   holds: List<Aim>,
+  habits: List<Habit> = [],
 }
 
 // A hold is a very stiff spring. A rigid one would have no solution where its limb is straight.
-const hold_weight = 1e8
+const hold_weight = 1e9
 
 // A descent that hasn't settled after this many steps returns the best pose that it has found.
 const max_steps = 200
@@ -102,6 +103,7 @@ fn Descent.rooms(self, stance: Stance) -> List<Room> {
 fn Descent.cost(self, stance: Stance) -> F64 {
   var cost = hold_weight * sum_of_squares(stance.slips) / 2.0
   for aim in @objective.aims { cost += aim.marker.cost(aim.miss(@skeleton, stance.frames)) }
+  for habit in @objective.habits { cost += @freedoms.habit_cost(habit, stance.pose) }
   cost
 }
 
@@ -116,6 +118,7 @@ fn Descent.model(
 ) -> (Quadratic, List<Linkage>) {
   motions = @freedoms.motions(stance.pose, stance.frames)
   var model = @freedoms.damped(damping)
+  for habit in @objective.habits { @freedoms.add_habit(edit model, habit, stance.pose) }
   for aim in @objective.aims {
     miss = aim.miss(@skeleton, stance.frames)
     weight = 1.0 / aim.marker.softening(miss)

@@ -8,7 +8,12 @@ import ./quadratic { Quadratic, Room }
 import ./tree_matrix { Matrix, Shape }
 
 // One of a joint's angles, in radians, or with no joint, one part of the root's shift, in spans.
-data Freedom { joint: Int?, axis: Axis }
+data Freedom {
+  joint: Int?,
+  axis: Axis,
+  // As a share of the stiffest joint's. The shift has the root's.
+  stiffness: F64,
+}
 
 // Each freedom is a row of the search's equations.
 pub type Freedoms {
@@ -46,10 +51,11 @@ pub fn Freedoms.new(skeleton: Skeleton, markers: [Marker]) -> Freedoms {
 
 // Adds a chain of rows below `above`, and returns the chain's new end.
 fn Freedoms.add(edit self, joint: Int?, axes: [Axis], limits: Range, above: Int?) -> Int? {
+  stiffness = @skeleton.joints[joint else 0].stiffness / @skeleton.greatest_stiffness
   var last = above
   for axis in axes {
     if axis.of(limits.low) == axis.of(limits.high) { continue }
-    @rows.push(Freedom { joint, axis })
+    @rows.push(Freedom { joint, axis, stiffness })
     last = @shape.add_row(last)
   }
 
@@ -60,15 +66,30 @@ fn Freedoms.last_row(self, joint: Int?) -> Int? {
   if joint is some(index) { @last_rows[index] } else { @last_shift_row }
 }
 
-// Returns the pose's number for each row.
-pub fn Freedoms.values(self, pose: Pose) -> List<F64> {
+// Returns each row's number in one pose, less its number in another.
+fn Freedoms.gaps(self, pose: Pose, other: Pose) -> List<F64> {
   @rows.map(row => {
-    if row.joint is some(joint) {
-      row.axis.of(pose.angles[joint])
-    } else {
-      row.axis.of(pose.shift) / @skeleton.span
-    }
+    joint = row.joint else return row.axis.of(pose.shift - other.shift) / @skeleton.span
+    row.axis.of(pose.angles[joint] - other.angles[joint])
   })
+}
+
+// A pose to stay near. Each row is drawn to it by a spring of `weight` times the row's stiffness.
+pub data Habit { pose: Pose, weight: F64 }
+
+pub fn Freedoms.habit_cost(self, habit: Habit, pose: Pose) -> F64 {
+  var cost = 0.0
+  for index, gap in @gaps(pose, habit.pose) { cost += @rows[index].stiffness * gap * gap }
+  habit.weight * cost / 2.0
+}
+
+// Adds the change in the habit's cost, as a function of a step from the pose.
+pub fn Freedoms.add_habit(self, edit energy: Quadratic, habit: Habit, pose: Pose) {
+  for index, gap in @gaps(pose, habit.pose) {
+    weight = habit.weight * @rows[index].stiffness
+    energy.gradient[index] += weight * gap
+    energy.curvature.add_to_diagonal(index, weight)
+  }
 }
 
 // Returns how far each row can move from a pose that's within the bounds. An angle gets no more
@@ -103,10 +124,14 @@ pub fn Freedoms.moved(self, take pose: Pose, step: [F64]) -> Pose {
   moved
 }
 
-// Returns a function that only charges for a step's length, for terms to be added to.
+// Returns a function that only charges for a step's length, for terms to be added to. Stiff
+// rows cost more, so that a reach begins with the loose joints.
 pub fn Freedoms.damped(self, damping: F64) -> Quadratic {
   var curvature = Matrix.zeros(@shape)
-  for row in 0..@rows.size { curvature.add_to_diagonal(row, damping) }
+  for index, row in @rows {
+    curvature.add_to_diagonal(index, damping * (0.02 + row.stiffness))
+  }
+
   Quadratic { gradient: List.filled(@rows.size, 0.0), curvature }
 }
 
