@@ -140,6 +140,20 @@ test "a pose that already meets its targets is left alone" (seed: Int, size: Joi
   expect solve(skeleton, Request { pose, targets }).pose == pose
 }
 
+test "a straight arm bends for a target on its own line" {
+  expect reach_with_arm([hand_at(vec3(0.0, -0.4, 0.0))]).shortfalls[0].distance < 1e-7
+}
+
+test "a joint goes the long way around when a limit blocks the short way" {
+  skeleton = Skeleton(
+    [joint(none, zero, hinge(:z, -0.5, 5.0)), joint(0, vec3(1.0, 0.0, 0.0), locked)],
+    locked,
+  )
+  targets: List<Target> = [Target { joint: 1, position: vec3(F64.cos(4.5), F64.sin(4.5), 0.0) }]
+  solution = solve(skeleton, Request { pose: skeleton.rest_pose(), targets })
+  expect solution.pose.angles[0].z.is_near(4.5, 1e-6)
+}
+
 // About half are in reach on their own.
 fn random_targets(edit rng: random.Rng, skeleton: Skeleton) -> List<Target> {
   List.filled_by(1 + rng.below(4), _ => {

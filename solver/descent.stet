@@ -17,8 +17,17 @@ pub data Objective {
   habits: List<Habit> = [],
 }
 
-// A hold is a very stiff spring. A rigid one would have no solution where its limb is straight.
-const hold_weight = 1e9
+pub fn Objective.freedoms(self, skeleton: Skeleton) -> Freedoms {
+  Freedoms(skeleton, (@aims + @holds).map(aim => aim.marker))
+}
+
+// A hold is a spring, since a rigid one would have no solution where its limb is straight. The
+// weaker grips are for a start that's far from the holds, and only find roughly where to go.
+pub table Grip | weight: F64 | least_share: F64 {
+  loose        | 3.0         | 1e-3
+  snug         | 1e3         | 1e-4
+  firm         | 1e9         | 1e-12
+}
 
 // A descent that hasn't settled after this many steps returns the best pose that it has found.
 const max_steps = 200
@@ -26,9 +35,9 @@ const max_steps = 200
 // A longer step could leap to another way of reaching, with the elbow on the other side.
 const max_step_turn = 0.5
 
-// A step that's expected to gain less than this, or this share of the cost, isn't worth taking.
+// A step that's expected to gain less than this, or the grip's share of the cost, isn't worth
+// taking.
 const least_gain = 1e-17
-const least_share = 1e-12
 
 const max_repairs = 4
 
@@ -39,15 +48,21 @@ type Descent {
   skeleton: read Skeleton,
   bounds: read Bounds,
   objective: read Objective,
+  grip: Grip,
   freedoms: Freedoms,
 }
 
 // A pose, with its frames and how far each hold has slipped.
 data Stance { pose: Pose, frames: List<Transform>, slips: List<Vec3> }
 
-pub fn descend(skeleton: Skeleton, bounds: Bounds, objective: Objective, start: Pose) -> Pose {
-  freedoms = Freedoms(skeleton, (objective.aims + objective.holds).map(aim => aim.marker))
-  Descent { skeleton, bounds, objective, freedoms }.run(start)
+pub fn descend(
+  skeleton: Skeleton,
+  bounds: Bounds,
+  objective: Objective,
+  grip: Grip,
+  start: Pose,
+) -> Pose {
+  Descent { skeleton, bounds, objective, grip, freedoms: objective.freedoms(skeleton) }.run(start)
 }
 
 fn Descent.run(self, start: Pose) -> Pose {
@@ -61,16 +76,15 @@ fn Descent.run(self, start: Pose) -> Pose {
     }
 
     (cost, expected_gain) = (@cost(stance), -model.value_at(step))
-    if not expected_gain > least_gain + least_share * cost { break }
+    if not expected_gain > least_gain + @grip.least_share * cost { break }
 
     expected_slips =
       List.filled_by(linkages.size, hold => stance.slips[hold] + linkages[hold].movement(step))
     trial = @repaired(@moved(stance, step), expected_slips, expected_gain)
-    is_held = are_held(@objective.holds, @skeleton, trial.frames)
-    gain = if is_held { cost - @cost(trial) } else { 0.0 }
+    gain = if @lets_go(stance, trial) { 0.0 } else { cost - @cost(trial) }
     if gain > 0.0 {
       stance = trial
-      hold_forces = expected_slips.map(slip => slip * hold_weight)
+      hold_forces = expected_slips.map(slip => slip * @grip.weight)
     }
 
     damping = next_damping(damping, gain / expected_gain)
@@ -92,6 +106,12 @@ fn Descent.stance(self, wanted: Pose) -> Stance {
   Stance { pose, frames, slips }
 }
 
+fn Descent.lets_go(self, before: Stance, after: Stance) -> Bool {
+  @grip == :firm
+    and are_held(@objective.holds, @skeleton, before.frames)
+    and not are_held(@objective.holds, @skeleton, after.frames)
+}
+
 fn Descent.moved(self, stance: Stance, step: [F64]) -> Stance {
   @stance(@freedoms.moved(stance.pose, step))
 }
@@ -101,7 +121,7 @@ fn Descent.rooms(self, stance: Stance) -> List<Room> {
 }
 
 fn Descent.cost(self, stance: Stance) -> F64 {
-  var cost = hold_weight * sum_of_squares(stance.slips) / 2.0
+  var cost = @grip.weight * sum_of_squares(stance.slips) / 2.0
   for aim in @objective.aims { cost += aim.marker.cost(aim.miss(@skeleton, stance.frames)) }
   for habit in @objective.habits { cost += @freedoms.habit_cost(habit, stance.pose) }
   cost
@@ -128,7 +148,8 @@ fn Descent.model(
 
   linkages = @objective.holds.map(hold => @freedoms.linkage(hold.marker, stance.frames, motions))
   for hold, linkage in linkages {
-    spring = Spring { weight: hold_weight, miss: stance.slips[hold], force: hold_forces[hold] }
+    spring = Spring { weight: @grip.weight, miss: stance.slips[hold], force: hold_forces[hold] }
+
     @freedoms.add_spring(edit model, linkage, spring)
   }
 
@@ -146,7 +167,7 @@ fn Descent.repaired(
   var stance = trial
   for _ in 0..max_repairs {
     errors = List.filled_by(expected_slips.size, hold => stance.slips[hold] - expected_slips[hold])
-    if hold_weight * sum_of_squares(errors) <= 0.01 * expected_gain { break }
+    if @grip.weight * sum_of_squares(errors) <= 0.01 * expected_gain { break }
 
     // Damping that shrinks with the error is safe on a straight limb, and still converges quickly.
     var model = @freedoms.damped(0.01 * sum_of_squares(errors).sqrt() + 1e-12)

@@ -110,8 +110,8 @@ fn room_in(range: Range, value: Vec3, axis: Axis, unit: F64) -> Room {
 }
 
 // Returns the pose with each row changed by its part of the step.
-pub fn Freedoms.moved(self, take pose: Pose, step: [F64]) -> Pose {
-  var moved = pose
+pub fn Freedoms.moved(self, pose: Pose, step: [F64]) -> Pose {
+  var moved = copy pose
   for index, row in @rows {
     change = row.axis.times(step[index])
     if row.joint is some(joint) {
@@ -122,6 +122,16 @@ pub fn Freedoms.moved(self, take pose: Pose, step: [F64]) -> Pose {
   }
 
   moved
+}
+
+// Returns the pose with each angle that has a row moved by `change`, which is given its room.
+pub fn Freedoms.bent(self, bounds: Bounds, pose: Pose, change: fn(Room) -> F64) -> Pose {
+  var step = List<F64>()
+  for index, room in @rooms(bounds, pose, F64.infinity()) {
+    step.push(if @rows[index].joint is none { 0.0 } else { change(room) })
+  }
+
+  @moved(pose, step)
 }
 
 // Returns a function that only charges for a step's length, for terms to be added to. Stiff

@@ -1,4 +1,6 @@
 // Tests the built library from C++, on a whole character.
+#include <random>
+
 #include "checks.hpp"
 #include "human.hpp"
 
@@ -53,6 +55,34 @@ void feet_stay_planted_however_absurd_the_target() {
   }
 }
 
+Vec3 random_within(std::mt19937 &random, Range range) {
+  auto between = [&](double low, double high) { return low + (high - low) * (random() / 0x1p32); };
+  auto [low, high] = range;
+  return {between(low.x, high.x), between(low.y, high.y), between(low.z, high.z)};
+}
+
+Pose random_pose(std::mt19937 &random) {
+  Pose pose{random_within(random, human::travel), {}};
+  for (const Joint &joint : joints) pose.angles.push_back(random_within(random, joint.limits));
+  return pose;
+}
+
+// Returns targets that put the hands and feet where they are in a pose, so all can be met at once.
+std::vector<Target> targets_from(const Pose &pose) {
+  std::vector<Transform> world = checked_solve({pose}).world;
+  auto target = [&](int joint, int rank) { return Target{joint, world[joint].at, rank, world[joint].turn}; };
+  return {target(human::left_foot, 2), target(human::right_foot, 2), target(human::left_hand, 1),
+          target(human::right_hand, 0)};
+}
+
+void targets_that_some_pose_meets_are_met() {
+  std::mt19937 random(1);
+  for (int round = 0; round < 500; round++) {
+    Solution solution = checked_solve({human::standing(), targets_from(random_pose(random))});
+    for (Shortfall shortfall : solution.shortfalls) CHECK(shortfall.distance < 1e-6 && shortfall.angle < 1e-6);
+  }
+}
+
 void bad_input_is_thrown_with_its_reason() {
   CHECK(refusal_of([] { Skeleton({Joint{}, Joint{7}}); }) ==
         "joint 1 needs an earlier joint as its parent, unless it's the first");
@@ -66,5 +96,6 @@ int main() {
   the_character_stands_where_it_is_placed();
   a_placed_character_reaches_a_target_in_the_world();
   feet_stay_planted_however_absurd_the_target();
+  targets_that_some_pose_meets_are_met();
   bad_input_is_thrown_with_its_reason();
 }
