@@ -3,9 +3,10 @@
 import ./rig/geometry { Quat, Transform, cube }
 import ./rig/problem { Problem }
 import ./rig/skeleton { Pose, Skeleton, max_length }
-import ./solver/bounds { Bounds }
-import ./solver/search { search }
+import ./solver/bounds { Bounds, SpeedLimit }
+import ./solver/search { search_afresh }
 import ./solver/target { Shortfall, Target, stages_of }
+import ./solver/tracking { next_pose }
 
 // What the animator wants in one frame.
 pub data Request {
@@ -26,11 +27,34 @@ pub data Solution {
   shortfalls: List<Shortfall>,
 }
 
-// Poses a frame that stands alone, such as the first of a clip.
+// With this many, a human seldom misses the best pose, and a miss takes about 10 ms to give up on.
+const restarts = 12
+
+// Poses a frame that stands alone, such as the first of a clip. Two requests that are much alike
+// may get very different poses, so use a Follower for the frames after that.
 export fn solve(skeleton: Skeleton, request: Request) -> Solution fails Problem {
   checked = check_request(skeleton, request)
   stages = stages_of(checked.targets, skeleton, checked.placement)
-  describe(skeleton, checked, search(skeleton, Bounds.of(skeleton), stages, checked.pose))
+  describe(skeleton, checked, search_afresh(skeleton, stages, checked.pose, restarts))
+}
+
+// Poses the frames of a clip or a drag in order, so that each follows smoothly from the last.
+pub type Follower { skeleton: Skeleton, limit: SpeedLimit, pose: Pose }
+
+// `start` is the pose before the first frame. It's brought within the limits.
+export fn Follower.new(skeleton: Skeleton, start: Pose, limit: SpeedLimit) -> Follower
+    fails Problem {
+  if not skeleton.fits(start) { fail :bad_pose }
+  if not (limit.turn > 0.0 and limit.shift > 0.0) { fail :bad_speed_limit }
+  Follower { skeleton, limit, pose: Bounds.of(skeleton).nearest(start) }
+}
+
+// Poses the next frame. A request that's refused changes nothing.
+export fn Follower.next(edit self, request: Request) -> Solution fails Problem {
+  checked = check_request(@skeleton, request)
+  stages = stages_of(checked.targets, @skeleton, checked.placement)
+  @pose = next_pose(@skeleton, @limit, @pose, stages, Bounds.of(@skeleton).nearest(checked.pose))
+  describe(@skeleton, checked, @pose)
 }
 
 // Returns the request with its quaternions scaled to a length of 1.

@@ -190,3 +190,65 @@ test "a target does as well as it would with no lower ranks" (seed: Int, size: J
     )
   }
 }
+
+const gentle = SpeedLimit { turn: 0.1, shift: 0.02 }
+
+fn largest_turn(before: Pose, after: Pose) -> F64 {
+  var largest = 0.0
+  for index, angles in after.angles {
+    largest = max(largest, (angles - before.angles[index]).max_abs_component())
+  }
+
+  largest
+}
+
+test "a target that jumps is caught up with at the speed limit" {
+  request = Request { pose: arm().rest_pose(), targets: [hand_at(vec3(0.0, 0.1, 0.4))] }
+  var follower = Follower(arm(), request.pose, gentle)
+  first = follower.next(request)
+  expect largest_turn(request.pose, first.pose).is_near(0.1, 1e-6)
+  expect first.shortfalls[0].distance > 0.5
+
+  for _ in 0..20 { _ = follower.next(request) }
+  expect follower.next(request).shortfalls[0].distance < 1e-6
+}
+
+test "an elbow keeps its side as the hand goes out of reach and comes back" {
+  pose = Pose { shift: zero, angles: [vec3(0.0, 0.8, 0.0), vec3(-1.0, 0.0, 0.0), zero] }
+  start = arm().frames(pose)
+  var follower = Follower(arm(), pose, gentle), previous = copy pose
+  for frame in 0..=100 {
+    position = start[arm_hand].at * (1.0 + 0.3 * F64.sin(pi * F64(frame) / 100.0))
+    solution = follower.next(Request { pose, targets: [hand_at(position)] })
+    expect solution.shortfalls[0].distance < max(position.length() - 0.55, 0.0) + 0.01
+    expect solution.pose.angles[0].y.is_near(0.8, 0.2)
+    expect largest_turn(previous, solution.pose) <= 0.1 + 1e-12
+    previous = solution.pose
+  }
+
+  expect is_near(arm().frames(previous)[arm_elbow].at, start[arm_elbow].at, 0.01)
+}
+
+test "a straight arm follows a target along its own line, however low the speed limit" {
+  (turn, frames) = each((0.1, 30), (0.02, 120))
+  var follower = Follower(arm(), arm().rest_pose(), SpeedLimit { ..gentle, turn })
+  for frame in 0..=frames {
+    position = vec3(0.0, -0.55 + 0.03 * F64(frame) / F64(frames), 0.0)
+    solution = follower.next(Request { pose: arm().rest_pose(), targets: [hand_at(position)] })
+    expect solution.shortfalls[0].distance < 0.003
+  }
+}
+
+test "a follower needs a pose and a speed limit that mean something" {
+  bad = each(0.0, -1.0, F64.nan())
+  expect Follower(arm(), Pose { shift: zero, angles: [] }, gentle) fails :bad_pose
+  expect Follower(arm(), arm().rest_pose(), SpeedLimit {
+    ..gentle,
+    turn: bad,
+  }) fails :bad_speed_limit
+
+  expect Follower(arm(), arm().rest_pose(), SpeedLimit {
+    ..gentle,
+    shift: bad,
+  }) fails :bad_speed_limit
+}

@@ -21,6 +21,7 @@ using Quat = posing_QuatF64;       // {x, y, z, w}
 using Transform = posing_PoseF64;  // {turn, at}
 using Range = posing_Range;        // {low, high}
 using Shortfall = posing_Shortfall;  // {distance, angle}
+using SpeedLimit = posing_SpeedLimit;  // {turn, shift}, for each frame
 
 inline constexpr Quat no_turn{{{0, 0, 0, 1}}};
 
@@ -75,12 +76,64 @@ class Error : public std::invalid_argument {
   }
 };
 
+namespace detail {
+
+inline posing_Joint to_c(const Joint &joint) {
+  posing_Joint plain{};
+  plain.parent = {joint.parent.has_value(), joint.parent.value_or(0)};
+  plain.offset = joint.offset;
+  plain.rest = joint.rest;
+  plain.twist_axis = static_cast<posing_Axis>(joint.twist_axis);
+  plain.limits = joint.limits;
+  plain.stiffness = joint.stiffness;
+  return plain;
+}
+
+inline posing_Target to_c(const Target &target) {
+  posing_Target plain{};
+  plain.joint = target.joint;
+  plain.position = target.position;
+  plain.rotation = {target.rotation.has_value(), target.rotation.value_or(no_turn)};
+  plain.rank = target.rank;
+  return plain;
+}
+
+template <typename Plain, typename Item>
+std::vector<Plain> all_to_c(const std::vector<Item> &items) {
+  std::vector<Plain> plain;
+  for (const Item &item : items) plain.push_back(to_c(item));
+  return plain;
+}
+
+// A capacity of 0 tells the library that a list is only lent, so it won't write to it or free it.
+inline posing_Pose lend(const Pose &pose) {
+  return {pose.shift, {const_cast<Vec3 *>(pose.angles.data()), pose.angles.size(), 0}};
+}
+
+inline posing_Request lend(const Request &request, std::vector<posing_Target> &targets) {
+  return {request.placement, lend(request.pose), {targets.data(), targets.size(), 0}};
+}
+
+template <typename List>
+auto to_vector(const List &list) {
+  return std::vector(list.data, list.data + list.size);
+}
+
+inline Solution receive(posing_SolutionOrProblem result) {
+  if (result.kind != posing_SolutionOrProblem_ok) throw Error(result.failed);
+  std::unique_ptr<posing_Solution, void (*)(posing_Solution *)> ok(&result.ok, posing_drop_Solution);
+  return {{ok->pose.shift, to_vector(ok->pose.angles)}, to_vector(ok->rotations),
+          to_vector(ok->world), to_vector(ok->shortfalls)};
+}
+
+}  // namespace detail
+
 // A skeleton never changes, so copies share it, and any number of threads may solve with it at once.
 class Skeleton {
  public:
   explicit Skeleton(const std::vector<Joint> &joints, const Range &travel = {})
       : joint_count_(joints.size()) {
-    auto plain = all_to_c<posing_Joint>(joints);
+    auto plain = detail::all_to_c<posing_Joint>(joints);
     auto result = posing_Skeleton_new({plain.data(), plain.size()}, &travel);
     if (result.kind != posing_SkeletonOrProblem_ok) throw Error(result.failed);
     handle_.reset(new posing_Skeleton(result.ok), [](posing_Skeleton *handle) {
@@ -97,62 +150,40 @@ class Skeleton {
 
   // Poses a frame that stands alone, such as the first of a clip.
   Solution solve(const Request &request) const {
-    auto targets = all_to_c<posing_Target>(request.targets);
-    posing_Request plain = lend(request, targets);
-    return receive(posing_solve(handle_.get(), &plain));
+    auto targets = detail::all_to_c<posing_Target>(request.targets);
+    posing_Request plain = detail::lend(request, targets);
+    return detail::receive(posing_solve(handle_.get(), &plain));
   }
 
  private:
-  static posing_Joint to_c(const Joint &joint) {
-    posing_Joint plain{};
-    plain.parent = {joint.parent.has_value(), joint.parent.value_or(0)};
-    plain.offset = joint.offset;
-    plain.rest = joint.rest;
-    plain.twist_axis = static_cast<posing_Axis>(joint.twist_axis);
-    plain.limits = joint.limits;
-    plain.stiffness = joint.stiffness;
-    return plain;
-  }
-
-  static posing_Target to_c(const Target &target) {
-    posing_Target plain{};
-    plain.joint = target.joint;
-    plain.position = target.position;
-    plain.rotation = {target.rotation.has_value(), target.rotation.value_or(no_turn)};
-    plain.rank = target.rank;
-    return plain;
-  }
-
-  template <typename Plain, typename Item>
-  static std::vector<Plain> all_to_c(const std::vector<Item> &items) {
-    std::vector<Plain> plain;
-    for (const Item &item : items) plain.push_back(to_c(item));
-    return plain;
-  }
-
-  // A capacity of 0 tells the library that a list is only lent, so it won't write to it or free it.
-  static posing_Pose lend(const Pose &pose) {
-    return {pose.shift, {const_cast<Vec3 *>(pose.angles.data()), pose.angles.size(), 0}};
-  }
-
-  static posing_Request lend(const Request &request, std::vector<posing_Target> &targets) {
-    return {request.placement, lend(request.pose), {targets.data(), targets.size(), 0}};
-  }
-
-  template <typename List>
-  static auto to_vector(const List &list) {
-    return std::vector(list.data, list.data + list.size);
-  }
-
-  static Solution receive(posing_SolutionOrProblem result) {
-    if (result.kind != posing_SolutionOrProblem_ok) throw Error(result.failed);
-    std::unique_ptr<posing_Solution, void (*)(posing_Solution *)> ok(&result.ok, posing_drop_Solution);
-    return {{ok->pose.shift, to_vector(ok->pose.angles)}, to_vector(ok->rotations),
-            to_vector(ok->world), to_vector(ok->shortfalls)};
-  }
+  friend class Follower;
 
   std::size_t joint_count_;
   std::shared_ptr<posing_Skeleton> handle_;
+};
+
+// Poses the frames of a clip or a drag in order. Only one thread may use it at a time.
+class Follower {
+ public:
+  Follower(const Skeleton &skeleton, const Pose &start, SpeedLimit limit) {
+    posing_Pose plain = detail::lend(start);
+    auto result = posing_Follower_new(skeleton.handle_.get(), &plain, &limit);
+    if (result.kind != posing_FollowerOrProblem_ok) throw Error(result.failed);
+    handle_ = result.ok;
+  }
+
+  Follower(const Follower &) = delete;
+  Follower &operator=(const Follower &) = delete;
+  ~Follower() { posing_drop_Follower(&handle_); }
+
+  Solution next(const Request &request) {
+    auto targets = detail::all_to_c<posing_Target>(request.targets);
+    posing_Request plain = detail::lend(request, targets);
+    return detail::receive(posing_Follower_next(&handle_, &plain));
+  }
+
+ private:
+  posing_Follower handle_;
 };
 
 }  // namespace posing

@@ -48,6 +48,12 @@ pub fn Range.nearest(self, value: Vec3) -> Vec3 {
   }
 }
 
+// Returns the part of the range that's within `extent` of a value in it, along every axis.
+pub fn Range.around(self, value: Vec3, extent: F64) -> Range {
+  reach = cube(extent)
+  Range { low: @nearest(value + reach.low), high: @nearest(value + reach.high) }
+}
+
 // A range with a NaN in it is empty too.
 pub fn Range.is_empty(self) -> Bool { not @has(@low) }
 

@@ -11,6 +11,7 @@ pub type Problem =
   | bad_pose
   | bad_target_joint(Int)
   | bad_target(Int)
+  | bad_speed_limit
 
 // Says what was wrong, for a person to read.
 export fn Problem.message(self) -> Text {
@@ -27,5 +28,6 @@ export fn Problem.message(self) -> Text {
     :bad_pose => "the pose needs a finite shift, and finite angles for each joint"
     :bad_target_joint(target) => "target {target} is for a joint that the skeleton doesn't have"
     :bad_target(target) => "target {target} has a number that isn't finite, or a rotation of zeros"
+    :bad_speed_limit => "a speed limit has to be above 0"
   }
 }

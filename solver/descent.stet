@@ -5,7 +5,7 @@ import ../rig/geometry { Transform, Vec3, zero }
 import ../rig/skeleton { Pose, Skeleton }
 import ./bounds { Bounds }
 import ./freedoms { Freedoms, Habit, Linkage, Spring }
-import ./marker { Aim, are_held }
+import ./marker { Aim, are_held, total_miss }
 import ./quadratic { Quadratic, Room }
 
 // What a descent is after.
@@ -20,6 +20,11 @@ pub data Objective {
 pub fn Objective.freedoms(self, skeleton: Skeleton) -> Freedoms {
   Freedoms(skeleton, (@aims + @holds).map(aim => aim.marker))
 }
+
+// The aims cost their total miss, and not its square, so even a small miss pulls with full force
+// and a habit can't keep a limb from a goal that's easy to reach. The corner that this would have
+// at no miss is rounded off over this many spans.
+const corner = 1e-4
 
 // A hold is a spring, since a rigid one would have no solution where its limb is straight. The
 // weaker grips are for a start that's far from the holds, and only find roughly where to go.
@@ -121,10 +126,10 @@ fn Descent.rooms(self, stance: Stance) -> List<Room> {
 }
 
 fn Descent.cost(self, stance: Stance) -> F64 {
-  var cost = @grip.weight * sum_of_squares(stance.slips) / 2.0
-  for aim in @objective.aims { cost += aim.marker.cost(aim.miss(@skeleton, stance.frames)) }
-  for habit in @objective.habits { cost += @freedoms.habit_cost(habit, stance.pose) }
-  cost
+  miss = total_miss(@objective.aims, @skeleton, stance.frames)
+  miss * miss / (miss.hypot(corner) + corner)
+    + @grip.weight * sum_of_squares(stance.slips) / 2.0
+    + @objective.habits.sum(habit => @freedoms.habit_cost(habit, stance.pose))
 }
 
 fn sum_of_squares(vectors: [Vec3]) -> F64 { vectors.sum(vector => vector.length_squared()) }
@@ -139,9 +144,13 @@ fn Descent.model(
   motions = @freedoms.motions(stance.pose, stance.frames)
   var model = @freedoms.damped(damping)
   for habit in @objective.habits { @freedoms.add_habit(edit model, habit, stance.pose) }
+
+  // The urgency is how fast the aims' cost grows with the sum of their markers' costs.
+  total = total_miss(@objective.aims, @skeleton, stance.frames)
+  urgency = total.hypot(1.0) / total.hypot(corner)
   for aim in @objective.aims {
     miss = aim.miss(@skeleton, stance.frames)
-    weight = 1.0 / aim.marker.softening(miss)
+    weight = urgency / aim.marker.softening(miss)
     linkage = @freedoms.linkage(aim.marker, stance.frames, motions)
     @freedoms.add_spring(edit model, linkage, Spring { weight, miss, force: miss * weight })
   }

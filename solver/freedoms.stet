@@ -74,19 +74,27 @@ fn Freedoms.gaps(self, pose: Pose, other: Pose) -> List<F64> {
   })
 }
 
-// A pose to stay near. Each row is drawn to it by a spring of `weight` times the row's stiffness.
-pub data Habit { pose: Pose, weight: F64 }
+// Returns `pose`, with each number that has a row taken from `other`.
+pub fn Freedoms.with_rows_from(self, pose: Pose, other: Pose) -> Pose {
+  @moved(pose, @gaps(other, pose))
+}
+
+// A pose to stay near. Each row is drawn to it by a spring, whose weight has one part that's
+// multiplied by the row's stiffness, and one that isn't.
+pub data Habit { pose: Pose, by_stiffness: F64 = 0.0, evenly: F64 = 0.0 }
+
+fn Habit.weight(self, row: Freedom) -> F64 { @by_stiffness * row.stiffness + @evenly }
 
 pub fn Freedoms.habit_cost(self, habit: Habit, pose: Pose) -> F64 {
   var cost = 0.0
-  for index, gap in @gaps(pose, habit.pose) { cost += @rows[index].stiffness * gap * gap }
-  habit.weight * cost / 2.0
+  for index, gap in @gaps(pose, habit.pose) { cost += habit.weight(@rows[index]) * gap * gap / 2.0 }
+  cost
 }
 
 // Adds the change in the habit's cost, as a function of a step from the pose.
 pub fn Freedoms.add_habit(self, edit energy: Quadratic, habit: Habit, pose: Pose) {
   for index, gap in @gaps(pose, habit.pose) {
-    weight = habit.weight * @rows[index].stiffness
+    weight = habit.weight(@rows[index])
     energy.gradient[index] += weight * gap
     energy.curvature.add_to_diagonal(index, weight)
   }

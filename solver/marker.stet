@@ -42,3 +42,9 @@ pub const max_slip = 1e-4
 pub fn are_held(holds: [Aim], skeleton: Skeleton, frames: [Transform]) -> Bool {
   holds.all(hold => hold.miss(skeleton, frames).length() <= max_slip)
 }
+
+// Returns how far the aims are from their goals, as one length. For one aim, it's the distance.
+pub fn total_miss(aims: [Aim], skeleton: Skeleton, frames: [Transform]) -> F64 {
+  cost = aims.sum(aim => aim.marker.cost(aim.miss(skeleton, frames)))
+  (cost * (cost + 2.0)).sqrt()
+}

@@ -6,64 +6,101 @@ import ../rig/skeleton { Pose, Skeleton }
 import ./bounds { Bounds }
 import ./descent { Grip, Objective, descend }
 import ./freedoms { Habit }
-import ./marker { Aim, are_held }
+import ./marker { Aim, are_held, total_miss }
 
-type Search {
-  skeleton: read Skeleton,
-  bounds: read Bounds,
-  pose: Pose,
-  // The markers of the stages so far, each with the place that its stage got it to.
-  holds: List<Aim> = [],
+// Groups of aims, the most important first.
+pub type Stages = List<List<Aim>>
+
+pub data Style {
+  // How many other starts a stage tries while it's short of its goals.
+  restarts: Int,
+  // What the pose is drawn to while a stage reaches for its goals.
+  drag: Habit? = none,
+  // What it's drawn to once they're all held.
+  relaxing: List<Habit> = [],
 }
 
-// Returns the pose that serves the stages best, from the first to the last.
-pub fn search(skeleton: Skeleton, bounds: Bounds, stages: [List<Aim>], keyed: Pose) -> Pose {
-  var state = Search { skeleton, bounds, pose: bounds.nearest(keyed) }
+// The keyed pose pulls gently, so that it barely stretches the holds.
+pub const keyed_weight = 0.01
+
+pub fn keyed_habit(keyed: Pose) -> Habit { Habit { pose: keyed, by_stiffness: keyed_weight } }
+
+// Returns the best pose that it finds for a frame with no other before it.
+pub fn search_afresh(skeleton: Skeleton, stages: Stages, keyed: Pose, restarts: Int) -> Pose {
+  bounds = Bounds.of(skeleton)
+  start = bounds.nearest(keyed)
+  search(skeleton, bounds, stages, start, Style { restarts, relaxing: [keyed_habit(start)] })
+}
+
+pub fn search(
+  skeleton: Skeleton,
+  bounds: Bounds,
+  stages: Stages,
+  start: Pose,
+  style: Style,
+) -> Pose {
+  var state = Search { skeleton, bounds, style, pose: bounds.nearest(start) }
   for aims in stages {
     state.reach(aims)
     state.hold(aims)
   }
 
-  state.relax(bounds.nearest(keyed))
+  state.relax()
   state.pose
 }
 
-// How many other starts a stage tries while it's short of its goals.
-const max_restarts = 12
+type Search {
+  skeleton: read Skeleton,
+  bounds: read Bounds,
+  style: read Style,
+  pose: Pose,
+  // The markers of the stages so far, each with the place that its stage got it to.
+  holds: List<Aim> = [],
+}
 
 // A miss that's under this many spans counts as none, and a restart has to gain more than this.
 const resolution = 1e-5
 
-// A descent can stop short of the best pose. A straight knee has no slope to tell it to bend, and
-// a shoulder can be at a limit that it should have gone around. So this tries other starts too.
 fn Search.reach(edit self, aims: [Aim]) {
   objective = Objective { aims, holds: @holds }
-  @pose = descend(@skeleton, @bounds, objective, :firm, @pose)
+  nearby = descend(@skeleton, @bounds, objective, :firm, @pose)
 
-  freedoms = objective.freedoms(@skeleton)
-  var rng = random.new(0)  // The seed is fixed, so the same request always gets the same pose.
-  for restart in 0..max_restarts {
-    if @error(aims, @pose) <= resolution { break }
-
-    // The first start is halfway between the limits, and the rest are anywhere between them.
-    var pose = freedoms.bent(@bounds, @pose, room => {
-      room.low + (room.high - room.low) * if restart == 0 { 0.5 } else { rng.float() }
-    })
-
-    for grip in Grip.all { pose = descend(@skeleton, @bounds, objective, grip, pose) }
-
-    if @error(aims, pose) < @error(aims, @pose) - resolution
-        and are_held(@holds, @skeleton, @skeleton.frames(pose)) {
-      @pose = pose
+  // Restarts are judged without the drag, which would keep a straight knee straight for good.
+  @pose = @better_by_restarts(objective, nearby) else {
+    if @style.drag is some(drag) {
+      descend(@skeleton, @bounds, Objective { ..objective, habits: [drag] }, :firm, @pose)
+    } else {
+      nearby
     }
   }
 }
 
-// Returns how far the aims are from their goals, as one length that grows with their cost.
-fn Search.error(self, aims: [Aim], pose: Pose) -> F64 {
-  frames = @skeleton.frames(pose)
-  cost = aims.sum(aim => aim.marker.cost(aim.miss(@skeleton, frames)))
-  (cost * (cost + 2.0)).sqrt()
+// A descent can stop short of the best pose. A straight knee has no slope to tell it to bend, and
+// a shoulder can be at a limit that it should have gone around. So this tries other starts, and
+// returns the best pose that they lead to, or none if none beats `nearby`.
+fn Search.better_by_restarts(self, objective: Objective, nearby: Pose) -> Pose? {
+  freedoms = objective.freedoms(@skeleton)
+  var best: Pose? = none
+  var least_miss = total_miss(objective.aims, @skeleton, @skeleton.frames(nearby))
+  var rng = random.new(0)  // The seed is fixed, so the same request always gets the same pose.
+  for restart in 0..@style.restarts {
+    if least_miss <= resolution { break }
+
+    // The first start is halfway between the bounds, and the rest are anywhere between them.
+    var pose = freedoms.bent(@bounds, nearby, room => {
+      room.low + (room.high - room.low) * if restart == 0 { 0.5 } else { rng.float() }
+    })
+
+    for grip in Grip.all { pose = descend(@skeleton, @bounds, objective, grip, pose) }
+    frames = @skeleton.frames(pose)
+    miss = total_miss(objective.aims, @skeleton, frames)
+    if miss < least_miss - resolution and are_held(@holds, @skeleton, frames) {
+      best = pose
+      least_miss = miss
+    }
+  }
+
+  best
 }
 
 fn Search.hold(edit self, aims: [Aim]) {
@@ -73,10 +110,7 @@ fn Search.hold(edit self, aims: [Aim]) {
   }
 }
 
-// The keyed pose pulls gently, so that it barely stretches the holds.
-const keyed_weight = 0.01
-
-fn Search.relax(edit self, keyed: Pose) {
-  habits: List<Habit> = [Habit { pose: keyed, weight: keyed_weight }]
-  @pose = descend(@skeleton, @bounds, Objective { aims: [], holds: @holds, habits }, :firm, @pose)
+fn Search.relax(edit self) {
+  objective = Objective { aims: [], holds: @holds, habits: @style.relaxing }
+  @pose = descend(@skeleton, @bounds, objective, :firm, @pose)
 }

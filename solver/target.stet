@@ -3,6 +3,7 @@
 import ../rig/geometry { Axis, Quat, Transform, Vec3 }
 import ../rig/skeleton { Skeleton }
 import ./marker { Aim, Marker }
+import ./search { Stages }
 
 // Where a joint should be, in the world.
 pub data Target {
@@ -30,8 +31,8 @@ pub fn Target.shortfall(self, reached: Transform) -> Shortfall {
   Shortfall { distance: gap.x.hypot(gap.y).hypot(gap.z), angle: angle else 0.0 }
 }
 
-// Returns the groups of aims to serve, the most important first.
-pub fn stages_of(targets: [Target], skeleton: Skeleton, placement: Transform) -> List<List<Aim>> {
+// Returns a stage for each rank's positions, followed by one for its rotations.
+pub fn stages_of(targets: [Target], skeleton: Skeleton, placement: Transform) -> Stages {
   var ranks = targets.map(target => target.rank).sorted(), stages = List<List<Aim>>()
   ranks.dedup()
   for rank in reverse ranks {
