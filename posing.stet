@@ -6,7 +6,7 @@ import ./rig/skeleton { Pose, Skeleton, max_length }
 import ./solver/bounds { Bounds, SpeedLimit }
 import ./solver/search { search_afresh }
 import ./solver/target { Shortfall, Target, stages_of }
-import ./solver/tracking { next_pose }
+import ./solver/tracking { Trail }
 
 // What the animator wants in one frame.
 pub data Request {
@@ -39,22 +39,22 @@ export fn solve(skeleton: Skeleton, request: Request) -> Solution fails Problem 
 }
 
 // Poses the frames of a clip or a drag in order, so that each follows smoothly from the last.
-pub type Follower { skeleton: Skeleton, limit: SpeedLimit, pose: Pose }
+pub type Follower { skeleton: Skeleton, limit: SpeedLimit, trail: Trail }
 
 // `start` is the pose before the first frame. It's brought within the limits.
 export fn Follower.new(skeleton: Skeleton, start: Pose, limit: SpeedLimit) -> Follower
     fails Problem {
   if not skeleton.fits(start) { fail :bad_pose }
   if not (limit.turn > 0.0 and limit.shift > 0.0) { fail :bad_speed_limit }
-  Follower { skeleton, limit, pose: Bounds.of(skeleton).nearest(start) }
+  Follower { skeleton, limit, trail: Trail { pose: Bounds.of(skeleton).nearest(start) } }
 }
 
 // Poses the next frame. A request that's refused changes nothing.
 export fn Follower.next(edit self, request: Request) -> Solution fails Problem {
   checked = check_request(@skeleton, request)
   stages = stages_of(checked.targets, @skeleton, checked.placement)
-  @pose = next_pose(@skeleton, @limit, @pose, stages, Bounds.of(@skeleton).nearest(checked.pose))
-  describe(@skeleton, checked, @pose)
+  @trail.advance(@skeleton, @limit, stages, Bounds.of(@skeleton).nearest(checked.pose))
+  describe(@skeleton, checked, @trail.pose)
 }
 
 // Returns the request with its quaternions scaled to a length of 1.

@@ -239,6 +239,21 @@ test "a straight arm follows a target along its own line, however low the speed 
   }
 }
 
+test "an animation that meets its own targets plays without delay" {
+  has_target = each(true, false)
+  var follower = Follower(arm(), swinging_arm(0), gentle)
+  for frame in 0..60 {
+    pose = swinging_arm(frame)
+    targets = if has_target { [hand_at(arm().frames(pose)[arm_hand].at)] } else { List<Target>() }
+    expect largest_turn(pose, follower.next(Request { pose, targets }).pose) < 1e-3
+  }
+}
+
+fn swinging_arm(frame: Int) -> Pose {
+  swing = F64.sin(F64(frame) / 15.0)
+  Pose { shift: zero, angles: [vec3(swing, swing, 0.2), vec3(-1.2 + 0.5 * swing, 0.0, 0.0), zero] }
+}
+
 test "a follower needs a pose and a speed limit that mean something" {
   bad = each(0.0, -1.0, F64.nan())
   expect Follower(arm(), Pose { shift: zero, angles: [] }, gentle) fails :bad_pose

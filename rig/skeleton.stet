@@ -29,6 +29,19 @@ pub data Pose {
   angles: List<Vec3>,
 }
 
+// Returns the pose with a share of the change between two others added to it.
+pub fn Pose.plus_change(self, from: Pose, to: Pose, share: F64 = 1.0) -> Pose {
+  require from.angles.size == @angles.size, to.angles.size == @angles.size
+
+  Pose {
+    shift: @shift + (to.shift - from.shift) * share,
+    angles: List.filled_by(
+      @angles.size,
+      joint => @angles[joint] + (to.angles[joint] - from.angles[joint]) * share,
+    ),
+  }
+}
+
 // A character's joints, which have been checked. It never changes, so threads can share one.
 pub type Skeleton {
   pub readonly joints: List<Joint>,

@@ -18,25 +18,31 @@ const max_drag = 0.1
 const full_speed_gap = 1.2
 const loose_joint_gap = 0.1
 
-// Returns the pose for the frame after `previous`, which is within the skeleton's limits.
-pub fn next_pose(
+// What one frame leaves for the next. Its poses are within the skeleton's limits.
+pub data Trail { pose: Pose, keyed: Pose? = none }
+
+// Moves on by one frame.
+pub fn Trail.advance(
+  edit self,
   skeleton: Skeleton,
   limit: SpeedLimit,
-  previous: Pose,
   stages: Stages,
   keyed: Pose,
-) -> Pose {
-  drag = Habit { pose: previous, evenly: min(full_speed_leverage / limit.turn, max_drag) }
+) {
+  drag = Habit { pose: @pose, evenly: min(full_speed_leverage / limit.turn, max_drag) }
+
+  // Only the solver's own corrections are eased, so the keyed animation keeps its timing.
   ease = Habit {
-    pose: previous,
+    pose: @pose.plus_change(@keyed else keyed, keyed),
     by_stiffness: keyed_weight * full_speed_gap / limit.turn,
     evenly: keyed_weight * loose_joint_gap / limit.turn,
   }
 
   // Joints that move no marker have nothing to solve, and go straight for the keyed pose.
   freedoms = Freedoms(skeleton, stages.flat_map(aims => aims.map(aim => aim.marker)))
-  start = freedoms.with_rows_from(keyed, previous)
+  start = freedoms.with_rows_from(keyed, @pose)
 
   style = Style { restarts: 1, drag, relaxing: [keyed_habit(keyed), ease] }
-  search(skeleton, Bounds.of(skeleton).around(previous, limit), stages, start, style)
+  @pose = search(skeleton, Bounds.of(skeleton).around(@pose, limit), stages, start, style)
+  @keyed = keyed
 }
