@@ -21,9 +21,8 @@ pub fn Objective.freedoms(self, skeleton: Skeleton) -> Freedoms {
   Freedoms(skeleton, (@aims + @holds).map(aim => aim.marker))
 }
 
-// The aims cost their total miss, and not its square, so even a small miss pulls with full force
-// and a habit can't keep a limb from a goal that's easy to reach. The corner that this would have
-// at no miss is rounded off over this many spans.
+// The aims cost their total miss, and not its square, so the last millimeter pulls as hard as the
+// first. The corner that this would have at no miss is rounded off over this many spans.
 const corner = 1e-4
 
 // A hold is a spring, since a rigid one would have no solution where its limb is straight. The

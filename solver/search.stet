@@ -14,7 +14,7 @@ pub type Stages = List<List<Aim>>
 pub data Style {
   // How many other starts a stage tries while it's short of its goals.
   restarts: Int,
-  // What the pose is drawn to while a stage reaches for its goals.
+  // What the pose is drawn to while a stage reaches for goals that it can't meet.
   drag: Habit? = none,
   // What it's drawn to once they're all held.
   relaxing: List<Habit> = [],
@@ -65,9 +65,11 @@ fn Search.reach(edit self, aims: [Aim]) {
   objective = Objective { aims, holds: @holds }
   nearby = descend(@skeleton, @bounds, objective, :firm, @pose)
 
-  // Restarts are judged without the drag, which would keep a straight knee straight for good.
+  // Drag can keep a straight knee from bending, so restarts are judged without it, and it's never
+  // applied to aims that can be met.
   @pose = @better_by_restarts(objective, nearby) else {
-    if @style.drag is some(drag) {
+    if @style.drag is some(drag)
+        and total_miss(aims, @skeleton, @skeleton.frames(nearby)) > resolution {
       descend(@skeleton, @bounds, Objective { ..objective, habits: [drag] }, :firm, @pose)
     } else {
       nearby
