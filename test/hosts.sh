@@ -1,5 +1,5 @@
 #!/bin/sh
-# Builds the library for C++, and runs the C++ tests. It runs in the package's folder.
+# Builds the library for C++, and runs the C++ tests and the demo. It runs in the package's folder.
 set -eu
 
 stet build --lib c posing.stet -o dist/c
@@ -11,3 +11,6 @@ compile() {
 
 compile tests
 dist/tests
+
+compile demo
+dist/demo dist/scenes.svg

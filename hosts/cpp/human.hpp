@@ -17,7 +17,7 @@ enum JointId {
 };
 
 constexpr int to_right = right_collar - left_collar;
-constexpr posing::Range travel{{-0.3, -0.7, -0.4}, {0.3, 0.1, 0.4}};
+constexpr posing::Range travel{{-0.3, -0.7, -0.4}, {0.3, 0.1, 0.2}};
 
 inline posing::Range degrees(Vec3 low, Vec3 high) {
   return {{low.x * degree, low.y * degree, low.z * degree},

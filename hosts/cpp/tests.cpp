@@ -2,7 +2,7 @@
 #include <random>
 
 #include "checks.hpp"
-#include "human.hpp"
+#include "scenes.hpp"
 
 using namespace checks;
 
@@ -40,9 +40,9 @@ void a_placed_character_reaches_a_target_in_the_world() {
 }
 
 std::vector<Target> with_feet_planted(Target other) {
-  return {{human::left_foot, {0.1, 0.07, 0}, 9, no_turn},
-          {human::right_foot, {-0.1, 0.07, 0}, 9, no_turn},
-          other};
+  std::vector<Target> targets = scenes::planted_feet();
+  targets.push_back(other);
+  return targets;
 }
 
 void feet_stay_planted_however_absurd_the_target() {
@@ -83,6 +83,74 @@ void targets_that_some_pose_meets_are_met() {
   }
 }
 
+double largest_change(Vec3 a, Vec3 b) {
+  return std::max({std::abs(a.x - b.x), std::abs(a.y - b.y), std::abs(a.z - b.z)});
+}
+
+std::vector<scenes::Frame> checked_play(const scenes::Scene &scene) {
+  std::vector<scenes::Frame> frames = scenes::play(skeleton, scene);
+  const Pose *before = &frames[0].solution.pose;
+  for (const auto &[request, solution] : frames) {
+    check_solution(joints, human::travel, request, solution);
+    CHECK(largest_change(solution.pose.shift, before->shift) <= scenes::speed_limit.shift + 1e-12);
+    for (std::size_t joint = 0; joint < joints.size(); joint++) {
+      CHECK(largest_change(solution.pose.angles[joint], before->angles[joint]) <= scenes::speed_limit.turn + 1e-12);
+    }
+    before = &solution.pose;
+  }
+  return frames;
+}
+
+// The hand that reaches for the door gets to about z = 1.32.
+constexpr double well_within_reach = 1.2;
+
+void the_scenes_meet_every_target_in_reach() {
+  for (const scenes::Scene &scene : scenes::all()) {
+    for (const auto &[request, solution] : checked_play(scene)) {
+      for (std::size_t index = 0; index < request.targets.size(); index++) {
+        bool is_in_reach = request.targets[index].position.z < well_within_reach;
+        CHECK(solution.shortfalls[index].distance < (is_in_reach ? 1e-6 : 0.19));
+        CHECK(solution.shortfalls[index].angle < 1e-6);
+      }
+    }
+  }
+}
+
+// Counts only the frames whose last target has a z under `max_z`.
+double largest_turn(const std::vector<scenes::Frame> &frames, double max_z = INFINITY) {
+  double largest = 0;
+  for (std::size_t frame = 1; frame < frames.size(); frame++) {
+    if (frames[frame].request.targets.back().position.z >= max_z) continue;
+    const Pose &before = frames[frame - 1].solution.pose, &after = frames[frame].solution.pose;
+    for (std::size_t joint = 0; joint < joints.size(); joint++) {
+      largest = std::max(largest, largest_change(before.angles[joint], after.angles[joint]));
+    }
+  }
+  return largest;
+}
+
+// A flip would run into the speed limit, and would be just as fast in a scene that's slowed down.
+// The very edge of a hand's reach doesn't slow down, as its last millimeters take a whole twist of
+// the chest.
+void the_scenes_are_smooth_without_the_speed_limit() {
+  for (const scenes::Scene &scene : scenes::all()) {
+    auto usual = checked_play(scene);
+    auto slow = checked_play({scene.name, scene.seconds * 10, [&](double time) { return scene.request_at(time / 10); }});
+    CHECK(largest_turn(usual) < 0.7 * scenes::speed_limit.turn);
+    CHECK(largest_turn(slow) < 0.9 * scenes::speed_limit.turn);
+    CHECK(largest_turn(slow, well_within_reach) < 0.2 * largest_turn(usual, well_within_reach));
+  }
+}
+
+void the_spine_leans_in_for_a_far_handle_and_straightens_afterward() {
+  std::vector<scenes::Frame> frames = checked_play({"reach", 8, scenes::reach});
+  auto lean = [&](double time) {
+    const auto &world = frames.at(time * scenes::frames_per_second).solution.world;
+    return world[human::neck].at.z - world[human::pelvis].at.z;
+  };
+  CHECK(lean(3.25) > 0.4 && std::abs(lean(8)) < 0.05);
+}
+
 void bad_input_is_thrown_with_its_reason() {
   CHECK(refusal_of([] { Skeleton({Joint{}, Joint{7}}); }) ==
         "joint 1 needs an earlier joint as its parent, unless it's the first");
@@ -97,5 +165,8 @@ int main() {
   a_placed_character_reaches_a_target_in_the_world();
   feet_stay_planted_however_absurd_the_target();
   targets_that_some_pose_meets_are_met();
+  the_scenes_meet_every_target_in_reach();
+  the_scenes_are_smooth_without_the_speed_limit();
+  the_spine_leans_in_for_a_far_handle_and_straightens_afterward();
   bad_input_is_thrown_with_its_reason();
 }
