@@ -46,7 +46,7 @@ export fn Follower.new(skeleton: Skeleton, start: Pose, limit: SpeedLimit) -> Fo
     fails Problem {
   if not skeleton.fits(start) { fail :bad_pose }
   if not (limit.turn > 0.0 and limit.shift > 0.0) { fail :bad_speed_limit }
-  Follower { skeleton, limit, trail: Trail { pose: Bounds.of(skeleton).nearest(start) } }
+  Follower { skeleton, limit, trail: Trail(Bounds.of(skeleton).nearest(start)) }
 }
 
 // Poses the next frame. A request that's refused changes nothing.

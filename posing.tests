@@ -254,6 +254,22 @@ fn swinging_arm(frame: Int) -> Pose {
   Pose { shift: zero, angles: [vec3(swing, swing, 0.2), vec3(-1.2 + 0.5 * swing, 0.0, 0.0), zero] }
 }
 
+test "a trapped limb finds its way around, within the speed limit, and then stays" {
+  skeleton = Skeleton(
+    [joint(none, zero, hinge(:z, -0.5, 5.0)), joint(0, vec3(1.0, 0.0, 0.0), locked)],
+    locked,
+  )
+  targets: List<Target> = [Target { joint: 1, position: vec3(F64.cos(4.5), F64.sin(4.5), 0.0) }]
+  request = Request { pose: skeleton.rest_pose(), targets }
+  var follower = Follower(skeleton, request.pose, gentle), previous = copy request.pose
+  for frame in 0..200 {
+    pose = follower.next(request).pose
+    expect largest_turn(previous, pose) <= 0.1 + 1e-12
+    if frame >= 150 { expect pose.angles[0].z.is_near(4.5, 1e-6) }
+    previous = pose
+  }
+}
+
 test "a follower needs a pose and a speed limit that mean something" {
   bad = each(0.0, -1.0, F64.nan())
   expect Follower(arm(), Pose { shift: zero, angles: [] }, gentle) fails :bad_pose

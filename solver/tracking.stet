@@ -2,8 +2,9 @@
 
 import ../rig/skeleton { Pose, Skeleton }
 import ./bounds { Bounds, SpeedLimit }
+import ./detour { Detour, any_stage_gains, fewest_frames, improved_stage, is_short }
 import ./freedoms { Freedoms, Habit }
-import ./search { Stages, Style, keyed_habit, keyed_weight, search }
+import ./search { Stages, Style, keyed_habit, keyed_weight, search, search_afresh }
 
 // A joint only turns at the speed limit if a radian would gain this many spans. Otherwise a body at
 // full stretch would thrash about for the last hair's breadth.
@@ -18,8 +19,20 @@ const max_drag = 0.1
 const full_speed_gap = 1.2
 const loose_joint_gap = 0.1
 
+// Looking for a detour takes as long as several frames do, so it's only done this often, and with
+// few restarts.
+const frames_between_looks = 10
+const restarts_in_a_look = 4
+
 // What one frame leaves for the next. Its poses are within the skeleton's limits.
-pub data Trail { pose: Pose, keyed: Pose? = none }
+pub type Trail {
+  pub readonly pose: Pose,
+  keyed: Pose? = none,
+  detour: Detour? = none,
+  frames_until_look: Int = 0,
+}
+
+pub fn Trail.new(start: Pose) -> Trail { Trail { pose: start } }
 
 // Moves on by one frame.
 pub fn Trail.advance(
@@ -29,20 +42,69 @@ pub fn Trail.advance(
   stages: Stages,
   keyed: Pose,
 ) {
-  drag = Habit { pose: @pose, evenly: min(full_speed_leverage / limit.turn, max_drag) }
+  frame = Frame { skeleton, limit, stages, keyed }
 
   // Only the solver's own corrections are eased, so the keyed animation keeps its timing.
+  last_keyed = @keyed else keyed
+  if edit @detour is some(detour) {
+    detour.end = frame.step(detour.end, detour.end.plus_change(last_keyed, keyed))
+    @pose = frame.glide(@pose, edit detour)
+    if detour.is_over() { @detour = none }
+  } else {
+    @pose = frame.step(@pose, @pose.plus_change(last_keyed, keyed))
+    if @frames_until_look > 0 {
+      @frames_until_look -= 1
+    } else if is_short(skeleton, stages, @pose) {
+      @detour = frame.find_detour(@pose)
+      @frames_until_look = frames_between_looks
+    }
+  }
+
+  @keyed = keyed
+}
+
+type Frame { skeleton: read Skeleton, limit: SpeedLimit, stages: read Stages, keyed: read Pose }
+
+fn Frame.freedoms(self) -> Freedoms {
+  Freedoms(@skeleton, @stages.flat_map(aims => aims.map(aim => aim.marker)))
+}
+
+// Returns this frame's pose. Where the targets leave a choice, it eases from `expected` toward the
+// keyed pose.
+fn Frame.step(self, previous: Pose, expected: Pose) -> Pose {
+  drag = Habit { pose: copy previous, evenly: min(full_speed_leverage / @limit.turn, max_drag) }
   ease = Habit {
-    pose: @pose.plus_change(@keyed else keyed, keyed),
-    by_stiffness: keyed_weight * full_speed_gap / limit.turn,
-    evenly: keyed_weight * loose_joint_gap / limit.turn,
+    pose: copy expected,
+    by_stiffness: keyed_weight * full_speed_gap / @limit.turn,
+    evenly: keyed_weight * loose_joint_gap / @limit.turn,
   }
 
   // Joints that move no marker have nothing to solve, and go straight for the keyed pose.
-  freedoms = Freedoms(skeleton, stages.flat_map(aims => aims.map(aim => aim.marker)))
-  start = freedoms.with_rows_from(keyed, @pose)
+  start = @freedoms().with_rows_from(@keyed, previous)
 
-  style = Style { restarts: 1, drag, relaxing: [keyed_habit(keyed), ease] }
-  @pose = search(skeleton, Bounds.of(skeleton).around(@pose, limit), stages, start, style)
-  @keyed = keyed
+  style = Style { restarts: 1, drag, relaxing: [keyed_habit(@keyed), ease] }
+  search(@skeleton, Bounds.of(@skeleton).around(previous, @limit), @stages, start, style)
+}
+
+fn Frame.glide(self, previous: Pose, edit detour: Detour) -> Pose {
+  // Joints that move no marker take no part, and keep to the keyed animation.
+  waypoint = @freedoms().with_rows_from(@keyed, detour.advance(@limit))
+  stages = detour.kept(@stages)
+  Frame { ..self, stages, keyed: waypoint }.step(previous, waypoint)
+}
+
+fn Frame.find_detour(self, pose: Pose) -> Detour? {
+  // A limb that's only behind will catch up by itself.
+  if any_stage_gains(@skeleton, @stages, pose, @step(pose, pose)) { return none }
+
+  end = search_afresh(@skeleton, @stages, @keyed, restarts_in_a_look)
+  detour = try Detour(@skeleton, @stages, pose, end)
+
+  // The targets that are kept may block the way, and then the limb would set out over and over. So
+  // this rehearses the detour at high speed.
+  brisk = Frame { ..self, limit: detour.brisk_limit(@limit) }
+  var reached = copy pose, rehearsal = copy detour
+  for _ in 0..fewest_frames { reached = brisk.glide(reached, edit rehearsal) }
+  _ = try improved_stage(@skeleton, @stages, pose, brisk.step(reached, reached))
+  detour
 }

@@ -142,6 +142,44 @@ void the_scenes_are_smooth_without_the_speed_limit() {
   }
 }
 
+void a_hand_that_is_led_behind_the_back_comes_around_with_the_feet_planted() {
+  auto frames = checked_play({"behind", 5, [](double time) {
+    Vec3 behind = scenes::mix({-0.4, 1.0, -0.3}, {0.5, 1.1, -0.3}, scenes::ramp(time, 0, 1));
+    Vec3 position = scenes::mix(behind, {0.6, 1.2, 0.6}, scenes::ramp(time, 1, 2));
+    return Request{human::standing(), with_feet_planted({human::right_hand, position})};
+  }});
+
+  double worst = 0;
+  for (const auto &[request, solution] : frames) {
+    CHECK(solution.shortfalls[0].distance < 1e-6 && solution.shortfalls[1].distance < 1e-6);
+    worst = std::max(worst, solution.shortfalls[2].distance);
+  }
+  CHECK(worst > 0.1);  // Otherwise it was never trapped.
+  CHECK(frames.back().solution.shortfalls[2].distance < 1e-6);
+}
+
+// Drags the hand between random places, most of them out of reach, and then holds it still.
+void a_wild_drag_ends_at_rest_and_near_the_best_pose() {
+  std::mt19937 random(2);
+  Range room{{-1.5, 0, -1}, {1.5, 2.3, 1.5}};
+  for (int round = 0; round < 40; round++) {
+    Vec3 from = random_within(random, room), to = random_within(random, room);
+    auto frames = checked_play({"drag", 5, [&](double time) {
+      Vec3 position = scenes::mix(from, to, scenes::ramp(time, 0, 2));
+      return Request{human::standing(), with_feet_planted({human::right_hand, position})};
+    }});
+
+    for (const auto &[request, solution] : frames) {
+      for (Shortfall foot : {solution.shortfalls[0], solution.shortfalls[1]}) CHECK(foot.distance < 1e-5 && foot.angle < 1e-5);
+    }
+
+    double shortfall = frames.back().solution.shortfalls[2].distance;
+    double best = checked_solve(frames.back().request).shortfalls[2].distance;
+    CHECK(shortfall - best < std::clamp(shortfall / 2, 0.01, 0.1));
+    CHECK(largest_turn({frames.end() - 30, frames.end()}) < 0.01);
+  }
+}
+
 void the_spine_leans_in_for_a_far_handle_and_straightens_afterward() {
   std::vector<scenes::Frame> frames = checked_play({"reach", 8, scenes::reach});
   auto lean = [&](double time) {
@@ -167,6 +205,8 @@ int main() {
   targets_that_some_pose_meets_are_met();
   the_scenes_meet_every_target_in_reach();
   the_scenes_are_smooth_without_the_speed_limit();
+  a_hand_that_is_led_behind_the_back_comes_around_with_the_feet_planted();
+  a_wild_drag_ends_at_rest_and_near_the_best_pose();
   the_spine_leans_in_for_a_far_handle_and_straightens_afterward();
   bad_input_is_thrown_with_its_reason();
 }
