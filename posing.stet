@@ -33,6 +33,11 @@ const restarts = 12
 // Poses a frame that stands alone, such as the first of a clip. Two requests that are much alike
 // may get very different poses, so use a Follower for the frames after that.
 export fn solve(skeleton: Skeleton, request: Request) -> Solution fails Problem {
+  claim succeeds == is_sound(skeleton, request)
+  claim if succeeds {
+    skeleton.allows(result.pose) and is_consistent(skeleton, result)
+  }
+
   checked = check_request(skeleton, request)
   stages = stages_of(checked.targets, skeleton, checked.placement)
   describe(skeleton, checked, search_afresh(skeleton, stages, checked.pose, restarts))
@@ -40,25 +45,68 @@ export fn solve(skeleton: Skeleton, request: Request) -> Solution fails Problem 
 
 // Poses the frames of a clip or a drag in order, so that each follows smoothly from the last.
 pub type Follower { skeleton: Skeleton, limit: SpeedLimit, trail: Trail }
+  claim @skeleton.allows(@trail.pose) and @limit.is_positive()
 
 // `start` is the pose before the first frame. It's brought within the limits.
 export fn Follower.new(skeleton: Skeleton, start: Pose, limit: SpeedLimit) -> Follower
     fails Problem {
+  claim succeeds == (skeleton.fits(start) and limit.is_positive())
+  claim if succeeds {
+    identical(result.skeleton, skeleton) and identical(result.limit, limit)
+  }
+
   if not skeleton.fits(start) { fail :bad_pose }
-  if not (limit.turn > 0.0 and limit.shift > 0.0) { fail :bad_speed_limit }
+  if not limit.is_positive() { fail :bad_speed_limit }
   Follower { skeleton, limit, trail: Trail(Bounds.of(skeleton).nearest(start)) }
 }
 
 // Poses the next frame. A request that's refused changes nothing.
 export fn Follower.next(edit self, request: Request) -> Solution fails Problem {
+  claim succeeds == is_sound(@skeleton, request)
+  claim if fails { identical(self, old self) }
+  claim identical(@skeleton, old @skeleton) and identical(@limit, old @limit)
+  claim if succeeds {
+    @skeleton.allows(result.pose) and is_consistent(@skeleton, result)
+  }
+
+  claim if succeeds {
+    @limit.allows(old @trail.pose, result.pose) and identical(@trail.pose, result.pose)
+  }
+
   checked = check_request(@skeleton, request)
   stages = stages_of(checked.targets, @skeleton, checked.placement)
   @trail.advance(@skeleton, @limit, stages, Bounds.of(@skeleton).nearest(checked.pose))
   describe(@skeleton, checked, @trail.pose)
 }
 
+// No target is too far to be accepted.
+spec fn is_sound(skeleton: Skeleton, request: Request) -> Bool {
+  skeleton.fits(request.pose)
+    and cube(max_length).has(request.placement.at)
+    and request.placement.turn.normalize() is not none
+    and every target in request.targets { is_sound_target(skeleton, target) }
+}
+
+spec fn is_sound_target(skeleton: Skeleton, target: Target) -> Bool {
+  0 <= target.joint < skeleton.joints.size
+    and target.position.is_finite()
+    and if target.rotation is some(rotation) { rotation.normalize() is not none }
+}
+
+// Whether the rotations that the tool draws with are those of the solution's angles.
+spec fn is_consistent(skeleton: Skeleton, solution: Solution) -> Bool {
+  joints = skeleton.joints
+  solution.rotations.size == joints.size
+    and solution.pose.angles.size == joints.size
+    and every index in 0..joints.size {
+      identical(solution.rotations[index], joints[index].rotation(solution.pose.angles[index]))
+    }
+}
+
 // Returns the request with its quaternions scaled to a length of 1.
 fn check_request(skeleton: Skeleton, request: Request) -> Request fails Problem {
+  claim succeeds == is_sound(skeleton, request)
+
   if not skeleton.fits(request.pose) { fail :bad_pose }
   if not cube(max_length).has(request.placement.at) { fail :bad_placement }
   turn = request.placement.turn.normalize() else fail :bad_placement

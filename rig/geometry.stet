@@ -39,19 +39,36 @@ pub fn Range.has(self, value: Vec3) -> Bool {
   @low.x <= value.x <= @high.x and @low.y <= value.y <= @high.y and @low.z <= value.z <= @high.z
 }
 
-// Returns the nearest value that's in the range.
+// Returns the nearest value that's in the range. Not even a NaN gets out, should a step overflow.
 pub fn Range.nearest(self, value: Vec3) -> Vec3 {
+  claim if not @is_empty() { @has(result) }
+  claim if @has(value) { result == value }
+
   Vec3 {
-    x: value.x.clamp(@low.x, @high.x),
-    y: value.y.clamp(@low.y, @high.y),
-    z: value.z.clamp(@low.z, @high.z),
+    x: value.x.max_ignoring_nan(@low.x).min_ignoring_nan(@high.x),
+    y: value.y.max_ignoring_nan(@low.y).min_ignoring_nan(@high.y),
+    z: value.z.max_ignoring_nan(@low.z).min_ignoring_nan(@high.z),
   }
 }
 
 // Returns the part of the range that's within `extent` of a value in it, along every axis.
 pub fn Range.around(self, value: Vec3, extent: F64) -> Range {
-  reach = cube(extent)
-  Range { low: @nearest(value + reach.low), high: @nearest(value + reach.high) }
+  spec is_sound = @has(value) and value.is_finite() and extent > 0.0
+
+  claim if is_sound { result.has(value) and @has(result.low) and @has(result.high) }
+  claim if is_sound {
+    is_step(value, result.low, extent) and is_step(value, result.high, extent)
+  }
+
+  reach = vec3(extent, extent, extent)
+  Range { low: @nearest(value - reach), high: @nearest(value + reach) }
+}
+
+// Whether no component changes by more than `extent`.
+pub spec fn is_step(from: Vec3, to: Vec3, extent: F64) -> Bool {
+  from.x - extent <= to.x <= from.x + extent
+    and from.y - extent <= to.y <= from.y + extent
+    and from.z - extent <= to.z <= from.z + extent
 }
 
 // A range with a NaN in it is empty too.

@@ -51,6 +51,18 @@ pub type Skeleton {
   pub readonly span: F64,
   pub readonly greatest_stiffness: F64,
 }
+  claim @travel.is_within(max_length)
+  claim every index, joint in @joints {
+    if joint.parent is some(parent) { 0 <= parent < index }
+  }
+  claim every joint in @joints { joint.limits.is_within(tau) }
+
+// Whether every angle is within its joint's limits, and the root is within its travel.
+pub spec fn Skeleton.allows(self, pose: Pose) -> Bool {
+  pose.angles.size == @joints.size
+    and @travel.has(pose.shift)
+    and every joint in 0..@joints.size { @joints[joint].limits.has(pose.angles[joint]) }
+}
 
 // Lengths get squared, and the squares have to fit in an F64.
 pub const max_length = 1e150
@@ -58,6 +70,15 @@ pub const max_length = 1e150
 // Checks a list of joints, in which parents come before their children. `travel` limits a pose's
 // shift, so a range of zeros holds the root in place.
 export fn Skeleton.new(joints: [Joint], travel: Range) -> Skeleton fails Problem {
+  // The bones and the limits are the caller's.
+  claim if succeeds {
+    identical(result.travel, travel)
+      and result.joints.size == joints.size
+      and every index in 0..joints.size {
+        identical(result.joints[index], Joint { ..joints[index], rest: result.joints[index].rest })
+      }
+  }
+
   if joints.is_empty() { fail :no_joints }
   if not travel.is_within(max_length) { fail :bad_travel }
 
@@ -141,6 +162,9 @@ pub fn Skeleton.fits(self, pose: Pose) -> Bool {
 // Returns each joint's frame, within the character's own.
 pub fn Skeleton.frames(self, pose: Pose) -> List<Transform> {
   require pose.angles.size == @joints.size
+
+  claim result.size == @joints.size
+  claim never panics
 
   base = Transform { turn: Quat.identity(), at: pose.shift }
   var frames = List<Transform>()

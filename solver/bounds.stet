@@ -1,17 +1,32 @@
 // The poses that a search may choose from.
 
-import ../rig/geometry { Range }
+import ../rig/geometry { Range, is_step }
 import ../rig/skeleton { Pose, Skeleton }
 
 pub data Bounds { shift: Range, angles: List<Range> }
 
+pub spec fn Bounds.allows(self, pose: Pose) -> Bool {
+  pose.angles.size == @angles.size
+    and @shift.has(pose.shift)
+    and every joint in 0..@angles.size { @angles[joint].has(pose.angles[joint]) }
+}
+
+pub spec fn Bounds.has_room(self) -> Bool {
+  not @shift.is_empty() and every range in @angles { not range.is_empty() }
+}
+
 pub fn Bounds.of(skeleton: Skeleton) -> Bounds {
+  claim result.has_room() and result.angles.size == skeleton.joints.size
+  claim every pose: Pose { result.allows(pose) == skeleton.allows(pose) }
+
   Bounds { shift: skeleton.travel, angles: skeleton.joints.map(joint => joint.limits) }
 }
 
 // Returns the nearest pose that's within the bounds.
 pub fn Bounds.nearest(self, pose: Pose) -> Pose {
   require pose.angles.size == @angles.size
+
+  claim if @has_room() { @allows(result) }
 
   Pose {
     shift: @shift.nearest(pose.shift),
@@ -27,15 +42,33 @@ pub data SpeedLimit {
   shift: F64,
 }
 
-// Returns the part of the bounds that's one frame from a pose within them.
-pub fn Bounds.around(self, pose: Pose, limit: SpeedLimit) -> Bounds {
-  require pose.angles.size == @angles.size
+pub spec fn SpeedLimit.allows(self, before: Pose, after: Pose) -> Bool {
+  after.angles.size == before.angles.size
+    and is_step(before.shift, after.shift, @shift)
+    and every joint in 0..before.angles.size {
+      is_step(before.angles[joint], after.angles[joint], @turn)
+    }
+}
 
+pub fn SpeedLimit.is_positive(self) -> Bool { @turn > 0.0 and @shift > 0.0 }
+
+// Returns the part of the skeleton's limits that's one frame from a pose within them.
+pub fn Bounds.around(skeleton: Skeleton, pose: Pose, limit: SpeedLimit) -> Bounds {
+  spec is_sound = skeleton.allows(pose) and limit.is_positive()
+
+  claim if is_sound { result.has_room() }
+  claim if is_sound {
+    every next: Pose {
+      if result.allows(next) { skeleton.allows(next) and limit.allows(pose, next) }
+    }
+  }
+
+  joints = skeleton.joints
   Bounds {
-    shift: @shift.around(pose.shift, limit.shift),
+    shift: skeleton.travel.around(pose.shift, limit.shift),
     angles: List.filled_by(
-      @angles.size,
-      joint => @angles[joint].around(pose.angles[joint], limit.turn),
+      joints.size,
+      joint => joints[joint].limits.around(pose.angles[joint], limit.turn),
     ),
   }
 }

@@ -5,7 +5,7 @@ import ../rig/geometry { Transform, Vec3, zero }
 import ../rig/skeleton { Pose, Skeleton }
 import ./bounds { Bounds }
 import ./freedoms { Freedoms, Habit, Linkage, Spring }
-import ./marker { Aim, are_held, total_miss }
+import ./marker { Aim, are_held, keeps, total_miss }
 import ./quadratic { Quadratic, Room }
 
 // What a descent is after.
@@ -66,13 +66,27 @@ pub fn descend(
   grip: Grip,
   start: Pose,
 ) -> Pose {
+  claim if bounds.allows(start) { bounds.allows(result) }
+  claim if grip == :firm and keeps(objective.holds, skeleton, start) {
+    keeps(objective.holds, skeleton, result)
+  }
+
   Descent { skeleton, bounds, objective, grip, freedoms: objective.freedoms(skeleton) }.run(start)
 }
 
 fn Descent.run(self, start: Pose) -> Pose {
-  var stance = @stance(start), damping = first_damping
+  spec must_keep = @grip == :firm and keeps(@objective.holds, @skeleton, start)
+
+  claim if @bounds.allows(start) { @bounds.allows(result) }
+  claim if must_keep { keeps(@objective.holds, @skeleton, result) }
+
+  var stance = @stance(copy start), damping = first_damping
   var hold_forces = List.filled(@objective.holds.size, zero)
   for _ in 0..max_steps {
+    invariant if @bounds.allows(start) { @bounds.allows(stance.pose) }
+    invariant @is_true_to_pose(stance)
+    invariant if must_keep { are_held(@objective.holds, @skeleton, stance.frames) }
+
     (model, linkages) = @model(stance, hold_forces, damping)
     step = model.lowest_point(@rooms(stance)) else {
       damping *= 4.0
@@ -103,8 +117,14 @@ fn next_damping(damping: F64, share_gained: F64) -> F64 {
   if share_gained > 0.2 { damping } else { damping * 4.0 }
 }
 
-fn Descent.stance(self, wanted: Pose) -> Stance {
-  pose = @bounds.nearest(wanted)
+spec fn Descent.is_true_to_pose(self, stance: Stance) -> Bool {
+  stance.pose.angles.size == @skeleton.joints.size
+    and identical(stance.frames, @skeleton.frames(stance.pose))
+}
+
+fn Descent.stance(self, take pose: Pose) -> Stance {
+  claim identical(result.pose, pose) and @is_true_to_pose(result)
+
   frames = @skeleton.frames(pose)
   slips = @objective.holds.map(hold => hold.miss(@skeleton, frames))
   Stance { pose, frames, slips }
@@ -117,7 +137,9 @@ fn Descent.lets_go(self, before: Stance, after: Stance) -> Bool {
 }
 
 fn Descent.moved(self, stance: Stance, step: [F64]) -> Stance {
-  @stance(@freedoms.moved(stance.pose, step))
+  claim @is_true_to_pose(result) and if @bounds.has_room() { @bounds.allows(result.pose) }
+
+  @stance(@bounds.nearest(@freedoms.moved(stance.pose, step)))
 }
 
 fn Descent.rooms(self, stance: Stance) -> List<Room> {
@@ -172,8 +194,17 @@ fn Descent.repaired(
   expected_slips: [Vec3],
   expected_gain: F64,
 ) -> Stance {
+  spec was_true = @is_true_to_pose(old trial)
+  spec was_allowed = @bounds.allows((old trial).pose)
+
+  claim if was_true { @is_true_to_pose(result) }
+  claim if was_allowed { @bounds.allows(result.pose) }
+
   var stance = trial
   for _ in 0..max_repairs {
+    invariant if was_true { @is_true_to_pose(stance) }
+    invariant if was_allowed { @bounds.allows(stance.pose) }
+
     errors = List.filled_by(expected_slips.size, hold => stance.slips[hold] - expected_slips[hold])
     if @grip.weight * sum_of_squares(errors) <= 0.01 * expected_gain { break }
 

@@ -134,12 +134,14 @@ pub fn Freedoms.moved(self, pose: Pose, step: [F64]) -> Pose {
 
 // Returns the pose with each angle that has a row moved by `change`, which is given its room.
 pub fn Freedoms.bent(self, bounds: Bounds, pose: Pose, change: fn(Room) -> F64) -> Pose {
+  claim if bounds.has_room() { bounds.allows(result) }
+
   var step = List<F64>()
   for index, room in @rooms(bounds, pose, F64.infinity()) {
     step.push(if @rows[index].joint is none { 0.0 } else { change(room) })
   }
 
-  @moved(pose, step)
+  bounds.nearest(@moved(pose, step))
 }
 
 // Returns a function that only charges for a step's length, for terms to be added to. Stiff

@@ -1,7 +1,7 @@
 // The solver sees every target as markers, which are vectors that move with a joint.
 
 import ../rig/geometry { Axis, Transform, Vec3 }
-import ../rig/skeleton { Skeleton }
+import ../rig/skeleton { Pose, Skeleton }
 
 // Either a joint's position, measured in spans, or one of its axes. Both are in the character's
 // frame.
@@ -41,6 +41,12 @@ pub const max_slip = 1e-4
 
 pub fn are_held(holds: [Aim], skeleton: Skeleton, frames: [Transform]) -> Bool {
   holds.all(hold => hold.miss(skeleton, frames).length() <= max_slip)
+}
+
+pub spec fn keeps(holds: [Aim], skeleton: Skeleton, pose: Pose) -> Bool {
+  pose.angles.size == skeleton.joints.size
+    and (every hold in holds { 0 <= hold.marker.joint < skeleton.joints.size })
+    and are_held(holds, skeleton, skeleton.frames(pose))
 }
 
 // Returns how far the aims are from their goals, as one length. For one aim, it's the distance.

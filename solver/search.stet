@@ -6,7 +6,7 @@ import ../rig/skeleton { Pose, Skeleton }
 import ./bounds { Bounds }
 import ./descent { Grip, Objective, descend }
 import ./freedoms { Habit }
-import ./marker { Aim, are_held, total_miss }
+import ./marker { Aim, are_held, keeps, total_miss }
 
 // Groups of aims, the most important first.
 pub type Stages = List<List<Aim>>
@@ -27,6 +27,8 @@ pub fn keyed_habit(keyed: Pose) -> Habit { Habit { pose: keyed, by_stiffness: ke
 
 // Returns the best pose that it finds for a frame with no other before it.
 pub fn search_afresh(skeleton: Skeleton, stages: Stages, keyed: Pose, restarts: Int) -> Pose {
+  claim skeleton.allows(result)
+
   bounds = Bounds.of(skeleton)
   start = bounds.nearest(keyed)
   search(skeleton, bounds, stages, start, Style { restarts, relaxing: [keyed_habit(start)] })
@@ -39,6 +41,8 @@ pub fn search(
   start: Pose,
   style: Style,
 ) -> Pose {
+  claim if bounds.has_room() { bounds.allows(result) }
+
   var state = Search { skeleton, bounds, style, pose: bounds.nearest(start) }
   for aims in stages {
     state.reach(aims)
@@ -57,6 +61,12 @@ type Search {
   // The markers of the stages so far, each with the place that its stage got it to.
   holds: List<Aim> = [],
 }
+  claim if @bounds.has_room() { @bounds.allows(@pose) }
+  // Nothing that's done for a lower rank draws a higher one's marker from its place.
+  claim every method except [hold] {
+    identical(@holds, old @holds)
+      and if keeps(@holds, @skeleton, old @pose) { keeps(@holds, @skeleton, @pose) }
+  }
 
 // A miss that's under this many spans counts as none, and a restart has to gain more than this.
 const resolution = 1e-5
@@ -77,15 +87,23 @@ fn Search.reach(edit self, aims: [Aim]) {
   }
 }
 
+spec fn Search.may_take(self, pose: Pose) -> Bool {
+  keeps(@holds, @skeleton, pose) and if @bounds.has_room() { @bounds.allows(pose) }
+}
+
 // A descent can stop short of the best pose. A straight knee has no slope to tell it to bend, and
 // a shoulder can be at a limit that it should have gone around. So this tries other starts, and
 // returns the best pose that they lead to, or none if none beats `nearby`.
 fn Search.better_by_restarts(self, objective: Objective, nearby: Pose) -> Pose? {
+  claim if result is some(pose) { @may_take(pose) }
+
   freedoms = objective.freedoms(@skeleton)
   var best: Pose? = none
   var least_miss = total_miss(objective.aims, @skeleton, @skeleton.frames(nearby))
   var rng = random.new(0)  // The seed is fixed, so the same request always gets the same pose.
   for restart in 0..@style.restarts {
+    invariant if best is some(found) { @may_take(found) }
+
     if least_miss <= resolution { break }
 
     // The first start is halfway between the bounds, and the rest are anywhere between them.

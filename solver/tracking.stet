@@ -42,6 +42,8 @@ pub fn Trail.advance(
   stages: Stages,
   keyed: Pose,
 ) {
+  claim may_follow(skeleton, limit, old @pose, @pose)
+
   frame = Frame { skeleton, limit, stages, keyed }
 
   // Only the solver's own corrections are eased, so the keyed animation keeps its timing.
@@ -63,6 +65,12 @@ pub fn Trail.advance(
   @keyed = keyed
 }
 
+spec fn may_follow(skeleton: Skeleton, limit: SpeedLimit, before: Pose, after: Pose) -> Bool {
+  if skeleton.allows(before) and limit.is_positive() {
+    skeleton.allows(after) and limit.allows(before, after)
+  }
+}
+
 type Frame { skeleton: read Skeleton, limit: SpeedLimit, stages: read Stages, keyed: read Pose }
 
 fn Frame.freedoms(self) -> Freedoms {
@@ -72,6 +80,8 @@ fn Frame.freedoms(self) -> Freedoms {
 // Returns this frame's pose. Where the targets leave a choice, it eases from `expected` toward the
 // keyed pose.
 fn Frame.step(self, previous: Pose, expected: Pose) -> Pose {
+  claim may_follow(@skeleton, @limit, previous, result)
+
   drag = Habit { pose: copy previous, evenly: min(full_speed_leverage / @limit.turn, max_drag) }
   ease = Habit {
     pose: copy expected,
@@ -83,10 +93,12 @@ fn Frame.step(self, previous: Pose, expected: Pose) -> Pose {
   start = @freedoms().with_rows_from(@keyed, previous)
 
   style = Style { restarts: 1, drag, relaxing: [keyed_habit(@keyed), ease] }
-  search(@skeleton, Bounds.of(@skeleton).around(previous, @limit), @stages, start, style)
+  search(@skeleton, Bounds.around(@skeleton, previous, @limit), @stages, start, style)
 }
 
 fn Frame.glide(self, previous: Pose, edit detour: Detour) -> Pose {
+  claim may_follow(@skeleton, @limit, previous, result)
+
   // Joints that move no marker take no part, and keep to the keyed animation.
   waypoint = @freedoms().with_rows_from(@keyed, detour.advance(@limit))
   stages = detour.kept(@stages)
