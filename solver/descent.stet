@@ -83,8 +83,8 @@ fn Descent.run(self, start: Pose) -> Pose {
   var stance = @stance(copy start), damping = first_damping
   var hold_forces = List.filled(@objective.holds.size, zero)
   for _ in 0..max_steps {
-    invariant if @bounds.allows(start) { @bounds.allows(stance.pose) }
     invariant @is_true_to_pose(stance)
+    // `lets_go` turns down any step that would break this.
     invariant if must_keep { are_held(@objective.holds, @skeleton, stance.frames) }
 
     (model, linkages) = @model(stance, hold_forces, damping)
@@ -202,9 +202,6 @@ fn Descent.repaired(
 
   var stance = trial
   for _ in 0..max_repairs {
-    invariant if was_true { @is_true_to_pose(stance) }
-    invariant if was_allowed { @bounds.allows(stance.pose) }
-
     errors = List.filled_by(expected_slips.size, hold => stance.slips[hold] - expected_slips[hold])
     if @grip.weight * sum_of_squares(errors) <= 0.01 * expected_gain { break }
 

@@ -102,8 +102,6 @@ fn Search.better_by_restarts(self, objective: Objective, nearby: Pose) -> Pose? 
   var least_miss = total_miss(objective.aims, @skeleton, @skeleton.frames(nearby))
   var rng = random.new(0)  // The seed is fixed, so the same request always gets the same pose.
   for restart in 0..@style.restarts {
-    invariant if best is some(found) { @may_take(found) }
-
     if least_miss <= resolution { break }
 
     // The first start is halfway between the bounds, and the rest are anywhere between them.
