@@ -25,7 +25,7 @@ export fn Problem.message(self) -> Text {
     :bad_stiffness(joint) => "joint {joint} needs a finite stiffness above 0"
     :bad_travel => "the root's travel has to go from low to high, within 1e150 of 0"
     :bad_placement => "the placement needs a position within 1e150 of 0, and a rotation"
-    :bad_pose => "the pose needs a finite shift, and finite angles for each joint"
+    :bad_pose => "the pose needs a finite shift, and finite angles or a rotation for each joint"
     :bad_target_joint(target) => "target {target} is for a joint that the skeleton doesn't have"
     :bad_target(target) => "target {target} has a number that isn't finite, or a rotation of zeros"
     :bad_speed_limit => "a speed limit has to be above 0"

@@ -128,6 +128,43 @@ pub fn Joint.rotation(self, angles: Vec3) -> Quat {
   @rest.times(Quat.from_rotation_vector(swing)).times(Quat.from_rotation_vector(angles - swing))
 }
 
+// Returns the angles for a rotation from the parent's frame, which has a length of 1. Angles that
+// are a full turn apart give the same rotation, so this picks the ones nearest to the limits.
+fn Joint.angles_for(self, rotation: Quat) -> Vec3 {
+  turn = @rest.inverse().times(rotation)
+  [x, y, z, real] = turn.parts
+  twist = @twist_axis.times(2.0 * @twist_axis.of(Vec3 { x, y, z }).atan2(real))
+  swing = @swing(turn.times(Quat.from_rotation_vector(-twist)).to_rotation_vector())
+
+  var best = swing + twist
+  for other_swing in [swing, swing - swing.normalize_or_zero() * tau] {
+    for turns in [0.0, -1.0, 1.0] {
+      angles = other_swing + twist + @twist_axis.times(turns * tau)
+      if @strain(angles) < @strain(best) { best = angles }
+    }
+  }
+
+  best
+}
+
+// Returns how far past the limits the angles are, plus a little for their size, to settle ties.
+fn Joint.strain(self, angles: Vec3) -> F64 {
+  (angles - @limits.nearest(angles)).length() + 1e-9 * angles.length()
+}
+
+// Converts a pose that's kept as each joint's rotation from its parent's frame, which is how a
+// Solution gives them.
+export fn Skeleton.pose_from_rotations(self, shift: Vec3, rotations: [Quat]) -> Pose fails Problem {
+  if rotations.size != @joints.size or not shift.is_finite() { fail :bad_pose }
+
+  var angles = List<Vec3>()
+  for index, joint in @joints {
+    angles.push(joint.angles_for(rotations[index].normalize() else fail :bad_pose))
+  }
+
+  Pose { shift, angles }
+}
+
 // Returns how fast the joint turns, and about what line of its parent's frame, as its angle on one
 // axis grows.
 pub fn Joint.spin(self, angles: Vec3, axis: Axis) -> Vec3 {

@@ -1,6 +1,10 @@
 import math { pi }
+import random
 import ./geometry { vec3 }
-import ./samples { arm, arm_elbow, arm_hand, arm_joints, hinge, is_near, locked }
+import ./samples {
+  JointCount, random_pose, random_skeleton, arm, arm_elbow, arm_hand, arm_joints, hinge, is_near,
+  locked,
+}
 
 fn arm_with_elbow(change: fn(edit Joint)) -> Skeleton {
   var joints = arm_joints()
@@ -24,6 +28,31 @@ test "a twist turns a swung limb about its own length" {
 test "a rest rotation turns the bones below it, and never scales them" {
   skeleton = arm_with_elbow((edit elbow) => { elbow.rest = Quat { parts: [0.0, 0.0, 3.0, 3.0] } })
   expect is_near(skeleton.frames(skeleton.rest_pose())[arm_hand].at, vec3(0.25, -0.3, 0.0))
+}
+
+test "a pose comes back from its rotations, of either sign" (seed: Int, size: JointCount) {
+  var rng = random.new(seed)
+  skeleton = random_skeleton(edit rng, size)
+  pose = random_pose(edit rng, skeleton)
+  rotations = List.filled_by(size, index => {
+    [x, y, z, real] = skeleton.joints[index].rotation(pose.angles[index]).parts
+    scale = [1.0, -1.0, 3.0][rng.below(3)]
+    Quat { parts: [x * scale, y * scale, z * scale, real * scale] }
+  })
+
+  back = skeleton.pose_from_rotations(pose.shift, rotations)
+  for index, angles in pose.angles { expect is_near(back.angles[index], angles, 1e-9) }
+}
+
+test "a hinge that goes past half a turn gets its own angle back" {
+  axis = each(Axis.all)
+  elbow = Joint { ..arm_joints()[arm_elbow], limits: hinge(axis, 0.0, 5.0) }
+  expect is_near(elbow.angles_for(elbow.rotation(axis.times(4.5))), axis.times(4.5))
+}
+
+test "rotations that mean nothing are refused" {
+  expect arm().pose_from_rotations(zero, [Quat.identity()]) fails :bad_pose
+  expect arm().pose_from_rotations(zero, [Quat { parts: [0.0; 4] }; 3]) fails :bad_pose
 }
 
 test "joints that don't form a tree are refused" {

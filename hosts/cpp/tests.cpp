@@ -75,6 +75,15 @@ std::vector<Target> targets_from(const Pose &pose) {
           target(human::right_hand, 0)};
 }
 
+void a_solution_can_be_keyed_from_its_rotations() {
+  std::mt19937 random(3);
+  Solution solution = checked_solve({random_pose(random)});
+  Pose keyed = skeleton.pose_from_rotations(solution.pose.shift, solution.rotations);
+  for (std::size_t joint = 0; joint < joints.size(); joint++) {
+    CHECK(distance(keyed.angles[joint], solution.pose.angles[joint]) < 1e-9);
+  }
+}
+
 void targets_that_some_pose_meets_are_met() {
   std::mt19937 random(1);
   for (int round = 0; round < 500; round++) {
@@ -193,7 +202,7 @@ void bad_input_is_thrown_with_its_reason() {
   CHECK(refusal_of([] { Skeleton({Joint{}, Joint{7}}); }) ==
         "joint 1 needs an earlier joint as its parent, unless it's the first");
   CHECK(refusal_of([] { skeleton.solve({}); }) ==
-        "the pose needs a finite shift, and finite angles for each joint");
+        "the pose needs a finite shift, and finite angles or a rotation for each joint");
 }
 
 }  // namespace
@@ -202,6 +211,7 @@ int main() {
   the_character_stands_where_it_is_placed();
   a_placed_character_reaches_a_target_in_the_world();
   feet_stay_planted_however_absurd_the_target();
+  a_solution_can_be_keyed_from_its_rotations();
   targets_that_some_pose_meets_are_met();
   the_scenes_meet_every_target_in_reach();
   the_scenes_are_smooth_without_the_speed_limit();
