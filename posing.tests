@@ -283,3 +283,82 @@ test "a follower needs a pose and a speed limit that mean something" {
     shift: bad,
   }) fails :bad_speed_limit
 }
+
+test "in a followed frame too, a target does as well as with no lower ranks" (
+  seed: Int,
+  size: JointCount,
+) {
+  var rng = random.new(seed)
+  skeleton = random_skeleton(edit rng, size)
+  (pose, targets) = (random_pose(edit rng, skeleton), random_targets(edit rng, skeleton))
+  start = Follower(skeleton, random_pose(edit rng, skeleton), gentle)
+  var follower = copy start
+  together = follower.next(Request { pose, targets })
+
+  for target in targets {
+    follower = copy start
+    alone =
+      follower.next(Request { pose, targets: targets.filter(other => other.rank >= target.rank) })
+    expect is_near(
+      together.world[target.joint].at,
+      alone.world[target.joint].at,
+      2e-4 * skeleton.span,
+    )
+  }
+}
+
+test "the unit of length makes no difference" {
+  scale = each(1e-9, 100.0, 1e100)
+  joints = arm().joints.map(each_joint => Joint { ..each_joint, offset: each_joint.offset * scale })
+  position = vec3(0.1, -0.2, 0.3)
+  scaled = solve(Skeleton(joints, locked), Request {
+    pose: arm().rest_pose(),
+    targets: [hand_at(position * scale)],
+  })
+
+  expect largest_turn(scaled.pose, reach_with_arm([hand_at(position)]).pose) < 1e-5
+}
+
+fn absurd_size(edit rng: random.Rng) -> F64 {
+  sizes = [5e-324, 1e-160, 1e-9, 1.0, 1.0, 1.0, 1e9, 1e149]
+  sizes[rng.below(sizes.size)]
+}
+
+test "no bone stretches, whatever sizes the numbers have" (seed: Int, size: JointCount) {
+  var rng = random.new(seed)
+  usual = random_skeleton(edit rng, size)
+  bone_scale = absurd_size(edit rng)
+  joints = usual.joints.map(each_joint => Joint {
+    ..each_joint,
+    offset: each_joint.offset * bone_scale,
+    stiffness: absurd_size(edit rng),
+  })
+
+  skeleton = Skeleton(joints, cube(absurd_size(edit rng)))
+  var pose = random_pose(edit rng, usual)
+  pose.angles[0] = pose.angles[0] * absurd_size(edit rng)
+  targets = random_targets(edit rng, usual)
+    .map(target => Target { ..target, position: target.position * absurd_size(edit rng) })
+
+  limit = SpeedLimit {
+    turn: absurd_size(edit rng),
+    shift: [1e-300, 1.0, F64.infinity()][rng.below(3)],
+  }
+
+  var follower = Follower(skeleton, pose, limit)
+  request = Request { pose, targets }
+  for solution in [solve(skeleton, request), follower.next(request), follower.next(request)] {
+    expect solution.shortfalls.all(
+      shortfall => shortfall.distance.is_finite() and shortfall.angle.is_finite()
+    )
+    expect solution.rotations.all(turn => turn.parts.sum(part => part * part).is_near(1.0, 1e-12))
+
+    // A position is only as exact as its own size allows.
+    rounding = 1e-12 * (solution.world[0].at.length() + skeleton.span)
+    for index, each_joint in joints {
+      parent = each_joint.parent else continue
+      bone = solution.world[index].at - solution.world[parent].at
+      expect bone.length().is_near(each_joint.offset.length(), rounding + 1e-150)
+    }
+  }
+}

@@ -1,4 +1,5 @@
 // Tests the built library from C++, on a whole character.
+#include <future>
 #include <random>
 
 #include "checks.hpp"
@@ -198,11 +199,45 @@ void the_spine_leans_in_for_a_far_handle_and_straightens_afterward() {
   CHECK(lean(3.25) > 0.4 && std::abs(lean(8)) < 0.05);
 }
 
+void threads_that_share_a_skeleton_get_the_same_poses() {
+  auto play_ladder = [] { return checked_play({"ladder", 2, scenes::ladder}).back().solution.pose; };
+  Pose alone = play_ladder();
+  std::vector<std::future<Pose>> threads;
+  for (int thread = 0; thread < 4; thread++) threads.push_back(std::async(std::launch::async, play_ladder));
+  for (auto &thread : threads) {
+    Pose pose = thread.get();
+    for (std::size_t joint = 0; joint < joints.size(); joint++) CHECK(distance(pose.angles[joint], alone.angles[joint]) == 0);
+  }
+}
+
+// The human gets a tail of 100 joints, and 10,000 more that stand for a face, hair and clothes.
+void a_large_rig_is_posed() {
+  std::vector<Joint> large = joints;
+  Range bendy = human::degrees({-20, -20, -20}, {20, 20, 20});
+  for (int link = 0; link < 100; link++) {
+    large.push_back({link == 0 ? human::pelvis : int(large.size()) - 1, {0, 0, -0.02}, bendy, Axis::z});
+  }
+  int tail_tip = large.size() - 1;
+  for (int extra = 0; extra < 10'000; extra++) large.push_back({extra % int(joints.size()), {0.01, 0, 0}, bendy});
+
+  Request request{human::standing(), with_feet_planted({tail_tip, {0.5, 1.8, -0.8}})};
+  request.pose.angles.resize(large.size());
+  Solution solution = Skeleton(large, human::travel).solve(request);
+  check_solution(large, human::travel, request, solution);
+  for (Shortfall shortfall : solution.shortfalls) CHECK(shortfall.distance < 1e-6);
+}
+
 void bad_input_is_thrown_with_its_reason() {
   CHECK(refusal_of([] { Skeleton({Joint{}, Joint{7}}); }) ==
         "joint 1 needs an earlier joint as its parent, unless it's the first");
   CHECK(refusal_of([] { skeleton.solve({}); }) ==
         "the pose needs a finite shift, and finite angles or a rotation for each joint");
+  CHECK(refusal_of([] { Follower(skeleton, human::standing(), {0, 0}); }) == "a speed limit has to be above 0");
+
+  Follower follower(skeleton, human::standing(), scenes::speed_limit);
+  CHECK(refusal_of([&] { follower.next({human::standing(), {{human::head, {0, NAN, 0}}}}); }) ==
+        "target 0 has a number that isn't finite, or a rotation of zeros");
+  CHECK(follower.next(scenes::reach(0)).shortfalls[0].distance < 1e-6);
 }
 
 }  // namespace
@@ -218,5 +253,7 @@ int main() {
   a_hand_that_is_led_behind_the_back_comes_around_with_the_feet_planted();
   a_wild_drag_ends_at_rest_and_near_the_best_pose();
   the_spine_leans_in_for_a_far_handle_and_straightens_afterward();
+  threads_that_share_a_skeleton_get_the_same_poses();
+  a_large_rig_is_posed();
   bad_input_is_thrown_with_its_reason();
 }
