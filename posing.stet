@@ -27,8 +27,8 @@ pub data Solution {
   shortfalls: List<Shortfall>,
 }
 
-// With this many, a human seldom misses the best pose, and a miss takes about 10 ms to give up on.
-const restarts = 12
+// With this many, a human seldom misses the best pose, and a miss takes about 15 ms to give up on.
+const restarts = 20
 
 // Poses a frame that stands alone, such as the first of a clip. Two requests that are much alike
 // may get very different poses, so use a Follower for the frames after that.

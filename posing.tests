@@ -1,6 +1,6 @@
 import math { pi }
 import random
-import ./rig/geometry { Vec3, vec3, zero }
+import ./rig/geometry { Range, Vec3, vec3, zero }
 import ./rig/skeleton { Joint }
 import ./rig/samples {
   hinge, joint, locked, JointCount, arm, arm_elbow, arm_hand, is_near, random_pose, random_skeleton,
@@ -361,4 +361,40 @@ test "no bone stretches, whatever sizes the numbers have" (seed: Int, size: Join
       expect bone.length().is_near(each_joint.offset.length(), rounding + 1e-150)
     }
   }
+}
+
+// Tries a grid of angles for two hinges in a plane, with bones of 0.6 and 0.4.
+fn least_distance_on_grid(first: Range, second: Range, x: F64, y: F64) -> F64 {
+  var least = F64.infinity()
+  for i in 0..=60 {
+    a = first.low.z + (first.high.z - first.low.z) * F64(i) / 60.0
+    for j in 0..=60 {
+      b = a + second.low.z + (second.high.z - second.low.z) * F64(j) / 60.0
+      least =
+        min(least, F64.hypot(0.6 * a.cos() + 0.4 * b.cos() - x, 0.6 * a.sin() + 0.4 * b.sin() - y))
+    }
+  }
+
+  least
+}
+
+test "no pose on a grid comes closer than the solution" (seed: Int) { compare_with_grid(seed) }
+
+test "the closest pose is found in a corner of the limits" { compare_with_grid(261993005064) }
+
+fn compare_with_grid(seed: Int) {
+  var rng = random.new(seed)
+  first = hinge(:z, -3.0 * rng.float(), 3.0 * rng.float())
+  second = hinge(:z, -3.0 * rng.float(), 3.0 * rng.float())
+  joints: List<Joint> = [
+    joint(none, zero, first),
+    joint(0, vec3(0.6, 0.0, 0.0), second),
+    joint(1, vec3(0.4, 0.0, 0.0), locked),
+  ]
+
+  skeleton = Skeleton(joints, locked)
+  (x, y) = (3.0 * rng.float() - 1.5, 3.0 * rng.float() - 1.5)
+  targets: List<Target> = [Target { joint: 2, position: vec3(x, y, 0.0) }]
+  solution = solve(skeleton, Request { pose: skeleton.rest_pose(), targets })
+  expect solution.shortfalls[0].distance <= least_distance_on_grid(first, second, x, y) + 1e-4
 }

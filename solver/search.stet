@@ -104,9 +104,11 @@ fn Search.better_by_restarts(self, objective: Objective, nearby: Pose) -> Pose? 
   for restart in 0..@style.restarts {
     if least_miss <= resolution { break }
 
-    // The first start is halfway between the bounds, and the rest are anywhere between them.
+    // The first start is halfway between the bounds. Of the rest, half are anywhere between them.
+    // The others are mostly on them, which is often where a target out of reach is nearest.
+    spread = if restart == 0 { 0.0 } else if restart % 2 == 1 { 1.0 } else { 3.0 }
     var pose = freedoms.bent(@bounds, nearby, room => {
-      room.low + (room.high - room.low) * if restart == 0 { 0.5 } else { rng.float() }
+      room.low + (room.high - room.low) * (0.5 + spread * (rng.float() - 0.5))
     })
 
     for grip in Grip.all { pose = descend(@skeleton, @bounds, objective, grip, pose) }
