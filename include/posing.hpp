@@ -150,7 +150,8 @@ class Skeleton {
 
   // Converts a pose that's kept as each joint's rotation from its parent's frame.
   Pose pose_from_rotations(Vec3 shift, const std::vector<Quat> &rotations) const {
-    auto result = posing_Skeleton_pose_from_rotations(handle_.get(), &shift, {rotations.data(), rotations.size()});
+    auto result =
+        posing_Skeleton_pose_from_rotations(handle_.get(), &shift, {rotations.data(), rotations.size()});
     if (result.kind != posing_PoseOrProblem_ok) throw Error(result.failed);
     std::unique_ptr<posing_Pose, void (*)(posing_Pose *)> ok(&result.ok, posing_drop_Pose);
     return {ok->shift, detail::to_vector(ok->angles)};

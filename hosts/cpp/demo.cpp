@@ -42,7 +42,8 @@ struct Cell {
   }
 
   void dot(Vec3 at, const char *color, int radius) const {
-    out << "<circle cx='" << x(at) << "' cy='" << y(at) << "' r='" << radius << "' fill='" << color << "'/>\n";
+    out << "<circle cx='" << x(at) << "' cy='" << y(at) << "' r='" << radius << "'"
+        << " fill='" << color << "'/>\n";
   }
 };
 
@@ -81,7 +82,8 @@ int main(int argc, char **argv) {
   for (const Scene &scene : all()) {
     auto start = std::chrono::steady_clock::now();
     std::vector<Frame> frames = play(skeleton, scene);
-    report(scene, frames, std::chrono::duration<double, std::milli>(std::chrono::steady_clock::now() - start).count());
+    std::chrono::duration<double, std::milli> elapsed = std::chrono::steady_clock::now() - start;
+    report(scene, frames, elapsed.count());
 
     for (int column = 0; column < pictures_per_scene; column++) {
       draw({svg, row, column}, scene, frames[column * (frames.size() - 1) / (pictures_per_scene - 1)]);

@@ -82,7 +82,9 @@ inline Request ladder(double time) {
   return request;
 }
 
-inline std::vector<Scene> all() { return {{"reach", 6, reach}, {"crouch", 4, crouch}, {"ladder", 4, ladder}}; }
+inline std::vector<Scene> all() {
+  return {{"reach", 6, reach}, {"crouch", 4, crouch}, {"ladder", 4, ladder}};
+}
 
 struct Frame {
   Request request;

@@ -49,7 +49,8 @@ std::vector<Target> with_feet_planted(Target other) {
 void feet_stay_planted_however_absurd_the_target() {
   for (double far : {2.0, 1e3, 1e30, 1e300}) {
     for (Vec3 position : {Vec3{far, 1, 0}, {0, far, 0}, {0, -far, far}, {-far, far, -far}}) {
-      Solution solution = checked_solve({human::standing(), with_feet_planted({human::right_hand, position})});
+      Solution solution =
+          checked_solve({human::standing(), with_feet_planted({human::right_hand, position})});
       CHECK(solution.shortfalls[0].distance < 1e-6 && solution.shortfalls[1].distance < 1e-6);
       CHECK(solution.shortfalls[0].angle < 1e-6 && solution.shortfalls[1].angle < 1e-6);
     }
@@ -89,7 +90,9 @@ void targets_that_some_pose_meets_are_met() {
   std::mt19937 random(1);
   for (int round = 0; round < 500; round++) {
     Solution solution = checked_solve({human::standing(), targets_from(random_pose(random))});
-    for (Shortfall shortfall : solution.shortfalls) CHECK(shortfall.distance < 1e-6 && shortfall.angle < 1e-6);
+    for (Shortfall shortfall : solution.shortfalls) {
+      CHECK(shortfall.distance < 1e-6 && shortfall.angle < 1e-6);
+    }
   }
 }
 
@@ -104,7 +107,8 @@ std::vector<scenes::Frame> checked_play(const scenes::Scene &scene) {
     check_solution(joints, human::travel, request, solution);
     CHECK(largest_change(solution.pose.shift, before->shift) <= scenes::speed_limit.shift + 1e-12);
     for (std::size_t joint = 0; joint < joints.size(); joint++) {
-      CHECK(largest_change(solution.pose.angles[joint], before->angles[joint]) <= scenes::speed_limit.turn + 1e-12);
+      CHECK(largest_change(solution.pose.angles[joint], before->angles[joint]) <=
+            scenes::speed_limit.turn + 1e-12);
     }
     before = &solution.pose;
   }
@@ -145,7 +149,8 @@ double largest_turn(const std::vector<scenes::Frame> &frames, double max_z = INF
 void the_scenes_are_smooth_without_the_speed_limit() {
   for (const scenes::Scene &scene : scenes::all()) {
     auto usual = checked_play(scene);
-    auto slow = checked_play({scene.name, scene.seconds * 10, [&](double time) { return scene.request_at(time / 10); }});
+    auto slow =
+        checked_play({scene.name, scene.seconds * 10, [&](double time) { return scene.request_at(time / 10); }});
     CHECK(largest_turn(usual) < 0.7 * scenes::speed_limit.turn);
     CHECK(largest_turn(slow) < 0.9 * scenes::speed_limit.turn);
     CHECK(largest_turn(slow, well_within_reach) < 0.2 * largest_turn(usual, well_within_reach));
@@ -180,7 +185,9 @@ void a_wild_drag_ends_at_rest_and_near_the_best_pose() {
     }});
 
     for (const auto &[request, solution] : frames) {
-      for (Shortfall foot : {solution.shortfalls[0], solution.shortfalls[1]}) CHECK(foot.distance < 1e-5 && foot.angle < 1e-5);
+      for (Shortfall foot : {solution.shortfalls[0], solution.shortfalls[1]}) {
+        CHECK(foot.distance < 1e-5 && foot.angle < 1e-5);
+      }
     }
 
     double shortfall = frames.back().solution.shortfalls[2].distance;
@@ -206,7 +213,9 @@ void threads_that_share_a_skeleton_get_the_same_poses() {
   for (int thread = 0; thread < 4; thread++) threads.push_back(std::async(std::launch::async, play_ladder));
   for (auto &thread : threads) {
     Pose pose = thread.get();
-    for (std::size_t joint = 0; joint < joints.size(); joint++) CHECK(distance(pose.angles[joint], alone.angles[joint]) == 0);
+    for (std::size_t joint = 0; joint < joints.size(); joint++) {
+      CHECK(distance(pose.angles[joint], alone.angles[joint]) == 0);
+    }
   }
 }
 
@@ -218,7 +227,9 @@ void a_large_rig_is_posed() {
     large.push_back({link == 0 ? human::pelvis : int(large.size()) - 1, {0, 0, -0.02}, bendy, Axis::z});
   }
   int tail_tip = large.size() - 1;
-  for (int extra = 0; extra < 10'000; extra++) large.push_back({extra % int(joints.size()), {0.01, 0, 0}, bendy});
+  for (int extra = 0; extra < 10'000; extra++) {
+    large.push_back({extra % int(joints.size()), {0.01, 0, 0}, bendy});
+  }
 
   Request request{human::standing(), with_feet_planted({tail_tip, {0.5, 1.8, -0.8}})};
   request.pose.angles.resize(large.size());
@@ -232,7 +243,8 @@ void bad_input_is_thrown_with_its_reason() {
         "joint 1 needs an earlier joint as its parent, unless it's the first");
   CHECK(refusal_of([] { skeleton.solve({}); }) ==
         "the pose needs a finite shift, and finite angles or a rotation for each joint");
-  CHECK(refusal_of([] { Follower(skeleton, human::standing(), {0, 0}); }) == "a speed limit has to be above 0");
+  CHECK(refusal_of([] { Follower(skeleton, human::standing(), {0, 0}); }) ==
+        "a speed limit has to be above 0");
 
   Follower follower(skeleton, human::standing(), scenes::speed_limit);
   CHECK(refusal_of([&] { follower.next({human::standing(), {{human::head, {0, NAN, 0}}}}); }) ==
