@@ -3,7 +3,10 @@
 ## Open questions about the spec
 - **What happens when "as close as it can" and "moves smoothly" disagree?** A target can cross
   a place where the closest pose is suddenly a very different one. Smoothness wins: the limb
-  takes several frames to get there, and the shortfall says how far behind it is.
+  takes several frames to get there, and the shortfall says how far behind it is. That goes for a
+  pinned foot too, if the tool carries the character off faster than the speed limit lets it keep up.
+- **Is the last millimeter of a reach worth any contortion?** It's taken to be. So at the very edge
+  of its reach, the body may twist at up to the speed limit, however slowly the target moves.
 - **What about targets of equal rank?** Neither wins. They share the shortfall.
 
 ## Rules that must always hold
@@ -14,3 +17,21 @@
 5. A target that moves smoothly gives a limb that moves smoothly. No elbow flips between frames.
 6. The shortfall that I'm told is the real gap between the limb and its target.
 7. Bad input is refused with a reason, and never takes the animation tool down.
+
+## Other rules
+- Within a rank, positions come first and rotations second. Both come before any lower rank.
+- Ranks are settled within each frame. A lower rank's past pulls can leave the body somewhere from
+  which a higher-ranked target that moves takes longer to catch.
+- A keyed pose that's past the limits is brought within them, and isn't refused.
+- A joint that moves no target takes its keyed angles. A Follower's speed limit applies to it too.
+- A Follower plays the keyed animation without delay, but eases its own corrections out, so a limb
+  may go on settling for a second or so after its target stops. A lower speed limit eases more slowly.
+- If a followed limb is trapped, and another pose would halve its shortfall (by at least 1% of the
+  longest chain of bones) or gain 10% of that chain, it lets go and glides there. Its shortfall may
+  grow on the way. Higher ranks keep their targets, and so does any limb that ends up where it is.
+  For a smaller gain, it stays.
+- Limits have to be within a full turn of 0, which catches most that were given in degrees. Offsets,
+  travel and a placement have to be within 1e150 of 0, since lengths get squared.
+- Quaternions needn't have a length of 1.
+- The same calls always give the same poses.
+- Nothing keeps a character balanced, or keeps its limbs out of its body or the scenery.

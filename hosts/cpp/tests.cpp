@@ -149,8 +149,8 @@ double largest_turn(const std::vector<scenes::Frame> &frames, double max_z = INF
 void the_scenes_are_smooth_without_the_speed_limit() {
   for (const scenes::Scene &scene : scenes::all()) {
     auto usual = checked_play(scene);
-    auto slow =
-        checked_play({scene.name, scene.seconds * 10, [&](double time) { return scene.request_at(time / 10); }});
+    auto slowed = [&](double time) { return scene.request_at(time / 10); };
+    auto slow = checked_play({scene.name, scene.seconds * 10, slowed});
     CHECK(largest_turn(usual) < 0.7 * scenes::speed_limit.turn);
     CHECK(largest_turn(slow) < 0.9 * scenes::speed_limit.turn);
     CHECK(largest_turn(slow, well_within_reach) < 0.2 * largest_turn(usual, well_within_reach));
