@@ -12,5 +12,8 @@ compile() {
 compile tests
 dist/tests
 
+compile drag_tests
+dist/drag_tests
+
 compile demo
 dist/demo dist/scenes.svg

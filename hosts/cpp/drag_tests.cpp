@@ -1,0 +1,49 @@
+// Tests that a hand that's dragged slowly is followed closely, by a body that moves calmly.
+#include "drags.hpp"
+
+using namespace drags;
+
+namespace {
+
+Drag in_frames(Vec3 from, Vec3 to, int frames, SpeedLimit limit = scenes::speed_limit) {
+  return {{from, to}, distance(from, to) / frames, limit};
+}
+
+bool is_good(const Outcome &outcome) { return outcome.is_calm() && outcome.keeps_up() && outcome.arrives(); }
+
+// Prints each drag that goes wrong, before it fails.
+std::vector<Outcome> check_all(const std::vector<Drag> &drags, bool (*passes)(const Outcome &) = is_good) {
+  std::vector<Outcome> outcomes = play_all(drags);
+  int failures = 0;
+  for (std::size_t index = 0; index < drags.size(); index++) {
+    const Outcome &outcome = outcomes[index];
+    if (passes(outcome)) continue;
+    failures++;
+    for (Vec3 place : drags[index].places) {
+      std::fprintf(stderr, "(%.3f, %.3f, %.3f) ", place.x, place.y, place.z);
+    }
+    std::fprintf(stderr, "moved %.1f mm, lagged %.1f, and ended %.1f short, where %.1f is possible\n",
+                 outcome.longest_move * 1000, outcome.lag * 1000, outcome.shortfall * 1000,
+                 outcome.least_shortfall * 1000);
+  }
+  CHECK(failures == 0);
+  return outcomes;
+}
+
+void things_are_picked_up_from_the_floor() {
+  Vec3 floor{-0.15, 0.1, 0.45};
+  auto outcomes = check_all({
+      in_frames(side, floor, 600),
+      in_frames(side, floor, 2400),
+      in_frames(side, floor, 600, no_limit),
+      in_frames(side, {0.01, 0.3, 0.28}, 348),
+      in_frames(side, {0.04, 0.14, 0.41}, 444),
+  });
+  for (const Outcome &outcome : outcomes) CHECK(outcome.shortfall <= 0.001);
+}
+
+}  // namespace
+
+int main() {
+  things_are_picked_up_from_the_floor();
+}

@@ -1,0 +1,105 @@
+// Drags the human's right hand slowly, with its feet pinned, and measures how it goes.
+#pragma once
+
+#include <atomic>
+#include <thread>
+
+#include "checks.hpp"
+#include "scenes.hpp"
+
+namespace drags {
+
+using namespace checks;
+
+constexpr Vec3 side{-0.28, 0.9, 0.08};
+constexpr SpeedLimit no_limit{INFINITY, INFINITY};
+constexpr int still_frames = 120;
+constexpr double max_move = 0.015, max_lag = 0.02;
+
+// The target goes through the places at a steady speed, in meters a frame, and then is still.
+struct Drag {
+  std::vector<Vec3> places;
+  double speed = 0.002;
+  SpeedLimit limit = scenes::speed_limit;
+};
+
+struct Outcome {
+  double longest_move = 0;  // Of any joint, in one frame.
+  double lag = 0;  // How much worse than the closest pose the hand did while the target moved.
+  double shortfall = 0, least_shortfall = 0;  // At the end, and in the closest pose there.
+
+  bool is_calm() const { return longest_move <= max_move; }
+  bool keeps_up() const { return lag <= max_lag; }
+  bool arrives() const { return shortfall <= (least_shortfall < 1e-5 ? 0.001 : least_shortfall + 0.005); }
+};
+
+inline Request request_for(Vec3 hand) {
+  Request request{human::standing(), scenes::planted_feet()};
+  request.targets.push_back({human::right_hand, hand, 1});
+  return request;
+}
+
+inline std::vector<Vec3> path_of(const Drag &drag) {
+  std::vector<Vec3> path{drag.places[0]};
+  for (std::size_t leg = 1; leg < drag.places.size(); leg++) {
+    Vec3 from = drag.places[leg - 1], to = drag.places[leg];
+    int frames = std::ceil(distance(from, to) / drag.speed - 1e-9);
+    for (int frame = 1; frame <= frames; frame++) {
+      path.push_back(scenes::mix(from, to, double(frame) / frames));
+    }
+  }
+  return path;
+}
+
+// Also checks the bones, the limits and the feet in every frame.
+inline Outcome play(const Drag &drag) {
+  const std::vector<Joint> joints = human::joints();
+  const Skeleton skeleton(joints, human::travel);
+  const std::vector<Vec3> path = path_of(drag);
+  auto closest = [&](Vec3 hand) { return skeleton.solve(request_for(hand)).shortfalls[2].distance; };
+
+  Outcome outcome;
+  Solution before = skeleton.solve(request_for(path[0]));
+  Follower follower(skeleton, before.pose, drag.limit);
+  double closest_bound = 0;
+  for (std::size_t frame = 1; frame < path.size() + still_frames; frame++) {
+    Request request = request_for(path[std::min(frame, path.size() - 1)]);
+    Solution after = follower.next(request);
+    check_solution(joints, human::travel, request, after);
+    for (Shortfall foot : {after.shortfalls[0], after.shortfalls[1]}) {
+      CHECK(foot.distance < 1e-4 && foot.angle < 1e-4);
+    }
+    for (std::size_t joint = 0; joint < joints.size(); joint++) {
+      double move = distance(before.world[joint].at, after.world[joint].at);
+      outcome.longest_move = std::max(outcome.longest_move, move);
+    }
+
+    // The closest pose is slow to find. Its shortfall can't shrink faster than the target moves,
+    // which is enough to clear most frames.
+    outcome.shortfall = after.shortfalls[2].distance;
+    closest_bound = std::max(closest_bound - drag.speed, 0.0);
+    if (frame < path.size() && outcome.shortfall - closest_bound > max_lag) {
+      closest_bound = closest(path[frame]);
+      outcome.lag = std::max(outcome.lag, outcome.shortfall - closest_bound);
+    }
+    before = after;
+  }
+
+  outcome.least_shortfall = closest(path.back());
+  return outcome;
+}
+
+inline std::vector<Outcome> play_all(const std::vector<Drag> &drags) {
+  std::vector<Outcome> outcomes(drags.size());
+  std::atomic<std::size_t> next = 0;
+  std::vector<std::thread> threads;
+  for (int thread = 0; thread < 4; thread++) {
+    threads.emplace_back([&] {
+      for (std::size_t index; (index = next++) < drags.size();) outcomes[index] = play(drags[index]);
+    });
+  }
+  for (std::thread &thread : threads) thread.join();
+  return outcomes;
+}
+
+}  // namespace drags
