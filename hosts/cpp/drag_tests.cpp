@@ -42,8 +42,11 @@ void things_are_picked_up_from_the_floor() {
   for (const Outcome &outcome : outcomes) CHECK(outcome.shortfall <= 0.001);
 }
 
+void any_drag_to_a_low_place_is_calm() { check_all(random_drags(48, {low})); }
+
 }  // namespace
 
 int main() {
+  any_drag_to_a_low_place_is_calm();
   things_are_picked_up_from_the_floor();
 }

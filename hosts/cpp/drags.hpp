@@ -102,4 +102,20 @@ inline std::vector<Outcome> play_all(const std::vector<Drag> &drags) {
   return outcomes;
 }
 
+// Places in front of the character.
+constexpr Range low{{-0.6, 0.05, 0.2}, {0.4, 0.6, 0.7}};
+
+// Draws drags from the side through a place in each region, at several speeds and speed limits.
+inline std::vector<Drag> random_drags(int count, std::vector<Range> regions, unsigned seed = 1) {
+  std::mt19937 random(seed);
+  const SpeedLimit limits[] = {scenes::speed_limit, {0.5, 0.15}, no_limit};
+  std::vector<Drag> drags;
+  for (int index = 0; index < count; index++) {
+    Drag drag{{side}, index % 8 == 7 ? 0.0007 : 0.002, limits[index % 3]};
+    for (Range region : regions) drag.places.push_back(random_within(random, region));
+    drags.push_back(drag);
+  }
+  return drags;
+}
+
 }  // namespace drags

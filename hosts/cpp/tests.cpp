@@ -57,12 +57,6 @@ void feet_stay_planted_however_absurd_the_target() {
   }
 }
 
-Vec3 random_within(std::mt19937 &random, Range range) {
-  auto between = [&](double low, double high) { return low + (high - low) * (random() / 0x1p32); };
-  auto [low, high] = range;
-  return {between(low.x, high.x), between(low.y, high.y), between(low.z, high.z)};
-}
-
 Pose random_pose(std::mt19937 &random) {
   Pose pose{random_within(random, human::travel), {}};
   for (const Joint &joint : joints) pose.angles.push_back(random_within(random, joint.limits));
