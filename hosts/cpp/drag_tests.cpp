@@ -44,9 +44,20 @@ void things_are_picked_up_from_the_floor() {
 
 void any_drag_to_a_low_place_is_calm() { check_all(random_drags(48, {low})); }
 
+void the_arm_runs_out_of_reach_and_comes_back() {
+  Vec3 handle{-0.2, 1.05, 0.6}, too_far{-0.35, 1.15, 1.5};
+  auto outcomes = check_all({
+      in_frames(side, {0.27, 1.0, 1.49}, 758),
+      in_frames(handle, too_far, 600),
+      in_frames(too_far, handle, 600),
+  });
+  CHECK(outcomes[0].shortfall <= 0.163 && outcomes[1].shortfall <= 0.189 && outcomes[2].shortfall <= 0.001);
+}
+
 }  // namespace
 
 int main() {
-  any_drag_to_a_low_place_is_calm();
   things_are_picked_up_from_the_floor();
+  any_drag_to_a_low_place_is_calm();
+  the_arm_runs_out_of_reach_and_comes_back();
 }
