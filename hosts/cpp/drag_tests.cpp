@@ -54,10 +54,17 @@ void the_arm_runs_out_of_reach_and_comes_back() {
   CHECK(outcomes[0].shortfall <= 0.163 && outcomes[1].shortfall <= 0.189 && outcomes[2].shortfall <= 0.001);
 }
 
+void any_drag_to_a_high_or_far_place_and_back_is_calm() {
+  check_all(random_drags(16, {high}));
+  check_all(random_drags(16, {far}));
+  check_all(random_drags(8, {far, easy}));
+}
+
 }  // namespace
 
 int main() {
   things_are_picked_up_from_the_floor();
   any_drag_to_a_low_place_is_calm();
   the_arm_runs_out_of_reach_and_comes_back();
+  any_drag_to_a_high_or_far_place_and_back_is_calm();
 }

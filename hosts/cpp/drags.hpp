@@ -104,6 +104,9 @@ inline std::vector<Outcome> play_all(const std::vector<Drag> &drags) {
 
 // Places in front of the character.
 constexpr Range low{{-0.6, 0.05, 0.2}, {0.4, 0.6, 0.7}};
+constexpr Range high{{-0.6, 1.4, 0.2}, {0.5, 2.4, 1.0}};
+constexpr Range far{{-0.8, 0.35, 1.1}, {0.7, 1.9, 1.7}};
+constexpr Range easy{{-0.5, 0.6, 0.3}, {0.2, 1.5, 0.7}};
 
 // Draws drags from the side through a place in each region, at several speeds and speed limits.
 inline std::vector<Drag> random_drags(int count, std::vector<Range> regions, unsigned seed = 1) {
