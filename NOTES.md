@@ -24,6 +24,11 @@
   which a higher-ranked target that moves takes longer to catch.
 - A keyed pose that's past the limits is brought within them, and isn't refused.
 - A joint that moves no target takes its keyed angles. A Follower's speed limit applies to it too.
+- In one of a Follower's frames, no joint moves over 1.2% of the longest chain of bones, or six times
+  as far as the targets or the keyed pose do, if that's more. After a jump, or when a target is added
+  or taken away, the body may go on moving quickly for a second or two.
+- So a straight limb whose target sets off at full speed falls a few millimeters behind while it
+  starts to bend. That goes for a pinned foot too, if the root can't shift to spare it.
 - A Follower plays the keyed animation without delay, but eases its own corrections out, so a limb
   may go on settling for a second or so after its target stops. A lower speed limit eases more slowly.
 - If a followed limb is trapped, and another pose would halve its shortfall (by at least 1% of the

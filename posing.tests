@@ -213,6 +213,33 @@ test "a target that jumps is caught up with at the speed limit" {
   expect follower.next(request).shortfalls[0].distance < 1e-6
 }
 
+test "with no speed limit, a target that has been still is met as soon as it jumps" {
+  (pose, no_limit) = (arm().rest_pose(), SpeedLimit { turn: F64.infinity(), shift: F64.infinity() })
+  var follower = Follower(arm(), pose, no_limit)
+  for position in [vec3(0.0, -0.3, 0.3), vec3(0.2, 0.1, 0.3)] {
+    for _ in 0..100 {
+      expect follower.next(Request { pose, targets: [hand_at(position)] }).shortfalls[0].distance
+        < 1e-6
+    }
+  }
+}
+
+test "a limb that loses one of its targets doesn't crawl back to the keyed pose" {
+  pose = Pose { shift: zero, angles: [zero, vec3(-1.5, 0.0, 0.0), zero] }
+  frames = arm().frames(pose)
+  hand = Target { ..hand_at(frames[arm_hand].at), rank: 1 }
+  elbow = Target { joint: arm_elbow, position: vec3(0.3, -0.15, 0.1) }
+  var follower = Follower(arm(), pose, SpeedLimit { ..gentle, turn: 0.3 })
+  for _ in 0..200 { _ = follower.next(Request { pose, targets: [hand, elbow] }) }
+
+  gaps = List.filled_by(20, _ => {
+    world = follower.next(Request { pose, targets: [hand] }).world
+    (world[arm_elbow].at - frames[arm_elbow].at).length()
+  })
+
+  expect gaps[0] > 0.15 and gaps[19] < 0.02
+}
+
 test "an elbow keeps its side as the hand goes out of reach and comes back" {
   pose = Pose { shift: zero, angles: [vec3(0.0, 0.8, 0.0), vec3(-1.0, 0.0, 0.0), zero] }
   start = arm().frames(pose)

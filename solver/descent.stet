@@ -5,7 +5,8 @@ import ../rig/geometry { Transform, Vec3, zero }
 import ../rig/skeleton { Pose, Skeleton }
 import ./bounds { Bounds }
 import ./freedoms { Freedoms, Habit, Linkage, Spring }
-import ./marker { Aim, are_held, keeps, total_miss }
+import ./leash { Leash, Tug }
+import ./marker { Aim, Marker, are_held, keeps, total_miss }
 import ./quadratic { Quadratic, Room }
 
 // What a descent is after.
@@ -15,6 +16,7 @@ pub data Objective {
   // The markers that are at their goals, and have to stay there.
   holds: List<Aim>,
   habits: List<Habit> = [],
+  leash: Leash? = none,
 }
 
 pub fn Objective.freedoms(self, skeleton: Skeleton) -> Freedoms {
@@ -56,8 +58,8 @@ type Descent {
   freedoms: Freedoms,
 }
 
-// A pose, with its frames and how far each hold has slipped.
-data Stance { pose: Pose, frames: List<Transform>, slips: List<Vec3> }
+// A pose, with its frames, how far each hold has slipped, and where the leash is taut.
+data Stance { pose: Pose, frames: List<Transform>, slips: List<Vec3>, tugs: List<Tug> }
 
 pub fn descend(
   skeleton: Skeleton,
@@ -100,7 +102,7 @@ fn Descent.run(self, start: Pose) -> Pose {
     expected_slips =
       List.filled_by(linkages.size, hold => stance.slips[hold] + linkages[hold].movement(step))
     trial = @repaired(@moved(stance, step), expected_slips, expected_gain)
-    gain = if @lets_go(stance, trial) { 0.0 } else { cost - @cost(trial) }
+    gain = if @lets_go(stance, trial) or @breaks_leash(trial) { 0.0 } else { cost - @cost(trial) }
     if gain > 0.0 {
       stance = trial
       hold_forces = expected_slips.map(slip => slip * @grip.weight)
@@ -128,13 +130,18 @@ fn Descent.stance(self, take pose: Pose) -> Stance {
 
   frames = @skeleton.frames(pose)
   slips = @objective.holds.map(hold => hold.miss(@skeleton, frames))
-  Stance { pose, frames, slips }
+  tugs = @objective.leash.map(leash => leash.tugs(@skeleton, frames)) else []
+  Stance { pose, frames, slips, tugs }
 }
 
 fn Descent.lets_go(self, before: Stance, after: Stance) -> Bool {
   @grip == :firm
     and are_held(@objective.holds, @skeleton, before.frames)
     and not are_held(@objective.holds, @skeleton, after.frames)
+}
+
+fn Descent.breaks_leash(self, stance: Stance) -> Bool {
+  @objective.leash is some(leash) and not leash.allows(@skeleton, stance.frames)
 }
 
 fn Descent.moved(self, stance: Stance, step: [F64]) -> Stance {
@@ -152,6 +159,7 @@ fn Descent.cost(self, stance: Stance) -> F64 {
   miss * miss / (miss.hypot(corner) + corner)
     + @grip.weight * sum_of_squares(stance.slips) / 2.0
     + @objective.habits.sum(habit => @freedoms.habit_cost(habit, stance.pose))
+    + stance.tugs.sum(tug => tug.cost)
 }
 
 fn sum_of_squares(vectors: [Vec3]) -> F64 { vectors.sum(vector => vector.length_squared()) }
@@ -175,6 +183,11 @@ fn Descent.model(
     weight = urgency / aim.marker.softening(miss)
     linkage = @freedoms.linkage(aim.marker, stance.frames, motions)
     @freedoms.add_spring(edit model, linkage, Spring { weight, miss, force: miss * weight })
+  }
+
+  for tug in stance.tugs {
+    linkage = @freedoms.linkage(Marker { joint: tug.joint }, stance.frames, motions)
+    @freedoms.add_tug(edit model, linkage, tug)
   }
 
   linkages = @objective.holds.map(hold => @freedoms.linkage(hold.marker, stance.frames, motions))

@@ -3,6 +3,7 @@
 import ../rig/geometry { Axis, Range, Transform, Vec3, zero }
 import ../rig/skeleton { Pose, Skeleton }
 import ./bounds { Bounds }
+import ./leash { Tug }
 import ./marker { Marker }
 import ./quadratic { Quadratic, Room }
 import ./tree_matrix { Matrix, Shape }
@@ -223,6 +224,21 @@ pub fn Freedoms.add_spring(self, edit energy: Quadratic, linkage: Linkage, sprin
         responses[depth].dot(first.velocity) - responses[depth - 1].dot(lever.velocity)
       ) / 2.0
     }
+  }
+}
+
+// Adds the tug's cost, as a function of the step.
+pub fn Freedoms.add_tug(self, edit energy: Quadratic, linkage: Linkage, tug: Tug) {
+  // Sideways, a leash acts as a spring with the same pull would. Lengthways, it's stiffer.
+  distance = tug.moved.length()
+  (weight, along) = (tug.pull / distance, tug.moved / distance)
+  @add_spring(edit energy, linkage, Spring { weight, miss: tug.moved, force: along * tug.pull })
+
+  rates = linkage.levers.map(lever => lever.velocity.dot(along))
+  for depth, lever in linkage.levers {
+    response = (tug.stiffness - weight) * rates[depth]
+    edit row = energy.curvature.row(lever.row)
+    for above, rate in rates[..depth + 1] { row[above] += response * rate }
   }
 }
 

@@ -2,10 +2,12 @@
 // can, and every later stage has to hold them there. What freedom is left goes to the keyed pose.
 
 import random
+import ../rig/geometry { Transform }
 import ../rig/skeleton { Pose, Skeleton }
 import ./bounds { Bounds }
 import ./descent { Grip, Objective, descend }
 import ./freedoms { Habit }
+import ./leash { Leash, brisk_slack, gentle_slack }
 import ./marker { Aim, are_held, keeps, total_miss }
 
 // Groups of aims, the most important first.
@@ -14,10 +16,24 @@ pub type Stages = List<List<Aim>>
 pub data Style {
   // How many other starts a stage tries while it's short of its goals.
   restarts: Int,
-  // What the pose is drawn to while a stage reaches for goals that it can't meet.
-  drag: Habit? = none,
-  // What it's drawn to once they're all held.
+  // What the pose is drawn to once all the goals are held.
   relaxing: List<Habit> = [],
+  // A frame that stands alone has none.
+  restraint: Restraint? = none,
+}
+
+// What keeps a frame near the one before it.
+pub data Restraint {
+  // What the pose is drawn to while a stage is at the edge of its reach.
+  drag: Habit,
+  // The frames of the search's start, and the length of the leash to them for each stage, and then
+  // for relaxing. None is shorter than the one before.
+  anchors: List<Transform>,
+  strides: List<F64>,
+}
+
+fn Restraint.leash(self, stage: Int) -> Leash {
+  Leash { anchors: @anchors, length: @strides[stage] }
 }
 
 // The keyed pose pulls gently, so that it barely stretches the holds.
@@ -44,12 +60,12 @@ pub fn search(
   claim if bounds.has_room() { bounds.allows(result) }
 
   var state = Search { skeleton, bounds, style, pose: bounds.nearest(start) }
-  for aims in stages {
-    state.reach(aims)
+  for stage, aims in stages {
+    state.reach(stage, aims)
     state.hold(aims)
   }
 
-  state.relax()
+  state.relax(stages.size)
   state.pose
 }
 
@@ -71,20 +87,73 @@ type Search {
 // A miss that's under this many spans counts as none, and a restart has to gain more than this.
 const resolution = 1e-5
 
-fn Search.reach(edit self, aims: [Aim]) {
+// A stage is at the edge of its reach unless it could go this many spans past its goals.
+const reach_to_spare = 0.01
+
+fn Search.reach(edit self, stage: Int, aims: [Aim]) {
   objective = Objective { aims, holds: @holds }
   nearby = descend(@skeleton, @bounds, objective, :firm, @pose)
-
-  // Drag can keep a straight knee from bending, so restarts are judged without it, and it's never
-  // applied to aims that can be met.
-  @pose = @better_by_restarts(objective, nearby) else {
-    if @style.drag is some(drag)
-        and total_miss(aims, @skeleton, @skeleton.frames(nearby)) > resolution {
-      descend(@skeleton, @bounds, Objective { ..objective, habits: [drag] }, :firm, @pose)
-    } else {
-      nearby
-    }
+  restarted = @better_by_restarts(objective, nearby)
+  best = restarted else nearby
+  @pose = if @style.restraint is some(restraint) {
+    @restrained(objective, restraint.leash(stage), restraint.drag, best, restarted is not none)
+  } else {
+    best
   }
+}
+
+// Returns the pose that a stage settles for in this frame, on its way to `best`.
+fn Search.restrained(
+  self,
+  objective: Objective,
+  leash: Leash,
+  drag: Habit,
+  best: Pose,
+  is_from_restart: Bool,
+) -> Pose {
+  spec was_held = keeps(@holds, @skeleton, @pose)
+
+  proved require identical(objective.holds, @holds)
+
+  claim if @bounds.allows(@pose) and @bounds.allows(best) { @bounds.allows(result) }
+  claim if was_held and keeps(@holds, @skeleton, best) { keeps(@holds, @skeleton, result) }
+
+  frames = @skeleton.frames(best)
+  miss = total_miss(objective.aims, @skeleton, frames)
+  if miss <= resolution and leash.allows(@skeleton, frames) { return best }
+
+  // A straight limb that starts to bend has to move a long way to gain a little, just as one does
+  // that's running out of reach. But holding it back would only leave it farther behind.
+  share_used = leash.share_used(@skeleton, frames)
+  is_brisk = share_used > gentle_slack and miss < leash.length and @can_overshoot(objective, best)
+  leashed = Objective {
+    ..objective,
+    leash: Leash { ..leash, slack: if is_brisk { brisk_slack } else { gentle_slack } },
+    // Drag can keep a straight knee from bending.
+    habits: if is_brisk or is_from_restart { [] } else { [drag] },
+  }
+
+  // No descent leads from here to a restart's pose, so this one starts part of the way there.
+  if is_from_restart {
+    start = @bounds.nearest(@pose.plus_change(@pose, best, min(gentle_slack / share_used, 1.0)))
+    pose = descend(@skeleton, @bounds, leashed, :firm, start)
+    reached = @skeleton.frames(pose)
+    if are_held(@holds, @skeleton, reached) and leash.allows(@skeleton, reached) { return pose }
+  }
+
+  descend(@skeleton, @bounds, leashed, :firm, @pose)
+}
+
+// Whether the markers could carry on well past their goals.
+fn Search.can_overshoot(self, objective: Objective, best: Pose) -> Bool {
+  frames = @skeleton.frames(@pose)
+  aims = objective.aims.map(aim => Aim {
+    ..aim,
+    goal: aim.goal - aim.miss(@skeleton, frames).normalize_or_zero() * reach_to_spare,
+  })
+
+  pose = descend(@skeleton, Bounds.of(@skeleton), Objective { ..objective, aims }, :firm, best)
+  total_miss(aims, @skeleton, @skeleton.frames(pose)) < reach_to_spare / 10.0
 }
 
 spec fn Search.may_take(self, pose: Pose) -> Bool {
@@ -130,7 +199,14 @@ fn Search.hold(edit self, aims: [Aim]) {
   }
 }
 
-fn Search.relax(edit self) {
-  objective = Objective { aims: [], holds: @holds, habits: @style.relaxing }
+fn Search.relax(edit self, stage: Int) {
+  // The leash stays slack for as far as the stages had to go, or the body would twist to undo that.
+  leash = @style.restraint.map(restraint => {
+    gentle = restraint.leash(stage)
+    share_used = gentle.share_used(@skeleton, @skeleton.frames(@pose))
+    Leash { ..gentle, slack: share_used.clamp(gentle_slack, brisk_slack) }
+  })
+
+  objective = Objective { aims: [], holds: @holds, habits: @style.relaxing, leash }
   @pose = descend(@skeleton, @bounds, objective, :firm, @pose)
 }

@@ -4,7 +4,8 @@ import ../rig/skeleton { Pose, Skeleton }
 import ./bounds { Bounds, SpeedLimit }
 import ./detour { Detour, any_stage_gains, fewest_frames, improved_stage, is_short }
 import ./freedoms { Freedoms, Habit }
-import ./search { Stages, Style, keyed_habit, keyed_weight, search, search_afresh }
+import ./pace { Pace }
+import ./search { Restraint, Stages, Style, keyed_habit, keyed_weight, search, search_afresh }
 
 // A joint only turns at the speed limit if a radian would gain this many spans. Otherwise a body at
 // full stretch would thrash about for the last hair's breadth.
@@ -28,6 +29,7 @@ const restarts_in_a_look = 4
 pub type Trail {
   pub readonly pose: Pose,
   keyed: Pose? = none,
+  pace: Pace = Pace(),
   detour: Detour? = none,
   frames_until_look: Int = 0,
 }
@@ -44,10 +46,11 @@ pub fn Trail.advance(
 ) {
   claim may_follow(skeleton, limit, old @pose, @pose)
 
-  frame = Frame { skeleton, limit, stages, keyed }
+  last_keyed = @keyed else keyed
+  @pace = @pace.next(skeleton, stages, @pose, last_keyed, keyed)
+  frame = Frame { skeleton, limit, stages, keyed, strides: @pace.strides() }
 
   // Only the solver's own corrections are eased, so the keyed animation keeps its timing.
-  last_keyed = @keyed else keyed
   if edit @detour is some(detour) {
     detour.end = frame.step(detour.end, detour.end.plus_change(last_keyed, keyed))
     @pose = frame.glide(@pose, edit detour)
@@ -71,7 +74,15 @@ spec fn may_follow(skeleton: Skeleton, limit: SpeedLimit, before: Pose, after: P
   }
 }
 
-type Frame { skeleton: read Skeleton, limit: SpeedLimit, stages: read Stages, keyed: read Pose }
+type Frame {
+  skeleton: read Skeleton,
+  limit: SpeedLimit,
+  stages: read Stages,
+  keyed: read Pose,
+  strides: List<F64>,
+}
+
+fn Frame.unleashed(self) -> Frame { Frame { ..self, strides: @strides.map(_ => F64.infinity()) } }
 
 fn Frame.freedoms(self) -> Freedoms {
   Freedoms(@skeleton, @stages.flat_map(aims => aims.map(aim => aim.marker)))
@@ -82,18 +93,27 @@ fn Frame.freedoms(self) -> Freedoms {
 fn Frame.step(self, previous: Pose, expected: Pose) -> Pose {
   claim may_follow(@skeleton, @limit, previous, result)
 
-  drag = Habit { pose: copy previous, evenly: min(full_speed_leverage / @limit.turn, max_drag) }
   ease = Habit {
     pose: copy expected,
     by_stiffness: keyed_weight * full_speed_gap / @limit.turn,
     evenly: keyed_weight * loose_joint_gap / @limit.turn,
   }
 
-  // Joints that move no marker have nothing to solve, and go straight for the keyed pose.
-  start = @freedoms().with_rows_from(@keyed, previous)
+  relaxing: List<Habit> = [keyed_habit(@keyed), ease]
+  @search_from(previous, @stages, Style { restarts: 1, relaxing })
+}
 
-  style = Style { restarts: 1, drag, relaxing: [keyed_habit(@keyed), ease] }
-  search(@skeleton, Bounds.around(@skeleton, previous, @limit), @stages, start, style)
+// Searches among the poses that are one frame from the previous one.
+fn Frame.search_from(self, previous: Pose, stages: Stages, style: Style) -> Pose {
+  claim may_follow(@skeleton, @limit, previous, result)
+
+  // Joints that move no marker have nothing to solve, and go straight for the keyed pose.
+  bounds = Bounds.around(@skeleton, previous, @limit)
+  start = bounds.nearest(@freedoms().with_rows_from(@keyed, previous))
+
+  drag = Habit { pose: copy previous, evenly: min(full_speed_leverage / @limit.turn, max_drag) }
+  restraint = Restraint { drag, anchors: @skeleton.frames(start), strides: @strides }
+  search(@skeleton, bounds, stages, start, Style { ..style, restraint })
 }
 
 fn Frame.glide(self, previous: Pose, edit detour: Detour) -> Pose {
@@ -102,7 +122,7 @@ fn Frame.glide(self, previous: Pose, edit detour: Detour) -> Pose {
   // Joints that move no marker take no part, and keep to the keyed animation.
   waypoint = @freedoms().with_rows_from(@keyed, detour.advance(@limit))
   stages = detour.kept(@stages)
-  Frame { ..self, stages, keyed: waypoint }.step(previous, waypoint)
+  Frame { ..@unleashed(), stages, keyed: waypoint }.step(previous, waypoint)
 }
 
 fn Frame.find_detour(self, pose: Pose) -> Detour? {
@@ -114,7 +134,7 @@ fn Frame.find_detour(self, pose: Pose) -> Detour? {
 
   // The targets that are kept may block the way, and then the limb would set out over and over. So
   // this rehearses the detour at high speed.
-  brisk = Frame { ..self, limit: detour.brisk_limit(@limit) }
+  brisk = Frame { ..@unleashed(), limit: detour.brisk_limit(@limit) }
   var reached = copy pose, rehearsal = copy detour
   for _ in 0..fewest_frames { reached = brisk.glide(reached, edit rehearsal) }
   _ = try improved_stage(@skeleton, @stages, pose, brisk.step(reached, reached))

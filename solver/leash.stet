@@ -1,0 +1,54 @@
+// Keeps every joint near where it was in the last frame. A speed limit can't, since it's on angles,
+// and a spine that turns at a fraction of the limit still flings the head about.
+
+import ../rig/geometry { Transform, Vec3 }
+import ../rig/skeleton { Skeleton }
+
+// A leash is slack for a share of its length, and then pulls harder and harder. So the less a move
+// gains, the more slowly it's made.
+pub const gentle_slack = 0.33
+pub const brisk_slack = 0.75
+
+// The pull at full length, which is more than a target's position ever pulls with.
+const full_pull = 2.0
+
+// Ties each joint to its place in `anchors`. The length is in spans, and may be infinite.
+pub data Leash { anchors: List<Transform>, length: F64, slack: F64 = gentle_slack }
+
+// Returns how many spans the joint that moves most is from one list of frames to the other.
+pub fn longest_move(skeleton: Skeleton, before: [Transform], after: [Transform]) -> F64 {
+  var longest = 0.0
+  for joint, frame in before {
+    longest = max(longest, (after[joint].at - frame.at).length())
+  }
+
+  longest / skeleton.span
+}
+
+// Returns the share of its length that the frames take up.
+pub fn Leash.share_used(self, skeleton: Skeleton, frames: [Transform]) -> F64 {
+  longest_move(skeleton, @anchors, frames) / @length
+}
+
+pub fn Leash.allows(self, skeleton: Skeleton, frames: [Transform]) -> Bool {
+  @share_used(skeleton, frames) <= 1.0
+}
+
+// What the leash does to a joint that has taken up the slack. As the joint moves on, the cost grows
+// at the rate of the pull, and the pull at the rate of the stiffness.
+pub data Tug { joint: Int, moved: Vec3, cost: F64, pull: F64, stiffness: F64 }
+
+pub fn Leash.tugs(self, skeleton: Skeleton, frames: [Transform]) -> List<Tug> {
+  var tugs = List<Tug>()
+  for joint, anchor in @anchors {
+    moved = (frames[joint].at - anchor.at) / skeleton.span
+    stretch = moved.length() - @slack * @length
+    if not stretch > 0.0 { continue }
+
+    pull = full_pull * (stretch / ((1.0 - @slack) * @length)).powi(2)
+    (cost, stiffness) = (pull * stretch / 3.0, 2.0 * pull / stretch)
+    tugs.push(Tug { joint, moved, cost, pull, stiffness })
+  }
+
+  tugs
+}

@@ -1,0 +1,93 @@
+// Works out how fast the targets and the keyed pose are moving, and so how fast the body may.
+
+import ../rig/skeleton { Pose, Skeleton }
+import ./bounds { Bounds }
+import ./leash { longest_move }
+import ./marker { Aim, total_miss }
+import ./search { Stages, Style, search }
+
+// A stride is the farthest that any joint may move in a frame. It's this many times the pace.
+const stride_per_pace = 6.0
+
+// A slower pace counts as this one, for a stride of 14.5 mm on a human. Straight knees need most of
+// that to start a crouch on time.
+const least_pace = 0.002
+
+// A pace keeps this share of itself each frame, so that there's time to catch up after a jump.
+const fading = 0.95
+
+data StagePace { aims: List<Aim>, pace: F64 }
+
+// Each pace is in spans a frame.
+pub type Pace { stages: List<StagePace> = [], relaxing: F64 = 0.0 }
+
+pub fn Pace.new() -> Pace { Pace {} }
+
+// Returns the paces for the frame after the one that had `pose` and `last_keyed`.
+pub fn Pace.next(
+  self,
+  skeleton: Skeleton,
+  stages: Stages,
+  pose: Pose,
+  last_keyed: Pose,
+  keyed: Pose,
+) -> Pace {
+  (frames, keyed_frames) = (skeleton.frames(pose), skeleton.frames(keyed))
+  var next = Pace {
+    relaxing: max(
+      fading * @relaxing,
+      longest_move(skeleton, skeleton.frames(last_keyed), keyed_frames),
+    ),
+  }
+
+  for stage, aims in stages {
+    miss = total_miss(aims, skeleton, frames)
+    pace = if @stages.first_where(last => has_same_markers(last.aims, aims)) is some(last) {
+      max(goal_move(last.aims, aims), min(fading * last.pace, miss))
+    } else if miss > least_pace {
+      // New targets count as having jumped, but only by as much of their miss as can be made up.
+      best =
+        search(skeleton, Bounds.of(skeleton), copy stages[..stage + 1], pose, Style { restarts: 1 })
+
+      miss - total_miss(aims, skeleton, skeleton.frames(best))
+    } else {
+      0.0
+    }
+
+    next.stages.push(StagePace { aims, pace })
+    next.relaxing = max(next.relaxing, pace)
+  }
+
+  // Targets that are gone count as having jumped to the keyed pose.
+  for last in @stages {
+    if stages.any(aims => has_same_markers(last.aims, aims)) { continue }
+    next.relaxing = max(next.relaxing, total_miss(last.aims, skeleton, keyed_frames))
+  }
+
+  next
+}
+
+// Returns a stride for each stage, and then one for relaxing. A stage's goes by its own pace and
+// the earlier ones', so a lower rank makes no difference to it.
+pub fn Pace.strides(self) -> List<F64> {
+  var strides = List<F64>(), fastest = least_pace
+  for pace in @stages.map(stage => stage.pace) + [@relaxing] {
+    fastest = max(fastest, pace)
+    strides.push(stride_per_pace * fastest)
+  }
+
+  strides
+}
+
+fn has_same_markers(aims: [Aim], others: [Aim]) -> Bool {
+  aims.map(aim => aim.marker) == others.map(aim => aim.marker)
+}
+
+fn goal_move(before: [Aim], after: [Aim]) -> F64 {
+  var longest = 0.0
+  for index, aim in after {
+    longest = max(longest, (aim.goal - before[index].goal).length())
+  }
+
+  longest
+}
