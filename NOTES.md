@@ -29,6 +29,9 @@
   or taken away, the body may go on moving quickly for a second or two.
 - So a straight limb whose target sets off at full speed falls a few millimeters behind while it
   starts to bend. That goes for a pinned foot too, if the root can't shift to spare it.
+- A Follower keeps angles out of the last 15% of their range where it can, so a human's knees bend
+  by about 20 degrees during a reach. That fades out as the targets get back to where the keyed pose
+  meets them. `solve` doesn't do it.
 - A Follower plays the keyed animation without delay, but eases its own corrections out, so a limb
   may go on settling for a second or so after its target stops. A lower speed limit eases more slowly.
 - If a followed limb is trapped, and another pose would halve its shortfall (by at least 1% of the

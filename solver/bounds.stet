@@ -34,6 +34,16 @@ pub fn Bounds.nearest(self, pose: Pose) -> Pose {
   }
 }
 
+// Returns the bounds with a share of each angle's range taken off both its ends.
+pub fn Bounds.narrowed(self, share: F64) -> Bounds {
+  angles = @angles.map(range => {
+    margin = (range.high - range.low) * share
+    Range { low: range.low + margin, high: range.high - margin }
+  })
+
+  Bounds { shift: @shift, angles }
+}
+
 // The most that a pose may change from one frame to the next. Either may be infinite.
 pub data SpeedLimit {
   // For each angle of each joint, in radians. A lower limit also makes limbs ease more gently.

@@ -4,6 +4,7 @@ import ../rig/skeleton { Pose, Skeleton }
 import ./bounds { Bounds, SpeedLimit }
 import ./detour { Detour, any_stage_gains, fewest_frames, improved_stage, is_short }
 import ./freedoms { Freedoms, Habit }
+import ./marker { total_miss }
 import ./pace { Pace }
 import ./search { Restraint, Stages, Style, keyed_habit, keyed_weight, search, search_afresh }
 
@@ -19,6 +20,13 @@ const max_drag = 0.1
 // an elbow could whip around to spare the spine.
 const full_speed_gap = 1.2
 const loose_joint_gap = 0.1
+
+// A body that's at work keeps its angles out of this share of their range, at each end, where it
+// can. That bends a human's knees by about 20 degrees. It's fully at work once the keyed pose
+// misses the targets by `full_effort` spans.
+const cushion_share = 0.15
+const cushion_weight = 0.5 * keyed_weight
+const full_effort = 0.3
 
 // Looking for a detour takes as long as several frames do, so it's only done this often, and with
 // few restarts.
@@ -99,7 +107,7 @@ fn Frame.step(self, previous: Pose, expected: Pose) -> Pose {
     evenly: keyed_weight * loose_joint_gap / @limit.turn,
   }
 
-  relaxing: List<Habit> = [keyed_habit(@keyed), ease]
+  relaxing: List<Habit> = [keyed_habit(@keyed), ease, @cushion(expected)]
   @search_from(previous, @stages, Style { restarts: 1, relaxing })
 }
 
@@ -114,6 +122,15 @@ fn Frame.search_from(self, previous: Pose, stages: Stages, style: Style) -> Pose
   drag = Habit { pose: copy previous, evenly: min(full_speed_leverage / @limit.turn, max_drag) }
   restraint = Restraint { drag, anchors: @skeleton.frames(start), strides: @strides }
   search(@skeleton, bounds, stages, start, Style { ..style, restraint })
+}
+
+// Draws the angles away from their limits. A straight knee gains nothing from a small bend, so it
+// would stay locked while the rest of the body contorted, and then give way all at once.
+fn Frame.cushion(self, expected: Pose) -> Habit {
+  frames = @skeleton.frames(@keyed)
+  effort = min(@stages.sum(aims => total_miss(aims, @skeleton, frames)) / full_effort, 1.0)
+  pose = Bounds.of(@skeleton).narrowed(cushion_share * effort).nearest(expected)
+  Habit { pose, evenly: cushion_weight * effort }
 }
 
 fn Frame.glide(self, previous: Pose, edit detour: Detour) -> Pose {

@@ -200,6 +200,17 @@ void the_spine_leans_in_for_a_far_handle_and_straightens_afterward() {
   CHECK(lean(3.25) > 0.4 && std::abs(lean(8)) < 0.05);
 }
 
+void the_knees_soften_for_a_reach_and_straighten_afterward() {
+  auto frames = checked_play({"there and back", 5, [](double time) {
+    return scenes::reach(std::min(time, 1.0) - std::clamp(time - 2, 0.0, 1.0));
+  }});
+  for (int knee : {human::left_knee, human::right_knee}) {
+    double at_handle = frames.at(2 * scenes::frames_per_second).solution.pose.angles[knee].x;
+    CHECK(10 * human::degree < at_handle && at_handle < 30 * human::degree);
+    CHECK(frames.back().solution.pose.angles[knee].x < 1 * human::degree);
+  }
+}
+
 void threads_that_share_a_skeleton_get_the_same_poses() {
   auto play_ladder = [] { return checked_play({"ladder", 2, scenes::ladder}).back().solution.pose; };
   Pose alone = play_ladder();
@@ -259,6 +270,7 @@ int main() {
   a_hand_that_is_led_behind_the_back_comes_around_with_the_feet_planted();
   a_wild_drag_ends_at_rest_and_near_the_best_pose();
   the_spine_leans_in_for_a_far_handle_and_straightens_afterward();
+  the_knees_soften_for_a_reach_and_straighten_afterward();
   threads_that_share_a_skeleton_get_the_same_poses();
   a_large_rig_is_posed();
   bad_input_is_thrown_with_its_reason();
