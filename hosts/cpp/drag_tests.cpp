@@ -60,6 +60,20 @@ void any_drag_to_a_high_or_far_place_and_back_is_calm() {
   check_all(random_drags(8, {far, easy}));
 }
 
+// Far along the floor, the closest pose has the hips to the left, to the right or in a deep squat,
+// and which it is changes along the way. The hand may lag while the body shifts over.
+bool is_calm_and_arrives(const Outcome &outcome) { return outcome.is_calm() && outcome.arrives(); }
+
+void the_body_shifts_calmly_to_a_better_stance() {
+  check_all(
+      {
+          {{side, {-0.09, 0.07, 0.8}}, 0.002, no_limit},
+          {{side, {-0.45, 0.04, 0.93}}},
+          {{side, {0.23, 0.09, 0.96}}},
+      },
+      is_calm_and_arrives);
+}
+
 }  // namespace
 
 int main() {
@@ -67,4 +81,5 @@ int main() {
   any_drag_to_a_low_place_is_calm();
   the_arm_runs_out_of_reach_and_comes_back();
   any_drag_to_a_high_or_far_place_and_back_is_calm();
+  the_body_shifts_calmly_to_a_better_stance();
 }
