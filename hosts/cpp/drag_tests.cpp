@@ -74,6 +74,10 @@ void the_body_shifts_calmly_to_a_better_stance() {
       is_calm_and_arrives);
 }
 
+void any_drag_far_along_the_floor_is_calm_and_arrives() {
+  check_all(random_drags(32, {far_floor}), is_calm_and_arrives);
+}
+
 }  // namespace
 
 int main() {
@@ -82,4 +86,5 @@ int main() {
   the_arm_runs_out_of_reach_and_comes_back();
   any_drag_to_a_high_or_far_place_and_back_is_calm();
   the_body_shifts_calmly_to_a_better_stance();
+  any_drag_far_along_the_floor_is_calm_and_arrives();
 }

@@ -106,6 +106,7 @@ inline std::vector<Outcome> play_all(const std::vector<Drag> &drags) {
 constexpr Range low{{-0.6, 0.05, 0.2}, {0.4, 0.6, 0.7}};
 constexpr Range high{{-0.6, 1.4, 0.2}, {0.5, 2.4, 1.0}};
 constexpr Range far{{-0.8, 0.35, 1.1}, {0.7, 1.9, 1.7}};
+constexpr Range far_floor{{-0.6, 0.02, 0.7}, {0.6, 0.35, 1.4}};
 constexpr Range easy{{-0.5, 0.6, 0.3}, {0.2, 1.5, 0.7}};
 
 // Draws drags from the side through a place in each region, at several speeds and speed limits.
