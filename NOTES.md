@@ -37,7 +37,10 @@
 - If a followed limb is trapped, and another pose would halve its shortfall (by at least 1% of the
   longest chain of bones) or gain 10% of that chain, it lets go and glides there. Its shortfall may
   grow on the way. Higher ranks keep their targets, and so does any limb that ends up where it is.
-  For a smaller gain, it stays.
+- That glide is as calm as any other motion, unless the limb has to swing over a fifth of that chain
+  away to get around. Then only the speed limit holds it back.
+- Once every target is still, the body makes such a calm glide for as little as 0.3% of that chain,
+  or 0.07% if that halves the shortfall. So it may shift its stance after a drag has ended.
 - Limits have to be within a full turn of 0, which catches most that were given in degrees. Offsets,
   travel and a placement have to be within 1e150 of 0, since lengths get squared.
 - Quaternions needn't have a length of 1.

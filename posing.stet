@@ -4,7 +4,7 @@ import ./rig/geometry { Quat, Transform, cube }
 import ./rig/problem { Problem }
 import ./rig/skeleton { Pose, Skeleton, max_length }
 import ./solver/bounds { Bounds, SpeedLimit }
-import ./solver/search { search_afresh }
+import ./solver/search { search_afresh, thorough_restarts }
 import ./solver/target { Shortfall, Target, stages_of }
 import ./solver/tracking { Trail }
 
@@ -27,9 +27,6 @@ pub data Solution {
   shortfalls: List<Shortfall>,
 }
 
-// With this many, a human seldom misses the best pose, and a miss takes about 15 ms to give up on.
-const restarts = 20
-
 // Poses a frame that stands alone, such as the first of a clip. Two requests that are much alike
 // may get very different poses, so use a Follower for the frames after that.
 export fn solve(skeleton: Skeleton, request: Request) -> Solution fails Problem {
@@ -40,7 +37,7 @@ export fn solve(skeleton: Skeleton, request: Request) -> Solution fails Problem 
 
   checked = check_request(skeleton, request)
   stages = stages_of(checked.targets, skeleton, checked.placement)
-  describe(skeleton, checked, search_afresh(skeleton, stages, checked.pose, restarts))
+  describe(skeleton, checked, search_afresh(skeleton, stages, checked.pose, thorough_restarts))
 }
 
 // Poses the frames of a clip or a drag in order, so that each follows smoothly from the last.

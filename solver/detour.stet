@@ -1,25 +1,33 @@
 // A limb that follows its target can get trapped, as an arm is that has been led behind the back.
-// Every small move then makes things worse. A detour lets go of the target, and glides to a pose
-// that does better.
+// So can a body that has leaned when it should have squatted. Every small move then makes things
+// worse. A detour lets go of the target, and glides to a pose that does better.
 
 import ../rig/skeleton { Pose, Skeleton }
 import ./bounds { SpeedLimit }
-import ./marker { Marker, total_miss }
-import ./search { Stages }
+import ./leash { longest_move }
+import ./marker { Aim, Marker, total_miss }
+import ./search { Stages, thorough_restarts }
 
-// A miss or a move of fewer spans than this isn't worth a detour. That's about 1 cm on a human.
-const noticeable = 0.01
-
-// A detour is a large motion that the animator didn't ask for. So it has to halve a stage's miss,
-// or gain this many spans.
-const large_gain = 0.1
+// A detour is a motion that the animator didn't ask for. So it has to halve a stage's miss and gain
+// `noticeable` spans, or else gain `large_gain`. On a human, those are 12 and 120 mm while the
+// targets move, and 0.8 and 3.6 mm once they rest. A routine look has few restarts, to save time.
+pub table Look | noticeable: F64 | large_gain: F64 | restarts: Int {
+  routine      | 0.01            | 0.1             | 4
+  at_rest      | 7e-4            | 3e-3            | thorough_restarts
+}
 
 // A stage's miss or a marker has to change by this much to count as changed.
-const least_change = 1e-3
+const least_change = 5e-4
 
-pub fn is_short(skeleton: Skeleton, stages: Stages, pose: Pose) -> Bool {
+// A detour goes around if a marker has strayed by this many spans halfway through it.
+const wide_berth = 0.2
+
+// Any other detour takes this share of a stride each frame, on average.
+const stride_share = 0.8
+
+pub fn is_short(skeleton: Skeleton, stages: Stages, pose: Pose, look: Look) -> Bool {
   frames = skeleton.frames(pose)
-  stages.any(aims => total_miss(aims, skeleton, frames) > noticeable)
+  stages.any(aims => total_miss(aims, skeleton, frames) > look.noticeable)
 }
 
 pub fn any_stage_gains(skeleton: Skeleton, stages: Stages, pose: Pose, other: Pose) -> Bool {
@@ -31,12 +39,18 @@ pub fn any_stage_gains(skeleton: Skeleton, stages: Stages, pose: Pose, other: Po
 }
 
 // Returns the first stage that's much better off in `other`, unless an earlier one is worse off.
-pub fn improved_stage(skeleton: Skeleton, stages: Stages, pose: Pose, other: Pose) -> Int? {
+pub fn improved_stage(
+  skeleton: Skeleton,
+  stages: Stages,
+  pose: Pose,
+  other: Pose,
+  look: Look,
+) -> Int? {
   (frames, other_frames) = (skeleton.frames(pose), skeleton.frames(other))
   for stage, aims in stages {
     miss = total_miss(aims, skeleton, frames)
     gain = miss - total_miss(aims, skeleton, other_frames)
-    if gain > (miss / 2.0).clamp(noticeable, large_gain) { return stage }
+    if gain > (miss / 2.0).clamp(look.noticeable, look.large_gain) { return stage }
     if gain < -least_change { return none }
   }
 
@@ -50,20 +64,29 @@ pub type Detour {
   // The stages before this one keep all their goals, and the others keep all but the released ones.
   first_stage: Int,
   released: List<Marker>,
+  // Whether a limb has to swing far from its target. Otherwise the body just shifts behind it.
+  pub readonly goes_around: Bool,
+  // About how many spans the joint that moves most has to go.
+  length: F64,
   // From 0 to 1.
   progress: F64 = 0.0,
 }
 
-// Returns none unless `end` is much better than `start`.
-pub fn Detour.new(skeleton: Skeleton, stages: Stages, start: Pose, end: Pose) -> Detour? {
-  first_stage = try improved_stage(skeleton, stages, start, end)
+pub fn Detour.new(
+  skeleton: Skeleton,
+  stages: Stages,
+  start: Pose,
+  end: Pose,
+  first_stage: Int,
+) -> Detour {
   (before, after) = (skeleton.frames(start), skeleton.frames(end))
   markers = stages[first_stage..].flat_map(aims => aims.map(aim => aim.marker))
-  released = markers.filter(marker => {
-    (marker.value(skeleton, after) - marker.value(skeleton, before)).length() > least_change
-  })
+  released = markers.filter(marker => marker.move(skeleton, before, after) > least_change)
 
-  Detour { start, end, first_stage, released }
+  halfway = skeleton.frames(start.plus_change(start, end, 0.5))
+  goes_around = released.any(marker => marker.move(skeleton, before, halfway) > wide_berth)
+  length = longest_move(skeleton, before, halfway) + longest_move(skeleton, halfway, after)
+  Detour { start, end, first_stage, released, goes_around, length }
 }
 
 // Even with no speed limit, a detour takes this many frames.
@@ -89,17 +112,27 @@ fn Detour.pace(self, limit: SpeedLimit) -> F64 {
 }
 
 // Moves on by a frame, and returns the pose to be in.
-pub fn Detour.advance(edit self, limit: SpeedLimit) -> Pose {
-  @progress = min(@progress + @pace(limit), 1.0)
+pub fn Detour.advance(edit self, limit: SpeedLimit, stride: F64) -> Pose {
+  pace = min(@pace(limit), stride_share * stride / @length)
+  @progress = min(@progress + pace, 1.0)
   share = @progress * @progress * (3.0 - 2.0 * @progress)
   @start.plus_change(@start, @end, share)
 }
 
 pub fn Detour.is_over(self) -> Bool { @progress >= 1.0 }
 
+fn Detour.lets_go_of(self, stage: Int, aim: Aim) -> Bool {
+  stage >= @first_stage and @released.has(aim.marker)
+}
+
 // Returns the stages without the aims that the detour lets go of.
 pub fn Detour.kept(self, stages: Stages) -> Stages {
-  List.filled_by(stages.size, stage => {
-    stages[stage].filter(aim => stage < @first_stage or not @released.has(aim.marker))
-  })
+  List.filled_by(stages.size, stage => stages[stage].filter(aim => not @lets_go_of(stage, aim)))
+}
+
+// Returns the aims that it lets go of.
+pub fn Detour.dropped(self, stages: Stages) -> List<Aim> {
+  var dropped = List<Aim>()
+  for stage, aims in stages { dropped.append(aims.filter(aim => @lets_go_of(stage, aim))) }
+  dropped
 }

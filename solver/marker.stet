@@ -12,6 +12,11 @@ pub fn Marker.value(self, skeleton: Skeleton, frames: [Transform]) -> Vec3 {
   if @axis is some(axis) { frame.turn.rotate(axis.times(1.0)) } else { frame.at / skeleton.span }
 }
 
+// Returns how far the marker is from one list of frames to the other.
+pub fn Marker.move(self, skeleton: Skeleton, before: [Transform], after: [Transform]) -> F64 {
+  (@value(skeleton, after) - @value(skeleton, before)).length()
+}
+
 // Returns the lowest joint whose angles move the marker, or none if only the root's shift does.
 pub fn Marker.carrier(self, skeleton: Skeleton) -> Int? {
   if @axis is none { skeleton.joints[@joint].parent } else { @joint }

@@ -79,6 +79,9 @@ pub fn Pace.strides(self) -> List<F64> {
   strides
 }
 
+// Whether every goal is where it was in the last frame.
+pub fn Pace.is_still(self, stages: Stages) -> Bool { @stages.map(stage => stage.aims) == stages }
+
 fn has_same_markers(aims: [Aim], others: [Aim]) -> Bool {
   aims.map(aim => aim.marker) == others.map(aim => aim.marker)
 }

@@ -18,6 +18,8 @@ pub data Style {
   restarts: Int,
   // What the pose is drawn to once all the goals are held.
   relaxing: List<Habit> = [],
+  // Aims that have no stage, and are only weighed against those habits.
+  wishes: List<Aim> = [],
   // A frame that stands alone has none.
   restraint: Restraint? = none,
 }
@@ -40,6 +42,9 @@ fn Restraint.leash(self, stage: Int) -> Leash {
 pub const keyed_weight = 0.01
 
 pub fn keyed_habit(keyed: Pose) -> Habit { Habit { pose: keyed, by_stiffness: keyed_weight } }
+
+// With this many, a human seldom misses the best pose, and a miss takes about 15 ms to give up on.
+pub const thorough_restarts = 20
 
 // Returns the best pose that it finds for a frame with no other before it.
 pub fn search_afresh(skeleton: Skeleton, stages: Stages, keyed: Pose, restarts: Int) -> Pose {
@@ -207,6 +212,6 @@ fn Search.relax(edit self, stage: Int) {
     Leash { ..gentle, slack: share_used.clamp(gentle_slack, brisk_slack) }
   })
 
-  objective = Objective { aims: [], holds: @holds, habits: @style.relaxing, leash }
+  objective = Objective { aims: @style.wishes, holds: @holds, habits: @style.relaxing, leash }
   @pose = descend(@skeleton, @bounds, objective, :firm, @pose)
 }

@@ -2,7 +2,7 @@
 
 import ../rig/skeleton { Pose, Skeleton }
 import ./bounds { Bounds, SpeedLimit }
-import ./detour { Detour, any_stage_gains, fewest_frames, improved_stage, is_short }
+import ./detour { Detour, Look, any_stage_gains, fewest_frames, improved_stage, is_short }
 import ./freedoms { Freedoms, Habit }
 import ./marker { total_miss }
 import ./pace { Pace }
@@ -28,10 +28,14 @@ const cushion_share = 0.15
 const cushion_weight = 0.5 * keyed_weight
 const full_effort = 0.3
 
-// Looking for a detour takes as long as several frames do, so it's only done this often, and with
-// few restarts.
+// Looking for a detour takes as long as several frames do, so it's only done this often. Once the
+// targets have been still for a few frames, and nothing is gaining on them, there's one last look.
 const frames_between_looks = 10
-const restarts_in_a_look = 4
+const frames_to_rest = 4
+
+// How hard a detour that doesn't go around draws the body along. Any less, and the targets that it
+// lets go of could hold it back.
+const lead_weight = 1.0
 
 // What one frame leaves for the next. Its poses are within the skeleton's limits.
 pub type Trail {
@@ -40,6 +44,8 @@ pub type Trail {
   pace: Pace = Pace(),
   detour: Detour? = none,
   frames_until_look: Int = 0,
+  // Below 0 once the last look has been taken.
+  frames_until_rest: Int = frames_to_rest,
 }
 
 pub fn Trail.new(start: Pose) -> Trail { Trail { pose: start } }
@@ -54,6 +60,7 @@ pub fn Trail.advance(
 ) {
   claim may_follow(skeleton, limit, old @pose, @pose)
 
+  if not @pace.is_still(stages) { @frames_until_rest = frames_to_rest }
   last_keyed = @keyed else keyed
   @pace = @pace.next(skeleton, stages, @pose, last_keyed, keyed)
   frame = Frame { skeleton, limit, stages, keyed, strides: @pace.strides() }
@@ -64,16 +71,32 @@ pub fn Trail.advance(
     @pose = frame.glide(@pose, edit detour)
     if detour.is_over() { @detour = none }
   } else {
-    @pose = frame.step(@pose, @pose.plus_change(last_keyed, keyed))
-    if @frames_until_look > 0 {
-      @frames_until_look -= 1
-    } else if is_short(skeleton, stages, @pose) {
-      @detour = frame.find_detour(@pose)
-      @frames_until_look = frames_between_looks
+    previous = copy @pose
+    @pose = frame.step(previous, previous.plus_change(last_keyed, keyed))
+    if @due_look(skeleton, stages, previous) is some(look) {
+      @detour = frame.find_detour(@pose, look)
     }
   }
 
   @keyed = keyed
+}
+
+// Counts down by a frame, and returns the look that's due in it.
+fn Trail.due_look(edit self, skeleton: Skeleton, stages: Stages, previous: Pose) -> Look? {
+  claim identical(@pose, old @pose)
+
+  if @frames_until_rest < 0 { return none }
+  if not any_stage_gains(skeleton, stages, previous, @pose) { @frames_until_rest -= 1 }
+  if @frames_until_rest < 0 { return :at_rest }
+
+  if @frames_until_look > 0 {
+    @frames_until_look -= 1
+    return none
+  }
+
+  if not is_short(skeleton, stages, @pose, :routine) { return none }
+  @frames_until_look = frames_between_looks
+  :routine
 }
 
 spec fn may_follow(skeleton: Skeleton, limit: SpeedLimit, before: Pose, after: Pose) -> Bool {
@@ -137,23 +160,35 @@ fn Frame.glide(self, previous: Pose, edit detour: Detour) -> Pose {
   claim may_follow(@skeleton, @limit, previous, result)
 
   // Joints that move no marker take no part, and keep to the keyed animation.
-  waypoint = @freedoms().with_rows_from(@keyed, detour.advance(@limit))
+  stride = if detour.goes_around { F64.infinity() } else { @strides[@stages.size] }
+  waypoint = @freedoms().with_rows_from(@keyed, detour.advance(@limit, stride))
   stages = detour.kept(@stages)
-  Frame { ..@unleashed(), stages, keyed: waypoint }.step(previous, waypoint)
+  if detour.goes_around {
+    return Frame { ..@unleashed(), stages, keyed: waypoint }.step(previous, waypoint)
+  }
+
+  lead = Habit { pose: waypoint, evenly: lead_weight }
+  style = Style { restarts: 1, relaxing: [lead], wishes: detour.dropped(@stages) }
+  @search_from(previous, stages, style)
 }
 
-fn Frame.find_detour(self, pose: Pose) -> Detour? {
+fn Frame.find_detour(self, pose: Pose, look: Look) -> Detour? {
   // A limb that's only behind will catch up by itself.
-  if any_stage_gains(@skeleton, @stages, pose, @step(pose, pose)) { return none }
+  caught_up = search(@skeleton, Bounds.of(@skeleton), @stages, pose, Style { restarts: 0 })
+  if not is_short(@skeleton, @stages, caught_up, look) { return none }
 
-  end = search_afresh(@skeleton, @stages, @keyed, restarts_in_a_look)
-  detour = try Detour(@skeleton, @stages, pose, end)
+  end = search_afresh(@skeleton, @stages, @keyed, look.restarts)
+  first_stage = try improved_stage(@skeleton, @stages, caught_up, end, look)
+  detour = Detour(@skeleton, @stages, pose, end, first_stage)
 
   // The targets that are kept may block the way, and then the limb would set out over and over. So
   // this rehearses the detour at high speed.
   brisk = Frame { ..@unleashed(), limit: detour.brisk_limit(@limit) }
   var reached = copy pose, rehearsal = copy detour
   for _ in 0..fewest_frames { reached = brisk.glide(reached, edit rehearsal) }
-  _ = try improved_stage(@skeleton, @stages, pose, brisk.step(reached, reached))
+
+  // Going around is never worth it for a few millimeters.
+  standard = if detour.goes_around { Look.routine } else { look }
+  _ = try improved_stage(@skeleton, @stages, caught_up, brisk.step(reached, reached), standard)
   detour
 }

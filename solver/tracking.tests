@@ -24,8 +24,8 @@ test "slow targets never move a joint far in a frame, whatever the skeleton or t
   velocities = targets.map(_ => random_vector(edit rng, cube(1.0)).normalize_or_zero() * speed)
   var trail = Trail(keyed)
   for _ in 0..40 {
-    // A trapped limb may let go and glide around.
-    if trail.detour is not none { return }
+    // Only a limb that has to go around may move faster.
+    if trail.detour is some(detour) and detour.goes_around { return }
 
     for index, velocity in velocities { targets[index].position += velocity }
     trail.advance(skeleton, limit, stages_of(targets, skeleton, Transform.identity()), keyed)
