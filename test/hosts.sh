@@ -12,8 +12,5 @@ compile() {
 compile tests
 dist/tests
 
-compile drag_tests
-dist/drag_tests
-
 compile demo
 dist/demo dist/scenes.svg

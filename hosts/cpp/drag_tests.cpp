@@ -9,24 +9,14 @@ Drag in_frames(Vec3 from, Vec3 to, int frames, SpeedLimit limit = scenes::speed_
   return {{from, to}, distance(from, to) / frames, limit};
 }
 
-bool is_good(const Outcome &outcome) { return outcome.is_calm() && outcome.keeps_up() && outcome.arrives(); }
-
-// Prints each drag that goes wrong, before it fails.
-std::vector<Outcome> check_all(const std::vector<Drag> &drags, bool (*passes)(const Outcome &) = is_good) {
+// Describes each drag that goes wrong, before it fails.
+std::vector<Outcome> check_all(const std::vector<Drag> &drags,
+                               std::function<bool(const Outcome &)> passes = &Outcome::is_good) {
   std::vector<Outcome> outcomes = play_all(drags);
-  int failures = 0;
   for (std::size_t index = 0; index < drags.size(); index++) {
-    const Outcome &outcome = outcomes[index];
-    if (passes(outcome)) continue;
-    failures++;
-    for (Vec3 place : drags[index].places) {
-      std::fprintf(stderr, "(%.3f, %.3f, %.3f) ", place.x, place.y, place.z);
-    }
-    std::fprintf(stderr, "moved %.1f mm, lagged %.1f, and ended %.1f short, where %.1f is possible\n",
-                 outcome.longest_move * 1000, outcome.lag * 1000, outcome.shortfall * 1000,
-                 outcome.least_shortfall * 1000);
+    if (!passes(outcomes[index])) describe(drags[index], outcomes[index]);
   }
-  CHECK(failures == 0);
+  CHECK(std::all_of(outcomes.begin(), outcomes.end(), passes));
   return outcomes;
 }
 

@@ -25,13 +25,23 @@ struct Drag {
 
 struct Outcome {
   double longest_move = 0;  // Of any joint, in one frame.
-  double lag = 0;  // How much worse than the closest pose the hand did while the target moved.
+  // How much worse than the closest pose the hand did while the target moved. It's exact only if
+  // it's over `max_lag`.
+  double lag = 0;
   double shortfall = 0, least_shortfall = 0;  // At the end, and in the closest pose there.
 
   bool is_calm() const { return longest_move <= max_move; }
   bool keeps_up() const { return lag <= max_lag; }
   bool arrives() const { return shortfall <= (least_shortfall < 1e-5 ? 0.001 : least_shortfall + 0.005); }
+  bool is_good() const { return is_calm() && keeps_up() && arrives(); }
 };
+
+inline void describe(const Drag &drag, const Outcome &outcome) {
+  for (Vec3 place : drag.places) std::printf("(%.3f, %.3f, %.3f) ", place.x, place.y, place.z);
+  std::printf("moved %.1f mm, lagged %.1f, and ended %.1f short, where %.1f is possible\n",
+              outcome.longest_move * 1000, outcome.lag * 1000, outcome.shortfall * 1000,
+              outcome.least_shortfall * 1000);
+}
 
 inline Request request_for(Vec3 hand) {
   Request request{human::standing(), scenes::planted_feet()};

@@ -1,0 +1,36 @@
+// Counts how many slow drags of each kind miss the numbers in NOTES.md. README.md has the results.
+#include "drags.hpp"
+
+using namespace drags;
+
+int main() {
+  constexpr int count = 200;
+  constexpr Range anywhere{{-0.9, 0.02, 0.15}, {0.8, 2.3, 1.7}}, at_side{side, side};
+  const std::pair<const char *, std::vector<Range>> kinds[] = {
+      {"low", {low}},
+      {"high", {high}},
+      {"far, and back", {far, easy}},
+      {"anywhere in front, and back to the side", {anywhere, at_side}},
+      {"anywhere in front", {anywhere}},
+      {"far along the floor", {far_floor}},
+  };
+
+  unsigned seed = 100;
+  for (const auto &[name, regions] : kinds) {
+    int lurches = 0, lags = 0, stops_short = 0;
+    double longest_move = 0, worst_lag = 0;
+    std::vector<Drag> drags = random_drags(count, regions, seed++);
+    std::vector<Outcome> outcomes = play_all(drags);
+    for (int index = 0; index < count; index++) {
+      const Outcome &outcome = outcomes[index];
+      if (!outcome.is_good()) describe(drags[index], outcome);
+      lurches += !outcome.is_calm();
+      lags += !outcome.keeps_up();
+      stops_short += !outcome.arrives();
+      longest_move = std::max(longest_move, outcome.longest_move);
+      worst_lag = std::max(worst_lag, outcome.lag);
+    }
+    std::printf("%s: of %d, %d lurch (longest move %.1f mm), %d lag (worst %.0f mm), and %d stop short\n", name,
+                count, lurches, longest_move * 1000, lags, worst_lag * 1000, stops_short);
+  }
+}
