@@ -1,24 +1,32 @@
 # Notes
 
 ## Open questions about the spec
-- **What happens when "as close as it can" and "moves smoothly" disagree?** A target can cross
-  a place where the closest pose is suddenly a very different one. Smoothness wins: the limb
-  takes several frames to get there, and the shortfall says how far behind it is. That goes for a
-  pinned foot too, if the tool carries the character off faster than the speed limit lets it keep up.
-- **Is the last millimeter of a reach worth any contortion?** It's taken to be. So at the very edge
-  of its reach, the body may twist at up to the speed limit, however slowly the target moves.
-- **What about targets of equal rank?** Neither wins. They share the shortfall.
+- **May the hand lag by over 2 cm on a drag far along the floor?** There the closest pose jumps
+  between stances that are half a meter apart, so rules 5 and 8 clash. Smoothness is taken to win.
+  README.md says how often that happens.
 
 ## Rules that must always hold
 1. A bone never stretches or shrinks.
 2. No joint bends past its limit, however absurd the target.
 3. A target never gives way to a lower-ranked one: a pinned foot stays put.
-4. A hand gets to a target that it can reach, and otherwise comes as close as it can.
-5. A target that moves smoothly gives a limb that moves smoothly. No elbow flips between frames.
+4. In a frame that's posed alone, a hand gets to a target that it can reach, and otherwise comes as
+   close as it can. So it does in a clip, as far as rule 5 lets it.
+5. A target that moves smoothly gives a body that moves smoothly, and no knee or elbow snaps. Where
+   closeness and smoothness disagree in a clip, smoothness wins. The last millimeter of a reach
+   isn't worth a jolt.
 6. The shortfall that I'm told is the real gap between the limb and its target.
 7. Bad input is refused with a reason, and never takes the animation tool down.
+8. Drag the sample human's hand from its side to a place in front, or back into reach, at up to 2 mm
+   a frame, with its feet pinned. At the scenes' speed limit, a higher one or none:
+   - No joint moves over 15 mm in a frame.
+   - While the target moves, the hand is at most 2 cm farther from it than in the closest pose.
+   - Once it has been still for 120 frames, the hand is within 1 mm of it. At full stretch, the hand
+     may be 5 mm farther than in the closest pose.
 
 ## Other rules
+- Targets of equal rank share the shortfall.
+- A pinned foot falls behind if the tool carries the character off faster than the speed limit lets
+  it keep up.
 - Within a rank, positions come first and rotations second. Both come before any lower rank.
 - Ranks are settled within each frame. A lower rank's past pulls can leave the body somewhere from
   which a higher-ranked target that moves takes longer to catch.

@@ -11,7 +11,8 @@ targets for each frame. It gets back joint rotations, and how far each limb fell
     dist/demo dist/scenes.svg
 
 The demo stands in for the tool. It plays a reach, a crouch and a ladder climb, prints the
-shortfalls, and draws the scenes in dist/scenes.svg. `test/hosts.sh` runs the C++ tests.
+shortfalls, and draws the scenes in dist/scenes.svg. `test/hosts.sh` and `test/drags.sh` run the
+C++ tests.
 
 ## Use it
 
@@ -66,8 +67,30 @@ the cube of the longest chain that does.
 ## How it works
 
 Each rank in turn gets as close as it can by Newton's method, within the limits, while the ranks
-above it are held in place. What freedom is left goes to the keyed pose. Start reading at
-posing.stet, and then solver/search.stet. NOTES.md has the finer rules.
+above it are held in place. What freedom is left goes to the keyed pose. A Follower also keeps
+knees and other joints a little off their limits, and leashes every joint to where it last was, so
+that a slow target gives a slow body. Start reading at posing.stet, and then solver/search.stet.
+NOTES.md has the finer rules.
+
+## How slow drags do
+
+`slow/survey.sh` drags the sample human's hand from its side at 2 mm a frame or less, with the feet
+pinned, at three speed limits. Of its 1,200 drags, none moves a joint over 15 mm in a frame. After
+120 still frames, every one is within 1 mm of its target, or at full stretch, within 5 mm of the
+closest pose's shortfall. But on the way, some lag over 2 cm behind the closest pose:
+
+| Where the drag goes | Lagged, of 200 | Worst lag |
+|-|-|-|
+| Low, up to 0.7 m in front | 0 | |
+| High | 0 | |
+| Far, at least 0.35 m up, and back into reach | 0 | |
+| Anywhere in front | 3 | 7 cm |
+| Anywhere in front, and back to the side | 2 | 2.5 cm |
+| Under 0.35 m up, and 0.7 to 1.4 m in front | 38 | 9 cm |
+
+Every one that lagged went under 0.25 m up and over 0.75 m in front. There the closest pose has the
+hips to the left, to the right or in a deep squat, and which it is changes along the way. The body
+takes a second or two to shift over calmly, and may do so after the target has stopped.
 
 ## What's proved
 
@@ -94,7 +117,9 @@ around that check. That the ranks are served in order, and each is then held, is
 - Targets in reach are met, and others are approached as closely as a grid search manages. The search
   is a local one with restarts, so it can miss the very best pose. On the sample human, `solve` ended
   over 1 cm from the best known for 1 or 2 in 100 random targets, most of which were out of reach.
-- Motion is smooth well within the speed limit, and a trapped limb finds its way out. Of 500 wild
-  drags, 2 ended in a pose that it should have left.
+- Motion is smooth well within the speed limit. Slow targets give a slow body on random skeletons
+  too, unless a trapped limb has to swing around.
+- A trapped limb finds its way out. Of 500 wild drags, 7 ended over 1 cm farther off than `solve`
+  does, by up to 11 cm. All 7 ended far across the body, over a meter to the other side.
 - No input makes the library panic. A panic, or running out of memory, would end the tool's process.
 - The C++ wrapper, include/posing.hpp.
