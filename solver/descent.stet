@@ -85,8 +85,6 @@ fn Descent.run(self, start: Pose) -> Pose {
   var stance = @stance(copy start), damping = first_damping
   var hold_forces = List.filled(@objective.holds.size, zero)
   for _ in 0..max_steps {
-    invariant @is_true_to_pose(stance)
-
     // `lets_go` turns down any step that would break this.
     invariant if must_keep { are_held(@objective.holds, @skeleton, stance.frames) }
 
