@@ -30,7 +30,7 @@ int main() {
       longest_move = std::max(longest_move, outcome.longest_move);
       worst_lag = std::max(worst_lag, outcome.lag);
     }
-    std::printf("%s: of %d, %d lurch (longest move %.1f mm), %d lag (worst %.0f mm), and %d stop short\n", name,
-                count, lurches, longest_move * 1000, lags, worst_lag * 1000, stops_short);
+    std::printf("%s: of %d, %d lurch (longest move %.1f mm), %d lag (worst %.0f mm), and %d stop short\n",
+                name, count, lurches, longest_move * 1000, lags, worst_lag * 1000, stops_short);
   }
 }
