@@ -42,14 +42,13 @@ pub fn Pace.next(
 
   for stage, aims in stages {
     miss = total_miss(aims, skeleton, frames)
-    pace = if @stages.first_where(last => has_same_markers(last.aims, aims)) is some(last) {
+
+    // Several ranks may have targets for the same joints, so the nearest goals are this stage's.
+    alike = @stages.filter(last => has_same_markers(last.aims, aims))
+    pace = if alike.min_by(last => goal_move(last.aims, aims)) is some(last) {
       max(goal_move(last.aims, aims), min(fading * last.pace, miss))
     } else if miss > least_pace {
-      // New targets count as having jumped, but only by as much of their miss as can be made up.
-      best =
-        search(skeleton, Bounds.of(skeleton), copy stages[..stage + 1], pose, Style { restarts: 1 })
-
-      miss - total_miss(aims, skeleton, skeleton.frames(best))
+      jump_of_new(skeleton, copy stages[..stage + 1], pose)
     } else {
       0.0
     }
@@ -81,6 +80,19 @@ pub fn Pace.strides(self) -> List<F64> {
 
 // Whether every goal is where it was in the last frame.
 pub fn Pace.is_still(self, stages: Stages) -> Bool { @stages.map(stage => stage.aims) == stages }
+
+// When the last of the stages is new, its targets count as having jumped, but only by as much of a
+// miss as can be made up.
+fn jump_of_new(skeleton: Skeleton, stages: Stages, pose: Pose) -> F64 {
+  best = search(skeleton, Bounds.of(skeleton), stages, pose, Style { restarts: 1 })
+  (before, after) = (skeleton.frames(pose), skeleton.frames(best))
+  var longest = 0.0
+  for aim in stages[stages.size - 1] {
+    longest = max(longest, aim.miss(skeleton, before).length() - aim.miss(skeleton, after).length())
+  }
+
+  longest
+}
 
 fn has_same_markers(aims: [Aim], others: [Aim]) -> Bool {
   aims.map(aim => aim.marker) == others.map(aim => aim.marker)

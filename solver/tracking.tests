@@ -7,6 +7,14 @@ test "slow targets never move a joint far in a frame, whatever the skeleton or t
   seed: Int,
   size: JointCount,
 ) {
+  check_slow_targets(seed, size)
+}
+
+test "two slow targets of different ranks for one joint aren't taken for one that jumps" {
+  check_slow_targets(327683, 2)
+}
+
+fn check_slow_targets(seed: Int, size: JointCount) {
   var rng = random.new(seed)
   skeleton = random_skeleton(edit rng, size)
   keyed = random_pose(edit rng, skeleton)
