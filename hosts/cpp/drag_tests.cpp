@@ -50,10 +50,6 @@ void any_drag_to_a_high_or_far_place_and_back_is_calm() {
   check_all(random_drags(8, {far, easy}));
 }
 
-// Far along the floor, the closest pose has the hips to the left, to the right or in a deep squat,
-// and which it is changes along the way. The hand may lag while the body shifts over.
-bool is_calm_and_arrives(const Outcome &outcome) { return outcome.is_calm() && outcome.arrives(); }
-
 void the_body_shifts_calmly_to_a_better_stance() {
   check_all(
       {
@@ -61,11 +57,13 @@ void the_body_shifts_calmly_to_a_better_stance() {
           {{side, {-0.45, 0.04, 0.93}}},
           {{side, {0.23, 0.09, 0.96}}},
       },
-      is_calm_and_arrives);
+      &Outcome::is_good_between_stances);
 }
 
-void any_drag_far_along_the_floor_is_calm_and_arrives() {
-  check_all(random_drags(32, {far_floor}), is_calm_and_arrives);
+// README.md says that about one in five lags by over 2 cm.
+void any_drag_far_along_the_floor_is_calm_and_most_keep_up() {
+  auto outcomes = check_all(random_drags(32, {far_floor}), &Outcome::is_good_between_stances);
+  CHECK(std::count_if(outcomes.begin(), outcomes.end(), std::mem_fn(&Outcome::keeps_up)) >= 26);
 }
 
 }  // namespace
@@ -76,5 +74,5 @@ int main() {
   the_arm_runs_out_of_reach_and_comes_back();
   any_drag_to_a_high_or_far_place_and_back_is_calm();
   the_body_shifts_calmly_to_a_better_stance();
-  any_drag_far_along_the_floor_is_calm_and_arrives();
+  any_drag_far_along_the_floor_is_calm_and_most_keep_up();
 }

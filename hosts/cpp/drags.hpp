@@ -16,6 +16,10 @@ constexpr SpeedLimit no_limit{INFINITY, INFINITY};
 constexpr int still_frames = 120;
 constexpr double max_move = 0.015, max_lag = 0.02;
 
+// Far along the floor, the closest pose has the hips to the left, to the right or in a deep squat,
+// and which it is changes along the way. The hand may lag this far while the body shifts over.
+constexpr double max_lag_between_stances = 0.09;
+
 // The target goes through the places at a steady speed, in meters a frame, and then is still.
 struct Drag {
   std::vector<Vec3> places;
@@ -34,6 +38,7 @@ struct Outcome {
   bool keeps_up() const { return lag <= max_lag; }
   bool arrives() const { return shortfall <= (least_shortfall < 1e-5 ? 0.001 : least_shortfall + 0.005); }
   bool is_good() const { return is_calm() && keeps_up() && arrives(); }
+  bool is_good_between_stances() const { return is_calm() && lag <= max_lag_between_stances && arrives(); }
 };
 
 inline void describe(const Drag &drag, const Outcome &outcome) {
