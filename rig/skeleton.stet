@@ -70,12 +70,18 @@ pub const max_length = 1e150
 // Checks a list of joints, in which parents come before their children. `travel` limits a pose's
 // shift, so a range of zeros holds the root in place.
 export fn Skeleton.new(joints: [Joint], travel: Range) -> Skeleton fails Problem {
-  // The bones and the limits are the caller's.
+  claim succeeds
+    == (joints.size > 0
+      and is_sound_range(travel, 1e150)
+      and every index, joint in joints { is_sound_joint(joint, index) })
+
+  // The bones and the limits are the caller's, and so are the rest rotations, but for their scale.
   claim if succeeds {
     identical(result.travel, travel)
       and result.joints.size == joints.size
       and every index in 0..joints.size {
-        identical(result.joints[index], Joint { ..joints[index], rest: result.joints[index].rest })
+        joints[index].rest.normalize() is some(rest)
+          and identical(result.joints[index], Joint { ..joints[index], rest })
       }
   }
 
@@ -91,6 +97,22 @@ export fn Skeleton.new(joints: [Joint], travel: Range) -> Skeleton fails Problem
   Skeleton { joints: checked, travel, span: span_of(checked), greatest_stiffness }
 }
 
+// These say what a skeleton needs in NOTES.md's own numbers, and share no test with the code.
+spec fn is_sound_joint(joint: Joint, index: Int) -> Bool {
+  (if joint.parent is some(parent) { 0 <= parent < index } else { index == 0 })
+    and is_sound_range(Range { low: joint.offset, high: joint.offset }, 1e150)
+    and joint.rest.normalize() is not none
+    and is_sound_range(joint.limits, tau)
+    and 0.0 < joint.stiffness < F64.infinity()
+}
+
+spec fn is_sound_range(range: Range, extent: F64) -> Bool {
+  (low, high) = (range.low, range.high)
+  -extent <= low.x <= high.x <= extent
+    and -extent <= low.y <= high.y <= extent
+    and -extent <= low.z <= high.z <= extent
+}
+
 fn span_of(joints: [Joint]) -> F64 {
   var lengths = List<F64>()
   for joint in joints {
@@ -104,6 +126,8 @@ fn span_of(joints: [Joint]) -> F64 {
 }
 
 fn check_joint(joint: Joint, index: Size) -> Joint fails Problem {
+  claim succeeds == is_sound_joint(joint, index)
+
   has_good_parent = if joint.parent is some(parent) { 0 <= parent < index } else { index == 0 }
   if not has_good_parent { fail :bad_parent(index) }
   if not cube(max_length).has(joint.offset) { fail :bad_offset(index) }
@@ -155,6 +179,11 @@ fn Joint.strain(self, angles: Vec3) -> F64 {
 // Converts a pose that's kept as each joint's rotation from its parent's frame, which is how a
 // Solution gives them.
 export fn Skeleton.pose_from_rotations(self, shift: Vec3, rotations: [Quat]) -> Pose fails Problem {
+  claim succeeds
+    == (rotations.size == @joints.size
+      and shift.is_finite()
+      and every rotation in rotations { rotation.normalize() is not none })
+
   if rotations.size != @joints.size or not shift.is_finite() { fail :bad_pose }
 
   var angles = List<Vec3>()
