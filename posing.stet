@@ -1,6 +1,6 @@
 // Bends a character's limbs toward ranked hand and foot targets, within its joint limits.
 
-import ./rig/geometry { Quat, Transform, cube }
+import ./rig/geometry { Quat, Transform, cube, is_rotation, to_unit }
 import ./rig/problem { Problem }
 import ./rig/skeleton { Pose, Skeleton, max_length }
 import ./solver/bounds { Bounds, SpeedLimit }
@@ -80,14 +80,14 @@ export fn Follower.next(edit self, request: Request) -> Solution fails Problem {
 spec fn is_sound(skeleton: Skeleton, request: Request) -> Bool {
   skeleton.fits(request.pose)
     and cube(max_length).has(request.placement.at)
-    and request.placement.turn.normalize() is not none
+    and is_rotation(request.placement.turn)
     and every target in request.targets { is_sound_target(skeleton, target) }
 }
 
 spec fn is_sound_target(skeleton: Skeleton, target: Target) -> Bool {
   0 <= target.joint < skeleton.joints.size
     and target.position.is_finite()
-    and if target.rotation is some(rotation) { rotation.normalize() is not none }
+    and if target.rotation is some(rotation) { is_rotation(rotation) }
 }
 
 // Whether the rotations that the tool draws with are those of the solution's angles.
@@ -106,7 +106,7 @@ fn check_request(skeleton: Skeleton, request: Request) -> Request fails Problem 
 
   if not skeleton.fits(request.pose) { fail :bad_pose }
   if not cube(max_length).has(request.placement.at) { fail :bad_placement }
-  turn = request.placement.turn.normalize() else fail :bad_placement
+  turn = to_unit(request.placement.turn) else fail :bad_placement
 
   var targets = List<Target>()
   for index, target in request.targets { targets.push(check_target(skeleton, target, index)) }
@@ -117,7 +117,7 @@ fn check_target(skeleton: Skeleton, target: Target, index: Int) -> Target fails 
   if not 0 <= target.joint < skeleton.joints.size { fail :bad_target_joint(index) }
   if not target.position.is_finite() { fail :bad_target(index) }
   rotation = target.rotation else return target
-  Target { ..target, rotation: some(rotation.normalize() else fail :bad_target(index)) }
+  Target { ..target, rotation: some(to_unit(rotation) else fail :bad_target(index)) }
 }
 
 fn describe(skeleton: Skeleton, request: Request, pose: Pose) -> Solution {

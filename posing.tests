@@ -24,6 +24,13 @@ test "the placement carries the whole character" {
   expect is_near(solution.world[arm_hand].at, vec3(1.55, 2.0, 3.0))
 }
 
+test "a placement's rotation never scales the character, whatever its size" {
+  size = each(5e-324, 2e-162, 1e-160, 3.0, F64.max_value())
+  placement = Transform { turn: Quat { parts: [0.0, 0.0, size, size] }, at: zero }
+  solution = solve(arm(), Request { placement, pose: arm().rest_pose() })
+  expect is_near(solution.world[arm_hand].at, vec3(0.55, 0.0, 0.0))
+}
+
 test "a pose or a placement that means nothing is refused" {
   pose = arm().rest_pose()
   nowhere = vec3(0.0, each(F64.nan(), F64.infinity()), 0.0)

@@ -15,6 +15,59 @@ pub const zero = Vec3 { x: 0.0, y: 0.0, z: 0.0 }
 
 pub fn vec3(x: F64, y: F64, z: F64) -> Vec3 { Vec3 { x, y, z } }
 
+// A quaternion that isn't of length 1 scales whatever it turns.
+pub fn is_unit(turn: Quat) -> Bool {
+  [x, y, z, real] = turn.parts
+  x.abs() <= 2.0
+    and y.abs() <= 2.0
+    and z.abs() <= 2.0
+    and real.abs() <= 2.0
+    and (x * x + y * y + z * z + real * real - 1.0).abs() <= 1e-13
+}
+
+pub spec fn is_rotation(turn: Quat) -> Bool {
+  [x, y, z, real] = turn.parts
+  (x.is_finite() and y.is_finite() and z.is_finite() and real.is_finite())
+    and (x != 0.0 or y != 0.0 or z != 0.0 or real != 0.0)
+}
+
+// Scales a quaternion of any size to a length of 1. `normalize` alone squares the parts, so it
+// refuses huge and tiny ones, and gets the length wrong for some that are nearly too tiny.
+pub fn to_unit(turn: Quat) -> Quat? {
+  claim (result is not none) == is_rotation(turn)
+  claim if result is some(unit) { is_unit(unit) }
+
+  [x, y, z, real] = turn.parts
+  if not (x.is_finite() and y.is_finite() and z.is_finite() and real.is_finite()) { return none }
+  largest = max(max(x.abs(), y.abs()), max(z.abs(), real.abs()))
+  if largest == 0.0 { return none }
+
+  normalize_shares(share(x, largest), share(y, largest), share(z, largest), share(real, largest))
+}
+
+// The prover can't bound a quotient of numbers of any size, so the bounds are spelled out.
+fn share(part: F64, largest: F64) -> F64 {
+  claim result.abs() <= 1.0 and if part.abs() == largest { result.abs() == 1.0 }
+
+  if part.abs() == largest {
+    return if part < 0.0 { -1.0 } else { 1.0 }
+  }
+
+  (part / largest).max_ignoring_nan(-1.0).min_ignoring_nan(1.0)
+}
+
+fn normalize_shares(x: F64, y: F64, z: F64, real: F64) -> Quat {
+  proved require x.abs() <= 1.0 and y.abs() <= 1.0 and z.abs() <= 1.0 and real.abs() <= 1.0
+  proved require x.abs() == 1.0 or y.abs() == 1.0 or z.abs() == 1.0 or real.abs() == 1.0
+
+  claim is_unit(result)
+
+  square = x * x + y * y + z * z + real * real
+  prove square >= 0.5
+  length = square.sqrt()
+  Quat { parts: [x / length, y / length, z / length, real / length] }
+}
+
 pub fn Axis.of(self, vector: Vec3) -> F64 {
   match self {
     :x => vector.x

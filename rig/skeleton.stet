@@ -1,7 +1,7 @@
 // A skeleton, its poses, and where a pose puts each joint.
 
 import math { tau }
-import ./geometry { Axis, Quat, Range, Transform, Vec3, cube, zero }
+import ./geometry { Axis, Quat, Range, Transform, Vec3, cube, is_rotation, to_unit, zero }
 import ./problem { Problem }
 
 // A joint, with the bone that leads to it. A hinge is a joint whose limits are both 0 on two axes.
@@ -80,7 +80,7 @@ export fn Skeleton.new(joints: [Joint], travel: Range) -> Skeleton fails Problem
     identical(result.travel, travel)
       and result.joints.size == joints.size
       and every index in 0..joints.size {
-        joints[index].rest.normalize() is some(rest)
+        to_unit(joints[index].rest) is some(rest)
           and identical(result.joints[index], Joint { ..joints[index], rest })
       }
   }
@@ -101,7 +101,7 @@ export fn Skeleton.new(joints: [Joint], travel: Range) -> Skeleton fails Problem
 spec fn is_sound_joint(joint: Joint, index: Int) -> Bool {
   (if joint.parent is some(parent) { 0 <= parent < index } else { index == 0 })
     and is_sound_range(Range { low: joint.offset, high: joint.offset }, 1e150)
-    and joint.rest.normalize() is not none
+    and is_rotation(joint.rest)
     and is_sound_range(joint.limits, tau)
     and 0.0 < joint.stiffness < F64.infinity()
 }
@@ -137,7 +137,7 @@ fn check_joint(joint: Joint, index: Size) -> Joint fails Problem {
   if not joint.limits.is_within(tau) { fail :bad_limits(index) }
 
   // A quaternion that isn't of length 1 would scale the bones below it.
-  Joint { ..joint, rest: joint.rest.normalize() else fail :bad_rest(index) }
+  Joint { ..joint, rest: to_unit(joint.rest) else fail :bad_rest(index) }
 }
 
 // Returns the part of the angles that swings the limb, as a rotation vector.
@@ -182,13 +182,13 @@ export fn Skeleton.pose_from_rotations(self, shift: Vec3, rotations: [Quat]) -> 
   claim succeeds
     == (rotations.size == @joints.size
       and shift.is_finite()
-      and every rotation in rotations { rotation.normalize() is not none })
+      and every rotation in rotations { is_rotation(rotation) })
 
   if rotations.size != @joints.size or not shift.is_finite() { fail :bad_pose }
 
   var angles = List<Vec3>()
   for index, joint in @joints {
-    angles.push(joint.angles_for(rotations[index].normalize() else fail :bad_pose))
+    angles.push(joint.angles_for(to_unit(rotations[index]) else fail :bad_pose))
   }
 
   Pose { shift, angles }

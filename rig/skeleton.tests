@@ -75,3 +75,9 @@ test "limits that are backward or in degrees are refused" {
   limits = each(hinge(:x, 1.0, -1.0), hinge(:x, 0.0, 150.0))
   expect arm_with_elbow((edit elbow) => { elbow.limits = limits }) fails :bad_limits(1)
 }
+
+test "a rest rotation of any size but 0 is accepted, and never scales a bone" {
+  size = each(5e-324, 1e-200, 2e-162, 1e-160, 1e200, F64.max_value())
+  skeleton = arm_with_elbow((edit elbow) => { elbow.rest = Quat { parts: [0.0, 0.0, size, size] } })
+  expect is_near(skeleton.frames(skeleton.rest_pose())[arm_hand].at, vec3(0.25, -0.3, 0.0))
+}
