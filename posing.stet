@@ -52,6 +52,9 @@ export fn Follower.new(skeleton: Skeleton, start: Pose, limit: SpeedLimit) -> Fo
     identical(result.skeleton, skeleton) and identical(result.limit, limit)
   }
 
+  // `next` keeps to the speed limit from this pose, so the first frame does too.
+  claim if succeeds { skeleton.clamps(start, result.trail.pose) }
+
   if not skeleton.fits(start) { fail :bad_pose }
   if not limit.is_positive() { fail :bad_speed_limit }
   Follower { skeleton, limit, trail: Trail(Bounds.of(skeleton).nearest(start)) }

@@ -220,6 +220,13 @@ test "a target that jumps is caught up with at the speed limit" {
   expect follower.next(request).shortfalls[0].distance < 1e-6
 }
 
+test "a follower sets out from its start, which is brought within the limits" {
+  start = Pose { shift: zero, angles: [vec3(1.0, 9.0, 0.0), vec3(-2.0, 0.0, 0.0), zero] }
+  var follower = Follower(arm(), start, gentle)
+  angles = follower.next(Request { pose: arm().rest_pose() }).pose.angles
+  expect is_near(angles[0], vec3(0.9, 1.9, 0.0)) and is_near(angles[1], vec3(-1.9, 0.0, 0.0))
+}
+
 test "with no speed limit, a target that has been still is met as soon as it jumps" {
   (pose, no_limit) = (arm().rest_pose(), SpeedLimit { turn: F64.infinity(), shift: F64.infinity() })
   var follower = Follower(arm(), pose, no_limit)

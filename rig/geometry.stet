@@ -96,12 +96,25 @@ pub fn Range.has(self, value: Vec3) -> Bool {
 pub fn Range.nearest(self, value: Vec3) -> Vec3 {
   claim if not @is_empty() { @has(result) }
   claim if @has(value) { result == value }
+  claim if not @is_empty() and value.is_finite() { @clamps(value, result) }
 
   Vec3 {
     x: value.x.max_ignoring_nan(@low.x).min_ignoring_nan(@high.x),
     y: value.y.max_ignoring_nan(@low.y).min_ignoring_nan(@high.y),
     z: value.z.max_ignoring_nan(@low.z).min_ignoring_nan(@high.z),
   }
+}
+
+// Whether each component stays as it is if it's in the range, and otherwise stops at the bound that
+// it's past.
+pub spec fn Range.clamps(self, value: Vec3, to: Vec3) -> Bool {
+  to.x == clamped(value.x, @low.x, @high.x)
+    and to.y == clamped(value.y, @low.y, @high.y)
+    and to.z == clamped(value.z, @low.z, @high.z)
+}
+
+spec fn clamped(value: F64, low: F64, high: F64) -> F64 {
+  if value < low { low } else if value > high { high } else { value }
 }
 
 // Returns the part of the range that's within `extent` of a value in it, along every axis.

@@ -64,6 +64,16 @@ pub spec fn Skeleton.allows(self, pose: Pose) -> Bool {
     and every joint in 0..@joints.size { @joints[joint].limits.has(pose.angles[joint]) }
 }
 
+// Whether `to` is the pose, but for the numbers that were past a limit, which are now on it.
+pub spec fn Skeleton.clamps(self, pose: Pose, to: Pose) -> Bool {
+  pose.angles.size == @joints.size
+    and to.angles.size == @joints.size
+    and @travel.clamps(pose.shift, to.shift)
+    and every joint in 0..@joints.size {
+      @joints[joint].limits.clamps(pose.angles[joint], to.angles[joint])
+    }
+}
+
 // Lengths get squared, and the squares have to fit in an F64.
 pub const max_length = 1e150
 
