@@ -1,6 +1,6 @@
 // Bends a character's limbs toward ranked hand and foot targets, within its joint limits.
 
-import ./rig/geometry { Quat, Transform, cube, is_rotation, to_unit }
+import ./rig/geometry { Quat, Transform, cube, is_rotation, is_unit, to_unit }
 import ./rig/problem { Problem }
 import ./rig/skeleton { Pose, Skeleton, max_length }
 import ./solver/bounds { Bounds, SpeedLimit }
@@ -32,7 +32,7 @@ pub data Solution {
 export fn solve(skeleton: Skeleton, request: Request) -> Solution fails Problem {
   claim succeeds == is_sound(skeleton, request)
   claim if succeeds {
-    skeleton.allows(result.pose) and is_consistent(skeleton, result)
+    skeleton.allows(result.pose) and is_true_account(skeleton, request, result)
   }
 
   checked = check_request(skeleton, request)
@@ -66,7 +66,7 @@ export fn Follower.next(edit self, request: Request) -> Solution fails Problem {
   claim if fails { identical(self, old self) }
   claim identical(@skeleton, old @skeleton) and identical(@limit, old @limit)
   claim if succeeds {
-    @skeleton.allows(result.pose) and is_consistent(@skeleton, result)
+    @skeleton.allows(result.pose) and is_true_account(@skeleton, request, result)
   }
 
   claim if succeeds {
@@ -93,19 +93,77 @@ spec fn is_sound_target(skeleton: Skeleton, target: Target) -> Bool {
     and if target.rotation is some(rotation) { is_rotation(rotation) }
 }
 
-// Whether the rotations that the tool draws with are those of the solution's angles.
-spec fn is_consistent(skeleton: Skeleton, solution: Solution) -> Bool {
+// Whether all else in the solution is true of its pose.
+spec fn is_true_account(skeleton: Skeleton, request: Request, solution: Solution) -> Bool {
+  has_true_rotations(skeleton, solution)
+    and has_true_world(skeleton, request.placement, solution)
+    and solution.shortfalls.size == request.targets.size
+    and every index, target in request.targets {
+      0 <= target.joint < solution.world.size
+        and is_gap(solution.shortfalls[index], target, solution.world[target.joint])
+    }
+}
+
+// The tool draws with these, so one that isn't of length 1 would stretch a bone.
+spec fn has_true_rotations(skeleton: Skeleton, solution: Solution) -> Bool {
   joints = skeleton.joints
   solution.rotations.size == joints.size
     and solution.pose.angles.size == joints.size
-    and every index in 0..joints.size {
-      identical(solution.rotations[index], joints[index].rotation(solution.pose.angles[index]))
+    and every index, rotation in solution.rotations {
+      identical(rotation, joints[index].rotation(solution.pose.angles[index])) and is_unit(rotation)
+    }
+}
+
+spec fn has_true_world(skeleton: Skeleton, placement: Transform, solution: Solution) -> Bool {
+  turn = to_unit(placement.turn) else return false
+  base = Transform {
+    turn,
+    at: Transform { ..placement, turn }.transform_point(solution.pose.shift),
+  }
+
+  solution.world.size == skeleton.joints.size
+    and solution.pose.angles.size == skeleton.joints.size
+    and every index in 0..skeleton.joints.size {
+      skeleton.is_joined(index, base, solution.pose.angles, solution.world)
+    }
+}
+
+spec fn is_gap(shortfall: Shortfall, target: Target, reached: Transform) -> Bool {
+  (from, to) = (reached.at, target.position)
+  identical(shortfall.distance, (to.x - from.x).hypot(to.y - from.y).hypot(to.z - from.z))
+    and if target.rotation is some(rotation) {
+      to_unit(rotation) is some(wanted)
+        and identical(
+          shortfall.angle,
+          wanted.inverse().times(reached.turn).to_rotation_vector().length(),
+        )
+    } else {
+      shortfall.angle == 0.0
+    }
+}
+
+// Whether `checked` is the request, with its quaternions scaled to a length of 1.
+spec fn is_scaled(request: Request, checked: Request) -> Bool {
+  identical(checked.pose, request.pose)
+    and identical(checked.placement.at, request.placement.at)
+    and identical(some(checked.placement.turn), to_unit(request.placement.turn))
+    and checked.targets.size == request.targets.size
+    and every index, target in request.targets { is_scaled_target(target, checked.targets[index]) }
+}
+
+spec fn is_scaled_target(target: Target, checked: Target) -> Bool {
+  identical(checked, Target { ..target, rotation: checked.rotation })
+    and if target.rotation is some(rotation) {
+      checked.rotation is not none and identical(checked.rotation, to_unit(rotation))
+    } else {
+      checked.rotation is none
     }
 }
 
 // Returns the request with its quaternions scaled to a length of 1.
 fn check_request(skeleton: Skeleton, request: Request) -> Request fails Problem {
   claim succeeds == is_sound(skeleton, request)
+  claim if succeeds { is_scaled(request, result) }
 
   if not skeleton.fits(request.pose) { fail :bad_pose }
   if not cube(max_length).has(request.placement.at) { fail :bad_placement }
@@ -125,7 +183,8 @@ fn check_target(skeleton: Skeleton, target: Target, index: Int) -> Target fails 
 
 fn describe(skeleton: Skeleton, request: Request, pose: Pose) -> Solution {
   joints = skeleton.joints
-  world = skeleton.frames(pose).map(frame => request.placement.times(frame))
+  base = Transform { ..request.placement, at: request.placement.transform_point(pose.shift) }
+  world = skeleton.frames_from(base, pose.angles)
   Solution {
     pose,
     rotations: List.filled_by(joints.size, index => joints[index].rotation(pose.angles[index])),

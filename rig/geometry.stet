@@ -45,6 +45,15 @@ pub fn to_unit(turn: Quat) -> Quat? {
   normalize_shares(share(x, largest), share(y, largest), share(z, largest), share(real, largest))
 }
 
+// Rounding makes a product of rotations drift from a length of 1, which a long chain adds up. No
+// product of them is 0, but if a bug gave one, a wrong turn is better than bones with no length.
+pub fn without_drift(turn: Quat) -> Quat {
+  claim is_unit(result)
+  claim if is_unit(turn) { identical(result, turn) }
+
+  if is_unit(turn) { turn } else { to_unit(turn) else Quat.identity() }
+}
+
 // The prover can't bound a quotient of numbers of any size, so the bounds are spelled out.
 fn share(part: F64, largest: F64) -> F64 {
   claim result.abs() <= 1.0 and if part.abs() == largest { result.abs() == 1.0 }

@@ -1,7 +1,9 @@
 // A skeleton, its poses, and where a pose puts each joint.
 
 import math { tau }
-import ./geometry { Axis, Quat, Range, Transform, Vec3, cube, is_rotation, to_unit, zero }
+import ./geometry {
+  Axis, Quat, Range, Transform, Vec3, cube, is_rotation, is_unit, to_unit, without_drift, zero,
+}
 import ./problem { Problem }
 
 // A joint, with the bone that leads to it. A hinge is a joint whose limits are both 0 on two axes.
@@ -158,8 +160,11 @@ pub fn Joint.swing(self, angles: Vec3) -> Vec3 {
 // Returns the joint's rotation from its parent's frame. Unlike Euler angles, a swing and a twist
 // have no gimbal lock until the limb points straight backward, so a shoulder moves evenly.
 pub fn Joint.rotation(self, angles: Vec3) -> Quat {
+  claim is_unit(result)
+
   swing = @swing(angles)
-  @rest.times(Quat.from_rotation_vector(swing)).times(Quat.from_rotation_vector(angles - swing))
+  twist = Quat.from_rotation_vector(angles - swing)
+  without_drift(@rest.times(Quat.from_rotation_vector(swing)).times(twist))
 }
 
 // Returns the angles for a rotation from the parent's frame, which has a length of 1. Angles that
@@ -242,13 +247,41 @@ pub fn Skeleton.frames(self, pose: Pose) -> List<Transform> {
   claim result.size == @joints.size
   claim never panics
 
-  base = Transform { turn: Quat.identity(), at: pose.shift }
+  @frames_from(Transform { turn: Quat.identity(), at: pose.shift }, pose.angles)
+}
+
+// Returns each joint's frame, given the one that the root hangs from.
+pub fn Skeleton.frames_from(self, base: Transform, angles: [Vec3]) -> List<Transform> {
+  require angles.size == @joints.size
+
+  claim result.size == @joints.size
+  claim every index in 0..@joints.size { @is_joined(index, base, angles, result) }
+  claim never panics
+
   var frames = List<Transform>()
   for index, joint in @joints {
-    local = Transform { turn: joint.rotation(pose.angles[index]), at: joint.offset }
+    invariant frames.size == index
+    invariant every done in 0..index { @is_joined(done, base, angles, frames) }
+
     above = if joint.parent is some(parent) { frames[parent] } else { base }
-    frames.push(above.times(local))
+    turn = without_drift(above.turn.times(joint.rotation(angles[index])))
+    frames.push(Transform { turn, at: above.transform_point(joint.offset) })
   }
 
   frames
+}
+
+// Whether a joint's frame is at the end of its bone, and is turned from its parent's by its angles.
+pub spec fn Skeleton.is_joined(
+  self,
+  index: Int,
+  base: Transform,
+  angles: [Vec3],
+  frames: [Transform],
+) -> Bool {
+  (joint, frame) = (@joints[index], frames[index])
+  above = if joint.parent is some(parent) { frames[parent] } else { base }
+  identical(frame.at, above.transform_point(joint.offset))
+    and identical(frame.turn, without_drift(above.turn.times(joint.rotation(angles[index]))))
+    and is_unit(frame.turn)
 }
