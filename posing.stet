@@ -1,5 +1,6 @@
 // Bends a character's limbs toward ranked hand and foot targets, within its joint limits.
 
+import ./rig/bones { has_true_bones, joined_bones_are_true }
 import ./rig/geometry { Quat, Transform, cube, is_rotation, is_unit, to_unit }
 import ./rig/problem { Problem }
 import ./rig/skeleton { Pose, Skeleton, max_length }
@@ -97,6 +98,7 @@ spec fn is_sound_target(skeleton: Skeleton, target: Target) -> Bool {
 spec fn is_true_account(skeleton: Skeleton, request: Request, solution: Solution) -> Bool {
   has_true_rotations(skeleton, solution)
     and has_true_world(skeleton, request.placement, solution)
+    and has_true_bones(skeleton, solution.world)
     and solution.shortfalls.size == request.targets.size
     and every index, target in request.targets {
       0 <= target.joint < solution.world.size
@@ -182,9 +184,12 @@ fn check_target(skeleton: Skeleton, target: Target, index: Int) -> Target fails 
 }
 
 fn describe(skeleton: Skeleton, request: Request, pose: Pose) -> Solution {
+  claim has_true_bones(skeleton, result.world)
+
   joints = skeleton.joints
   base = Transform { ..request.placement, at: request.placement.transform_point(pose.shift) }
   world = skeleton.frames_from(base, pose.angles)
+  proof joined_bones_are_true(skeleton, base, pose.angles, world)
   Solution {
     pose,
     rotations: List.filled_by(joints.size, index => joints[index].rotation(pose.angles[index])),
