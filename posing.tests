@@ -311,6 +311,47 @@ test "a trapped limb finds its way around, within the speed limit, and then stay
   }
 }
 
+// Joints 2 and 4 are the tips of two hands, which turn about the origin as a clock's do.
+fn clock() -> Skeleton {
+  (pivot, tip) = (joint(0, zero, hinge(:z, -0.5, 5.0)), vec3(1.0, 0.0, 0.0))
+  Skeleton(
+    [joint(none, zero, locked), pivot, joint(1, tip, locked), pivot, joint(3, tip, locked)],
+    locked,
+  )
+}
+
+// It can only be reached the long way around.
+fn trap(tip: Int, rank: Int) -> Target {
+  Target { joint: tip, position: vec3(F64.cos(4.5), F64.sin(4.5), 0.0), rank }
+}
+
+fn play(edit follower: Follower, targets: [Target], frames: Int) -> List<Solution> {
+  request = Request { pose: follower.skeleton.rest_pose(), targets }
+  List.filled_by(frames, _ => follower.next(request))
+}
+
+test "a limb that's pinned on its way around stays put" {
+  var follower = Follower(clock(), clock().rest_pose(), gentle)
+  position = play(edit follower, [trap(2, 0)], 50)[49].world[2].at
+  expect position.y > 0.5
+
+  for solution in play(edit follower, [Target { joint: 2, position, rank: 1 }, trap(2, 0)], 100) {
+    expect solution.shortfalls[0].distance < 1e-6
+  }
+}
+
+test "a limb stops going around for another that no longer outranks it" {
+  var follower = Follower(clock(), clock().rest_pose(), gentle)
+  position = play(edit follower, [trap(2, 1), trap(4, 0)], 50)[49].world[4].at
+  expect position.y > 0.5
+
+  (first, second) = each((1, 2), (-1, 0))
+  targets = [Target { joint: 4, position, rank: second }, trap(2, first)]
+  solutions = play(edit follower, targets, 200)
+  expect solutions.all(solution => solution.shortfalls[0].distance < 1e-6)
+  expect solutions[199].shortfalls[1].distance < 1e-6
+}
+
 test "a follower needs a pose and a speed limit that mean something" {
   bad = each(0.0, -1.0, F64.nan())
   expect Follower(arm(), Pose { shift: zero, angles: [] }, gentle) fails :bad_pose

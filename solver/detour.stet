@@ -6,7 +6,8 @@ import ../rig/skeleton { Pose, Skeleton }
 import ./bounds { SpeedLimit }
 import ./leash { longest_move }
 import ./marker { Aim, Marker, total_miss }
-import ./search { Stages, thorough_restarts }
+import ./search { thorough_restarts }
+import ./stage { Stage, Stages, markers_of }
 
 // A detour is a motion that the animator didn't ask for. So it has to halve a stage's miss and gain
 // `noticeable` spans, or else gain `large_gain`. On a human, those are 12 and 120 mm while the
@@ -27,13 +28,14 @@ const stride_share = 0.8
 
 pub fn is_short(skeleton: Skeleton, stages: Stages, pose: Pose, look: Look) -> Bool {
   frames = skeleton.frames(pose)
-  stages.any(aims => total_miss(aims, skeleton, frames) > look.noticeable)
+  stages.any(stage => total_miss(stage.aims, skeleton, frames) > look.noticeable)
 }
 
 pub fn any_stage_gains(skeleton: Skeleton, stages: Stages, pose: Pose, other: Pose) -> Bool {
   (frames, other_frames) = (skeleton.frames(pose), skeleton.frames(other))
   stages.any(
-    aims => total_miss(aims, skeleton, frames) - total_miss(aims, skeleton, other_frames)
+    stage => total_miss(stage.aims, skeleton, frames)
+        - total_miss(stage.aims, skeleton, other_frames)
       > least_change
   )
 }
@@ -47,10 +49,10 @@ pub fn improved_stage(
   look: Look,
 ) -> Int? {
   (frames, other_frames) = (skeleton.frames(pose), skeleton.frames(other))
-  for stage, aims in stages {
-    miss = total_miss(aims, skeleton, frames)
-    gain = miss - total_miss(aims, skeleton, other_frames)
-    if gain > (miss / 2.0).clamp(look.noticeable, look.large_gain) { return stage }
+  for index, stage in stages {
+    miss = total_miss(stage.aims, skeleton, frames)
+    gain = miss - total_miss(stage.aims, skeleton, other_frames)
+    if gain > (miss / 2.0).clamp(look.noticeable, look.large_gain) { return index }
     if gain < -least_change { return none }
   }
 
@@ -61,8 +63,9 @@ pub type Detour {
   start: Pose,
   // This goes on following the targets, so that the glide ends where they've got to.
   pub end: Pose,
-  // The stages before this one keep all their goals, and the others keep all but the released ones.
-  first_stage: Int,
+  // The stage that it's for. Those before it keep all their goals, and the others keep all but the
+  // released ones.
+  pub readonly cause: Stage,
   released: List<Marker>,
   // Whether a limb has to swing far from its target. Otherwise the body just shifts behind it.
   pub readonly goes_around: Bool,
@@ -80,13 +83,13 @@ pub fn Detour.new(
   first_stage: Int,
 ) -> Detour {
   (before, after) = (skeleton.frames(start), skeleton.frames(end))
-  markers = stages[first_stage..].flat_map(aims => aims.map(aim => aim.marker))
+  markers = markers_of(stages[first_stage..])
   released = markers.filter(marker => marker.move(skeleton, before, after) > least_change)
 
   halfway = skeleton.frames(start.plus_change(start, end, 0.5))
   goes_around = released.any(marker => marker.move(skeleton, before, halfway) > wide_berth)
   length = longest_move(skeleton, before, halfway) + longest_move(skeleton, halfway, after)
-  Detour { start, end, first_stage, released, goes_around, length }
+  Detour { start, end, cause: stages[first_stage], released, goes_around, length }
 }
 
 // Even with no speed limit, a detour takes this many frames.
@@ -121,18 +124,25 @@ pub fn Detour.advance(edit self, limit: SpeedLimit, stride: F64) -> Pose {
 
 pub fn Detour.is_over(self) -> Bool { @progress >= 1.0 }
 
-fn Detour.lets_go_of(self, stage: Int, aim: Aim) -> Bool {
-  stage >= @first_stage and @released.has(aim.marker)
+// Whether its stage is still there. Otherwise the targets that it lets go of might be giving way to
+// one that they now outrank.
+pub fn Detour.is_needed(self, stages: Stages) -> Bool {
+  stages.any(stage => stage.rank == @cause.rank and stage.has_markers_of(@cause))
+}
+
+fn Detour.lets_go_of(self, stage: Stage, aim: Aim) -> Bool {
+  not stage.comes_before(@cause) and @released.has(aim.marker)
 }
 
 // Returns the stages without the aims that the detour lets go of.
 pub fn Detour.kept(self, stages: Stages) -> Stages {
-  List.filled_by(stages.size, stage => stages[stage].filter(aim => not @lets_go_of(stage, aim)))
+  stages.map(stage => Stage {
+    ..stage,
+    aims: stage.aims.filter(aim => not @lets_go_of(stage, aim)),
+  })
 }
 
 // Returns the aims that it lets go of.
 pub fn Detour.dropped(self, stages: Stages) -> List<Aim> {
-  var dropped = List<Aim>()
-  for stage, aims in stages { dropped.append(aims.filter(aim => @lets_go_of(stage, aim))) }
-  dropped
+  stages.flat_map(stage => stage.aims.filter(aim => @lets_go_of(stage, aim)))
 }

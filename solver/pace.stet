@@ -4,7 +4,8 @@ import ../rig/skeleton { Pose, Skeleton }
 import ./bounds { Bounds }
 import ./leash { longest_move }
 import ./marker { Aim, total_miss }
-import ./search { Stages, Style, search }
+import ./search { Style, search }
+import ./stage { Stage, Stages }
 
 // A stride is the farthest that any joint may move in a frame. It's this many times the pace.
 const stride_per_pace = 6.0
@@ -16,7 +17,7 @@ const least_pace = 0.002
 // A pace keeps this share of itself each frame, so that there's time to catch up after a jump.
 const fading = 0.95
 
-data StagePace { aims: List<Aim>, pace: F64 }
+data StagePace { stage: Stage, pace: F64 }
 
 // Each pace is in spans a frame.
 pub type Pace { stages: List<StagePace> = [], relaxing: F64 = 0.0 }
@@ -40,27 +41,27 @@ pub fn Pace.next(
     ),
   }
 
-  for stage, aims in stages {
-    miss = total_miss(aims, skeleton, frames)
+  for index, stage in stages {
+    miss = total_miss(stage.aims, skeleton, frames)
 
     // Several ranks may have targets for the same joints, so the nearest goals are this stage's.
-    alike = @stages.filter(last => has_same_markers(last.aims, aims))
-    pace = if alike.min_by(last => goal_move(last.aims, aims)) is some(last) {
-      max(goal_move(last.aims, aims), min(fading * last.pace, miss))
+    alike = @stages.filter(last => last.stage.has_markers_of(stage))
+    pace = if alike.min_by(last => goal_move(last.stage.aims, stage.aims)) is some(last) {
+      max(goal_move(last.stage.aims, stage.aims), min(fading * last.pace, miss))
     } else if miss > least_pace {
-      jump_of_new(skeleton, copy stages[..stage + 1], pose)
+      jump_of_new(skeleton, copy stages[..index + 1], pose)
     } else {
       0.0
     }
 
-    next.stages.push(StagePace { aims, pace })
+    next.stages.push(StagePace { stage, pace })
     next.relaxing = max(next.relaxing, pace)
   }
 
   // Targets that are gone count as having jumped to the keyed pose.
   for last in @stages {
-    if stages.any(aims => has_same_markers(last.aims, aims)) { continue }
-    next.relaxing = max(next.relaxing, total_miss(last.aims, skeleton, keyed_frames))
+    if stages.any(stage => last.stage.has_markers_of(stage)) { continue }
+    next.relaxing = max(next.relaxing, total_miss(last.stage.aims, skeleton, keyed_frames))
   }
 
   next
@@ -79,7 +80,9 @@ pub fn Pace.strides(self) -> List<F64> {
 }
 
 // Whether every goal is where it was in the last frame.
-pub fn Pace.is_still(self, stages: Stages) -> Bool { @stages.map(stage => stage.aims) == stages }
+pub fn Pace.is_still(self, stages: Stages) -> Bool {
+  @stages.map(last => last.stage.aims) == stages.map(stage => stage.aims)
+}
 
 // When the last of the stages is new, its targets count as having jumped, but only by as much of a
 // miss as can be made up.
@@ -87,15 +90,11 @@ fn jump_of_new(skeleton: Skeleton, stages: Stages, pose: Pose) -> F64 {
   best = search(skeleton, Bounds.of(skeleton), stages, pose, Style { restarts: 1 })
   (before, after) = (skeleton.frames(pose), skeleton.frames(best))
   var longest = 0.0
-  for aim in stages[stages.size - 1] {
+  for aim in stages[stages.size - 1].aims {
     longest = max(longest, aim.miss(skeleton, before).length() - aim.miss(skeleton, after).length())
   }
 
   longest
-}
-
-fn has_same_markers(aims: [Aim], others: [Aim]) -> Bool {
-  aims.map(aim => aim.marker) == others.map(aim => aim.marker)
 }
 
 fn goal_move(before: [Aim], after: [Aim]) -> F64 {

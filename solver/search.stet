@@ -9,9 +9,7 @@ import ./descent { Grip, Objective, descend }
 import ./freedoms { Habit }
 import ./leash { Leash, brisk_slack, gentle_slack }
 import ./marker { Aim, are_held, keeps, total_miss }
-
-// Groups of aims, the most important first.
-pub type Stages = List<List<Aim>>
+import ./stage { Stages }
 
 pub data Style {
   // How many other starts a stage tries while it's short of its goals.
@@ -65,9 +63,9 @@ pub fn search(
   claim if bounds.has_room() { bounds.allows(result) }
 
   var state = Search { skeleton, bounds, style, pose: bounds.nearest(start) }
-  for stage, aims in stages {
-    state.reach(stage, aims)
-    state.hold(aims)
+  for index, stage in stages {
+    state.reach(index, stage.aims)
+    state.hold(stage.aims)
   }
 
   state.relax(stages.size)

@@ -3,7 +3,7 @@
 import ../rig/geometry { Axis, Quat, Transform, Vec3 }
 import ../rig/skeleton { Skeleton }
 import ./marker { Aim, Marker }
-import ./search { Stages }
+import ./stage { Stage, Stages }
 
 // Where a joint should be, in the world.
 pub data Target {
@@ -33,13 +33,16 @@ pub fn Target.shortfall(self, reached: Transform) -> Shortfall {
 
 // Returns a stage for each rank's positions, followed by one for its rotations.
 pub fn stages_of(targets: [Target], skeleton: Skeleton, placement: Transform) -> Stages {
-  var ranks = targets.map(target => target.rank).sorted(), stages = List<List<Aim>>()
+  var ranks = targets.map(target => target.rank).sorted(), stages = List<Stage>()
   ranks.dedup()
   for rank in reverse ranks {
     equals = targets.filter(target => target.rank == rank)
-    stages.push(equals.map(target => target.position_aim(skeleton, placement)))
+    positions = equals.map(target => target.position_aim(skeleton, placement))
+    stages.push(Stage { rank, is_for_rotations: false, aims: positions })
     rotations = equals.flat_map(target => target.rotation_aims(placement))
-    if not rotations.is_empty() { stages.push(rotations) }
+    if not rotations.is_empty() {
+      stages.push(Stage { rank, is_for_rotations: true, aims: rotations })
+    }
   }
 
   stages

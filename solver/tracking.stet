@@ -6,7 +6,8 @@ import ./detour { Detour, Look, any_stage_gains, fewest_frames, improved_stage, 
 import ./freedoms { Freedoms, Habit }
 import ./marker { total_miss }
 import ./pace { Pace }
-import ./search { Restraint, Stages, Style, keyed_habit, keyed_weight, search, search_afresh }
+import ./search { Restraint, Style, keyed_habit, keyed_weight, search, search_afresh }
+import ./stage { Stages, markers_of }
 
 // A joint only turns at the speed limit if a radian would gain this many spans. Otherwise a body at
 // full stretch would thrash about for the last hair's breadth.
@@ -65,6 +66,8 @@ pub fn Trail.advance(
   @pace = @pace.next(skeleton, stages, @pose, last_keyed, keyed)
   frame = Frame { skeleton, limit, stages, keyed, strides: @pace.strides() }
 
+  if @detour is some(detour) and not detour.is_needed(stages) { @detour = none }
+
   // Only the solver's own corrections are eased, so the keyed animation keeps its timing.
   if edit @detour is some(detour) {
     detour.end = frame.step(detour.end, detour.end.plus_change(last_keyed, keyed))
@@ -115,9 +118,7 @@ type Frame {
 
 fn Frame.unleashed(self) -> Frame { Frame { ..self, strides: @strides.map(_ => F64.infinity()) } }
 
-fn Frame.freedoms(self) -> Freedoms {
-  Freedoms(@skeleton, @stages.flat_map(aims => aims.map(aim => aim.marker)))
-}
+fn Frame.freedoms(self) -> Freedoms { Freedoms(@skeleton, markers_of(@stages)) }
 
 // Returns this frame's pose. Where the targets leave a choice, it eases from `expected` toward the
 // keyed pose.
@@ -151,7 +152,7 @@ fn Frame.search_from(self, previous: Pose, stages: Stages, style: Style) -> Pose
 // would stay locked while the rest of the body contorted, and then give way all at once.
 fn Frame.cushion(self, expected: Pose) -> Habit {
   frames = @skeleton.frames(@keyed)
-  effort = min(@stages.sum(aims => total_miss(aims, @skeleton, frames)) / full_effort, 1.0)
+  effort = min(@stages.sum(stage => total_miss(stage.aims, @skeleton, frames)) / full_effort, 1.0)
   pose = Bounds.of(@skeleton).narrowed(cushion_share * effort).nearest(expected)
   Habit { pose, evenly: cushion_weight * effort }
 }
