@@ -352,6 +352,18 @@ test "a limb stops going around for another that no longer outranks it" {
   expect solutions[199].shortfalls[1].distance < 1e-6
 }
 
+test "a follower gets over an absurd target, even if its root may travel anywhere" {
+  (far, travel) = (each(1e3, 1e150, 1e300), each(0.0, 1e150))
+  skeleton = Skeleton(arm().joints, cube(travel))
+  var follower = Follower(skeleton, skeleton.rest_pose(), gentle)
+  for position in [vec3(0.0, -0.3, 0.3), vec3(far, far, far), vec3(0.0, -0.3, 0.3)] {
+    _ = play(edit follower, [hand_at(position)], 1)
+  }
+
+  last = play(edit follower, [], 400)[399]
+  expect is_near(last.world[arm_hand].at, vec3(0.0, -0.55, 0.0), 1e-6)
+}
+
 test "a follower needs a pose and a speed limit that mean something" {
   bad = each(0.0, -1.0, F64.nan())
   expect Follower(arm(), Pose { shift: zero, angles: [] }, gentle) fails :bad_pose

@@ -14,6 +14,10 @@ const stride_per_pace = 6.0
 // that to start a crouch on time.
 const least_pace = 0.002
 
+// A faster pace counts as this one, which takes five seconds to fade. So does one that overflowed,
+// which would never fade, and as a NaN would leash the body to the spot for good.
+const greatest_pace = 1e4
+
 // A pace keeps this share of itself each frame, so that there's time to catch up after a jump.
 const fading = 0.95
 
@@ -33,38 +37,41 @@ pub fn Pace.next(
   last_keyed: Pose,
   keyed: Pose,
 ) -> Pace {
-  (frames, keyed_frames) = (skeleton.frames(pose), skeleton.frames(keyed))
-  var next = Pace {
-    relaxing: max(
-      fading * @relaxing,
-      longest_move(skeleton, skeleton.frames(last_keyed), keyed_frames),
-    ),
-  }
+  paces = List.filled_by(stages.size, index => StagePace {
+    stage: stages[index],
+    pace: capped(@of_last(skeleton, stages[..index + 1], pose)),
+  })
 
-  for index, stage in stages {
-    miss = total_miss(stage.aims, skeleton, frames)
-
-    // Several ranks may have targets for the same joints, so the nearest goals are this stage's.
-    alike = @stages.filter(last => last.stage.has_markers_of(stage))
-    pace = if alike.min_by(last => goal_move(last.stage.aims, stage.aims)) is some(last) {
-      max(goal_move(last.stage.aims, stage.aims), min(fading * last.pace, miss))
-    } else if miss > least_pace {
-      jump_of_new(skeleton, copy stages[..index + 1], pose)
-    } else {
-      0.0
-    }
-
-    next.stages.push(StagePace { stage, pace })
-    next.relaxing = max(next.relaxing, pace)
-  }
+  keyed_frames = skeleton.frames(keyed)
+  keyed_move = longest_move(skeleton, skeleton.frames(last_keyed), keyed_frames)
+  var relaxing = max(fading * @relaxing, keyed_move)
+  for each_stage in paces { relaxing = max(relaxing, each_stage.pace) }
 
   // Targets that are gone count as having jumped to the keyed pose.
   for last in @stages {
     if stages.any(stage => last.stage.has_markers_of(stage)) { continue }
-    next.relaxing = max(next.relaxing, total_miss(last.stage.aims, skeleton, keyed_frames))
+    relaxing = max(relaxing, total_miss(last.stage.aims, skeleton, keyed_frames))
   }
 
-  next
+  Pace { stages: paces, relaxing: capped(relaxing) }
+}
+
+fn capped(pace: F64) -> F64 { pace.min_ignoring_nan(greatest_pace) }
+
+// Returns the new pace of the last of the stages. It's given no lower ranks, so they can't matter.
+fn Pace.of_last(self, skeleton: Skeleton, stages: [Stage], pose: Pose) -> F64 {
+  stage = stages[stages.size - 1]
+  miss = total_miss(stage.aims, skeleton, skeleton.frames(pose))
+
+  // Several ranks may have targets for the same joints, so the nearest goals are this stage's.
+  alike = @stages.filter(last => last.stage.has_markers_of(stage))
+  if alike.min_by(last => goal_move(last.stage.aims, stage.aims)) is some(last) {
+    max(goal_move(last.stage.aims, stage.aims), min(fading * last.pace, miss))
+  } else if miss > least_pace {
+    jump_of_new(skeleton, stages, pose)
+  } else {
+    0.0
+  }
 }
 
 // Returns a stride for each stage, and then one for relaxing. A stage's goes by its own pace and
@@ -86,7 +93,7 @@ pub fn Pace.is_still(self, stages: Stages) -> Bool {
 
 // When the last of the stages is new, its targets count as having jumped, but only by as much of a
 // miss as can be made up.
-fn jump_of_new(skeleton: Skeleton, stages: Stages, pose: Pose) -> F64 {
+fn jump_of_new(skeleton: Skeleton, stages: [Stage], pose: Pose) -> F64 {
   best = search(skeleton, Bounds.of(skeleton), stages, pose, Style { restarts: 1 })
   (before, after) = (skeleton.frames(pose), skeleton.frames(best))
   var longest = 0.0

@@ -9,7 +9,7 @@ import ./descent { Grip, Objective, descend }
 import ./freedoms { Habit }
 import ./leash { Leash, brisk_slack, gentle_slack }
 import ./marker { Aim, are_held, keeps, total_miss }
-import ./stage { Stages }
+import ./stage { Stage, Stages }
 
 pub data Style {
   // How many other starts a stage tries while it's short of its goals.
@@ -56,7 +56,7 @@ pub fn search_afresh(skeleton: Skeleton, stages: Stages, keyed: Pose, restarts: 
 pub fn search(
   skeleton: Skeleton,
   bounds: Bounds,
-  stages: Stages,
+  stages: [Stage],
   start: Pose,
   style: Style,
 ) -> Pose {
