@@ -364,6 +364,13 @@ test "a follower gets over an absurd target, even if its root may travel anywher
   expect is_near(last.world[arm_hand].at, vec3(0.0, -0.55, 0.0), 1e-6)
 }
 
+test "a joint that moves no target takes its keyed angles, within the speed limit" {
+  var pose = clock().rest_pose(), follower = Follower(clock(), pose, gentle)
+  pose.angles[3].z = 0.25
+  request = Request { pose, targets: [Target { joint: 2, position: vec3(1.0, 0.0, 0.0) }] }
+  expect List.filled_by(4, _ => follower.next(request).pose.angles[3].z) == [0.1, 0.2, 0.25, 0.25]
+}
+
 test "a follower needs a pose and a speed limit that mean something" {
   bad = each(0.0, -1.0, F64.nan())
   expect Follower(arm(), Pose { shift: zero, angles: [] }, gentle) fails :bad_pose

@@ -4,7 +4,7 @@ import ../rig/geometry { Axis, Range, Transform, Vec3, zero }
 import ../rig/skeleton { Pose, Skeleton }
 import ./bounds { Bounds }
 import ./leash { Tug }
-import ./marker { Marker }
+import ./marker { Marker, carriers }
 import ./quadratic { Quadratic, Room }
 import ./tree_matrix { Matrix, Shape }
 
@@ -28,15 +28,7 @@ pub type Freedoms {
 
 // Finds the freedoms that move any of the markers and aren't locked.
 pub fn Freedoms.new(skeleton: Skeleton, markers: [Marker]) -> Freedoms {
-  var carries = List.filled(skeleton.joints.size, false)
-  for marker in markers {
-    if marker.carrier(skeleton) is some(joint) { carries[joint] = true }
-  }
-
-  for index, joint in reverse skeleton.joints {
-    if carries[index] and joint.parent is some(parent) { carries[parent] = true }
-  }
-
+  carries = carriers(skeleton, markers)
   var freedoms = Freedoms { skeleton }
   freedoms.last_shift_row = freedoms.add(none, Axis.all, skeleton.travel, none)
   for index, joint in skeleton.joints {
@@ -73,11 +65,6 @@ fn Freedoms.gaps(self, pose: Pose, other: Pose) -> List<F64> {
     joint = row.joint else return row.axis.of(pose.shift - other.shift) / @skeleton.span
     row.axis.of(pose.angles[joint] - other.angles[joint])
   })
-}
-
-// Returns `pose`, with each number that has a row taken from `other`.
-pub fn Freedoms.with_rows_from(self, pose: Pose, other: Pose) -> Pose {
-  @moved(pose, @gaps(other, pose))
 }
 
 // A pose to stay near. Each row is drawn to it by a spring, whose weight has one part that's

@@ -22,6 +22,20 @@ pub fn Marker.carrier(self, skeleton: Skeleton) -> Int? {
   if @axis is none { skeleton.joints[@joint].parent } else { @joint }
 }
 
+// Returns, for each joint, whether its angles move any of the markers.
+pub fn carriers(skeleton: Skeleton, markers: [Marker]) -> List<Bool> {
+  var carries = List.filled(skeleton.joints.size, false)
+  for marker in markers {
+    if marker.carrier(skeleton) is some(joint) { carries[joint] = true }
+  }
+
+  for index, joint in reverse skeleton.joints {
+    if carries[index] and joint.parent is some(parent) { carries[parent] = true }
+  }
+
+  carries
+}
+
 // Returns the cost of a miss. A small one costs half its square, so equal aims share a shortfall
 // evenly. A large one costs its length, so no position pulls with a force over 1, however far it
 // is.

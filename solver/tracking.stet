@@ -3,8 +3,8 @@
 import ../rig/skeleton { Pose, Skeleton }
 import ./bounds { Bounds, SpeedLimit }
 import ./detour { Detour, Look, any_stage_gains, fewest_frames, improved_stage, is_short }
-import ./freedoms { Freedoms, Habit }
-import ./marker { total_miss }
+import ./freedoms { Habit }
+import ./marker { carriers, total_miss }
 import ./pace { Pace }
 import ./search { Restraint, Style, keyed_habit, keyed_weight, search, search_afresh }
 import ./stage { Stages, markers_of }
@@ -118,7 +118,17 @@ type Frame {
 
 fn Frame.unleashed(self) -> Frame { Frame { ..self, strides: @strides.map(_ => F64.infinity()) } }
 
-fn Frame.freedoms(self) -> Freedoms { Freedoms(@skeleton, markers_of(@stages)) }
+// Returns the pose with each joint that moves no marker as near to its keyed angles as the bounds
+// let it be. Such a joint has nothing to solve. It's left alone if `previous` had it there.
+fn Frame.with_idle_joints(self, pose: Pose, previous: Pose, bounds: Bounds) -> Pose {
+  carries = carriers(@skeleton, markers_of(@stages))
+  angles = List.filled_by(carries.size, joint => {
+    is_kept = carries[joint] or previous.angles[joint] == @keyed.angles[joint]
+    if is_kept { pose.angles[joint] } else { bounds.angles[joint].nearest(@keyed.angles[joint]) }
+  })
+
+  Pose { shift: pose.shift, angles }
+}
 
 // Returns this frame's pose. Where the targets leave a choice, it eases from `expected` toward the
 // keyed pose.
@@ -139,13 +149,13 @@ fn Frame.step(self, previous: Pose, expected: Pose) -> Pose {
 fn Frame.search_from(self, previous: Pose, stages: Stages, style: Style) -> Pose {
   claim may_follow(@skeleton, @limit, previous, result)
 
-  // Joints that move no marker have nothing to solve, and go straight for the keyed pose.
   bounds = Bounds.around(@skeleton, previous, @limit)
-  start = bounds.nearest(@freedoms().with_rows_from(@keyed, previous))
-
   drag = Habit { pose: copy previous, evenly: min(full_speed_leverage / @limit.turn, max_drag) }
-  restraint = Restraint { drag, anchors: @skeleton.frames(start), strides: @strides }
-  search(@skeleton, bounds, stages, start, Style { ..style, restraint })
+  restraint = Restraint { drag, anchors: @skeleton.frames(previous), strides: @strides }
+  solved = search(@skeleton, bounds, stages, previous, Style { ..style, restraint })
+
+  // These come last, since which joints are idle depends on every rank.
+  @with_idle_joints(solved, previous, bounds)
 }
 
 // Draws the angles away from their limits. A straight knee gains nothing from a small bend, so it
@@ -162,7 +172,8 @@ fn Frame.glide(self, previous: Pose, edit detour: Detour) -> Pose {
 
   // Joints that move no marker take no part, and keep to the keyed animation.
   stride = if detour.goes_around { F64.infinity() } else { @strides[@stages.size] }
-  waypoint = @freedoms().with_rows_from(@keyed, detour.advance(@limit, stride))
+  planned = detour.advance(@limit, stride)
+  waypoint = @with_idle_joints(planned, planned, Bounds.of(@skeleton))
   stages = detour.kept(@stages)
   if detour.goes_around {
     return Frame { ..@unleashed(), stages, keyed: waypoint }.step(previous, waypoint)
