@@ -4,6 +4,10 @@
 - **May the hand lag by over 2 cm on a drag far along the floor?** There the closest pose jumps
   between stances that are half a meter apart, so rules 5 and 8 clash. Smoothness is taken to win.
   README.md says how often that happens.
+- **May a lower rank's earlier pulls trap a higher-ranked hand that moves?** Ranks are settled within
+  each frame, so they may. A wild pull on one hand can twist the body so that the other, as it moves
+  on, has to let go and swing around, up to a meter from its target. Rule 3 is taken to be about each
+  frame, since ruling this out would take a different way of following. README.md says how often.
 
 ## Rules that must always hold
 1. A bone never stretches or shrinks.
