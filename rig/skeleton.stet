@@ -53,11 +53,13 @@ pub type Skeleton {
   pub readonly span: F64,
   pub readonly greatest_stiffness: F64,
 }
-  claim @travel.is_within(max_length)
+  claim @joints.size > 0 and @travel.is_within(max_length)
   claim every index, joint in @joints {
     if joint.parent is some(parent) { 0 <= parent < index }
   }
   claim every joint in @joints { joint.limits.is_within(tau) }
+
+pub spec fn Skeleton.has_joints_of(self, pose: Pose) -> Bool { pose.angles.size == @joints.size }
 
 // Whether every angle is within its joint's limits, and the root is within its travel.
 pub spec fn Skeleton.allows(self, pose: Pose) -> Bool {

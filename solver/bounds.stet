@@ -15,6 +15,10 @@ pub spec fn Bounds.has_room(self) -> Bool {
   not @shift.is_empty() and every range in @angles { not range.is_empty() }
 }
 
+pub spec fn Bounds.is_for(self, skeleton: Skeleton) -> Bool {
+  @has_room() and @angles.size == skeleton.joints.size
+}
+
 pub fn Bounds.of(skeleton: Skeleton) -> Bounds {
   claim result.has_room() and result.angles.size == skeleton.joints.size
   claim every pose: Pose { result.allows(pose) == skeleton.allows(pose) }

@@ -97,8 +97,10 @@ fn Descent.run(self, start: Pose) -> Pose {
     (cost, expected_gain) = (@cost(stance), -model.value_at(step))
     if not expected_gain > least_gain + @grip.least_share * cost { break }
 
-    expected_slips =
-      List.filled_by(linkages.size, hold => stance.slips[hold] + linkages[hold].movement(step))
+    expected_slips = List.filled_by(
+      linkages.size,
+      hold => stance.slips[hold] + @freedoms.movement(linkages[hold], step),
+    )
     trial = @repaired(@moved(stance, step), expected_slips, expected_gain)
     gain = if @lets_go(stance, trial) or @breaks_leash(trial) { 0.0 } else { cost - @cost(trial) }
     if gain > 0.0 {

@@ -1,10 +1,12 @@
 // The numbers of a pose that a search may change, and how each of them moves a marker.
 
+must not panic
+
 import ../rig/geometry { Axis, Range, Transform, Vec3, zero }
 import ../rig/skeleton { Pose, Skeleton }
 import ./bounds { Bounds }
 import ./leash { Tug }
-import ./marker { Marker, carriers }
+import ./marker { Marker, are_on, carriers }
 import ./quadratic { Quadratic, Room }
 import ./tree_matrix { Matrix, Shape }
 
@@ -18,25 +20,49 @@ data Freedom {
 
 // Each freedom is a row of the search's equations.
 pub type Freedoms {
-  skeleton: read Skeleton,
+  pub readonly skeleton: read Skeleton,
   rows: List<Freedom> = [],
   shape: Shape = Shape(),
   last_shift_row: Int? = none,
   // For each joint, the last row that moves its frame.
-  last_rows: List<Int?> = [],
+  last_rows: List<Int?>,
+}
+  claim @rows.size == @shape.size() and @last_rows.size == @skeleton.joints.size
+  claim every row in @rows { is_below(row.joint, @skeleton.joints.size) }
+  claim is_below(@last_shift_row, @rows.size)
+  claim every last in @last_rows { is_below(last, @rows.size) }
+
+spec fn is_below(index: Int?, size: Int) -> Bool {
+  if index is some(at) { 0 <= at < size }
+}
+
+pub fn Freedoms.size(self) -> Int { @rows.size }
+
+// Whether the function's variables are these rows.
+pub spec fn Freedoms.spans(self, energy: Quadratic) -> Bool {
+  energy.gradient.size == @rows.size and identical(energy.curvature.shape, @shape)
+}
+
+// Whether the linkage's levers are a path of these rows.
+pub spec fn Freedoms.drives(self, linkage: Linkage) -> Bool {
+  every depth, lever in linkage.levers { @shape.has_row_at(lever.row, depth) }
 }
 
 // Finds the freedoms that move any of the markers and aren't locked.
 pub fn Freedoms.new(skeleton: Skeleton, markers: [Marker]) -> Freedoms {
+  proved require are_on(markers, skeleton)
+
+  claim identical(result.skeleton, skeleton)
+
   carries = carriers(skeleton, markers)
-  var freedoms = Freedoms { skeleton }
+  var freedoms = Freedoms { skeleton, last_rows: List.filled(skeleton.joints.size, none) }
   freedoms.last_shift_row = freedoms.add(none, Axis.all, skeleton.travel, none)
   for index, joint in skeleton.joints {
     // The twist comes last, since a swing carries the twist's axis with it.
     axes = Axis.all.sorted_by(axis => axis == joint.twist_axis)
     above = freedoms.last_row(joint.parent)
     last = if carries[index] { freedoms.add(index, axes, joint.limits, above) } else { above }
-    freedoms.last_rows.push(last)
+    freedoms.last_rows[index] = last
   }
 
   freedoms
@@ -44,6 +70,10 @@ pub fn Freedoms.new(skeleton: Skeleton, markers: [Marker]) -> Freedoms {
 
 // Adds a chain of rows below `above`, and returns the chain's new end.
 fn Freedoms.add(edit self, joint: Int?, axes: [Axis], limits: Range, above: Int?) -> Int? {
+  proved require is_below(joint, @skeleton.joints.size) and is_below(above, @rows.size)
+
+  claim is_below(result, @rows.size) and identical(@skeleton, old @skeleton)
+
   stiffness = @skeleton.joints[joint else 0].stiffness / @skeleton.greatest_stiffness
   var last = above
   for axis in axes {
@@ -56,11 +86,19 @@ fn Freedoms.add(edit self, joint: Int?, axes: [Axis], limits: Range, above: Int?
 }
 
 fn Freedoms.last_row(self, joint: Int?) -> Int? {
+  proved require is_below(joint, @skeleton.joints.size)
+
+  claim is_below(result, @rows.size)
+
   if joint is some(index) { @last_rows[index] } else { @last_shift_row }
 }
 
 // Returns each row's number in one pose, less its number in another.
 fn Freedoms.gaps(self, pose: Pose, other: Pose) -> List<F64> {
+  proved require @skeleton.has_joints_of(pose) and @skeleton.has_joints_of(other)
+
+  claim result.size == @rows.size
+
   @rows.map(row => {
     joint = row.joint else return row.axis.of(pose.shift - other.shift) / @skeleton.span
     row.axis.of(pose.angles[joint] - other.angles[joint])
@@ -74,6 +112,8 @@ pub data Habit { pose: Pose, by_stiffness: F64 = 0.0, evenly: F64 = 0.0 }
 fn Habit.weight(self, row: Freedom) -> F64 { @by_stiffness * row.stiffness + @evenly }
 
 pub fn Freedoms.habit_cost(self, habit: Habit, pose: Pose) -> F64 {
+  proved require @skeleton.has_joints_of(pose) and @skeleton.has_joints_of(habit.pose)
+
   var cost = 0.0
   for index, gap in @gaps(pose, habit.pose) { cost += habit.weight(@rows[index]) * gap * gap / 2.0 }
   cost
@@ -81,6 +121,12 @@ pub fn Freedoms.habit_cost(self, habit: Habit, pose: Pose) -> F64 {
 
 // Adds the change in the habit's cost, as a function of a step from the pose.
 pub fn Freedoms.add_habit(self, edit energy: Quadratic, habit: Habit, pose: Pose) {
+  proved require @spans(energy)
+    and @skeleton.has_joints_of(pose)
+    and @skeleton.has_joints_of(habit.pose)
+
+  claim @spans(energy)
+
   for index, gap in @gaps(pose, habit.pose) {
     weight = habit.weight(@rows[index])
     energy.gradient[index] += weight * gap
@@ -91,6 +137,10 @@ pub fn Freedoms.add_habit(self, edit energy: Quadratic, habit: Habit, pose: Pose
 // Returns how far each row can move from a pose that's within the bounds. An angle gets no more
 // than `max_turn`.
 pub fn Freedoms.rooms(self, bounds: Bounds, pose: Pose, max_turn: F64) -> List<Room> {
+  proved require bounds.is_for(@skeleton) and @skeleton.has_joints_of(pose)
+
+  claim result.size == @size()
+
   @rows.map(row => {
     if row.joint is some(joint) {
       room = room_in(bounds.angles[joint], pose.angles[joint], row.axis, 1.0)
@@ -107,6 +157,10 @@ fn room_in(range: Range, value: Vec3, axis: Axis, unit: F64) -> Room {
 
 // Returns the pose with each row changed by its part of the step.
 pub fn Freedoms.moved(self, pose: Pose, step: [F64]) -> Pose {
+  proved require @skeleton.has_joints_of(pose) and step.size == @size()
+
+  claim @skeleton.has_joints_of(result)
+
   var moved = copy pose
   for index, row in @rows {
     change = row.axis.times(step[index])
@@ -122,6 +176,8 @@ pub fn Freedoms.moved(self, pose: Pose, step: [F64]) -> Pose {
 
 // Returns the pose with each angle that has a row moved by `change`, which is given its room.
 pub fn Freedoms.bent(self, bounds: Bounds, pose: Pose, change: fn(Room) -> F64) -> Pose {
+  proved require bounds.is_for(@skeleton) and @skeleton.has_joints_of(pose)
+
   claim if bounds.has_room() { bounds.allows(result) }
 
   var step = List<F64>()
@@ -135,6 +191,8 @@ pub fn Freedoms.bent(self, bounds: Bounds, pose: Pose, change: fn(Room) -> F64) 
 // Returns a function that only charges for a step's length, for terms to be added to. Stiff
 // rows cost more, so that a reach begins with the loose joints.
 pub fn Freedoms.damped(self, damping: F64) -> Quadratic {
+  claim @spans(result)
+
   var curvature = Matrix.zeros(@shape)
   for index, row in @rows {
     curvature.add_to_diagonal(index, damping * (0.02 + row.stiffness))
@@ -147,6 +205,10 @@ pub fn Freedoms.damped(self, damping: F64) -> Quadratic {
 pub data Motion { spin: Vec3, pivot: Vec3, slide: Vec3 }
 
 pub fn Freedoms.motions(self, pose: Pose, frames: [Transform]) -> List<Motion> {
+  proved require @skeleton.has_joints_of(pose) and frames.size == @skeleton.joints.size
+
+  claim result.size == @size()
+
   @rows.map(row => {
     index = row.joint else return Motion { spin: zero, pivot: zero, slide: row.axis.times(1.0) }
     joint = @skeleton.joints[index]
@@ -163,6 +225,11 @@ data Lever { row: Int, spin: Vec3, velocity: Vec3 }
 pub type Linkage { levers: List<Lever> }
 
 pub fn Freedoms.linkage(self, marker: Marker, frames: [Transform], motions: [Motion]) -> Linkage {
+  proved require marker.is_on(@skeleton)
+  proved require frames.size == @skeleton.joints.size and motions.size == @size()
+
+  claim @drives(result)
+
   last = @last_row(marker.carrier(@skeleton)) else return Linkage { levers: [] }
   value = marker.value(@skeleton, frames)
   levers = @shape.path(last).map(row => {
@@ -180,9 +247,11 @@ pub fn Freedoms.linkage(self, marker: Marker, frames: [Transform], motions: [Mot
 }
 
 // Returns how far a small step would move the marker.
-pub fn Linkage.movement(self, step: [F64]) -> Vec3 {
+pub fn Freedoms.movement(self, linkage: Linkage, step: [F64]) -> Vec3 {
+  proved require @drives(linkage) and step.size == @size()
+
   var total = zero
-  for lever in @levers { total += lever.velocity * step[lever.row] }
+  for lever in linkage.levers { total += lever.velocity * step[lever.row] }
   total
 }
 
@@ -197,25 +266,35 @@ pub data Spring {
 
 // Adds the spring's energy, as a function of the step.
 pub fn Freedoms.add_spring(self, edit energy: Quadratic, linkage: Linkage, spring: Spring) {
+  proved require @spans(energy) and @drives(linkage)
+
+  claim @spans(energy)
+
   levers = linkage.levers[..]
   responses = levers.map(lever => lever.velocity * spring.weight + spring.force.cross(lever.spin))
   for depth, lever in levers {
     energy.gradient[lever.row] += spring.weight * spring.miss.dot(lever.velocity)
-    edit row = energy.curvature.row(lever.row)
-    for above, response in responses[..depth + 1] { row[above] += response.dot(lever.velocity) }
+    energy.curvature.add_to_row(
+      lever.row,
+      responses[..depth + 1],
+      above => above.dot(lever.velocity),
+    )
 
     // Neither of a joint's two swings is above the other, so they get the mean of both orders.
     if depth > 0 and @is_second_swing(lever.row) {
       first = levers[depth - 1]
-      row[depth - 1] += (
-        responses[depth].dot(first.velocity) - responses[depth - 1].dot(lever.velocity)
-      ) / 2.0
+      difference = responses[depth].dot(first.velocity) - responses[depth - 1].dot(lever.velocity)
+      energy.curvature.add_beside_diagonal(lever.row, difference / 2.0)
     }
   }
 }
 
 // Adds the tug's cost, as a function of the step.
 pub fn Freedoms.add_tug(self, edit energy: Quadratic, linkage: Linkage, tug: Tug) {
+  proved require @spans(energy) and @drives(linkage)
+
+  claim @spans(energy)
+
   // Sideways, a leash acts as a spring with the same pull would. Lengthways, it's stiffer.
   distance = tug.moved.length()
   (weight, along) = (tug.pull / distance, tug.moved / distance)
@@ -224,12 +303,13 @@ pub fn Freedoms.add_tug(self, edit energy: Quadratic, linkage: Linkage, tug: Tug
   rates = linkage.levers.map(lever => lever.velocity.dot(along))
   for depth, lever in linkage.levers {
     response = (tug.stiffness - weight) * rates[depth]
-    edit row = energy.curvature.row(lever.row)
-    for above, rate in rates[..depth + 1] { row[above] += response * rate }
+    energy.curvature.add_to_row(lever.row, rates[..depth + 1], rate => response * rate)
   }
 }
 
 fn Freedoms.is_second_swing(self, row: Int) -> Bool {
+  proved require 0 <= row < @rows.size
+
   joint = @rows[row].joint else return false
   row > 0
     and @rows[row - 1].joint == some(joint)

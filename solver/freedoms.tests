@@ -20,7 +20,7 @@ test "a linkage predicts where a small step takes its marker" (seed: Int, size: 
   frames = skeleton.frames(pose)
   linkage = freedoms.linkage(marker, frames, freedoms.motions(pose, frames))
   after = marker.value(skeleton, skeleton.frames(freedoms.moved(pose, step)))
-  expect is_near(marker.value(skeleton, frames) + linkage.movement(step), after, 1e-10)
+  expect is_near(marker.value(skeleton, frames) + freedoms.movement(linkage, step), after, 1e-10)
 }
 
 test "a spring's energy is right to the second order, even on a straight arm" (seed: Int) {

@@ -1,5 +1,7 @@
 // The solver sees every target as markers, which are vectors that move with a joint.
 
+must not panic
+
 import ../rig/geometry { Axis, Transform, Vec3 }
 import ../rig/skeleton { Pose, Skeleton }
 
@@ -7,23 +9,41 @@ import ../rig/skeleton { Pose, Skeleton }
 // frame.
 pub data Marker { joint: Int, axis: Axis? = none }
 
+pub spec fn Marker.is_on(self, skeleton: Skeleton) -> Bool { 0 <= @joint < skeleton.joints.size }
+
+pub spec fn are_on(markers: [Marker], skeleton: Skeleton) -> Bool {
+  every marker in markers { marker.is_on(skeleton) }
+}
+
 pub fn Marker.value(self, skeleton: Skeleton, frames: [Transform]) -> Vec3 {
+  require 0 <= @joint < frames.size
+
   frame = frames[@joint]
   if @axis is some(axis) { frame.turn.rotate(axis.times(1.0)) } else { frame.at / skeleton.span }
 }
 
 // Returns how far the marker is from one list of frames to the other.
 pub fn Marker.move(self, skeleton: Skeleton, before: [Transform], after: [Transform]) -> F64 {
+  require 0 <= @joint < before.size, after.size == before.size
+
   (@value(skeleton, after) - @value(skeleton, before)).length()
 }
 
 // Returns the lowest joint whose angles move the marker, or none if only the root's shift does.
 pub fn Marker.carrier(self, skeleton: Skeleton) -> Int? {
+  require 0 <= @joint < skeleton.joints.size
+
+  claim if result is some(joint) { 0 <= joint <= @joint }
+
   if @axis is none { skeleton.joints[@joint].parent } else { @joint }
 }
 
 // Returns, for each joint, whether its angles move any of the markers.
 pub fn carriers(skeleton: Skeleton, markers: [Marker]) -> List<Bool> {
+  proved require are_on(markers, skeleton)
+
+  claim result.size == skeleton.joints.size
+
   var carries = List.filled(skeleton.joints.size, false)
   for marker in markers {
     if marker.carrier(skeleton) is some(joint) { carries[joint] = true }
@@ -50,7 +70,13 @@ pub fn Marker.softening(self, miss: Vec3) -> F64 {
 // A marker, and where it should be.
 pub data Aim { marker: Marker, goal: Vec3 }
 
+pub spec fn are_for(aims: [Aim], skeleton: Skeleton) -> Bool {
+  every aim in aims { aim.marker.is_on(skeleton) }
+}
+
 pub fn Aim.miss(self, skeleton: Skeleton, frames: [Transform]) -> Vec3 {
+  require 0 <= @marker.joint < frames.size
+
   @marker.value(skeleton, frames) - @goal
 }
 

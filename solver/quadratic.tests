@@ -22,10 +22,9 @@ test "no variable can go downhill from the lowest point" (seed: Int, size: RowCo
     path = shape.path(leaf)
     factors = List.filled_by(path.size, _ => rng.float() + 0.2)
     for depth, row in path {
-      for other, column in path {
-        plain[row][column] += factors[depth] * factors[other]
-        if other <= depth { curvature.row(row)[other] += factors[depth] * factors[other] }
-      }
+      for other, column in path { plain[row][column] += factors[depth] * factors[other] }
+
+      curvature.add_to_row(row, factors[..depth + 1], factor => factors[depth] * factor)
     }
   }
 
