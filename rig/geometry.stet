@@ -101,6 +101,8 @@ pub fn Range.has(self, value: Vec3) -> Bool {
   @low.x <= value.x <= @high.x and @low.y <= value.y <= @high.y and @low.z <= value.z <= @high.z
 }
 
+pub spec fn Range.has_all(self, other: Range) -> Bool { @has(other.low) and @has(other.high) }
+
 // Returns the nearest value that's in the range. Not even a NaN gets out, should a step overflow.
 pub fn Range.nearest(self, value: Vec3) -> Vec3 {
   claim if not @is_empty() { @has(result) }

@@ -35,6 +35,8 @@ pub data Pose {
 pub fn Pose.plus_change(self, from: Pose, to: Pose, share: F64 = 1.0) -> Pose {
   require from.angles.size == @angles.size, to.angles.size == @angles.size
 
+  claim result.angles.size == @angles.size
+
   Pose {
     shift: @shift + (to.shift - from.shift) * share,
     angles: List.filled_by(
@@ -128,8 +130,14 @@ spec fn is_sound_range(range: Range, extent: F64) -> Bool {
 }
 
 fn span_of(joints: [Joint]) -> F64 {
+  proved require every index, joint in joints {
+    if joint.parent is some(parent) { 0 <= parent < index }
+  }
+
   var lengths = List<F64>()
-  for joint in joints {
+  for index, joint in joints {
+    invariant lengths.size == index
+
     lengths.push(
       if joint.parent is some(parent) { lengths[parent] + joint.offset.length() } else { 0.0 }
     )

@@ -15,12 +15,16 @@ pub spec fn Bounds.has_room(self) -> Bool {
   not @shift.is_empty() and every range in @angles { not range.is_empty() }
 }
 
+// Whether they're a part of the skeleton's limits.
 pub spec fn Bounds.is_for(self, skeleton: Skeleton) -> Bool {
-  @has_room() and @angles.size == skeleton.joints.size
+  @has_room()
+    and @angles.size == skeleton.joints.size
+    and skeleton.travel.has_all(@shift)
+    and every joint, range in @angles { skeleton.joints[joint].limits.has_all(range) }
 }
 
 pub fn Bounds.of(skeleton: Skeleton) -> Bounds {
-  claim result.has_room() and result.angles.size == skeleton.joints.size
+  claim result.is_for(skeleton)
   claim every pose: Pose { result.allows(pose) == skeleton.allows(pose) }
 
   Bounds { shift: skeleton.travel, angles: skeleton.joints.map(joint => joint.limits) }
@@ -68,13 +72,11 @@ pub fn SpeedLimit.is_positive(self) -> Bool { @turn > 0.0 and @shift > 0.0 }
 
 // Returns the part of the skeleton's limits that's one frame from a pose within them.
 pub fn Bounds.around(skeleton: Skeleton, pose: Pose, limit: SpeedLimit) -> Bounds {
-  spec is_sound = skeleton.allows(pose) and limit.is_positive()
+  proved require skeleton.allows(pose) and limit.is_positive()
 
-  claim if is_sound { result.has_room() }
-  claim if is_sound {
-    every next: Pose {
-      if result.allows(next) { skeleton.allows(next) and limit.allows(pose, next) }
-    }
+  claim result.is_for(skeleton) and result.allows(pose)
+  claim every next: Pose {
+    if result.allows(next) { skeleton.allows(next) and limit.allows(pose, next) }
   }
 
   joints = skeleton.joints

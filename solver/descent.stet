@@ -1,12 +1,14 @@
 // Lowers a cost from a starting pose, by Newton's method with damping (Levenberg-Marquardt). It
 // finds the best pose near the start, which needn't be the best of all.
 
+must not panic
+
 import ../rig/geometry { Transform, Vec3, zero }
 import ../rig/skeleton { Pose, Skeleton }
 import ./bounds { Bounds }
 import ./freedoms { Freedoms, Habit, Linkage, Spring }
 import ./leash { Leash, Tug }
-import ./marker { Aim, Marker, are_held, keeps, total_miss }
+import ./marker { Aim, Marker, are_for, are_held, keeps, total_miss }
 import ./quadratic { Quadratic, Room }
 
 // What a descent is after.
@@ -19,7 +21,18 @@ pub data Objective {
   leash: Leash? = none,
 }
 
+pub spec fn Objective.is_for(self, skeleton: Skeleton) -> Bool {
+  are_for(@aims, skeleton)
+    and are_for(@holds, skeleton)
+    and (every habit in @habits { skeleton.has_joints_of(habit.pose) })
+    and if @leash is some(leash) { leash.anchors.size == skeleton.joints.size }
+}
+
 pub fn Objective.freedoms(self, skeleton: Skeleton) -> Freedoms {
+  proved require @is_for(skeleton)
+
+  claim identical(result.skeleton, skeleton)
+
   Freedoms(skeleton, (@aims + @holds).map(aim => aim.marker))
 }
 
@@ -57,6 +70,8 @@ type Descent {
   grip: Grip,
   freedoms: Freedoms,
 }
+  claim @bounds.is_for(@skeleton) and @objective.is_for(@skeleton)
+  claim identical(@freedoms.skeleton, @skeleton)
 
 // A pose, with its frames, how far each hold has slipped, and where the leash is taut.
 data Stance { pose: Pose, frames: List<Transform>, slips: List<Vec3>, tugs: List<Tug> }
@@ -68,7 +83,9 @@ pub fn descend(
   grip: Grip,
   start: Pose,
 ) -> Pose {
-  claim if bounds.allows(start) { bounds.allows(result) }
+  proved require bounds.is_for(skeleton) and objective.is_for(skeleton) and bounds.allows(start)
+
+  claim bounds.allows(result)
   claim if grip == :firm and keeps(objective.holds, skeleton, start) {
     keeps(objective.holds, skeleton, result)
   }
@@ -79,12 +96,16 @@ pub fn descend(
 fn Descent.run(self, start: Pose) -> Pose {
   spec must_keep = @grip == :firm and keeps(@objective.holds, @skeleton, start)
 
-  claim if @bounds.allows(start) { @bounds.allows(result) }
+  proved require @bounds.allows(start)
+
+  claim @bounds.allows(result)
   claim if must_keep { keeps(@objective.holds, @skeleton, result) }
 
   var stance = @stance(copy start), damping = first_damping
   var hold_forces = List.filled(@objective.holds.size, zero)
   for _ in 0..max_steps {
+    invariant @is_sound(stance) and hold_forces.size == @objective.holds.size
+
     // `lets_go` turns down any step that would break this.
     invariant if must_keep { are_held(@objective.holds, @skeleton, stance.frames) }
 
@@ -120,13 +141,19 @@ fn next_damping(damping: F64, share_gained: F64) -> F64 {
   if share_gained > 0.2 { damping } else { damping * 4.0 }
 }
 
-spec fn Descent.is_true_to_pose(self, stance: Stance) -> Bool {
-  stance.pose.angles.size == @skeleton.joints.size
+// Whether the pose is within the bounds, and the rest of the stance is that pose's.
+spec fn Descent.is_sound(self, stance: Stance) -> Bool {
+  @bounds.allows(stance.pose)
+    and stance.frames.size == @skeleton.joints.size
     and identical(stance.frames, @skeleton.frames(stance.pose))
+    and stance.slips.size == @objective.holds.size
+    and every tug in stance.tugs { 0 <= tug.joint < @skeleton.joints.size }
 }
 
 fn Descent.stance(self, take pose: Pose) -> Stance {
-  claim identical(result.pose, pose) and @is_true_to_pose(result)
+  proved require @bounds.allows(pose)
+
+  claim identical(result.pose, pose) and @is_sound(result)
 
   frames = @skeleton.frames(pose)
   slips = @objective.holds.map(hold => hold.miss(@skeleton, frames))
@@ -135,26 +162,38 @@ fn Descent.stance(self, take pose: Pose) -> Stance {
 }
 
 fn Descent.lets_go(self, before: Stance, after: Stance) -> Bool {
+  proved require @is_sound(before) and @is_sound(after)
+
   @grip == :firm
     and are_held(@objective.holds, @skeleton, before.frames)
     and not are_held(@objective.holds, @skeleton, after.frames)
 }
 
 fn Descent.breaks_leash(self, stance: Stance) -> Bool {
+  proved require @is_sound(stance)
+
   @objective.leash is some(leash) and not leash.allows(@skeleton, stance.frames)
 }
 
 fn Descent.moved(self, stance: Stance, step: [F64]) -> Stance {
-  claim @is_true_to_pose(result) and if @bounds.has_room() { @bounds.allows(result.pose) }
+  proved require @is_sound(stance) and step.size == @freedoms.size()
+
+  claim @is_sound(result)
 
   @stance(@bounds.nearest(@freedoms.moved(stance.pose, step)))
 }
 
 fn Descent.rooms(self, stance: Stance) -> List<Room> {
+  proved require @is_sound(stance)
+
+  claim result.size == @freedoms.size()
+
   @freedoms.rooms(@bounds, stance.pose, max_step_turn)
 }
 
 fn Descent.cost(self, stance: Stance) -> F64 {
+  proved require @is_sound(stance)
+
   miss = total_miss(@objective.aims, @skeleton, stance.frames)
   miss * miss / (miss.hypot(corner) + corner)
     + @grip.weight * sum_of_squares(stance.slips) / 2.0
@@ -171,6 +210,11 @@ fn Descent.model(
   hold_forces: [Vec3],
   damping: F64,
 ) -> (Quadratic, List<Linkage>) {
+  proved require @is_sound(stance) and hold_forces.size == @objective.holds.size
+
+  claim @freedoms.spans(result.0) and result.1.size == @objective.holds.size
+  claim every linkage in result.1 { @freedoms.drives(linkage) }
+
   motions = @freedoms.motions(stance.pose, stance.frames)
   var model = @freedoms.damped(damping)
   for habit in @objective.habits { @freedoms.add_habit(edit model, habit, stance.pose) }
@@ -208,11 +252,9 @@ fn Descent.repaired(
   expected_slips: [Vec3],
   expected_gain: F64,
 ) -> Stance {
-  spec was_true = @is_true_to_pose(old trial)
-  spec was_allowed = @bounds.allows((old trial).pose)
+  proved require @is_sound(trial) and expected_slips.size == @objective.holds.size
 
-  claim if was_true { @is_true_to_pose(result) }
-  claim if was_allowed { @bounds.allows(result.pose) }
+  claim @is_sound(result)
 
   var stance = trial
   for _ in 0..max_repairs {

@@ -40,7 +40,7 @@ pub fn Freedoms.size(self) -> Int { @rows.size }
 
 // Whether the function's variables are these rows.
 pub spec fn Freedoms.spans(self, energy: Quadratic) -> Bool {
-  energy.gradient.size == @rows.size and identical(energy.curvature.shape, @shape)
+  energy.has_size(@rows.size) and identical(energy.curvature.shape, @shape)
 }
 
 // Whether the linkage's levers are a path of these rows.

@@ -17,6 +17,8 @@ pub data Leash { anchors: List<Transform>, length: F64, slack: F64 = gentle_slac
 
 // Returns how many spans the joint that moves most is from one list of frames to the other.
 pub fn longest_move(skeleton: Skeleton, before: [Transform], after: [Transform]) -> F64 {
+  require after.size == before.size
+
   var longest = 0.0
   for joint, frame in before {
     longest = max(longest, (after[joint].at - frame.at).length())
@@ -27,10 +29,14 @@ pub fn longest_move(skeleton: Skeleton, before: [Transform], after: [Transform])
 
 // Returns the share of its length that the frames take up.
 pub fn Leash.share_used(self, skeleton: Skeleton, frames: [Transform]) -> F64 {
+  require frames.size == @anchors.size
+
   longest_move(skeleton, @anchors, frames) / @length
 }
 
 pub fn Leash.allows(self, skeleton: Skeleton, frames: [Transform]) -> Bool {
+  require frames.size == @anchors.size
+
   @share_used(skeleton, frames) <= 1.0
 }
 
@@ -39,6 +45,10 @@ pub fn Leash.allows(self, skeleton: Skeleton, frames: [Transform]) -> Bool {
 pub data Tug { joint: Int, moved: Vec3, cost: F64, pull: F64, stiffness: F64 }
 
 pub fn Leash.tugs(self, skeleton: Skeleton, frames: [Transform]) -> List<Tug> {
+  require frames.size == @anchors.size
+
+  claim every tug in result { 0 <= tug.joint < frames.size }
+
   var tugs = List<Tug>()
   for joint, anchor in @anchors {
     moved = (frames[joint].at - anchor.at) / skeleton.span

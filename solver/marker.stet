@@ -85,17 +85,21 @@ pub fn Aim.miss(self, skeleton: Skeleton, frames: [Transform]) -> Vec3 {
 pub const max_slip = 1e-4
 
 pub fn are_held(holds: [Aim], skeleton: Skeleton, frames: [Transform]) -> Bool {
+  proved require are_for(holds, skeleton) and frames.size == skeleton.joints.size
+
   holds.all(hold => hold.miss(skeleton, frames).length() <= max_slip)
 }
 
 pub spec fn keeps(holds: [Aim], skeleton: Skeleton, pose: Pose) -> Bool {
-  pose.angles.size == skeleton.joints.size
-    and (every hold in holds { 0 <= hold.marker.joint < skeleton.joints.size })
+  skeleton.has_joints_of(pose)
+    and are_for(holds, skeleton)
     and are_held(holds, skeleton, skeleton.frames(pose))
 }
 
 // Returns how far the aims are from their goals, as one length. For one aim, it's the distance.
 pub fn total_miss(aims: [Aim], skeleton: Skeleton, frames: [Transform]) -> F64 {
+  proved require are_for(aims, skeleton) and frames.size == skeleton.joints.size
+
   cost = aims.sum(aim => aim.marker.cost(aim.miss(skeleton, frames)))
   (cost * (cost + 2.0)).sqrt()
 }

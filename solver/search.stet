@@ -1,6 +1,8 @@
 // Serves the targets one rank at a time. Each stage gets its markers as near to their goals as it
 // can, and every later stage has to hold them there. What freedom is left goes to the keyed pose.
 
+must not panic
+
 import random
 import ../rig/geometry { Transform }
 import ../rig/skeleton { Pose, Skeleton }
@@ -8,8 +10,8 @@ import ./bounds { Bounds }
 import ./descent { Grip, Objective, descend }
 import ./freedoms { Habit }
 import ./leash { Leash, brisk_slack, gentle_slack }
-import ./marker { Aim, are_held, keeps, total_miss }
-import ./stage { Stage, Stages }
+import ./marker { Aim, are_for, are_held, keeps, total_miss }
+import ./stage { Stage, Stages, suit }
 
 pub data Style {
   // How many other starts a stage tries while it's short of its goals.
@@ -20,6 +22,16 @@ pub data Style {
   wishes: List<Aim> = [],
   // A frame that stands alone has none.
   restraint: Restraint? = none,
+}
+
+pub spec fn Style.is_for(self, skeleton: Skeleton, stage_count: Int) -> Bool {
+  (every habit in @relaxing { skeleton.has_joints_of(habit.pose) })
+    and are_for(@wishes, skeleton)
+    and if @restraint is some(restraint) {
+      skeleton.has_joints_of(restraint.drag.pose)
+        and restraint.anchors.size == skeleton.joints.size
+        and restraint.strides.size > stage_count
+    }
 }
 
 // What keeps a frame near the one before it.
@@ -33,6 +45,8 @@ pub data Restraint {
 }
 
 fn Restraint.leash(self, stage: Int) -> Leash {
+  require 0 <= stage < @strides.size
+
   Leash { anchors: @anchors, length: @strides[stage] }
 }
 
@@ -46,6 +60,8 @@ pub const thorough_restarts = 20
 
 // Returns the best pose that it finds for a frame with no other before it.
 pub fn search_afresh(skeleton: Skeleton, stages: Stages, keyed: Pose, restarts: Int) -> Pose {
+  proved require suit(stages, skeleton) and skeleton.has_joints_of(keyed)
+
   claim skeleton.allows(result)
 
   bounds = Bounds.of(skeleton)
@@ -57,12 +73,15 @@ pub fn search(
   skeleton: Skeleton,
   bounds: Bounds,
   stages: [Stage],
-  start: Pose,
+  take start: Pose,
   style: Style,
 ) -> Pose {
-  claim if bounds.has_room() { bounds.allows(result) }
+  proved require bounds.is_for(skeleton) and bounds.allows(start)
+  proved require suit(stages, skeleton) and style.is_for(skeleton, stages.size)
 
-  var state = Search { skeleton, bounds, style, pose: bounds.nearest(start) }
+  claim bounds.allows(result)
+
+  var state = Search { skeleton, bounds, style, pose: start }
   for index, stage in stages {
     state.reach(index, stage.aims)
     state.hold(stage.aims)
@@ -80,7 +99,7 @@ type Search {
   // The markers of the stages so far, each with the place that its stage got it to.
   holds: List<Aim> = [],
 }
-  claim if @bounds.has_room() { @bounds.allows(@pose) }
+  claim @bounds.is_for(@skeleton) and @bounds.allows(@pose) and are_for(@holds, @skeleton)
   // Nothing that's done for a lower rank draws a higher one's marker from its place.
   claim every method except [hold] {
     identical(@holds, old @holds)
@@ -94,6 +113,8 @@ const resolution = 1e-5
 const reach_to_spare = 0.01
 
 fn Search.reach(edit self, stage: Int, aims: [Aim]) {
+  proved require stage >= 0 and @style.is_for(@skeleton, stage) and are_for(aims, @skeleton)
+
   objective = Objective { aims, holds: @holds }
   nearby = descend(@skeleton, @bounds, objective, :firm, @pose)
   restarted = @better_by_restarts(objective, nearby)
@@ -116,9 +137,11 @@ fn Search.restrained(
 ) -> Pose {
   spec was_held = keeps(@holds, @skeleton, @pose)
 
-  proved require identical(objective.holds, @holds)
+  proved require identical(objective.holds, @holds) and objective.is_for(@skeleton)
+  proved require leash.anchors.size == @skeleton.joints.size and @skeleton.has_joints_of(drag.pose)
+  proved require @bounds.allows(best)
 
-  claim if @bounds.allows(@pose) and @bounds.allows(best) { @bounds.allows(result) }
+  claim @bounds.allows(result)
   claim if was_held and keeps(@holds, @skeleton, best) { keeps(@holds, @skeleton, result) }
 
   frames = @skeleton.frames(best)
@@ -149,6 +172,8 @@ fn Search.restrained(
 
 // Whether the markers could carry on well past their goals.
 fn Search.can_overshoot(self, objective: Objective, best: Pose) -> Bool {
+  proved require objective.is_for(@skeleton) and @bounds.allows(best)
+
   frames = @skeleton.frames(@pose)
   aims = objective.aims.map(aim => Aim {
     ..aim,
@@ -160,13 +185,15 @@ fn Search.can_overshoot(self, objective: Objective, best: Pose) -> Bool {
 }
 
 spec fn Search.may_take(self, pose: Pose) -> Bool {
-  keeps(@holds, @skeleton, pose) and if @bounds.has_room() { @bounds.allows(pose) }
+  keeps(@holds, @skeleton, pose) and @bounds.allows(pose)
 }
 
 // A descent can stop short of the best pose. A straight knee has no slope to tell it to bend, and
 // a shoulder can be at a limit that it should have gone around. So this tries other starts, and
 // returns the best pose that they lead to, or none if none beats `nearby`.
 fn Search.better_by_restarts(self, objective: Objective, nearby: Pose) -> Pose? {
+  proved require objective.is_for(@skeleton) and @bounds.allows(nearby)
+
   claim if result is some(pose) { @may_take(pose) }
 
   freedoms = objective.freedoms(@skeleton)
@@ -196,6 +223,8 @@ fn Search.better_by_restarts(self, objective: Objective, nearby: Pose) -> Pose? 
 }
 
 fn Search.hold(edit self, aims: [Aim]) {
+  proved require are_for(aims, @skeleton)
+
   frames = @skeleton.frames(@pose)
   for aim in aims {
     @holds.push(Aim { ..aim, goal: aim.marker.value(@skeleton, frames) })
@@ -203,6 +232,8 @@ fn Search.hold(edit self, aims: [Aim]) {
 }
 
 fn Search.relax(edit self, stage: Int) {
+  proved require stage >= 0 and @style.is_for(@skeleton, stage)
+
   // The leash stays slack for as far as the stages had to go, or the body would twist to undo that.
   leash = @style.restraint.map(restraint => {
     gentle = restraint.leash(stage)

@@ -1,6 +1,7 @@
 // The order in which aims are served.
 
-import ./marker { Aim, Marker }
+import ../rig/skeleton { Skeleton }
+import ./marker { Aim, Marker, are_for, are_on }
 
 // The aims of one rank's positions, or else of its rotations.
 pub data Stage { rank: Int, is_for_rotations: Bool, aims: List<Aim> }
@@ -8,14 +9,24 @@ pub data Stage { rank: Int, is_for_rotations: Bool, aims: List<Aim> }
 // The most important comes first.
 pub type Stages = List<Stage>
 
+pub spec fn suit(stages: [Stage], skeleton: Skeleton) -> Bool {
+  every stage in stages { are_for(stage.aims, skeleton) }
+}
+
 pub fn Stage.comes_before(self, other: Stage) -> Bool {
   @rank > other.rank or (@rank == other.rank and other.is_for_rotations and not @is_for_rotations)
 }
 
 pub fn Stage.has_markers_of(self, other: Stage) -> Bool {
+  claim if result { @aims.size == other.aims.size }
+
   @aims.map(aim => aim.marker) == other.aims.map(aim => aim.marker)
 }
 
 pub fn markers_of(stages: [Stage]) -> List<Marker> {
+  claim every skeleton: Skeleton {
+    if suit(stages, skeleton) { are_on(result, skeleton) }
+  }
+
   stages.flat_map(stage => stage.aims.map(aim => aim.marker))
 }
