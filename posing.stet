@@ -1,12 +1,15 @@
 // Bends a character's limbs toward ranked hand and foot targets, within its joint limits.
 
+// A panic would end the tool's process. This covers every module that the library uses.
+must not panic
+
 import ./rig/bones { has_true_bones, joined_bones_are_true }
 import ./rig/geometry { Quat, Transform, cube, is_rotation, is_unit, to_unit }
 import ./rig/problem { Problem }
 import ./rig/skeleton { Pose, Skeleton, max_length }
 import ./solver/bounds { Bounds, SpeedLimit }
 import ./solver/search { search_afresh, thorough_restarts }
-import ./solver/target { Shortfall, Target, stages_of }
+import ./solver/target { Shortfall, Target, have_joints, stages_of }
 import ./solver/tracking { Trail }
 
 // What the animator wants in one frame.
@@ -31,6 +34,7 @@ pub data Solution {
 // Poses a frame that stands alone, such as the first of a clip. Two requests that are much alike
 // may get very different poses, so use a Follower for the frames after that.
 export fn solve(skeleton: Skeleton, request: Request) -> Solution fails Problem {
+  claim terminates
   claim succeeds == is_sound(skeleton, request)
   claim if succeeds {
     skeleton.allows(result.pose) and is_true_account(skeleton, request, result)
@@ -43,7 +47,7 @@ export fn solve(skeleton: Skeleton, request: Request) -> Solution fails Problem 
 
 // Poses the frames of a clip or a drag in order, so that each follows smoothly from the last.
 pub type Follower { skeleton: Skeleton, limit: SpeedLimit, trail: Trail }
-  claim @skeleton.allows(@trail.pose) and @limit.is_positive()
+  claim @trail.is_for(@skeleton) and @limit.is_positive()
 
 // `start` is the pose before the first frame. It's brought within the limits.
 export fn Follower.new(skeleton: Skeleton, start: Pose, limit: SpeedLimit) -> Follower
@@ -63,6 +67,7 @@ export fn Follower.new(skeleton: Skeleton, start: Pose, limit: SpeedLimit) -> Fo
 
 // Poses the next frame. A request that's refused changes nothing.
 export fn Follower.next(edit self, request: Request) -> Solution fails Problem {
+  claim terminates
   claim succeeds == is_sound(@skeleton, request)
   claim if fails { identical(self, old self) }
   claim identical(@skeleton, old @skeleton) and identical(@limit, old @limit)
@@ -165,7 +170,9 @@ spec fn is_scaled_target(target: Target, checked: Target) -> Bool {
 // Returns the request with its quaternions scaled to a length of 1.
 fn check_request(skeleton: Skeleton, request: Request) -> Request fails Problem {
   claim succeeds == is_sound(skeleton, request)
-  claim if succeeds { is_scaled(request, result) }
+  claim if succeeds {
+    is_scaled(request, result) and have_joints(result.targets, skeleton)
+  }
 
   if not skeleton.fits(request.pose) { fail :bad_pose }
   if not cube(max_length).has(request.placement.at) { fail :bad_placement }
@@ -184,6 +191,8 @@ fn check_target(skeleton: Skeleton, target: Target, index: Int) -> Target fails 
 }
 
 fn describe(skeleton: Skeleton, request: Request, pose: Pose) -> Solution {
+  proved require skeleton.has_joints_of(pose) and have_joints(request.targets, skeleton)
+
   claim has_true_bones(skeleton, result.world)
 
   joints = skeleton.joints

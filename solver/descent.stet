@@ -1,8 +1,6 @@
 // Lowers a cost from a starting pose, by Newton's method with damping (Levenberg-Marquardt). It
 // finds the best pose near the start, which needn't be the best of all.
 
-must not panic
-
 import ../rig/geometry { Transform, Vec3, zero }
 import ../rig/skeleton { Pose, Skeleton }
 import ./bounds { Bounds }

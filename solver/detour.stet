@@ -5,9 +5,9 @@
 import ../rig/skeleton { Pose, Skeleton }
 import ./bounds { SpeedLimit }
 import ./leash { longest_move }
-import ./marker { Aim, Marker, total_miss }
+import ./marker { Aim, Marker, are_for, total_miss }
 import ./search { thorough_restarts }
-import ./stage { Stage, Stages, markers_of }
+import ./stage { Stage, Stages, markers_of, suit }
 
 // A detour is a motion that the animator didn't ask for. So it has to halve a stage's miss and gain
 // `noticeable` spans, or else gain `large_gain`. On a human, those are 12 and 120 mm while the
@@ -27,11 +27,17 @@ const wide_berth = 0.2
 const stride_share = 0.8
 
 pub fn is_short(skeleton: Skeleton, stages: Stages, pose: Pose, look: Look) -> Bool {
+  proved require suit(stages, skeleton) and skeleton.has_joints_of(pose)
+
   frames = skeleton.frames(pose)
   stages.any(stage => total_miss(stage.aims, skeleton, frames) > look.noticeable)
 }
 
 pub fn any_stage_gains(skeleton: Skeleton, stages: Stages, pose: Pose, other: Pose) -> Bool {
+  proved require suit(stages, skeleton)
+    and skeleton.has_joints_of(pose)
+    and skeleton.has_joints_of(other)
+
   (frames, other_frames) = (skeleton.frames(pose), skeleton.frames(other))
   stages.any(
     stage => total_miss(stage.aims, skeleton, frames)
@@ -48,6 +54,12 @@ pub fn improved_stage(
   other: Pose,
   look: Look,
 ) -> Int? {
+  proved require suit(stages, skeleton)
+    and skeleton.has_joints_of(pose)
+    and skeleton.has_joints_of(other)
+
+  claim if result is some(index) { 0 <= index < stages.size }
+
   (frames, other_frames) = (skeleton.frames(pose), skeleton.frames(other))
   for index, stage in stages {
     miss = total_miss(stage.aims, skeleton, frames)
@@ -75,6 +87,10 @@ pub type Detour {
   progress: F64 = 0.0,
 }
 
+pub spec fn Detour.is_for(self, skeleton: Skeleton) -> Bool {
+  skeleton.has_joints_of(@start) and skeleton.allows(@end)
+}
+
 pub fn Detour.new(
   skeleton: Skeleton,
   stages: Stages,
@@ -82,6 +98,11 @@ pub fn Detour.new(
   end: Pose,
   first_stage: Int,
 ) -> Detour {
+  proved require suit(stages, skeleton) and 0 <= first_stage < stages.size
+  proved require skeleton.has_joints_of(start) and skeleton.allows(end)
+
+  claim result.is_for(skeleton)
+
   (before, after) = (skeleton.frames(start), skeleton.frames(end))
   markers = markers_of(stages[first_stage..])
   released = markers.filter(marker => marker.move(skeleton, before, after) > least_change)
@@ -97,12 +118,21 @@ pub const fewest_frames = 12
 
 // Returns the speed limit, raised so that the glide would take just the fewest frames.
 pub fn Detour.brisk_limit(self, limit: SpeedLimit) -> SpeedLimit {
+  proved require @start.angles.size == @end.angles.size
+
+  claim if limit.is_positive() { result.is_positive() }
+
   haste = 1.0 / (@pace(limit) * F64(fewest_frames))
-  SpeedLimit { turn: limit.turn * haste, shift: limit.shift * haste }
+  SpeedLimit {
+    turn: limit.turn.max_ignoring_nan(limit.turn * haste),
+    shift: limit.shift.max_ignoring_nan(limit.shift * haste),
+  }
 }
 
 // Returns the progress for one frame.
 fn Detour.pace(self, limit: SpeedLimit) -> F64 {
+  proved require @start.angles.size == @end.angles.size
+
   var frames_at_limit = (@end.shift - @start.shift).max_abs_component() / limit.shift
   for joint, angles in @end.angles {
     frames_at_limit =
@@ -116,6 +146,11 @@ fn Detour.pace(self, limit: SpeedLimit) -> F64 {
 
 // Moves on by a frame, and returns the pose to be in.
 pub fn Detour.advance(edit self, limit: SpeedLimit, stride: F64) -> Pose {
+  proved require @start.angles.size == @end.angles.size
+
+  claim result.angles.size == @end.angles.size
+  claim identical(self, Detour { ..old self, progress: @progress })
+
   pace = min(@pace(limit), stride_share * stride / @length)
   @progress = min(@progress + pace, 1.0)
   share = @progress * @progress * (3.0 - 2.0 * @progress)
@@ -136,6 +171,11 @@ fn Detour.lets_go_of(self, stage: Stage, aim: Aim) -> Bool {
 
 // Returns the stages without the aims that the detour lets go of.
 pub fn Detour.kept(self, stages: Stages) -> Stages {
+  claim result.size == stages.size
+  claim every skeleton: Skeleton {
+    if suit(stages, skeleton) { suit(result, skeleton) }
+  }
+
   stages.map(stage => Stage {
     ..stage,
     aims: stage.aims.filter(aim => not @lets_go_of(stage, aim)),
@@ -144,5 +184,9 @@ pub fn Detour.kept(self, stages: Stages) -> Stages {
 
 // Returns the aims that it lets go of.
 pub fn Detour.dropped(self, stages: Stages) -> List<Aim> {
+  claim every skeleton: Skeleton {
+    if suit(stages, skeleton) { are_for(result, skeleton) }
+  }
+
   stages.flat_map(stage => stage.aims.filter(aim => @lets_go_of(stage, aim)))
 }

@@ -1,7 +1,5 @@
 // The numbers of a pose that a search may change, and how each of them moves a marker.
 
-must not panic
-
 import ../rig/geometry { Axis, Range, Transform, Vec3, zero }
 import ../rig/skeleton { Pose, Skeleton }
 import ./bounds { Bounds }

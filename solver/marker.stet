@@ -1,7 +1,5 @@
 // The solver sees every target as markers, which are vectors that move with a joint.
 
-must not panic
-
 import ../rig/geometry { Axis, Transform, Vec3 }
 import ../rig/skeleton { Pose, Skeleton }
 

@@ -3,9 +3,9 @@
 import ../rig/skeleton { Pose, Skeleton }
 import ./bounds { Bounds }
 import ./leash { longest_move }
-import ./marker { Aim, total_miss }
+import ./marker { Aim, are_for, total_miss }
 import ./search { Style, search }
-import ./stage { Stage, Stages }
+import ./stage { Stage, Stages, suit }
 
 // A stride is the farthest that any joint may move in a frame. It's this many times the pace.
 const stride_per_pace = 6.0
@@ -21,10 +21,14 @@ const greatest_pace = 1e4
 // A pace keeps this share of itself each frame, so that there's time to catch up after a jump.
 const fading = 0.95
 
-data StagePace { stage: Stage, pace: F64 }
+pub data StagePace { stage: Stage, pace: F64 }
 
 // Each pace is in spans a frame.
-pub type Pace { stages: List<StagePace> = [], relaxing: F64 = 0.0 }
+pub type Pace { pub readonly stages: List<StagePace> = [], relaxing: F64 = 0.0 }
+
+pub spec fn Pace.is_for(self, skeleton: Skeleton) -> Bool {
+  every last in @stages { are_for(last.stage.aims, skeleton) }
+}
 
 pub fn Pace.new() -> Pace { Pace {} }
 
@@ -37,6 +41,11 @@ pub fn Pace.next(
   last_keyed: Pose,
   keyed: Pose,
 ) -> Pace {
+  proved require @is_for(skeleton) and suit(stages, skeleton) and skeleton.allows(pose)
+  proved require skeleton.has_joints_of(last_keyed) and skeleton.has_joints_of(keyed)
+
+  claim result.is_for(skeleton) and result.stages.size == stages.size
+
   paces = List.filled_by(stages.size, index => StagePace {
     stage: stages[index],
     pace: capped(@of_last(skeleton, stages[..index + 1], pose)),
@@ -60,6 +69,8 @@ fn capped(pace: F64) -> F64 { pace.min_ignoring_nan(greatest_pace) }
 
 // Returns the new pace of the last of the stages. It's given no lower ranks, so they can't matter.
 fn Pace.of_last(self, skeleton: Skeleton, stages: [Stage], pose: Pose) -> F64 {
+  proved require stages.size > 0 and suit(stages, skeleton) and skeleton.allows(pose)
+
   stage = stages[stages.size - 1]
   miss = total_miss(stage.aims, skeleton, skeleton.frames(pose))
 
@@ -77,6 +88,8 @@ fn Pace.of_last(self, skeleton: Skeleton, stages: [Stage], pose: Pose) -> F64 {
 // Returns a stride for each stage, and then one for relaxing. A stage's goes by its own pace and
 // the earlier ones', so a lower rank makes no difference to it.
 pub fn Pace.strides(self) -> List<F64> {
+  claim result.size == @stages.size + 1
+
   var strides = List<F64>(), fastest = least_pace
   for pace in @stages.map(stage => stage.pace) + [@relaxing] {
     fastest = max(fastest, pace)
@@ -94,6 +107,8 @@ pub fn Pace.is_still(self, stages: Stages) -> Bool {
 // When the last of the stages is new, its targets count as having jumped, but only by as much of a
 // miss as can be made up.
 fn jump_of_new(skeleton: Skeleton, stages: [Stage], pose: Pose) -> F64 {
+  proved require stages.size > 0 and suit(stages, skeleton) and skeleton.allows(pose)
+
   best = search(skeleton, Bounds.of(skeleton), stages, pose, Style { restarts: 1 })
   (before, after) = (skeleton.frames(pose), skeleton.frames(best))
   var longest = 0.0
@@ -105,6 +120,8 @@ fn jump_of_new(skeleton: Skeleton, stages: [Stage], pose: Pose) -> F64 {
 }
 
 fn goal_move(before: [Aim], after: [Aim]) -> F64 {
+  require after.size == before.size
+
   var longest = 0.0
   for index, aim in after {
     longest = max(longest, (aim.goal - before[index].goal).length())

@@ -1,7 +1,5 @@
 // Finds the lowest point of a quadratic within a box, by the active set method.
 
-must not panic
-
 import ./tree_matrix { Matrix }
 
 // How far one variable may move. `low` is at most 0, and `high` is at least 0.

@@ -1,8 +1,6 @@
 // Serves the targets one rank at a time. Each stage gets its markers as near to their goals as it
 // can, and every later stage has to hold them there. What freedom is left goes to the keyed pose.
 
-must not panic
-
 import random
 import ../rig/geometry { Transform }
 import ../rig/skeleton { Pose, Skeleton }

@@ -3,7 +3,7 @@
 import ../rig/geometry { Axis, Quat, Transform, Vec3 }
 import ../rig/skeleton { Skeleton }
 import ./marker { Aim, Marker }
-import ./stage { Stage, Stages }
+import ./stage { Stage, Stages, suit }
 
 // Where a joint should be, in the world.
 pub data Target {
@@ -14,6 +14,10 @@ pub data Target {
   rotation: Quat? = none,
   // A target with a greater rank wins. Targets of equal rank share their shortfall.
   rank: Int = 0,
+}
+
+pub spec fn have_joints(targets: [Target], skeleton: Skeleton) -> Bool {
+  every target in targets { 0 <= target.joint < skeleton.joints.size }
 }
 
 // How far a joint ended up from its target.
@@ -33,9 +37,13 @@ pub fn Target.shortfall(self, reached: Transform) -> Shortfall {
 
 // Returns a stage for each rank's positions, followed by one for its rotations.
 pub fn stages_of(targets: [Target], skeleton: Skeleton, placement: Transform) -> Stages {
+  claim if have_joints(targets, skeleton) { suit(result, skeleton) }
+
   var ranks = targets.map(target => target.rank).sorted(), stages = List<Stage>()
   ranks.dedup()
   for rank in reverse ranks {
+    invariant if have_joints(targets, skeleton) { suit(stages, skeleton) }
+
     equals = targets.filter(target => target.rank == rank)
     positions = equals.map(target => target.position_aim(skeleton, placement))
     stages.push(Stage { rank, is_for_rotations: false, aims: positions })
@@ -53,6 +61,8 @@ pub fn stages_of(targets: [Target], skeleton: Skeleton, placement: Transform) ->
 const horizon = 1e4
 
 fn Target.position_aim(self, skeleton: Skeleton, placement: Transform) -> Aim {
+  claim result.marker == Marker { joint: @joint }
+
   (root, travel) = (skeleton.joints[0].offset, skeleton.travel)
   reach = skeleton.span + travel.low.abs().max(travel.high.abs()).max_abs_component()
 
@@ -66,6 +76,8 @@ fn Target.position_aim(self, skeleton: Skeleton, placement: Transform) -> Aim {
 }
 
 fn Target.rotation_aims(self, placement: Transform) -> List<Aim> {
+  claim every aim in result { aim.marker.joint == @joint }
+
   turn = placement.turn.inverse().times(@rotation else return [])
   Axis.all.map(axis => Aim {
     marker: Marker { joint: @joint, axis },

@@ -7,7 +7,7 @@ import ./freedoms { Habit }
 import ./marker { carriers, total_miss }
 import ./pace { Pace }
 import ./search { Restraint, Style, keyed_habit, keyed_weight, search, search_afresh }
-import ./stage { Stages, markers_of }
+import ./stage { Stages, markers_of, suit }
 
 // A joint only turns at the speed limit if a radian would gain this many spans. Otherwise a body at
 // full stretch would thrash about for the last hair's breadth.
@@ -49,6 +49,13 @@ pub type Trail {
   frames_until_rest: Int = frames_to_rest,
 }
 
+pub spec fn Trail.is_for(self, skeleton: Skeleton) -> Bool {
+  skeleton.allows(@pose)
+    and (if @keyed is some(keyed) { skeleton.has_joints_of(keyed) })
+    and @pace.is_for(skeleton)
+    and if @detour is some(detour) { detour.is_for(skeleton) }
+}
+
 pub fn Trail.new(start: Pose) -> Trail { Trail { pose: start } }
 
 // Moves on by one frame.
@@ -59,7 +66,10 @@ pub fn Trail.advance(
   stages: Stages,
   keyed: Pose,
 ) {
-  claim may_follow(skeleton, limit, old @pose, @pose)
+  proved require @is_for(skeleton) and limit.is_positive()
+  proved require suit(stages, skeleton) and skeleton.allows(keyed)
+
+  claim @is_for(skeleton) and limit.allows(old @pose, @pose)
 
   if not @pace.is_still(stages) { @frames_until_rest = frames_to_rest }
   last_keyed = @keyed else keyed
@@ -86,7 +96,14 @@ pub fn Trail.advance(
 
 // Counts down by a frame, and returns the look that's due in it.
 fn Trail.due_look(edit self, skeleton: Skeleton, stages: Stages, previous: Pose) -> Look? {
-  claim identical(@pose, old @pose)
+  proved require suit(stages, skeleton)
+  proved require skeleton.has_joints_of(previous) and skeleton.has_joints_of(@pose)
+
+  claim identical(self, Trail {
+    ..old self,
+    frames_until_look: @frames_until_look,
+    frames_until_rest: @frames_until_rest,
+  })
 
   if @frames_until_rest < 0 { return none }
   if not any_stage_gains(skeleton, stages, previous, @pose) { @frames_until_rest -= 1 }
@@ -102,12 +119,6 @@ fn Trail.due_look(edit self, skeleton: Skeleton, stages: Stages, previous: Pose)
   :routine
 }
 
-spec fn may_follow(skeleton: Skeleton, limit: SpeedLimit, before: Pose, after: Pose) -> Bool {
-  if skeleton.allows(before) and limit.is_positive() {
-    skeleton.allows(after) and limit.allows(before, after)
-  }
-}
-
 type Frame {
   skeleton: read Skeleton,
   limit: SpeedLimit,
@@ -115,12 +126,24 @@ type Frame {
   keyed: read Pose,
   strides: List<F64>,
 }
+  claim @limit.is_positive() and suit(@stages, @skeleton) and @skeleton.has_joints_of(@keyed)
+  claim @strides.size == @stages.size + 1
+
+spec fn Frame.may_follow(self, before: Pose, after: Pose) -> Bool {
+  @skeleton.allows(after) and @limit.allows(before, after)
+}
 
 fn Frame.unleashed(self) -> Frame { Frame { ..self, strides: @strides.map(_ => F64.infinity()) } }
 
 // Returns the pose with each joint that moves no marker as near to its keyed angles as the bounds
 // let it be. Such a joint has nothing to solve. It's left alone if `previous` had it there.
 fn Frame.with_idle_joints(self, pose: Pose, previous: Pose, bounds: Bounds) -> Pose {
+  proved require @skeleton.has_joints_of(pose)
+    and @skeleton.has_joints_of(previous)
+    and bounds.is_for(@skeleton)
+
+  claim @skeleton.has_joints_of(result) and if bounds.allows(pose) { bounds.allows(result) }
+
   carries = carriers(@skeleton, markers_of(@stages))
   angles = List.filled_by(carries.size, joint => {
     is_kept = carries[joint] or previous.angles[joint] == @keyed.angles[joint]
@@ -133,7 +156,9 @@ fn Frame.with_idle_joints(self, pose: Pose, previous: Pose, bounds: Bounds) -> P
 // Returns this frame's pose. Where the targets leave a choice, it eases from `expected` toward the
 // keyed pose.
 fn Frame.step(self, previous: Pose, expected: Pose) -> Pose {
-  claim may_follow(@skeleton, @limit, previous, result)
+  proved require @skeleton.allows(previous) and @skeleton.has_joints_of(expected)
+
+  claim @may_follow(previous, result)
 
   ease = Habit {
     pose: copy expected,
@@ -147,12 +172,17 @@ fn Frame.step(self, previous: Pose, expected: Pose) -> Pose {
 
 // Searches among the poses that are one frame from the previous one.
 fn Frame.search_from(self, previous: Pose, stages: Stages, style: Style) -> Pose {
-  claim may_follow(@skeleton, @limit, previous, result)
+  proved require @skeleton.allows(previous)
+    and suit(stages, @skeleton)
+    and stages.size == @stages.size
+  proved require style.is_for(@skeleton, stages.size)
+
+  claim @may_follow(previous, result)
 
   bounds = Bounds.around(@skeleton, previous, @limit)
   drag = Habit { pose: copy previous, evenly: min(full_speed_leverage / @limit.turn, max_drag) }
   restraint = Restraint { drag, anchors: @skeleton.frames(previous), strides: @strides }
-  solved = search(@skeleton, bounds, stages, previous, Style { ..style, restraint })
+  solved = search(@skeleton, bounds, stages, copy previous, Style { ..style, restraint })
 
   // These come last, since which joints are idle depends on every rank.
   @with_idle_joints(solved, previous, bounds)
@@ -161,6 +191,10 @@ fn Frame.search_from(self, previous: Pose, stages: Stages, style: Style) -> Pose
 // Draws the angles away from their limits. A straight knee gains nothing from a small bend, so it
 // would stay locked while the rest of the body contorted, and then give way all at once.
 fn Frame.cushion(self, expected: Pose) -> Habit {
+  proved require @skeleton.has_joints_of(expected)
+
+  claim @skeleton.has_joints_of(result.pose)
+
   frames = @skeleton.frames(@keyed)
   effort = min(@stages.sum(stage => total_miss(stage.aims, @skeleton, frames)) / full_effort, 1.0)
   pose = Bounds.of(@skeleton).narrowed(cushion_share * effort).nearest(expected)
@@ -168,7 +202,10 @@ fn Frame.cushion(self, expected: Pose) -> Habit {
 }
 
 fn Frame.glide(self, previous: Pose, edit detour: Detour) -> Pose {
-  claim may_follow(@skeleton, @limit, previous, result)
+  proved require @skeleton.allows(previous) and detour.is_for(@skeleton)
+
+  claim detour.is_for(@skeleton)
+  claim @may_follow(previous, result)
 
   // Joints that move no marker take no part, and keep to the keyed animation.
   stride = if detour.goes_around { F64.infinity() } else { @strides[@stages.size] }
@@ -185,6 +222,10 @@ fn Frame.glide(self, previous: Pose, edit detour: Detour) -> Pose {
 }
 
 fn Frame.find_detour(self, pose: Pose, look: Look) -> Detour? {
+  proved require @skeleton.allows(pose)
+
+  claim if result is some(detour) { detour.is_for(@skeleton) }
+
   // A limb that's only behind will catch up by itself.
   caught_up = search(@skeleton, Bounds.of(@skeleton), @stages, pose, Style { restarts: 0 })
   if not is_short(@skeleton, @stages, caught_up, look) { return none }

@@ -4,8 +4,6 @@
 // the other. Eliminating from the leaves up adds no new entries (Featherstone's LTDL), so the work
 // depends on how deep the skeleton is, and much less on how many limbs it has.
 
-must not panic
-
 // Where a matrix's entries are. Each row has one for each of its ancestors, from the root down,
 // and then one for itself.
 pub type Shape { starts: List<Int> = [0], columns: List<Int> = [] }
