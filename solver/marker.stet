@@ -85,13 +85,24 @@ pub const max_slip = 1e-4
 pub fn are_held(holds: [Aim], skeleton: Skeleton, frames: [Transform]) -> Bool {
   proved require are_for(holds, skeleton) and frames.size == skeleton.joints.size
 
-  holds.all(hold => hold.miss(skeleton, frames).length() <= max_slip)
+  // A place that overflowed can't be held, but that's no reason to let go of the others.
+  holds.all(hold => not hold.goal.is_finite() or hold.miss(skeleton, frames).length() <= max_slip)
 }
 
 pub spec fn keeps(holds: [Aim], skeleton: Skeleton, pose: Pose) -> Bool {
   skeleton.has_joints_of(pose)
     and are_for(holds, skeleton)
     and are_held(holds, skeleton, skeleton.frames(pose))
+}
+
+// Whether the marker is in the same place in both poses, give or take `max_slip`.
+pub spec fn Marker.stays(self, skeleton: Skeleton, before: Pose, after: Pose) -> Bool {
+  @is_on(skeleton)
+    and skeleton.has_joints_of(before)
+    and skeleton.has_joints_of(after)
+    and if @value(skeleton, skeleton.frames(before)).is_finite() {
+      @move(skeleton, skeleton.frames(before), skeleton.frames(after)) <= max_slip
+    }
 }
 
 // Returns how far the aims are from their goals, as one length. For one aim, it's the distance.

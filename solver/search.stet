@@ -48,6 +48,19 @@ fn Restraint.leash(self, stage: Int) -> Leash {
   Leash { anchors: @anchors, length: @strides[stage] }
 }
 
+// The part of a restraint that's one stage's.
+pub data Tether { leash: Leash, drag: Habit }
+
+// A stage's turn in a search. Nothing in it is about any later stage.
+pub data Turn { aims: List<Aim>, tether: Tether? = none }
+
+pub spec fn Turn.is_for(self, skeleton: Skeleton) -> Bool {
+  are_for(@aims, skeleton)
+    and if @tether is some(Tether { leash, drag }) {
+      leash.anchors.size == skeleton.joints.size and skeleton.has_joints_of(drag.pose)
+    }
+}
+
 // The keyed pose pulls gently, so that it barely stretches the holds.
 pub const keyed_weight = 0.01
 
@@ -71,38 +84,114 @@ pub fn search(
   skeleton: Skeleton,
   bounds: Bounds,
   stages: [Stage],
-  take start: Pose,
+  start: Pose,
   style: Style,
 ) -> Pose {
+  spec outset = Outset { bounds, start, restarts: style.restarts }
+
   proved require bounds.is_for(skeleton) and bounds.allows(start)
   proved require suit(stages, skeleton) and style.is_for(skeleton, stages.size)
 
   claim bounds.allows(result)
-
-  var state = Search { skeleton, bounds, style, pose: start }
-  for index, stage in stages {
-    state.reach(index, stage.aims)
-    state.hold(stage.aims)
+  claim every count in 1..=stages.size {
+    outset.is_kept_by(result, skeleton, turns_of(stages, style.restraint)[..count])
   }
 
-  state.relax(stages.size)
+  turns = turns_of(stages, style.restraint)
+  var state = Search { skeleton, bounds, restarts: style.restarts, pose: copy start }
+  for index, turn in turns {
+    invariant identical(outset.after(skeleton, turns[..index]), some(state.progress()))
+    invariant keeps(state.holds, skeleton, state.pose)
+    invariant every pose: Pose {
+      if keeps(state.holds, skeleton, pose) {
+        every count in 1..=index { outset.is_kept_by(pose, skeleton, turns[..count]) }
+      }
+    }
+
+    state.serve(turn)
+  }
+
+  state.relax(style, stages.size)
   state.pose
+}
+
+pub fn turns_of(stages: [Stage], restraint: Restraint?) -> List<Turn> {
+  proved require if restraint is some(each) { each.strides.size >= stages.size }
+
+  List.filled_by(stages.size, index => Turn {
+    aims: stages[index].aims,
+    tether: restraint.map(each => Tether { leash: each.leash(index), drag: each.drag }),
+  })
+}
+
+// All that a search sets out with, apart from its stages.
+pub data Outset { bounds: Bounds, start: Pose, restarts: Int }
+
+// Whether the pose has the last turn's markers where a search of just these turns puts them.
+pub spec fn Outset.is_kept_by(self, pose: Pose, skeleton: Skeleton, turns: [Turn]) -> Bool {
+  turns.size > 0
+    and @after(skeleton, turns) is some(best)
+    and every aim in turns[turns.size - 1].aims { aim.marker.stays(skeleton, best.pose, pose) }
+}
+
+data Progress { pose: Pose, holds: List<Aim> }
+
+spec fn Outset.after(self, skeleton: Skeleton, turns: [Turn]) -> Progress? {
+  last = turns.last() else return Progress { pose: @start, holds: [] }
+  before = try @after(skeleton, turns[..turns.size - 1])
+  is_ready =
+    @bounds.is_for(skeleton) and @bounds.allows(before.pose) and are_for(before.holds, skeleton)
+  if not (is_ready and last.is_for(skeleton)) { return none }
+  served(skeleton, @bounds, @restarts, before, last)
+}
+
+// A claim can't call a method that edits, so it calls this.
+fn served(
+  skeleton: Skeleton,
+  bounds: Bounds,
+  restarts: Int,
+  before: Progress,
+  turn: Turn,
+) -> Progress? {
+  proved require bounds.is_for(skeleton) and bounds.allows(before.pose)
+  proved require are_for(before.holds, skeleton) and turn.is_for(skeleton)
+
+  var state = Search { skeleton, bounds, restarts, pose: before.pose, holds: before.holds }
+  state.serve(turn)
+  state.progress()
 }
 
 type Search {
   skeleton: read Skeleton,
   bounds: read Bounds,
-  style: read Style,
+  restarts: Int,
   pose: Pose,
   // The markers of the stages so far, each with the place that its stage got it to.
   holds: List<Aim> = [],
 }
   claim @bounds.is_for(@skeleton) and @bounds.allows(@pose) and are_for(@holds, @skeleton)
   // Nothing that's done for a lower rank draws a higher one's marker from its place.
-  claim every method except [hold] {
+  claim every method except [hold, serve] {
     identical(@holds, old @holds)
       and if keeps(@holds, @skeleton, old @pose) { keeps(@holds, @skeleton, @pose) }
   }
+
+fn Search.progress(self) -> Progress { Progress { pose: @pose, holds: @holds } }
+
+fn Search.serve(edit self, turn: Turn) {
+  proved require turn.is_for(@skeleton)
+
+  claim if keeps(old @holds, @skeleton, old @pose) { keeps(@holds, @skeleton, @pose) }
+  claim every pose: Pose {
+    if keeps(@holds, @skeleton, pose) {
+      keeps(old @holds, @skeleton, pose)
+        and every aim in turn.aims { aim.marker.stays(@skeleton, @pose, pose) }
+    }
+  }
+
+  @reach(turn)
+  @hold(turn.aims)
+}
 
 // A miss that's under this many spans counts as none, and a restart has to gain more than this.
 const resolution = 1e-5
@@ -110,15 +199,15 @@ const resolution = 1e-5
 // A stage is at the edge of its reach unless it could go this many spans past its goals.
 const reach_to_spare = 0.01
 
-fn Search.reach(edit self, stage: Int, aims: [Aim]) {
-  proved require stage >= 0 and @style.is_for(@skeleton, stage) and are_for(aims, @skeleton)
+fn Search.reach(edit self, turn: Turn) {
+  proved require turn.is_for(@skeleton)
 
-  objective = Objective { aims, holds: @holds }
+  objective = Objective { aims: turn.aims, holds: @holds }
   nearby = descend(@skeleton, @bounds, objective, :firm, @pose)
   restarted = @better_by_restarts(objective, nearby)
   best = restarted else nearby
-  @pose = if @style.restraint is some(restraint) {
-    @restrained(objective, restraint.leash(stage), restraint.drag, best, restarted is not none)
+  @pose = if turn.tether is some(tether) {
+    @restrained(objective, tether.leash, tether.drag, best, restarted is not none)
   } else {
     best
   }
@@ -198,7 +287,7 @@ fn Search.better_by_restarts(self, objective: Objective, nearby: Pose) -> Pose? 
   var best: Pose? = none
   var least_miss = total_miss(objective.aims, @skeleton, @skeleton.frames(nearby))
   var rng = random.new(0)  // The seed is fixed, so the same request always gets the same pose.
-  for restart in 0..@style.restarts {
+  for restart in 0..@restarts {
     if least_miss <= resolution { break }
 
     // The first start is halfway between the bounds. Of the rest, half are anywhere between them.
@@ -223,22 +312,29 @@ fn Search.better_by_restarts(self, objective: Objective, nearby: Pose) -> Pose? 
 fn Search.hold(edit self, aims: [Aim]) {
   proved require are_for(aims, @skeleton)
 
-  frames = @skeleton.frames(@pose)
-  for aim in aims {
-    @holds.push(Aim { ..aim, goal: aim.marker.value(@skeleton, frames) })
+  claim identical(@pose, old @pose)
+  claim if keeps(old @holds, @skeleton, @pose) { keeps(@holds, @skeleton, @pose) }
+  claim every pose: Pose {
+    if keeps(@holds, @skeleton, pose) {
+      keeps(old @holds, @skeleton, pose)
+        and every aim in aims { aim.marker.stays(@skeleton, @pose, pose) }
+    }
   }
+
+  frames = @skeleton.frames(@pose)
+  @holds.append(aims.map(aim => Aim { ..aim, goal: aim.marker.value(@skeleton, frames) }))
 }
 
-fn Search.relax(edit self, stage: Int) {
-  proved require stage >= 0 and @style.is_for(@skeleton, stage)
+fn Search.relax(edit self, style: Style, stage: Int) {
+  proved require stage >= 0 and style.is_for(@skeleton, stage)
 
   // The leash stays slack for as far as the stages had to go, or the body would twist to undo that.
-  leash = @style.restraint.map(restraint => {
+  leash = style.restraint.map(restraint => {
     gentle = restraint.leash(stage)
     share_used = gentle.share_used(@skeleton, @skeleton.frames(@pose))
     Leash { ..gentle, slack: share_used.clamp(gentle_slack, brisk_slack) }
   })
 
-  objective = Objective { aims: @style.wishes, holds: @holds, habits: @style.relaxing, leash }
+  objective = Objective { aims: style.wishes, holds: @holds, habits: style.relaxing, leash }
   @pose = descend(@skeleton, @bounds, objective, :firm, @pose)
 }

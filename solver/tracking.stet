@@ -182,7 +182,7 @@ fn Frame.search_from(self, previous: Pose, stages: Stages, style: Style) -> Pose
   bounds = Bounds.around(@skeleton, previous, @limit)
   drag = Habit { pose: copy previous, evenly: min(full_speed_leverage / @limit.turn, max_drag) }
   restraint = Restraint { drag, anchors: @skeleton.frames(previous), strides: @strides }
-  solved = search(@skeleton, bounds, stages, copy previous, Style { ..style, restraint })
+  solved = search(@skeleton, bounds, stages, previous, Style { ..style, restraint })
 
   // These come last, since which joints are idle depends on every rank.
   @with_idle_joints(solved, previous, bounds)
