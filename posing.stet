@@ -3,13 +3,17 @@
 // A panic would end the tool's process. This covers every module that the library uses.
 must not panic
 
+part proofs/posing
+
 import ./rig/bones { has_true_bones, joined_bones_are_true }
 import ./rig/geometry { Quat, Transform, cube, is_rotation, is_unit, to_unit }
 import ./rig/problem { Problem }
 import ./rig/skeleton { Pose, Skeleton, max_length }
 import ./solver/bounds { Bounds, SpeedLimit }
-import ./solver/search { search_afresh, thorough_restarts }
-import ./solver/target { Shortfall, Target, have_joints, stages_of }
+import ./solver/search { Outset, Turn, search_afresh, thorough_restarts, turns_of }
+import ./solver/target {
+  Shortfall, Target, at_least, have_joints, lower_ranks_come_last, stages_of,
+}
 import ./solver/tracking { Trail }
 
 // What the animator wants in one frame.
@@ -40,9 +44,33 @@ export fn solve(skeleton: Skeleton, request: Request) -> Solution fails Problem 
     skeleton.allows(result.pose) and is_true_account(skeleton, request, result)
   }
 
+  claim if succeeds {
+    serves_ranks(skeleton, check_request(skeleton, request), result.pose)
+  }
+
   checked = check_request(skeleton, request)
   stages = stages_of(checked.targets, skeleton, checked.placement)
-  describe(skeleton, checked, search_afresh(skeleton, stages, checked.pose, thorough_restarts))
+  pose = search_afresh(skeleton, stages, checked.pose, thorough_restarts)
+  proof kept_stages_serve_ranks(skeleton, checked, pose)
+  describe(skeleton, checked, pose)
+}
+
+// Whether each target's joint is where the search would put it if there were no lower ranks.
+spec fn serves_ranks(skeleton: Skeleton, request: Request, pose: Pose) -> Bool {
+  skeleton.has_joints_of(request.pose) and every target in request.targets {
+    if turns_without_lower(skeleton, request, target.rank) returns turns {
+      target.is_served(
+        pose,
+        skeleton,
+        Outset.afresh(skeleton, request.pose, thorough_restarts),
+        turns,
+      )
+    }
+  }
+}
+
+fn turns_without_lower(skeleton: Skeleton, request: Request, rank: Int) -> List<Turn> {
+  turns_of(stages_of(at_least(request.targets, rank), skeleton, request.placement), none)
 }
 
 // Poses the frames of a clip or a drag in order, so that each follows smoothly from the last.

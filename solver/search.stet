@@ -8,7 +8,7 @@ import ./bounds { Bounds }
 import ./descent { Grip, Objective, descend }
 import ./freedoms { Habit }
 import ./leash { Leash, brisk_slack, gentle_slack }
-import ./marker { Aim, are_for, are_held, keeps, total_miss }
+import ./marker { Aim, Marker, are_for, are_held, keeps, total_miss }
 import ./stage { Stage, Stages, suit }
 
 pub data Style {
@@ -74,9 +74,12 @@ pub fn search_afresh(skeleton: Skeleton, stages: Stages, keyed: Pose, restarts: 
   proved require suit(stages, skeleton) and skeleton.has_joints_of(keyed)
 
   claim skeleton.allows(result)
+  claim every count in 1..=stages.size {
+    Outset.afresh(skeleton, keyed, restarts)
+      .is_kept_by(result, skeleton, turns_of(stages, none)[..count])
+  }
 
-  bounds = Bounds.of(skeleton)
-  start = bounds.nearest(keyed)
+  Outset { bounds, start, .. } = Outset.afresh(skeleton, keyed, restarts)
   search(skeleton, bounds, stages, start, Style { restarts, relaxing: [keyed_habit(start)] })
 }
 
@@ -127,11 +130,29 @@ pub fn turns_of(stages: [Stage], restraint: Restraint?) -> List<Turn> {
 // All that a search sets out with, apart from its stages.
 pub data Outset { bounds: Bounds, start: Pose, restarts: Int }
 
-// Whether the pose has the last turn's markers where a search of just these turns puts them.
+// Where a frame that stands alone sets out from.
+pub fn Outset.afresh(skeleton: Skeleton, keyed: Pose, restarts: Int) -> Outset {
+  proved require skeleton.has_joints_of(keyed)
+
+  bounds = Bounds.of(skeleton)
+  Outset { start: bounds.nearest(keyed), bounds, restarts }
+}
+
+// Whether a search of just these turns puts the marker where the pose has it.
+pub spec fn Outset.puts(
+  self,
+  marker: Marker,
+  pose: Pose,
+  skeleton: Skeleton,
+  turns: [Turn],
+) -> Bool {
+  @after(skeleton, turns) is some(best) and marker.stays(skeleton, best.pose, pose)
+}
+
+// Whether it does so for every marker of the last of them.
 pub spec fn Outset.is_kept_by(self, pose: Pose, skeleton: Skeleton, turns: [Turn]) -> Bool {
   turns.size > 0
-    and @after(skeleton, turns) is some(best)
-    and every aim in turns[turns.size - 1].aims { aim.marker.stays(skeleton, best.pose, pose) }
+    and every aim in turns[turns.size - 1].aims { @puts(aim.marker, pose, skeleton, turns) }
 }
 
 data Progress { pose: Pose, holds: List<Aim> }
@@ -189,6 +210,7 @@ fn Search.serve(edit self, turn: Turn) {
     }
   }
 
+  if turn.aims.is_empty() { return }
   @reach(turn)
   @hold(turn.aims)
 }

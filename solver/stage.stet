@@ -17,6 +17,10 @@ pub fn Stage.comes_before(self, other: Stage) -> Bool {
   @rank > other.rank or (@rank == other.rank and other.is_for_rotations and not @is_for_rotations)
 }
 
+pub spec fn Stage.has_marker(self, marker: Marker) -> Bool {
+  any aim in @aims { aim.marker == marker }
+}
+
 pub fn Stage.has_markers_of(self, other: Stage) -> Bool {
   claim if result { @aims.size == other.aims.size }
 

@@ -1,8 +1,11 @@
 // Targets as the animator gives them, and as the solver sees them.
 
+part proofs/target
+
 import ../rig/geometry { Axis, Quat, Transform, Vec3 }
-import ../rig/skeleton { Skeleton }
-import ./marker { Aim, Marker }
+import ../rig/skeleton { Pose, Skeleton }
+import ./marker { Aim, Marker, are_for }
+import ./search { Outset, Turn }
 import ./stage { Stage, Stages, suit }
 
 // Where a joint should be, in the world.
@@ -35,25 +38,93 @@ pub fn Target.shortfall(self, reached: Transform) -> Shortfall {
   Shortfall { distance: gap.x.hypot(gap.y).hypot(gap.z), angle: angle else 0.0 }
 }
 
-// Returns a stage for each rank's positions, followed by one for its rotations.
+// Returns a stage for each rank's positions, followed by one for its rotations, which may be empty.
 pub fn stages_of(targets: [Target], skeleton: Skeleton, placement: Transform) -> Stages {
-  claim if have_joints(targets, skeleton) { suit(result, skeleton) }
-
-  var ranks = targets.map(target => target.rank).sorted(), stages = List<Stage>()
-  ranks.dedup()
-  for rank in reverse ranks {
-    invariant if have_joints(targets, skeleton) { suit(stages, skeleton) }
-
-    equals = targets.filter(target => target.rank == rank)
-    positions = equals.map(target => target.position_aim(skeleton, placement))
-    stages.push(Stage { rank, is_for_rotations: false, aims: positions })
-    rotations = equals.flat_map(target => target.rotation_aims(placement))
-    if not rotations.is_empty() {
-      stages.push(Stage { rank, is_for_rotations: true, aims: rotations })
-    }
+  claim result.size == 2 * ranks_of(targets).size
+  claim every index, stage in result {
+    rank = ranks_of(targets)[index / 2]
+    identical(stage, stage_of(of_rank(targets, rank), rank, index % 2 == 1, skeleton, placement))
   }
 
-  stages
+  claim if have_joints(targets, skeleton) { suit(result, skeleton) }
+
+  ranks = ranks_of(targets)
+  List.filled_by(2 * ranks.size, index => {
+    rank = ranks[index / 2]
+    stage_of(of_rank(targets, rank), rank, index % 2 == 1, skeleton, placement)
+  })
+}
+
+// Returns each rank once, the greatest first.
+fn ranks_of(targets: [Target]) -> List<Int> {
+  claim every i in 0..result.size {
+    every j in i + 1..result.size { result[i] > result[j] }
+  }
+
+  claim every rank: Int {
+    result.has(rank) == targets.any(target => target.rank == rank)
+  }
+
+  var ranks = targets.map(target => target.rank).sorted()
+  ranks.dedup()
+  ranks.reversed()
+}
+
+fn of_rank(targets: [Target], rank: Int) -> List<Target> {
+  targets.filter(target => target.rank == rank)
+}
+
+fn stage_of(
+  equals: [Target],
+  rank: Int,
+  is_for_rotations: Bool,
+  skeleton: Skeleton,
+  placement: Transform,
+) -> Stage {
+  claim result.rank == rank and if have_joints(equals, skeleton) { are_for(result.aims, skeleton) }
+  claim every target in equals { target.is_in(result) }
+  claim result.is_for_rotations == is_for_rotations
+
+  aims = if is_for_rotations {
+    equals.flat_map(target => target.rotation_aims(placement))
+  } else {
+    equals.map(target => target.position_aim(skeleton, placement))
+  }
+
+  Stage { rank, is_for_rotations, aims }
+}
+
+// Whether the stage has the target's markers of its own kind.
+pub spec fn Target.is_in(self, stage: Stage) -> Bool {
+  if stage.is_for_rotations {
+    if @rotation is not none {
+      every axis: Axis { stage.has_marker(Marker { joint: @joint, axis }) }
+    }
+  } else {
+    stage.has_marker(Marker { joint: @joint })
+  }
+}
+
+pub fn at_least(targets: [Target], rank: Int) -> List<Target> {
+  targets.filter(target => target.rank >= rank)
+}
+
+// Whether the pose has the target's joint where a search of just these turns puts it. The last two
+// are for its rank's positions and rotations.
+pub spec fn Target.is_served(
+  self,
+  pose: Pose,
+  skeleton: Skeleton,
+  outset: Outset,
+  turns: [Turn],
+) -> Bool {
+  turns.size >= 2
+    and outset.puts(Marker { joint: @joint }, pose, skeleton, turns[..turns.size - 1])
+    and if @rotation is not none {
+      every axis: Axis {
+        outset.puts(Marker { joint: @joint, axis }, pose, skeleton, turns)
+      }
+    }
 }
 
 // A target that's over this many times the character's reach away is aimed at as though it were
@@ -77,6 +148,11 @@ fn Target.position_aim(self, skeleton: Skeleton, placement: Transform) -> Aim {
 
 fn Target.rotation_aims(self, placement: Transform) -> List<Aim> {
   claim every aim in result { aim.marker.joint == @joint }
+  claim if @rotation is not none {
+    every axis: Axis {
+      any aim in result { aim.marker == Marker { joint: @joint, axis } }
+    }
+  }
 
   turn = placement.turn.inverse().times(@rotation else return [])
   Axis.all.map(axis => Aim {

@@ -1,0 +1,28 @@
+// Takes what's proved of a search's stages, and says it of a request's targets.
+
+part of posing
+
+proof fn kept_stages_serve_ranks(skeleton: Skeleton, request: Request, pose: Pose) {
+  spec stages = stages_of(request.targets, skeleton, request.placement)
+  spec outset = Outset.afresh(skeleton, request.pose, thorough_restarts)
+
+  require skeleton.has_joints_of(request.pose)
+  require stages_of(request.targets, skeleton, request.placement) returns _
+  require every count in 1..=stages.size {
+    outset.is_kept_by(pose, skeleton, turns_of(stages, none)[..count])
+  }
+
+  claim serves_ranks(skeleton, request, pose)
+
+  prove every target in request.targets {
+    if turns_without_lower(skeleton, request, target.rank) returns turns {
+      target.is_served(pose, skeleton, outset, turns)
+    }
+  } by {
+    if turns_without_lower(skeleton, request, target.rank) returns turns {
+      lower_ranks_come_last(request.targets, target, skeleton, request.placement)
+      prove identical(turns, turns_of(stages, none)[..turns.size])
+      prove identical(turns[..turns.size - 1], turns_of(stages, none)[..turns.size - 1])
+    }
+  }
+}
