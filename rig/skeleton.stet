@@ -255,6 +255,10 @@ pub fn Skeleton.frames(self, pose: Pose) -> List<Transform> {
   require pose.angles.size == @joints.size
 
   claim result.size == @joints.size
+  claim every index in 0..@joints.size {
+    @is_joined(index, Transform { turn: Quat.identity(), at: pose.shift }, pose.angles, result)
+  }
+
   claim never panics
 
   @frames_from(Transform { turn: Quat.identity(), at: pose.shift }, pose.angles)

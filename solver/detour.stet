@@ -172,6 +172,10 @@ fn Detour.lets_go_of(self, stage: Stage, aim: Aim) -> Bool {
 // Returns the stages without the aims that the detour lets go of.
 pub fn Detour.kept(self, stages: Stages) -> Stages {
   claim result.size == stages.size
+  claim every index, stage in stages {
+    if stage.rank > @cause.rank { identical(result[index], stage) }
+  }
+
   claim every skeleton: Skeleton {
     if suit(stages, skeleton) { suit(result, skeleton) }
   }

@@ -1,6 +1,8 @@
 // The solver sees every target as markers, which are vectors that move with a joint.
 
-import ../rig/geometry { Axis, Transform, Vec3 }
+part proofs/marker
+
+import ../rig/geometry { Axis, Quat, Transform, Vec3 }
 import ../rig/skeleton { Pose, Skeleton }
 
 // Either a joint's position, measured in spans, or one of its axes. Both are in the character's
@@ -40,18 +42,44 @@ pub fn Marker.carrier(self, skeleton: Skeleton) -> Int? {
 pub fn carriers(skeleton: Skeleton, markers: [Marker]) -> List<Bool> {
   proved require are_on(markers, skeleton)
 
-  claim result.size == skeleton.joints.size
+  claim are_carriers(result, skeleton, markers)
 
   var carries = List.filled(skeleton.joints.size, false)
-  for marker in markers {
+  for done, marker in markers {
+    invariant carries.size == skeleton.joints.size
+    invariant every each_marker in markers[..done] {
+      if each_marker.carrier(skeleton) is some(joint) { carries[joint] }
+    }
+
     if marker.carrier(skeleton) is some(joint) { carries[joint] = true }
   }
 
   for index, joint in reverse skeleton.joints {
+    invariant carries.size == skeleton.joints.size
+    invariant every marker in markers {
+      if marker.carrier(skeleton) is some(at) { carries[at] }
+    }
+
+    invariant every done in index..carries.size {
+      if carries[done] and skeleton.joints[done].parent is some(parent) { carries[parent] }
+    }
+
     if carries[index] and joint.parent is some(parent) { carries[parent] = true }
   }
 
   carries
+}
+
+// Whether each marker's carrier is marked, and every joint above it.
+pub spec fn are_carriers(carries: [Bool], skeleton: Skeleton, markers: [Marker]) -> Bool {
+  carries.size == skeleton.joints.size
+    and are_on(markers, skeleton)
+    and (every marker in markers {
+      if marker.carrier(skeleton) is some(joint) { carries[joint] }
+    })
+    and every index, joint in skeleton.joints {
+      if carries[index] and joint.parent is some(parent) { carries[parent] }
+    }
 }
 
 // Returns the cost of a miss. A small one costs half its square, so equal aims share a shortfall

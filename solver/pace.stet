@@ -45,6 +45,13 @@ pub fn Pace.next(
   proved require skeleton.has_joints_of(last_keyed) and skeleton.has_joints_of(keyed)
 
   claim result.is_for(skeleton) and result.stages.size == stages.size
+  claim every index in 0..stages.size {
+    identical(result.stages[index].stage, stages[index])
+      and identical(
+        result.stages[index].pace,
+        capped(@of_last(skeleton, stages[..index + 1], pose)),
+      )
+  }
 
   paces = List.filled_by(stages.size, index => StagePace {
     stage: stages[index],
@@ -89,14 +96,39 @@ fn Pace.of_last(self, skeleton: Skeleton, stages: [Stage], pose: Pose) -> F64 {
 // the earlier ones', so a lower rank makes no difference to it.
 pub fn Pace.strides(self) -> List<F64> {
   claim result.size == @stages.size + 1
-
-  var strides = List<F64>(), fastest = least_pace
-  for pace in @stages.map(stage => stage.pace) + [@relaxing] {
-    fastest = max(fastest, pace)
-    strides.push(stride_per_pace * fastest)
+  claim every index in 0..@stages.size {
+    identical(result[index], stride_after(@stages[..index + 1]))
   }
 
+  var strides = List<F64>(), stride = stride_per_pace * least_pace
+  for index, each_stage in @stages {
+    invariant strides.size == index and identical(stride, stride_after(@stages[..index]))
+    invariant every done in 0..index { identical(strides[done], stride_after(@stages[..done + 1])) }
+
+    stride = max(stride, stride_per_pace * each_stage.pace)
+    strides.push(stride)
+  }
+
+  strides.push(max(stride, stride_per_pace * @relaxing))
   strides
+}
+
+spec fn stride_after(stages: [StagePace]) -> F64 {
+  last = stages.last() else return stride_per_pace * least_pace
+  max(stride_after(stages[..stages.size - 1]), stride_per_pace * last.pace)
+}
+
+pub proof fn lower_ranks_change_no_stride(all: Pace, first: Pace) {
+  require first.stages.size <= all.stages.size
+  require identical(first.stages, all.stages[..first.stages.size])
+
+  claim every index in 0..first.stages.size {
+    identical(first.strides()[index], all.strides()[index])
+  }
+
+  prove every index in 0..first.stages.size {
+    identical(first.stages[..index + 1], all.stages[..index + 1])
+  }
 }
 
 // Whether every goal is where it was in the last frame.

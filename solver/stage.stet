@@ -32,5 +32,9 @@ pub fn markers_of(stages: [Stage]) -> List<Marker> {
     if suit(stages, skeleton) { are_on(result, skeleton) }
   }
 
+  claim every stage in stages {
+    every aim in stage.aims { result.has(aim.marker) }
+  }
+
   stages.flat_map(stage => stage.aims.map(aim => aim.marker))
 }

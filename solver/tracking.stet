@@ -1,13 +1,17 @@
 // Solves each frame from the one before, so that limbs move smoothly.
 
+part proofs/tracking
+
 import ../rig/skeleton { Pose, Skeleton }
 import ./bounds { Bounds, SpeedLimit }
 import ./detour { Detour, Look, any_stage_gains, fewest_frames, improved_stage, is_short }
 import ./freedoms { Habit }
-import ./marker { carriers, total_miss }
-import ./pace { Pace }
-import ./search { Restraint, Style, keyed_habit, keyed_weight, search, search_afresh }
-import ./stage { Stages, markers_of, suit }
+import ./marker { Aim, are_for, carriers, only_carriers_move, total_miss }
+import ./pace { Pace, lower_ranks_change_no_stride }
+import ./search {
+  Outset, Restraint, Style, Turn, keyed_habit, keyed_weight, search, search_afresh, turns_of,
+}
+import ./stage { Stage, Stages, markers_of, suit }
 
 // A joint only turns at the speed limit if a radian would gain this many spans. Otherwise a body at
 // full stretch would thrash about for the last hair's breadth.
@@ -43,7 +47,7 @@ pub type Trail {
   pub readonly pose: Pose,
   keyed: Pose? = none,
   pace: Pace = Pace(),
-  detour: Detour? = none,
+  pub readonly detour: Detour? = none,
   frames_until_look: Int = 0,
   // Below 0 once the last look has been taken.
   frames_until_rest: Int = frames_to_rest,
@@ -58,6 +62,35 @@ pub spec fn Trail.is_for(self, skeleton: Skeleton) -> Bool {
 
 pub fn Trail.new(start: Pose) -> Trail { Trail { pose: start } }
 
+// Whether the next frame's detour, if it has one, is only for a rank below this one.
+pub spec fn Trail.spares(self, rank: Int, stages: [Stage]) -> Bool {
+  if @detour is some(detour) and stages.any(stage => stage.rank == detour.cause.rank) {
+    rank > detour.cause.rank
+  }
+}
+
+// Whether a limb is swinging around in the next frame, which then has no leash.
+pub spec fn Trail.goes_around(self, stages: Stages) -> Bool {
+  @detour is some(detour) and detour.goes_around and detour.is_needed(stages)
+}
+
+// Returns the turns that the next frame would have with just these stages, for claims to compare.
+pub fn Trail.turns(
+  self,
+  skeleton: Skeleton,
+  limit: SpeedLimit,
+  stages: Stages,
+  goes_around: Bool,
+) -> List<Turn> {
+  proved require @is_for(skeleton) and suit(stages, skeleton)
+
+  strides = @pace.next(skeleton, stages, @pose, @pose, @pose).strides()
+  turns_of(
+    stages,
+    restraint_of(skeleton, limit, @pose, if goes_around { unlimited(strides) } else { strides }),
+  )
+}
+
 // Moves on by one frame.
 pub fn Trail.advance(
   edit self,
@@ -70,7 +103,13 @@ pub fn Trail.advance(
   proved require suit(stages, skeleton) and skeleton.allows(keyed)
 
   claim @is_for(skeleton) and limit.allows(old @pose, @pose)
+  claim every count in 1..=stages.size {
+    if every stage in stages[..count] { (old self).spares(stage.rank, stages) } {
+      (old self).keeps_stage(@pose, skeleton, limit, stages, count)
+    }
+  }
 
+  spec before = self
   if not @pace.is_still(stages) { @frames_until_rest = frames_to_rest }
   last_keyed = @keyed else keyed
   @pace = @pace.next(skeleton, stages, @pose, last_keyed, keyed)
@@ -91,7 +130,40 @@ pub fn Trail.advance(
     }
   }
 
+  prove every count in 1..=stages.size {
+    if every stage in stages[..count] { before.spares(stage.rank, stages) } {
+      before.keeps_stage(@pose, skeleton, limit, stages, count)
+    }
+  } by {
+    a_frame_keeps_its_stages(
+      before,
+      @pose,
+      skeleton,
+      limit,
+      stages,
+      before.keyed else keyed,
+      keyed,
+      count,
+    )
+  }
+
   @keyed = keyed
+}
+
+// Whether the pose has a stage's markers where the next frame would put them with no later stages.
+pub spec fn Trail.keeps_stage(
+  self,
+  pose: Pose,
+  skeleton: Skeleton,
+  limit: SpeedLimit,
+  stages: Stages,
+  count: Int,
+) -> Bool {
+  require @is_for(skeleton), limit.is_positive(), suit(stages, skeleton), 0 <= count <= stages.size
+
+  if @turns(skeleton, limit, stages[..count], @goes_around(stages)) returns turns {
+    outset_after(@pose, skeleton, limit).is_kept_by(pose, skeleton, turns)
+  }
 }
 
 // Counts down by a frame, and returns the look that's due in it.
@@ -133,7 +205,36 @@ spec fn Frame.may_follow(self, before: Pose, after: Pose) -> Bool {
   @skeleton.allows(after) and @limit.allows(before, after)
 }
 
-fn Frame.unleashed(self) -> Frame { Frame { ..self, strides: @strides.map(_ => F64.infinity()) } }
+fn Frame.unleashed(self) -> Frame { Frame { ..self, strides: unlimited(@strides) } }
+
+fn unlimited(strides: [F64]) -> List<F64> { strides.map(_ => F64.infinity()) }
+
+// A followed frame chooses among the poses that are one frame from the previous one.
+pub fn outset_after(previous: Pose, skeleton: Skeleton, limit: SpeedLimit) -> Outset {
+  proved require skeleton.allows(previous) and limit.is_positive()
+
+  Outset { bounds: Bounds.around(skeleton, previous, limit), start: copy previous, restarts: 1 }
+}
+
+fn restraint_of(
+  skeleton: Skeleton,
+  limit: SpeedLimit,
+  previous: Pose,
+  strides: [F64],
+) -> Restraint {
+  proved require skeleton.has_joints_of(previous)
+
+  drag = Habit { pose: copy previous, evenly: min(full_speed_leverage / limit.turn, max_drag) }
+  Restraint { drag, anchors: skeleton.frames(previous), strides }
+}
+
+// Whether `after` has a stage's markers where a search that stops at that stage puts them.
+spec fn Frame.keeps_stage(self, before: Pose, after: Pose, count: Int) -> Bool {
+  require @skeleton.allows(before), 0 <= count <= @stages.size
+
+  turns = turns_of(@stages, restraint_of(@skeleton, @limit, before, @strides))
+  outset_after(before, @skeleton, @limit).is_kept_by(after, @skeleton, turns[..count])
+}
 
 // Returns the pose with each joint that moves no marker as near to its keyed angles as the bounds
 // let it be. Such a joint has nothing to solve. It's left alone if `previous` had it there.
@@ -143,6 +244,7 @@ fn Frame.with_idle_joints(self, pose: Pose, previous: Pose, bounds: Bounds) -> P
     and bounds.is_for(@skeleton)
 
   claim @skeleton.has_joints_of(result) and if bounds.allows(pose) { bounds.allows(result) }
+  claim every stage in @stages { have_same_markers(stage.aims, @skeleton, pose, result) }
 
   carries = carriers(@skeleton, markers_of(@stages))
   angles = List.filled_by(carries.size, joint => {
@@ -150,7 +252,9 @@ fn Frame.with_idle_joints(self, pose: Pose, previous: Pose, bounds: Bounds) -> P
     if is_kept { pose.angles[joint] } else { bounds.angles[joint].nearest(@keyed.angles[joint]) }
   })
 
-  Pose { shift: pose.shift, angles }
+  moved = Pose { shift: pose.shift, angles }
+  proof only_carriers_move(@skeleton, markers_of(@stages), carries, pose, moved)
+  moved
 }
 
 // Returns this frame's pose. Where the targets leave a choice, it eases from `expected` toward the
@@ -159,6 +263,7 @@ fn Frame.step(self, previous: Pose, expected: Pose) -> Pose {
   proved require @skeleton.allows(previous) and @skeleton.has_joints_of(expected)
 
   claim @may_follow(previous, result)
+  claim every count in 1..=@stages.size { @keeps_stage(previous, result, count) }
 
   ease = Habit {
     pose: copy expected,
@@ -167,25 +272,39 @@ fn Frame.step(self, previous: Pose, expected: Pose) -> Pose {
   }
 
   relaxing: List<Habit> = [keyed_habit(@keyed), ease, @cushion(expected)]
-  @search_from(previous, @stages, Style { restarts: 1, relaxing })
+  @search_from(previous, @stages, relaxing, [])
 }
 
-// Searches among the poses that are one frame from the previous one.
-fn Frame.search_from(self, previous: Pose, stages: Stages, style: Style) -> Pose {
-  proved require @skeleton.allows(previous)
-    and suit(stages, @skeleton)
-    and stages.size == @stages.size
-  proved require style.is_for(@skeleton, stages.size)
+// `stages` may lack some of the frame's aims.
+fn Frame.search_from(
+  self,
+  previous: Pose,
+  stages: Stages,
+  relaxing: [Habit],
+  wishes: [Aim],
+) -> Pose {
+  proved require @skeleton.allows(previous) and are_for(wishes, @skeleton)
+  proved require suit(stages, @skeleton) and stages.size == @stages.size
+  proved require every habit in relaxing { @skeleton.has_joints_of(habit.pose) }
 
   claim @may_follow(previous, result)
+  claim every count in 1..=@stages.size {
+    if identical(stages[..count], @stages[..count]) { @keeps_stage(previous, result, count) }
+  }
 
-  bounds = Bounds.around(@skeleton, previous, @limit)
-  drag = Habit { pose: copy previous, evenly: min(full_speed_leverage / @limit.turn, max_drag) }
-  restraint = Restraint { drag, anchors: @skeleton.frames(previous), strides: @strides }
-  solved = search(@skeleton, bounds, stages, previous, Style { ..style, restraint })
+  Outset { bounds, start, restarts } = outset_after(previous, @skeleton, @limit)
+  restraint = restraint_of(@skeleton, @limit, previous, @strides)
+  solved = search(@skeleton, bounds, stages, start, Style { restarts, relaxing, wishes, restraint })
 
   // These come last, since which joints are idle depends on every rank.
-  @with_idle_joints(solved, previous, bounds)
+  pose = @with_idle_joints(solved, previous, bounds)
+  prove every count in 1..=@stages.size {
+    if identical(stages[..count], @stages[..count]) { @keeps_stage(previous, pose, count) }
+  } by {
+    idle_joints_keep_a_stage(self, stages, previous, solved, pose, count)
+  }
+
+  pose
 }
 
 // Draws the angles away from their limits. A straight knee gains nothing from a small bend, so it
@@ -206,19 +325,38 @@ fn Frame.glide(self, previous: Pose, edit detour: Detour) -> Pose {
 
   claim detour.is_for(@skeleton)
   claim @may_follow(previous, result)
+  claim every count in 1..=@stages.size {
+    if every stage in @stages[..count] { stage.rank > detour.cause.rank } {
+      (if detour.goes_around { @unleashed() } else { self }).keeps_stage(previous, result, count)
+    }
+  }
+
+  claim identical(detour.cause, old detour.cause) and detour.goes_around == old detour.goes_around
 
   // Joints that move no marker take no part, and keep to the keyed animation.
   stride = if detour.goes_around { F64.infinity() } else { @strides[@stages.size] }
   planned = detour.advance(@limit, stride)
   waypoint = @with_idle_joints(planned, planned, Bounds.of(@skeleton))
   stages = detour.kept(@stages)
+  prove every count in 1..=@stages.size {
+    if every stage in @stages[..count] { stage.rank > detour.cause.rank } {
+      identical(stages[..count], @stages[..count])
+    }
+  }
+
   if detour.goes_around {
-    return Frame { ..@unleashed(), stages, keyed: waypoint }.step(previous, waypoint)
+    frame = Frame { ..@unleashed(), stages, keyed: waypoint }
+    prove every count in 1..=@stages.size {
+      if identical(stages[..count], @stages[..count]) {
+        @unleashed().has_turns_of(stages, previous, count)
+      }
+    }
+
+    return frame.step(previous, waypoint)
   }
 
   lead = Habit { pose: waypoint, evenly: lead_weight }
-  style = Style { restarts: 1, relaxing: [lead], wishes: detour.dropped(@stages) }
-  @search_from(previous, stages, style)
+  @search_from(previous, stages, [lead], detour.dropped(@stages))
 }
 
 fn Frame.find_detour(self, pose: Pose, look: Look) -> Detour? {

@@ -1,0 +1,40 @@
+// Why a marker stays where it is when only joints that don't carry it are turned.
+
+part of marker
+
+pub proof fn only_carriers_move(
+  skeleton: Skeleton,
+  markers: [Marker],
+  carries: [Bool],
+  pose: Pose,
+  other: Pose,
+) {
+  spec frames = skeleton.frames(pose)
+  spec other_frames = skeleton.frames(other)
+
+  require skeleton.has_joints_of(pose), skeleton.has_joints_of(other)
+  require are_on(markers, skeleton), are_carriers(carries, skeleton, markers)
+  require identical(pose.shift, other.shift)
+  require every joint, is_carrier in carries {
+    if is_carrier { identical(pose.angles[joint], other.angles[joint]) }
+  }
+
+  claim every marker in markers {
+    identical(marker.value(skeleton, frames), marker.value(skeleton, other_frames))
+  }
+
+  base = Transform { turn: Quat.identity(), at: pose.shift }
+  prove every joint in 0..carries.size {
+    if carries[joint] { identical(frames[joint], other_frames[joint]) }
+  } by {
+    prove skeleton.is_joined(joint, base, pose.angles, frames)
+    prove skeleton.is_joined(joint, base, other.angles, other_frames)
+  }
+
+  prove every marker in markers {
+    identical(marker.value(skeleton, frames), marker.value(skeleton, other_frames))
+  } by {
+    prove skeleton.is_joined(marker.joint, base, pose.angles, frames)
+    prove skeleton.is_joined(marker.joint, base, other.angles, other_frames)
+  }
+}

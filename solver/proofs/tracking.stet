@@ -1,0 +1,77 @@
+// Why a frame's first stages have the same turns with and without the later ones.
+
+part of tracking
+
+proof fn a_frame_keeps_its_stages(
+  trail: Trail,
+  pose: Pose,
+  skeleton: Skeleton,
+  limit: SpeedLimit,
+  stages: Stages,
+  last_keyed: Pose,
+  keyed: Pose,
+  count: Int,
+) {
+  spec strides = trail.pace.next(skeleton, stages, trail.pose, last_keyed, keyed).strides()
+  spec used = if trail.goes_around(stages) { unlimited(strides) } else { strides }
+  spec all = turns_of(stages, restraint_of(skeleton, limit, trail.pose, used))
+
+  require trail.is_for(skeleton), limit.is_positive(), suit(stages, skeleton)
+  require skeleton.has_joints_of(last_keyed),
+    skeleton.has_joints_of(keyed),
+    1 <= count <= stages.size
+  require trail.pace.next(skeleton, stages, trail.pose, last_keyed, keyed) returns _
+  require outset_after(trail.pose, skeleton, limit).is_kept_by(pose, skeleton, all[..count])
+
+  claim trail.keeps_stage(pose, skeleton, limit, stages, count)
+
+  if trail.turns(skeleton, limit, stages[..count], trail.goes_around(stages)) returns turns {
+    all_paces = trail.pace.next(skeleton, stages, trail.pose, last_keyed, keyed)
+    first_paces = trail.pace.next(skeleton, stages[..count], trail.pose, trail.pose, trail.pose)
+    prove every index in 0..count { identical(stages[..count][..index + 1], stages[..index + 1]) }
+    prove identical(first_paces.stages, all_paces.stages[..count])
+    lower_ranks_change_no_stride(all_paces, first_paces)
+    prove identical(turns, all[..count])
+  }
+}
+
+spec fn have_same_markers(aims: [Aim], skeleton: Skeleton, pose: Pose, other: Pose) -> Bool {
+  require skeleton.has_joints_of(pose), skeleton.has_joints_of(other), are_for(aims, skeleton)
+
+  (frames, other_frames) = (skeleton.frames(pose), skeleton.frames(other))
+  every aim in aims {
+    identical(aim.marker.value(skeleton, frames), aim.marker.value(skeleton, other_frames))
+  }
+}
+
+spec fn Frame.has_turns_of(self, stages: Stages, previous: Pose, count: Int) -> Bool {
+  require @skeleton.allows(previous), stages.size == @stages.size, 0 <= count <= stages.size
+
+  restraint = restraint_of(@skeleton, @limit, previous, @strides)
+  identical(turns_of(stages, restraint)[..count], turns_of(@stages, restraint)[..count])
+}
+
+proof fn idle_joints_keep_a_stage(
+  frame: Frame,
+  stages: Stages,
+  previous: Pose,
+  solved: Pose,
+  pose: Pose,
+  count: Int,
+) {
+  spec skeleton = frame.skeleton
+  spec outset = outset_after(previous, skeleton, frame.limit)
+  spec turns = turns_of(stages, restraint_of(skeleton, frame.limit, previous, frame.strides))
+
+  require skeleton.allows(previous), skeleton.has_joints_of(solved), skeleton.has_joints_of(pose)
+  require stages.size == frame.stages.size, 1 <= count <= stages.size
+  require identical(stages[..count], frame.stages[..count])
+  require outset.is_kept_by(solved, skeleton, turns[..count])
+  require have_same_markers(frame.stages[count - 1].aims, skeleton, solved, pose)
+
+  claim frame.keeps_stage(previous, pose, count)
+
+  prove frame.has_turns_of(stages, previous, count)
+  prove identical(turns[..count][count - 1].aims, frame.stages[count - 1].aims)
+  prove outset.is_kept_by(pose, skeleton, turns[..count])
+}
