@@ -14,7 +14,7 @@ import ./solver/search { Outset, Turn, search_afresh, thorough_restarts, turns_o
 import ./solver/target {
   Shortfall, Target, at_least, have_joints, lower_ranks_come_last, stages_of,
 }
-import ./solver/tracking { Trail }
+import ./solver/tracking { Trail, outset_after }
 
 // What the animator wants in one frame.
 pub data Request {
@@ -107,10 +107,41 @@ export fn Follower.next(edit self, request: Request) -> Solution fails Problem {
     @limit.allows(old @trail.pose, result.pose) and identical(@trail.pose, result.pose)
   }
 
+  claim if succeeds {
+    (old self).serves_ranks(check_request(@skeleton, request), result.pose)
+  }
+
   checked = check_request(@skeleton, request)
   stages = stages_of(checked.targets, @skeleton, checked.placement)
   @trail.advance(@skeleton, @limit, stages, Bounds.of(@skeleton).nearest(checked.pose))
+  proof followed_stages_serve_ranks(old self, checked, @trail.pose)
   describe(@skeleton, checked, @trail.pose)
+}
+
+// Whether each target's joint is where the next frame's search would put it if there were no lower
+// ranks. That leaves out only a target that may be let go of, for its own rank or a higher one.
+spec fn Follower.serves_ranks(self, request: Request, pose: Pose) -> Bool {
+  stages = stages_of(request.targets, @skeleton, request.placement)
+  outset = outset_after(@trail.pose, @skeleton, @limit)
+  have_joints(request.targets, @skeleton) and every target in request.targets {
+    if @trail.spares(target.rank, stages) {
+      if @turns_without_lower(request, target.rank, @trail.goes_around(stages)) returns turns {
+        target.is_served(pose, @skeleton, outset, turns)
+      }
+    }
+  }
+}
+
+fn Follower.turns_without_lower(
+  self,
+  request: Request,
+  rank: Int,
+  goes_around: Bool,
+) -> List<Turn> {
+  proved require have_joints(request.targets, @skeleton)
+
+  stages = stages_of(at_least(request.targets, rank), @skeleton, request.placement)
+  @trail.turns(@skeleton, @limit, stages, goes_around)
 }
 
 // No target is too far to be accepted.

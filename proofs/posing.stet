@@ -26,3 +26,38 @@ proof fn kept_stages_serve_ranks(skeleton: Skeleton, request: Request, pose: Pos
     }
   }
 }
+
+proof fn followed_stages_serve_ranks(follower: Follower, request: Request, pose: Pose) {
+  spec trail = follower.trail
+  spec skeleton = follower.skeleton
+  spec limit = follower.limit
+  spec stages = stages_of(request.targets, skeleton, request.placement)
+  spec outset = outset_after(trail.pose, skeleton, limit)
+  spec goes_around = trail.goes_around(stages)
+
+  require have_joints(request.targets, skeleton)
+  require stages_of(request.targets, skeleton, request.placement) returns _
+  require every count in 1..=stages.size {
+    if every stage in stages[..count] { trail.spares(stage.rank, stages) } {
+      trail.keeps_stages(pose, skeleton, limit, stages, count)
+    }
+  }
+
+  claim follower.serves_ranks(request, pose)
+
+  prove every target in request.targets {
+    if trail.spares(target.rank, stages) {
+      if follower.turns_without_lower(request, target.rank, goes_around) returns turns {
+        target.is_served(pose, skeleton, outset, turns)
+      }
+    }
+  } by {
+    if follower.turns_without_lower(request, target.rank, goes_around) returns turns {
+      lower_ranks_come_last(request.targets, target, skeleton, request.placement)
+      prove every stage in stages[..turns.size] { trail.spares(stage.rank, stages) }
+      prove trail.keeps_stages(pose, skeleton, limit, stages, turns.size)
+      prove outset.is_kept_by(pose, skeleton, turns)
+      prove outset.is_kept_by(pose, skeleton, turns[..turns.size - 1])
+    }
+  }
+}

@@ -1,5 +1,7 @@
 // Works out how fast the targets and the keyed pose are moving, and so how fast the body may.
 
+part proofs/pace
+
 import ../rig/skeleton { Pose, Skeleton }
 import ./bounds { Bounds }
 import ./leash { longest_move }
@@ -45,13 +47,7 @@ pub fn Pace.next(
   proved require skeleton.has_joints_of(last_keyed) and skeleton.has_joints_of(keyed)
 
   claim result.is_for(skeleton) and result.stages.size == stages.size
-  claim every index in 0..stages.size {
-    identical(result.stages[index].stage, stages[index])
-      and identical(
-        result.stages[index].pace,
-        capped(@of_last(skeleton, stages[..index + 1], pose)),
-      )
-  }
+  claim @leads_to(result, skeleton, stages, pose)
 
   paces = List.filled_by(stages.size, index => StagePace {
     stage: stages[index],
@@ -70,6 +66,22 @@ pub fn Pace.next(
   }
 
   Pace { stages: paces, relaxing: capped(relaxing) }
+}
+
+// Whether each stage's new pace goes by that stage and the earlier ones alone.
+pub spec fn Pace.leads_to(
+  self,
+  next: Pace,
+  skeleton: Skeleton,
+  stages: [Stage],
+  pose: Pose,
+) -> Bool {
+  require stages.size <= Size.max_items(), suit(stages, skeleton), skeleton.allows(pose)
+
+  next.stages.size == stages.size and every index, each_stage in next.stages {
+    identical(each_stage.stage, stages[index])
+      and identical(each_stage.pace, capped(@of_last(skeleton, stages[..index + 1], pose)))
+  }
 }
 
 fn capped(pace: F64) -> F64 { pace.min_ignoring_nan(greatest_pace) }
@@ -95,10 +107,7 @@ fn Pace.of_last(self, skeleton: Skeleton, stages: [Stage], pose: Pose) -> F64 {
 // Returns a stride for each stage, and then one for relaxing. A stage's goes by its own pace and
 // the earlier ones', so a lower rank makes no difference to it.
 pub fn Pace.strides(self) -> List<F64> {
-  claim result.size == @stages.size + 1
-  claim every index in 0..@stages.size {
-    identical(result[index], stride_after(@stages[..index + 1]))
-  }
+  claim @has_strides(result)
 
   var strides = List<F64>(), stride = stride_per_pace * least_pace
   for index, each_stage in @stages {
@@ -113,22 +122,15 @@ pub fn Pace.strides(self) -> List<F64> {
   strides
 }
 
+pub spec fn Pace.has_strides(self, strides: [F64]) -> Bool {
+  strides.size == @stages.size + 1 and every index in 0..@stages.size {
+    identical(strides[index], stride_after(@stages[..index + 1]))
+  }
+}
+
 spec fn stride_after(stages: [StagePace]) -> F64 {
   last = stages.last() else return stride_per_pace * least_pace
   max(stride_after(stages[..stages.size - 1]), stride_per_pace * last.pace)
-}
-
-pub proof fn lower_ranks_change_no_stride(all: Pace, first: Pace) {
-  require first.stages.size <= all.stages.size
-  require identical(first.stages, all.stages[..first.stages.size])
-
-  claim every index in 0..first.stages.size {
-    identical(first.strides()[index], all.strides()[index])
-  }
-
-  prove every index in 0..first.stages.size {
-    identical(first.stages[..index + 1], all.stages[..index + 1])
-  }
 }
 
 // Whether every goal is where it was in the last frame.

@@ -105,7 +105,7 @@ pub fn Trail.advance(
   claim @is_for(skeleton) and limit.allows(old @pose, @pose)
   claim every count in 1..=stages.size {
     if every stage in stages[..count] { (old self).spares(stage.rank, stages) } {
-      (old self).keeps_stage(@pose, skeleton, limit, stages, count)
+      (old self).keeps_stages(@pose, skeleton, limit, stages, count)
     }
   }
 
@@ -132,7 +132,7 @@ pub fn Trail.advance(
 
   prove every count in 1..=stages.size {
     if every stage in stages[..count] { before.spares(stage.rank, stages) } {
-      before.keeps_stage(@pose, skeleton, limit, stages, count)
+      before.keeps_stages(@pose, skeleton, limit, stages, count)
     }
   } by {
     a_frame_keeps_its_stages(
@@ -143,6 +143,7 @@ pub fn Trail.advance(
       stages,
       before.keyed else keyed,
       keyed,
+      frame.strides,
       count,
     )
   }
@@ -150,8 +151,9 @@ pub fn Trail.advance(
   @keyed = keyed
 }
 
-// Whether the pose has a stage's markers where the next frame would put them with no later stages.
-pub spec fn Trail.keeps_stage(
+// Whether the pose has the markers of each of the first stages where the next frame would put
+// them with no later stages.
+pub spec fn Trail.keeps_stages(
   self,
   pose: Pose,
   skeleton: Skeleton,
@@ -162,7 +164,8 @@ pub spec fn Trail.keeps_stage(
   require @is_for(skeleton), limit.is_positive(), suit(stages, skeleton), 0 <= count <= stages.size
 
   if @turns(skeleton, limit, stages[..count], @goes_around(stages)) returns turns {
-    outset_after(@pose, skeleton, limit).is_kept_by(pose, skeleton, turns)
+    outset = outset_after(@pose, skeleton, limit)
+    every first in 1..=count { outset.is_kept_by(pose, skeleton, turns[..first]) }
   }
 }
 

@@ -10,29 +10,53 @@ proof fn a_frame_keeps_its_stages(
   stages: Stages,
   last_keyed: Pose,
   keyed: Pose,
+  strides: List<F64>,
   count: Int,
 ) {
-  spec strides = trail.pace.next(skeleton, stages, trail.pose, last_keyed, keyed).strides()
+  spec pace = trail.pace.next(skeleton, stages, trail.pose, last_keyed, keyed)
   spec used = if trail.goes_around(stages) { unlimited(strides) } else { strides }
   spec all = turns_of(stages, restraint_of(skeleton, limit, trail.pose, used))
 
   require trail.is_for(skeleton), limit.is_positive(), suit(stages, skeleton)
-  require skeleton.has_joints_of(last_keyed),
-    skeleton.has_joints_of(keyed),
-    1 <= count <= stages.size
+  require skeleton.has_joints_of(last_keyed), skeleton.has_joints_of(keyed)
   require trail.pace.next(skeleton, stages, trail.pose, last_keyed, keyed) returns _
-  require outset_after(trail.pose, skeleton, limit).is_kept_by(pose, skeleton, all[..count])
+  require pace.has_strides(strides), 1 <= count <= stages.size
+  require every first in 1..=count {
+    outset_after(trail.pose, skeleton, limit).is_kept_by(pose, skeleton, all[..first])
+  }
 
-  claim trail.keeps_stage(pose, skeleton, limit, stages, count)
+  claim trail.keeps_stages(pose, skeleton, limit, stages, count)
 
   if trail.turns(skeleton, limit, stages[..count], trail.goes_around(stages)) returns turns {
-    all_paces = trail.pace.next(skeleton, stages, trail.pose, last_keyed, keyed)
-    first_paces = trail.pace.next(skeleton, stages[..count], trail.pose, trail.pose, trail.pose)
-    prove every index in 0..count { identical(stages[..count][..index + 1], stages[..index + 1]) }
-    prove identical(first_paces.stages, all_paces.stages[..count])
-    lower_ranks_change_no_stride(all_paces, first_paces)
+    first = trail.pace.next(skeleton, stages[..count], trail.pose, trail.pose, trail.pose)
+    lower_ranks_change_no_stride(
+      trail.pace,
+      skeleton,
+      stages,
+      trail.pose,
+      pace,
+      strides,
+      first,
+      first.strides(),
+    )
     prove identical(turns, all[..count])
+    first_turns_are_kept(outset_after(trail.pose, skeleton, limit), pose, skeleton, all, turns)
   }
+}
+
+proof fn first_turns_are_kept(
+  outset: Outset,
+  pose: Pose,
+  skeleton: Skeleton,
+  all: [Turn],
+  turns: [Turn],
+) {
+  require turns.size <= all.size, identical(turns, all[..turns.size])
+  require every count in 1..=turns.size { outset.is_kept_by(pose, skeleton, all[..count]) }
+
+  claim every count in 1..=turns.size { outset.is_kept_by(pose, skeleton, turns[..count]) }
+
+  prove every count in 1..=turns.size { identical(turns[..count], all[..count]) }
 }
 
 spec fn have_same_markers(aims: [Aim], skeleton: Skeleton, pose: Pose, other: Pose) -> Bool {

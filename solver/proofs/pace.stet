@@ -1,0 +1,28 @@
+// What's proved of the strides.
+
+part of pace
+
+pub proof fn lower_ranks_change_no_stride(
+  last: Pace,
+  skeleton: Skeleton,
+  stages: Stages,
+  pose: Pose,
+  all: Pace,
+  all_strides: [F64],
+  first: Pace,
+  first_strides: [F64],
+) {
+  spec count = first.stages.size
+
+  require suit(stages, skeleton), skeleton.allows(pose), count <= stages.size <= Size.max_items()
+  require last.leads_to(all, skeleton, stages, pose), all.has_strides(all_strides)
+  require last.leads_to(first, skeleton, stages[..count], pose), first.has_strides(first_strides)
+
+  claim every index in 0..count { identical(first_strides[index], all_strides[index]) }
+
+  prove every index in 0..count { identical(stages[..count][..index + 1], stages[..index + 1]) }
+  prove identical(first.stages, all.stages[..count])
+  prove every index in 0..count {
+    identical(first.stages[..index + 1], all.stages[..index + 1])
+  }
+}
