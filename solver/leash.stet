@@ -2,7 +2,7 @@
 // and a spine that turns at a fraction of the limit still flings the head about.
 
 import ../rig/geometry { Transform, Vec3 }
-import ../rig/skeleton { Skeleton }
+import ../rig/skeleton { Pose, Skeleton }
 
 // A leash is slack for a share of its length, and then pulls harder and harder. So the less a move
 // gains, the more slowly it's made.
@@ -19,12 +19,22 @@ pub data Leash { anchors: List<Transform>, length: F64, slack: F64 = gentle_slac
 pub fn longest_move(skeleton: Skeleton, before: [Transform], after: [Transform]) -> F64 {
   require after.size == before.size
 
-  var longest = 0.0
-  for joint, frame in before {
-    longest = max(longest, (after[joint].at - frame.at).length())
+  claim every stride: F64 {
+    (result <= stride)
+      == (stride >= 0.0
+        and every joint, frame in before { spans_between(skeleton, frame, after[joint]) <= stride })
   }
 
-  longest / skeleton.span
+  var longest = 0.0
+  for joint, frame in before {
+    longest = max(longest, spans_between(skeleton, frame, after[joint]))
+  }
+
+  longest
+}
+
+pub fn spans_between(skeleton: Skeleton, frame: Transform, other: Transform) -> F64 {
+  (other.at - frame.at).length() / skeleton.span
 }
 
 // Returns the share of its length that the frames take up.
@@ -37,7 +47,15 @@ pub fn Leash.share_used(self, skeleton: Skeleton, frames: [Transform]) -> F64 {
 pub fn Leash.allows(self, skeleton: Skeleton, frames: [Transform]) -> Bool {
   require frames.size == @anchors.size
 
-  @share_used(skeleton, frames) <= 1.0
+  longest_move(skeleton, @anchors, frames) <= @length
+}
+
+// Whether `after` is within the leash, or hasn't moved at all.
+pub spec fn Leash.holds(self, skeleton: Skeleton, before: Pose, after: Pose) -> Bool {
+  identical(after, before)
+    or (skeleton.has_joints_of(after)
+      and @anchors.size == skeleton.joints.size
+      and @allows(skeleton, skeleton.frames(after)))
 }
 
 // What the leash does to a joint that has taken up the slack. As the joint moves on, the cost grows

@@ -3,7 +3,7 @@
 part proofs/marker
 
 import ../rig/geometry { Axis, Quat, Transform, Vec3 }
-import ../rig/skeleton { Pose, Skeleton }
+import ../rig/skeleton { Joint, Pose, Skeleton }
 
 // Either a joint's position, measured in spans, or one of its axes. Both are in the character's
 // frame.
@@ -80,6 +80,11 @@ pub spec fn are_carriers(carries: [Bool], skeleton: Skeleton, markers: [Marker])
     and every index, joint in skeleton.joints {
       if carries[index] and joint.parent is some(parent) { carries[parent] }
     }
+}
+
+// Whether only carriers move the joint, as for any on the way from the root to a marker.
+pub spec fn is_carried(joint: Joint, carries: [Bool]) -> Bool {
+  if joint.parent is some(parent) { carries.get(parent) == some(true) }
 }
 
 // Returns the cost of a miss. A small one costs half its square, so equal aims share a shortfall

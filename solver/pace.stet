@@ -27,6 +27,11 @@ pub data StagePace { stage: Stage, pace: F64 }
 
 // Each pace is in spans a frame.
 pub type Pace { pub readonly stages: List<StagePace> = [], relaxing: F64 = 0.0 }
+  claim @is_under(greatest_pace)
+
+pub spec fn Pace.is_under(self, speed: F64) -> Bool {
+  0.0 <= @relaxing <= speed and every each_stage in @stages { 0.0 <= each_stage.pace <= speed }
+}
 
 pub spec fn Pace.is_for(self, skeleton: Skeleton) -> Bool {
   every last in @stages { are_for(last.stage.aims, skeleton) }
@@ -84,7 +89,7 @@ pub spec fn Pace.leads_to(
   }
 }
 
-fn capped(pace: F64) -> F64 { pace.min_ignoring_nan(greatest_pace) }
+fn capped(pace: F64) -> F64 { pace.min_ignoring_nan(greatest_pace).max_ignoring_nan(0.0) }
 
 // Returns the new pace of the last of the stages. It's given no lower ranks, so they can't matter.
 fn Pace.of_last(self, skeleton: Skeleton, stages: [Stage], pose: Pose) -> F64 {
@@ -108,10 +113,12 @@ fn Pace.of_last(self, skeleton: Skeleton, stages: [Stage], pose: Pose) -> F64 {
 // the earlier ones', so a lower rank makes no difference to it.
 pub fn Pace.strides(self) -> List<F64> {
   claim @has_strides(result)
+  claim every stride in result { stride <= result[@stages.size] }
 
   var strides = List<F64>(), stride = stride_per_pace * least_pace
   for index, each_stage in @stages {
     invariant strides.size == index and identical(stride, stride_after(@stages[..index]))
+    invariant stride >= 0.0 and every earlier in strides { earlier <= stride }
     invariant every done in 0..index { identical(strides[done], stride_after(@stages[..done + 1])) }
 
     stride = max(stride, stride_per_pace * each_stage.pace)

@@ -42,7 +42,7 @@ pub data Restraint {
   strides: List<F64>,
 }
 
-fn Restraint.leash(self, stage: Int) -> Leash {
+pub fn Restraint.leash(self, stage: Int) -> Leash {
   require 0 <= stage < @strides.size
 
   Leash { anchors: @anchors, length: @strides[stage] }
@@ -94,8 +94,15 @@ pub fn search(
 
   proved require bounds.is_for(skeleton) and bounds.allows(start)
   proved require suit(stages, skeleton) and style.is_for(skeleton, stages.size)
+  proved require if style.restraint is some(restraint) {
+    every stride in restraint.strides { stride <= restraint.strides[stages.size] }
+  }
 
   claim bounds.allows(result)
+  claim if style.restraint is some(restraint) {
+    restraint.leash(stages.size).holds(skeleton, start, result)
+  }
+
   claim every count in 1..=stages.size {
     outset.is_kept_by(result, skeleton, turns_of(stages, style.restraint)[..count])
   }
@@ -104,6 +111,10 @@ pub fn search(
   var state = Search { skeleton, bounds, restarts: style.restarts, pose: copy start }
   for index, turn in turns {
     invariant identical(outset.after(skeleton, turns[..index]), some(state.progress()))
+    invariant if style.restraint is some(restraint) {
+      restraint.leash(stages.size).holds(skeleton, start, state.pose)
+    }
+
     invariant keeps(state.holds, skeleton, state.pose)
     invariant every pose: Pose {
       if keeps(state.holds, skeleton, pose) {
@@ -202,6 +213,7 @@ fn Search.progress(self) -> Progress { Progress { pose: @pose, holds: @holds } }
 fn Search.serve(edit self, turn: Turn) {
   proved require turn.is_for(@skeleton)
 
+  claim if turn.tether is some(tether) { tether.leash.holds(@skeleton, old @pose, @pose) }
   claim if keeps(old @holds, @skeleton, old @pose) { keeps(@holds, @skeleton, @pose) }
   claim every pose: Pose {
     if keeps(@holds, @skeleton, pose) {
@@ -223,6 +235,8 @@ const reach_to_spare = 0.01
 
 fn Search.reach(edit self, turn: Turn) {
   proved require turn.is_for(@skeleton)
+
+  claim if turn.tether is some(tether) { tether.leash.holds(@skeleton, old @pose, @pose) }
 
   objective = Objective { aims: turn.aims, holds: @holds }
   nearby = descend(@skeleton, @bounds, objective, :firm, @pose)
@@ -250,7 +264,7 @@ fn Search.restrained(
   proved require leash.anchors.size == @skeleton.joints.size and @skeleton.has_joints_of(drag.pose)
   proved require @bounds.allows(best)
 
-  claim @bounds.allows(result)
+  claim @bounds.allows(result) and leash.holds(@skeleton, @pose, result)
   claim if was_held and keeps(@holds, @skeleton, best) { keeps(@holds, @skeleton, result) }
 
   frames = @skeleton.frames(best)
@@ -349,6 +363,10 @@ fn Search.hold(edit self, aims: [Aim]) {
 
 fn Search.relax(edit self, style: Style, stage: Int) {
   proved require stage >= 0 and style.is_for(@skeleton, stage)
+
+  claim if style.restraint is some(restraint) {
+    restraint.leash(stage).holds(@skeleton, old @pose, @pose)
+  }
 
   // The leash stays slack for as far as the stages had to go, or the body would twist to undo that.
   leash = style.restraint.map(restraint => {

@@ -6,7 +6,8 @@ import ../rig/skeleton { Pose, Skeleton }
 import ./bounds { Bounds, SpeedLimit }
 import ./detour { Detour, Look, any_stage_gains, fewest_frames, improved_stage, is_short }
 import ./freedoms { Habit }
-import ./marker { Aim, are_for, carriers, only_carriers_move, total_miss }
+import ./leash { Leash, spans_between }
+import ./marker { Aim, are_for, carriers, is_carried, only_carriers_move, total_miss }
 import ./pace { Pace, lower_ranks_change_no_stride }
 import ./search {
   Outset, Restraint, Style, Turn, keyed_habit, keyed_weight, search, search_afresh, turns_of,
@@ -103,6 +104,10 @@ pub fn Trail.advance(
   proved require suit(stages, skeleton) and skeleton.allows(keyed)
 
   claim @is_for(skeleton) and limit.allows(old @pose, @pose)
+  claim if not (old self).goes_around(stages) {
+    is_stride(skeleton, stages, keyed, old @pose, @pose, @pace.strides()[stages.size])
+  }
+
   claim every count in 1..=stages.size {
     if every stage in stages[..count] { (old self).spares(stage.rank, stages) } {
       (old self).keeps_stages(@pose, skeleton, limit, stages, count)
@@ -169,6 +174,39 @@ pub spec fn Trail.keeps_stages(
   }
 }
 
+// Whether no joint moves over `stride` spans. While an idle joint is being turned to its keyed
+// angles, that only covers the joints on the way from the root to a target.
+pub spec fn is_stride(
+  skeleton: Skeleton,
+  stages: [Stage],
+  keyed: Pose,
+  before: Pose,
+  after: Pose,
+  stride: F64,
+) -> Bool {
+  require suit(stages, skeleton), skeleton.has_joints_of(keyed)
+  require skeleton.has_joints_of(before), skeleton.has_joints_of(after)
+
+  if carriers_in(skeleton, stages) returns carries {
+    is_settled = every joint, is_carrier in carries {
+      is_carrier or before.angles[joint] == keyed.angles[joint]
+    }
+
+    every index, joint in skeleton.joints {
+      (from, to) = (skeleton.frames(before)[index], skeleton.frames(after)[index])
+      if is_settled or is_carried(joint, carries) {
+        identical(to.at, from.at) or spans_between(skeleton, from, to) <= stride
+      }
+    }
+  }
+}
+
+fn carriers_in(skeleton: Skeleton, stages: [Stage]) -> List<Bool> {
+  proved require suit(stages, skeleton)
+
+  carriers(skeleton, markers_of(stages))
+}
+
 // Counts down by a frame, and returns the look that's due in it.
 fn Trail.due_look(edit self, skeleton: Skeleton, stages: Stages, previous: Pose) -> Look? {
   proved require suit(stages, skeleton)
@@ -203,6 +241,11 @@ type Frame {
 }
   claim @limit.is_positive() and suit(@stages, @skeleton) and @skeleton.has_joints_of(@keyed)
   claim @strides.size == @stages.size + 1
+  claim every stride in @strides { stride <= @strides[@stages.size] }
+
+spec fn Frame.keeps_stride(self, before: Pose, after: Pose) -> Bool {
+  is_stride(@skeleton, @stages, @keyed, before, after, @strides[@stages.size])
+}
 
 spec fn Frame.may_follow(self, before: Pose, after: Pose) -> Bool {
   @skeleton.allows(after) and @limit.allows(before, after)
@@ -248,8 +291,15 @@ fn Frame.with_idle_joints(self, pose: Pose, previous: Pose, bounds: Bounds) -> P
 
   claim @skeleton.has_joints_of(result) and if bounds.allows(pose) { bounds.allows(result) }
   claim every stage in @stages { have_same_markers(stage.aims, @skeleton, pose, result) }
+  claim every stride: F64 {
+    if Leash { anchors: @skeleton.frames(previous), length: stride }.holds(
+      @skeleton, previous, pose,
+    ) {
+      is_stride(@skeleton, @stages, @keyed, previous, result, stride)
+    }
+  }
 
-  carries = carriers(@skeleton, markers_of(@stages))
+  carries = carriers_in(@skeleton, @stages)
   angles = List.filled_by(carries.size, joint => {
     is_kept = carries[joint] or previous.angles[joint] == @keyed.angles[joint]
     if is_kept { pose.angles[joint] } else { bounds.angles[joint].nearest(@keyed.angles[joint]) }
@@ -257,6 +307,12 @@ fn Frame.with_idle_joints(self, pose: Pose, previous: Pose, bounds: Bounds) -> P
 
   moved = Pose { shift: pose.shift, angles }
   proof only_carriers_move(@skeleton, markers_of(@stages), carries, pose, moved)
+  prove if every joint, is_carrier in carries {
+    is_carrier or previous.angles[joint] == @keyed.angles[joint]
+  } {
+    identical(moved, pose)
+  }
+
   moved
 }
 
@@ -265,7 +321,7 @@ fn Frame.with_idle_joints(self, pose: Pose, previous: Pose, bounds: Bounds) -> P
 fn Frame.step(self, previous: Pose, expected: Pose) -> Pose {
   proved require @skeleton.allows(previous) and @skeleton.has_joints_of(expected)
 
-  claim @may_follow(previous, result)
+  claim @may_follow(previous, result) and @keeps_stride(previous, result)
   claim every count in 1..=@stages.size { @keeps_stage(previous, result, count) }
 
   ease = Habit {
@@ -290,7 +346,7 @@ fn Frame.search_from(
   proved require suit(stages, @skeleton) and stages.size == @stages.size
   proved require every habit in relaxing { @skeleton.has_joints_of(habit.pose) }
 
-  claim @may_follow(previous, result)
+  claim @may_follow(previous, result) and @keeps_stride(previous, result)
   claim every count in 1..=@stages.size {
     if identical(stages[..count], @stages[..count]) { @keeps_stage(previous, result, count) }
   }
@@ -328,6 +384,7 @@ fn Frame.glide(self, previous: Pose, edit detour: Detour) -> Pose {
 
   claim detour.is_for(@skeleton)
   claim @may_follow(previous, result)
+    and if not detour.goes_around { @keeps_stride(previous, result) }
   claim every count in 1..=@stages.size {
     if every stage in @stages[..count] { stage.rank > detour.cause.rank } {
       (if detour.goes_around { @unleashed() } else { self }).keeps_stage(previous, result, count)

@@ -23,6 +23,10 @@ pub proof fn only_carriers_move(
     identical(marker.value(skeleton, frames), marker.value(skeleton, other_frames))
   }
 
+  claim every index, joint in skeleton.joints {
+    if is_carried(joint, carries) { identical(frames[index].at, other_frames[index].at) }
+  }
+
   base = Transform { turn: Quat.identity(), at: pose.shift }
   prove every joint in 0..carries.size {
     if carries[joint] { identical(frames[joint], other_frames[joint]) }
@@ -36,5 +40,12 @@ pub proof fn only_carriers_move(
   } by {
     prove skeleton.is_joined(marker.joint, base, pose.angles, frames)
     prove skeleton.is_joined(marker.joint, base, other.angles, other_frames)
+  }
+
+  prove every index, joint in skeleton.joints {
+    if is_carried(joint, carries) { identical(frames[index].at, other_frames[index].at) }
+  } by {
+    prove skeleton.is_joined(index, base, pose.angles, frames)
+    prove skeleton.is_joined(index, base, other.angles, other_frames)
   }
 }
