@@ -14,7 +14,7 @@ import ./solver/search { Outset, Turn, search_afresh, thorough_restarts, turns_o
 import ./solver/target {
   Shortfall, Target, at_least, have_joints, lower_ranks_come_last, stages_of,
 }
-import ./solver/tracking { Trail, outset_after }
+import ./solver/tracking { Trail, is_stride, outset_after }
 
 // What the animator wants in one frame.
 pub data Request {
@@ -86,7 +86,9 @@ export fn Follower.new(skeleton: Skeleton, start: Pose, limit: SpeedLimit) -> Fo
   }
 
   // `next` keeps to the speed limit from this pose, so the first frame does too.
-  claim if succeeds { skeleton.clamps(start, result.trail.pose) }
+  claim if succeeds {
+    skeleton.clamps(start, result.trail.pose) and result.trail.has_no_past()
+  }
 
   if not skeleton.fits(start) { fail :bad_pose }
   if not limit.is_positive() { fail :bad_speed_limit }
@@ -109,6 +111,10 @@ export fn Follower.next(edit self, request: Request) -> Solution fails Problem {
 
   claim if succeeds {
     (old self).serves_ranks(check_request(@skeleton, request), result.pose)
+  }
+
+  claim if succeeds {
+    (old self).moves_calmly(check_request(@skeleton, request), @trail)
   }
 
   checked = check_request(@skeleton, request)
@@ -142,6 +148,22 @@ fn Follower.turns_without_lower(
 
   stages = stages_of(at_least(request.targets, rank), @skeleton, request.placement)
   @trail.turns(@skeleton, @limit, stages, goes_around)
+}
+
+// Whether, at any speed that the targets and the keyed pose have kept to, no joint moves over six
+// times as far. That holds even if the speed limit is infinite.
+spec fn Follower.moves_calmly(self, request: Request, after: Trail) -> Bool {
+  require have_joints(request.targets, @skeleton), @skeleton.has_joints_of(request.pose)
+  require after.is_for(@skeleton)
+
+  stages = stages_of(request.targets, @skeleton, request.placement)
+  keyed = Bounds.of(@skeleton).nearest(request.pose)
+  after.remembers(stages, keyed) and every speed: F64 {
+    if @trail.is_steady(speed, @skeleton, stages, keyed) {
+      after.is_calm(speed)
+        and is_stride(@skeleton, stages, keyed, @trail.pose, after.pose, 6.0 * speed)
+    }
+  }
 }
 
 // No target is too far to be accepted.

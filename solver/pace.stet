@@ -37,6 +37,34 @@ pub spec fn Pace.is_for(self, skeleton: Skeleton) -> Bool {
   every last in @stages { are_for(last.stage.aims, skeleton) }
 }
 
+// Whether nothing has gone faster lately, and each goal is within `speed` of where it was in the
+// last frame. If that had no targets, the pose has to be all but at these.
+pub spec fn Pace.is_steady(
+  self,
+  speed: F64,
+  skeleton: Skeleton,
+  stages: [Stage],
+  pose: Pose,
+) -> Bool {
+  require suit(stages, skeleton), skeleton.has_joints_of(pose)
+
+  0.002 <= speed <= 1e4
+    and @is_under(speed)
+    and if @stages.size == 0 {
+      every stage in stages {
+        total_miss(stage.aims, skeleton, skeleton.frames(pose)) <= 0.002
+      }
+    } else {
+      @stages.size == stages.size
+        and every index, stage in stages { is_within(@stages[index].stage, stage, speed) }
+    }
+}
+
+spec fn is_within(last: Stage, stage: Stage, speed: F64) -> Bool {
+  last.has_markers_of(stage)
+    and every index, aim in stage.aims { (aim.goal - last.aims[index].goal).length() <= speed }
+}
+
 pub fn Pace.new() -> Pace { Pace {} }
 
 // Returns the paces for the frame after the one that had `pose` and `last_keyed`.
@@ -53,19 +81,41 @@ pub fn Pace.next(
 
   claim result.is_for(skeleton) and result.stages.size == stages.size
   claim @leads_to(result, skeleton, stages, pose)
+  claim every speed: F64 {
+    if @is_steady(speed, skeleton, stages, pose)
+        and longest_move(skeleton, skeleton.frames(last_keyed), skeleton.frames(keyed)) <= speed {
+      result.is_under(speed)
+    }
+  }
 
   paces = List.filled_by(stages.size, index => StagePace {
     stage: stages[index],
     pace: capped(@of_last(skeleton, stages[..index + 1], pose)),
   })
 
+  prove every speed: F64 {
+    if @is_steady(speed, skeleton, stages, pose) {
+      every each_stage in paces { each_stage.pace <= speed }
+    }
+  }
+
   keyed_frames = skeleton.frames(keyed)
   keyed_move = longest_move(skeleton, skeleton.frames(last_keyed), keyed_frames)
-  var relaxing = max(fading * @relaxing, keyed_move)
-  for each_stage in paces { relaxing = max(relaxing, each_stage.pace) }
+  var relaxing = max(faded(@relaxing), keyed_move)
+  for each_stage in paces {
+    invariant every speed: F64 {
+      if @is_steady(speed, skeleton, stages, pose) and keyed_move <= speed { relaxing <= speed }
+    }
+
+    relaxing = max(relaxing, each_stage.pace)
+  }
 
   // Targets that are gone count as having jumped to the keyed pose.
   for last in @stages {
+    invariant every speed: F64 {
+      if @is_steady(speed, skeleton, stages, pose) and keyed_move <= speed { relaxing <= speed }
+    }
+
     if stages.any(stage => last.stage.has_markers_of(stage)) { continue }
     relaxing = max(relaxing, total_miss(last.stage.aims, skeleton, keyed_frames))
   }
@@ -89,19 +139,46 @@ pub spec fn Pace.leads_to(
   }
 }
 
+fn faded(pace: F64) -> F64 {
+  proved require 0.0 <= pace <= greatest_pace
+
+  claim 0.0 <= result and (result <= pace or result <= least_pace)
+
+  fading * pace
+}
+
+fn stride_for(pace: F64) -> F64 {
+  claim if 0.0 <= pace <= greatest_pace { result >= 0.0 }
+  claim every speed: F64 {
+    if 0.002 <= speed <= 1e4 and 0.0 <= pace <= speed { result <= 6.0 * speed }
+  }
+
+  stride_per_pace * pace
+}
+
 fn capped(pace: F64) -> F64 { pace.min_ignoring_nan(greatest_pace).max_ignoring_nan(0.0) }
 
 // Returns the new pace of the last of the stages. It's given no lower ranks, so they can't matter.
 fn Pace.of_last(self, skeleton: Skeleton, stages: [Stage], pose: Pose) -> F64 {
   proved require stages.size > 0 and suit(stages, skeleton) and skeleton.allows(pose)
 
+  spec this = stages[stages.size - 1]
+  claim every speed: F64 {
+    if 0.002 <= speed <= 1e4
+        and @is_under(speed)
+        and any last in @stages { is_within(last.stage, this, speed) } {
+      result <= speed
+    }
+  }
+
+  claim if @stages.size == 0 and total_miss(this.aims, skeleton, skeleton.frames(pose)) <= 0.002 {
+    result == 0.0
+  }
+
   stage = stages[stages.size - 1]
   miss = total_miss(stage.aims, skeleton, skeleton.frames(pose))
-
-  // Several ranks may have targets for the same joints, so the nearest goals are this stage's.
-  alike = @stages.filter(last => last.stage.has_markers_of(stage))
-  if alike.min_by(last => goal_move(last.stage.aims, stage.aims)) is some(last) {
-    max(goal_move(last.stage.aims, stage.aims), min(fading * last.pace, miss))
+  if @nearest(stage) is some(last) {
+    max(goal_move(last.stage.aims, stage.aims), faded(last.pace).min_ignoring_nan(miss))
   } else if miss > least_pace {
     jump_of_new(skeleton, stages, pose)
   } else {
@@ -109,23 +186,46 @@ fn Pace.of_last(self, skeleton: Skeleton, stages: [Stage], pose: Pose) -> F64 {
   }
 }
 
+// Several ranks may have targets for the same joints, so the nearest goals are this stage's.
+fn Pace.nearest(self, stage: Stage) -> StagePace? {
+  claim if result is some(last) {
+    last.stage.has_markers_of(stage) and any other in @stages { identical(other, last) }
+  }
+
+  claim every speed: F64 {
+    if speed >= 0.0 and any last in @stages { is_within(last.stage, stage, speed) } {
+      result is some(last) and goal_move(last.stage.aims, stage.aims) <= speed
+    }
+  }
+
+  alike = @stages.filter(last => last.stage.has_markers_of(stage))
+  alike.min_by(last => goal_move(last.stage.aims, stage.aims))
+}
+
 // Returns a stride for each stage, and then one for relaxing. A stage's goes by its own pace and
 // the earlier ones', so a lower rank makes no difference to it.
 pub fn Pace.strides(self) -> List<F64> {
   claim @has_strides(result)
   claim every stride in result { stride <= result[@stages.size] }
+  claim every speed: F64 {
+    if 0.002 <= speed <= 1e4 and @is_under(speed) { result[@stages.size] <= 6.0 * speed }
+  }
 
-  var strides = List<F64>(), stride = stride_per_pace * least_pace
+  var strides = List<F64>(), stride = stride_for(least_pace)
   for index, each_stage in @stages {
     invariant strides.size == index and identical(stride, stride_after(@stages[..index]))
+    invariant every speed: F64 {
+      if 0.002 <= speed <= 1e4 and @is_under(speed) { stride <= 6.0 * speed }
+    }
+
     invariant stride >= 0.0 and every earlier in strides { earlier <= stride }
     invariant every done in 0..index { identical(strides[done], stride_after(@stages[..done + 1])) }
 
-    stride = max(stride, stride_per_pace * each_stage.pace)
+    stride = max(stride, stride_for(each_stage.pace))
     strides.push(stride)
   }
 
-  strides.push(max(stride, stride_per_pace * @relaxing))
+  strides.push(max(stride, stride_for(@relaxing)))
   strides
 }
 
@@ -136,8 +236,8 @@ pub spec fn Pace.has_strides(self, strides: [F64]) -> Bool {
 }
 
 spec fn stride_after(stages: [StagePace]) -> F64 {
-  last = stages.last() else return stride_per_pace * least_pace
-  max(stride_after(stages[..stages.size - 1]), stride_per_pace * last.pace)
+  last = stages.last() else return stride_for(least_pace)
+  max(stride_after(stages[..stages.size - 1]), stride_for(last.pace))
 }
 
 // Whether every goal is where it was in the last frame.
@@ -162,6 +262,13 @@ fn jump_of_new(skeleton: Skeleton, stages: [Stage], pose: Pose) -> F64 {
 
 fn goal_move(before: [Aim], after: [Aim]) -> F64 {
   require after.size == before.size
+
+  claim every speed: F64 {
+    if speed >= 0.0
+        and every index, aim in after { (aim.goal - before[index].goal).length() <= speed } {
+      result <= speed
+    }
+  }
 
   var longest = 0.0
   for index, aim in after {

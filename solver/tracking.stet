@@ -6,7 +6,7 @@ import ../rig/skeleton { Pose, Skeleton }
 import ./bounds { Bounds, SpeedLimit }
 import ./detour { Detour, Look, any_stage_gains, fewest_frames, improved_stage, is_short }
 import ./freedoms { Habit }
-import ./leash { Leash, spans_between }
+import ./leash { Leash, longest_move, spans_between }
 import ./marker { Aim, are_for, carriers, is_carried, only_carriers_move, total_miss }
 import ./pace { Pace, lower_ranks_change_no_stride }
 import ./search {
@@ -75,6 +75,36 @@ pub spec fn Trail.goes_around(self, stages: Stages) -> Bool {
   @detour is some(detour) and detour.goes_around and detour.is_needed(stages)
 }
 
+// Whether nothing has lately moved over `speed` spans in a frame.
+pub spec fn Trail.is_calm(self, speed: F64) -> Bool { @pace.is_under(speed) }
+
+pub spec fn Trail.has_no_past(self) -> Bool {
+  @keyed is none and @pace.stages.size == 0 and @is_calm(0.0) and @detour is none
+}
+
+// Whether it's calm, the next frame's goals and keyed pose move no more than `speed`, and no limb
+// is swinging around.
+pub spec fn Trail.is_steady(
+  self,
+  speed: F64,
+  skeleton: Skeleton,
+  stages: Stages,
+  keyed: Pose,
+) -> Bool {
+  require @is_for(skeleton), suit(stages, skeleton), skeleton.has_joints_of(keyed)
+
+  not @goes_around(stages)
+    and @pace.is_steady(speed, skeleton, stages, @pose)
+    and longest_move(skeleton, skeleton.frames(@keyed else keyed), skeleton.frames(keyed)) <= speed
+}
+
+// Whether the next frame's goals and keyed pose will be compared with these.
+pub spec fn Trail.remembers(self, stages: Stages, keyed: Pose) -> Bool {
+  identical(@keyed, some(keyed))
+    and @pace.stages.size == stages.size
+    and every index, stage in stages { identical(@pace.stages[index].stage, stage) }
+}
+
 // Returns the turns that the next frame would have with just these stages, for claims to compare.
 pub fn Trail.turns(
   self,
@@ -106,6 +136,13 @@ pub fn Trail.advance(
   claim @is_for(skeleton) and limit.allows(old @pose, @pose)
   claim if not (old self).goes_around(stages) {
     is_stride(skeleton, stages, keyed, old @pose, @pose, @pace.strides()[stages.size])
+  }
+
+  claim @remembers(stages, keyed)
+  claim every speed: F64 {
+    if (old self).is_steady(speed, skeleton, stages, keyed) {
+      @is_calm(speed) and is_stride(skeleton, stages, keyed, old @pose, @pose, 6.0 * speed)
+    }
   }
 
   claim every count in 1..=stages.size {
