@@ -1,0 +1,127 @@
+// The terms of posing.stet's claims. README.md says them in plain words.
+
+part of posing
+
+// No target is too far to be accepted.
+spec fn is_sound(skeleton: Skeleton, request: Request) -> Bool {
+  skeleton.fits(request.pose)
+    and cube(max_length).has(request.placement.at)
+    and is_rotation(request.placement.turn)
+    and every target in request.targets { is_sound_target(skeleton, target) }
+}
+
+spec fn is_sound_target(skeleton: Skeleton, target: Target) -> Bool {
+  0 <= target.joint < skeleton.joints.size
+    and target.position.is_finite()
+    and if target.rotation is some(rotation) { is_rotation(rotation) }
+}
+
+// Whether all else in the solution is true of its pose.
+spec fn is_true_account(skeleton: Skeleton, request: Request, solution: Solution) -> Bool {
+  has_true_rotations(skeleton, solution)
+    and has_true_world(skeleton, request.placement, solution)
+    and has_true_bones(skeleton, solution.world)
+    and solution.shortfalls.size == request.targets.size
+    and every index, target in request.targets {
+      0 <= target.joint < solution.world.size
+        and is_gap(solution.shortfalls[index], target, solution.world[target.joint])
+    }
+}
+
+// The tool draws with these, so one that isn't of length 1 would stretch a bone.
+spec fn has_true_rotations(skeleton: Skeleton, solution: Solution) -> Bool {
+  joints = skeleton.joints
+  solution.rotations.size == joints.size
+    and solution.pose.angles.size == joints.size
+    and every index, rotation in solution.rotations {
+      identical(rotation, joints[index].rotation(solution.pose.angles[index])) and is_unit(rotation)
+    }
+}
+
+spec fn has_true_world(skeleton: Skeleton, placement: Transform, solution: Solution) -> Bool {
+  turn = to_unit(placement.turn) else return false
+  base = Transform {
+    turn,
+    at: Transform { ..placement, turn }.transform_point(solution.pose.shift),
+  }
+
+  solution.world.size == skeleton.joints.size
+    and solution.pose.angles.size == skeleton.joints.size
+    and every index in 0..skeleton.joints.size {
+      skeleton.is_joined(index, base, solution.pose.angles, solution.world)
+    }
+}
+
+spec fn is_gap(shortfall: Shortfall, target: Target, reached: Transform) -> Bool {
+  (from, to) = (reached.at, target.position)
+  identical(shortfall.distance, (to.x - from.x).hypot(to.y - from.y).hypot(to.z - from.z))
+    and if target.rotation is some(rotation) {
+      to_unit(rotation) is some(wanted)
+        and identical(
+          shortfall.angle,
+          wanted.inverse().times(reached.turn).to_rotation_vector().length(),
+        )
+    } else {
+      shortfall.angle == 0.0
+    }
+}
+
+// Whether each target's joint is where the search would put it if there were no lower ranks.
+spec fn serves_ranks(skeleton: Skeleton, request: Request, pose: Pose) -> Bool {
+  skeleton.has_joints_of(request.pose) and every target in request.targets {
+    if turns_without_lower(skeleton, request, target.rank) returns turns {
+      target.is_served(
+        pose,
+        skeleton,
+        Outset.afresh(skeleton, request.pose, thorough_restarts),
+        turns,
+      )
+    }
+  }
+}
+
+fn turns_without_lower(skeleton: Skeleton, request: Request, rank: Int) -> List<Turn> {
+  turns_of(stages_of(at_least(request.targets, rank), skeleton, request.placement), none)
+}
+
+// Whether each target's joint is where the next frame's search would put it if there were no lower
+// ranks. That leaves out only a target that may be let go of, for its own rank or a higher one.
+spec fn Follower.serves_ranks(self, request: Request, pose: Pose) -> Bool {
+  stages = stages_of(request.targets, @skeleton, request.placement)
+  outset = outset_after(@trail.pose, @skeleton, @limit)
+  have_joints(request.targets, @skeleton) and every target in request.targets {
+    if @trail.spares(target.rank, stages) {
+      if @turns_without_lower(request, target.rank, @trail.goes_around(stages)) returns turns {
+        target.is_served(pose, @skeleton, outset, turns)
+      }
+    }
+  }
+}
+
+fn Follower.turns_without_lower(
+  self,
+  request: Request,
+  rank: Int,
+  goes_around: Bool,
+) -> List<Turn> {
+  proved require have_joints(request.targets, @skeleton)
+
+  stages = stages_of(at_least(request.targets, rank), @skeleton, request.placement)
+  @trail.turns(@skeleton, @limit, stages, goes_around)
+}
+
+// Whether, at any speed that the targets and the keyed pose have kept to, no joint moves over six
+// times as far. That holds even if the speed limit is infinite.
+spec fn Follower.moves_calmly(self, request: Request, after: Trail) -> Bool {
+  require have_joints(request.targets, @skeleton), @skeleton.has_joints_of(request.pose)
+  require after.is_for(@skeleton)
+
+  stages = stages_of(request.targets, @skeleton, request.placement)
+  keyed = Bounds.of(@skeleton).nearest(request.pose)
+  after.remembers(stages, keyed) and every speed: F64 {
+    if @trail.is_steady(speed, @skeleton, stages, keyed) {
+      after.is_calm(speed)
+        and is_stride(@skeleton, stages, keyed, @trail.pose, after.pose, 6.0 * speed)
+    }
+  }
+}
