@@ -78,6 +78,18 @@ class Error : public std::invalid_argument {
 
 namespace detail {
 
+// The library would end the process at an axis that's none of the three, as one cast from a file's
+// number can be.
+inline void check_axes(const std::vector<Joint> &joints) {
+  for (std::size_t index = 0; index < joints.size(); index++) {
+    if (joints[index].twist_axis <= Axis::z) continue;
+    posing_Problem problem{};
+    problem.kind = posing_Problem_bad_twist_axis;
+    problem.bad_twist_axis = index;
+    throw Error(problem);
+  }
+}
+
 inline posing_Joint to_c(const Joint &joint) {
   posing_Joint plain{};
   plain.parent = {joint.parent.has_value(), joint.parent.value_or(0)};
@@ -133,6 +145,7 @@ class Skeleton {
  public:
   explicit Skeleton(const std::vector<Joint> &joints, const Range &travel = {})
       : joint_count_(joints.size()) {
+    detail::check_axes(joints);
     auto plain = detail::all_to_c<posing_Joint>(joints);
     auto result = posing_Skeleton_new({plain.data(), plain.size()}, &travel);
     if (result.kind != posing_SkeletonOrProblem_ok) throw Error(result.failed);

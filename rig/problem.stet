@@ -12,6 +12,8 @@ pub type Problem =
   | bad_target_joint(Int)
   | bad_target(Int)
   | bad_speed_limit
+  // Only the C++ wrapper can be given this, since Stet has no such Axis.
+  | bad_twist_axis(Int)
 
 // Says what was wrong, for a person to read.
 export fn Problem.message(self) -> Text {
@@ -29,5 +31,6 @@ export fn Problem.message(self) -> Text {
     :bad_target_joint(target) => "target {target} is for a joint that the skeleton doesn't have"
     :bad_target(target) => "target {target} has a number that isn't finite, or a rotation of zeros"
     :bad_speed_limit => "a speed limit has to be above 0"
+    :bad_twist_axis(joint) => "joint {joint} needs x, y or z as its twist axis"
   }
 }

@@ -253,6 +253,8 @@ void a_large_rig_is_posed() {
 void bad_input_is_thrown_with_its_reason() {
   CHECK(refusal_of([] { Skeleton({Joint{}, Joint{7}}); }) ==
         "joint 1 needs an earlier joint as its parent, unless it's the first");
+  CHECK(refusal_of([] { Skeleton({Joint{}, Joint{0, {}, {}, static_cast<Axis>(3)}}); }) ==
+        "joint 1 needs x, y or z as its twist axis");
   CHECK(refusal_of([] { skeleton.solve({}); }) ==
         "the pose needs a finite shift, and finite angles or a rotation for each joint");
   CHECK(refusal_of([] { Follower(skeleton, human::standing(), {0, 0}); }) ==
