@@ -408,6 +408,27 @@ test "in a followed frame too, a target does as well as with no lower ranks" (
   }
 }
 
+test "a pin stays put through a clip whose lower ranks come, go and jump" (
+  seed: Int,
+  size: JointCount,
+) {
+  var rng = random.new(seed)
+  skeleton = random_skeleton(edit rng, size)
+  turn = Quat.from_rotation_vector(random_vector(edit rng, cube(2.0)))
+  placement = Transform { turn, at: random_vector(edit rng, cube(0.3)) }
+  (pose, pinned) = (random_pose(edit rng, skeleton), rng.below(size))
+  position = solve(skeleton, Request { placement, pose }).world[pinned].at
+  pin = Target { joint: pinned, position, rank: 3 }
+
+  var follower = Follower(skeleton, pose, gentle)
+  for _ in 0..3 {
+    request = Request { placement, pose, targets: [pin] + random_targets(edit rng, skeleton) }
+    for _ in 0..15 {
+      expect follower.next(request).shortfalls[0].distance <= 2e-4 * skeleton.span
+    }
+  }
+}
+
 test "the unit of length makes no difference" {
   scale = each(1e-9, 100.0, 1e100)
   joints = arm().joints.map(each_joint => Joint { ..each_joint, offset: each_joint.offset * scale })
