@@ -33,7 +33,6 @@ pub proof fn joined_bones_are_true(
     if joint.parent is some(parent) { spans(joint.offset, world[parent].at, world[index].at) }
   } by {
     if joint.parent is some(parent) {
-      prove skeleton.is_joined(parent, base, angles, world)
       prove skeleton.is_joined(index, base, angles, world)
       a_frame_keeps_a_length(world[parent], joint.offset)
     }

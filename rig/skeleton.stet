@@ -135,9 +135,7 @@ fn span_of(joints: [Joint]) -> F64 {
   }
 
   var lengths = List<F64>()
-  for index, joint in joints {
-    invariant lengths.size == index
-
+  for joint in joints {
     lengths.push(
       if joint.parent is some(parent) { lengths[parent] + joint.offset.length() } else { 0.0 }
     )

@@ -104,8 +104,7 @@ fn Descent.run(self, start: Pose) -> Pose {
   var stance = @stance(copy start), damping = first_damping
   var hold_forces = List.filled(@objective.holds.size, zero)
   for _ in 0..max_steps {
-    invariant @is_sound(stance) and hold_forces.size == @objective.holds.size
-
+    // `breaks_leash` turns down any step that would break this.
     invariant if @objective.leash is some(leash) { leash.holds(@skeleton, start, stance.pose) }
 
     // `lets_go` turns down any step that would break this.

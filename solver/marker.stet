@@ -46,7 +46,6 @@ pub fn carriers(skeleton: Skeleton, markers: [Marker]) -> List<Bool> {
 
   var carries = List.filled(skeleton.joints.size, false)
   for done, marker in markers {
-    invariant carries.size == skeleton.joints.size
     invariant every each_marker in markers[..done] {
       if each_marker.carrier(skeleton) is some(joint) { carries[joint] }
     }
@@ -55,7 +54,6 @@ pub fn carriers(skeleton: Skeleton, markers: [Marker]) -> List<Bool> {
   }
 
   for index, joint in reverse skeleton.joints {
-    invariant carries.size == skeleton.joints.size
     invariant every marker in markers {
       if marker.carrier(skeleton) is some(at) { carries[at] }
     }

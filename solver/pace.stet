@@ -102,13 +102,7 @@ pub fn Pace.next(
   keyed_frames = skeleton.frames(keyed)
   keyed_move = longest_move(skeleton, skeleton.frames(last_keyed), keyed_frames)
   var relaxing = max(faded(@relaxing), keyed_move)
-  for each_stage in paces {
-    invariant every speed: F64 {
-      if @is_steady(speed, skeleton, stages, pose) and keyed_move <= speed { relaxing <= speed }
-    }
-
-    relaxing = max(relaxing, each_stage.pace)
-  }
+  for each_stage in paces { relaxing = max(relaxing, each_stage.pace) }
 
   // Targets that are gone count as having jumped to the keyed pose.
   for last in @stages {
@@ -214,12 +208,6 @@ pub fn Pace.strides(self) -> List<F64> {
   var strides = List<F64>(), stride = stride_for(least_pace)
   for index, each_stage in @stages {
     invariant strides.size == index and identical(stride, stride_after(@stages[..index]))
-    invariant every speed: F64 {
-      if 0.002 <= speed <= 1e4 and @is_under(speed) { stride <= 6.0 * speed }
-    }
-
-    invariant stride >= 0.0 and every earlier in strides { earlier <= stride }
-    invariant every done in 0..index { identical(strides[done], stride_after(@stages[..done + 1])) }
 
     stride = max(stride, stride_for(each_stage.pace))
     strides.push(stride)

@@ -27,25 +27,12 @@ pub proof fn only_carriers_move(
     if is_carried(joint, carries) { identical(frames[index].at, other_frames[index].at) }
   }
 
+  // From the root down, a carrier hangs from the same frame in both poses, and has the same angles.
   base = Transform { turn: Quat.identity(), at: pose.shift }
   prove every joint in 0..carries.size {
     if carries[joint] { identical(frames[joint], other_frames[joint]) }
   } by {
     prove skeleton.is_joined(joint, base, pose.angles, frames)
     prove skeleton.is_joined(joint, base, other.angles, other_frames)
-  }
-
-  prove every marker in markers {
-    identical(marker.value(skeleton, frames), marker.value(skeleton, other_frames))
-  } by {
-    prove skeleton.is_joined(marker.joint, base, pose.angles, frames)
-    prove skeleton.is_joined(marker.joint, base, other.angles, other_frames)
-  }
-
-  prove every index, joint in skeleton.joints {
-    if is_carried(joint, carries) { identical(frames[index].at, other_frames[index].at) }
-  } by {
-    prove skeleton.is_joined(index, base, pose.angles, frames)
-    prove skeleton.is_joined(index, base, other.angles, other_frames)
   }
 }

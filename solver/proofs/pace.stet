@@ -19,10 +19,4 @@ pub proof fn lower_ranks_change_no_stride(
   require last.leads_to(first, skeleton, stages[..count], pose), first.has_strides(first_strides)
 
   claim every index in 0..count { identical(first_strides[index], all_strides[index]) }
-
-  prove every index in 0..count { identical(stages[..count][..index + 1], stages[..index + 1]) }
-  prove identical(first.stages, all.stages[..count])
-  prove every index in 0..count {
-    identical(first.stages[..index + 1], all.stages[..index + 1])
-  }
 }

@@ -28,14 +28,10 @@ pub proof fn lower_ranks_come_last(
   }
 
   the_greatest_are_first(ranks, kept_ranks, target.rank)
-  prove kept_ranks.has(target.rank)
   prove kept_ranks[kept_ranks.size - 1] == target.rank
   prove every rank in kept_ranks { identical(of_rank(kept, rank), of_rank(targets, rank)) } by {
     filtering_twice(targets, target.rank, rank)
   }
-
-  prove every index in 0..higher.size { identical(higher[index], all[index]) }
-  prove any other in of_rank(targets, target.rank) { identical(other, target) }
 }
 
 proof fn filtering_twice(targets: [Target], least: Int, rank: Int) {
@@ -62,10 +58,5 @@ proof fn the_greatest_are_first(all: [Int], kept: [Int], least: Int) {
 
   claim kept.size <= all.size and kept == all[..kept.size]
 
-  prove every i in 0..kept.size { i < all.size and kept[i] == all[i] } by {
-    prove all.has(kept[i])
-    prove i < all.size
-    prove all[i] >= kept[i]
-    prove kept.has(all[i])
-  }
+  prove every i in 0..kept.size { i < all.size and kept[i] == all[i] }
 }

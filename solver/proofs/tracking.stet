@@ -55,8 +55,6 @@ proof fn first_turns_are_kept(
   require every count in 1..=turns.size { outset.is_kept_by(pose, skeleton, all[..count]) }
 
   claim every count in 1..=turns.size { outset.is_kept_by(pose, skeleton, turns[..count]) }
-
-  prove every count in 1..=turns.size { identical(turns[..count], all[..count]) }
 }
 
 spec fn have_same_markers(aims: [Aim], skeleton: Skeleton, pose: Pose, other: Pose) -> Bool {
