@@ -38,7 +38,8 @@
 - A joint that moves no target takes its keyed angles. A Follower's speed limit applies to it too.
 - In one of a Follower's frames, no joint moves over 1.2% of the longest chain of bones, or six times
   as far as the targets or the keyed pose do, if that's more. After a jump, or when a target is added
-  or taken away, the body may go on moving quickly for a second or two.
+  or taken away, the body may go on moving quickly for a second or two, or five after an absurd jump.
+  What the placement does, and the turning of joints that move no target, come on top of that.
 - So a straight limb whose target sets off at full speed falls a few millimeters behind while it
   starts to bend. That goes for a pinned foot too, if the root can't shift to spare it.
 - A Follower keeps angles out of the last 15% of their range where it can, so a human's knees bend
@@ -49,12 +50,13 @@
 - If a followed limb is trapped, and another pose would halve its shortfall (by at least 1% of the
   longest chain of bones) or gain 10% of that chain, it lets go and glides there. Its shortfall may
   grow on the way. Higher ranks keep their targets, and so does any limb that ends up where it is.
+- That glide ends at once if the targets of its rank are added to, taken away or given another rank.
 - That glide is as calm as any other motion, unless the limb has to swing over a fifth of that chain
   away to get around. Then only the speed limit holds it back.
 - Once every target is still, the body makes such a calm glide for as little as 0.3% of that chain,
   or 0.07% if that halves the shortfall. So it may shift its stance after a drag has ended.
 - Limits have to be within a full turn of 0, which catches most that were given in degrees. Offsets,
   travel and a placement have to be within 1e150 of 0, since lengths get squared.
-- Quaternions needn't have a length of 1.
+- A quaternion may have any finite length but 0.
 - The same calls always give the same poses.
 - Nothing keeps a character balanced, or keeps its limbs out of its body or the scenery.

@@ -11,8 +11,7 @@ targets for each frame. It gets back joint rotations, and how far each limb fell
     dist/demo dist/scenes.svg
 
 The demo stands in for the tool. It plays a reach, a crouch and a ladder climb, prints the
-shortfalls, and draws the scenes in dist/scenes.svg. `test/hosts.sh` and `test/drags.sh` run the
-C++ tests.
+shortfalls, and draws the scenes in dist/scenes.svg. The scripts in test/ run the C++ tests.
 
 ## Use it
 
@@ -90,36 +89,84 @@ closest pose's shortfall. But on the way, some lag over 2 cm behind the closest 
 
 Every one that lagged went under 0.25 m up and over 0.75 m in front. There the closest pose has the
 hips to the left, to the right or in a deep squat, and which it is changes along the way. The body
-takes a second or two to shift over calmly, and may do so after the target has stopped.
+takes a second or two to shift over calmly, and may do so after the target has stopped. The survey
+fails if any of those numbers gets worse.
+
+## How ranks do over a clip
+
+`test/ranks.sh` plays clips with and without a lowest-ranked target for the right hand. Planted
+feet, a foot that steps and a pinned left hand lose under 0.1 mm to it, even when it's pulled
+wildly. So do a foot and a left hand that move while it swings around.
+
+But a wild pull can twist the body so that a higher-ranked hand that moves is trapped later on. It
+then lets go and swings around. That happens in 1 of 8 clips where the left hand stays in easy
+reach, and puts it 57 cm off, and in 1 of 8 where it goes out of reach, by 1 m. It has made that up
+by the end of each clip. NOTES.md asks whether this may stand.
 
 ## What's proved
 
-These are about the library's Stet code, and the calls that return.
+These are about the library's Stet code. The claims are in posing.stet, with their terms in
+rules.stet, and in rig/skeleton.stet. A *span* is the skeleton's longest chain of bones.
 
-- Every angle in a solution is within the limits that the skeleton was given, and the root is within
-  its travel, whatever the targets. The rotations are worked out from those same angles.
-- From one of a Follower's frames to the next, no angle and no part of the root's shift changes by
-  more than the speed limit.
-- A request is refused only for the wrong number of angles, a joint that doesn't exist, a number
-  that isn't finite, a quaternion that can't be normalized, or a placement beyond 1e150. No target is
-  too far. A refused request leaves a Follower as it was.
+- **No call panics,** and `solve` and `next` always end. Running out of memory or stack would still
+  end the tool's process.
+- **What's accepted.** A skeleton is accepted just when it has a joint, each joint but the first has
+  an earlier parent, its limits and travel go from low to high, its numbers are in the ranges that
+  NOTES.md gives, and each stiffness is finite and above 0. A request is refused only for the wrong
+  number of angles, a joint that doesn't exist, a number that isn't finite, a quaternion of zeros,
+  or a placement beyond 1e150. No target is too far. A refused request leaves a Follower as it was.
+- **Limits.** Every angle in a solution is within the limits that the skeleton was given, and the
+  root is within its travel, whatever the targets.
+- **A solution is true to its pose.** The rotations are worked out from its angles. `world` is those
+  rotations and the skeleton's bones, chained from the placement. Each shortfall is the gap between
+  its target and that joint in `world`.
+- **Bones keep their lengths** in `world`. The square of a length is off by at most a millionth,
+  which is 0.002 mm on a forearm in meters. That's for a bone of up to 100 units that starts within
+  100,000 of the origin. Other sizes are only tested.
+- **Ranks, within a frame.** In what `solve` and `next` return, each target's joint is within 0.01%
+  of a span (0.1 mm on a human) of where the search puts it when it's given no lower-ranked targets.
+  So are the axes of a target that has a rotation, to 0.0001. The proof stops at these:
+  - While a Follower leads a trapped limb to a better pose, it only covers the ranks above that
+    limb's. If the limb has to swing around, they're compared with a search that has no leash
+    either.
+  - `next` is compared with a search from the same last frame, and not with a whole other clip.
+  - It leaves out a joint that's so many spans away that the number overflows.
+- **The speed limit.** A Follower starts from the pose that it was given, brought within the limits.
+  In each frame from the first, no angle and no part of the root's shift changes by more than the
+  limit.
+- **Slow targets give a slow body,** even with no speed limit. Take any speed from 0.2% of a span to
+  10,000 spans a frame. If the same targets and the keyed pose have kept to it since the Follower
+  started with its targets met, no joint moves over six times as far in a frame. At the least,
+  that's 14.5 mm on a human. It's measured in the character's own frame, and stops at these:
+  - It says nothing while a trapped limb swings around.
+  - While a joint that moves no target is being turned to its keyed angles, it only covers the
+    joints on the way from the root to a target.
+  - That the body calms down again after a jump is only tested.
 
 ## What's checked as it runs
 
-Once a rank's joints are held, the search turns down any step that would draw one of them away by
-over 0.01% of the skeleton's longest chain, or 0.1 mm on a human. It's proved that no step gets
-around that check. That the ranks are served in order, and each is then held, is only tested.
+Three of those hold because of a check on every call, and it's proved that nothing gets around it.
+- The search turns down any step that would draw a higher rank's joint from its place.
+- It also turns down any step that would break the leash.
+- Each rotation is checked to have a length of 1, and is scaled back if it hasn't. The prover can't
+  follow a sine.
 
 ## What's only tested
 
-- Bones keep their lengths, the rotations are the right ones for their angles, and the shortfalls
-  are the real gaps. The C++ tests work these out again with their own arithmetic.
-- Targets in reach are met, and others are approached as closely as a grid search manages. The search
-  is a local one with restarts, so it can miss the very best pose. On the sample human, `solve` ended
-  over 1 cm from the best known for 1 or 2 in 100 random targets, most of which were out of reach.
-- Motion is smooth well within the speed limit. Slow targets give a slow body on random skeletons
-  too, unless a trapped limb has to swing around.
+A search that never moved would keep the rules on ranks and speed, so the first two of these matter.
+
+- Targets in reach are met, and others are approached as closely as a grid search manages. The
+  search is a local one with restarts, so it can miss the very best pose. On the sample human,
+  `solve` ended over 1 cm from the best known for 1 or 2 in 100 random targets, most of which were
+  out of reach.
+- A dragged hand keeps up, and a pinned foot stays put over a whole clip, as the sections above say.
+- The rotations are the right ones for their angles, a scaled quaternion is the same rotation, and
+  the arithmetic of rotations and distances is right. The claims share that arithmetic with the
+  code, so the C++ tests work it all out again with their own.
+- A target in the world is turned into the right goal in the character's frame. The proof of a slow
+  body measures a target's speed by that goal.
+- No elbow flips, and motion is smooth well within the speed limit.
 - A trapped limb finds its way out. Of 500 wild drags, 7 ended over 1 cm farther off than `solve`
   does, by up to 11 cm. All 7 ended far across the body, over a meter to the other side.
-- No input makes the library panic. A panic, or running out of memory, would end the tool's process.
-- The C++ wrapper, include/posing.hpp.
+- The C++ wrapper, include/posing.hpp. It refuses a twist axis that's none of the three, which would
+  end the process if it were passed to the C interface directly.
