@@ -66,6 +66,16 @@ void any_drag_far_along_the_floor_is_calm_and_most_keep_up() {
   CHECK(std::count_if(outcomes.begin(), outcomes.end(), std::mem_fn(&Outcome::keeps_up)) >= 26);
 }
 
+void no_bone_spins_about_its_own_length() {
+  check_all(
+      {
+          {{side, {0.075, 1.841, 1.075}}, 0.002, no_limit, true},
+          {{side, {-0.135, 2.012, 1.522}}, 0.002, no_limit, true},
+          {{side, {-0.6, 2.25, 0.23}}, 0.002, no_limit},
+      },
+      [](const Outcome &outcome) { return outcome.is_good() && outcome.longest_turn <= max_turn; });
+}
+
 }  // namespace
 
 int main() {
@@ -75,4 +85,5 @@ int main() {
   any_drag_to_a_high_or_far_place_and_back_is_calm();
   the_body_shifts_calmly_to_a_better_stance();
   any_drag_far_along_the_floor_is_calm_and_most_keep_up();
+  no_bone_spins_about_its_own_length();
 }

@@ -14,7 +14,7 @@ using namespace checks;
 constexpr Vec3 side{-0.28, 0.9, 0.08};
 constexpr SpeedLimit no_limit{INFINITY, INFINITY};
 constexpr int still_frames = 120;
-constexpr double max_move = 0.015, max_lag = 0.02;
+constexpr double max_move = 0.015, max_turn = 0.15, max_lag = 0.02;
 
 // Far along the floor, the closest pose has the hips to the left, to the right or in a deep squat,
 // and which it is changes along the way. The hand may lag this far while the body shifts over.
@@ -25,10 +25,11 @@ struct Drag {
   std::vector<Vec3> places;
   double speed = 0.002;
   SpeedLimit limit = scenes::speed_limit;
+  bool keeps_facing = false;  // Whether the hand is to stay turned as it starts, as with a full cup.
 };
 
 struct Outcome {
-  double longest_move = 0;  // Of any joint, in one frame.
+  double longest_move = 0, longest_turn = 0;  // Of any joint in the world, in one frame.
   // How much worse than the closest pose the hand did while the target moved. It's exact only if
   // it's over `max_lag`.
   double lag = 0;
@@ -43,6 +44,7 @@ struct Outcome {
 
 inline void describe(const Drag &drag, const Outcome &outcome) {
   for (Vec3 place : drag.places) std::printf("(%.3f, %.3f, %.3f) ", place.x, place.y, place.z);
+  std::printf("turned %.0f degrees, ", outcome.longest_turn / human::degree);
   std::printf("moved %.1f mm, lagged %.1f, and ended %.1f short, where %.1f is possible\n",
               outcome.longest_move * 1000, outcome.lag * 1000, outcome.shortfall * 1000,
               outcome.least_shortfall * 1000);
@@ -76,9 +78,11 @@ inline Outcome play(const Drag &drag) {
   Outcome outcome;
   Solution before = skeleton.solve(request_for(path[0]));
   Follower follower(skeleton, before.pose, drag.limit);
+  const Quat facing = before.world[human::right_hand].turn;
   double closest_bound = 0;
   for (std::size_t frame = 1; frame < path.size() + still_frames; frame++) {
     Request request = request_for(path[std::min(frame, path.size() - 1)]);
+    if (drag.keeps_facing) request.targets[2].rotation = facing;
     Solution after = follower.next(request);
     check_solution(joints, human::travel, request, after);
     for (Shortfall foot : {after.shortfalls[0], after.shortfalls[1]}) {
@@ -86,7 +90,9 @@ inline Outcome play(const Drag &drag) {
     }
     for (std::size_t joint = 0; joint < joints.size(); joint++) {
       double move = distance(before.world[joint].at, after.world[joint].at);
+      double turn = angle_between(before.world[joint].turn, after.world[joint].turn);
       outcome.longest_move = std::max(outcome.longest_move, move);
+      outcome.longest_turn = std::max(outcome.longest_turn, turn);
     }
 
     // The closest pose is slow to find. Its shortfall can't shrink faster than the target moves,
