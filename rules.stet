@@ -111,7 +111,7 @@ fn Follower.turns_without_lower(
 }
 
 // Whether, at any speed that the targets and the keyed pose have kept to, no joint moves over six
-// times as far. That holds even if the speed limit is infinite.
+// times as far, or turns to match. That holds even if the speed limit is infinite.
 spec fn Follower.moves_calmly(self, request: Request, after: Trail) -> Bool {
   require have_joints(request.targets, @skeleton), @skeleton.has_joints_of(request.pose)
   require after.is_for(@skeleton)

@@ -37,6 +37,11 @@ pub fn spans_between(skeleton: Skeleton, frame: Transform, other: Transform) -> 
   (other.at - frame.at).length() / skeleton.span
 }
 
+// Returns the rotation vector from one frame to the other, in the character's frame.
+pub fn turn_between(frame: Transform, other: Transform) -> Vec3 {
+  other.turn.times(frame.turn.inverse()).to_rotation_vector()
+}
+
 // Returns the share of its length that the frames take up.
 pub fn Leash.share_used(self, skeleton: Skeleton, frames: [Transform]) -> F64 {
   require frames.size == @anchors.size

@@ -6,7 +6,7 @@ import ../rig/skeleton { Pose, Skeleton }
 import ./bounds { Bounds, SpeedLimit }
 import ./detour { Detour, Look, any_stage_gains, fewest_frames, improved_stage, is_short }
 import ./freedoms { Habit }
-import ./leash { Leash, longest_move, spans_between }
+import ./leash { Leash, longest_move, spans_between, turn_between }
 import ./marker { Aim, are_for, carriers, is_carried, only_carriers_move, total_miss }
 import ./pace { Pace, lower_ranks_change_no_stride }
 import ./search {
@@ -211,8 +211,8 @@ pub spec fn Trail.keeps_stages(
   }
 }
 
-// Whether no joint moves over `stride` spans. While an idle joint is being turned to its keyed
-// angles, that only covers the joints on the way from the root to a target.
+// Whether no joint moves over `stride` spans, or turns over a radian for each 0.08 of them. While
+// an idle joint is being turned to its keyed angles, that only covers what moves a target.
 pub spec fn is_stride(
   skeleton: Skeleton,
   stages: [Stage],
@@ -231,9 +231,12 @@ pub spec fn is_stride(
 
     every index, joint in skeleton.joints {
       (from, to) = (skeleton.frames(before)[index], skeleton.frames(after)[index])
-      if is_settled or is_carried(joint, carries) {
+      (if is_settled or is_carried(joint, carries) {
         identical(to.at, from.at) or spans_between(skeleton, from, to) <= stride
-      }
+      })
+        and if is_settled or carries[index] {
+          identical(to.turn, from.turn) or 0.08 * turn_between(from, to).length() <= stride
+        }
     }
   }
 }

@@ -3,7 +3,7 @@ import ../rig/geometry { Transform, cube }
 import ../rig/samples { JointCount, random_pose, random_skeleton, random_vector }
 import ./target { Target, stages_of }
 
-test "slow targets never move a joint far in a frame, whatever the skeleton or the speed limit" (
+test "slow targets never move or turn a joint far in a frame, whatever the skeleton or the speed limit" (
   seed: Int,
   size: JointCount,
 ) {
@@ -27,7 +27,8 @@ fn check_slow_targets(seed: Int, size: JointCount) {
     Target { joint, position: frames[joint].at, rank: rng.below(2) }
   })
 
-  // On a human, the targets would go at 2 mm a frame, and a joint could move by 15 mm.
+  // On a human, the targets would go at 2 mm a frame, and a joint could move by 15 mm, and turn by
+  // 9 degrees.
   (speed, max_move) = (0.00165 * skeleton.span, 0.0124 * skeleton.span)
   velocities = targets.map(_ => random_vector(edit rng, cube(1.0)).normalize_or_zero() * speed)
   var trail = Trail(keyed)
@@ -38,6 +39,9 @@ fn check_slow_targets(seed: Int, size: JointCount) {
     for index, velocity in velocities { targets[index].position += velocity }
     trail.advance(skeleton, limit, stages_of(targets, skeleton, Transform.identity()), keyed)
     before = replace(edit frames, skeleton.frames(trail.pose))
-    for joint, frame in frames { expect (frame.at - before[joint].at).length() <= max_move }
+    for joint, frame in frames {
+      expect (frame.at - before[joint].at).length() <= max_move
+      expect before[joint].turn.inverse().times(frame.turn).to_rotation_vector().length() <= 0.155
+    }
   }
 }

@@ -67,13 +67,11 @@ void any_drag_far_along_the_floor_is_calm_and_most_keep_up() {
 }
 
 void no_bone_spins_about_its_own_length() {
-  check_all(
-      {
-          {{side, {0.075, 1.841, 1.075}}, 0.002, no_limit, true},
-          {{side, {-0.135, 2.012, 1.522}}, 0.002, no_limit, true},
-          {{side, {-0.6, 2.25, 0.23}}, 0.002, no_limit},
-      },
-      [](const Outcome &outcome) { return outcome.is_good() && outcome.longest_turn <= max_turn; });
+  check_all({
+      {{side, {0.075, 1.841, 1.075}}, 0.002, no_limit, true},
+      {{side, {-0.135, 2.012, 1.522}}, 0.002, no_limit, true},
+      {{side, {-0.6, 2.25, 0.23}}, 0.002, no_limit},
+  });
 }
 
 }  // namespace

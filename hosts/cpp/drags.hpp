@@ -35,7 +35,7 @@ struct Outcome {
   double lag = 0;
   double shortfall = 0, least_shortfall = 0;  // At the end, and in the closest pose there.
 
-  bool is_calm() const { return longest_move <= max_move; }
+  bool is_calm() const { return longest_move <= max_move && longest_turn <= max_turn; }
   bool keeps_up() const { return lag <= max_lag; }
   bool arrives() const { return shortfall <= (least_shortfall < 1e-5 ? 0.001 : least_shortfall + 0.005); }
   bool is_good() const { return is_calm() && keeps_up() && arrives(); }
