@@ -40,7 +40,9 @@
   as far as the targets or the keyed pose do, if that's more. After a jump, or when a target is added
   or taken away, the body may go on moving quickly for a second or two, or five after an absurd jump.
   What the placement does, and the turning of joints that move no target, come on top of that.
-- So a straight limb whose target sets off at full speed falls a few millimeters behind while it
+- A turn counts as a move there, at 8% of that chain for each radian. So while the targets are slow,
+  no joint turns over 0.15 radians in a frame.
+- A straight limb whose target sets off at full speed falls a few millimeters behind while it
   starts to bend. That goes for a pinned foot too, if the root can't shift to spare it.
 - A Follower keeps angles out of the last 15% of their range where it can, so a human's knees bend
   by about 20 degrees during a reach. That fades out as the targets get back to where the keyed pose

@@ -290,6 +290,15 @@ test "an animation that meets its own targets plays without delay" {
   }
 }
 
+test "a keyed twist plays without delay, though it moves no joint" {
+  targets = [hand_at(vec3(0.0, -0.55, 0.0))]
+  var pose = arm().rest_pose(), follower = Follower(arm(), pose, SpeedLimit { ..gentle, turn: 0.5 })
+  for frame in 0..=6 {
+    pose.angles[0].y = 0.3 * F64(frame)
+    expect largest_turn(pose, follower.next(Request { pose, targets }).pose) < 1e-3
+  }
+}
+
 fn swinging_arm(frame: Int) -> Pose {
   swing = F64.sin(F64(frame) / 15.0)
   Pose { shift: zero, angles: [vec3(swing, swing, 0.2), vec3(-1.2 + 0.5 * swing, 0.0, 0.0), zero] }

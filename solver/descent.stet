@@ -231,7 +231,12 @@ fn Descent.model(
   }
 
   for tug in stance.tugs {
-    linkage = @freedoms.linkage(Marker { joint: tug.joint }, stance.frames, motions)
+    linkage = if tug.is_turn {
+      @freedoms.turn_linkage(tug.joint, motions)
+    } else {
+      @freedoms.linkage(Marker { joint: tug.joint }, stance.frames, motions)
+    }
+
     @freedoms.add_tug(edit model, linkage, tug)
   }
 

@@ -4,7 +4,7 @@
 
 import ../rig/skeleton { Pose, Skeleton }
 import ./bounds { SpeedLimit }
-import ./leash { longest_move }
+import ./leash { longest_change }
 import ./marker { Aim, Marker, are_for, total_miss }
 import ./search { thorough_restarts }
 import ./stage { Stage, Stages, markers_of, suit }
@@ -109,7 +109,7 @@ pub fn Detour.new(
 
   halfway = skeleton.frames(start.plus_change(start, end, 0.5))
   goes_around = released.any(marker => marker.move(skeleton, before, halfway) > wide_berth)
-  length = longest_move(skeleton, before, halfway) + longest_move(skeleton, halfway, after)
+  length = longest_change(skeleton, before, halfway) + longest_change(skeleton, halfway, after)
   Detour { start, end, cause: stages[first_stage], released, goes_around, length }
 }
 

@@ -244,6 +244,17 @@ pub fn Freedoms.linkage(self, marker: Marker, frames: [Transform], motions: [Mot
   Linkage { levers }
 }
 
+// Returns the linkage for a small turn of the joint's frame, as a rotation vector.
+pub fn Freedoms.turn_linkage(self, joint: Int, motions: [Motion]) -> Linkage {
+  proved require 0 <= joint < @skeleton.joints.size and motions.size == @size()
+
+  claim @drives(result)
+
+  last = @last_row(joint) else return Linkage { levers: [] }
+  levers = @shape.path(last).map(row => Lever { row, spin: zero, velocity: motions[row].spin })
+  Linkage { levers }
+}
+
 // Returns how far a small step would move the marker.
 pub fn Freedoms.movement(self, linkage: Linkage, step: [F64]) -> Vec3 {
   proved require @drives(linkage) and step.size == @size()

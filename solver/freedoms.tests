@@ -2,6 +2,7 @@ import random
 import ../rig/samples {
   JointCount, arm, arm_elbow, arm_hand, is_near, random_pose, random_skeleton,
 }
+import ./leash { turn_between }
 
 test "only the unlocked angles above a marker are free" {
   skeleton = arm()
@@ -21,6 +22,19 @@ test "a linkage predicts where a small step takes its marker" (seed: Int, size: 
   linkage = freedoms.linkage(marker, frames, freedoms.motions(pose, frames))
   after = marker.value(skeleton, skeleton.frames(freedoms.moved(pose, step)))
   expect is_near(marker.value(skeleton, frames) + freedoms.movement(linkage, step), after, 1e-10)
+}
+
+test "a turn's linkage predicts how a small step turns its joint" (seed: Int, size: JointCount) {
+  var rng = random.new(seed)
+  skeleton = random_skeleton(edit rng, size)
+  (pose, joint) = (random_pose(edit rng, skeleton), rng.below(size))
+  freedoms = Freedoms(skeleton, [Marker { joint: rng.below(size), axis: :x }])
+  step = freedoms.rows.map(_ => 1e-6 * (rng.float() - 0.5))
+
+  frames = skeleton.frames(pose)
+  linkage = freedoms.turn_linkage(joint, freedoms.motions(pose, frames))
+  after = skeleton.frames(freedoms.moved(pose, step))
+  expect is_near(freedoms.movement(linkage, step), turn_between(frames[joint], after[joint]), 1e-10)
 }
 
 test "a spring's energy is right to the second order, even on a straight arm" (seed: Int) {

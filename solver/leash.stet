@@ -1,5 +1,5 @@
-// Keeps every joint near where it was in the last frame. A speed limit can't, since it's on angles,
-// and a spine that turns at a fraction of the limit still flings the head about.
+// Keeps every joint near where it was in the last frame, and facing much the same way. A speed
+// limit can't, since a spine that turns at a fraction of the limit still flings the head about.
 
 import ../rig/geometry { Transform, Vec3 }
 import ../rig/skeleton { Pose, Skeleton }
@@ -12,7 +12,11 @@ pub const brisk_slack = 0.75
 // The pull at full length, which is more than a target's position ever pulls with.
 const full_pull = 2.0
 
-// Ties each joint to its place in `anchors`. The length is in spans, and may be infinite.
+// A bone that twists moves no joint, but it does move the skin. So a turn of a radian counts as a
+// move of this many spans, which is 10 cm on a human.
+const girth = 0.08
+
+// Ties each joint to its frame in `anchors`. The length is in spans, and may be infinite.
 pub data Leash { anchors: List<Transform>, length: F64, slack: F64 = gentle_slack }
 
 // Returns how many spans the joint that moves most is from one list of frames to the other.
@@ -42,17 +46,43 @@ pub fn turn_between(frame: Transform, other: Transform) -> Vec3 {
   other.turn.times(frame.turn.inverse()).to_rotation_vector()
 }
 
+// Returns how many spans the turn from one frame to the other counts as.
+pub fn spans_turned(frame: Transform, other: Transform) -> F64 {
+  girth * turn_between(frame, other).length()
+}
+
+fn longest_turn(before: [Transform], after: [Transform]) -> F64 {
+  require after.size == before.size
+
+  claim every stride: F64 {
+    (result <= stride)
+      == (stride >= 0.0
+        and every joint, frame in before { spans_turned(frame, after[joint]) <= stride })
+  }
+
+  var longest = 0.0
+  for joint, frame in before { longest = max(longest, spans_turned(frame, after[joint])) }
+  longest
+}
+
+// Returns the longest of the joints' moves and turns, in spans.
+pub fn longest_change(skeleton: Skeleton, before: [Transform], after: [Transform]) -> F64 {
+  require after.size == before.size
+
+  max(longest_move(skeleton, before, after), longest_turn(before, after))
+}
+
 // Returns the share of its length that the frames take up.
 pub fn Leash.share_used(self, skeleton: Skeleton, frames: [Transform]) -> F64 {
   require frames.size == @anchors.size
 
-  longest_move(skeleton, @anchors, frames) / @length
+  longest_change(skeleton, @anchors, frames) / @length
 }
 
 pub fn Leash.allows(self, skeleton: Skeleton, frames: [Transform]) -> Bool {
   require frames.size == @anchors.size
 
-  longest_move(skeleton, @anchors, frames) <= @length
+  longest_change(skeleton, @anchors, frames) <= @length
 }
 
 // Whether `after` is within the leash, or hasn't moved at all.
@@ -65,7 +95,15 @@ pub spec fn Leash.holds(self, skeleton: Skeleton, before: Pose, after: Pose) -> 
 
 // What the leash does to a joint that has taken up the slack. As the joint moves on, the cost grows
 // at the rate of the pull, and the pull at the rate of the stiffness.
-pub data Tug { joint: Int, moved: Vec3, cost: F64, pull: F64, stiffness: F64 }
+pub data Tug {
+  joint: Int,
+  // Whether `moved` is a rotation vector. Otherwise it's in spans.
+  is_turn: Bool,
+  moved: Vec3,
+  cost: F64,
+  pull: F64,
+  stiffness: F64,
+}
 
 pub fn Leash.tugs(self, skeleton: Skeleton, frames: [Transform]) -> List<Tug> {
   require frames.size == @anchors.size
@@ -75,13 +113,20 @@ pub fn Leash.tugs(self, skeleton: Skeleton, frames: [Transform]) -> List<Tug> {
   var tugs = List<Tug>()
   for joint, anchor in @anchors {
     moved = (frames[joint].at - anchor.at) / skeleton.span
-    stretch = moved.length() - @slack * @length
-    if not stretch > 0.0 { continue }
-
-    pull = full_pull * (stretch / ((1.0 - @slack) * @length)).powi(2)
-    (cost, stiffness) = (pull * stretch / 3.0, 2.0 * pull / stretch)
-    tugs.push(Tug { joint, moved, cost, pull, stiffness })
+    if @tug(joint, false, moved) is some(tug) { tugs.push(tug) }
+    if @tug(joint, true, turn_between(anchor, frames[joint])) is some(tug) { tugs.push(tug) }
   }
 
   tugs
+}
+
+fn Leash.tug(self, joint: Int, is_turn: Bool, moved: Vec3) -> Tug? {
+  claim if result is some(tug) { tug.joint == joint }
+
+  length = if is_turn { @length / girth } else { @length }
+  stretch = moved.length() - @slack * length
+  if not stretch > 0.0 { return none }
+
+  pull = full_pull * (stretch / ((1.0 - @slack) * length)).powi(2)
+  Tug { joint, is_turn, moved, cost: pull * stretch / 3.0, pull, stiffness: 2.0 * pull / stretch }
 }

@@ -4,10 +4,10 @@ part proofs/pace
 
 import ../rig/skeleton { Pose, Skeleton }
 import ./bounds { Bounds }
-import ./leash { longest_move }
-import ./marker { Aim, are_for, total_miss }
+import ./leash { longest_move, spans_turned }
+import ./marker { Aim, are_for, carriers, total_miss }
 import ./search { Style, search }
-import ./stage { Stage, Stages, suit }
+import ./stage { Stage, Stages, markers_of, suit }
 
 // A stride is the farthest that any joint may move in a frame. It's this many times the pace.
 const stride_per_pace = 6.0
@@ -83,7 +83,7 @@ pub fn Pace.next(
   claim @leads_to(result, skeleton, stages, pose)
   claim every speed: F64 {
     if @is_steady(speed, skeleton, stages, pose)
-        and longest_move(skeleton, skeleton.frames(last_keyed), skeleton.frames(keyed)) <= speed {
+        and keyed_pace(skeleton, stages, last_keyed, keyed) <= speed {
       result.is_under(speed)
     }
   }
@@ -100,7 +100,7 @@ pub fn Pace.next(
   }
 
   keyed_frames = skeleton.frames(keyed)
-  keyed_move = longest_move(skeleton, skeleton.frames(last_keyed), keyed_frames)
+  keyed_move = keyed_pace(skeleton, stages, last_keyed, keyed)
   var relaxing = max(faded(@relaxing), keyed_move)
   for each_stage in paces { relaxing = max(relaxing, each_stage.pace) }
 
@@ -115,6 +115,23 @@ pub fn Pace.next(
   }
 
   Pace { stages: paces, relaxing: capped(relaxing) }
+}
+
+// Returns how far the keyed pose goes from one frame to the next. Only the turns of joints that
+// carry a marker count, since a blink is no reason for the body to hurry.
+pub fn keyed_pace(skeleton: Skeleton, stages: [Stage], last_keyed: Pose, keyed: Pose) -> F64 {
+  proved require suit(stages, skeleton)
+  proved require skeleton.has_joints_of(last_keyed) and skeleton.has_joints_of(keyed)
+
+  (before, after) = (skeleton.frames(last_keyed), skeleton.frames(keyed))
+  var longest = longest_move(skeleton, before, after)
+  for joint, is_carrier in carriers(skeleton, markers_of(stages)) {
+    if is_carrier {
+      longest = max(longest, spans_turned(before[joint], after[joint]))
+    }
+  }
+
+  longest
 }
 
 // Whether each stage's new pace goes by that stage and the earlier ones alone.

@@ -16,3 +16,13 @@ test "the stride is calm again five seconds after any jump" {
 
   expect pace.strides().all(stride => stride == 0.012)
 }
+
+test "a keyed turn only sets the pace if its joint carries a marker" {
+  (skeleton, pose) = (arm(), arm().rest_pose())
+  (joint, is_hurried) = each((0, true), (arm_hand, false))
+  var keyed = copy pose
+  keyed.angles[joint].y = 1.0
+  targets = [Target { joint: arm_hand, position: vec3(0.0, -0.55, 0.0) }]
+  stages = stages_of(targets, skeleton, Transform.identity())
+  expect (Pace().next(skeleton, stages, pose, pose, keyed).strides()[2] > 0.012) == is_hurried
+}

@@ -6,9 +6,9 @@ import ../rig/skeleton { Pose, Skeleton }
 import ./bounds { Bounds, SpeedLimit }
 import ./detour { Detour, Look, any_stage_gains, fewest_frames, improved_stage, is_short }
 import ./freedoms { Habit }
-import ./leash { Leash, longest_move, spans_between, turn_between }
+import ./leash { Leash, spans_between, turn_between }
 import ./marker { Aim, are_for, carriers, is_carried, only_carriers_move, total_miss }
-import ./pace { Pace, lower_ranks_change_no_stride }
+import ./pace { Pace, keyed_pace, lower_ranks_change_no_stride }
 import ./search {
   Outset, Restraint, Style, Turn, keyed_habit, keyed_weight, search, search_afresh, turns_of,
 }
@@ -95,7 +95,7 @@ pub spec fn Trail.is_steady(
 
   not @goes_around(stages)
     and @pace.is_steady(speed, skeleton, stages, @pose)
-    and longest_move(skeleton, skeleton.frames(@keyed else keyed), skeleton.frames(keyed)) <= speed
+    and keyed_pace(skeleton, stages, @keyed else keyed, keyed) <= speed
 }
 
 // Whether the next frame's goals and keyed pose will be compared with these.

@@ -27,6 +27,10 @@ pub proof fn only_carriers_move(
     if is_carried(joint, carries) { identical(frames[index].at, other_frames[index].at) }
   }
 
+  claim every joint, is_carrier in carries {
+    if is_carrier { identical(frames[joint], other_frames[joint]) }
+  }
+
   // From the root down, a carrier hangs from the same frame in both poses, and has the same angles.
   base = Transform { turn: Quat.identity(), at: pose.shift }
   prove every joint in 0..carries.size {
