@@ -74,6 +74,13 @@ void no_bone_spins_about_its_own_length() {
   });
 }
 
+void the_body_stays_calm_while_the_wrist_unwinds() {
+  check_all({
+      {{side, {-0.3, 1.74, 0.21}}, 0.002, scenes::speed_limit, true},
+      {{side, {0.706, 1.465, 0.354}}, 0.002, no_limit, true},
+  });
+}
+
 }  // namespace
 
 int main() {
@@ -84,4 +91,5 @@ int main() {
   the_body_shifts_calmly_to_a_better_stance();
   any_drag_far_along_the_floor_is_calm_and_most_keep_up();
   no_bone_spins_about_its_own_length();
+  the_body_stays_calm_while_the_wrist_unwinds();
 }
