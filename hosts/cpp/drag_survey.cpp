@@ -6,7 +6,7 @@ using namespace drags;
 
 int main() {
   constexpr int count = 200;
-  constexpr Range anywhere{{-0.9, 0.02, 0.15}, {0.8, 2.3, 1.7}}, at_side{side, side};
+  constexpr Range at_side{side, side};
   // README.md rounds each worst lag, so these leave room for that.
   const struct {
     const char *name;

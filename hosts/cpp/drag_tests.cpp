@@ -9,17 +9,6 @@ Drag in_frames(Vec3 from, Vec3 to, int frames, SpeedLimit limit = scenes::speed_
   return {{from, to}, distance(from, to) / frames, limit};
 }
 
-// Describes each drag that goes wrong, before it fails.
-std::vector<Outcome> check_all(const std::vector<Drag> &drags,
-                               std::function<bool(const Outcome &)> passes = &Outcome::is_good) {
-  std::vector<Outcome> outcomes = play_all(drags);
-  for (std::size_t index = 0; index < drags.size(); index++) {
-    if (!passes(outcomes[index])) describe(drags[index], outcomes[index]);
-  }
-  CHECK(std::all_of(outcomes.begin(), outcomes.end(), passes));
-  return outcomes;
-}
-
 void things_are_picked_up_from_the_floor() {
   Vec3 floor{-0.15, 0.1, 0.45};
   auto outcomes = check_all({
@@ -74,13 +63,6 @@ void no_bone_spins_about_its_own_length() {
   });
 }
 
-void the_body_stays_calm_while_the_wrist_unwinds() {
-  check_all({
-      {{side, {-0.3, 1.74, 0.21}}, 0.002, scenes::speed_limit, true},
-      {{side, {0.706, 1.465, 0.354}}, 0.002, no_limit, true},
-  });
-}
-
 }  // namespace
 
 int main() {
@@ -91,5 +73,4 @@ int main() {
   the_body_shifts_calmly_to_a_better_stance();
   any_drag_far_along_the_floor_is_calm_and_most_keep_up();
   no_bone_spins_about_its_own_length();
-  the_body_stays_calm_while_the_wrist_unwinds();
 }

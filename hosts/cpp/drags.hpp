@@ -35,6 +35,14 @@ struct Outcome {
   double lag = 0;
   double shortfall = 0, least_shortfall = 0;  // At the end, and in the closest pose there.
 
+  void add_step(const Solution &before, const Solution &after) {
+    for (std::size_t joint = 0; joint < before.world.size(); joint++) {
+      Transform from = before.world[joint], to = after.world[joint];
+      longest_move = std::max(longest_move, distance(from.at, to.at));
+      longest_turn = std::max(longest_turn, angle_between(from.turn, to.turn));
+    }
+  }
+
   bool is_calm() const { return longest_move <= max_move && longest_turn <= max_turn; }
   bool keeps_up() const { return lag <= max_lag; }
   bool arrives() const { return shortfall <= (least_shortfall < 1e-5 ? 0.001 : least_shortfall + 0.005); }
@@ -88,12 +96,7 @@ inline Outcome play(const Drag &drag) {
     for (Shortfall foot : {after.shortfalls[0], after.shortfalls[1]}) {
       CHECK(foot.distance < 1e-4 && foot.angle < 1e-4);
     }
-    for (std::size_t joint = 0; joint < joints.size(); joint++) {
-      double move = distance(before.world[joint].at, after.world[joint].at);
-      double turn = angle_between(before.world[joint].turn, after.world[joint].turn);
-      outcome.longest_move = std::max(outcome.longest_move, move);
-      outcome.longest_turn = std::max(outcome.longest_turn, turn);
-    }
+    outcome.add_step(before, after);
 
     // The closest pose is slow to find. Its shortfall can't shrink faster than the target moves,
     // which is enough to clear most frames.
@@ -123,12 +126,24 @@ inline std::vector<Outcome> play_all(const std::vector<Drag> &drags) {
   return outcomes;
 }
 
+// Describes each drag that goes wrong, before it fails.
+inline std::vector<Outcome> check_all(const std::vector<Drag> &drags,
+                                      std::function<bool(const Outcome &)> passes = &Outcome::is_good) {
+  std::vector<Outcome> outcomes = play_all(drags);
+  for (std::size_t index = 0; index < drags.size(); index++) {
+    if (!passes(outcomes[index])) describe(drags[index], outcomes[index]);
+  }
+  CHECK(std::all_of(outcomes.begin(), outcomes.end(), passes));
+  return outcomes;
+}
+
 // Places in front of the character.
 constexpr Range low{{-0.6, 0.05, 0.2}, {0.4, 0.6, 0.7}};
 constexpr Range high{{-0.6, 1.4, 0.2}, {0.5, 2.4, 1.0}};
 constexpr Range far{{-0.8, 0.35, 1.1}, {0.7, 1.9, 1.7}};
 constexpr Range far_floor{{-0.6, 0.02, 0.7}, {0.6, 0.35, 1.4}};
 constexpr Range easy{{-0.5, 0.6, 0.3}, {0.2, 1.5, 0.7}};
+constexpr Range anywhere{{-0.9, 0.02, 0.15}, {0.8, 2.3, 1.7}};
 
 // Draws drags from the side through a place in each region, at several speeds and speed limits.
 inline std::vector<Drag> random_drags(int count, std::vector<Range> regions, unsigned seed = 1) {
