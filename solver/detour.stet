@@ -20,7 +20,7 @@ pub table Look | noticeable: F64 | large_gain: F64 | restarts: Int {
 // A stage's miss or a marker has to change by this much to count as changed.
 const least_change = 5e-4
 
-// A detour goes around if a marker has strayed by this many spans halfway through it.
+// A marker strays if it has moved this far halfway through a detour.
 const wide_berth = 0.2
 
 // Any other detour takes this share of a stride each frame, on average.
@@ -79,7 +79,10 @@ pub type Detour {
   // released ones.
   pub readonly cause: Stage,
   released: List<Marker>,
-  // Whether a limb has to swing far from its target. Otherwise the body just shifts behind it.
+  // The released markers that stray. Their goals would only hold the glide back.
+  strays: List<Marker>,
+  // Whether a joint has to swing far from its target. Otherwise the body just shifts behind it,
+  // which may turn it any way.
   pub readonly goes_around: Bool,
   // About how many spans the joint that moves most has to go.
   length: F64,
@@ -108,9 +111,10 @@ pub fn Detour.new(
   released = markers.filter(marker => marker.move(skeleton, before, after) > least_change)
 
   halfway = skeleton.frames(start.plus_change(start, end, 0.5))
-  goes_around = released.any(marker => marker.move(skeleton, before, halfway) > wide_berth)
+  strays = released.filter(marker => marker.move(skeleton, before, halfway) > wide_berth)
+  goes_around = strays.any(marker => marker.axis is none)
   length = longest_change(skeleton, before, halfway) + longest_change(skeleton, halfway, after)
-  Detour { start, end, cause: stages[first_stage], released, goes_around, length }
+  Detour { start, end, cause: stages[first_stage], released, strays, goes_around, length }
 }
 
 // Even with no speed limit, a detour takes this many frames.
@@ -157,6 +161,8 @@ pub fn Detour.advance(edit self, limit: SpeedLimit, stride: F64) -> Pose {
   @start.plus_change(@start, @end, share)
 }
 
+pub fn Detour.has_strays(self) -> Bool { not @strays.is_empty() }
+
 pub fn Detour.is_over(self) -> Bool { @progress >= 1.0 }
 
 // Whether its stage is still there. Otherwise the targets that it lets go of might be giving way to
@@ -186,11 +192,13 @@ pub fn Detour.kept(self, stages: Stages) -> Stages {
   })
 }
 
-// Returns the aims that it lets go of.
-pub fn Detour.dropped(self, stages: Stages) -> List<Aim> {
+// Returns the aims that it lets go of, but can stay near.
+pub fn Detour.wishes(self, stages: Stages) -> List<Aim> {
   claim every skeleton: Skeleton {
     if suit(stages, skeleton) { are_for(result, skeleton) }
   }
 
-  stages.flat_map(stage => stage.aims.filter(aim => @lets_go_of(stage, aim)))
+  stages.flat_map(
+    stage => stage.aims.filter(aim => @lets_go_of(stage, aim) and not @strays.has(aim.marker))
+  )
 }

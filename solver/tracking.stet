@@ -456,7 +456,7 @@ fn Frame.glide(self, previous: Pose, edit detour: Detour) -> Pose {
   }
 
   lead = Habit { pose: waypoint, evenly: lead_weight }
-  @search_from(previous, stages, [lead], detour.dropped(@stages))
+  @search_from(previous, stages, [lead], detour.wishes(@stages))
 }
 
 fn Frame.find_detour(self, pose: Pose, look: Look) -> Detour? {
@@ -478,8 +478,8 @@ fn Frame.find_detour(self, pose: Pose, look: Look) -> Detour? {
   var reached = copy pose, rehearsal = copy detour
   for _ in 0..fewest_frames { reached = brisk.glide(reached, edit rehearsal) }
 
-  // Going around is never worth it for a few millimeters.
-  standard = if detour.goes_around { Look.routine } else { look }
+  // Straying is never worth it for a few millimeters.
+  standard = if detour.has_strays() { Look.routine } else { look }
   _ = try improved_stage(@skeleton, @stages, caught_up, brisk.step(reached, reached), standard)
   detour
 }
