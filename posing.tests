@@ -254,6 +254,21 @@ test "a limb that loses one of its targets doesn't crawl back to the keyed pose"
   expect gaps[0] > 0.15 and gaps[19] < 0.02
 }
 
+test "an arm settles to its keyed pose, however stiff its hand is" {
+  var joints = arm().joints
+  joints[arm_hand].stiffness = each(1.0, 1000.0)
+  pose = Pose { shift: zero, angles: [zero, vec3(-1.5, 0.0, 0.0), zero] }
+  hand = Target { ..hand_at(arm().frames(pose)[arm_hand].at), rank: 1 }
+  elbow = Target { joint: arm_elbow, position: vec3(0.3, -0.15, 0.1) }
+  var shown = solve(arm(), Request { pose, targets: [hand, elbow] }).pose
+  var follower = Follower(Skeleton(joints, locked), shown, gentle)
+  for _ in 0..180 {
+    shown = follower.next(Request { pose, targets: [hand] }).pose
+  }
+
+  expect largest_turn(pose, shown) < 0.01
+}
+
 test "an elbow keeps its side as the hand goes out of reach and comes back" {
   pose = Pose { shift: zero, angles: [vec3(0.0, 0.8, 0.0), vec3(-1.0, 0.0, 0.0), zero] }
   start = arm().frames(pose)
