@@ -269,6 +269,48 @@ test "an arm settles to its keyed pose, however stiff its hand is" {
   expect largest_turn(pose, shown) < 0.01
 }
 
+fn any_stiffness(edit rng: random.Rng) -> F64 { F64.pow(10.0, 12.0 * rng.float() - 6.0) }
+
+test "joints settle to their keyed angles, whatever their stiffnesses" (seed: Int) {
+  var rng = random.new(seed)
+  var joints = List.filled_by(
+    3,
+    index => joint(
+      if index == 0 { none } else { index - 1 },
+      zero,
+      hinge(:z, -2.0, 2.0),
+      any_stiffness(edit rng),
+    ),
+  )
+  joints.push(joint(2, vec3(1.0, 0.0, 0.0), locked, any_stiffness(edit rng)))
+  skeleton = Skeleton(joints, locked)
+
+  // The hinges share a pivot, so the tip is on its target all along.
+  angles = [0.3, -0.1, -0.2, 0.0].map(angle => vec3(0.0, 0.0, angle))
+  var follower =
+    Follower(skeleton, Pose { shift: zero, angles }, SpeedLimit { ..gentle, turn: 0.15 })
+  last = play(edit follower, [Target { joint: 3, position: vec3(1.0, 0.0, 0.0) }], 180)[179]
+  expect largest_turn(skeleton.rest_pose(), last.pose) < 0.01
+}
+
+test "the stiffness of a joint that moves no target makes no difference" (
+  seed: Int,
+  size: JointCount,
+) {
+  var rng = random.new(seed)
+  usual = random_skeleton(edit rng, size)
+  (pose, targets) = (random_pose(edit rng, usual), random_targets(edit rng, usual))
+  request = Request { pose: Pose { ..pose, angles: pose.angles + [zero] }, targets }
+  parent = rng.below(size)
+  poses = [1.0, any_stiffness(edit rng)].map(stiffness => {
+    skeleton = Skeleton(usual.joints + [joint(parent, zero, cube(1.0), stiffness)], usual.travel)
+    var follower = Follower(skeleton, request.pose, gentle)
+    (solve(skeleton, request).pose, follower.next(request).pose)
+  })
+
+  expect poses[0] == poses[1]
+}
+
 test "an elbow keeps its side as the hand goes out of reach and comes back" {
   pose = Pose { shift: zero, angles: [vec3(0.0, 0.8, 0.0), vec3(-1.0, 0.0, 0.0), zero] }
   start = arm().frames(pose)
