@@ -34,6 +34,7 @@
 - Within a rank, positions come first and rotations second. Both come before any lower rank.
 - Ranks are settled within each frame. A lower rank's past pulls can leave the body somewhere from
   which a higher-ranked target that moves takes longer to catch.
+- Stiffness only counts among the joints that move a target, and up to 400,000 times the loosest's.
 - A keyed pose that's past the limits is brought within them, and isn't refused.
 - A joint that moves no target takes its keyed angles. A Follower's speed limit applies to it too.
 - In one of a Follower's frames, no joint moves over 1.2% of the longest chain of bones, or six times

@@ -53,7 +53,6 @@ pub type Skeleton {
   // The length of the longest chain of bones below the root. The solver measures in these, so it
   // does the same in meters as in centimeters.
   pub readonly span: F64,
-  pub readonly greatest_stiffness: F64,
 }
   claim @joints.size > 0 and @travel.is_within(max_length)
   claim every index, joint in @joints {
@@ -104,13 +103,9 @@ export fn Skeleton.new(joints: [Joint], travel: Range) -> Skeleton fails Problem
   if joints.is_empty() { fail :no_joints }
   if not travel.is_within(max_length) { fail :bad_travel }
 
-  var checked = List<Joint>(), greatest_stiffness = 0.0
-  for index, joint in joints {
-    checked.push(check_joint(joint, index))
-    greatest_stiffness = max(greatest_stiffness, joint.stiffness)
-  }
-
-  Skeleton { joints: checked, travel, span: span_of(checked), greatest_stiffness }
+  var checked = List<Joint>()
+  for index, joint in joints { checked.push(check_joint(joint, index)) }
+  Skeleton { joints: checked, travel, span: span_of(checked) }
 }
 
 // These say what a skeleton needs in NOTES.md's own numbers, and share no test with the code.

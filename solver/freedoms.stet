@@ -12,7 +12,7 @@ import ./tree_matrix { Matrix, Shape }
 data Freedom {
   joint: Int?,
   axis: Axis,
-  // As a share of the stiffest joint's. The shift has the root's.
+  // In the unit that `scale_stiffness` chooses. The shift has the root's.
   stiffness: F64,
 }
 
@@ -63,7 +63,25 @@ pub fn Freedoms.new(skeleton: Skeleton, markers: [Marker]) -> Freedoms {
     freedoms.last_rows[index] = last
   }
 
+  freedoms.scale_stiffness()
   freedoms
+}
+
+// A row returns to the keyed pose at a rate that goes by its stiffness, so none may have less than
+// this. Past the greatest, a row could pull a held marker from its place.
+const least_stiffness = 0.025
+const greatest_stiffness = 1e4
+
+// Makes each stiffness a share of the stiffest row's, or of less if the loosest would get too
+// little.
+fn Freedoms.scale_stiffness(edit self) {
+  claim identical(@skeleton, old @skeleton)
+
+  given = @rows.map(row => row.stiffness)
+  (least, greatest) = (given.min() else return, given.max() else return)
+  unit = min(greatest, least / least_stiffness)
+  @rows =
+    @rows.map(row => Freedom { ..row, stiffness: min(row.stiffness / unit, greatest_stiffness) })
 }
 
 // Adds a chain of rows below `above`, and returns the chain's new end.
@@ -72,7 +90,7 @@ fn Freedoms.add(edit self, joint: Int?, axes: [Axis], limits: Range, above: Int?
 
   claim is_below(result, @rows.size) and identical(@skeleton, old @skeleton)
 
-  stiffness = @skeleton.joints[joint else 0].stiffness / @skeleton.greatest_stiffness
+  stiffness = @skeleton.joints[joint else 0].stiffness
   var last = above
   for axis in axes {
     if axis.of(limits.low) == axis.of(limits.high) { continue }
