@@ -356,6 +356,26 @@ test "a keyed twist plays without delay, though it moves no joint" {
   }
 }
 
+// Keys the shoulder by its rotation, as it turns for most of a circle about one axis.
+fn check_keyed_turn(shoulder: Joint, step: Vec3, has_target: Bool) {
+  skeleton = Skeleton([Joint { ..shoulder, limits: cube(2.0 * pi) }] + arm().joints[1..], locked)
+  var follower = Follower(skeleton, skeleton.rest_pose(), gentle)
+  for frame in 0..=100 {
+    var rotations = List.filled(3, Quat.identity())
+    rotations[0] = skeleton.joints[0].rest.times(Quat.from_rotation_vector(step * F64(frame)))
+    pose = skeleton.pose_from_rotations(zero, rotations)
+    keyed = skeleton.frames(pose)[arm_hand]
+    hand = Target { ..hand_at(keyed.at), rotation: keyed.turn }
+    request = Request { pose, targets: if has_target { [hand] } else { List<Target>() } }
+    shortfall = hand.shortfall(follower.next(request).world[arm_hand])
+    expect shortfall.distance < 1e-3 and shortfall.angle < 1e-3
+  }
+}
+
+test "a keyed turn goes on past half a circle, and doesn't spin back" {
+  check_keyed_turn(arm().joints[0], vec3(0.0, 0.05, 0.0), false)
+}
+
 fn swinging_arm(frame: Int) -> Pose {
   swing = F64.sin(F64(frame) / 15.0)
   Pose { shift: zero, angles: [vec3(swing, swing, 0.2), vec3(-1.2 + 0.5 * swing, 0.0, 0.0), zero] }
