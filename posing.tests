@@ -1,6 +1,6 @@
 import math { pi }
 import random
-import ./rig/geometry { Range, Vec3, vec3, zero }
+import ./rig/geometry { Axis, Range, Vec3, vec3, zero }
 import ./rig/skeleton { Joint }
 import ./rig/samples {
   hinge, joint, locked, JointCount, arm, arm_elbow, arm_hand, is_near, random_pose, random_skeleton,
@@ -374,6 +374,13 @@ fn check_keyed_turn(shoulder: Joint, step: Vec3, has_target: Bool) {
 
 test "a keyed turn goes on past half a circle, and doesn't spin back" {
   check_keyed_turn(arm().joints[0], vec3(0.0, 0.05, 0.0), false)
+}
+
+test "any keyed turn within the limits is played as it's keyed" (seed: Int, has_target: Bool) {
+  var rng = random.new(seed)
+  rest = Quat.from_rotation_vector(random_vector(edit rng, cube(2.0)))
+  shoulder = Joint { ..arm().joints[0], rest, twist_axis: Axis.all[rng.below(3)] }
+  check_keyed_turn(shoulder, Axis.all[rng.below(3)].times(0.11 * (rng.float() - 0.5)), has_target)
 }
 
 fn swinging_arm(frame: Int) -> Pose {
