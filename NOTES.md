@@ -36,6 +36,8 @@
   which a higher-ranked target that moves takes longer to catch.
 - Stiffness only counts among the joints that move a target, and up to 400,000 times the loosest's.
 - A keyed pose that's past the limits is brought within them, and isn't refused.
+- A Follower takes a keyed angle a full turn from where it's given, if that's within the limits and
+  nearer to the last frame's. So 179 degrees and then -179 is a turn of 2, where the limits allow 181.
 - A joint that moves no target takes its keyed angles. A Follower's speed limit applies to it too.
 - In one of a Follower's frames, no joint moves over 1.2% of the longest chain of bones, or six times
   as far as the targets or the keyed pose do, if that's more. After a jump, or when a target is added

@@ -117,7 +117,7 @@ spec fn Follower.moves_calmly(self, request: Request, after: Trail) -> Bool {
   require after.is_for(@skeleton)
 
   stages = stages_of(request.targets, @skeleton, request.placement)
-  keyed = Bounds.of(@skeleton).nearest(request.pose)
+  keyed = @trail.keyed_from(@skeleton, request.pose)
   after.remembers(stages, keyed) and every speed: F64 {
     if @trail.is_steady(speed, @skeleton, stages, keyed) {
       after.is_calm(speed)

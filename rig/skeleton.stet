@@ -1,6 +1,6 @@
 // A skeleton, its poses, and where a pose puts each joint.
 
-import math { tau }
+import math { pi, tau }
 import ./geometry {
   Axis, Quat, Range, Transform, Vec3, cube, is_rotation, is_unit, to_unit, without_drift, zero,
 }
@@ -170,19 +170,36 @@ pub fn Joint.rotation(self, angles: Vec3) -> Quat {
   without_drift(@rest.times(Quat.from_rotation_vector(swing)).times(twist))
 }
 
-// Returns the angles for a rotation from the parent's frame, which has a length of 1. Angles that
-// are a full turn apart give the same rotation, so this picks the ones nearest to the limits.
+// Returns the angles for a rotation from the parent's frame, which has a length of 1. Of those that
+// give it, this picks the ones nearest to the limits.
 fn Joint.angles_for(self, rotation: Quat) -> Vec3 {
   turn = @rest.inverse().times(rotation)
   [x, y, z, real] = turn.parts
   twist = @twist_axis.times(2.0 * @twist_axis.of(Vec3 { x, y, z }).atan2(real))
   swing = @swing(turn.times(Quat.from_rotation_vector(-twist)).to_rotation_vector())
 
-  var best = swing + twist
+  @best_alike(swing + twist, angles => @strain(angles))
+}
+
+// Of the angles that give the same rotation and are within the limits, returns the nearest to
+// `last`.
+pub fn Joint.angles_near(self, angles: Vec3, last: Vec3) -> Vec3 {
+  if (angles - last).length() <= pi { return angles }
+  @best_alike(angles, other => if @limits.has(other) {
+    (other - last).length()
+  } else {
+    F64.infinity()
+  })
+}
+
+// Angles that are a full turn apart give the same rotation. Returns the ones that cost least.
+fn Joint.best_alike(self, angles: Vec3, cost: fn(Vec3) -> F64) -> Vec3 {
+  swing = @swing(angles)
+  var best = angles
   for other_swing in [swing, swing - swing.normalize_or_zero() * tau] {
     for turns in [0.0, -1.0, 1.0] {
-      angles = other_swing + twist + @twist_axis.times(turns * tau)
-      if @strain(angles) < @strain(best) { best = angles }
+      other = other_swing + (angles - swing) + @twist_axis.times(turns * tau)
+      if cost(other) < cost(best) { best = other }
     }
   }
 

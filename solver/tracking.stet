@@ -122,6 +122,22 @@ pub fn Trail.turns(
   )
 }
 
+// Returns a keyed pose as the next frame takes it, within the limits. Angles that were worked out
+// from a rotation can jump by a full turn between frames, which mustn't be played as a spin.
+pub fn Trail.keyed_from(self, skeleton: Skeleton, given: Pose) -> Pose {
+  proved require @is_for(skeleton) and skeleton.has_joints_of(given)
+
+  claim skeleton.allows(result)
+
+  (joints, last) = (skeleton.joints, @keyed else @pose)
+  angles = List.filled_by(joints.size, index => {
+    joint = joints[index]
+    joint.angles_near(joint.limits.nearest(given.angles[index]), last.angles[index])
+  })
+
+  Bounds.of(skeleton).nearest(Pose { shift: given.shift, angles })
+}
+
 // Moves on by one frame.
 pub fn Trail.advance(
   edit self,
