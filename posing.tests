@@ -464,6 +464,17 @@ test "a joint that moves no target takes its keyed angles, within the speed limi
   expect List.filled_by(4, _ => follower.next(request).pose.angles[3].z) == [0.1, 0.2, 0.25, 0.25]
 }
 
+test "a limb gets around, though its targets are listed in another order in each frame" {
+  var follower = Follower(clock(), clock().rest_pose(), gentle)
+  for _ in 0..100 {
+    _ = play(edit follower, [trap(2, 0), trap(4, 0)], 1)
+    _ = play(edit follower, [trap(4, 0), trap(2, 0)], 1)
+  }
+
+  last = play(edit follower, [trap(2, 0), trap(4, 0)], 1)[0]
+  expect last.shortfalls.all(shortfall => shortfall.distance < 1e-6)
+}
+
 test "a follower needs a pose and a speed limit that mean something" {
   bad = each(0.0, -1.0, F64.nan())
   expect Follower(arm(), Pose { shift: zero, angles: [] }, gentle) fails :bad_pose
