@@ -475,6 +475,21 @@ test "a limb gets around, though its targets are listed in another order in each
   expect last.shortfalls.all(shortfall => shortfall.distance < 1e-6)
 }
 
+test "the order in which joints' targets are listed makes no difference" (
+  seed: Int,
+  size: JointCount,
+) {
+  var rng = random.new(seed)
+  skeleton = random_skeleton(edit rng, size)
+  (pose, targets) = (random_pose(edit rng, skeleton), random_targets(edit rng, skeleton))
+  var steady = Follower(skeleton, pose, gentle), shuffled = Follower(skeleton, pose, gentle)
+  for _ in 0..4 {
+    places = List.filled_by(size, _ => rng.float())
+    request = Request { pose, targets: targets.sorted_by(target => places[target.joint]) }
+    expect shuffled.next(request).pose == steady.next(Request { pose, targets }).pose
+  }
+}
+
 test "a follower needs a pose and a speed limit that mean something" {
   bad = each(0.0, -1.0, F64.nan())
   expect Follower(arm(), Pose { shift: zero, angles: [] }, gentle) fails :bad_pose
