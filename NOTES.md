@@ -29,6 +29,7 @@
 
 ## Other rules
 - Targets of equal rank share the shortfall.
+- Targets may be listed in any order in each frame, but for those that share a joint and a rank.
 - A pinned foot falls behind if the tool carries the character off faster than the speed limit lets
   it keep up.
 - Within a rank, positions come first and rotations second. Both come before any lower rank.

@@ -70,8 +70,19 @@ fn ranks_of(targets: [Target]) -> List<Int> {
   ranks.reversed()
 }
 
+// A stage is known from frame to frame by its list of markers, so these go in the order of joints.
 fn of_rank(targets: [Target], rank: Int) -> List<Target> {
-  targets.filter(target => target.rank == rank)
+  claim every target in result {
+    any other in targets { identical(other, target) }
+  }
+
+  claim every target in targets {
+    if target.rank == rank {
+      any other in result { identical(other, target) }
+    }
+  }
+
+  targets.filter(target => target.rank == rank).sorted_by(target => target.joint)
 }
 
 fn stage_of(
