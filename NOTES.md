@@ -8,6 +8,13 @@
   each frame, so they may. A wild pull on one hand can twist the body so that the other, as it moves
   on, has to let go and swing around, up to a meter from its target. Rule 3 is taken to be about each
   frame, since ruling this out would take a different way of following. README.md says how often.
+- **May they do that to a pinned foot?** If the tool moves the placement during a wild pull, a leg can
+  be caught straight, and its foot has been seen 5 cm off its pin for almost half a second. That
+  breaks rule 3 as an animator would read it. REVIEWS.md has the case. A cure would keep some slack
+  in a pinned leg, and so cost the hand some of its reach.
+- **Should a joint be able to turn without end?** Limits are taken to be hard stops, even if they span
+  a full turn. So a root with limits of 180 degrees each way spins back when it's keyed past that, and
+  with 360 it does so at 360. The alternative is a joint that wraps, whose angle would then jump.
 
 ## Rules that must always hold
 1. A bone never stretches or shrinks.

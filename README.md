@@ -51,7 +51,8 @@ It prints shortfalls of 0.000, 0.000 and 0.082.
 - **A joint has three angles,** in radians, about the axes of its own frame. The one on
   `twist_axis` twists the limb, and the other two swing it, as one rotation vector. If the tool keeps
   quaternions, `Skeleton::pose_from_rotations` converts them. A joint with a greater `stiffness`
-  takes less of a bend.
+  takes less of a bend. Limits are hard stops, even at a full turn, so turn a character that goes
+  around and around by its `placement`.
 - **The root can shift** within the skeleton's `travel`, which is nothing unless you give one. The
   request's `placement` puts the whole character in the world. Any unit of length will do.
 - **A target** is a position in the world for any joint, with a `rotation` if you like, as for a foot
@@ -60,8 +61,9 @@ It prints shortfalls of 0.000, 0.000 and 0.082.
 
 On the sample human, a followed frame takes about 0.3 ms. While a target is out of reach it takes
 about 1 ms, with 5 to 40 ms now and then to look for a better pose. `solve` takes about 2 ms, or
-15 ms with a target out of reach. Joints that move no target cost little, but the time grows with
-the cube of the longest chain that does.
+15 ms with a target out of reach. With two hands or a rotation out of reach, a followed frame can
+take 5 to 15 ms. Joints that move no target cost little, but the time grows with the cube of the
+longest chain that does.
 
 ## How it works
 
@@ -101,7 +103,11 @@ wildly. So do a foot and a left hand that move while it swings around.
 But a wild pull can twist the body so that a higher-ranked hand that moves is trapped later on. It
 then lets go and swings around. That happens in 1 of 8 clips where the left hand stays in easy
 reach, and puts it 57 cm off, and in 1 of 8 where it goes out of reach, by 1 m. It has made that up
-by the end of each clip. NOTES.md asks whether this may stand.
+by the end of each clip.
+
+That can happen to a pinned foot too, if the tool moves the `placement` during a wild pull. In 160
+such clips, 4 put a foot off its pin that stayed on it with no pull: three by 2 to 5 mm, and one by
+5 cm. Those clips aren't among the tests. NOTES.md asks whether all this may stand.
 
 ## What's proved
 
@@ -129,16 +135,20 @@ rules.stet, and in rig/skeleton.stet. A *span* is the skeleton's longest chain o
   - While a Follower leads a trapped limb to a better pose, it only covers the ranks above that
     limb's. If the limb has to swing around, they're compared with a search that has no leash
     either.
-  - `next` is compared with a search from the same last frame, and not with a whole other clip.
+  - `next` is compared with a search from the same last frame, and not with a whole other clip. So
+    it isn't proved that a pinned foot stays on its pin.
   - It leaves out a joint that's so many spans away that the number overflows.
 - **The speed limit.** A Follower starts from the pose that it was given, brought within the limits.
   In each frame from the first, no angle and no part of the root's shift changes by more than the
   limit.
-- **Slow targets give a slow body,** even with no speed limit. Take any speed from 0.2% of a span to
-  10,000 spans a frame. If the same targets and the keyed pose have kept to it since the Follower
-  started with its targets met, no joint moves over six times as far in a frame. At the least,
-  that's 14.5 mm on a human. It's measured in the character's own frame, and stops at these:
-  - It says nothing while a trapped limb swings around.
+- **Slow targets give a slow body,** even with no speed limit. Say that a Follower started with its
+  targets met, and has had the same ones since. If they and the keyed pose move at most 0.2% of a
+  span in a frame (2.4 mm on a human), no joint moves over 1.2% (14.5 mm) or turns over 0.15 radians.
+  At higher speeds, up to 10,000 spans a frame, both bounds grow in proportion.
+  - Speeds are in the character's own frame, so a pinned foot counts as moving if the placement does.
+  - Turns count too. To be that slow, a target's rotation may turn by 0.002 radians a frame, and a
+    keyed joint that moves a target by 0.025.
+  - It says nothing while a trapped limb swings around. When a limb does that is only tested.
   - While a joint that moves no target is being turned to its keyed angles, it only covers the
     joints on the way from the root to a target.
   - That the body calms down again after a jump is only tested.
@@ -159,12 +169,14 @@ A search that never moved would keep the rules on ranks and speed, so the first 
   search is a local one with restarts, so it can miss the very best pose. On the sample human,
   `solve` ended over 1 cm from the best known for 1 or 2 in 100 random targets, most of which were
   out of reach.
-- A dragged hand keeps up, and a pinned foot stays put over a whole clip, as the sections above say.
+- A dragged hand keeps up, and a pinned foot stays put over a whole clip, as far as the sections
+  above say.
 - The rotations are the right ones for their angles, a scaled quaternion is the same rotation, and
   the arithmetic of rotations and distances is right. The claims share that arithmetic with the
   code, so the C++ tests work it all out again with their own.
 - A target in the world is turned into the right goal in the character's frame. The proof of a slow
   body measures a target's speed by that goal.
+- A Follower plays the keyed animation on time, and settles back to it whatever the stiffnesses.
 - No elbow flips, and motion is smooth well within the speed limit.
 - A trapped limb finds its way out. Of 500 wild drags, 7 ended over 1 cm farther off than `solve`
   does, by up to 11 cm. All 7 ended far across the body, over a meter to the other side.
