@@ -1,0 +1,76 @@
+// Plays whole clips of the human with its feet pinned, and measures how well each rank holds.
+#pragma once
+
+#include "drags.hpp"
+
+namespace clips {
+
+using namespace checks;
+using drags::no_limit;
+using scenes::mix;
+using scenes::ramp;
+
+constexpr double max_foot_slip = 0.001;
+
+// The targets are the two feet, and then any hands, the lowest rank last.
+struct Clip {
+  int frames;
+  std::function<Request(int frame)> request_at;
+  SpeedLimit limit = scenes::speed_limit;
+  Range travel = human::travel;
+};
+
+// Where the placement goes from the origin, how far it turns about y, and in how many frames.
+struct Move {
+  Vec3 to;
+  double turn = 0;
+  int frames = 30;
+
+  Transform at(int frame) const {
+    double share = ramp(frame, 0, frames);
+    return {from_rotation_vector({0, turn * share, 0}), mix({}, to, share)};
+  }
+};
+
+// The placement moves over straight legs, and the root can't shift.
+inline Clip sinking(Move move, SpeedLimit limit = scenes::speed_limit) {
+  auto request_at = [=](int frame) {
+    return Request{human::standing(), scenes::planted_feet(), move.at(frame - 10)};
+  };
+  return {move.frames + 60, request_at, limit, {}};
+}
+
+// Frame 0 is posed alone. Also checks the bones and the limits in every frame.
+inline std::vector<Solution> play(const Clip &clip) {
+  const std::vector<Joint> joints = human::joints();
+  const Skeleton skeleton(joints, clip.travel);
+  std::vector<Solution> solutions{skeleton.solve(clip.request_at(0))};
+  Follower follower(skeleton, solutions[0].pose, clip.limit);
+  for (int frame = 1; frame <= clip.frames; frame++) {
+    Request request = clip.request_at(frame);
+    solutions.push_back(follower.next(request));
+    check_solution(joints, clip.travel, request, solutions.back());
+  }
+  return solutions;
+}
+
+inline double worst_shortfall(const std::vector<Solution> &solutions, int target) {
+  double worst = 0;
+  for (const Solution &solution : solutions) worst = std::max(worst, solution.shortfalls.at(target).distance);
+  return worst;
+}
+
+inline double foot_slip(const std::vector<Solution> &solutions) {
+  return std::max(worst_shortfall(solutions, 0), worst_shortfall(solutions, 1));
+}
+
+// In the world, in one frame.
+inline double longest_move(const std::vector<Solution> &solutions, int joint) {
+  double longest = 0;
+  for (std::size_t frame = 1; frame < solutions.size(); frame++) {
+    longest = std::max(longest, distance(solutions[frame - 1].world[joint].at, solutions[frame].world[joint].at));
+  }
+  return longest;
+}
+
+}  // namespace clips
