@@ -13,8 +13,14 @@ void straight_legs_bend_in_time_as_the_placement_sinks() {
   }
 }
 
+void feet_stay_put_however_the_placement_sinks() {
+  auto slip_in = [](const Clip &clip) { return foot_slip(play(clip)); };
+  for (double slip : map_in_threads(draw(100, any_sinking), slip_in)) CHECK(slip <= max_foot_slip);
+}
+
 }  // namespace
 
 int main() {
   straight_legs_bend_in_time_as_the_placement_sinks();
+  feet_stay_put_however_the_placement_sinks();
 }

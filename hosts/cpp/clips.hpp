@@ -6,6 +6,7 @@
 namespace clips {
 
 using namespace checks;
+using drags::map_in_threads;
 using drags::no_limit;
 using scenes::mix;
 using scenes::ramp;
@@ -71,6 +72,25 @@ inline double longest_move(const std::vector<Solution> &solutions, int joint) {
     longest = std::max(longest, distance(solutions[frame - 1].world[joint].at, solutions[frame].world[joint].at));
   }
   return longest;
+}
+
+inline double between(std::mt19937 &random, double low, double high) {
+  return low + (high - low) * (random() / 0x1p32);
+}
+
+// Half go straight down. The quickest have no speed limit, which would keep the knees from bending.
+inline Clip any_sinking(std::mt19937 &random) {
+  Move move{random_within(random, {{-0.1, -0.35, -0.1}, {0.1, -0.05, 0.1}}), between(random, -0.4, 0.4),
+            int(between(random, 10, 70))};
+  if (random() % 2) move = {{0, move.to.y, 0}, 0, move.frames};
+  return sinking(move, move.frames < 22 || random() % 3 == 0 ? no_limit : scenes::speed_limit);
+}
+
+inline std::vector<Clip> draw(int count, std::function<Clip(std::mt19937 &)> any_clip, unsigned seed = 1) {
+  std::mt19937 random(seed);
+  std::vector<Clip> drawn;
+  for (int index = 0; index < count; index++) drawn.push_back(any_clip(random));
+  return drawn;
 }
 
 }  // namespace clips

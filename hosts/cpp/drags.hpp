@@ -113,18 +113,21 @@ inline Outcome play(const Drag &drag) {
   return outcome;
 }
 
-inline std::vector<Outcome> play_all(const std::vector<Drag> &drags) {
-  std::vector<Outcome> outcomes(drags.size());
+template <typename Item, typename Measure>
+auto map_in_threads(const std::vector<Item> &items, Measure measure) {
+  std::vector<decltype(measure(items[0]))> outcomes(items.size());
   std::atomic<std::size_t> next = 0;
   std::vector<std::thread> threads;
   for (int thread = 0; thread < 4; thread++) {
     threads.emplace_back([&] {
-      for (std::size_t index; (index = next++) < drags.size();) outcomes[index] = play(drags[index]);
+      for (std::size_t index; (index = next++) < items.size();) outcomes[index] = measure(items[index]);
     });
   }
   for (std::thread &thread : threads) thread.join();
   return outcomes;
 }
+
+inline std::vector<Outcome> play_all(const std::vector<Drag> &drags) { return map_in_threads(drags, play); }
 
 // Describes each drag that goes wrong, before it fails.
 inline std::vector<Outcome> check_all(const std::vector<Drag> &drags,
