@@ -54,7 +54,10 @@
 - A turn counts as a move there, at 8% of that chain for each radian. So while the targets are slow,
   no joint turns over 0.15 radians in a frame.
 - A straight limb whose target sets off at full speed falls a few millimeters behind while it
-  starts to bend. That goes for a pinned foot too, if the root can't shift to spare it.
+  starts to bend.
+- A pin is a target that stays where it is in the world, whatever its rank. In a frame in which the
+  placement moves, the body may move and turn twice as far as those bounds say, if a pin needs that.
+  A Follower's first frame has no placement before it, so it doesn't count as moving.
 - A Follower keeps angles out of the last 15% of their range where it can, so a human's knees bend
   by about 20 degrees during a reach. That fades out as the targets get back to where the keyed pose
   meets them. `solve` doesn't do it.

@@ -101,7 +101,13 @@ export fn Follower.next(edit self, request: Request) -> Solution fails Problem {
 
   checked = check_request(@skeleton, request)
   stages = stages_of(checked.targets, @skeleton, checked.placement)
-  @trail.advance(@skeleton, @limit, stages, @trail.keyed_from(@skeleton, checked.pose))
+  @trail.advance(
+    @skeleton,
+    @limit,
+    stages,
+    checked.placement,
+    @trail.keyed_from(@skeleton, checked.pose),
+  )
   proof followed_stages_serve_ranks(old self, checked, @trail.pose)
   describe(@skeleton, checked, @trail.pose)
 }

@@ -107,21 +107,29 @@ fn Follower.turns_without_lower(
   proved require have_joints(request.targets, @skeleton)
 
   stages = stages_of(at_least(request.targets, rank), @skeleton, request.placement)
-  @trail.turns(@skeleton, @limit, stages, goes_around)
+  @trail.turns(@skeleton, @limit, stages, request.placement, goes_around)
 }
 
 // Whether, at any speed that the targets and the keyed pose have kept to, no joint moves over six
-// times as far, or turns to match. That holds even if the speed limit is infinite.
+// times as far, or turns to match, or twelve times if the placement moves. That holds even if the
+// speed limit is infinite.
 spec fn Follower.moves_calmly(self, request: Request, after: Trail) -> Bool {
   require have_joints(request.targets, @skeleton), @skeleton.has_joints_of(request.pose)
   require after.is_for(@skeleton)
 
   stages = stages_of(request.targets, @skeleton, request.placement)
   keyed = @trail.keyed_from(@skeleton, request.pose)
-  after.remembers(stages, keyed) and every speed: F64 {
+  after.remembers(stages, request.placement, keyed) and every speed: F64 {
     if @trail.is_steady(speed, @skeleton, stages, keyed) {
       after.is_calm(speed)
-        and is_stride(@skeleton, stages, keyed, @trail.pose, after.pose, 6.0 * speed)
+        and is_stride(
+          @skeleton,
+          stages,
+          keyed,
+          @trail.pose,
+          after.pose,
+          @trail.steady_stride(speed, request.placement),
+        )
     }
   }
 }

@@ -39,7 +39,7 @@ proof fn followed_stages_serve_ranks(follower: Follower, request: Request, pose:
   require stages_of(request.targets, skeleton, request.placement) returns _
   require every count in 1..=stages.size {
     if every stage in stages[..count] { trail.spares(stage.rank, stages) } {
-      trail.keeps_stages(pose, skeleton, limit, stages, count)
+      trail.keeps_stages(pose, skeleton, limit, stages, request.placement, count)
     }
   }
 
@@ -55,7 +55,7 @@ proof fn followed_stages_serve_ranks(follower: Follower, request: Request, pose:
     if follower.turns_without_lower(request, target.rank, goes_around) returns turns {
       lower_ranks_come_last(request.targets, target, skeleton, request.placement)
       prove every stage in stages[..turns.size] { trail.spares(stage.rank, stages) }
-      prove trail.keeps_stages(pose, skeleton, limit, stages, turns.size)
+      prove trail.keeps_stages(pose, skeleton, limit, stages, request.placement, turns.size)
       prove outset.is_kept_by(pose, skeleton, turns)
       prove outset.is_kept_by(pose, skeleton, turns[..turns.size - 1])
     }

@@ -8,6 +8,7 @@ import ../rig/skeleton { Pose, Skeleton }
 // gains, the more slowly it's made.
 pub const gentle_slack = 0.33
 pub const brisk_slack = 0.75
+const hurried_slack = 0.9
 
 // The pull at full length, which is more than a target's position ever pulls with.
 const full_pull = 2.0
@@ -83,6 +84,22 @@ pub fn Leash.allows(self, skeleton: Skeleton, frames: [Transform]) -> Bool {
   require frames.size == @anchors.size
 
   longest_change(skeleton, @anchors, frames) <= @length
+}
+
+// Returns the leash that a pin may hurry on, when the placement would carry it away.
+pub fn Leash.doubled(self) -> Leash {
+  Leash { anchors: @anchors, length: 2.0 * @length, slack: hurried_slack }
+}
+
+// Returns the leash for whatever comes after a pin that has hurried to these frames. It's slack for
+// as far as the pin had to go, or the body would twist to undo that.
+pub fn Leash.let_out_to(self, skeleton: Skeleton, frames: [Transform]) -> Leash {
+  require frames.size == @anchors.size
+
+  claim identical(result, Leash { ..@doubled(), slack: result.slack })
+
+  long = @doubled()
+  Leash { ..long, slack: long.share_used(skeleton, frames).clamp(gentle_slack, hurried_slack) }
 }
 
 // Whether `after` is within the leash, or hasn't moved at all.

@@ -2,11 +2,12 @@
 
 part proofs/pace
 
+import ../rig/geometry { Transform }
 import ../rig/skeleton { Pose, Skeleton }
 import ./bounds { Bounds }
 import ./leash { longest_move, spans_turned }
 import ./marker { Aim, are_for, carriers, total_miss }
-import ./search { Style, search }
+import ./search { Role, Style, search }
 import ./stage { Stage, Stages, markers_of, suit }
 
 // A stride is the farthest that any joint may move in a frame. It's this many times the pace.
@@ -23,10 +24,19 @@ const greatest_pace = 1e4
 // A pace keeps this share of itself each frame, so that there's time to catch up after a jump.
 const fading = 0.95
 
-pub data StagePace { stage: Stage, pace: F64 }
+pub data StagePace {
+  stage: Stage,
+  pace: F64,
+  // Whether the placement has moved since the last frame, and one of the stage's targets hasn't.
+  is_pin: Bool,
+}
 
 // Each pace is in spans a frame.
-pub type Pace { pub readonly stages: List<StagePace> = [], relaxing: F64 = 0.0 }
+pub type Pace {
+  pub readonly stages: List<StagePace> = [],
+  relaxing: F64 = 0.0,
+  pub readonly placement: Transform? = none,
+}
   claim @is_under(greatest_pace)
 
 pub spec fn Pace.is_under(self, speed: F64) -> Bool {
@@ -72,6 +82,7 @@ pub fn Pace.next(
   self,
   skeleton: Skeleton,
   stages: Stages,
+  placement: Transform,
   pose: Pose,
   last_keyed: Pose,
   keyed: Pose,
@@ -80,7 +91,9 @@ pub fn Pace.next(
   proved require skeleton.has_joints_of(last_keyed) and skeleton.has_joints_of(keyed)
 
   claim result.is_for(skeleton) and result.stages.size == stages.size
-  claim @leads_to(result, skeleton, stages, pose)
+  claim @leads_to(result, skeleton, stages, placement, pose)
+  claim identical(result.placement, some(placement))
+  claim if result.has_pin() { @is_moved_to(placement) }
   claim every speed: F64 {
     if @is_steady(speed, skeleton, stages, pose)
         and keyed_pace(skeleton, stages, last_keyed, keyed) <= speed {
@@ -91,6 +104,7 @@ pub fn Pace.next(
   paces = List.filled_by(stages.size, index => StagePace {
     stage: stages[index],
     pace: capped(@of_last(skeleton, stages[..index + 1], pose)),
+    is_pin: @is_moved_to(placement) and @has_still_target(stages[index]),
   })
 
   prove every speed: F64 {
@@ -114,7 +128,47 @@ pub fn Pace.next(
     relaxing = max(relaxing, total_miss(last.stage.aims, skeleton, keyed_frames))
   }
 
-  Pace { stages: paces, relaxing: capped(relaxing) }
+  Pace { stages: paces, relaxing: capped(relaxing), placement }
+}
+
+// Whether the last frame had another placement.
+pub fn Pace.is_moved_to(self, placement: Transform) -> Bool {
+  @placement is some(last) and last != placement
+}
+
+// Whether any of the stage's targets is where it was in the world.
+fn Pace.has_still_target(self, stage: Stage) -> Bool {
+  @nearest(stage) is some(last) and stage.places.any(place => last.stage.places.has(place))
+}
+
+pub spec fn Pace.has_pin(self) -> Bool {
+  any each_stage in @stages { each_stage.is_pin }
+}
+
+// Returns a role for each stage, which goes by that stage and the earlier ones alone.
+pub fn Pace.roles(self) -> List<Role> {
+  claim @has_roles(result)
+  claim every role in result {
+    if role.may_hurry { @has_pin() }
+  }
+
+  List.filled_by(@stages.size, index => role_of_last(@stages[..index + 1]))
+}
+
+pub spec fn Pace.has_roles(self, roles: [Role]) -> Bool {
+  roles.size == @stages.size
+    and every index, role in roles { identical(role, role_of_last(@stages[..index + 1])) }
+}
+
+fn role_of_last(stages: [StagePace]) -> Role {
+  proved require stages.size > 0
+
+  claim result.may_hurry == stages.any(each_stage => each_stage.is_pin)
+
+  Role {
+    is_pin: stages[stages.size - 1].is_pin,
+    may_hurry: stages.any(each_stage => each_stage.is_pin),
+  }
 }
 
 // Returns how far the keyed pose goes from one frame to the next. Only the turns of joints that
@@ -140,6 +194,7 @@ pub spec fn Pace.leads_to(
   next: Pace,
   skeleton: Skeleton,
   stages: [Stage],
+  placement: Transform,
   pose: Pose,
 ) -> Bool {
   require stages.size <= Size.max_items(), suit(stages, skeleton), skeleton.allows(pose)
@@ -147,6 +202,7 @@ pub spec fn Pace.leads_to(
   next.stages.size == stages.size and every index, each_stage in next.stages {
     identical(each_stage.stage, stages[index])
       and identical(each_stage.pace, capped(@of_last(skeleton, stages[..index + 1], pose)))
+      and each_stage.is_pin == (@is_moved_to(placement) and @has_still_target(stages[index]))
   }
 }
 

@@ -10,7 +10,7 @@ test "the stride is calm again five seconds after any jump" {
   for frame in 0..310 {
     position = if frame == 1 { vec3(far, far, far) } else { vec3(0.0, -0.3, 0.3) }
     stages = stages_of([Target { joint: arm_hand, position }], skeleton, Transform.identity())
-    pace = pace.next(skeleton, stages, pose, pose, pose)
+    pace = pace.next(skeleton, stages, Transform.identity(), pose, pose, pose)
     if frame == 1 { expect pace.strides().all(stride => stride > 1.0) }
   }
 
@@ -24,5 +24,7 @@ test "a keyed turn only sets the pace if its joint carries a marker" {
   keyed.angles[joint].y = 1.0
   targets = [Target { joint: arm_hand, position: vec3(0.0, -0.55, 0.0) }]
   stages = stages_of(targets, skeleton, Transform.identity())
-  expect (Pace().next(skeleton, stages, pose, pose, keyed).strides()[2] > 0.012) == is_hurried
+  expect (Pace().next(skeleton, stages, Transform.identity(), pose, pose, keyed).strides()[2]
+      > 0.012)
+    == is_hurried
 }

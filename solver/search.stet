@@ -8,7 +8,7 @@ import ./bounds { Bounds }
 import ./descent { Grip, Objective, descend }
 import ./freedoms { Habit }
 import ./leash { Leash, brisk_slack, gentle_slack }
-import ./marker { Aim, Marker, are_for, are_held, keeps, total_miss }
+import ./marker { Aim, Marker, are_for, are_held, keeps, max_slip, total_miss }
 import ./stage { Stage, Stages, suit }
 
 pub data Style {
@@ -29,6 +29,7 @@ pub spec fn Style.is_for(self, skeleton: Skeleton, stage_count: Int) -> Bool {
       skeleton.has_joints_of(restraint.drag.pose)
         and restraint.anchors.size == skeleton.joints.size
         and restraint.strides.size > stage_count
+        and restraint.roles.size == stage_count
     }
 }
 
@@ -40,7 +41,19 @@ pub data Restraint {
   // for relaxing. None is shorter than the one before.
   anchors: List<Transform>,
   strides: List<F64>,
+  // One for each stage.
+  roles: List<Role>,
 }
+
+// What a stage may do in a followed frame, because of how it and the earlier ones are moving.
+pub data Role {
+  // Whether it has a target that stays where it is in the world while the placement moves.
+  is_pin: Bool,
+  // Whether it or an earlier stage has. Then its leash is doubled, if the pin needs that.
+  may_hurry: Bool,
+}
+
+pub fn has_hurry(roles: [Role]) -> Bool { roles.any(role => role.may_hurry) }
 
 pub fn Restraint.leash(self, stage: Int) -> Leash {
   require 0 <= stage < @strides.size
@@ -48,15 +61,26 @@ pub fn Restraint.leash(self, stage: Int) -> Leash {
   Leash { anchors: @anchors, length: @strides[stage] }
 }
 
+// Returns the leash that no part of the search breaks.
+pub spec fn Restraint.longest_leash(self) -> Leash {
+  require @roles.size < @strides.size
+
+  if has_hurry(@roles) { @leash(@roles.size).doubled() } else { @leash(@roles.size) }
+}
+
 // The part of a restraint that's one stage's.
-pub data Tether { leash: Leash, drag: Habit }
+pub data Tether { leash: Leash, drag: Habit, role: Role }
+
+spec fn Tether.longest_leash(self) -> Leash {
+  if @role.may_hurry { @leash.doubled() } else { @leash }
+}
 
 // A stage's turn in a search. Nothing in it is about any later stage.
 pub data Turn { aims: List<Aim>, tether: Tether? = none }
 
 pub spec fn Turn.is_for(self, skeleton: Skeleton) -> Bool {
   are_for(@aims, skeleton)
-    and if @tether is some(Tether { leash, drag }) {
+    and if @tether is some(Tether { leash, drag, .. }) {
       leash.anchors.size == skeleton.joints.size and skeleton.has_joints_of(drag.pose)
     }
 }
@@ -100,7 +124,7 @@ pub fn search(
 
   claim bounds.allows(result)
   claim if style.restraint is some(restraint) {
-    restraint.leash(stages.size).holds(skeleton, start, result)
+    restraint.longest_leash().holds(skeleton, start, result)
   }
 
   claim every count in 1..=stages.size {
@@ -112,7 +136,7 @@ pub fn search(
   for index, turn in turns {
     invariant identical(outset.after(skeleton, turns[..index]), some(state.progress()))
     invariant if style.restraint is some(restraint) {
-      restraint.leash(stages.size).holds(skeleton, start, state.pose)
+      restraint.longest_leash().holds(skeleton, start, state.pose)
     }
 
     invariant keeps(state.holds, skeleton, state.pose)
@@ -130,11 +154,17 @@ pub fn search(
 }
 
 pub fn turns_of(stages: [Stage], restraint: Restraint?) -> List<Turn> {
-  proved require if restraint is some(each) { each.strides.size >= stages.size }
+  proved require if restraint is some(each) {
+    each.strides.size >= stages.size and each.roles.size >= stages.size
+  }
 
   List.filled_by(stages.size, index => Turn {
     aims: stages[index].aims,
-    tether: restraint.map(each => Tether { leash: each.leash(index), drag: each.drag }),
+    tether: restraint.map(each => Tether {
+      leash: each.leash(index),
+      drag: each.drag,
+      role: each.roles[index],
+    }),
   })
 }
 
@@ -213,7 +243,7 @@ fn Search.progress(self) -> Progress { Progress { pose: @pose, holds: @holds } }
 fn Search.serve(edit self, turn: Turn) {
   proved require turn.is_for(@skeleton)
 
-  claim if turn.tether is some(tether) { tether.leash.holds(@skeleton, old @pose, @pose) }
+  claim if turn.tether is some(tether) { tether.longest_leash().holds(@skeleton, old @pose, @pose) }
   claim if keeps(old @holds, @skeleton, old @pose) { keeps(@holds, @skeleton, @pose) }
   claim every pose: Pose {
     if keeps(@holds, @skeleton, pose) {
@@ -236,20 +266,68 @@ const reach_to_spare = 0.01
 fn Search.reach(edit self, turn: Turn) {
   proved require turn.is_for(@skeleton)
 
-  claim if turn.tether is some(tether) { tether.leash.holds(@skeleton, old @pose, @pose) }
+  claim if turn.tether is some(tether) { tether.longest_leash().holds(@skeleton, old @pose, @pose) }
 
   objective = Objective { aims: turn.aims, holds: @holds }
   nearby = descend(@skeleton, @bounds, objective, :firm, @pose)
   restarted = @better_by_restarts(objective, nearby)
   best = restarted else nearby
   @pose = if turn.tether is some(tether) {
-    @restrained(objective, tether.leash, tether.drag, best, restarted is not none)
+    @tethered(objective, tether, best, restarted is not none)
   } else {
     best
   }
 }
 
+fn Search.miss(self, aims: [Aim], pose: Pose) -> F64 {
+  proved require are_for(aims, @skeleton) and @bounds.allows(pose)
+
+  total_miss(aims, @skeleton, @skeleton.frames(pose))
+}
+
 // Returns the pose that a stage settles for in this frame, on its way to `best`.
+fn Search.tethered(
+  self,
+  objective: Objective,
+  tether: Tether,
+  best: Pose,
+  is_from_restart: Bool,
+) -> Pose {
+  spec was_held = keeps(@holds, @skeleton, @pose)
+
+  proved require identical(objective.holds, @holds) and objective.is_for(@skeleton)
+  proved require tether.leash.anchors.size == @skeleton.joints.size
+  proved require @skeleton.has_joints_of(tether.drag.pose) and @bounds.allows(best)
+
+  claim @bounds.allows(result) and tether.longest_leash().holds(@skeleton, @pose, result)
+  claim if was_held and keeps(@holds, @skeleton, best) { keeps(@holds, @skeleton, result) }
+
+  leash = @after_hurry(tether.leash, tether.role.may_hurry) else tether.leash
+  calm = @restrained(objective, leash, tether.drag, best, is_from_restart)
+  if not (tether.role.is_pin and tether.role.may_hurry) { return calm }
+
+  // A straight knee has to go a long way to take up the first millimeters of a sinking placement.
+  // A limb that's over a stride from its target isn't pinned there, and can take its time.
+  miss = @miss(objective.aims, calm)
+  if not @miss(objective.aims, best) + max_slip < miss < leash.length { return calm }
+  hurried = @restrained(objective, tether.leash.doubled(), tether.drag, best, is_from_restart)
+  if @miss(objective.aims, hurried) < miss - resolution { hurried } else { calm }
+}
+
+// Returns a longer leash, if a pin has already taken the body past this one.
+fn Search.after_hurry(self, leash: Leash, may_hurry: Bool) -> Leash? {
+  proved require leash.anchors.size == @skeleton.joints.size
+
+  claim if result is some(long) {
+    may_hurry and identical(long, Leash { ..leash.doubled(), slack: long.slack })
+  }
+
+  if not may_hurry { return none }
+  frames = @skeleton.frames(@pose)
+  if leash.allows(@skeleton, frames) { none } else { leash.let_out_to(@skeleton, frames) }
+}
+
+// Returns how far a stage gets toward `best` on one leash.
 fn Search.restrained(
   self,
   objective: Objective,
@@ -277,7 +355,10 @@ fn Search.restrained(
   is_brisk = share_used > gentle_slack and miss < leash.length and @can_overshoot(objective, best)
   leashed = Objective {
     ..objective,
-    leash: Leash { ..leash, slack: if is_brisk { brisk_slack } else { gentle_slack } },
+    leash: Leash {
+      ..leash,
+      slack: if is_brisk { max(leash.slack, brisk_slack) } else { leash.slack },
+    },
     // Drag can keep a straight knee from bending.
     habits: if is_brisk or is_from_restart { [] } else { [drag] },
   }
@@ -365,14 +446,15 @@ fn Search.relax(edit self, style: Style, stage: Int) {
   proved require stage >= 0 and style.is_for(@skeleton, stage)
 
   claim if style.restraint is some(restraint) {
-    restraint.leash(stage).holds(@skeleton, old @pose, @pose)
+    restraint.longest_leash().holds(@skeleton, old @pose, @pose)
   }
 
   // The leash stays slack for as far as the stages had to go, or the body would twist to undo that.
   leash = style.restraint.map(restraint => {
     gentle = restraint.leash(stage)
     share_used = gentle.share_used(@skeleton, @skeleton.frames(@pose))
-    Leash { ..gentle, slack: share_used.clamp(gentle_slack, brisk_slack) }
+    @after_hurry(gentle, has_hurry(restraint.roles))
+      else Leash { ..gentle, slack: share_used.clamp(gentle_slack, brisk_slack) }
   })
 
   objective = Objective { aims: style.wishes, holds: @holds, habits: style.relaxing, leash }

@@ -1,10 +1,17 @@
 // The order in which aims are served.
 
+import ../rig/geometry { Vec3 }
 import ../rig/skeleton { Skeleton }
 import ./marker { Aim, Marker, are_for, are_on }
 
 // The aims of one rank's positions, or else of its rotations.
-pub data Stage { rank: Int, is_for_rotations: Bool, aims: List<Aim> }
+pub data Stage {
+  rank: Int,
+  is_for_rotations: Bool,
+  aims: List<Aim>,
+  // Where its positions are in the world. A stage of rotations has none.
+  places: List<Vec3>,
+}
 
 // The most important comes first.
 pub type Stages = List<Stage>

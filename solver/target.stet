@@ -102,7 +102,8 @@ fn stage_of(
     equals.map(target => target.position_aim(skeleton, placement))
   }
 
-  Stage { rank, is_for_rotations, aims }
+  places = if is_for_rotations { List<Vec3>() } else { equals.map(target => target.position) }
+  Stage { rank, is_for_rotations, aims, places }
 }
 
 // Whether the stage has the target's markers of its own kind.

@@ -2,6 +2,7 @@
 
 part proofs/tracking
 
+import ../rig/geometry { Transform }
 import ../rig/skeleton { Pose, Skeleton }
 import ./bounds { Bounds, SpeedLimit }
 import ./detour { Detour, Look, any_stage_gains, fewest_frames, improved_stage, is_short }
@@ -10,7 +11,8 @@ import ./leash { Leash, spans_between, turn_between }
 import ./marker { Aim, are_for, carriers, is_carried, only_carriers_move, total_miss }
 import ./pace { Pace, keyed_pace, lower_ranks_change_no_stride }
 import ./search {
-  Outset, Restraint, Style, Turn, keyed_habit, keyed_weight, search, search_afresh, turns_of,
+  Outset, Restraint, Role, Style, Turn, has_hurry, keyed_habit, keyed_weight, search, search_afresh,
+  turns_of,
 }
 import ./stage { Stage, Stages, markers_of, suit }
 
@@ -98,9 +100,19 @@ pub spec fn Trail.is_steady(
     and keyed_pace(skeleton, stages, @keyed else keyed, keyed) <= speed
 }
 
-// Whether the next frame's goals and keyed pose will be compared with these.
-pub spec fn Trail.remembers(self, stages: Stages, keyed: Pose) -> Bool {
+// Returns how far a joint may move in a steady frame. That's twice as far if the placement moves.
+pub spec fn Trail.steady_stride(self, speed: F64, placement: Transform) -> F64 {
+  if @pace.placement is some(last) and last != placement {
+    2.0 * (6.0 * speed)
+  } else {
+    6.0 * speed
+  }
+}
+
+// Whether the next frame's goals, placement and keyed pose will be compared with these.
+pub spec fn Trail.remembers(self, stages: Stages, placement: Transform, keyed: Pose) -> Bool {
   identical(@keyed, some(keyed))
+    and identical(@pace.placement, some(placement))
     and @pace.stages.size == stages.size
     and every index, stage in stages { identical(@pace.stages[index].stage, stage) }
 }
@@ -111,15 +123,14 @@ pub fn Trail.turns(
   skeleton: Skeleton,
   limit: SpeedLimit,
   stages: Stages,
+  placement: Transform,
   goes_around: Bool,
 ) -> List<Turn> {
   proved require @is_for(skeleton) and suit(stages, skeleton)
 
-  strides = @pace.next(skeleton, stages, @pose, @pose, @pose).strides()
-  turns_of(
-    stages,
-    restraint_of(skeleton, limit, @pose, if goes_around { unlimited(strides) } else { strides }),
-  )
+  pace = @pace.next(skeleton, stages, placement, @pose, @pose, @pose)
+  strides = if goes_around { unlimited(pace.strides()) } else { pace.strides() }
+  turns_of(stages, restraint_of(skeleton, limit, @pose, strides, pace.roles()))
 }
 
 // Returns a keyed pose as the next frame takes it, within the limits. Angles that were worked out
@@ -144,6 +155,7 @@ pub fn Trail.advance(
   skeleton: Skeleton,
   limit: SpeedLimit,
   stages: Stages,
+  placement: Transform,
   keyed: Pose,
 ) {
   proved require @is_for(skeleton) and limit.is_positive()
@@ -151,27 +163,42 @@ pub fn Trail.advance(
 
   claim @is_for(skeleton) and limit.allows(old @pose, @pose)
   claim if not (old self).goes_around(stages) {
-    is_stride(skeleton, stages, keyed, old @pose, @pose, @pace.strides()[stages.size])
+    is_stride(
+      skeleton,
+      stages,
+      keyed,
+      old @pose,
+      @pose,
+      longest_stride(@pace.strides(), @pace.roles()),
+    )
   }
 
-  claim @remembers(stages, keyed)
+  claim @remembers(stages, placement, keyed)
   claim every speed: F64 {
     if (old self).is_steady(speed, skeleton, stages, keyed) {
-      @is_calm(speed) and is_stride(skeleton, stages, keyed, old @pose, @pose, 6.0 * speed)
+      @is_calm(speed)
+        and is_stride(
+          skeleton,
+          stages,
+          keyed,
+          old @pose,
+          @pose,
+          (old self).steady_stride(speed, placement),
+        )
     }
   }
 
   claim every count in 1..=stages.size {
     if every stage in stages[..count] { (old self).spares(stage.rank, stages) } {
-      (old self).keeps_stages(@pose, skeleton, limit, stages, count)
+      (old self).keeps_stages(@pose, skeleton, limit, stages, placement, count)
     }
   }
 
   spec before = self
   if not @pace.is_still(stages) { @frames_until_rest = frames_to_rest }
   last_keyed = @keyed else keyed
-  @pace = @pace.next(skeleton, stages, @pose, last_keyed, keyed)
-  frame = Frame { skeleton, limit, stages, keyed, strides: @pace.strides() }
+  @pace = @pace.next(skeleton, stages, placement, @pose, last_keyed, keyed)
+  frame = Frame { skeleton, limit, stages, keyed, strides: @pace.strides(), roles: @pace.roles() }
 
   if @detour is some(detour) and not detour.is_needed(stages) { @detour = none }
 
@@ -190,7 +217,7 @@ pub fn Trail.advance(
 
   prove every count in 1..=stages.size {
     if every stage in stages[..count] { before.spares(stage.rank, stages) } {
-      before.keeps_stages(@pose, skeleton, limit, stages, count)
+      before.keeps_stages(@pose, skeleton, limit, stages, placement, count)
     }
   } by {
     a_frame_keeps_its_stages(
@@ -199,9 +226,11 @@ pub fn Trail.advance(
       skeleton,
       limit,
       stages,
+      placement,
       before.keyed else keyed,
       keyed,
       frame.strides,
+      frame.roles,
       count,
     )
   }
@@ -217,11 +246,12 @@ pub spec fn Trail.keeps_stages(
   skeleton: Skeleton,
   limit: SpeedLimit,
   stages: Stages,
+  placement: Transform,
   count: Int,
 ) -> Bool {
   require @is_for(skeleton), limit.is_positive(), suit(stages, skeleton), 0 <= count <= stages.size
 
-  if @turns(skeleton, limit, stages[..count], @goes_around(stages)) returns turns {
+  if @turns(skeleton, limit, stages[..count], placement, @goes_around(stages)) returns turns {
     outset = outset_after(@pose, skeleton, limit)
     every first in 1..=count { outset.is_kept_by(pose, skeleton, turns[..first]) }
   }
@@ -294,13 +324,20 @@ type Frame {
   stages: read Stages,
   keyed: read Pose,
   strides: List<F64>,
+  roles: List<Role>,
 }
   claim @limit.is_positive() and suit(@stages, @skeleton) and @skeleton.has_joints_of(@keyed)
-  claim @strides.size == @stages.size + 1
+  claim @strides.size == @stages.size + 1 and @roles.size == @stages.size
   claim every stride in @strides { stride <= @strides[@stages.size] }
 
+spec fn longest_stride(strides: [F64], roles: [Role]) -> F64 {
+  require roles.size < strides.size
+
+  if has_hurry(roles) { 2.0 * strides[roles.size] } else { strides[roles.size] }
+}
+
 spec fn Frame.keeps_stride(self, before: Pose, after: Pose) -> Bool {
-  is_stride(@skeleton, @stages, @keyed, before, after, @strides[@stages.size])
+  is_stride(@skeleton, @stages, @keyed, before, after, longest_stride(@strides, @roles))
 }
 
 spec fn Frame.may_follow(self, before: Pose, after: Pose) -> Bool {
@@ -323,18 +360,19 @@ fn restraint_of(
   limit: SpeedLimit,
   previous: Pose,
   strides: [F64],
+  roles: [Role],
 ) -> Restraint {
   proved require skeleton.has_joints_of(previous)
 
   drag = Habit { pose: copy previous, evenly: min(full_speed_leverage / limit.turn, max_drag) }
-  Restraint { drag, anchors: skeleton.frames(previous), strides }
+  Restraint { drag, anchors: skeleton.frames(previous), strides, roles }
 }
 
 // Whether `after` has a stage's markers where a search that stops at that stage puts them.
 spec fn Frame.keeps_stage(self, before: Pose, after: Pose, count: Int) -> Bool {
   require @skeleton.allows(before), 0 <= count <= @stages.size
 
-  turns = turns_of(@stages, restraint_of(@skeleton, @limit, before, @strides))
+  turns = turns_of(@stages, restraint_of(@skeleton, @limit, before, @strides, @roles))
   outset_after(before, @skeleton, @limit).is_kept_by(after, @skeleton, turns[..count])
 }
 
@@ -408,7 +446,7 @@ fn Frame.search_from(
   }
 
   Outset { bounds, start, restarts } = outset_after(previous, @skeleton, @limit)
-  restraint = restraint_of(@skeleton, @limit, previous, @strides)
+  restraint = restraint_of(@skeleton, @limit, previous, @strides, @roles)
   solved = search(@skeleton, bounds, stages, start, Style { restarts, relaxing, wishes, restraint })
 
   // These come last, since which joints are idle depends on every rank.

@@ -31,13 +31,14 @@ fn check_slow_targets(seed: Int, size: JointCount) {
   // 9 degrees.
   (speed, max_move) = (0.00165 * skeleton.span, 0.0124 * skeleton.span)
   velocities = targets.map(_ => random_vector(edit rng, cube(1.0)).normalize_or_zero() * speed)
+  placement = Transform.identity()
   var trail = Trail(keyed)
   for _ in 0..40 {
     // Only a limb that has to go around may move faster.
     if trail.detour is some(detour) and detour.goes_around { return }
 
     for index, velocity in velocities { targets[index].position += velocity }
-    trail.advance(skeleton, limit, stages_of(targets, skeleton, Transform.identity()), keyed)
+    trail.advance(skeleton, limit, stages_of(targets, skeleton, placement), placement, keyed)
     before = replace(edit frames, skeleton.frames(trail.pose))
     for joint, frame in frames {
       expect (frame.at - before[joint].at).length() <= max_move

@@ -8,31 +8,41 @@ proof fn a_frame_keeps_its_stages(
   skeleton: Skeleton,
   limit: SpeedLimit,
   stages: Stages,
+  placement: Transform,
   last_keyed: Pose,
   keyed: Pose,
   strides: List<F64>,
+  roles: List<Role>,
   count: Int,
 ) {
-  spec pace = trail.pace.next(skeleton, stages, trail.pose, last_keyed, keyed)
+  spec pace = trail.pace.next(skeleton, stages, placement, trail.pose, last_keyed, keyed)
   spec used = if trail.goes_around(stages) { unlimited(strides) } else { strides }
-  spec all = turns_of(stages, restraint_of(skeleton, limit, trail.pose, used))
+  spec all = turns_of(stages, restraint_of(skeleton, limit, trail.pose, used, roles))
 
   require trail.is_for(skeleton), limit.is_positive(), suit(stages, skeleton)
   require skeleton.has_joints_of(last_keyed), skeleton.has_joints_of(keyed)
-  require trail.pace.next(skeleton, stages, trail.pose, last_keyed, keyed) returns _
-  require pace.has_strides(strides), 1 <= count <= stages.size
+  require trail.pace.next(skeleton, stages, placement, trail.pose, last_keyed, keyed) returns _
+  require pace.has_strides(strides), pace.has_roles(roles), 1 <= count <= stages.size
   require every first in 1..=count {
     outset_after(trail.pose, skeleton, limit).is_kept_by(pose, skeleton, all[..first])
   }
 
-  claim trail.keeps_stages(pose, skeleton, limit, stages, count)
+  claim trail.keeps_stages(pose, skeleton, limit, stages, placement, count)
 
-  if trail.turns(skeleton, limit, stages[..count], trail.goes_around(stages)) returns turns {
-    first = trail.pace.next(skeleton, stages[..count], trail.pose, trail.pose, trail.pose)
+  if trail.turns(
+    skeleton,
+    limit,
+    stages[..count],
+    placement,
+    trail.goes_around(stages),
+  ) returns turns {
+    first =
+      trail.pace.next(skeleton, stages[..count], placement, trail.pose, trail.pose, trail.pose)
     lower_ranks_change_no_stride(
       trail.pace,
       skeleton,
       stages,
+      placement,
       trail.pose,
       pace,
       strides,
@@ -69,7 +79,7 @@ spec fn have_same_markers(aims: [Aim], skeleton: Skeleton, pose: Pose, other: Po
 spec fn Frame.has_turns_of(self, stages: Stages, previous: Pose, count: Int) -> Bool {
   require @skeleton.allows(previous), stages.size == @stages.size, 0 <= count <= stages.size
 
-  restraint = restraint_of(@skeleton, @limit, previous, @strides)
+  restraint = restraint_of(@skeleton, @limit, previous, @strides, @roles)
   identical(turns_of(stages, restraint)[..count], turns_of(@stages, restraint)[..count])
 }
 
@@ -83,7 +93,8 @@ proof fn idle_joints_keep_a_stage(
 ) {
   spec skeleton = frame.skeleton
   spec outset = outset_after(previous, skeleton, frame.limit)
-  spec turns = turns_of(stages, restraint_of(skeleton, frame.limit, previous, frame.strides))
+  spec turns =
+    turns_of(stages, restraint_of(skeleton, frame.limit, previous, frame.strides, frame.roles))
 
   require skeleton.allows(previous), skeleton.has_joints_of(solved), skeleton.has_joints_of(pose)
   require stages.size == frame.stages.size, 1 <= count <= stages.size
