@@ -35,10 +35,40 @@ void the_body_only_hurries_where_a_pin_needs_it() {
   }
 }
 
+void a_reaching_hand_pulls_no_foot_off_its_pin_as_the_placement_moves() {
+  const std::pair<Clip, double> cases[] = {
+      {carrying({0.748, 1.86, 0.763}, {{-0.086, -0.203, 0.033}, 0.7}), 0.189},
+      {carrying({0.2, 1.53, 1.31}, {{-0.1, -0.24, -0.05}, -0.3}), 0.141},
+      {carrying({0.63, 1.66, 1.44}, {{0.14, -0.22, 0.12}}), 0.274},
+      {carrying({0.63, 1.66, 1.44}, {{0.14, -0.22, 0.12}}, no_limit), 0.274},
+  };
+  for (const auto &[clip, last_shortfall] : cases) {
+    std::vector<Solution> solutions = play(clip);
+    CHECK(foot_slip(solutions) <= max_foot_slip);
+    CHECK(solutions.back().shortfalls[2].distance <= last_shortfall);
+  }
+}
+
+void a_lower_ranked_hand_does_not_corner_one_on_a_rail() {
+  const Line rail{{0.4, 1, 0}, {0.4, 1.2, 0.6}};
+  const std::pair<Line, double> cases[] = {
+      {{{0.16, 1.36, -0.21}, {0.62, 1.63, 1.28}}, 0.202},
+      {{{-0.73, 0.38, -0.79}, {1.02, 2, 0.68}}, 0.289},
+  };
+  for (const auto &[pull, last_shortfall] : cases) {
+    std::vector<Solution> solutions = play(sliding(pull, rail, 120));
+    CHECK(foot_slip(solutions) <= max_foot_slip && worst_shortfall(solutions, 2) <= max_hand_loss);
+    CHECK(solutions.back().shortfalls[2].distance <= 0.001);
+    CHECK(solutions.back().shortfalls[3].distance <= last_shortfall);
+  }
+}
+
 }  // namespace
 
 int main() {
   straight_legs_bend_in_time_as_the_placement_sinks();
   feet_stay_put_however_the_placement_sinks();
   the_body_only_hurries_where_a_pin_needs_it();
+  a_reaching_hand_pulls_no_foot_off_its_pin_as_the_placement_moves();
+  a_lower_ranked_hand_does_not_corner_one_on_a_rail();
 }

@@ -11,7 +11,10 @@ using drags::no_limit;
 using scenes::mix;
 using scenes::ramp;
 
-constexpr double max_foot_slip = 0.001;
+constexpr double max_foot_slip = 0.001, max_hand_loss = 0.02;
+
+// How much farther off than in the closest pose the lowest rank may end.
+constexpr double max_last_gap = 0.005;
 
 // The targets are the two feet, and then any hands, the lowest rank last.
 struct Clip {
@@ -39,6 +42,31 @@ inline Clip sinking(Move move, SpeedLimit limit = scenes::speed_limit) {
     return Request{human::standing(), scenes::planted_feet(), move.at(frame - 10)};
   };
   return {move.frames + 60, request_at, limit, {}};
+}
+
+// The right hand reaches for a place, and then the placement moves.
+inline Clip carrying(Vec3 hand, Move move, SpeedLimit limit = scenes::speed_limit) {
+  auto request_at = [=](int frame) {
+    Request request{human::standing(), scenes::planted_feet(), move.at(frame - 120)};
+    request.targets.push_back({human::right_hand, mix(drags::side, hand, ramp(frame, 0, 90)), 0});
+    return request;
+  };
+  return {120 + move.frames + drags::still_frames, request_at, limit};
+}
+
+struct Line {
+  Vec3 from, to;
+};
+
+// The right hand pulls, and then the left, which outranks it, slides along a rail.
+inline Clip sliding(Line pull, Line rail, int frames) {
+  auto request_at = [=](int frame) {
+    Request request{human::standing(), scenes::planted_feet()};
+    request.targets.push_back({human::left_hand, mix(rail.from, rail.to, ramp(frame, 130, 130 + frames)), 1});
+    request.targets.push_back({human::right_hand, mix(pull.from, pull.to, ramp(frame, 0, 120)), 0});
+    return request;
+  };
+  return {130 + frames + drags::still_frames, request_at};
 }
 
 // Frame 0 is posed alone. Also checks the bones and the limits in every frame.
