@@ -63,6 +63,28 @@ void a_lower_ranked_hand_does_not_corner_one_on_a_rail() {
   }
 }
 
+void check_ranks_hold(const std::vector<Clip> &drawn) {
+  for (Cost cost : map_in_threads(drawn, cost_in)) {
+    CHECK(cost.foot_slip <= max_foot_slip);
+    CHECK(cost.hand_loss <= max_hand_loss);
+    CHECK(cost.last_gap <= max_last_gap);
+  }
+}
+
+void feet_stay_put_whatever_the_pull_and_the_placement() {
+  check_ranks_hold(draw(40, any_carrying(high_and_far, 0.15)));
+  check_ranks_hold(draw(16, any_carrying(all_around)));
+}
+
+void a_sliding_hand_keeps_its_rail_whatever_pulls_across_it() {
+  check_ranks_hold(draw(24, any_sliding(across, by_left_hip, left_front)));
+}
+
+void a_lower_rank_in_easy_reach_gives_up_nothing() {
+  auto worst_in = [](const Clip &clip) { return worst_shortfall(play(clip), 2); };
+  for (double worst : map_in_threads(draw(16, any_carrying(drags::easy)), worst_in)) CHECK(worst <= 0.001);
+}
+
 }  // namespace
 
 int main() {
@@ -71,4 +93,7 @@ int main() {
   the_body_only_hurries_where_a_pin_needs_it();
   a_reaching_hand_pulls_no_foot_off_its_pin_as_the_placement_moves();
   a_lower_ranked_hand_does_not_corner_one_on_a_rail();
+  feet_stay_put_whatever_the_pull_and_the_placement();
+  a_sliding_hand_keeps_its_rail_whatever_pulls_across_it();
+  a_lower_rank_in_easy_reach_gives_up_nothing();
 }

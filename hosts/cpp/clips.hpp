@@ -102,6 +102,35 @@ inline double longest_move(const std::vector<Solution> &solutions, int joint) {
   return longest;
 }
 
+// What the lowest rank costs the others, next to the same clip without it, and how it ends itself.
+struct Cost {
+  double foot_slip = 0;  // It's 0 if the feet don't stay put even with no lower rank.
+  double hand_loss = 0;  // The most that a higher-ranked hand is farther off in any frame.
+  double last_gap = 0;   // How much farther off than in the closest pose the lowest rank ends.
+};
+
+inline Cost cost_in(const Clip &clip) {
+  Clip without = clip;
+  without.request_at = [&](int frame) {
+    Request request = clip.request_at(frame);
+    request.targets.pop_back();
+    return request;
+  };
+  const std::vector<Solution> together = play(clip), alone = play(without);
+
+  Cost cost;
+  if (foot_slip(alone) <= max_foot_slip) cost.foot_slip = foot_slip(together);
+  for (int frame = 0; frame <= clip.frames; frame++) {
+    for (std::size_t hand = 2; hand < alone[frame].shortfalls.size(); hand++) {
+      double loss = together[frame].shortfalls[hand].distance - alone[frame].shortfalls[hand].distance;
+      cost.hand_loss = std::max(cost.hand_loss, loss);
+    }
+  }
+  Solution closest = Skeleton(human::joints(), clip.travel).solve(clip.request_at(clip.frames));
+  cost.last_gap = together.back().shortfalls.back().distance - closest.shortfalls.back().distance;
+  return cost;
+}
+
 inline double between(std::mt19937 &random, double low, double high) {
   return low + (high - low) * (random() / 0x1p32);
 }
@@ -112,6 +141,33 @@ inline Clip any_sinking(std::mt19937 &random) {
             int(between(random, 10, 70))};
   if (random() % 2) move = {{0, move.to.y, 0}, 0, move.frames};
   return sinking(move, move.frames < 22 || random() % 3 == 0 ? no_limit : scenes::speed_limit);
+}
+
+// A pull that's high and far straightens the legs, and one across the body winds up the left arm.
+constexpr Range all_around{{-1.5, 0, -1}, {1.5, 2.3, 1.5}};
+constexpr Range high_and_far{{-0.9, 1.3, 0.7}, {1.2, 2.3, 1.6}}, across{{0.6, 1.5, 0.5}, {1.3, 2.2, 1.3}};
+
+// Where the left hand's rail may start and end.
+constexpr Range by_left_hip{{0.3, 0.9, -0.1}, {0.5, 1.1, 0.1}}, left_front{{0.3, 1.1, 0.5}, {0.5, 1.3, 0.7}};
+constexpr Range left_near{{0.1, 0.7, -0.1}, {0.6, 1.5, 0.5}};
+constexpr Range left_easy{{-0.2, 0.6, 0.3}, {0.5, 1.5, 0.7}}, left_far{{-0.7, 0.35, 1.1}, {0.8, 1.9, 1.7}};
+
+inline auto any_carrying(Range pulls, double least_depth = 0) {
+  return [=](std::mt19937 &random) {
+    Vec3 hand = random_within(random, pulls);
+    Move move{random_within(random, {{-0.15, -0.25, -0.15}, {0.15, -least_depth, 0.15}}),
+              between(random, -0.7, 0.7)};
+    return carrying(hand, move, random() % 5 == 0 ? no_limit : scenes::speed_limit);
+  };
+}
+
+// The left hand peaks at 4 to 8 mm a frame, which is 1.5 times its mean speed.
+inline auto any_sliding(Range pulls, Range starts, Range ends) {
+  return [=](std::mt19937 &random) {
+    Line pull{random_within(random, all_around), random_within(random, pulls)};
+    Line rail{random_within(random, starts), random_within(random, ends)};
+    return sliding(pull, rail, std::ceil(1.5 * distance(rail.from, rail.to) / between(random, 0.004, 0.008)));
+  };
 }
 
 inline std::vector<Clip> draw(int count, std::function<Clip(std::mt19937 &)> any_clip, unsigned seed = 1) {

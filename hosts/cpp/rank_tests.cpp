@@ -130,21 +130,18 @@ void moving_targets_lose_nothing_to_a_hand_that_goes_around() {
   }
 }
 
-// A wild right hand can twist the body so that the left, as it moves on, gets trapped and has to go
-// around. NOTES.md asks about that. The feet still lose nothing, and the left hand makes it up.
-void check_moving_hand(Range places, double seconds, double usual_loss) {
+// A wild right hand mustn't twist the body so that the left, as it moves on, gets trapped.
+void check_moving_hand(Range places, double seconds, double max_loss) {
   auto draw = [&](std::mt19937 &random) {
     return Clip{seconds + 3, left_hand_goes_to(random_within(random, places), seconds), wild_pull(random)};
   };
-  int trapped = 0;
   for (Loss loss : losses_in(8, draw)) {
     CHECK(loss.feet < max_slip && loss.left_hand_at_end < max_slip);
-    trapped += loss.left_hand >= usual_loss;
+    CHECK(loss.left_hand < max_loss);
   }
-  CHECK(trapped <= 1);
 }
 
-void a_hand_that_moves_is_seldom_trapped_by_a_wild_one_and_makes_it_up() {
+void a_hand_that_moves_is_not_trapped_by_a_wild_one() {
   check_moving_hand(left_easy, 4, max_slip);
   check_moving_hand(left_far, 6, max_lag);
 }
@@ -155,5 +152,5 @@ int main() {
   a_foot_that_steps_loses_nothing_to_a_wild_hand();
   a_pinned_hand_loses_nothing_to_a_wild_one();
   moving_targets_lose_nothing_to_a_hand_that_goes_around();
-  a_hand_that_moves_is_seldom_trapped_by_a_wild_one_and_makes_it_up();
+  a_hand_that_moves_is_not_trapped_by_a_wild_one();
 }
