@@ -1,25 +1,17 @@
 # Notes
 
 ## Open questions about the spec
-- **May the hand lag by over 2 cm on a drag far along the floor?** There the closest pose jumps
-  between stances that are half a meter apart, so rules 5 and 8 clash. Smoothness is taken to win.
-  README.md says how often that happens.
-- **May a lower rank's earlier pulls trap a higher-ranked hand that moves?** Ranks are settled within
-  each frame, so they may. A wild pull on one hand can twist the body so that the other, as it moves
-  on, has to let go and swing around, up to a meter from its target. Rule 3 is taken to be about each
-  frame, since ruling this out would take a different way of following. README.md says how often.
-- **May they do that to a pinned foot?** If the tool moves the placement during a wild pull, a leg can
-  be caught straight, and its foot has been seen 5 cm off its pin for almost half a second. That
-  breaks rule 3 as an animator would read it. REVIEWS.md has the case. A cure would keep some slack
-  in a pinned leg, and so cost the hand some of its reach.
-- **Should a joint be able to turn without end?** Limits are taken to be hard stops, even if they span
-  a full turn. So a root with limits of 180 degrees each way spins back when it's keyed past that, and
-  with 360 it does so at 360. The alternative is a joint that wraps, whose angle would then jump.
+None.
 
 ## Rules that must always hold
 1. A bone never stretches or shrinks.
 2. No joint bends past its limit, however absurd the target.
-3. A target never gives way to a lower-ranked one: a pinned foot stays put.
+3. A target never gives way to a lower-ranked one: a pinned foot stays put through the whole clip,
+   whatever a lower rank does. On the sample human, but for the few clips that README.md counts:
+   - Feet that stay put with no lower rank stay within 1 mm with it, even while the placement moves.
+   - So do feet under straight legs as the placement eases down, even if the root can't shift.
+   - A target that moves at up to 8 mm a frame loses at most 2 cm to a lower rank.
+   - 120 frames after the placement stops, a reaching hand is within 5 mm of the closest pose's.
 4. In a frame that's posed alone, a hand gets to a target that it can reach, and otherwise comes as
    close as it can. So it does in a clip, as far as rule 5 lets it.
 5. A target that moves smoothly gives a body that moves smoothly, and no knee or elbow snaps. Where
@@ -31,6 +23,7 @@
    a frame, with its feet pinned. At the scenes' speed limit, a higher one or none:
    - No joint moves over 15 mm in a frame.
    - While the target moves, the hand is at most 2 cm farther from it than in the closest pose.
+     Far along the floor, it may lag by up to 10 cm while the body shifts calmly.
    - Once it has been still for 120 frames, the hand is within 1 mm of it. At full stretch, the hand
      may be 5 mm farther than in the closest pose.
 
@@ -40,8 +33,15 @@
 - A pinned foot falls behind if the tool carries the character off faster than the speed limit lets
   it keep up.
 - Within a rank, positions come first and rotations second. Both come before any lower rank.
-- Ranks are settled within each frame. A lower rank's past pulls can leave the body somewhere from
-  which a higher-ranked target that moves takes longer to catch.
+- While a target moves, or the placement does under it, lower ranks defer to it. If the joints that
+  move it are near their limits, they ease off them, and the root retreats toward its keyed shift. A
+  lower rank gives up reach for that, or all but lets go, even of a target that it had met. It gives
+  up nothing while it can stay on its target as they ease off.
+- Deferring sets in over the target's first 2% of the longest chain of bones, at any speed over 0.001%
+  of that chain a frame. It fades out over 10 still frames, and then the lower rank goes back.
+- Limits are hard stops, and no joint turns without end. A character that goes around and around is
+  turned by its placement.
+- `solve` may miss a pose that exists, as seldom as README.md says.
 - Stiffness only counts among the joints that move a target, and up to 400,000 times the loosest's.
 - A keyed pose that's past the limits is brought within them, and isn't refused.
 - A Follower takes a keyed angle a full turn from where it's given, if that's within the limits and

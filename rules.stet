@@ -89,7 +89,8 @@ fn turns_without_lower(skeleton: Skeleton, request: Request, rank: Int) -> List<
 spec fn Follower.serves_ranks(self, request: Request, pose: Pose) -> Bool {
   stages = stages_of(request.targets, @skeleton, request.placement)
   outset = outset_after(@trail.pose, @skeleton, @limit)
-  have_joints(request.targets, @skeleton) and every target in request.targets {
+  is_fit = have_joints(request.targets, @skeleton) and @skeleton.has_joints_of(request.pose)
+  is_fit and every target in request.targets {
     if @trail.spares(target.rank, stages) {
       if @turns_without_lower(request, target.rank, @trail.goes_around(stages)) returns turns {
         target.is_served(pose, @skeleton, outset, turns)
@@ -104,10 +105,11 @@ fn Follower.turns_without_lower(
   rank: Int,
   goes_around: Bool,
 ) -> List<Turn> {
-  proved require have_joints(request.targets, @skeleton)
+  proved require have_joints(request.targets, @skeleton) and @skeleton.has_joints_of(request.pose)
 
   stages = stages_of(at_least(request.targets, rank), @skeleton, request.placement)
-  @trail.turns(@skeleton, @limit, stages, request.placement, goes_around)
+  keyed = @trail.keyed_from(@skeleton, request.pose)
+  @trail.turns(@skeleton, @limit, stages, request.placement, keyed, goes_around)
 }
 
 // Whether, at any speed that the targets and the keyed pose have kept to, no joint moves over six

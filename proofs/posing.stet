@@ -35,11 +35,19 @@ proof fn followed_stages_serve_ranks(follower: Follower, request: Request, pose:
   spec outset = outset_after(trail.pose, skeleton, limit)
   spec goes_around = trail.goes_around(stages)
 
-  require have_joints(request.targets, skeleton)
+  require have_joints(request.targets, skeleton), skeleton.has_joints_of(request.pose)
   require stages_of(request.targets, skeleton, request.placement) returns _
   require every count in 1..=stages.size {
     if every stage in stages[..count] { trail.spares(stage.rank, stages) } {
-      trail.keeps_stages(pose, skeleton, limit, stages, request.placement, count)
+      trail.keeps_stages(
+        pose,
+        skeleton,
+        limit,
+        stages,
+        request.placement,
+        trail.keyed_from(skeleton, request.pose),
+        count,
+      )
     }
   }
 
@@ -55,7 +63,15 @@ proof fn followed_stages_serve_ranks(follower: Follower, request: Request, pose:
     if follower.turns_without_lower(request, target.rank, goes_around) returns turns {
       lower_ranks_come_last(request.targets, target, skeleton, request.placement)
       prove every stage in stages[..turns.size] { trail.spares(stage.rank, stages) }
-      prove trail.keeps_stages(pose, skeleton, limit, stages, request.placement, turns.size)
+      prove trail.keeps_stages(
+        pose,
+        skeleton,
+        limit,
+        stages,
+        request.placement,
+        trail.keyed_from(skeleton, request.pose),
+        turns.size,
+      )
       prove outset.is_kept_by(pose, skeleton, turns)
       prove outset.is_kept_by(pose, skeleton, turns[..turns.size - 1])
     }

@@ -123,9 +123,21 @@ fn Freedoms.gaps(self, pose: Pose, other: Pose) -> List<F64> {
 
 // A pose to stay near. Each row is drawn to it by a spring, whose weight has one part that's
 // multiplied by the row's stiffness, and one that isn't.
-pub data Habit { pose: Pose, by_stiffness: F64 = 0.0, evenly: F64 = 0.0 }
+pub data Habit {
+  pose: Pose,
+  by_stiffness: F64 = 0.0,
+  evenly: F64 = 0.0,
+  // What the root's shift gets on top of those.
+  on_shift: F64 = 0.0,
+  // Which joints it draws, if not all.
+  joints: List<Bool>? = none,
+}
 
-fn Habit.weight(self, row: Freedom) -> F64 { @by_stiffness * row.stiffness + @evenly }
+fn Habit.weight(self, row: Freedom) -> F64 {
+  weight = @by_stiffness * row.stiffness + @evenly
+  joint = row.joint else return weight + @on_shift
+  if @joints is some(joints) and joints.get(joint) != some(true) { 0.0 } else { weight }
+}
 
 pub fn Freedoms.habit_cost(self, habit: Habit, pose: Pose) -> F64 {
   proved require @skeleton.has_joints_of(pose) and @skeleton.has_joints_of(habit.pose)

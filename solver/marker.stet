@@ -143,3 +143,25 @@ pub fn total_miss(aims: [Aim], skeleton: Skeleton, frames: [Transform]) -> F64 {
   cost = aims.sum(aim => aim.marker.cost(aim.miss(skeleton, frames)))
   (cost * (cost + 2.0)).sqrt()
 }
+
+// A body is fully at work once the keyed pose misses its targets by this many spans.
+pub const full_effort = 0.3
+
+// Returns how far the goal that moves most is from one list to the other.
+pub fn goal_move(before: [Aim], after: [Aim]) -> F64 {
+  require after.size == before.size
+
+  claim every speed: F64 {
+    if speed >= 0.0
+        and every index, aim in after { (aim.goal - before[index].goal).length() <= speed } {
+      result <= speed
+    }
+  }
+
+  var longest = 0.0
+  for index, aim in after {
+    longest = max(longest, (aim.goal - before[index].goal).length())
+  }
+
+  longest
+}

@@ -5,8 +5,10 @@ part proofs/pace
 import ../rig/geometry { Transform }
 import ../rig/skeleton { Pose, Skeleton }
 import ./bounds { Bounds }
+import ./course { Course }
+import ./deference { Deference }
 import ./leash { longest_move, spans_turned }
-import ./marker { Aim, are_for, carriers, total_miss }
+import ./marker { are_for, carriers, full_effort, goal_move, total_miss }
 import ./search { Role, Style, search }
 import ./stage { Stage, Stages, markers_of, suit }
 
@@ -29,7 +31,8 @@ pub data StagePace {
   pace: F64,
   // Whether the placement has moved since the last frame, and one of the stage's targets hasn't.
   is_pin: Bool,
-}
+  course: Course,
+} where course.origin.size == stage.aims.size
 
 // Each pace is in spans a frame.
 pub type Pace {
@@ -105,6 +108,7 @@ pub fn Pace.next(
     stage: stages[index],
     pace: capped(@of_last(skeleton, stages[..index + 1], pose)),
     is_pin: @is_moved_to(placement) and @has_still_target(stages[index]),
+    course: @course_of(stages[index]),
   })
 
   prove every speed: F64 {
@@ -141,34 +145,64 @@ fn Pace.has_still_target(self, stage: Stage) -> Bool {
   @nearest(stage) is some(last) and stage.places.any(place => last.stage.places.has(place))
 }
 
+fn Pace.course_of(self, stage: Stage) -> Course {
+  claim result.origin.size == stage.aims.size
+
+  last = @nearest(stage) else return Course(stage.aims)
+  last.course.next(last.stage.aims, stage.aims)
+}
+
 pub spec fn Pace.has_pin(self) -> Bool {
   any each_stage in @stages { each_stage.is_pin }
 }
 
 // Returns a role for each stage, which goes by that stage and the earlier ones alone.
-pub fn Pace.roles(self) -> List<Role> {
-  claim @has_roles(result)
+pub fn Pace.roles(self, skeleton: Skeleton, keyed: Pose) -> List<Role> {
+  proved require @is_for(skeleton) and skeleton.has_joints_of(keyed)
+
+  claim @has_roles(result, skeleton, keyed) and every role in result { role.is_for(skeleton) }
   claim every role in result {
     if role.may_hurry { @has_pin() }
   }
 
-  List.filled_by(@stages.size, index => role_of_last(@stages[..index + 1]))
+  List.filled_by(@stages.size, index => role_of_last(@stages[..index + 1], skeleton, keyed))
 }
 
-pub spec fn Pace.has_roles(self, roles: [Role]) -> Bool {
-  roles.size == @stages.size
-    and every index, role in roles { identical(role, role_of_last(@stages[..index + 1])) }
+pub spec fn Pace.has_roles(self, roles: [Role], skeleton: Skeleton, keyed: Pose) -> Bool {
+  require @is_for(skeleton), skeleton.has_joints_of(keyed)
+
+  roles.size == @stages.size and every index, role in roles {
+    identical(role, role_of_last(@stages[..index + 1], skeleton, keyed))
+  }
 }
 
-fn role_of_last(stages: [StagePace]) -> Role {
-  proved require stages.size > 0
+fn role_of_last(stages: [StagePace], skeleton: Skeleton, keyed: Pose) -> Role {
+  proved require stages.size > 0 and skeleton.has_joints_of(keyed)
+  proved require every each_stage in stages { are_for(each_stage.stage.aims, skeleton) }
 
+  claim result.is_for(skeleton)
   claim result.may_hurry == stages.any(each_stage => each_stage.is_pin)
 
   Role {
     is_pin: stages[stages.size - 1].is_pin,
     may_hurry: stages.any(each_stage => each_stage.is_pin),
+    deference: deference_of_last(stages, skeleton, keyed),
   }
+}
+
+// A stage that the keyed pose meets asks nothing of the body, and so has nothing to give up.
+fn deference_of_last(stages: [StagePace], skeleton: Skeleton, keyed: Pose) -> Deference? {
+  proved require stages.size > 0 and skeleton.has_joints_of(keyed)
+  proved require every each_stage in stages { are_for(each_stage.stage.aims, skeleton) }
+
+  claim if result is some(deference) { deference.is_for(skeleton) }
+
+  stage = stages[stages.size - 1].stage
+  moving = stages.filter(other => other.stage.rank > stage.rank and other.course.headway() > 0.0)
+  headway = try moving.map(other => other.course.headway()).max()
+  effort = min(total_miss(stage.aims, skeleton, skeleton.frames(keyed)) / full_effort, 1.0)
+  carries = carriers(skeleton, markers_of(moving.map(other => other.stage)))
+  Deference { share: headway * effort, carries, keyed_shift: keyed.shift }
 }
 
 // Returns how far the keyed pose goes from one frame to the next. Only the turns of joints that
@@ -203,6 +237,7 @@ pub spec fn Pace.leads_to(
     identical(each_stage.stage, stages[index])
       and identical(each_stage.pace, capped(@of_last(skeleton, stages[..index + 1], pose)))
       and each_stage.is_pin == (@is_moved_to(placement) and @has_still_target(stages[index]))
+      and identical(each_stage.course, @course_of(stages[index]))
   }
 }
 
@@ -316,24 +351,6 @@ fn jump_of_new(skeleton: Skeleton, stages: [Stage], pose: Pose) -> F64 {
   var longest = 0.0
   for aim in stages[stages.size - 1].aims {
     longest = max(longest, aim.miss(skeleton, before).length() - aim.miss(skeleton, after).length())
-  }
-
-  longest
-}
-
-fn goal_move(before: [Aim], after: [Aim]) -> F64 {
-  require after.size == before.size
-
-  claim every speed: F64 {
-    if speed >= 0.0
-        and every index, aim in after { (aim.goal - before[index].goal).length() <= speed } {
-      result <= speed
-    }
-  }
-
-  var longest = 0.0
-  for index, aim in after {
-    longest = max(longest, (aim.goal - before[index].goal).length())
   }
 
   longest

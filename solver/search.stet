@@ -1,10 +1,13 @@
 // Serves the targets one rank at a time. Each stage gets its markers as near to their goals as it
 // can, and every later stage has to hold them there. What freedom is left goes to the keyed pose.
 
+part proofs/search
+
 import random
 import ../rig/geometry { Transform }
 import ../rig/skeleton { Pose, Skeleton }
 import ./bounds { Bounds }
+import ./deference { Deference }
 import ./descent { Grip, Objective, descend }
 import ./freedoms { Habit }
 import ./leash { Leash, brisk_slack, gentle_slack }
@@ -30,6 +33,7 @@ pub spec fn Style.is_for(self, skeleton: Skeleton, stage_count: Int) -> Bool {
         and restraint.anchors.size == skeleton.joints.size
         and restraint.strides.size > stage_count
         and restraint.roles.size == stage_count
+        and every role in restraint.roles { role.is_for(skeleton) }
     }
 }
 
@@ -51,6 +55,12 @@ pub data Role {
   is_pin: Bool,
   // Whether it or an earlier stage has. Then its leash is doubled, if the pin needs that.
   may_hurry: Bool,
+  // It has none while every higher rank is at rest.
+  deference: Deference?,
+}
+
+pub spec fn Role.is_for(self, skeleton: Skeleton) -> Bool {
+  if @deference is some(deference) { deference.is_for(skeleton) }
 }
 
 pub fn has_hurry(roles: [Role]) -> Bool { roles.any(role => role.may_hurry) }
@@ -80,9 +90,22 @@ pub data Turn { aims: List<Aim>, tether: Tether? = none }
 
 pub spec fn Turn.is_for(self, skeleton: Skeleton) -> Bool {
   are_for(@aims, skeleton)
-    and if @tether is some(Tether { leash, drag, .. }) {
-      leash.anchors.size == skeleton.joints.size and skeleton.has_joints_of(drag.pose)
+    and if @tether is some(Tether { leash, drag, role }) {
+      leash.anchors.size == skeleton.joints.size
+        and skeleton.has_joints_of(drag.pose)
+        and role.is_for(skeleton)
     }
+}
+
+// Returns the habit that makes room for the higher ranks, if they need any.
+fn Turn.room_making(self, skeleton: Skeleton) -> Habit? {
+  proved require @is_for(skeleton)
+
+  claim if result is some(habit) { skeleton.has_joints_of(habit.pose) }
+
+  tether = try @tether
+  deference = try tether.role.deference
+  deference.habit(skeleton, tether.drag.pose)
 }
 
 // The keyed pose pulls gently, so that it barely stretches the holds.
@@ -146,10 +169,14 @@ pub fn search(
       }
     }
 
+    spec before = state.pose
     state.serve(turn)
+    proof a_turn_keeps_the_longest_leash(
+      skeleton, stages, style.restraint, index, start, before, state.pose,
+    )
   }
 
-  state.relax(style, stages.size)
+  state.relax(style, turns)
   state.pose
 }
 
@@ -268,6 +295,11 @@ fn Search.reach(edit self, turn: Turn) {
 
   claim if turn.tether is some(tether) { tether.longest_leash().holds(@skeleton, old @pose, @pose) }
 
+  if @giving_way(turn) is some(pose) {
+    @pose = pose
+    return
+  }
+
   objective = Objective { aims: turn.aims, holds: @holds }
   nearby = descend(@skeleton, @bounds, objective, :firm, @pose)
   restarted = @better_by_restarts(objective, nearby)
@@ -277,6 +309,29 @@ fn Search.reach(edit self, turn: Turn) {
   } else {
     best
   }
+}
+
+// A stage that gets within this many spans of its goals while it makes room has no need to give
+// way.
+const near_enough = 3e-4
+
+// Returns the pose in which the stage gives up some reach to make room for the higher ranks, or
+// none if it needn't. The more that a joint does for the stage's aims, the less that joint gives.
+fn Search.giving_way(self, turn: Turn) -> Pose? {
+  proved require turn.is_for(@skeleton)
+
+  claim if result is some(pose) {
+    @bounds.allows(pose)
+      and (if turn.tether is some(tether) { tether.longest_leash().holds(@skeleton, @pose, pose) })
+      and if keeps(@holds, @skeleton, @pose) { keeps(@holds, @skeleton, pose) }
+  }
+
+  tether = try turn.tether
+  habits: List<Habit> = [try turn.room_making(@skeleton), tether.drag]
+  leash = @after_hurry(tether.leash, tether.role.may_hurry) else tether.leash
+  objective = Objective { aims: turn.aims, holds: @holds, habits, leash }
+  pose = descend(@skeleton, @bounds, objective, :firm, @pose)
+  if @miss(turn.aims, pose) > near_enough { pose } else { none }
 }
 
 fn Search.miss(self, aims: [Aim], pose: Pose) -> F64 {
@@ -442,8 +497,9 @@ fn Search.hold(edit self, aims: [Aim]) {
   @holds.append(aims.map(aim => Aim { ..aim, goal: aim.marker.value(@skeleton, frames) }))
 }
 
-fn Search.relax(edit self, style: Style, stage: Int) {
-  proved require stage >= 0 and style.is_for(@skeleton, stage)
+fn Search.relax(edit self, style: Style, turns: [Turn]) {
+  proved require style.is_for(@skeleton, turns.size)
+    and every turn in turns { turn.is_for(@skeleton) }
 
   claim if style.restraint is some(restraint) {
     restraint.longest_leash().holds(@skeleton, old @pose, @pose)
@@ -451,12 +507,23 @@ fn Search.relax(edit self, style: Style, stage: Int) {
 
   // The leash stays slack for as far as the stages had to go, or the body would twist to undo that.
   leash = style.restraint.map(restraint => {
-    gentle = restraint.leash(stage)
+    gentle = restraint.leash(turns.size)
     share_used = gentle.share_used(@skeleton, @skeleton.frames(@pose))
     @after_hurry(gentle, has_hurry(restraint.roles))
       else Leash { ..gentle, slack: share_used.clamp(gentle_slack, brisk_slack) }
   })
 
-  objective = Objective { aims: style.wishes, holds: @holds, habits: style.relaxing, leash }
+  // If a stage gave way, easing back to the last frame's pose would take away the room that it
+  // made.
+  var habits = copy style.relaxing
+  for turn in turns {
+    invariant every habit in habits { @skeleton.has_joints_of(habit.pose) }
+
+    if turn.room_making(@skeleton) is some(habit) and @miss(turn.aims, @pose) > near_enough {
+      habits.push(habit)
+    }
+  }
+
+  objective = Objective { aims: style.wishes, holds: @holds, habits, leash }
   @pose = descend(@skeleton, @bounds, objective, :firm, @pose)
 }

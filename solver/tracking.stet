@@ -8,11 +8,11 @@ import ./bounds { Bounds, SpeedLimit }
 import ./detour { Detour, Look, any_stage_gains, fewest_frames, improved_stage, is_short }
 import ./freedoms { Habit }
 import ./leash { Leash, spans_between, turn_between }
-import ./marker { Aim, are_for, carriers, is_carried, only_carriers_move, total_miss }
+import ./marker { Aim, are_for, carriers, full_effort, is_carried, only_carriers_move, total_miss }
 import ./pace { Pace, keyed_pace, lower_ranks_change_no_stride }
 import ./search {
-  Outset, Restraint, Role, Style, Turn, has_hurry, keyed_habit, keyed_weight, search, search_afresh,
-  turns_of,
+  Outset, Restraint, Role, Style, Turn, doubling_keeps_order, has_hurry, keyed_habit, keyed_weight,
+  search, search_afresh, turns_of,
 }
 import ./stage { Stage, Stages, markers_of, suit }
 
@@ -30,11 +30,9 @@ const full_speed_gap = 1.2
 const loose_joint_gap = 0.1
 
 // A body that's at work keeps its angles out of this share of their range, at each end, where it
-// can. That bends a human's knees by about 20 degrees. It's fully at work once the keyed pose
-// misses the targets by `full_effort` spans.
+// can. That bends a human's knees by about 20 degrees.
 const cushion_share = 0.15
 const cushion_weight = 0.5 * keyed_weight
-const full_effort = 0.3
 
 // Looking for a detour takes as long as several frames do, so it's only done this often. Once the
 // targets have been still for a few frames, and nothing is gaining on them, there's one last look.
@@ -54,6 +52,8 @@ pub type Trail {
   frames_until_look: Int = 0,
   // Below 0 once the last look has been taken.
   frames_until_rest: Int = frames_to_rest,
+  // Whether any rank had to defer to a higher one that was moving.
+  was_deferring: Bool = false,
 }
 
 pub spec fn Trail.is_for(self, skeleton: Skeleton) -> Bool {
@@ -124,13 +124,14 @@ pub fn Trail.turns(
   limit: SpeedLimit,
   stages: Stages,
   placement: Transform,
+  keyed: Pose,
   goes_around: Bool,
 ) -> List<Turn> {
-  proved require @is_for(skeleton) and suit(stages, skeleton)
+  proved require @is_for(skeleton) and suit(stages, skeleton) and skeleton.has_joints_of(keyed)
 
   pace = @pace.next(skeleton, stages, placement, @pose, @pose, @pose)
   strides = if goes_around { unlimited(pace.strides()) } else { pace.strides() }
-  turns_of(stages, restraint_of(skeleton, limit, @pose, strides, pace.roles()))
+  turns_of(stages, restraint_of(skeleton, limit, @pose, strides, pace.roles(skeleton, keyed)))
 }
 
 // Returns a keyed pose as the next frame takes it, within the limits. Angles that were worked out
@@ -169,7 +170,7 @@ pub fn Trail.advance(
       keyed,
       old @pose,
       @pose,
-      longest_stride(@pace.strides(), @pace.roles()),
+      longest_stride(@pace.strides(), @pace.roles(skeleton, keyed)),
     )
   }
 
@@ -190,15 +191,29 @@ pub fn Trail.advance(
 
   claim every count in 1..=stages.size {
     if every stage in stages[..count] { (old self).spares(stage.rank, stages) } {
-      (old self).keeps_stages(@pose, skeleton, limit, stages, placement, count)
+      (old self).keeps_stages(@pose, skeleton, limit, stages, placement, keyed, count)
     }
   }
 
   spec before = self
-  if not @pace.is_still(stages) { @frames_until_rest = frames_to_rest }
+  is_still = @pace.is_still(stages)
+  if not is_still { @frames_until_rest = frames_to_rest }
   last_keyed = @keyed else keyed
   @pace = @pace.next(skeleton, stages, placement, @pose, last_keyed, keyed)
-  frame = Frame { skeleton, limit, stages, keyed, strides: @pace.strides(), roles: @pace.roles() }
+  frame = Frame {
+    skeleton,
+    limit,
+    stages,
+    keyed,
+    strides: @pace.strides(),
+    roles: @pace.roles(skeleton, keyed),
+  }
+
+  // A rank that has deferred may have far to go, so it looks for the best pose before it goes back.
+  is_deferring = frame.roles.any(role => role.deference is not none)
+  if is_deferring { @frames_until_rest = frames_to_rest }
+  is_set_free = @was_deferring and not is_deferring and is_still
+  @was_deferring = is_deferring
 
   if @detour is some(detour) and not detour.is_needed(stages) { @detour = none }
 
@@ -210,14 +225,13 @@ pub fn Trail.advance(
   } else {
     previous = copy @pose
     @pose = frame.step(previous, previous.plus_change(last_keyed, keyed))
-    if @due_look(skeleton, stages, previous) is some(look) {
-      @detour = frame.find_detour(@pose, look)
-    }
+    due = if is_set_free { some(Look.at_rest) } else { @due_look(skeleton, stages, previous) }
+    if due is some(look) { @detour = frame.find_detour(@pose, look) }
   }
 
   prove every count in 1..=stages.size {
     if every stage in stages[..count] { before.spares(stage.rank, stages) } {
-      before.keeps_stages(@pose, skeleton, limit, stages, placement, count)
+      before.keeps_stages(@pose, skeleton, limit, stages, placement, keyed, count)
     }
   } by {
     a_frame_keeps_its_stages(
@@ -235,6 +249,15 @@ pub fn Trail.advance(
     )
   }
 
+  prove every speed: F64 {
+    if before.is_steady(speed, skeleton, stages, keyed) {
+      is_stride(skeleton, stages, keyed, before.pose, @pose, before.steady_stride(speed, placement))
+    }
+  } by {
+    doubling_keeps_order(frame.strides[stages.size], 6.0 * speed)
+    a_longer_stride_is_kept(frame, before.pose, @pose, before.steady_stride(speed, placement))
+  }
+
   @keyed = keyed
 }
 
@@ -247,11 +270,20 @@ pub spec fn Trail.keeps_stages(
   limit: SpeedLimit,
   stages: Stages,
   placement: Transform,
+  keyed: Pose,
   count: Int,
 ) -> Bool {
   require @is_for(skeleton), limit.is_positive(), suit(stages, skeleton), 0 <= count <= stages.size
+  require skeleton.has_joints_of(keyed)
 
-  if @turns(skeleton, limit, stages[..count], placement, @goes_around(stages)) returns turns {
+  if @turns(
+    skeleton,
+    limit,
+    stages[..count],
+    placement,
+    keyed,
+    @goes_around(stages),
+  ) returns turns {
     outset = outset_after(@pose, skeleton, limit)
     every first in 1..=count { outset.is_kept_by(pose, skeleton, turns[..first]) }
   }
@@ -328,6 +360,7 @@ type Frame {
 }
   claim @limit.is_positive() and suit(@stages, @skeleton) and @skeleton.has_joints_of(@keyed)
   claim @strides.size == @stages.size + 1 and @roles.size == @stages.size
+  claim every role in @roles { role.is_for(@skeleton) }
   claim every stride in @strides { stride <= @strides[@stages.size] }
 
 spec fn longest_stride(strides: [F64], roles: [Role]) -> F64 {

@@ -22,18 +22,21 @@ proof fn a_frame_keeps_its_stages(
   require trail.is_for(skeleton), limit.is_positive(), suit(stages, skeleton)
   require skeleton.has_joints_of(last_keyed), skeleton.has_joints_of(keyed)
   require trail.pace.next(skeleton, stages, placement, trail.pose, last_keyed, keyed) returns _
-  require pace.has_strides(strides), pace.has_roles(roles), 1 <= count <= stages.size
+  require pace.has_strides(strides),
+    pace.has_roles(roles, skeleton, keyed),
+    1 <= count <= stages.size
   require every first in 1..=count {
     outset_after(trail.pose, skeleton, limit).is_kept_by(pose, skeleton, all[..first])
   }
 
-  claim trail.keeps_stages(pose, skeleton, limit, stages, placement, count)
+  claim trail.keeps_stages(pose, skeleton, limit, stages, placement, keyed, count)
 
   if trail.turns(
     skeleton,
     limit,
     stages[..count],
     placement,
+    keyed,
     trail.goes_around(stages),
   ) returns turns {
     first =
@@ -107,4 +110,11 @@ proof fn idle_joints_keep_a_stage(
   prove frame.has_turns_of(stages, previous, count)
   prove identical(turns[..count][count - 1].aims, frame.stages[count - 1].aims)
   prove outset.is_kept_by(pose, skeleton, turns[..count])
+}
+
+proof fn a_longer_stride_is_kept(frame: Frame, before: Pose, after: Pose, stride: F64) {
+  require frame.skeleton.has_joints_of(before), frame.skeleton.has_joints_of(after)
+  require frame.keeps_stride(before, after), longest_stride(frame.strides, frame.roles) <= stride
+
+  claim is_stride(frame.skeleton, frame.stages, frame.keyed, before, after, stride)
 }

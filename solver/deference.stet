@@ -1,0 +1,73 @@
+// A lower rank that strains for its target takes the body to its limits. That costs a higher rank
+// nothing while it's still. Once it moves, its limb may have no way left to follow, so the lower
+// rank has to make room before that happens.
+
+import ../rig/geometry { Axis, Range, Vec3 }
+import ../rig/skeleton { Pose, Skeleton }
+import ./bounds { Bounds }
+import ./freedoms { Habit }
+
+// An angle is cramped in this share of its range at each end, and the more so the nearer its limit.
+// A lower rank defers in full once that adds up to `full_cramp` angles that are on their limits.
+const cramped_share = 0.15
+const full_cramp = 3.0
+
+// The higher ranks' angles are drawn out of this share of their range at each end, so that a knee
+// isn't caught straight. A rate is the greatest share of the way that they go in a frame.
+const room_share = 0.25
+const room_rate = 0.15
+const room_weight = 20.0
+
+// The root also retreats to its keyed shift. A pull can draw the body past a higher-ranked hand,
+// which would then have to go through it to follow its target. That's a large motion, so it's only
+// made at the full rate for as much cramp as a cornered arm has.
+const retreat_rate = 0.2
+const retreat_weight = 500.0
+const cornered_cramp = 10.0
+
+// What a stage owes to the higher ranks that are moving.
+pub data Deference {
+  // From 0 to 1.
+  share: F64,
+  // Which joints move their markers. The stage is free to use the others.
+  carries: List<Bool>,
+  keyed_shift: Vec3,
+}
+
+pub spec fn Deference.is_for(self, skeleton: Skeleton) -> Bool {
+  @carries.size == skeleton.joints.size
+}
+
+// Returns what the stage's aims are weighed against in the frame after `previous`, or none while
+// the higher ranks have room.
+pub fn Deference.habit(self, skeleton: Skeleton, previous: Pose) -> Habit? {
+  proved require @is_for(skeleton) and skeleton.has_joints_of(previous)
+
+  claim if result is some(habit) { skeleton.has_joints_of(habit.pose) }
+
+  var cramp = 0.0
+  for index, joint in skeleton.joints {
+    if @carries[index] { cramp += cramp_of(previous.angles[index], joint.limits) }
+  }
+
+  share = @share * min(cramp / full_cramp, 1.0)
+  if not share > 0.0 { return none }
+
+  roomy = Bounds.of(skeleton).narrowed(room_share).nearest(previous)
+  retreat = retreat_rate * @share * min(cramp / cornered_cramp, 1.0)
+  pose = Pose {
+    ..previous.plus_change(previous, roomy, room_rate * share),
+    shift: previous.shift + (@keyed_shift - previous.shift) * retreat,
+  }
+
+  Habit { pose, evenly: room_weight * share, on_shift: retreat_weight * share, joints: @carries }
+}
+
+// Each angle counts for 1 on a limit, and for nothing if it has room or is locked.
+fn cramp_of(angles: Vec3, limits: Range) -> F64 {
+  Axis.all.sum(axis => {
+    room = min(axis.of(angles - limits.low), axis.of(limits.high - angles))
+    margin = cramped_share * axis.of(limits.high - limits.low)
+    if room < margin { (1.0 - room / margin).powi(2) } else { 0.0 }
+  })
+}
