@@ -328,7 +328,7 @@ fn Search.giving_way(self, turn: Turn) -> Pose? {
 
   tether = try turn.tether
   habits: List<Habit> = [try turn.room_making(@skeleton), tether.drag]
-  leash = @after_hurry(tether.leash, tether.role.may_hurry) else tether.leash
+  leash = @leash_of(tether)
   objective = Objective { aims: turn.aims, holds: @holds, habits, leash }
   pose = descend(@skeleton, @bounds, objective, :firm, @pose)
   if @miss(turn.aims, pose) > near_enough { pose } else { none }
@@ -357,7 +357,7 @@ fn Search.tethered(
   claim @bounds.allows(result) and tether.longest_leash().holds(@skeleton, @pose, result)
   claim if was_held and keeps(@holds, @skeleton, best) { keeps(@holds, @skeleton, result) }
 
-  leash = @after_hurry(tether.leash, tether.role.may_hurry) else tether.leash
+  leash = @leash_of(tether)
   calm = @restrained(objective, leash, tether.drag, best, is_from_restart)
   if not (tether.role.is_pin and tether.role.may_hurry) { return calm }
 
@@ -367,6 +367,18 @@ fn Search.tethered(
   if not @miss(objective.aims, best) + max_slip < miss < leash.length { return calm }
   hurried = @restrained(objective, tether.leash.doubled(), tether.drag, best, is_from_restart)
   if @miss(objective.aims, hurried) < miss - resolution { hurried } else { calm }
+}
+
+// Returns the leash that a stage starts with.
+fn Search.leash_of(self, tether: Tether) -> Leash {
+  proved require tether.leash.anchors.size == @skeleton.joints.size
+
+  claim result.anchors.size == @skeleton.joints.size
+  claim every pose: Pose {
+    if result.holds(@skeleton, @pose, pose) { tether.longest_leash().holds(@skeleton, @pose, pose) }
+  }
+
+  @after_hurry(tether.leash, tether.role.may_hurry) else tether.leash
 }
 
 // Returns a longer leash, if a pin has already taken the body past this one.

@@ -197,7 +197,6 @@ pub fn Trail.advance(
 
   spec before = self
   is_still = @pace.is_still(stages)
-  if not is_still { @frames_until_rest = frames_to_rest }
   last_keyed = @keyed else keyed
   @pace = @pace.next(skeleton, stages, placement, @pose, last_keyed, keyed)
   frame = Frame {
@@ -209,44 +208,14 @@ pub fn Trail.advance(
     roles: @pace.roles(skeleton, keyed),
   }
 
-  // A rank that has deferred may have far to go, so it looks for the best pose before it goes back.
-  is_deferring = frame.roles.any(role => role.deference is not none)
-  if is_deferring { @frames_until_rest = frames_to_rest }
-  is_set_free = @was_deferring and not is_deferring and is_still
-  @was_deferring = is_deferring
-
-  if @detour is some(detour) and not detour.is_needed(stages) { @detour = none }
-
-  // Only the solver's own corrections are eased, so the keyed animation keeps its timing.
-  if edit @detour is some(detour) {
-    detour.end = frame.step(detour.end, detour.end.plus_change(last_keyed, keyed))
-    @pose = frame.glide(@pose, edit detour)
-    if detour.is_over() { @detour = none }
-  } else {
-    previous = copy @pose
-    @pose = frame.step(previous, previous.plus_change(last_keyed, keyed))
-    due = if is_set_free { some(Look.at_rest) } else { @due_look(skeleton, stages, previous) }
-    if due is some(look) { @detour = frame.find_detour(@pose, look) }
-  }
+  @move_on(frame, last_keyed, is_still)
 
   prove every count in 1..=stages.size {
     if every stage in stages[..count] { before.spares(stage.rank, stages) } {
       before.keeps_stages(@pose, skeleton, limit, stages, placement, keyed, count)
     }
   } by {
-    a_frame_keeps_its_stages(
-      before,
-      @pose,
-      skeleton,
-      limit,
-      stages,
-      placement,
-      before.keyed else keyed,
-      keyed,
-      frame.strides,
-      frame.roles,
-      count,
-    )
+    a_frame_keeps_its_stages(before, @pace, frame, placement, @pose, count)
   }
 
   prove every speed: F64 {
@@ -259,6 +228,45 @@ pub fn Trail.advance(
   }
 
   @keyed = keyed
+}
+
+// Takes the frame's step or glide, and looks for a detour if that's due.
+fn Trail.move_on(edit self, frame: Frame, last_keyed: Pose, is_still: Bool) {
+  proved require @is_for(frame.skeleton) and frame.skeleton.has_joints_of(last_keyed)
+
+  claim @is_for(frame.skeleton) and frame.limit.allows(old @pose, @pose)
+  claim identical(@pace, old @pace)
+  claim if not (old self).goes_around(frame.stages) { frame.keeps_stride(old @pose, @pose) }
+  claim every count in 1..=frame.stages.size {
+    if every stage in frame.stages[..count] { (old self).spares(stage.rank, frame.stages) } {
+      frame.as_taken((old self).goes_around(frame.stages)).keeps_stage(old @pose, @pose, count)
+    }
+  }
+
+  // A rank that has deferred may have far to go, so it looks for the best pose before it goes back.
+  is_deferring = frame.roles.any(role => role.deference is not none)
+  is_set_free = @was_deferring and not is_deferring and is_still
+  @was_deferring = is_deferring
+  if is_deferring or not is_still { @frames_until_rest = frames_to_rest }
+
+  if @detour is some(detour) and not detour.is_needed(frame.stages) { @detour = none }
+
+  // Only the solver's own corrections are eased, so the keyed animation keeps its timing.
+  if edit @detour is some(detour) {
+    detour.end = frame.step(detour.end, detour.end.plus_change(last_keyed, frame.keyed))
+    @pose = frame.glide(@pose, edit detour)
+    if detour.is_over() { @detour = none }
+  } else {
+    previous = copy @pose
+    @pose = frame.step(previous, previous.plus_change(last_keyed, frame.keyed))
+    due = if is_set_free {
+      some(Look.at_rest)
+    } else {
+      @due_look(frame.skeleton, frame.stages, previous)
+    }
+
+    if due is some(look) { @detour = frame.find_detour(@pose, look) }
+  }
 }
 
 // Whether the pose has the markers of each of the first stages where the next frame would put
@@ -378,6 +386,10 @@ spec fn Frame.may_follow(self, before: Pose, after: Pose) -> Bool {
 }
 
 fn Frame.unleashed(self) -> Frame { Frame { ..self, strides: unlimited(@strides) } }
+
+spec fn Frame.as_taken(self, goes_around: Bool) -> Frame {
+  if goes_around { @unleashed() } else { self }
+}
 
 fn unlimited(strides: [F64]) -> List<F64> { strides.map(_ => F64.infinity()) }
 
@@ -514,7 +526,7 @@ fn Frame.glide(self, previous: Pose, edit detour: Detour) -> Pose {
     and if not detour.goes_around { @keeps_stride(previous, result) }
   claim every count in 1..=@stages.size {
     if every stage in @stages[..count] { stage.rank > detour.cause.rank } {
-      (if detour.goes_around { @unleashed() } else { self }).keeps_stage(previous, result, count)
+      @as_taken(detour.goes_around).keeps_stage(previous, result, count)
     }
   }
 

@@ -4,30 +4,24 @@ part of tracking
 
 proof fn a_frame_keeps_its_stages(
   trail: Trail,
-  pose: Pose,
-  skeleton: Skeleton,
-  limit: SpeedLimit,
-  stages: Stages,
+  pace: Pace,
+  frame: Frame,
   placement: Transform,
-  last_keyed: Pose,
-  keyed: Pose,
-  strides: List<F64>,
-  roles: List<Role>,
+  pose: Pose,
   count: Int,
 ) {
-  spec pace = trail.pace.next(skeleton, stages, placement, trail.pose, last_keyed, keyed)
-  spec used = if trail.goes_around(stages) { unlimited(strides) } else { strides }
-  spec all = turns_of(stages, restraint_of(skeleton, limit, trail.pose, used, roles))
+  spec skeleton = frame.skeleton
+  spec limit = frame.limit
+  spec stages = frame.stages
+  spec keyed = frame.keyed
+  spec taken = frame.as_taken(trail.goes_around(stages))
+  spec all = turns_of(stages, restraint_of(skeleton, limit, trail.pose, taken.strides, frame.roles))
 
-  require trail.is_for(skeleton), limit.is_positive(), suit(stages, skeleton)
-  require skeleton.has_joints_of(last_keyed), skeleton.has_joints_of(keyed)
-  require trail.pace.next(skeleton, stages, placement, trail.pose, last_keyed, keyed) returns _
-  require pace.has_strides(strides),
-    pace.has_roles(roles, skeleton, keyed),
-    1 <= count <= stages.size
-  require every first in 1..=count {
-    outset_after(trail.pose, skeleton, limit).is_kept_by(pose, skeleton, all[..first])
-  }
+  require trail.is_for(skeleton), pace.is_for(skeleton), 1 <= count <= stages.size
+  require stages.size <= Size.max_items(), frame.strides.size <= Size.max_items()
+  require trail.pace.leads_to(pace, skeleton, stages, placement, trail.pose)
+  require pace.has_strides(frame.strides), pace.has_roles(frame.roles, skeleton, keyed)
+  require every first in 1..=count { taken.keeps_stage(trail.pose, pose, first) }
 
   claim trail.keeps_stages(pose, skeleton, limit, stages, placement, keyed, count)
 
@@ -48,7 +42,7 @@ proof fn a_frame_keeps_its_stages(
       placement,
       trail.pose,
       pace,
-      strides,
+      frame.strides,
       first,
       first.strides(),
     )
