@@ -85,6 +85,23 @@ void a_lower_rank_in_easy_reach_gives_up_nothing() {
   for (double worst : map_in_threads(draw(16, any_carrying(drags::easy)), worst_in)) CHECK(worst <= 0.001);
 }
 
+// With no speed limit to hide it, from when the higher rank sets off.
+void check_giving_way_is_smooth(std::vector<Clip> drawn, double max_degrees, int max_shudders) {
+  for (Clip &clip : drawn) clip.limit = no_limit;
+  for (const std::vector<Solution> &solutions : map_in_threads(drawn, play)) {
+    CHECK(longest_hinge_turn(solutions, 121) <= max_degrees * human::degree);
+    CHECK(shudders(solutions, 121) <= max_shudders);
+  }
+}
+
+void a_lower_rank_gives_way_and_goes_back_smoothly() {
+  check_giving_way_is_smooth(draw(30, any_carrying(high_and_far, 0.15), 11), 12, 2);
+  check_giving_way_is_smooth(draw(50, any_carrying(all_around), 11), 12, 2);
+
+  // Here a hand may be really trapped, and swing around.
+  check_giving_way_is_smooth(draw(25, any_sliding(all_around, left_near, left_easy), 11), 20, 4);
+}
+
 }  // namespace
 
 int main() {
@@ -96,4 +113,5 @@ int main() {
   feet_stay_put_whatever_the_pull_and_the_placement();
   a_sliding_hand_keeps_its_rail_whatever_pulls_across_it();
   a_lower_rank_in_easy_reach_gives_up_nothing();
+  a_lower_rank_gives_way_and_goes_back_smoothly();
 }

@@ -102,6 +102,33 @@ inline double longest_move(const std::vector<Solution> &solutions, int joint) {
   return longest;
 }
 
+// The most that a knee or an elbow turns in a frame, from `first_frame` on.
+inline double longest_hinge_turn(const std::vector<Solution> &solutions, std::size_t first_frame) {
+  double longest = 0;
+  for (std::size_t frame = first_frame; frame < solutions.size(); frame++) {
+    const std::vector<Vec3> &before = solutions[frame - 1].pose.angles, &after = solutions[frame].pose.angles;
+    for (int hinge : {human::left_knee, human::right_knee, human::left_elbow, human::right_elbow}) {
+      longest = std::max(longest, distance(before[hinge], after[hinge]));
+    }
+  }
+  return longest;
+}
+
+// Counts the frames in which a joint doubles back, at over 4 mm a frame each way.
+inline int shudders(const std::vector<Solution> &solutions, std::size_t first_frame) {
+  int count = 0;
+  for (std::size_t frame = first_frame; frame < solutions.size(); frame++) {
+    bool doubles_back = false;
+    for (int joint = 0; joint <= human::right_toe; joint++) {
+      auto at = [&](int ago) { return solutions[frame - ago].world[joint].at; };
+      double out = distance(at(2), at(1)), back = distance(at(1), at(0));
+      doubles_back |= std::min(out, back) > 0.004 && distance(at(2), at(0)) < 0.7 * std::max(out, back);
+    }
+    count += doubles_back;
+  }
+  return count;
+}
+
 // What the lowest rank costs the others, next to the same clip without it, and how it ends itself.
 struct Cost {
   double foot_slip = 0;  // It's 0 if the feet don't stay put even with no lower rank.
