@@ -36,9 +36,9 @@ None.
 - While a target moves, or the placement does under it, lower ranks defer to it. If the joints that
   move it are near their limits, they ease off them, and the root retreats toward its keyed shift. A
   lower rank gives up reach for that, or all but lets go, even of a target that it had met. It gives
-  up nothing while it can stay on its target as they ease off.
+  up nothing while it could stay on its target as they ease off.
 - Deferring sets in over the target's first 2% of the longest chain of bones, at any speed over 0.001%
-  of that chain a frame. It fades out over 10 still frames, and then the lower rank goes back.
+  of that chain a frame. It fades out over 20 still frames, and then the lower rank goes back.
 - Limits are hard stops, and no joint turns without end. A character that goes around and around is
   turned by its placement.
 - `solve` may miss a pose that exists, as seldom as README.md says.

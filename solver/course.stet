@@ -11,7 +11,7 @@ const full_distance = 0.02
 const least_move = 1e-5
 
 // They rest after this many still frames, since a mouse needn't move in every frame of a drag.
-const frames_to_stop = 10
+const frames_to_stop = 20
 
 pub type Course {
   pub readonly origin: List<Aim>,
@@ -39,5 +39,9 @@ pub fn Course.next(self, last: [Aim], aims: [Aim]) -> Course {
   }
 }
 
-// Returns 0 for goals at rest, and up to 1 for goals that are under way.
-pub fn Course.headway(self) -> F64 { @farthest * (1.0 - F64(@still_frames) / F64(frames_to_stop)) }
+// Returns 0 for goals at rest, and up to 1 for goals that are under way. It fades with a long tail,
+// since a little of it holds a lower rank back, and the body would lurch as the last of it went.
+pub fn Course.headway(self) -> F64 {
+  left = 1.0 - F64(@still_frames) / F64(frames_to_stop)
+  @farthest * (left * left * (3.0 - 2.0 * left)).powi(2)
+}

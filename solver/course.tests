@@ -22,7 +22,7 @@ test "a tremor hardly counts, however long it lasts" {
   expect headway_after(900, frame => 1e-4 * F64(frame % 2)) < 0.01
 }
 
-test "goals are at rest ten frames after they stop" {
-  (frames, headway) = each((20, 1.0), (25, 0.5), (30, 0.0), (90, 0.0))
+test "goals are at rest twenty frames after they stop" {
+  (frames, headway) = each((20, 1.0), (30, 0.25), (40, 0.0), (90, 0.0))
   expect headway_after(frames, frame => 0.01 * F64(min(frame, 20))) == headway
 }

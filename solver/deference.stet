@@ -12,6 +12,10 @@ import ./freedoms { Habit }
 const cramped_share = 0.15
 const full_cramp = 3.0
 
+// With no cramp, it still defers by this share. Otherwise it would snap a knee straight again as
+// soon as that had room.
+const least_share = 0.1
+
 // The higher ranks' angles are drawn out of this share of their range at each end, so that a knee
 // isn't caught straight. A rate is the greatest share of the way that they go in a frame.
 const room_share = 0.25
@@ -38,29 +42,37 @@ pub spec fn Deference.is_for(self, skeleton: Skeleton) -> Bool {
   @carries.size == skeleton.joints.size
 }
 
-// Returns what the stage's aims are weighed against in the frame after `previous`, or none while
-// the higher ranks have room.
-pub fn Deference.habit(self, skeleton: Skeleton, previous: Pose) -> Habit? {
+// Returns what the stage's aims are weighed against in the frame after `previous`. The strain, from
+// 0 to 1, says how much they're in the way.
+pub fn Deference.habit(self, skeleton: Skeleton, previous: Pose, strain: F64) -> Habit {
   proved require @is_for(skeleton) and skeleton.has_joints_of(previous)
 
-  claim if result is some(habit) { skeleton.has_joints_of(habit.pose) }
+  claim skeleton.has_joints_of(result.pose)
 
-  var cramp = 0.0
-  for index, joint in skeleton.joints {
-    if @carries[index] { cramp += cramp_of(previous.angles[index], joint.limits) }
-  }
-
-  share = @share * min(cramp / full_cramp, 1.0)
-  if not share > 0.0 { return none }
+  cramp = @cramp(skeleton, previous)
+  owed = @share * strain
+  share = owed * (cramp / full_cramp).clamp(least_share, 1.0)
 
   roomy = Bounds.of(skeleton).narrowed(room_share).nearest(previous)
-  retreat = retreat_rate * @share * min(cramp / cornered_cramp, 1.0)
+  retreat = retreat_rate * owed * min(cramp / cornered_cramp, 1.0)
   pose = Pose {
     ..previous.plus_change(previous, roomy, room_rate * share),
     shift: previous.shift + (@keyed_shift - previous.shift) * retreat,
   }
 
   Habit { pose, evenly: room_weight * share, on_shift: retreat_weight * share, joints: @carries }
+}
+
+// Returns how near their limits the joints are that move the higher ranks.
+pub fn Deference.cramp(self, skeleton: Skeleton, pose: Pose) -> F64 {
+  proved require @is_for(skeleton) and skeleton.has_joints_of(pose)
+
+  var cramp = 0.0
+  for index, joint in skeleton.joints {
+    if @carries[index] { cramp += cramp_of(pose.angles[index], joint.limits) }
+  }
+
+  cramp
 }
 
 // Each angle counts for 1 on a limit, and for nothing if it has room or is locked.

@@ -97,17 +97,6 @@ pub spec fn Turn.is_for(self, skeleton: Skeleton) -> Bool {
     }
 }
 
-// Returns the habit that makes room for the higher ranks, if they need any.
-fn Turn.room_making(self, skeleton: Skeleton) -> Habit? {
-  proved require @is_for(skeleton)
-
-  claim if result is some(habit) { skeleton.has_joints_of(habit.pose) }
-
-  tether = try @tether
-  deference = try tether.role.deference
-  deference.habit(skeleton, tether.drag.pose)
-}
-
 // The keyed pose pulls gently, so that it barely stretches the holds.
 pub const keyed_weight = 0.01
 
@@ -312,11 +301,18 @@ fn Search.reach(edit self, turn: Turn) {
 }
 
 // A stage that gets within this many spans of its goals while it makes room has no need to give
-// way.
+// way. It does so in full once it's `full_strain` farther off, or the body would shake in between.
 const near_enough = 3e-4
+const full_strain = 0.04
+
+fn Search.strain(self, aims: [Aim], pose: Pose) -> F64 {
+  proved require are_for(aims, @skeleton) and @bounds.allows(pose)
+
+  ((@miss(aims, pose) - near_enough) / full_strain).clamp(0.0, 1.0)
+}
 
 // Returns the pose in which the stage gives up some reach to make room for the higher ranks, or
-// none if it needn't. The more that a joint does for the stage's aims, the less that joint gives.
+// none if it needn't.
 fn Search.giving_way(self, turn: Turn) -> Pose? {
   proved require turn.is_for(@skeleton)
 
@@ -327,11 +323,34 @@ fn Search.giving_way(self, turn: Turn) -> Pose? {
   }
 
   tether = try turn.tether
-  habits: List<Habit> = [try turn.room_making(@skeleton), tether.drag]
-  leash = @leash_of(tether)
-  objective = Objective { aims: turn.aims, holds: @holds, habits, leash }
-  pose = descend(@skeleton, @bounds, objective, :firm, @pose)
-  if @miss(turn.aims, pose) > near_enough { pose } else { none }
+  deference = try tether.role.deference
+  previous = tether.drag.pose
+  has_room = deference.cramp(@skeleton, previous) == 0.0
+  if has_room and @strain(turn.aims, @pose) < 1.0 { return none }
+
+  in_full = @making_room(turn.aims, tether, deference.habit(@skeleton, previous, 1.0))
+  strain = @strain(turn.aims, in_full)
+  if not strain > 0.0 { return none }
+  if strain == 1.0 { return in_full }
+  @making_room(turn.aims, tether, deference.habit(@skeleton, previous, strain))
+}
+
+// The more that a joint does for the aims, the less that joint gives to the habit.
+fn Search.making_room(self, aims: [Aim], tether: Tether, habit: Habit) -> Pose {
+  proved require are_for(aims, @skeleton) and tether.leash.anchors.size == @skeleton.joints.size
+  proved require @skeleton.has_joints_of(habit.pose) and @skeleton.has_joints_of(tether.drag.pose)
+
+  claim @bounds.allows(result) and tether.longest_leash().holds(@skeleton, @pose, result)
+  claim if keeps(@holds, @skeleton, @pose) { keeps(@holds, @skeleton, result) }
+
+  objective = Objective {
+    aims,
+    holds: @holds,
+    habits: [habit, tether.drag],
+    leash: @leash_of(tether),
+  }
+
+  descend(@skeleton, @bounds, objective, :firm, @pose)
 }
 
 fn Search.miss(self, aims: [Aim], pose: Pose) -> F64 {
@@ -531,8 +550,11 @@ fn Search.relax(edit self, style: Style, turns: [Turn]) {
   for turn in turns {
     invariant every habit in habits { @skeleton.has_joints_of(habit.pose) }
 
-    if turn.room_making(@skeleton) is some(habit) and @miss(turn.aims, @pose) > near_enough {
-      habits.push(habit)
+    tether = turn.tether else continue
+    deference = tether.role.deference else continue
+    strain = @strain(turn.aims, @pose)
+    if strain > 0.0 {
+      habits.push(deference.habit(@skeleton, tether.drag.pose, strain))
     }
   }
 
