@@ -197,6 +197,23 @@ inline auto any_sliding(Range pulls, Range starts, Range ends) {
   };
 }
 
+// The right hand is flung to one place and then another, while the left goes slowly to its own.
+inline auto any_wild(Range places, int frames) {
+  return [=](std::mt19937 &random) {
+    Vec3 place = random_within(random, places);
+    Vec3 first = random_within(random, all_around), second = random_within(random, all_around);
+    auto request_at = [=](int frame) {
+      Vec3 left = mix({0.28, 0.9, 0.08}, place, ramp(frame, 30, 30 + frames));
+      Vec3 right = mix(mix(drags::side, first, ramp(frame, 0, 60)), second, ramp(frame, 60, 180));
+      Request request{human::standing(), scenes::planted_feet()};
+      request.targets.push_back({human::left_hand, left, 1});
+      request.targets.push_back({human::right_hand, right, 0});
+      return request;
+    };
+    return Clip{30 + frames + drags::still_frames, request_at};
+  };
+}
+
 inline std::vector<Clip> draw(int count, std::function<Clip(std::mt19937 &)> any_clip, unsigned seed = 1) {
   std::mt19937 random(seed);
   std::vector<Clip> drawn;

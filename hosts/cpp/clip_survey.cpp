@@ -1,0 +1,67 @@
+// Counts how many clips of each kind miss the numbers in NOTES.md. README.md has the results, and
+// this fails if they get any worse.
+#include "clips.hpp"
+
+using namespace clips;
+
+namespace {
+
+// How many clips were over a bound, and the worst of them, in meters.
+struct Misses {
+  int count = 0;
+  double worst = 0;
+
+  void add(double gap, double bound) {
+    if (gap <= bound) return;
+    count++;
+    worst = std::max(worst, gap);
+  }
+
+  bool is_within(Misses reported) const { return count <= reported.count && worst <= reported.worst; }
+};
+
+Clip any_carrying_with_no_travel(std::mt19937 &random) {
+  Clip clip = any_carrying(drags::anywhere)(random);
+  clip.travel = {};
+  return clip;
+}
+
+}  // namespace
+
+int main() {
+  // Each worst miss is rounded up.
+  const struct {
+    const char *name;
+    int count;
+    std::function<Clip(std::mt19937 &)> any_clip;
+    Misses feet, hand, last_gap;
+  } kinds[] = {
+      {"carried, pulled in front", 300, any_carrying(drags::anywhere), {}, {}, {1, 0.026}},
+      {"carried, pulled all around", 300, any_carrying(all_around), {}, {}, {1, 0.096}},
+      {"carried deep, pulled high and far", 200, any_carrying(high_and_far, 0.15), {}, {}, {4, 0.104}},
+      {"carried with no travel", 100, any_carrying_with_no_travel, {}, {}, {}},
+      {"a rail, pulled across", 200, any_sliding(across, by_left_hip, left_front), {}, {}, {}},
+      {"any rail, pulled all around", 200, any_sliding(all_around, left_near, left_easy), {}, {2, 0.84}, {6, 0.82}},
+      {"wild, in reach", 100, any_wild(left_easy, 240), {}, {}, {7, 0.59}},
+      {"wild, out of reach", 100, any_wild(left_far, 360), {}, {1, 0.62}, {10, 0.19}},
+  };
+
+  unsigned seed = 200;
+  bool is_as_reported = true;
+  for (const auto &kind : kinds) {
+    Misses feet, hand, last_gap;
+    for (Cost cost : map_in_threads(draw(kind.count, kind.any_clip, seed++), cost_in)) {
+      feet.add(cost.foot_slip, max_foot_slip);
+      hand.add(cost.hand_loss, max_hand_loss);
+      last_gap.add(cost.last_gap, max_last_gap);
+    }
+    std::printf("%s: of %d, %d slip a foot (worst %.1f mm), %d cost a hand (%.1f), and %d end short (%.1f)\n",
+                kind.name, kind.count, feet.count, feet.worst * 1000, hand.count, hand.worst * 1000,
+                last_gap.count, last_gap.worst * 1000);
+    is_as_reported &= feet.is_within(kind.feet) && hand.is_within(kind.hand) && last_gap.is_within(kind.last_gap);
+  }
+
+  auto slip_in = [](const Clip &clip) { return foot_slip(play(clip)); };
+  for (double slip : map_in_threads(draw(1000, any_sinking, seed), slip_in)) CHECK(slip <= max_foot_slip);
+  CHECK(is_as_reported);
+}
