@@ -1,7 +1,10 @@
 # Notes
 
 ## Open questions about the spec
-None.
+- **May a hand end short a little more often after a deep sink, so that the feet hold?** Making room
+  can wedge the legs when the placement sinks 15 to 25 cm under a high, far pull. The hand then ends
+  short in 4 of 200 clips, where it would in 1 if it made no room, and a foot would slip in 50. The
+  feet are taken to win.
 
 ## Rules that must always hold
 1. A bone never stretches or shrinks.
@@ -11,7 +14,8 @@ None.
    - Feet that stay put with no lower rank stay within 1 mm with it, even while the placement moves.
    - So do feet under straight legs as the placement eases down, even if the root can't shift.
    - A target that moves at up to 8 mm a frame loses at most 2 cm to a lower rank.
-   - 120 frames after the placement stops, a reaching hand is within 5 mm of the closest pose's.
+   - 120 frames after the placement stops, a reaching hand is at most 5 mm farther from its target
+     than in the closest pose.
 4. In a frame that's posed alone, a hand gets to a target that it can reach, and otherwise comes as
    close as it can. So it does in a clip, as far as rule 5 lets it.
 5. A target that moves smoothly gives a body that moves smoothly, and no knee or elbow snaps. Where
@@ -41,6 +45,7 @@ None.
   of that chain a frame. It fades out over 20 still frames, and then the lower rank goes back.
 - Limits are hard stops, and no joint turns without end. A character that goes around and around is
   turned by its placement.
+- It's the C++ wrapper that refuses a bad twist axis. The C interface needn't.
 - `solve` may miss a pose that exists, as seldom as README.md says.
 - Stiffness only counts among the joints that move a target, and up to 400,000 times the loosest's.
 - A keyed pose that's past the limits is brought within them, and isn't refused.

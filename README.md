@@ -70,8 +70,9 @@ longest chain that does.
 Each rank in turn gets as close as it can by Newton's method, within the limits, while the ranks
 above it are held in place. What freedom is left goes to the keyed pose. A Follower also keeps
 knees and other joints a little off their limits, and leashes every joint to where it last was, so
-that a slow target gives a slow body. Start reading at posing.stet, and then solver/search.stet.
-NOTES.md has the finer rules.
+that a slow target gives a slow body. While a higher rank moves, lower ones give up some reach to
+leave its joints room. Start reading at posing.stet, and then solver/search.stet. NOTES.md has the
+finer rules.
 
 ## How slow drags do
 
@@ -96,18 +97,36 @@ fails if any of those numbers gets worse.
 
 ## How ranks do over a clip
 
-`test/ranks.sh` plays clips with and without a lowest-ranked target for the right hand. Planted
-feet, a foot that steps and a pinned left hand lose under 0.1 mm to it, even when it's pulled
-wildly. So do a foot and a left hand that move while it swings around.
+`slow/clip_survey.sh` plays the sample human with its feet pinned, with and without a lowest-ranked
+target for the right hand. Nobody can see a target's future, so a few clips miss the numbers in
+NOTES.md. In none does a foot that stays put without that target slip 1 mm with it. The table counts
+those in which it costs a higher-ranked left hand over 2 cm, and those in which the right hand is
+over 5 mm farther off than in the closest pose after 120 still frames. The survey fails if any of
+that gets worse.
 
-But a wild pull can twist the body so that a higher-ranked hand that moves is trapped later on. It
-then lets go and swings around. That happens in 1 of 8 clips where the left hand stays in easy
-reach, and puts it 57 cm off, and in 1 of 8 where it goes out of reach, by 1 m. It has made that up
-by the end of each clip.
+| The clip | Clips | Cost the left hand | Ended short |
+|-|-|-|-|
+| The placement moves during a pull in front | 300 | | 1, by 26 mm |
+| The same, with a pull anywhere around | 300 | | 1, by 96 mm |
+| It sinks 15 to 25 cm during a pull that's high and far | 200 | | 4, by up to 10 cm |
+| It moves during a pull in front, and the root can't shift | 100 | | 0 |
+| The left hand slides forward on a rail, after a pull across it | 200 | 0 | 0 |
+| It slides on any rail in easy reach, after a pull anywhere | 200 | 2, by up to 83 cm | 6, by up to 81 cm |
+| It moves within reach during a wild pull | 100 | 0 | 7, by up to 58 cm |
+| It goes out of reach during a wild pull | 100 | 1, by 61 cm | 10, by up to 18 cm |
 
-That can happen to a pinned foot too, if the tool moves the `placement` during a wild pull. In 160
-such clips, 4 put a foot off its pin that stayed on it with no pull: three by 2 to 5 mm, and one by
-5 cm. Those clips aren't among the tests. NOTES.md asks whether all this may stand.
+The placement moves up to 0.15 m each way, 0.25 m down and 0.7 radians around, in half a second. The
+left hand moves at up to 8 mm a frame. Where it loses, its arm has been wound into a corner, and it
+lets go and swings around. On the rails, the right hand was on its own target until then, and so
+never gave way. A right hand that ends short is either still gliding to a better pose, or has found
+no way there that keeps the higher ranks, as when the legs are wedged against the ankles' limits.
+
+The survey also sinks, slides and turns the placement over straight legs and a root that can't
+shift, with no other target. The feet stay within 1 mm in all 1,000 of those clips. The quickest are
+played with no speed limit, since the scenes' limit would force the feet behind.
+
+`test/clips.sh` plays a few clips of most of these kinds, and `test/ranks.sh` a few in which a foot
+steps, a hand is pinned or the right hand swings around. The higher ranks hold in all of them.
 
 ## What's proved
 
@@ -146,6 +165,8 @@ rules.stet, and in rig/skeleton.stet. A *span* is the skeleton's longest chain o
   span in a frame (2.4 mm on a human), no joint moves over 1.2% (14.5 mm) or turns over 0.15 radians.
   At higher speeds, up to 10,000 spans a frame, both bounds grow in proportion.
   - Speeds are in the character's own frame, so a pinned foot counts as moving if the placement does.
+  - In a frame whose placement differs from the last one's, both bounds are twice that. That the body
+    only goes so fast where a pin needs it is only tested.
   - Turns count too. To be that slow, a target's rotation may turn by 0.002 radians a frame, and a
     keyed joint that moves a target by 0.025.
   - It says nothing while a trapped limb swings around. When a limb does that is only tested.
@@ -168,16 +189,19 @@ A search that never moved would keep the rules on ranks and speed, so the first 
 - Targets in reach are met, and others are approached as closely as a grid search manages. The
   search is a local one with restarts, so it can miss the very best pose. On the sample human,
   `solve` ended over 1 cm from the best known for 1 or 2 in 100 random targets, most of which were
-  out of reach.
-- A dragged hand keeps up, and a pinned foot stays put over a whole clip, as far as the sections
-  above say.
+  out of reach. It can also miss a pose that exists. A review gave it 3,000 sets of four targets with
+  rotations, each built from a known pose, and it missed 18, by 3.5 cm and 11 degrees in the worst
+  that were looked at.
+- A dragged hand keeps up, and pinned feet and higher ranks hold over a whole clip, as far as the
+  sections above say.
 - The rotations are the right ones for their angles, a scaled quaternion is the same rotation, and
   the arithmetic of rotations and distances is right. The claims share that arithmetic with the
   code, so the C++ tests work it all out again with their own.
 - A target in the world is turned into the right goal in the character's frame. The proof of a slow
   body measures a target's speed by that goal.
 - A Follower plays the keyed animation on time, and settles back to it whatever the stiffnesses.
-- No elbow flips, and motion is smooth well within the speed limit.
+- No elbow flips, and motion is smooth well within the speed limit. So it is while a lower rank gives
+  way and goes back.
 - A trapped limb finds its way out. Of 500 wild drags, 7 ended over 1 cm farther off than `solve`
   does, by up to 11 cm. All 7 ended far across the body, over a meter to the other side.
 - The C++ wrapper, include/posing.hpp. It refuses a twist axis that's none of the three, which would

@@ -15,6 +15,7 @@ Five bugs were found and fixed. The commits tell of each.
 5. Targets that were listed in another order were taken for new ones.
 
 ### For the owner to decide
+The owner has since decided these, and NOTES.md has the rules.
 - **A pinned foot can lose to a lower rank's earlier pull.** Plant the sample human's feet, and take
   its right hand from its side to (0.748, 1.86, 0.763) in 1.5 s. From 2 s to 2.5 s, move the placement
   to (-0.086, -0.203, 0.033) and turn it 0.7 radians about y, with the scenes' easing and speed
