@@ -28,7 +28,6 @@ proof fn a_turn_keeps_the_longest_leash(
 
   if restraint is some(each) {
     doubling_keeps_order(each.strides[index], each.strides[stages.size])
-    prove if each.roles[index].may_hurry { has_hurry(each.roles) }
   }
 }
 
