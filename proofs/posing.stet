@@ -34,20 +34,13 @@ proof fn followed_stages_serve_ranks(follower: Follower, request: Request, pose:
   spec stages = stages_of(request.targets, skeleton, request.placement)
   spec outset = outset_after(trail.pose, skeleton, limit)
   spec goes_around = trail.goes_around(stages)
+  spec keyed = trail.keyed_from(skeleton, request.pose)
 
   require have_joints(request.targets, skeleton), skeleton.has_joints_of(request.pose)
   require stages_of(request.targets, skeleton, request.placement) returns _
   require every count in 1..=stages.size {
     if every stage in stages[..count] { trail.spares(stage.rank, stages) } {
-      trail.keeps_stages(
-        pose,
-        skeleton,
-        limit,
-        stages,
-        request.placement,
-        trail.keyed_from(skeleton, request.pose),
-        count,
-      )
+      trail.keeps_stages(pose, skeleton, limit, stages, request.placement, keyed, count)
     }
   }
 
@@ -63,15 +56,13 @@ proof fn followed_stages_serve_ranks(follower: Follower, request: Request, pose:
     if follower.turns_without_lower(request, target.rank, goes_around) returns turns {
       lower_ranks_come_last(request.targets, target, skeleton, request.placement)
       prove every stage in stages[..turns.size] { trail.spares(stage.rank, stages) }
-      prove trail.keeps_stages(
-        pose,
-        skeleton,
-        limit,
-        stages,
-        request.placement,
-        trail.keyed_from(skeleton, request.pose),
-        turns.size,
+
+      // The first stages have the same turns, whether they're cut from the targets or the stages.
+      prove identical(
+        turns,
+        trail.turns(skeleton, limit, stages[..turns.size], request.placement, keyed, goes_around),
       )
+      prove trail.keeps_stages(pose, skeleton, limit, stages, request.placement, keyed, turns.size)
       prove outset.is_kept_by(pose, skeleton, turns)
       prove outset.is_kept_by(pose, skeleton, turns[..turns.size - 1])
     }
