@@ -1,27 +1,26 @@
 # Notes
 
 ## Open questions about the spec
-- **May a hand end short a little more often after a deep sink, so that the feet hold?** Making room
-  can wedge the legs when the placement sinks 15 to 25 cm under a high, far pull. The hand then ends
-  short in 4 of 200 clips, where it would in 1 if it made no room, and a foot would slip in 50. The
-  feet are taken to win.
+None.
 
 ## Rules that must always hold
-1. A bone never stretches or shrinks.
-2. No joint bends past its limit, however absurd the target.
+1. A bone never stretches or shrinks, at any weight.
+2. No joint bends past its limit, however absurd the target, and at any weight.
 3. A target never gives way to a lower-ranked one: a pinned foot stays put through the whole clip,
-   whatever a lower rank does. On the sample human, but for the few clips that README.md counts:
+   whatever a lower rank does, and however it fades. On the sample human, but for the few clips that
+   README.md counts:
    - Feet that stay put with no lower rank stay within 1 mm with it, even while the placement moves.
    - So do feet under straight legs as the placement eases down, even if the root can't shift.
    - A target that moves at up to 8 mm a frame loses at most 2 cm to a lower rank.
    - 120 frames after the placement stops, a reaching hand is at most 5 mm farther from its target
-     than in the closest pose.
+     than in the closest pose. After a deep sink the feet win, even if the hand then ends short.
 4. In a frame that's posed alone, a hand gets to a target that it can reach, and otherwise comes as
    close as it can. So it does in a clip, as far as rule 5 lets it.
 5. A target that moves smoothly gives a body that moves smoothly, and no knee or elbow snaps. Where
    closeness and smoothness disagree in a clip, smoothness wins. The last millimeter of a reach
    isn't worth a jolt.
-6. The shortfall that I'm told is the real gap between the limb and its target.
+6. The shortfall that I'm told is the real gap between the limb and its target as it was given,
+   even at a weight of 0.
 7. Bad input is refused with a reason, and never takes the animation tool down.
 8. Drag the sample human's hand from its side to a place in front, or back into reach, at up to 2 mm
    a frame, with its feet pinned. At the scenes' speed limit, a higher one or none:
@@ -30,8 +29,28 @@
      Far along the floor, it may lag by up to 10 cm while the body shifts calmly.
    - Once it has been still for 120 frames, the hand is within 1 mm of it. At full stretch, the hand
      may be 5 mm farther than in the closest pose.
+9. A limb takes hold and lets go without a jump. A weight that changes smoothly gives a body that
+   moves smoothly, at any speed limit or none, even as a share leaves or reaches 0 or 1, and where
+   fades overlap. But for the few fades that README.md counts:
+   - A fading limb may stray from the place that it asks for as far as that needs, but it moves with
+     its weight, and doesn't just catch up afterward.
+   - A fade is as good as a drag along the same line. At up to 2 mm a frame, rule 8 holds for it.
+   - Once a share is 1, the limb holds as any target does. Once it's 0, the limb plays its keyed
+     animation again, and settles.
+10. A share of 0 gives exactly the poses that leaving it out gives, so a target may be listed or
+    dropped at 0 in any frame.
 
 ## Other rules
+- A position's share is its target's weight, and a rotation's is that times the second weight. A share
+  between 0 and 1 is fading. The free pose is the one that the body would have with only the shares
+  of 1. A fading position asks for its share of the straight line from its joint's place in the free
+  pose to the target, and a fading rotation for its share of the shorter turn.
+- Ranks decide among what's asked for. As a target fades out, a lower rank that it held back gains
+  its reach by degrees.
+- A weight that's under 0, over 1 or not a number is refused, even the second weight of a target with
+  no rotation. A target at 0 is checked like any other.
+- A weight that jumps is like a target that jumps.
+- A frame with a fade takes at most about three times as long as at full weight.
 - Targets of equal rank share the shortfall.
 - Targets may be listed in any order in each frame, but for those that share a joint and a rank.
 - A pinned foot falls behind if the tool carries the character off faster than the speed limit lets
