@@ -15,6 +15,7 @@ import ./solver/target {
   Shortfall, Target, at_least, have_joints, lower_ranks_come_last, stages_of,
 }
 import ./solver/tracking { Trail, is_stride, outset_after }
+import ./solver/weights { asked_alone }
 
 // What the animator wants in one frame.
 pub data Request {
@@ -45,13 +46,14 @@ export fn solve(skeleton: Skeleton, request: Request) -> Solution fails Problem 
   }
 
   claim if succeeds {
-    serves_ranks(skeleton, check_request(skeleton, request), result.pose)
+    serves_ranks(skeleton, as_asked(skeleton, check_request(skeleton, request)), result.pose)
   }
 
   checked = check_request(skeleton, request)
-  stages = stages_of(checked.targets, skeleton, checked.placement)
-  pose = search_afresh(skeleton, stages, checked.pose, thorough_restarts)
-  proof kept_stages_serve_ranks(skeleton, checked, pose)
+  asked = as_asked(skeleton, checked)
+  stages = stages_of(asked.targets, skeleton, asked.placement)
+  pose = search_afresh(skeleton, stages, asked.pose, thorough_restarts)
+  proof kept_stages_serve_ranks(skeleton, asked, pose)
   describe(skeleton, checked, pose)
 }
 
@@ -92,15 +94,16 @@ export fn Follower.next(edit self, request: Request) -> Solution fails Problem {
   }
 
   claim if succeeds {
-    (old self).serves_ranks(check_request(@skeleton, request), result.pose)
+    (old self).serves_ranks(as_asked(@skeleton, check_request(@skeleton, request)), result.pose)
   }
 
   claim if succeeds {
-    (old self).moves_calmly(check_request(@skeleton, request), @trail)
+    (old self).moves_calmly(as_asked(@skeleton, check_request(@skeleton, request)), @trail)
   }
 
   checked = check_request(@skeleton, request)
-  stages = stages_of(checked.targets, @skeleton, checked.placement)
+  asked = as_asked(@skeleton, checked)
+  stages = stages_of(asked.targets, @skeleton, checked.placement)
   @trail.advance(
     @skeleton,
     @limit,
@@ -108,7 +111,7 @@ export fn Follower.next(edit self, request: Request) -> Solution fails Problem {
     checked.placement,
     @trail.keyed_from(@skeleton, checked.pose),
   )
-  proof followed_stages_serve_ranks(old self, checked, @trail.pose)
+  proof followed_stages_serve_ranks(old self, asked, @trail.pose)
   describe(@skeleton, checked, @trail.pose)
 }
 
@@ -149,9 +152,15 @@ fn check_request(skeleton: Skeleton, request: Request) -> Request fails Problem 
 fn check_target(skeleton: Skeleton, target: Target, index: Int) -> Target fails Problem {
   if not 0 <= target.joint < skeleton.joints.size { fail :bad_target_joint(index) }
   if not target.position.is_finite() { fail :bad_target(index) }
+  if not (is_weight(target.weight) and is_weight(target.rotation_weight)) {
+    fail :bad_weight(index)
+  }
+
   rotation = target.rotation else return target
   Target { ..target, rotation: some(to_unit(rotation) else fail :bad_target(index)) }
 }
+
+fn is_weight(weight: F64?) -> Bool { 0.0 <= (weight else 1.0) <= 1.0 }
 
 fn describe(skeleton: Skeleton, request: Request, pose: Pose) -> Solution {
   proved require skeleton.has_joints_of(pose) and have_joints(request.targets, skeleton)

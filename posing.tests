@@ -125,6 +125,45 @@ test "a target's rotation has to be one" {
   expect reach_with_arm([Target { ..hand_at(zero), rotation }]) fails :bad_target(0)
 }
 
+test "a weight outside 0 to 1 is refused, even for a rotation that isn't there" {
+  bad = each(-0.1, 1.5, F64.infinity(), F64.nan())
+  target = each(
+    Target { ..hand_at(zero), weight: bad },
+    Target { ..hand_at(zero), rotation_weight: bad },
+    Target { ..hand_at(zero), weight: 0.0, rotation_weight: bad },
+  )
+  expect reach_with_arm([hand_at(zero), target]) fails :bad_weight(1)
+}
+
+test "a target with a weight of 0 is checked like any other" {
+  idle = Target { ..hand_at(zero), weight: 0.0 }
+  expect reach_with_arm([Target { ..idle, joint: 99 }]) fails :bad_target_joint(0)
+  expect reach_with_arm([Target { ..idle, position: vec3(F64.nan(), 0.0, 0.0) }]) fails :bad_target(
+    0
+  )
+  expect reach_with_arm([Target { ..idle, rotation: Quat { parts: [0.0; 4] } }]) fails :bad_target(
+    0
+  )
+}
+
+test "a fading hand goes its share of the way in the world, and is short by the rest" {
+  (weight, position) = (each(1e-300, 0.25, 0.9), vec3(1.2, 1.9, 3.3))
+  turn = Quat.from_rotation_vector(vec3(0.0, 0.0, pi / 2.0))
+  placement = Transform { turn, at: vec3(1.0, 2.0, 3.0) }
+  targets = [Target { ..hand_at(position), weight }]
+  solution = solve(arm(), Request { placement, pose: arm().rest_pose(), targets })
+
+  free = vec3(1.55, 2.0, 3.0)
+  expect is_near(solution.world[arm_hand].at, free * (1.0 - weight) + position * weight, 1e-6)
+  expect solution.shortfalls[0].distance.is_near((1.0 - weight) * (position - free).length(), 1e-6)
+}
+
+test "a fading rotation takes the shorter turn, whichever sign its quaternion has" {
+  rotation = Quat.from_rotation_vector(vec3(0.0, each(3.0, 3.0 - 2.0 * pi), 0.0))
+  hand = Target { ..hand_at(vec3(0.0, -0.55, 0.0)), rotation, weight: 0.5, rotation_weight: 0.4 }
+  expect reach_with_arm([hand]).pose.angles[0].y.is_near(0.6, 1e-6)
+}
+
 test "joints share a bend in inverse proportion to their stiffness" {
   joints: List<Joint> = [
     joint(none, zero, hinge(:z, -2.0, 2.0), 3.0),

@@ -13,7 +13,9 @@ spec fn is_sound(skeleton: Skeleton, request: Request) -> Bool {
 spec fn is_sound_target(skeleton: Skeleton, target: Target) -> Bool {
   0 <= target.joint < skeleton.joints.size
     and target.position.is_finite()
-    and if target.rotation is some(rotation) { is_rotation(rotation) }
+    and (if target.rotation is some(rotation) { is_rotation(rotation) })
+    and (if target.weight is some(weight) { 0.0 <= weight <= 1.0 })
+    and if target.rotation_weight is some(weight) { 0.0 <= weight <= 1.0 }
 }
 
 // Whether all else in the solution is true of its pose.
@@ -64,6 +66,16 @@ spec fn is_gap(shortfall: Shortfall, target: Target, reached: Transform) -> Bool
     } else {
       shortfall.angle == 0.0
     }
+}
+
+// Returns the request with each target as it asks in a frame that stands alone.
+fn as_asked(skeleton: Skeleton, request: Request) -> Request {
+  proved require have_joints(request.targets, skeleton) and skeleton.has_joints_of(request.pose)
+
+  Request {
+    ..request,
+    targets: asked_alone(skeleton, request.targets, request.placement, request.pose),
+  }
 }
 
 // Whether each target's joint is where the search would put it if there were no lower ranks.

@@ -46,6 +46,8 @@ struct Target {
   Vec3 position;  // In the world.
   int rank = 0;   // The greater rank wins.
   std::optional<Quat> rotation{};
+  double weight = 1;           // From 0 to 1. At 0, it's as if the target weren't there.
+  double rotation_weight = 1;  // The rotation's share is the two weights multiplied.
 };
 
 struct Request {
@@ -107,6 +109,8 @@ inline posing_Target to_c(const Target &target) {
   plain.position = target.position;
   plain.rotation = {target.rotation.has_value(), target.rotation.value_or(no_turn)};
   plain.rank = target.rank;
+  plain.weight = {true, target.weight};
+  plain.rotation_weight = {true, target.rotation_weight};
   return plain;
 }
 

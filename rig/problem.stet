@@ -14,6 +14,7 @@ pub type Problem =
   | bad_speed_limit
   // Only the C++ wrapper can be given this, since Stet has no such Axis.
   | bad_twist_axis(Int)
+  | bad_weight(Int)
 
 // Says what was wrong, for a person to read.
 export fn Problem.message(self) -> Text {
@@ -32,5 +33,6 @@ export fn Problem.message(self) -> Text {
     :bad_target(target) => "target {target} has a number that isn't finite, or a rotation of zeros"
     :bad_speed_limit => "a speed limit has to be above 0"
     :bad_twist_axis(joint) => "joint {joint} needs x, y or z as its twist axis"
+    :bad_weight(target) => "target {target} needs weights from 0 to 1"
   }
 }

@@ -17,10 +17,49 @@ pub data Target {
   rotation: Quat? = none,
   // A target with a greater rank wins. Targets of equal rank share their shortfall.
   rank: Int = 0,
+  // From 0 to 1: how much of the way to the target the joint goes, from where it would be without
+  // it. None counts as 1, so a C struct that's filled with zeros has its full weight.
+  weight: F64? = none,
+  // The same for the rotation alone, whose share is the two weights multiplied.
+  rotation_weight: F64? = none,
 }
 
 pub spec fn have_joints(targets: [Target], skeleton: Skeleton) -> Bool {
   every target in targets { 0 <= target.joint < skeleton.joints.size }
+}
+
+pub fn Target.position_share(self) -> F64 { @weight else 1.0 }
+
+// A target that has no rotation has no share of one.
+pub fn Target.rotation_share(self) -> F64 {
+  if @rotation is none { 0.0 } else { @position_share() * (@rotation_weight else 1.0) }
+}
+
+pub fn is_fading(share: F64) -> Bool { 0.0 < share < 1.0 }
+
+pub fn Target.has_fade(self) -> Bool {
+  is_fading(@position_share()) or is_fading(@rotation_share())
+}
+
+pub fn Target.keeping_rotation(self, is_kept: Bool) -> Target {
+  Target { ..self, rotation: if is_kept { @rotation } else { none } }
+}
+
+// Returns what the target asks for, if its fade starts from this frame in the world.
+pub fn Target.asked_from(self, origin: Transform) -> Target {
+  Target {
+    ..self,
+    position: place_between(origin.at, @position, @position_share()),
+    rotation: @rotation.map(rotation => turn_between(origin.turn, rotation, @rotation_share())),
+  }
+}
+
+fn place_between(from: Vec3, to: Vec3, share: F64) -> Vec3 {
+  if is_fading(share) { from + (to - from) * share } else { to }
+}
+
+fn turn_between(from: Quat, to: Quat, share: F64) -> Quat {
+  if is_fading(share) { from.slerp(to, share) } else { to }
 }
 
 // How far a joint ended up from its target.
