@@ -10,6 +10,7 @@ import ./rig/geometry { Quat, Transform, cube, is_rotation, is_unit, to_unit }
 import ./rig/problem { Problem }
 import ./rig/skeleton { Pose, Skeleton, max_length }
 import ./solver/bounds { Bounds, SpeedLimit }
+import ./solver/fader { Fader, Outlook }
 import ./solver/search { Outset, Turn, search_afresh, thorough_restarts, turns_of }
 import ./solver/target {
   Shortfall, Target, at_least, have_joints, lower_ranks_come_last, stages_of,
@@ -58,8 +59,8 @@ export fn solve(skeleton: Skeleton, request: Request) -> Solution fails Problem 
 }
 
 // Poses the frames of a clip or a drag in order, so that each follows smoothly from the last.
-pub type Follower { skeleton: Skeleton, limit: SpeedLimit, trail: Trail }
-  claim @trail.is_for(@skeleton) and @limit.is_positive()
+pub type Follower { skeleton: Skeleton, limit: SpeedLimit, trail: Trail, fader: Fader }
+  claim @trail.is_for(@skeleton) and @fader.is_for(@skeleton) and @limit.is_positive()
 
 // `start` is the pose before the first frame. It's brought within the limits.
 export fn Follower.new(skeleton: Skeleton, start: Pose, limit: SpeedLimit) -> Follower
@@ -76,7 +77,7 @@ export fn Follower.new(skeleton: Skeleton, start: Pose, limit: SpeedLimit) -> Fo
 
   if not skeleton.fits(start) { fail :bad_pose }
   if not limit.is_positive() { fail :bad_speed_limit }
-  Follower { skeleton, limit, trail: Trail(Bounds.of(skeleton).nearest(start)) }
+  Follower { skeleton, limit, trail: Trail(Bounds.of(skeleton).nearest(start)), fader: Fader() }
 }
 
 // Poses the next frame. A request that's refused changes nothing.
@@ -94,25 +95,26 @@ export fn Follower.next(edit self, request: Request) -> Solution fails Problem {
   }
 
   claim if succeeds {
-    (old self).serves_ranks(as_asked(@skeleton, check_request(@skeleton, request)), result.pose)
-  }
-
-  claim if succeeds {
-    (old self).moves_calmly(as_asked(@skeleton, check_request(@skeleton, request)), @trail)
+    (old self).follows_well(check_request(@skeleton, request), @trail)
   }
 
   checked = check_request(@skeleton, request)
-  asked = as_asked(@skeleton, checked)
-  stages = stages_of(asked.targets, @skeleton, checked.placement)
-  @trail.advance(
-    @skeleton,
-    @limit,
-    stages,
-    checked.placement,
-    @trail.keyed_from(@skeleton, checked.pose),
-  )
-  proof followed_stages_serve_ranks(old self, asked, @trail.pose)
+  keyed = @trail.keyed_from(@skeleton, checked.pose)
+  Outlook { trail, asked, fader } = @outlook(checked)
+  stages = stages_of(asked, @skeleton, checked.placement)
+  @fader = fader
+  @trail = trail
+  spec before = self
+  @trail.advance(@skeleton, @limit, stages, checked.placement, keyed)
+  proof followed_stages_serve_ranks(before, Request { ..checked, targets: asked }, @trail.pose)
   describe(@skeleton, checked, @trail.pose)
+}
+
+fn Follower.outlook(self, request: Request) -> Outlook {
+  proved require have_joints(request.targets, @skeleton) and @skeleton.has_joints_of(request.pose)
+
+  keyed = @trail.keyed_from(@skeleton, request.pose)
+  @fader.next(@skeleton, @limit, @trail, request.targets, request.placement, keyed)
 }
 
 // Whether `checked` is the request, with its quaternions scaled to a length of 1.

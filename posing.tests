@@ -678,3 +678,47 @@ fn compare_with_grid(seed: Int) {
   solution = solve(skeleton, Request { pose: skeleton.rest_pose(), targets })
   expect solution.shortfalls[0].distance <= least_distance_on_grid(first, second, x, y) + 1e-4
 }
+
+fn any_weight(edit rng: random.Rng) -> F64 { [0.0, 1.0, rng.float()][rng.below(3)] }
+
+fn with_any_weights(edit rng: random.Rng, targets: [Target]) -> List<Target> {
+  List.filled_by(targets.size, index => Target {
+    ..targets[index],
+    weight: any_weight(edit rng),
+    rotation_weight: any_weight(edit rng),
+  })
+}
+
+test "a share of 0 gives just the poses that leaving it out gives" (seed: Int, size: JointCount) {
+  var rng = random.new(seed)
+  skeleton = random_skeleton(edit rng, size)
+  (pose, given) = (random_pose(edit rng, skeleton), random_targets(edit rng, skeleton))
+  var listing = Follower(skeleton, pose, gentle), dropping = Follower(skeleton, pose, gentle)
+  for frame in 0..5 {
+    all = Request { pose, targets: with_any_weights(edit rng, given) }
+    var targets = all.targets.filter(target => target.weight != some(0.0))
+    for edit target in targets {
+      if target.rotation_weight == some(0.0) { target.rotation = none }
+    }
+
+    expect listing.next(all).pose == dropping.next(Request { pose, targets }).pose
+    if frame == 0 {
+      expect solve(skeleton, all).pose == solve(skeleton, Request { pose, targets }).pose
+    }
+  }
+}
+
+test "a pin stays put however the weights below it jump" (seed: Int, size: JointCount) {
+  var rng = random.new(seed)
+  skeleton = random_skeleton(edit rng, size)
+  (pose, pinned) = (random_pose(edit rng, skeleton), rng.below(size))
+  pin = Target { joint: pinned, position: skeleton.frames(pose)[pinned].at, rank: 3 }
+  lower = random_targets(edit rng, skeleton)
+  var follower = Follower(skeleton, pose, gentle)
+  for _ in 0..5 {
+    request = Request { pose, targets: [pin] + with_any_weights(edit rng, lower) }
+    for _ in 0..4 {
+      expect follower.next(request).shortfalls[0].distance <= 2e-4 * skeleton.span
+    }
+  }
+}

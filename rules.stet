@@ -96,6 +96,17 @@ fn turns_without_lower(skeleton: Skeleton, request: Request, rank: Int) -> List<
   turns_of(stages_of(at_least(request.targets, rank), skeleton, request.placement), none)
 }
 
+// Whether the next frame serves the ranks of what's asked for, and moves calmly.
+spec fn Follower.follows_well(self, request: Request, after: Trail) -> Bool {
+  require have_joints(request.targets, @skeleton), @skeleton.has_joints_of(request.pose)
+  require after.is_for(@skeleton)
+
+  Outlook { trail, asked, fader } = @outlook(request)
+  ready = Follower { ..self, trail, fader }
+  ready.serves_ranks(Request { ..request, targets: asked }, after.pose)
+    and ready.moves_calmly(Request { ..request, targets: asked }, after)
+}
+
 // Whether each target's joint is where the next frame's search would put it if there were no lower
 // ranks. That leaves out only a target that may be let go of, for its own rank or a higher one.
 spec fn Follower.serves_ranks(self, request: Request, pose: Pose) -> Bool {

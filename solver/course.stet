@@ -39,6 +39,18 @@ pub fn Course.next(self, last: [Aim], aims: [Aim]) -> Course {
   }
 }
 
+// Returns the course of a stage that's taken to have had these aims.
+pub fn Course.recalling(self, aims: [Aim]) -> Course {
+  claim result.origin.size == aims.size
+
+  origin = aims.map(aim => {
+    alike = @origin.filter(other => other.marker == aim.marker)
+    alike.min_by(other => (other.goal - aim.goal).length()) else aim
+  })
+
+  Course { ..self, origin }
+}
+
 // Returns 0 for goals at rest, and up to 1 for goals that are under way. It fades with a long tail,
 // since a little of it holds a lower rank back, and the body would lurch as the last of it went.
 pub fn Course.headway(self) -> F64 {

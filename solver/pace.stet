@@ -135,6 +135,22 @@ pub fn Pace.next(
   Pace { stages: paces, relaxing: capped(relaxing), placement }
 }
 
+// Returns the pace as if the last frame had had these stages, and then a goal had jumped by `drop`
+// spans. So a target that fades in or out isn't taken for one that's added or taken away.
+pub fn Pace.recalling(self, stages: Stages, drop: F64) -> Pace {
+  claim every skeleton: Skeleton {
+    if suit(stages, skeleton) { result.is_for(skeleton) }
+  }
+
+  paces = stages.map(stage => {
+    last = @stages.first_where(other => other.stage.has_place_of(stage))
+    course = (last?.course else Course([])).recalling(stage.aims)
+    StagePace { stage, pace: last?.pace else 0.0, is_pin: false, course }
+  })
+
+  Pace { stages: paces, relaxing: capped(max(@relaxing, drop)), placement: @placement }
+}
+
 // Whether the last frame had another placement.
 pub fn Pace.is_moved_to(self, placement: Transform) -> Bool {
   @placement is some(last) and last != placement

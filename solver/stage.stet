@@ -24,6 +24,10 @@ pub fn Stage.comes_before(self, other: Stage) -> Bool {
   @rank > other.rank or (@rank == other.rank and other.is_for_rotations and not @is_for_rotations)
 }
 
+pub fn Stage.has_place_of(self, other: Stage) -> Bool {
+  @rank == other.rank and @is_for_rotations == other.is_for_rotations
+}
+
 pub spec fn Stage.has_marker(self, marker: Marker) -> Bool {
   any aim in @aims { aim.marker == marker }
 }

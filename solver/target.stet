@@ -47,19 +47,34 @@ pub fn Target.keeping_rotation(self, is_kept: Bool) -> Target {
 
 // Returns what the target asks for, if its fade starts from this frame in the world.
 pub fn Target.asked_from(self, origin: Transform) -> Target {
+  @part_way(origin, @position_share(), @rotation_share())
+}
+
+pub fn Target.part_way(
+  self,
+  origin: Transform,
+  position_share: F64,
+  rotation_share: F64,
+) -> Target {
   Target {
     ..self,
-    position: place_between(origin.at, @position, @position_share()),
-    rotation: @rotation.map(rotation => turn_between(origin.turn, rotation, @rotation_share())),
+    position: place_between(origin.at, @position, position_share),
+    rotation: @rotation.map(rotation => turn_between(origin.turn, rotation, rotation_share)),
   }
 }
 
+// A share of 1 isn't rounded.
 fn place_between(from: Vec3, to: Vec3, share: F64) -> Vec3 {
-  if is_fading(share) { from + (to - from) * share } else { to }
+  if share == 1.0 { to } else { from + (to - from) * share }
 }
 
 fn turn_between(from: Quat, to: Quat, share: F64) -> Quat {
-  if is_fading(share) { from.slerp(to, share) } else { to }
+  if share == 1.0 { to } else { from.slerp(to, share) }
+}
+
+// Returns the frame that meets the target. If any rotation would, it has the other frame's.
+pub fn Target.frame_or(self, other: Transform) -> Transform {
+  Transform { at: @position, turn: @rotation else other.turn }
 }
 
 // How far a joint ended up from its target.

@@ -12,7 +12,7 @@ import ./marker { Aim, are_for, carriers, full_effort, is_carried, only_carriers
 import ./pace { Pace, keyed_pace, lower_ranks_change_no_stride }
 import ./search {
   Outset, Restraint, Role, Style, Turn, doubling_keeps_order, has_hurry, keyed_habit, keyed_weight,
-  search, search_afresh, turns_of,
+  search, search_afresh, thorough_restarts, turns_of,
 }
 import ./stage { Stage, Stages, markers_of, suit }
 
@@ -64,6 +64,21 @@ pub spec fn Trail.is_for(self, skeleton: Skeleton) -> Bool {
 }
 
 pub fn Trail.new(start: Pose) -> Trail { Trail { pose: start } }
+
+// Returns the trail of a body that was posed alone for these stages, a frame before `keyed`.
+pub fn Trail.afresh(self, skeleton: Skeleton, stages: Stages, keyed: Pose) -> Trail {
+  proved require @is_for(skeleton) and suit(stages, skeleton) and skeleton.has_joints_of(keyed)
+
+  claim result.is_for(skeleton)
+
+  last_keyed = @keyed else keyed
+  Trail { pose: search_afresh(skeleton, stages, last_keyed, thorough_restarts), keyed: last_keyed }
+}
+
+// Returns the trail as if the last frame had had these stages. See `Pace.recalling`.
+pub fn Trail.recalling(self, stages: Stages, drop: F64) -> Trail {
+  Trail { ..self, pace: @pace.recalling(stages, drop) }
+}
 
 // Whether the next frame's detour, if it has one, is only for a rank below this one.
 pub spec fn Trail.spares(self, rank: Int, stages: [Stage]) -> Bool {

@@ -73,10 +73,70 @@ void a_bad_weight_is_refused_and_leaves_no_trace() {
   }
 }
 
+// Checks the pinned feet, and each target that a fade brings to 1.
+std::vector<Solution> checked_play(const Clip &clip, double max_move) {
+  std::vector<Solution> solutions = play(clip);
+  CHECK(longest_move(solutions) <= max_move);
+  for (std::size_t index = 0; index < solutions[0].shortfalls.size(); index++) {
+    std::optional<int> last_fading;
+    for (int frame = 0; frame <= clip.frames; frame++) {
+      double shortfall = solutions[frame].shortfalls[index].distance;
+      if (clip.request_at(frame).targets[index].weight < 1) {
+        last_fading = frame;
+      } else if (index < 2 || last_fading) {
+        CHECK(shortfall <= (index < 2 || frame > *last_fading + 10 ? 0.001 : 0.005));
+      }
+    }
+  }
+  return solutions;
+}
+
+void a_hand_takes_a_handle_and_lets_go(SpeedLimit limit, bool is_crouched) {
+  auto request_at = [=](int frame) { return taking_handle(ramp(frame, 30, 90) - ramp(frame, 150, 210), is_crouched); };
+  const std::vector<Solution> solutions = checked_play({330, request_at, limit}, is_crouched ? 0.04 : 0.03);
+
+  Vec3 halfway = posed_alone(taking_handle(0.5, is_crouched)).world[human::right_hand].at;
+  for (int frame : {60, 180}) CHECK(distance(solutions[frame].world[human::right_hand].at, halfway) <= 0.03);
+  if (is_crouched) CHECK(worst_shortfall(solutions, 3) <= 0.001);
+
+  auto listing_over = [&](double least_weight) {
+    auto shortened = [=](int frame) {
+      Request request = request_at(frame);
+      if (request.targets[2].weight <= least_weight) request.targets.erase(request.targets.begin() + 2);
+      return request;
+    };
+    return play({330, shortened, limit});
+  };
+  CHECK(gap_between(solutions.back(), listing_over(1).back()) <= 0.03);
+  const std::vector<Solution> only_while_held = listing_over(0);
+  for (int frame = 0; frame <= 330; frame++) CHECK(is_same(solutions[frame].pose, only_while_held[frame].pose));
+}
+
+void a_slow_fade_to_the_floor_is_calm(SpeedLimit limit) {
+  Fade hand{{human::right_hand, {-0.15, 0.1, 0.45}, 1}, less(steady(0, 450), steady(510, 960))};
+  checked_play(fading({hand}, 1080, limit), 0.015);
+}
+
+void a_foot_lets_go_and_lifts_as_it_is_keyed(SpeedLimit limit) {
+  auto request_at = [](int frame) {
+    Request request = standing_with({});
+    request.pose.angles[human::right_hip].x = -0.7 * ramp(frame, 30, 70);
+    request.pose.angles[human::right_knee].x = 1.2 * ramp(frame, 30, 70);
+    request.targets[1].weight = 1 - ramp(frame, 40, 60);
+    return request;
+  };
+  CHECK(gap_between(checked_play({190, request_at, limit}, 0.035).back(), posed_alone({request_at(190).pose})) <= 0.005);
+}
+
 }  // namespace
 
 int main() {
   a_hand_goes_its_share_of_the_way_from_the_free_pose();
   a_foot_keeps_its_place_and_turns_by_both_weights();
   a_bad_weight_is_refused_and_leaves_no_trace();
+  for (SpeedLimit limit : {scenes::speed_limit, no_limit}) {
+    for (bool is_crouched : {false, true}) a_hand_takes_a_handle_and_lets_go(limit, is_crouched);
+    a_slow_fade_to_the_floor_is_calm(limit);
+    a_foot_lets_go_and_lifts_as_it_is_keyed(limit);
+  }
 }

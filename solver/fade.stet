@@ -1,0 +1,127 @@
+// Follows one target's shares from a frame to the next.
+
+import ../rig/geometry { Transform }
+import ../rig/skeleton { Skeleton }
+import ./leash { spans_between, spans_turned }
+import ./target { Target, have_joints, is_fading }
+
+// A target as a frame had it. Its fade started from `origin`, in the character's frame.
+pub data Hold { target: Target, origin: Transform = Transform.identity() }
+
+// A target that isn't in one of the two frames has a weight of 0 there.
+pub data Fade { last: Hold, target: Target }
+
+pub spec fn Fade.is_for(self, skeleton: Skeleton) -> Bool {
+  0 <= @target.joint < skeleton.joints.size and 0 <= @last.target.joint < skeleton.joints.size
+}
+
+pub spec fn are_held_on(holds: [Hold], skeleton: Skeleton) -> Bool {
+  every hold in holds { 0 <= hold.target.joint < skeleton.joints.size }
+}
+
+// Returns a fade for each target, and then one for each hold whose target is gone.
+pub fn fades_of(targets: [Target], holds: [Hold], skeleton: Skeleton) -> List<Fade> {
+  claim result.size >= targets.size
+  claim every index, target in targets { identical(result[index].target, target) }
+  claim if are_held_on(holds, skeleton) and have_joints(targets, skeleton) {
+    every fade in result { fade.is_for(skeleton) }
+  }
+
+  // A joint may have several targets, in any order. Two are the same if each is the other's
+  // nearest.
+  lasts = holds.map(hold => hold.target)
+  heirs = lasts.map(last => nearest(last, targets, skeleton))
+  var fades = List<Fade>(), is_kept = List.filled(holds.size, false)
+  for index, target in targets {
+    if nearest(target, lasts, skeleton) is some(at) and heirs[at] == some(index) {
+      is_kept[at] = true
+      fades.push(Fade { last: holds[at], target })
+    } else {
+      fades.push(Fade { last: Hold { target: Target { ..target, weight: 0.0 } }, target })
+    }
+  }
+
+  for at, last in holds {
+    if not is_kept[at] {
+      fades.push(Fade { last, target: Target { ..last.target, weight: 0.0 } })
+    }
+  }
+
+  fades
+}
+
+fn nearest(target: Target, others: [Target], skeleton: Skeleton) -> Int? {
+  claim if result is some(at) { 0 <= at < others.size }
+
+  at = try others.find_min_by(
+    other => (
+      other.joint != target.joint,
+      other.rank != target.rank,
+      (other.position - target.position).max_abs_component() / skeleton.span
+        + (other.position_share() - target.position_share()).abs(),
+    )
+  )
+
+  if others[at].joint == target.joint { at } else { none }
+}
+
+// The share of a position or a rotation, in the last frame and in this one.
+data Change { from: F64, to: F64 }
+
+fn Fade.position(self) -> Change {
+  Change { from: @last.target.position_share(), to: @target.position_share() }
+}
+
+fn Fade.rotation(self) -> Change {
+  Change { from: @last.target.rotation_share(), to: @target.rotation_share() }
+}
+
+fn Change.crosses_one(self) -> Bool {
+  (@from == 1.0 and is_fading(@to)) or (is_fading(@from) and @to == 1.0)
+}
+
+fn Change.ends(self) -> Bool { is_fading(@from) and @to == 0.0 }
+
+// One that's added or taken away at full weight is left to count as a jump.
+fn Change.is_recalled(self) -> Bool { not @ends() and (@from > 0.0 or is_fading(@to)) }
+
+// Whether a share leaves or reaches 1 by a fade, which changes what the free pose is.
+pub fn Fade.crosses_one(self) -> Bool { @position().crosses_one() or @rotation().crosses_one() }
+
+// Returns the last frame's origin. At a share of 0 that's where the joint was `shown`, and at a
+// share of 1 any will do, so it's the `free` one.
+pub fn Fade.last_origin(self, shown: Transform, free: Transform) -> Transform {
+  Transform {
+    at: @origin_at(@position().from, shown, free).at,
+    turn: @origin_at(@rotation().from, shown, free).turn,
+  }
+}
+
+fn Fade.origin_at(self, share: F64, shown: Transform, free: Transform) -> Transform {
+  if share == 0.0 { shown } else if share == 1.0 { free } else { @last.origin }
+}
+
+// Returns what the last frame would have asked for from this origin in the world, had it listed
+// what fades in now, and not what has faded out.
+pub fn Fade.recalled(self, origin: Transform) -> Target? {
+  claim if result is some(target) { target.joint == @last.target.joint }
+
+  if not @position().is_recalled() { return none }
+  rotation = if @rotation().is_recalled() {
+    @last.target.rotation else @target.rotation
+  } else {
+    none
+  }
+
+  Target { ..@last.target, rotation }.part_way(origin, @position().from, @rotation().from)
+}
+
+// Returns how many spans the goal jumps by as a share drops to 0. `placement` is the last frame's.
+pub fn Fade.drop(self, skeleton: Skeleton, placement: Transform) -> F64 {
+  origin = placement.times(@last.origin)
+  asked = @last.target.asked_from(origin).frame_or(origin)
+  max(
+    if @position().ends() { spans_between(skeleton, origin, asked) } else { 0.0 },
+    if @rotation().ends() { spans_turned(origin, asked) } else { 0.0 },
+  )
+}
