@@ -3,6 +3,7 @@
 import ../rig/geometry { Transform }
 import ../rig/skeleton { Skeleton }
 import ./leash { spans_between, spans_turned }
+import ./stage { Part }
 import ./target { Target, have_joints, is_fading }
 
 // A target as a frame had it. Its fade started from `origin`, in the character's frame.
@@ -80,6 +81,8 @@ fn Change.crosses_one(self) -> Bool {
   (@from == 1.0 and is_fading(@to)) or (is_fading(@from) and @to == 1.0)
 }
 
+fn Change.falls(self) -> Bool { 0.0 < @to < @from }
+
 fn Change.ends(self) -> Bool { is_fading(@from) and @to == 0.0 }
 
 // One that's added or taken away at full weight is left to count as a jump.
@@ -87,6 +90,15 @@ fn Change.is_recalled(self) -> Bool { not @ends() and (@from > 0.0 or is_fading(
 
 // Whether a share leaves or reaches 1 by a fade, which changes what the free pose is.
 pub fn Fade.crosses_one(self) -> Bool { @position().crosses_one() or @rotation().crosses_one() }
+
+// Returns the parts of the last frame's target that are fading out.
+pub fn Fade.falling(self) -> List<Part> {
+  Target { rank, joint, .. } = @last.target
+  var parts = List<Part>()
+  if @position().falls() { parts.push(Part { rank, joint, is_rotation: false }) }
+  if @rotation().falls() { parts.push(Part { rank, joint, is_rotation: true }) }
+  parts
+}
 
 // Returns the last frame's origin. At a share of 0 that's where the joint was `shown`, and at a
 // share of 1 any will do, so it's the `free` one.

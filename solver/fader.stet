@@ -94,5 +94,9 @@ fn Fader.recalling(
     drop = max(drop, fade.drop(skeleton, placement))
   }
 
-  trail.recalling(stages_of(targets, skeleton, placement), drop)
+  trail.recalling(
+    stages_of(targets, skeleton, placement),
+    fades.flat_map(fade => fade.falling()),
+    drop,
+  )
 }

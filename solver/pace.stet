@@ -10,7 +10,7 @@ import ./deference { Deference }
 import ./leash { longest_move, spans_turned }
 import ./marker { are_for, carriers, full_effort, goal_move, total_miss }
 import ./search { Role, Style, search }
-import ./stage { Stage, Stages, markers_of, suit }
+import ./stage { Part, Stage, Stages, markers_of, suit }
 
 // A stride is the farthest that any joint may move in a frame. It's this many times the pace.
 const stride_per_pace = 6.0
@@ -137,14 +137,14 @@ pub fn Pace.next(
 
 // Returns the pace as if the last frame had had these stages, and then a goal had jumped by `drop`
 // spans. So a target that fades in or out isn't taken for one that's added or taken away.
-pub fn Pace.recalling(self, stages: Stages, drop: F64) -> Pace {
+pub fn Pace.recalling(self, stages: Stages, falling: [Part], drop: F64) -> Pace {
   claim every skeleton: Skeleton {
     if suit(stages, skeleton) { result.is_for(skeleton) }
   }
 
   paces = stages.map(stage => {
     last = @stages.first_where(other => other.stage.has_place_of(stage))
-    course = (last?.course else Course([])).recalling(stage.aims)
+    course = (last?.course else Course([])).recalling(stage.aims, stage.joints_in(falling))
     StagePace { stage, pace: last?.pace else 0.0, is_pin: false, course }
   })
 

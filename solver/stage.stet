@@ -28,6 +28,15 @@ pub fn Stage.has_place_of(self, other: Stage) -> Bool {
   @rank == other.rank and @is_for_rotations == other.is_for_rotations
 }
 
+// Names a target's position, or else its rotation.
+pub data Part { rank: Int, joint: Int, is_rotation: Bool }
+
+// Returns the joints of the parts that are this stage's.
+pub fn Stage.joints_in(self, parts: [Part]) -> List<Int> {
+  own = parts.filter(part => part.rank == @rank and part.is_rotation == @is_for_rotations)
+  own.map(part => part.joint)
+}
+
 pub spec fn Stage.has_marker(self, marker: Marker) -> Bool {
   any aim in @aims { aim.marker == marker }
 }

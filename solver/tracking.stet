@@ -14,7 +14,7 @@ import ./search {
   Outset, Restraint, Role, Style, Turn, doubling_keeps_order, has_hurry, keyed_habit, keyed_weight,
   search, search_afresh, thorough_restarts, turns_of,
 }
-import ./stage { Stage, Stages, markers_of, suit }
+import ./stage { Part, Stage, Stages, markers_of, suit }
 
 // A joint only turns at the speed limit if a radian would gain this many spans. Otherwise a body at
 // full stretch would thrash about for the last hair's breadth.
@@ -76,8 +76,8 @@ pub fn Trail.afresh(self, skeleton: Skeleton, stages: Stages, keyed: Pose) -> Tr
 }
 
 // Returns the trail as if the last frame had had these stages. See `Pace.recalling`.
-pub fn Trail.recalling(self, stages: Stages, drop: F64) -> Trail {
-  Trail { ..self, pace: @pace.recalling(stages, drop) }
+pub fn Trail.recalling(self, stages: Stages, falling: [Part], drop: F64) -> Trail {
+  Trail { ..self, pace: @pace.recalling(stages, falling, drop) }
 }
 
 // Whether the next frame's detour, if it has one, is only for a rank below this one.

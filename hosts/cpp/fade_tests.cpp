@@ -117,6 +117,16 @@ void a_slow_fade_to_the_floor_is_calm(SpeedLimit limit) {
   checked_play(fading({hand}, 1080, limit), 0.015);
 }
 
+void a_straining_hand_gains_by_degrees_as_the_other_lets_go(SpeedLimit limit) {
+  Fade rail{{human::left_hand, {0.4, 1, -0.1}, 1}, less(full, eased(60, 180))};
+  Fade strain{{human::right_hand, {-0.35, 1.15, 1.4}, 0}};
+  const std::vector<Solution> solutions = checked_play(fading({rail, strain}, 300, limit), 0.03);
+  auto short_in = [&](int frame) { return solutions[frame].shortfalls[3].distance; };
+  CHECK(worst_shortfall({solutions.begin(), solutions.begin() + 61}, 2) <= 0.001);
+  CHECK(std::abs(short_in(60) - 0.187) <= 0.001 && short_in(100) <= 0.13 && short_in(300) <= 0.09);
+  for (int frame = 61; frame <= 300; frame++) CHECK(short_in(frame) <= short_in(frame - 1) + 0.001);
+}
+
 void a_foot_lets_go_and_lifts_as_it_is_keyed(SpeedLimit limit) {
   auto request_at = [](int frame) {
     Request request = standing_with({});
@@ -137,6 +147,7 @@ int main() {
   for (SpeedLimit limit : {scenes::speed_limit, no_limit}) {
     for (bool is_crouched : {false, true}) a_hand_takes_a_handle_and_lets_go(limit, is_crouched);
     a_slow_fade_to_the_floor_is_calm(limit);
+    a_straining_hand_gains_by_degrees_as_the_other_lets_go(limit);
     a_foot_lets_go_and_lifts_as_it_is_keyed(limit);
   }
 }
