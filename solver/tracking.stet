@@ -8,6 +8,7 @@ import ./bounds { Bounds, SpeedLimit }
 import ./detour { Detour, Look, any_stage_gains, fewest_frames, improved_stage, is_short }
 import ./freedoms { Habit }
 import ./leash { Leash, spans_between, turn_between }
+import ./leftover { Leftover }
 import ./marker { Aim, are_for, carriers, full_effort, is_carried, only_carriers_move, total_miss }
 import ./pace { Pace, keyed_pace, lower_ranks_change_no_stride }
 import ./search {
@@ -54,12 +55,14 @@ pub type Trail {
   frames_until_rest: Int = frames_to_rest,
   // Whether any rank had to defer to a higher one that was moving.
   was_deferring: Bool = false,
+  leftover: Leftover? = none,
 }
 
 pub spec fn Trail.is_for(self, skeleton: Skeleton) -> Bool {
   skeleton.allows(@pose)
     and (if @keyed is some(keyed) { skeleton.has_joints_of(keyed) })
     and @pace.is_for(skeleton)
+    and (if @leftover is some(leftover) { leftover.is_for(skeleton) })
     and if @detour is some(detour) { detour.is_for(skeleton) }
 }
 
@@ -75,9 +78,50 @@ pub fn Trail.afresh(self, skeleton: Skeleton, stages: Stages, keyed: Pose) -> Tr
   Trail { pose: search_afresh(skeleton, stages, last_keyed, thorough_restarts), keyed: last_keyed }
 }
 
-// Returns the trail as if the last frame had had these stages. See `Pace.recalling`.
-pub fn Trail.recalling(self, stages: Stages, falling: [Part], drop: F64) -> Trail {
-  Trail { ..self, pace: @pace.recalling(stages, falling, drop) }
+// Returns the trail as if the last frame had had these stages, as `Pace.recalling` says. A joint
+// that moved one of its real stages, and moves none of these, is eased to its keyed angles.
+pub fn Trail.recalling(
+  self,
+  skeleton: Skeleton,
+  stages: Stages,
+  falling: [Part],
+  drop: F64,
+) -> Trail {
+  proved require @is_for(skeleton) and suit(stages, skeleton)
+
+  claim result.is_for(skeleton)
+  claim identical(result, Trail { ..self, pace: result.pace, leftover: result.leftover })
+
+  pace = @pace.recalling(stages, falling, drop)
+  carried = carriers_in(skeleton, @pace.stages.map(last => last.stage))
+  carries = carriers_in(skeleton, stages)
+  is_let_go = List.filled_by(carries.size, joint => carried[joint] and not carries[joint])
+  Trail { ..self, pace, leftover: @leftover_with(skeleton, is_let_go, drop) }
+}
+
+// Adds the joints that are let go of to any that are still being eased.
+fn Trail.leftover_with(self, skeleton: Skeleton, is_let_go: [Bool], drop: F64) -> Leftover? {
+  proved require @is_for(skeleton) and is_let_go.size == skeleton.joints.size
+
+  claim if result is some(leftover) { leftover.is_for(skeleton) }
+
+  if not is_let_go.has(true) { return @leftover }
+  keyed = try @keyed
+  resting = @resting(skeleton, keyed)
+  angles = List.filled_by(is_let_go.size, joint => {
+    if is_let_go[joint] { @pose.angles[joint] } else { resting.angles[joint] }
+  })
+
+  Leftover(skeleton, Pose { shift: keyed.shift, angles }, keyed, drop)
+}
+
+// Returns the pose whose angles are for the joints that move no target.
+fn Trail.resting(self, skeleton: Skeleton, keyed: Pose) -> Pose {
+  proved require @is_for(skeleton) and skeleton.has_joints_of(keyed)
+
+  claim result.angles.size == keyed.angles.size
+
+  if @leftover is some(leftover) { leftover.on_top_of(keyed) } else { keyed }
 }
 
 // Whether the next frame's detour, if it has one, is only for a rank below this one.
@@ -214,11 +258,14 @@ pub fn Trail.advance(
   is_still = @pace.is_still(stages)
   last_keyed = @keyed else keyed
   @pace = @pace.next(skeleton, stages, placement, @pose, last_keyed, keyed)
+  if @leftover.take() is some(leftover) { @leftover = leftover.next() }
+  resting = @resting(skeleton, keyed)
   frame = Frame {
     skeleton,
     limit,
     stages,
     keyed,
+    resting,
     strides: @pace.strides(),
     roles: @pace.roles(skeleton, keyed),
   }
@@ -378,10 +425,13 @@ type Frame {
   limit: SpeedLimit,
   stages: read Stages,
   keyed: read Pose,
+  // The keyed pose, but for what a fade has left over.
+  resting: read Pose,
   strides: List<F64>,
   roles: List<Role>,
 }
   claim @limit.is_positive() and suit(@stages, @skeleton) and @skeleton.has_joints_of(@keyed)
+  claim @skeleton.has_joints_of(@resting)
   claim @strides.size == @stages.size + 1 and @roles.size == @stages.size
   claim every role in @roles { role.is_for(@skeleton) }
   claim every stride in @strides { stride <= @strides[@stages.size] }
@@ -436,8 +486,9 @@ spec fn Frame.keeps_stage(self, before: Pose, after: Pose, count: Int) -> Bool {
   outset_after(before, @skeleton, @limit).is_kept_by(after, @skeleton, turns[..count])
 }
 
-// Returns the pose with each joint that moves no marker as near to its keyed angles as the bounds
-// let it be. Such a joint has nothing to solve. It's left alone if `previous` had it there.
+// Returns the pose with each joint that moves no marker as near to its resting angles as the
+// bounds let it be. Such a joint has nothing to solve. It's left alone if `previous` had it as
+// keyed.
 fn Frame.with_idle_joints(self, pose: Pose, previous: Pose, bounds: Bounds) -> Pose {
   proved require @skeleton.has_joints_of(pose)
     and @skeleton.has_joints_of(previous)
@@ -456,7 +507,7 @@ fn Frame.with_idle_joints(self, pose: Pose, previous: Pose, bounds: Bounds) -> P
   carries = carriers_in(@skeleton, @stages)
   angles = List.filled_by(carries.size, joint => {
     is_kept = carries[joint] or previous.angles[joint] == @keyed.angles[joint]
-    if is_kept { pose.angles[joint] } else { bounds.angles[joint].nearest(@keyed.angles[joint]) }
+    if is_kept { pose.angles[joint] } else { bounds.angles[joint].nearest(@resting.angles[joint]) }
   })
 
   moved = Pose { shift: pose.shift, angles }
@@ -559,7 +610,7 @@ fn Frame.glide(self, previous: Pose, edit detour: Detour) -> Pose {
   }
 
   if detour.goes_around {
-    frame = Frame { ..@unleashed(), stages, keyed: waypoint }
+    frame = Frame { ..@unleashed(), stages, keyed: waypoint, resting: waypoint }
     prove every count in 1..=@stages.size {
       if identical(stages[..count], @stages[..count]) {
         @unleashed().has_turns_of(stages, previous, count)

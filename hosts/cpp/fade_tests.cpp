@@ -112,6 +112,23 @@ void a_hand_takes_a_handle_and_lets_go(SpeedLimit limit, bool is_crouched) {
   for (int frame = 0; frame <= 330; frame++) CHECK(is_same(solutions[frame].pose, only_while_held[frame].pose));
 }
 
+// The weight hardly changes by then, so nothing else should.
+void an_arm_does_not_twitch_as_its_weight_reaches_zero(SpeedLimit limit) {
+  const std::vector<Solution> solutions = play(fading({{hand_on_handle, less(full, eased(10, 70))}, {crouch}}, 130, limit));
+  CHECK(longest_move({solutions.begin() + 68, solutions.end()}) <= 0.004);
+  for (int joint = human::right_collar; joint <= human::right_hand; joint++) {
+    CHECK(distance(solutions.back().pose.angles[joint], human::standing().angles[joint]) == 0);
+  }
+}
+
+void a_weight_that_jumps_is_followed_at_once() {
+  for (auto [from, to] : {std::pair{0.0, 0.5}, {0.5, 0.0}, {0.3, 0.9}, {1.0, 0.2}, {0.2, 1.0}, {1.0, 0.0}}) {
+    auto request_at = [from = from, to = to](int frame) { return taking_handle(frame < 60 ? from : to, false); };
+    Solution soon_after = play({62, request_at, no_limit}).back();
+    CHECK(std::abs(soon_after.shortfalls[2].distance - (1 - to) * 0.558) <= 0.02);
+  }
+}
+
 void a_slow_fade_to_the_floor_is_calm(SpeedLimit limit) {
   Fade hand{{human::right_hand, {-0.15, 0.1, 0.45}, 1}, less(steady(0, 450), steady(510, 960))};
   checked_play(fading({hand}, 1080, limit), 0.015);
@@ -144,8 +161,10 @@ int main() {
   a_hand_goes_its_share_of_the_way_from_the_free_pose();
   a_foot_keeps_its_place_and_turns_by_both_weights();
   a_bad_weight_is_refused_and_leaves_no_trace();
+  a_weight_that_jumps_is_followed_at_once();
   for (SpeedLimit limit : {scenes::speed_limit, no_limit}) {
     for (bool is_crouched : {false, true}) a_hand_takes_a_handle_and_lets_go(limit, is_crouched);
+    an_arm_does_not_twitch_as_its_weight_reaches_zero(limit);
     a_slow_fade_to_the_floor_is_calm(limit);
     a_straining_hand_gains_by_degrees_as_the_other_lets_go(limit);
     a_foot_lets_go_and_lifts_as_it_is_keyed(limit);
