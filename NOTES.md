@@ -49,6 +49,9 @@ None.
   its reach by degrees. So no rank defers to a target while its share is falling.
 - A weight that's under 0, over 1 or not a number is refused, even the second weight of a target with
   no rotation. A target at 0 is checked like any other.
+- In a clip, the free pose is the one that a Follower would have. It jumps when a share leaves or
+  reaches 1, and the start of each other fade's line then glides there, at up to 0.5% of the longest
+  chain of bones a frame. So it does from wherever a limb is as its share leaves 0.
 - A weight that jumps is like a target that jumps.
 - A frame with a fade takes at most about three times as long as at full weight.
 - Targets of equal rank share the shortfall.

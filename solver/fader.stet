@@ -5,6 +5,7 @@ import ../rig/geometry { Transform }
 import ../rig/skeleton { Pose, Skeleton }
 import ./bounds { SpeedLimit }
 import ./fade { Fade, Hold, are_held_on, fades_of }
+import ./origin { first_origin, next_origin }
 import ./target { Target, have_joints, stages_of }
 import ./tracking { Trail }
 import ./weights { in_full, in_play }
@@ -54,7 +55,8 @@ pub fn Fader.next(
   shown = skeleton.frames(trail.pose)
   var free: Trail? = none, before = copy shown, after = copy shown
   if has_fade {
-    // A body that glided to the new free pose would drag the fading limbs through the old one.
+    // When a share leaves or reaches 1, the free pose is another one. A second body that had to
+    // get there first would drag the limb that's letting go along with it.
     stages = stages_of(in_full(playing), skeleton, placement)
     is_new = @placement is none or fades.any(fade => fade.crosses_one())
     var body = if is_new { trail.afresh(skeleton, stages, keyed) } else { @free else trail }
@@ -64,11 +66,27 @@ pub fn Fader.next(
     free = body
   }
 
-  holds = playing.map(target => Hold { target, origin: after[target.joint] })
+  last_origins = fades.map(fade => {
+    joint = fade.target.joint
+    if @placement is none {
+      return first_origin(fade.target, placement, shown[joint], before[joint])
+    }
+
+    fade.last_origin(shown[joint], before[joint])
+  })
+
+  origins = List.filled_by(fades.size, index => {
+    joint = fades[index].target.joint
+    next_origin(last_origins[index], before[joint], after[joint], skeleton.span)
+  })
+
+  // An origin that only drifts is no reason for the body to hurry, so it's taken to have been
+  // still.
+  is_brisk = free is some(body) and body.is_brisk()
+  holds =
+    List.filled_by(playing.size, index => Hold { target: playing[index], origin: origins[index] })
   Outlook {
-    trail: @recalling(trail, skeleton, fades, fades.map(fade => {
-      fade.last_origin(shown[fade.target.joint], before[fade.target.joint])
-    })),
+    trail: @recalling(trail, skeleton, fades, if is_brisk { last_origins } else { origins }),
     asked: holds.map(hold => hold.target.asked_from(placement.times(hold.origin))),
     fader: Fader { holds, placement, free },
   }

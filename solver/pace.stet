@@ -151,6 +151,9 @@ pub fn Pace.recalling(self, stages: Stages, falling: [Part], drop: F64) -> Pace 
   Pace { stages: paces, relaxing: capped(max(@relaxing, drop)), placement: @placement }
 }
 
+// Whether anything has lately moved fast enough to lengthen a stride.
+pub fn Pace.is_brisk(self) -> Bool { @relaxing > least_pace }
+
 // Whether the last frame had another placement.
 pub fn Pace.is_moved_to(self, placement: Transform) -> Bool {
   @placement is some(last) and last != placement

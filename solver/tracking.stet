@@ -124,6 +124,8 @@ fn Trail.resting(self, skeleton: Skeleton, keyed: Pose) -> Pose {
   if @leftover is some(leftover) { leftover.on_top_of(keyed) } else { keyed }
 }
 
+pub fn Trail.is_brisk(self) -> Bool { @pace.is_brisk() }
+
 // Whether the next frame's detour, if it has one, is only for a rank below this one.
 pub spec fn Trail.spares(self, rank: Int, stages: [Stage]) -> Bool {
   if @detour is some(detour) and stages.any(stage => stage.rank == detour.cause.rank) {

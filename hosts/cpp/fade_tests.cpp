@@ -144,6 +144,31 @@ void a_straining_hand_gains_by_degrees_as_the_other_lets_go(SpeedLimit limit) {
   for (int frame = 61; frame <= 300; frame++) CHECK(short_in(frame) <= short_in(frame - 1) + 0.001);
 }
 
+void one_hand_takes_hold_as_the_other_lets_go(SpeedLimit limit) {
+  Fade right{{human::right_hand, {-0.15, 1.3, 0.55}, 1}, eased(30, 90)};
+  Fade left{{human::left_hand, {0.15, 1.3, 0.55}, 1}, less(full, eased(60, 120))};
+  const std::vector<Solution> solutions = checked_play(fading({right, left}, 240, limit), 0.035);
+  CHECK(worst_shortfall({solutions.begin(), solutions.begin() + 61}, 3) <= 0.001);
+}
+
+// The hand's free place jumps by 37 cm each time that the crouch's share leaves or reaches 1.
+void a_hand_fades_while_the_crouch_does(SpeedLimit limit) {
+  Fade hand{hand_on_handle, less(eased(30, 90), eased(150, 210))};
+  checked_play(fading({hand, {crouch, less(eased(10, 60), eased(180, 240))}}, 300, limit), 0.03);
+
+  // Here both set out in the Follower's first frame.
+  checked_play(fading({{hand_on_handle, eased(0, 60)}, {crouch, less(full, eased(0, 60))}}, 90, limit), 0.03);
+
+  Weight slow = less(steady(0, 450), steady(500, 950));
+  checked_play(fading({{hand_on_handle, slow}, {crouch, less(steady(50, 300), steady(700, 950))}}, 1000, limit), 0.015);
+}
+
+void a_hand_that_strayed_comes_to_what_it_asks_for(SpeedLimit limit) {
+  Clip clip = fading({{hand_on_handle, [](int) { return 0.3; }}, {crouch, eased(10, 60)}}, 180, limit);
+  Vec3 asked = posed_alone(clip.request_at(180)).world[human::right_hand].at;
+  CHECK(distance(checked_play(clip, 0.03).back().world[human::right_hand].at, asked) <= 0.01);
+}
+
 void a_foot_lets_go_and_lifts_as_it_is_keyed(SpeedLimit limit) {
   auto request_at = [](int frame) {
     Request request = standing_with({});
@@ -167,6 +192,9 @@ int main() {
     an_arm_does_not_twitch_as_its_weight_reaches_zero(limit);
     a_slow_fade_to_the_floor_is_calm(limit);
     a_straining_hand_gains_by_degrees_as_the_other_lets_go(limit);
+    one_hand_takes_hold_as_the_other_lets_go(limit);
+    a_hand_fades_while_the_crouch_does(limit);
+    a_hand_that_strayed_comes_to_what_it_asks_for(limit);
     a_foot_lets_go_and_lifts_as_it_is_keyed(limit);
   }
 }

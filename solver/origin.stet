@@ -1,0 +1,42 @@
+// A fade's origin is the frame that it goes its share of the way from, in the character's frame.
+// That should be its joint's in the free pose. But the free pose jumps as another share leaves or
+// reaches 1, and a limb may not be in it as its own share leaves 0. So the origin glides there.
+
+import ../rig/geometry { Quat, Transform, Vec3, zero }
+import ./leash { turn_between }
+import ./target { Target }
+
+// In a frame, it closes this share of its gap, but no more than so many spans or radians. A
+// tenth of a percent of those is the least, so that it gets there.
+const closing_share = 0.1
+const greatest_move = 0.005
+const greatest_turn = 0.03
+
+// The free pose's own motion, from `before` to `after`, is followed without delay.
+pub fn next_origin(last: Transform, before: Transform, after: Transform, span: F64) -> Transform {
+  gap = narrowed(last.at - before.at, greatest_move * span)
+  twist = narrowed(turn_between(before, last), greatest_turn)
+  Transform { at: after.at + gap, turn: Quat.from_rotation_vector(twist).times(after.turn) }
+}
+
+fn narrowed(gap: Vec3, greatest_step: F64) -> Vec3 {
+  length = gap.length()
+  step = min(max(closing_share * length, 1e-3 * greatest_step), greatest_step)
+  if step < length { gap * (1.0 - step / length) } else { zero }
+}
+
+// A Follower's start may have been posed for other weights, or by another Follower. So the origin
+// starts as far from the free pose as the joint is `shown` from what it would ask for.
+pub fn first_origin(
+  target: Target,
+  placement: Transform,
+  shown: Transform,
+  free: Transform,
+) -> Transform {
+  placed = placement.times(free)
+  asked = placement.inverse().times(target.asked_from(placed).frame_or(placed))
+  Transform {
+    at: free.at + (shown.at - asked.at),
+    turn: shown.turn.times(asked.turn.inverse()).times(free.turn),
+  }
+}
