@@ -77,6 +77,16 @@ fn normalize_shares(x: F64, y: F64, z: F64, real: F64) -> Quat {
   Quat { parts: [x / length, y / length, z / length, real / length] }
 }
 
+// Goes a share of the straight line. Both ends are exact.
+pub fn partly_moved(from: Vec3, to: Vec3, share: F64) -> Vec3 {
+  if share == 0.0 { from } else if share == 1.0 { to } else { from + (to - from) * share }
+}
+
+// Goes a share of the shorter turn. Both ends are exact.
+pub fn partly_turned(from: Quat, to: Quat, share: F64) -> Quat {
+  if share == 0.0 { from } else if share == 1.0 { to } else { from.slerp(to, share) }
+}
+
 pub fn Axis.of(self, vector: Vec3) -> F64 {
   match self {
     :x => vector.x

@@ -1,6 +1,6 @@
 // Follows one target's shares from a frame to the next.
 
-import ../rig/geometry { Transform }
+import ../rig/geometry { Transform, partly_moved, partly_turned }
 import ../rig/skeleton { Skeleton }
 import ./leash { spans_between, spans_turned }
 import ./stage { Part }
@@ -111,6 +111,23 @@ pub fn Fade.last_origin(self, shown: Transform, free: Transform) -> Transform {
 
 fn Fade.origin_at(self, share: F64, shown: Transform, free: Transform) -> Transform {
   if share == 0.0 { shown } else if share == 1.0 { free } else { @last.origin }
+}
+
+// One joint may be handed from this target to another that's fading in. Then it mustn't be held
+// back as this share reaches 0, or the other reaches 1. So this returns the origin, drawn toward
+// what the other has `asked` for by enough to get there on time.
+pub fn Fade.handing_over(self, origin: Transform, heir: Fade, asked: Transform) -> Transform {
+  Transform {
+    at: partly_moved(origin.at, asked.at, @position().handed_to(heir.position())),
+    turn: partly_turned(origin.turn, asked.turn, @rotation().handed_to(heir.rotation())),
+  }
+}
+
+fn Change.handed_to(self, heir: Change) -> F64 {
+  is_leaving = is_fading(@to) and @to <= @from
+  is_coming = heir.to > 0.0 and heir.from < 1.0 and heir.from <= heir.to
+  if not (is_leaving and is_coming) { return 0.0 }
+  1.0 - (@to / @from) * ((1.0 - heir.to) / (1.0 - heir.from))
 }
 
 // Returns what the last frame would have asked for from this origin in the world, had it listed

@@ -5,7 +5,7 @@ import ../rig/geometry { Transform }
 import ../rig/skeleton { Pose, Skeleton }
 import ./bounds { SpeedLimit }
 import ./fade { Fade, Hold, are_held_on, fades_of }
-import ./origin { first_origin, next_origin }
+import ./origin { first_origin, handed_over, next_origin }
 import ./target { Target, have_joints, stages_of }
 import ./tracking { Trail }
 import ./weights { in_full, in_play }
@@ -75,10 +75,12 @@ pub fn Fader.next(
     fade.last_origin(shown[joint], before[joint])
   })
 
-  origins = List.filled_by(fades.size, index => {
+  glided = List.filled_by(fades.size, index => {
     joint = fades[index].target.joint
     next_origin(last_origins[index], before[joint], after[joint], skeleton.span)
   })
+
+  origins = handed_over(fades, glided, placement)
 
   // An origin that only drifts is no reason for the body to hurry, so it's taken to have been
   // still.

@@ -3,6 +3,7 @@
 // reaches 1, and a limb may not be in it as its own share leaves 0. So the origin glides there.
 
 import ../rig/geometry { Quat, Transform, Vec3, zero }
+import ./fade { Fade }
 import ./leash { turn_between }
 import ./target { Target }
 
@@ -33,10 +34,33 @@ pub fn first_origin(
   shown: Transform,
   free: Transform,
 ) -> Transform {
-  placed = placement.times(free)
-  asked = placement.inverse().times(target.asked_from(placed).frame_or(placed))
+  asked = asked_frame(target, placement, free)
   Transform {
     at: free.at + (shown.at - asked.at),
     turn: shown.turn.times(asked.turn.inverse()).times(free.turn),
   }
+}
+
+// Returns the origins once each joint that has several targets is handed on between them.
+pub fn handed_over(fades: [Fade], origins: [Transform], placement: Transform) -> List<Transform> {
+  proved require origins.size == fades.size
+
+  claim result.size == fades.size
+
+  List.filled_by(fades.size, index => {
+    var origin = origins[index]
+    for other, heir in fades {
+      if other == index or heir.target.joint != fades[index].target.joint { continue }
+      origin =
+        fades[index].handing_over(origin, heir, asked_frame(heir.target, placement, origins[other]))
+    }
+
+    origin
+  })
+}
+
+// Returns what the target asks for in the character's frame.
+fn asked_frame(target: Target, placement: Transform, origin: Transform) -> Transform {
+  placed = placement.times(origin)
+  placement.inverse().times(target.asked_from(placed).frame_or(placed))
 }

@@ -2,7 +2,7 @@
 
 part proofs/target
 
-import ../rig/geometry { Axis, Quat, Transform, Vec3 }
+import ../rig/geometry { Axis, Quat, Transform, Vec3, partly_moved, partly_turned }
 import ../rig/skeleton { Pose, Skeleton }
 import ./marker { Aim, Marker, are_for }
 import ./search { Outset, Turn }
@@ -58,18 +58,9 @@ pub fn Target.part_way(
 ) -> Target {
   Target {
     ..self,
-    position: place_between(origin.at, @position, position_share),
-    rotation: @rotation.map(rotation => turn_between(origin.turn, rotation, rotation_share)),
+    position: partly_moved(origin.at, @position, position_share),
+    rotation: @rotation.map(rotation => partly_turned(origin.turn, rotation, rotation_share)),
   }
-}
-
-// A share of 1 isn't rounded.
-fn place_between(from: Vec3, to: Vec3, share: F64) -> Vec3 {
-  if share == 1.0 { to } else { from + (to - from) * share }
-}
-
-fn turn_between(from: Quat, to: Quat, share: F64) -> Quat {
-  if share == 1.0 { to } else { from.slerp(to, share) }
 }
 
 // Returns the frame that meets the target. If any rotation would, it has the other frame's.

@@ -169,6 +169,20 @@ void a_hand_that_strayed_comes_to_what_it_asks_for(SpeedLimit limit) {
   CHECK(distance(checked_play(clip, 0.03).back().world[human::right_hand].at, asked) <= 0.01);
 }
 
+void a_hand_goes_from_one_handle_to_another(SpeedLimit limit) {
+  for (int rank : {-1, 0, 1}) {
+    for (int delay : {-20, 0, 20}) {
+      Fade from{{human::right_hand, {-0.4, 1.3, 0.4}, rank}, less(full, eased(30 + delay, 90 + delay))};
+      const std::vector<Solution> solutions = play(fading({{hand_on_handle, eased(30, 90)}, from}, 130, limit));
+      CHECK(longest_move(solutions) <= 0.03 && foot_slip(solutions) <= max_foot_slip);
+
+      // Until the first has faded out, it asks for a share of the way back, and may outrank the handle.
+      int met_from = rank < 0 ? 90 : std::max(90, 90 + delay);
+      CHECK(worst_shortfall({solutions.begin() + met_from, solutions.end()}, 2) <= 0.001);
+    }
+  }
+}
+
 void a_foot_lets_go_and_lifts_as_it_is_keyed(SpeedLimit limit) {
   auto request_at = [](int frame) {
     Request request = standing_with({});
@@ -195,6 +209,7 @@ int main() {
     one_hand_takes_hold_as_the_other_lets_go(limit);
     a_hand_fades_while_the_crouch_does(limit);
     a_hand_that_strayed_comes_to_what_it_asks_for(limit);
+    a_hand_goes_from_one_handle_to_another(limit);
     a_foot_lets_go_and_lifts_as_it_is_keyed(limit);
   }
 }
