@@ -46,7 +46,7 @@ None.
   of 1. A fading position asks for its share of the straight line from its joint's place in the free
   pose to the target, and a fading rotation for its share of the shorter turn.
 - Ranks decide among what's asked for. As a target fades out, a lower rank that it held back gains
-  its reach by degrees. So no rank defers to a target while its share is falling.
+  its reach by degrees. So no rank defers to a target while its share is changing.
 - A weight that's under 0, over 1 or not a number is refused, even the second weight of a target with
   no rotation. A target at 0 is checked like any other.
 - In a clip, the free pose is the one that a Follower would have. It jumps when a share leaves or

@@ -18,9 +18,9 @@ pub type Course {
   // The farthest that they've been from there, as a share of `full_distance`.
   farthest: F64 = 0.0,
   still_frames: Int = 0,
-  // The joints whose goals are fading out in the next frame. Those don't count as moving, since a
-  // lower rank is to gain reach as they go, and not give it up.
-  letting_go: List<Int> = [],
+  // The joints whose shares change in the next frame. Their goals don't count as moving, since a
+  // lower rank is to gain or lose its reach by degrees, and not all but let go.
+  fading: List<Int> = [],
 }
 
 // Starts from goals that are at rest.
@@ -33,30 +33,30 @@ pub fn Course.next(self, last: [Aim], aims: [Aim]) -> Course {
   claim result.origin.size == aims.size
 
   counted = List.filled_by(aims.size, index => {
-    if @letting_go.has(aims[index].marker.joint) { last[index] } else { aims[index] }
+    if @fading.has(aims[index].marker.joint) { last[index] } else { aims[index] }
   })
 
   if goal_move(last, counted) >= least_move {
     share = (goal_move(@origin, counted) / full_distance).min_ignoring_nan(1.0)
     Course { origin: @origin, farthest: max(@farthest, share) }
   } else if @still_frames < frames_to_stop {
-    Course { ..self, still_frames: @still_frames + 1, letting_go: [] }
+    Course { ..self, still_frames: @still_frames + 1, fading: [] }
   } else {
     Course(aims)
   }
 }
 
 // Returns the course of a stage that's taken to have had these aims.
-pub fn Course.recalling(self, aims: [Aim], letting_go: [Int]) -> Course {
+pub fn Course.recalling(self, aims: [Aim], fading: [Int]) -> Course {
   claim result.origin.size == aims.size
 
   origin = aims.map(aim => {
-    if letting_go.has(aim.marker.joint) { return aim }
+    if fading.has(aim.marker.joint) { return aim }
     alike = @origin.filter(other => other.marker == aim.marker)
     alike.min_by(other => (other.goal - aim.goal).length()) else aim
   })
 
-  Course { ..self, origin, letting_go }
+  Course { ..self, origin, fading }
 }
 
 // Returns 0 for goals at rest, and up to 1 for goals that are under way. It fades with a long tail,

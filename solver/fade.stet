@@ -81,7 +81,7 @@ fn Change.crosses_one(self) -> Bool {
   (@from == 1.0 and is_fading(@to)) or (is_fading(@from) and @to == 1.0)
 }
 
-fn Change.falls(self) -> Bool { 0.0 < @to < @from }
+fn Change.is_under_way(self) -> Bool { @to > 0.0 and @to != @from }
 
 fn Change.ends(self) -> Bool { is_fading(@from) and @to == 0.0 }
 
@@ -91,12 +91,12 @@ fn Change.is_recalled(self) -> Bool { not @ends() and (@from > 0.0 or is_fading(
 // Whether a share leaves or reaches 1 by a fade, which changes what the free pose is.
 pub fn Fade.crosses_one(self) -> Bool { @position().crosses_one() or @rotation().crosses_one() }
 
-// Returns the parts of the last frame's target that are fading out.
-pub fn Fade.falling(self) -> List<Part> {
+// Returns the parts of the last frame's target whose shares are changing.
+pub fn Fade.changing(self) -> List<Part> {
   Target { rank, joint, .. } = @last.target
   var parts = List<Part>()
-  if @position().falls() { parts.push(Part { rank, joint, is_rotation: false }) }
-  if @rotation().falls() { parts.push(Part { rank, joint, is_rotation: true }) }
+  if @position().is_under_way() { parts.push(Part { rank, joint, is_rotation: false }) }
+  if @rotation().is_under_way() { parts.push(Part { rank, joint, is_rotation: true }) }
   parts
 }
 

@@ -117,7 +117,7 @@ fn Fader.recalling(
   trail.recalling(
     skeleton,
     stages_of(targets, skeleton, placement),
-    fades.flat_map(fade => fade.falling()),
+    fades.flat_map(fade => fade.changing()),
     drop,
   )
 }

@@ -137,14 +137,14 @@ pub fn Pace.next(
 
 // Returns the pace as if the last frame had had these stages, and then a goal had jumped by `drop`
 // spans. So a target that fades in or out isn't taken for one that's added or taken away.
-pub fn Pace.recalling(self, stages: Stages, falling: [Part], drop: F64) -> Pace {
+pub fn Pace.recalling(self, stages: Stages, changing: [Part], drop: F64) -> Pace {
   claim every skeleton: Skeleton {
     if suit(stages, skeleton) { result.is_for(skeleton) }
   }
 
   paces = stages.map(stage => {
     last = @stages.first_where(other => other.stage.has_place_of(stage))
-    course = (last?.course else Course([])).recalling(stage.aims, stage.joints_in(falling))
+    course = (last?.course else Course([])).recalling(stage.aims, stage.joints_in(changing))
     StagePace { stage, pace: last?.pace else 0.0, is_pin: false, course }
   })
 

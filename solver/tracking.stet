@@ -84,7 +84,7 @@ pub fn Trail.recalling(
   self,
   skeleton: Skeleton,
   stages: Stages,
-  falling: [Part],
+  changing: [Part],
   drop: F64,
 ) -> Trail {
   proved require @is_for(skeleton) and suit(stages, skeleton)
@@ -92,7 +92,7 @@ pub fn Trail.recalling(
   claim result.is_for(skeleton)
   claim identical(result, Trail { ..self, pace: result.pace, leftover: result.leftover })
 
-  pace = @pace.recalling(stages, falling, drop)
+  pace = @pace.recalling(stages, changing, drop)
   carried = carriers_in(skeleton, @pace.stages.map(last => last.stage))
   carries = carriers_in(skeleton, stages)
   is_let_go = List.filled_by(carries.size, joint => carried[joint] and not carries[joint])

@@ -144,6 +144,12 @@ void a_straining_hand_gains_by_degrees_as_the_other_lets_go(SpeedLimit limit) {
   for (int frame = 61; frame <= 300; frame++) CHECK(short_in(frame) <= short_in(frame - 1) + 0.001);
 }
 
+void a_straining_hand_loses_only_what_it_must_as_the_other_takes_hold(SpeedLimit limit) {
+  Fade rail{{human::left_hand, {0.4, 1, -0.1}, 1}, eased(10, 130)};
+  Fade strain{{human::right_hand, {-0.35, 1.15, 1.4}, 0}};
+  CHECK(worst_shortfall(checked_play(fading({rail, strain}, 160, limit), 0.03), 3) <= 0.187 + 0.02);
+}
+
 void one_hand_takes_hold_as_the_other_lets_go(SpeedLimit limit) {
   Fade right{{human::right_hand, {-0.15, 1.3, 0.55}, 1}, eased(30, 90)};
   Fade left{{human::left_hand, {0.15, 1.3, 0.55}, 1}, less(full, eased(60, 120))};
@@ -206,6 +212,7 @@ int main() {
     an_arm_does_not_twitch_as_its_weight_reaches_zero(limit);
     a_slow_fade_to_the_floor_is_calm(limit);
     a_straining_hand_gains_by_degrees_as_the_other_lets_go(limit);
+    a_straining_hand_loses_only_what_it_must_as_the_other_takes_hold(limit);
     one_hand_takes_hold_as_the_other_lets_go(limit);
     a_hand_fades_while_the_crouch_does(limit);
     a_hand_that_strayed_comes_to_what_it_asks_for(limit);
