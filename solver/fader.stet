@@ -5,10 +5,14 @@ import ../rig/geometry { Transform }
 import ../rig/skeleton { Pose, Skeleton }
 import ./bounds { SpeedLimit }
 import ./fade { Fade, Hold, are_held_on, fades_of }
+import ./leash { longest_change }
 import ./origin { first_origin, handed_over, next_origin }
 import ./target { Target, have_joints, stages_of }
 import ./tracking { Trail }
 import ./weights { in_full, in_play }
+
+// In spans a frame.
+const settled_move = 1e-4
 
 // What one frame leaves for the next one's fades.
 pub type Fader {
@@ -17,6 +21,8 @@ pub type Fader {
   placement: Transform? = none,
   // It has none unless a share was fading.
   free: Trail? = none,
+  // Whether that body has all but stopped. Then it needn't be posed until something changes.
+  has_settled: Bool = false,
 }
 
 pub spec fn Fader.is_for(self, skeleton: Skeleton) -> Bool {
@@ -61,7 +67,10 @@ pub fn Fader.next(
     is_new = @placement is none or fades.any(fade => fade.crosses_one())
     var body = if is_new { trail.afresh(skeleton, stages, keyed) } else { @free else trail }
     before = skeleton.frames(body.pose)
-    body.advance(skeleton, limit, stages, placement, keyed)
+    if not (@has_settled and body.is_idle_in(stages, keyed)) {
+      body.advance(skeleton, limit, stages, placement, keyed)
+    }
+
     after = skeleton.frames(body.pose)
     free = body
   }
@@ -85,12 +94,13 @@ pub fn Fader.next(
   // An origin that only drifts is no reason for the body to hurry, so it's taken to have been
   // still.
   is_brisk = free is some(body) and body.is_brisk()
+  has_settled = has_fade and longest_change(skeleton, before, after) < settled_move
   holds =
     List.filled_by(playing.size, index => Hold { target: playing[index], origin: origins[index] })
   Outlook {
     trail: @recalling(trail, skeleton, fades, if is_brisk { last_origins } else { origins }),
     asked: holds.map(hold => hold.target.asked_from(placement.times(hold.origin))),
-    fader: Fader { holds, placement, free },
+    fader: Fader { holds, placement, free, has_settled },
   }
 }
 

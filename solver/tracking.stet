@@ -124,6 +124,13 @@ fn Trail.resting(self, skeleton: Skeleton, keyed: Pose) -> Pose {
   if @leftover is some(leftover) { leftover.on_top_of(keyed) } else { keyed }
 }
 
+// Whether a frame like this one would give it nothing new to do.
+pub fn Trail.is_idle_in(self, stages: Stages, keyed: Pose) -> Bool {
+  @frames_until_rest < 0
+    and (@detour is none and @leftover is none and not @is_brisk())
+    and (@keyed == some(keyed) and @pace.is_still(stages))
+}
+
 pub fn Trail.is_brisk(self) -> Bool { @pace.is_brisk() }
 
 // Whether the next frame's detour, if it has one, is only for a rank below this one.
