@@ -722,3 +722,15 @@ test "a pin stays put however the weights below it jump" (seed: Int, size: Joint
     }
   }
 }
+
+test "a limb that's trapped during a fade gets around gently, even with no speed limit" {
+  no_limit = SpeedLimit { turn: F64.infinity(), shift: F64.infinity() }
+  var follower = Follower(clock(), clock().rest_pose(), no_limit)
+  _ = play(edit follower, [], 1)
+  solutions = play(edit follower, [Target { ..trap(2, 0), weight: 0.99 }], 100)
+  for frame in 1..100 {
+    expect largest_turn(solutions[frame - 1].pose, solutions[frame].pose) < 0.2
+  }
+
+  expect solutions[99].shortfalls[0].distance < 0.02
+}

@@ -86,6 +86,7 @@ pub type Detour {
   pub readonly goes_around: Bool,
   // About how many spans the joint that moves most has to go.
   length: F64,
+  least_frames: Int = fewest_frames,
   // From 0 to 1.
   progress: F64 = 0.0,
 }
@@ -145,7 +146,7 @@ fn Detour.pace(self, limit: SpeedLimit) -> F64 {
 
   // The glide peaks at 1.5 times its mean speed, which this makes 60% of the limit. The rest is
   // for keeping the other targets.
-  1.0 / max(2.5 * frames_at_limit, F64(fewest_frames))
+  1.0 / max(2.5 * frames_at_limit, F64(@least_frames))
 }
 
 // Moves on by a frame, and returns the pose to be in.
@@ -159,6 +160,15 @@ pub fn Detour.advance(edit self, limit: SpeedLimit, stride: F64) -> Pose {
   @progress = min(@progress + pace, 1.0)
   share = @progress * @progress * (3.0 - 2.0 * @progress)
   @start.plus_change(@start, @end, share)
+}
+
+// A limb that sets off around during a fade takes about as long as it would at the scenes' limit.
+const fewest_frames_in_a_fade = 48
+
+pub fn Detour.slow_down(edit self) {
+  claim identical(self, Detour { ..old self, least_frames: @least_frames })
+
+  if @goes_around and @progress == 0.0 { @least_frames = fewest_frames_in_a_fade }
 }
 
 pub fn Detour.has_strays(self) -> Bool { not @strays.is_empty() }

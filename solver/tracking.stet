@@ -79,7 +79,8 @@ pub fn Trail.afresh(self, skeleton: Skeleton, stages: Stages, keyed: Pose) -> Tr
 }
 
 // Returns the trail as if the last frame had had these stages, as `Pace.recalling` says. A joint
-// that moved one of its real stages, and moves none of these, is eased to its keyed angles.
+// that moved one of its real stages, and moves none of these, is eased to its keyed angles. And a
+// limb that's about to swing around takes its time.
 pub fn Trail.recalling(
   self,
   skeleton: Skeleton,
@@ -90,13 +91,16 @@ pub fn Trail.recalling(
   proved require @is_for(skeleton) and suit(stages, skeleton)
 
   claim result.is_for(skeleton)
-  claim identical(result, Trail { ..self, pace: result.pace, leftover: result.leftover })
+  claim identical(result.pose, @pose) and identical(result.keyed, @keyed)
 
   pace = @pace.recalling(stages, changing, drop)
   carried = carriers_in(skeleton, @pace.stages.map(last => last.stage))
   carries = carriers_in(skeleton, stages)
   is_let_go = List.filled_by(carries.size, joint => carried[joint] and not carries[joint])
-  Trail { ..self, pace, leftover: @leftover_with(skeleton, is_let_go, drop) }
+  leftover = @leftover_with(skeleton, is_let_go, drop)
+  var trail = Trail { ..self, pace, leftover }
+  if edit trail.detour is some(detour) { detour.slow_down() }
+  trail
 }
 
 // Adds the joints that are let go of to any that are still being eased.
