@@ -51,9 +51,11 @@ None.
   no rotation. A target at 0 is checked like any other.
 - In a clip, the free pose is the one that a Follower would have. It jumps when a share leaves or
   reaches 1, and the start of each other fade's line then glides there, at up to 0.5% of the longest
-  chain of bones a frame. So it does from wherever a limb is as its share leaves 0.
+  chain of bones a frame, plus the fade's own speed if it's falling. So it does from wherever a limb
+  is as its share leaves 0.
 - While a joint fades from one target to another, the one that it leaves gives in by degrees, whatever
   its rank. So the other is met as soon as the first is at 0 and it's at 1.
+- When a fading rotation's shorter turn changes sides, the joint turns over to it calmly.
 - A weight that jumps is like a target that jumps.
 - A frame with a fade takes at most about three times as long as at full weight.
 - Targets of equal rank share the shortfall.

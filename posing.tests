@@ -734,3 +734,44 @@ test "a limb that's trapped during a fade gets around gently, even with no speed
 
   expect solutions[99].shortfalls[0].distance < 0.02
 }
+
+test "a hand lets go of a target that was far out of reach from the first frame" {
+  far = Target { ..hand_at(vec3(0.0, -0.55, each(2.0, 1e6, 1e300))), weight: 0.5 }
+  pose = arm().rest_pose()
+  var follower = Follower(arm(), solve(arm(), Request { pose, targets: [far] }).pose, gentle)
+  _ = play(edit follower, [far], 1)
+  last = play(edit follower, [Target { ..far, weight: 1e-305 }], 150)[149]
+  expect is_near(last.world[arm_hand].at, vec3(0.0, -0.55, 0.0), 0.001)
+}
+
+test "a fading hand gets over another target for it that was absurd" {
+  held = Target { ..hand_at(vec3(0.0, -0.25, 0.3)), weight: 0.5 }
+  absurd = Target { ..hand_at(vec3(each(1e6, F64.max_value()), 0.0, 0.0)), weight: 0.9 }
+  var follower = Follower(arm(), arm().rest_pose(), gentle)
+  _ = play(edit follower, [held], 5)
+  _ = play(edit follower, [held, absurd], 5)
+  expect is_near(
+    play(edit follower, [held], 500)[499].world[arm_hand].at,
+    vec3(0.0, -0.4, 0.15),
+    0.001,
+  )
+}
+
+test "a fading rotation doesn't snap as its shorter turn changes sides" {
+  no_limit = SpeedLimit { turn: F64.infinity(), shift: F64.infinity() }
+  twisted = List.filled_by(200, frame => Target {
+    ..hand_at(vec3(0.0, -0.55, 0.0)),
+    rotation: Quat.from_rotation_vector(vec3(0.0, 3.1 + 0.001 * F64(frame), 0.0)),
+    rotation_weight: 0.5,
+  })
+
+  var shown = solve(arm(), Request { pose: arm().rest_pose(), targets: [twisted[0]] }).pose
+  var follower = Follower(arm(), shown, no_limit)
+  for target in twisted {
+    pose = play(edit follower, [target], 1)[0].pose
+    expect largest_turn(shown, pose) <= 0.15
+    shown = pose
+  }
+
+  expect shown.angles[0].y.is_near((3.299 - 2.0 * pi) / 2.0, 1e-3)
+}

@@ -1,8 +1,9 @@
 // Follows one target's shares from a frame to the next.
 
+import math { pi }
 import ../rig/geometry { Transform, partly_moved, partly_turned }
 import ../rig/skeleton { Skeleton }
-import ./leash { spans_between, spans_turned }
+import ./leash { spans_between, spans_turned, turn_between }
 import ./stage { Part }
 import ./target { Target, have_joints, is_fading }
 
@@ -67,13 +68,13 @@ fn nearest(target: Target, others: [Target], skeleton: Skeleton) -> Int? {
 }
 
 // The share of a position or a rotation, in the last frame and in this one.
-data Change { from: F64, to: F64 }
+pub data Change { from: F64, to: F64 }
 
-fn Fade.position(self) -> Change {
+pub fn Fade.position(self) -> Change {
   Change { from: @last.target.position_share(), to: @target.position_share() }
 }
 
-fn Fade.rotation(self) -> Change {
+pub fn Fade.rotation(self) -> Change {
   Change { from: @last.target.rotation_share(), to: @target.rotation_share() }
 }
 
@@ -130,9 +131,10 @@ fn Change.handed_to(self, heir: Change) -> F64 {
   1.0 - (@to / @from) * ((1.0 - heir.to) / (1.0 - heir.from))
 }
 
-// Returns what the last frame would have asked for from this origin in the world, had it listed
-// what fades in now, and not what has faded out.
-pub fn Fade.recalled(self, origin: Transform) -> Target? {
+// Returns what the last frame would have asked for from `then`, had it listed what fades in now,
+// and not what has faded out. This frame's origin is `now`. The last placement has put both in the
+// world.
+pub fn Fade.recalled(self, then: Transform, now: Transform) -> Target? {
   claim if result is some(target) { target.joint == @last.target.joint }
 
   if not @position().is_recalled() { return none }
@@ -142,7 +144,18 @@ pub fn Fade.recalled(self, origin: Transform) -> Target? {
     none
   }
 
-  Target { ..@last.target, rotation }.part_way(origin, @position().from, @rotation().from)
+  recalled = Target { ..@last.target, rotation }.part_way(then, @position().from, @rotation().from)
+  if not @changes_sides(then, now) { return recalled }
+
+  // The animator made no jump, so the body mustn't take it for one.
+  Target { ..recalled, rotation: @target.asked_from(now).rotation }
+}
+
+// Whether the shorter turn has passed half a circle, and so goes the other way around.
+fn Fade.changes_sides(self, then: Transform, now: Transform) -> Bool {
+  last_turn = turn_between(then, @last.target.frame_or(then))
+  turn = turn_between(now, @target.frame_or(now))
+  is_fading(@rotation().to) and (turn - last_turn).length() > 1.5 * pi
 }
 
 // Returns how many spans the goal jumps by as a share drops to 0. `placement` is the last frame's.

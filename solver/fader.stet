@@ -86,7 +86,14 @@ pub fn Fader.next(
 
   glided = List.filled_by(fades.size, index => {
     joint = fades[index].target.joint
-    next_origin(last_origins[index], before[joint], after[joint], skeleton.span)
+    next_origin(
+      fades[index],
+      placement,
+      last_origins[index],
+      before[joint],
+      after[joint],
+      skeleton.span,
+    )
   })
 
   origins = handed_over(fades, glided, placement)
@@ -98,21 +105,29 @@ pub fn Fader.next(
   holds =
     List.filled_by(playing.size, index => Hold { target: playing[index], origin: origins[index] })
   Outlook {
-    trail: @recalling(trail, skeleton, fades, if is_brisk { last_origins } else { origins }),
+    trail: @recalling(
+      trail,
+      skeleton,
+      fades,
+      if is_brisk { last_origins } else { origins },
+      origins,
+    ),
     asked: holds.map(hold => hold.target.asked_from(placement.times(hold.origin))),
     fader: Fader { holds, placement, free, has_settled },
   }
 }
 
-// Returns the trail as if the last frame's fades had started from these origins.
+// Returns the trail as if the last frame's fades had started from the origins `then`. This frame's
+// start from `now`.
 fn Fader.recalling(
   self,
   trail: Trail,
   skeleton: Skeleton,
   fades: [Fade],
-  origins: [Transform],
+  then: [Transform],
+  now: [Transform],
 ) -> Trail {
-  proved require trail.is_for(skeleton) and origins.size == fades.size
+  proved require trail.is_for(skeleton) and then.size == fades.size and now.size == fades.size
   proved require every fade in fades { fade.is_for(skeleton) }
 
   claim result.is_for(skeleton) and identical(result.pose, trail.pose)
@@ -120,7 +135,8 @@ fn Fader.recalling(
   placement = @placement else return trail
   var targets = List<Target>(), drop = 0.0
   for index, fade in fades {
-    if fade.recalled(placement.times(origins[index])) is some(target) { targets.push(target) }
+    recalled = fade.recalled(placement.times(then[index]), placement.times(now[index]))
+    if recalled is some(target) { targets.push(target) }
     drop = max(drop, fade.drop(skeleton, placement))
   }
 

@@ -3,7 +3,7 @@
 // reaches 1, and a limb may not be in it as its own share leaves 0. So the origin glides there.
 
 import ../rig/geometry { Quat, Transform, Vec3, zero }
-import ./fade { Fade }
+import ./fade { Change, Fade }
 import ./leash { turn_between }
 import ./target { Target }
 
@@ -13,21 +13,45 @@ const closing_share = 0.1
 const greatest_move = 0.005
 const greatest_turn = 0.03
 
+// Only an absurd target draws it over this many spans away, and then it starts over.
+const greatest_gap = 3.0
+
 // The free pose's own motion, from `before` to `after`, is followed without delay.
-pub fn next_origin(last: Transform, before: Transform, after: Transform, span: F64) -> Transform {
-  gap = narrowed(last.at - before.at, greatest_move * span)
-  twist = narrowed(turn_between(before, last), greatest_turn)
+pub fn next_origin(
+  fade: Fade,
+  placement: Transform,
+  last: Transform,
+  before: Transform,
+  after: Transform,
+  span: F64,
+) -> Transform {
+  goal = placement.inverse().times(fade.target.frame_or(placement.times(last)))
+  stray = if (last.at - before.at).length() <= greatest_gap * span {
+    last.at - before.at
+  } else {
+    zero
+  }
+
+  gap = narrowed(stray, greatest_move * span, fade.position(), goal.at - last.at)
+  twist =
+    narrowed(turn_between(before, last), greatest_turn, fade.rotation(), turn_between(last, goal))
   Transform { at: after.at + gap, turn: Quat.from_rotation_vector(twist).times(after.turn) }
 }
 
-fn narrowed(gap: Vec3, greatest_step: F64) -> Vec3 {
+// A falling share takes the gap along with it, so that the limb is free as it reaches 0. That part
+// goes no faster than the fade itself does along its `line`.
+fn narrowed(gap: Vec3, greatest_step: F64, share: Change, line: Vec3) -> Vec3 {
   length = gap.length()
-  step = min(max(closing_share * length, 1e-3 * greatest_step), greatest_step)
+  var step = min(max(closing_share * length, 1e-3 * greatest_step), greatest_step)
+  if share.to < share.from {
+    step += (share.from - share.to) * min(length / share.from, line.length())
+  }
+
   if step < length { gap * (1.0 - step / length) } else { zero }
 }
 
 // A Follower's start may have been posed for other weights, or by another Follower. So the origin
-// starts as far from the free pose as the joint is `shown` from what it would ask for.
+// starts as far from the free pose as the joint is `shown` from the line to what it would ask for.
 pub fn first_origin(
   target: Target,
   placement: Transform,
@@ -35,10 +59,17 @@ pub fn first_origin(
   free: Transform,
 ) -> Transform {
   asked = asked_frame(target, placement, free)
+  twist = off_line(turn_between(free, shown), turn_between(free, asked))
   Transform {
-    at: free.at + (shown.at - asked.at),
-    turn: shown.turn.times(asked.turn.inverse()).times(free.turn),
+    at: free.at + off_line(shown.at - free.at, asked.at - free.at),
+    turn: Quat.from_rotation_vector(twist).times(free.turn),
   }
+}
+
+// Returns the way to the point from the nearest one that's between 0 and `end`.
+fn off_line(point: Vec3, end: Vec3) -> Vec3 {
+  along = (end / end.max_abs_component()).normalize_or_zero()
+  point - along * point.dot(along).max_ignoring_nan(0.0).min_ignoring_nan(end.length())
 }
 
 // Returns the origins once each joint that has several targets is handed on between them.

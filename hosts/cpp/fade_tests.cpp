@@ -169,6 +169,12 @@ void a_hand_fades_while_the_crouch_does(SpeedLimit limit) {
   checked_play(fading({{hand_on_handle, slow}, {crouch, less(steady(50, 300), steady(700, 950))}}, 1000, limit), 0.015);
 }
 
+void a_hand_is_free_as_its_weight_reaches_zero_soon_after_the_crouch_is_full(SpeedLimit limit) {
+  Clip clip = fading({{hand_on_handle, less(full, eased(30, 90))}, {crouch, eased(10, 55)}}, 90, limit);
+  Vec3 free = posed_alone(clip.request_at(90)).world[human::right_hand].at;
+  CHECK(distance(checked_play(clip, 0.03).back().world[human::right_hand].at, free) <= 0.03);
+}
+
 void a_hand_that_strayed_comes_to_what_it_asks_for(SpeedLimit limit) {
   Clip clip = fading({{hand_on_handle, [](int) { return 0.3; }}, {crouch, eased(10, 60)}}, 180, limit);
   Vec3 asked = posed_alone(clip.request_at(180)).world[human::right_hand].at;
@@ -215,6 +221,7 @@ int main() {
     a_straining_hand_loses_only_what_it_must_as_the_other_takes_hold(limit);
     one_hand_takes_hold_as_the_other_lets_go(limit);
     a_hand_fades_while_the_crouch_does(limit);
+    a_hand_is_free_as_its_weight_reaches_zero_soon_after_the_crouch_is_full(limit);
     a_hand_that_strayed_comes_to_what_it_asks_for(limit);
     a_hand_goes_from_one_handle_to_another(limit);
     a_foot_lets_go_and_lifts_as_it_is_keyed(limit);
