@@ -79,7 +79,8 @@ None.
   nearer to the last frame's. So 179 degrees and then -179 is a turn of 2, where the limits allow 181.
 - A joint that moves no target takes its keyed angles. A Follower's speed limit applies to it too.
   If its target has just faded out, it plays the keyed animation while the rest of the gap is eased
-  out. That takes half a second at most, or longer if the gap is over 12% of the longest chain of bones.
+  out. That takes half a second at most, or up to 90 frames if the gap is over 12% of the longest
+  chain of bones.
 - In one of a Follower's frames, no joint moves over 1.2% of the longest chain of bones, or six times
   as far as the targets or the keyed pose do, if that's more. After a jump, or when a target is added
   or taken away, the body may go on moving quickly for a second or two, or five after an absurd jump.

@@ -89,6 +89,14 @@ fn Change.ends(self) -> Bool { is_fading(@from) and @to == 0.0 }
 // One that's added or taken away at full weight is left to count as a jump.
 fn Change.is_recalled(self) -> Bool { not @ends() and (@from > 0.0 or is_fading(@to)) }
 
+// A goal's turn lengthens the stride by a span for each radian, which at a fade's usual speed would
+// take the leash off and let an elbow snap. So only this much of the fade's turn is counted.
+const counted_turn = 0.15
+
+fn Change.recalled_turn(self) -> F64 {
+  if @to == 0.0 { @from } else { @to + (@from - @to) * counted_turn }
+}
+
 // Whether a share leaves or reaches 1 by a fade, which changes what the free pose is.
 pub fn Fade.crosses_one(self) -> Bool { @position().crosses_one() or @rotation().crosses_one() }
 
@@ -144,7 +152,11 @@ pub fn Fade.recalled(self, then: Transform, now: Transform) -> Target? {
     none
   }
 
-  recalled = Target { ..@last.target, rotation }.part_way(then, @position().from, @rotation().from)
+  recalled = Target { ..@last.target, rotation }.part_way(
+    then,
+    @position().from,
+    @rotation().recalled_turn(),
+  )
   if not @changes_sides(then, now) { return recalled }
 
   // The animator made no jump, so the body mustn't take it for one.

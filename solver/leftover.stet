@@ -11,6 +11,9 @@ const usual_frames = 30.0
 const least_speed = 0.001
 const greatest_speed = 0.004
 
+// An arm that was wound the wrong way has far to go, and takes no longer than this.
+const most_frames = 90.0
+
 pub type Leftover {
   // The keyed pose of the frame in which the joints were let go of, with their angles and without.
   start: Pose,
@@ -33,7 +36,8 @@ pub fn Leftover.new(skeleton: Skeleton, start: Pose, end: Pose, drop: F64) -> Le
   halfway = skeleton.frames(start.plus_change(start, end, 0.5))
   length = longest_change(skeleton, skeleton.frames(start), halfway)
     + longest_change(skeleton, halfway, skeleton.frames(end))
-  speed = max((length / usual_frames).clamp(least_speed, greatest_speed), drop)
+  speed =
+    max((length / usual_frames).clamp(least_speed, greatest_speed), max(length / most_frames, drop))
   Leftover { start, end, step: speed / length }
 }
 

@@ -6,20 +6,6 @@ using namespace clips;
 
 namespace {
 
-// How many clips were over a bound, and the worst of them, in meters.
-struct Misses {
-  int count = 0;
-  double worst = 0;
-
-  void add(double gap, double bound) {
-    if (gap <= bound) return;
-    count++;
-    worst = std::max(worst, gap);
-  }
-
-  bool is_within(Misses reported) const { return count <= reported.count && worst <= reported.worst; }
-};
-
 Clip any_carrying_with_no_travel(std::mt19937 &random) {
   Clip clip = any_carrying(drags::anywhere)(random);
   clip.travel = {};

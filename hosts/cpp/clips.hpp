@@ -158,6 +158,20 @@ inline Cost cost_in(const Clip &clip) {
   return cost;
 }
 
+// How many clips were over a bound, and the worst of them, in meters.
+struct Misses {
+  int count = 0;
+  double worst = 0;
+
+  void add(double gap, double bound) {
+    if (gap <= bound) return;
+    count++;
+    worst = std::max(worst, gap);
+  }
+
+  bool is_within(Misses reported) const { return count <= reported.count && worst <= reported.worst; }
+};
+
 inline double between(std::mt19937 &random, double low, double high) {
   return low + (high - low) * (random() / 0x1p32);
 }

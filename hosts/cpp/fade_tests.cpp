@@ -1,5 +1,5 @@
 // Tests targets that have weights, in frames that are posed alone and in clips.
-#include "fades.hpp"
+#include "drawn_fades.hpp"
 
 using namespace fades;
 
@@ -206,6 +206,36 @@ void a_foot_lets_go_and_lifts_as_it_is_keyed(SpeedLimit limit) {
   CHECK(gap_between(checked_play({190, request_at, limit}, 0.035).back(), posed_alone({request_at(190).pose})) <= 0.005);
 }
 
+void a_foot_is_freed_to_roll_and_keeps_its_place(SpeedLimit limit) {
+  auto request_at = [](int frame) {
+    Request request = standing_with({});
+    request.pose.angles[human::right_foot].x = 0.6;
+    request.targets[1].rotation_weight = 1 - ramp(frame, 10, 30) + ramp(frame, 90, 110);
+    return request;
+  };
+  const std::vector<Solution> solutions = checked_play({120, request_at, limit}, 0.02);
+  auto roll_in = [&](int frame) { return solutions[frame].shortfalls[1].angle; };
+  CHECK(std::abs(roll_in(20) - 0.3) <= 0.03 && std::abs(roll_in(100) - 0.3) <= 0.03);
+  CHECK(std::abs(roll_in(90) - 0.6) <= 0.03 && roll_in(110) <= 0.005);
+}
+
+// slow/fade_survey.sh plays many more, and README.md says which kinds have some that miss.
+void drawn_fades_are_smooth_and_on_time() {
+  for (const std::vector<Faults> &all :
+       {faults_in_all(8, any_slow(drags::low)), faults_in_all(4, any_slow(drags::high, {crouch})),
+        faults_in_all(60, any_hand(drags::easy)), faults_in_all(60, any_overlap(drags::easy))}) {
+    for (Faults faults : all) CHECK(faults.is_none());
+  }
+}
+
+void no_drawn_fade_moves_a_pin_or_leaves_a_limb_behind() {
+  // In two of these, the arm starts out wound over the head.
+  for (Faults faults : faults_in_all(36, any_hand(drags::anywhere), 307)) CHECK(faults.slip == 0 && faults.last_gap == 0);
+  for (auto any_fade : {any_pull_under_a_rail, any_carried}) {
+    for (Faults faults : faults_in_all(16, any_fade)) CHECK(faults.slip == 0);
+  }
+}
+
 }  // namespace
 
 int main() {
@@ -225,5 +255,8 @@ int main() {
     a_hand_that_strayed_comes_to_what_it_asks_for(limit);
     a_hand_goes_from_one_handle_to_another(limit);
     a_foot_lets_go_and_lifts_as_it_is_keyed(limit);
+    a_foot_is_freed_to_roll_and_keeps_its_place(limit);
   }
+  drawn_fades_are_smooth_and_on_time();
+  no_drawn_fade_moves_a_pin_or_leaves_a_limb_behind();
 }
