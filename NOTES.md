@@ -79,7 +79,7 @@ None.
   nearer to the last frame's. So 179 degrees and then -179 is a turn of 2, where the limits allow 181.
 - A joint that moves no target takes its keyed angles. A Follower's speed limit applies to it too.
   If its target has just faded out, it plays the keyed animation while the rest of the gap is eased
-  out. That takes half a second at most, or up to 90 frames if the gap is over 12% of the longest
+  out. That takes 30 frames, or up to 90 frames if the gap is over 12% of the longest
   chain of bones.
 - In one of a Follower's frames, no joint moves over 1.2% of the longest chain of bones, or six times
   as far as the targets or the keyed pose do, if that's more. After a jump, or when a target is added
@@ -94,7 +94,7 @@ None.
   A Follower's first frame has no placement before it, so it doesn't count as moving.
 - A Follower keeps angles out of the last 15% of their range where it can, so a human's knees bend
   by about 20 degrees during a reach. That fades out as the targets get back to where the keyed pose
-  meets them. `solve` doesn't do it.
+  meets them, and a fading limb does it by its share. `solve` doesn't do it.
 - A Follower plays the keyed animation without delay, but eases its own corrections out, so a limb
   may go on settling for a second or so after its target stops. A lower speed limit eases more slowly.
 - If a followed limb is trapped, and another pose would halve its shortfall (by at least 1% of the

@@ -5,13 +5,10 @@
 import ../rig/skeleton { Pose, Skeleton }
 import ./leash { longest_change }
 
-// That takes this many frames, unless it would be slower or faster than these, in spans a frame on
-// average. At its peak, the faster is 7 mm on a human.
-const usual_frames = 30.0
-const least_speed = 0.001
-const greatest_speed = 0.004
-
-// An arm that was wound the wrong way has far to go, and takes no longer than this.
+// That takes more frames if it would go over this many spans in each, on average. At its peak,
+// that's 7 mm on a human. Only an arm that was wound the wrong way takes the most.
+const gentle_speed = 0.004
+const fewest_frames = 30.0
 const most_frames = 90.0
 
 pub type Leftover {
@@ -36,9 +33,8 @@ pub fn Leftover.new(skeleton: Skeleton, start: Pose, end: Pose, drop: F64) -> Le
   halfway = skeleton.frames(start.plus_change(start, end, 0.5))
   length = longest_change(skeleton, skeleton.frames(start), halfway)
     + longest_change(skeleton, halfway, skeleton.frames(end))
-  speed =
-    max((length / usual_frames).clamp(least_speed, greatest_speed), max(length / most_frames, drop))
-  Leftover { start, end, step: speed / length }
+  frames = (length / gentle_speed).clamp(fewest_frames, most_frames)
+  Leftover { start, end, step: max(1.0 / frames, drop / length) }
 }
 
 // Returns it a frame later, or none once nothing is left.

@@ -11,7 +11,11 @@ pub data Stage {
   aims: List<Aim>,
   // Where its positions are in the world. A stage of rotations has none.
   places: List<Vec3>,
+  // One for each target of its rank.
+  shares: List<Share>,
 }
+
+pub data Share { joint: Int, size: F64 }
 
 // The most important comes first.
 pub type Stages = List<Stage>
@@ -45,6 +49,29 @@ pub fn Stage.has_markers_of(self, other: Stage) -> Bool {
   claim if result { @aims.size == other.aims.size }
 
   @aims.map(aim => aim.marker) == other.aims.map(aim => aim.marker)
+}
+
+// Returns, for each joint, the greatest share of any aim that its angles move.
+pub fn shares_carried(stages: [Stage], skeleton: Skeleton) -> List<F64> {
+  proved require suit(stages, skeleton)
+
+  claim result.size == skeleton.joints.size
+
+  var carried = List.filled(skeleton.joints.size, 0.0)
+  for stage in stages {
+    for aim in stage.aims {
+      carrier = aim.marker.carrier(skeleton) else continue
+      for share in stage.shares {
+        if share.joint == aim.marker.joint { carried[carrier] = max(carried[carrier], share.size) }
+      }
+    }
+  }
+
+  for index, joint in reverse skeleton.joints {
+    if joint.parent is some(parent) { carried[parent] = max(carried[parent], carried[index]) }
+  }
+
+  carried
 }
 
 pub fn markers_of(stages: [Stage]) -> List<Marker> {

@@ -6,7 +6,7 @@ import ../rig/geometry { Axis, Quat, Transform, Vec3, partly_moved, partly_turne
 import ../rig/skeleton { Pose, Skeleton }
 import ./marker { Aim, Marker, are_for }
 import ./search { Outset, Turn }
-import ./stage { Stage, Stages, suit }
+import ./stage { Share, Stage, Stages, suit }
 
 // Where a joint should be, in the world.
 pub data Target {
@@ -148,7 +148,12 @@ fn stage_of(
   }
 
   places = if is_for_rotations { List<Vec3>() } else { equals.map(target => target.position) }
-  Stage { rank, is_for_rotations, aims, places }
+  shares = equals.map(target => Share {
+    joint: target.joint,
+    size: if is_for_rotations { target.rotation_share() } else { target.position_share() },
+  })
+
+  Stage { rank, is_for_rotations, aims, places, shares }
 }
 
 // Whether the stage has the target's markers of its own kind.

@@ -2,7 +2,7 @@
 
 part proofs/tracking
 
-import ../rig/geometry { Transform }
+import ../rig/geometry { Transform, partly_moved }
 import ../rig/skeleton { Pose, Skeleton }
 import ./bounds { Bounds, SpeedLimit }
 import ./detour { Detour, Look, any_stage_gains, fewest_frames, improved_stage, is_short }
@@ -15,7 +15,7 @@ import ./search {
   Outset, Restraint, Role, Style, Turn, doubling_keeps_order, has_hurry, keyed_habit, keyed_weight,
   search, search_afresh, thorough_restarts, turns_of,
 }
-import ./stage { Part, Stage, Stages, markers_of, suit }
+import ./stage { Part, Stage, Stages, markers_of, shares_carried, suit }
 
 // A joint only turns at the speed limit if a radian would gain this many spans. Otherwise a body at
 // full stretch would thrash about for the last hair's breadth.
@@ -593,8 +593,15 @@ fn Frame.cushion(self, expected: Pose) -> Habit {
 
   frames = @skeleton.frames(@keyed)
   effort = min(@stages.sum(stage => total_miss(stage.aims, @skeleton, frames)) / full_effort, 1.0)
-  pose = Bounds.of(@skeleton).narrowed(cushion_share * effort).nearest(expected)
-  Habit { pose, evenly: cushion_weight * effort }
+  roomy = Bounds.of(@skeleton).narrowed(cushion_share * effort).nearest(expected)
+
+  // Otherwise an elbow would bend all at once as its hand's share left 0.
+  shares = shares_carried(@stages, @skeleton)
+  angles = List.filled_by(
+    shares.size,
+    joint => partly_moved(expected.angles[joint], roomy.angles[joint], shares[joint]),
+  )
+  Habit { pose: Pose { shift: roomy.shift, angles }, evenly: cushion_weight * effort }
 }
 
 fn Frame.glide(self, previous: Pose, edit detour: Detour) -> Pose {

@@ -17,6 +17,7 @@ void report(const Scene &scene, const std::vector<Frame> &frames, double millise
   double feet = 0, hands = 0;
   for (const auto &[request, solution] : frames) {
     for (std::size_t index = 0; index < request.targets.size(); index++) {
+      if (request.targets[index].weight < 1) continue;  // It's meant to be short.
       int joint = request.targets[index].joint;
       double distance = solution.shortfalls[index].distance;
       if (joint == human::left_foot || joint == human::right_foot) feet = std::max(feet, distance);
@@ -24,7 +25,7 @@ void report(const Scene &scene, const std::vector<Frame> &frames, double millise
     }
   }
 
-  std::printf("%-6s  %zu frames, %.1f ms each. Worst shortfall: feet %.2f mm, hands %.2f mm\n", scene.name,
+  std::printf("%-6s  %zu frames, %.1f ms each. Worst shortfall at full weight: feet %.2f mm, hands %.2f mm\n", scene.name,
               frames.size(), milliseconds / frames.size(), feet * 1000, hands * 1000);
 }
 
@@ -47,7 +48,7 @@ struct Cell {
   }
 };
 
-// A target is green if it's met, and otherwise red.
+// A target is gray while its weight is under 1. Otherwise it's green if it's met, and red if not.
 void draw(const Cell &cell, const Scene &scene, const Frame &frame) {
   cell.line({0, 0, -0.4}, {0, 0, 1.3}, "#cccccc", 1);
   if (std::string(scene.name) == "ladder") {
@@ -65,7 +66,8 @@ void draw(const Cell &cell, const Scene &scene, const Frame &frame) {
 
   for (std::size_t index = 0; index < frame.request.targets.size(); index++) {
     bool is_met = frame.solution.shortfalls[index].distance < 0.001;
-    cell.dot(frame.request.targets[index].position, is_met ? "#2e9e5b" : "#d64541", 4);
+    const Target &target = frame.request.targets[index];
+    cell.dot(target.position, target.weight < 1 ? "#999999" : is_met ? "#2e9e5b" : "#d64541", 4);
   }
 }
 

@@ -1,4 +1,4 @@
-// Three short clips, which stand in for an animation tool's keyframes.
+// Four short clips, which stand in for an animation tool's keyframes.
 #pragma once
 
 #include <algorithm>
@@ -82,8 +82,18 @@ inline Request ladder(double time) {
   return request;
 }
 
+// A crouching character takes a handle and lets go. Only the target's weight changes.
+inline Request grasp(double time) {
+  Request request{human::standing(), planted_feet()};
+  request.targets.push_back({human::pelvis, {0, 0.6, -0.15}, 1});
+  Target handle{human::right_hand, {-0.2, 1.05, 0.6}};
+  handle.weight = ramp(time, 0.5, 1.5) - ramp(time, 2.5, 3.5);
+  request.targets.push_back(handle);
+  return request;
+}
+
 inline std::vector<Scene> all() {
-  return {{"reach", 6, reach}, {"crouch", 4, crouch}, {"ladder", 4, ladder}};
+  return {{"reach", 6, reach}, {"crouch", 4, crouch}, {"ladder", 4, ladder}, {"grasp", 4, grasp}};
 }
 
 struct Frame {

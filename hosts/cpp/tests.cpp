@@ -122,6 +122,7 @@ void the_scenes_meet_every_target_in_reach() {
     for (std::size_t frame = 0; frame < frames.size(); frame++) {
       const auto &[request, solution] = frames[frame];
       for (std::size_t index = 0; index < request.targets.size(); index++) {
+        if (request.targets[index].weight < 1) continue;  // fade_tests.cpp says where these should be.
         bool is_in_reach = request.targets[index].position.z < well_within_reach;
         bool is_eased = request.targets[index].joint == human::pelvis && frame == legs_straighten;
         CHECK(solution.shortfalls[index].distance < (is_eased ? 2e-4 : is_in_reach ? 1e-6 : 0.19));
