@@ -50,6 +50,11 @@ export fn solve(skeleton: Skeleton, request: Request) -> Solution fails Problem 
     serves_ranks(skeleton, as_asked(skeleton, check_request(skeleton, request)), result.pose)
   }
 
+  claim if succeeds {
+    checked = check_request(skeleton, request)
+    is_asked_of(checked.targets, as_asked(skeleton, checked).targets)
+  }
+
   checked = check_request(skeleton, request)
   asked = as_asked(skeleton, checked)
   stages = stages_of(asked.targets, skeleton, asked.placement)
@@ -72,7 +77,9 @@ export fn Follower.new(skeleton: Skeleton, start: Pose, limit: SpeedLimit) -> Fo
 
   // `next` keeps to the speed limit from this pose, so the first frame does too.
   claim if succeeds {
-    skeleton.clamps(start, result.trail.pose) and result.trail.has_no_past()
+    skeleton.clamps(start, result.trail.pose)
+      and result.trail.has_no_past()
+      and result.fader.is_at_rest()
   }
 
   if not skeleton.fits(start) { fail :bad_pose }
@@ -98,13 +105,17 @@ export fn Follower.next(edit self, request: Request) -> Solution fails Problem {
     (old self).follows_well(check_request(@skeleton, request), @trail)
   }
 
+  claim if succeeds {
+    (old self).heeds_weights(check_request(@skeleton, request), @fader)
+  }
+
   checked = check_request(@skeleton, request)
-  keyed = @trail.keyed_from(@skeleton, checked.pose)
   Outlook { trail, asked, fader } = @outlook(checked)
   stages = stages_of(asked, @skeleton, checked.placement)
   @fader = fader
   @trail = trail
   spec before = self
+  keyed = @trail.keyed_from(@skeleton, checked.pose)
   @trail.advance(@skeleton, @limit, stages, checked.placement, keyed)
   proof followed_stages_serve_ranks(before, Request { ..checked, targets: asked }, @trail.pose)
   describe(@skeleton, checked, @trail.pose)

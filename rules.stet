@@ -68,6 +68,41 @@ spec fn is_gap(shortfall: Shortfall, target: Target, reached: Transform) -> Bool
     }
 }
 
+// Whether a weight of 0 asks for nothing, and one of 1 asks for just what was given. No other
+// weight changes a target's joint or rank.
+spec fn is_asked_of(targets: [Target], asked: [Target]) -> Bool {
+  kept = targets.filter(target => (target.weight else 1.0) > 0.0)
+  asked.size == kept.size and every index, target in kept {
+    (weight, rotation_weight) = (target.weight else 1.0, target.rotation_weight else 1.0)
+    asked[index].joint == target.joint
+      and asked[index].rank == target.rank
+      and (if weight == 1.0 { identical(asked[index].position, target.position) })
+      and (if weight == 1.0 and rotation_weight == 1.0 {
+        identical(asked[index].rotation, target.rotation)
+      })
+      and if rotation_weight == 0.0 { asked[index].rotation is none }
+  }
+}
+
+// Whether the next frame asks for that. And once two frames in a row have no fade, the second sets
+// out from just what the first one left.
+spec fn Follower.heeds_weights(self, request: Request, after: Fader) -> Bool {
+  require have_joints(request.targets, @skeleton), @skeleton.has_joints_of(request.pose)
+
+  outlook = @outlook(request)
+  is_asked_of(request.targets, outlook.asked)
+    and if every target in request.targets { is_all_or_nothing(target) } {
+      after.is_at_rest() and if @fader.is_at_rest() { identical(outlook.trail, @trail) }
+    }
+}
+
+spec fn is_all_or_nothing(target: Target) -> Bool {
+  (weight, rotation_weight) = (target.weight else 1.0, target.rotation_weight else 1.0)
+  weight == 0.0
+    or (weight == 1.0
+      and (target.rotation is none or rotation_weight == 0.0 or rotation_weight == 1.0))
+}
+
 // Returns the request with each target as it asks in a frame that stands alone.
 fn as_asked(skeleton: Skeleton, request: Request) -> Request {
   proved require have_joints(request.targets, skeleton) and skeleton.has_joints_of(request.pose)

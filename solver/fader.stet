@@ -1,18 +1,14 @@
-// Works out what fading targets ask for in each frame of a clip. While anything fades, a second
-// body follows just the shares of 1, and so is in the free pose.
+// Works out what fading targets ask for in each frame of a clip.
 
 import ../rig/geometry { Transform }
 import ../rig/skeleton { Pose, Skeleton }
 import ./bounds { SpeedLimit }
 import ./fade { Fade, Hold, are_held_on, fades_of }
-import ./leash { longest_change }
+import ./free_body { FreeBody }
 import ./origin { first_origin, handed_over, next_origin }
 import ./target { Target, have_joints, stages_of }
 import ./tracking { Trail }
-import ./weights { in_full, in_play }
-
-// In spans a frame.
-const settled_move = 1e-4
+import ./weights { are_asked, in_full, in_play }
 
 // What one frame leaves for the next one's fades.
 pub type Fader {
@@ -20,14 +16,15 @@ pub type Fader {
   // It has none before the first frame.
   placement: Transform? = none,
   // It has none unless a share was fading.
-  free: Trail? = none,
-  // Whether that body has all but stopped. Then it needn't be posed until something changes.
-  has_settled: Bool = false,
+  free: FreeBody? = none,
 }
 
 pub spec fn Fader.is_for(self, skeleton: Skeleton) -> Bool {
   are_held_on(@holds, skeleton) and if @free is some(free) { free.is_for(skeleton) }
 }
+
+// Whether the last frame had no fade.
+pub spec fn Fader.is_at_rest(self) -> Bool { @free is none }
 
 pub fn Fader.new() -> Fader { Fader {} }
 
@@ -49,6 +46,10 @@ pub fn Fader.next(
 
   claim result.fader.is_for(skeleton) and result.trail.is_for(skeleton)
   claim have_joints(result.asked, skeleton) and identical(result.trail.pose, trail.pose)
+  claim are_asked(result.asked, in_play(targets))
+  claim if not in_play(targets).any(target => target.has_fade()) {
+    result.fader.is_at_rest() and if @is_at_rest() { identical(result.trail, trail) }
+  }
 
   playing = in_play(targets)
   has_fade = playing.any(target => target.has_fade())
@@ -58,63 +59,67 @@ pub fn Fader.next(
   }
 
   fades = fades_of(playing, @holds, skeleton)
-  shown = skeleton.frames(trail.pose)
-  var free: Trail? = none, before = copy shown, after = copy shown
+  var free = FreeBody(skeleton, trail)
   if has_fade {
-    // When a share leaves or reaches 1, the free pose is another one. A second body that had to
-    // get there first would drag the limb that's letting go along with it.
+    // When a share leaves or reaches 1, the free pose is another one. A body that had to get there
+    // first would drag the limb that's letting go along with it.
     stages = stages_of(in_full(playing), skeleton, placement)
-    is_new = @placement is none or fades.any(fade => fade.crosses_one())
-    var body = if is_new { trail.afresh(skeleton, stages, keyed) } else { @free else trail }
-    before = skeleton.frames(body.pose)
-    if not (@has_settled and body.is_idle_in(stages, keyed)) {
-      body.advance(skeleton, limit, stages, placement, keyed)
+    if @placement is none or fades.any(fade => fade.crosses_one()) {
+      free = FreeBody(skeleton, trail.afresh(skeleton, stages, keyed))
+    } else if @free is some(last) {
+      free = last
     }
 
-    after = skeleton.frames(body.pose)
-    free = body
+    free.advance(skeleton, limit, stages, placement, keyed)
   }
 
-  last_origins = fades.map(fade => {
-    joint = fade.target.joint
-    if @placement is none {
-      return first_origin(fade.target, placement, shown[joint], before[joint])
-    }
+  (then, now) = @origins(skeleton, fades, placement, trail.pose, free)
+  holds = List.filled_by(playing.size, index => Hold { target: playing[index], origin: now[index] })
 
-    fade.last_origin(shown[joint], before[joint])
-  })
-
-  glided = List.filled_by(fades.size, index => {
-    joint = fades[index].target.joint
-    next_origin(
-      fades[index],
-      placement,
-      last_origins[index],
-      before[joint],
-      after[joint],
-      skeleton.span,
-    )
-  })
-
-  origins = handed_over(fades, glided, placement)
-
-  // An origin that only drifts is no reason for the body to hurry, so it's taken to have been
-  // still.
-  is_brisk = free is some(body) and body.is_brisk()
-  has_settled = has_fade and longest_change(skeleton, before, after) < settled_move
-  holds =
-    List.filled_by(playing.size, index => Hold { target: playing[index], origin: origins[index] })
+  // An origin that only drifts is no reason to hurry, so it's taken to have been still.
   Outlook {
     trail: @recalling(
       trail,
       skeleton,
       fades,
-      if is_brisk { last_origins } else { origins },
-      origins,
+      if has_fade and free.is_brisk() { then } else { now },
+      now,
     ),
     asked: holds.map(hold => hold.target.asked_from(placement.times(hold.origin))),
-    fader: Fader { holds, placement, free, has_settled },
+    fader: Fader { holds, placement, free: if has_fade { free } else { none } },
   }
+}
+
+// Returns each fade's origin in the last frame, which showed `pose`, and in this one.
+fn Fader.origins(
+  self,
+  skeleton: Skeleton,
+  fades: [Fade],
+  placement: Transform,
+  pose: Pose,
+  free: FreeBody,
+) -> (List<Transform>, List<Transform>) {
+  proved require skeleton.has_joints_of(pose) and free.is_for(skeleton)
+  proved require every fade in fades { fade.is_for(skeleton) }
+
+  claim result.0.size == fades.size and result.1.size == fades.size
+
+  shown = skeleton.frames(pose)
+  var then = List<Transform>(), glided = List<Transform>()
+  for fade in fades {
+    joint = fade.target.joint
+    (before, after) = (free.before[joint], free.after[joint])
+    last = if @placement is none {
+      first_origin(fade.target, placement, shown[joint], before)
+    } else {
+      fade.last_origin(shown[joint], before)
+    }
+
+    then.push(last)
+    glided.push(next_origin(fade, placement, last, before, after, skeleton.span))
+  }
+
+  (then, handed_over(fades, glided, placement))
 }
 
 // Returns the trail as if the last frame's fades had started from the origins `then`. This frame's

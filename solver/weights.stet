@@ -27,6 +27,18 @@ pub fn in_full(targets: [Target]) -> List<Target> {
     .map(target => target.keeping_rotation(target.rotation_share() == 1.0))
 }
 
+// Whether each is for its target's joint and rank, and has any position or rotation whose share
+// is 1.
+pub spec fn are_asked(asked: [Target], targets: [Target]) -> Bool {
+  asked.size == targets.size and every index, target in targets {
+    asked[index].joint == target.joint
+      and asked[index].rank == target.rank
+      and (asked[index].rotation is none) == (target.rotation is none)
+      and (if target.position_share() == 1.0 { identical(asked[index].position, target.position) })
+      and if target.rotation_share() == 1.0 { identical(asked[index].rotation, target.rotation) }
+  }
+}
+
 // Returns what the targets ask for in a frame that stands alone.
 pub fn asked_alone(
   skeleton: Skeleton,
@@ -36,7 +48,7 @@ pub fn asked_alone(
 ) -> List<Target> {
   proved require have_joints(targets, skeleton) and skeleton.has_joints_of(keyed)
 
-  claim have_joints(result, skeleton)
+  claim have_joints(result, skeleton) and are_asked(result, in_play(targets))
 
   playing = in_play(targets)
   if not playing.any(target => target.has_fade()) { return playing }
