@@ -16,7 +16,7 @@ import ./solver/target {
   Shortfall, Target, at_least, have_joints, lower_ranks_come_last, stages_of,
 }
 import ./solver/tracking { Trail, is_stride, outset_after }
-import ./solver/weights { asked_alone }
+import ./solver/weights { are_asked, asked_alone, in_play, is_asked }
 
 // What the animator wants in one frame.
 pub data Request {
@@ -102,30 +102,43 @@ export fn Follower.next(edit self, request: Request) -> Solution fails Problem {
   }
 
   claim if succeeds {
-    (old self).follows_well(check_request(@skeleton, request), @trail)
+    checked = check_request(@skeleton, request)
+    (old self).serves_ranks(checked, (old self).outlook(checked), result.pose)
   }
 
   claim if succeeds {
-    (old self).heeds_weights(check_request(@skeleton, request), @fader)
+    checked = check_request(@skeleton, request)
+    (old self).moves_calmly(checked, (old self).outlook(checked), @trail)
+  }
+
+  claim if succeeds {
+    checked = check_request(@skeleton, request)
+    (old self).heeds_weights(checked.targets, (old self).outlook(checked), @fader)
   }
 
   checked = check_request(@skeleton, request)
-  Outlook { trail, asked, fader } = @outlook(checked)
-  stages = stages_of(asked, @skeleton, checked.placement)
-  @fader = fader
-  @trail = trail
-  spec before = self
+  outlook = @outlook(checked)
+  spec planned = outlook
+  stages = stages_of(outlook.asked, @skeleton, checked.placement)
+  @fader = outlook.fader
+  @trail = outlook.trail
   keyed = @trail.keyed_from(@skeleton, checked.pose)
   @trail.advance(@skeleton, @limit, stages, checked.placement, keyed)
-  proof followed_stages_serve_ranks(before, Request { ..checked, targets: asked }, @trail.pose)
+  proof followed_stages_serve_ranks(old self, checked, planned, @trail.pose)
   describe(@skeleton, checked, @trail.pose)
 }
 
 fn Follower.outlook(self, request: Request) -> Outlook {
   proved require have_joints(request.targets, @skeleton) and @skeleton.has_joints_of(request.pose)
 
+  claim result.is_for(@skeleton) and identical(result.trail.pose, @trail.pose)
+  claim @heeds_weights(request.targets, result, result.fader)
+
   keyed = @trail.keyed_from(@skeleton, request.pose)
-  @fader.next(@skeleton, @limit, @trail, request.targets, request.placement, keyed)
+  outlook = @fader.next(@skeleton, @limit, @trail, request.targets, request.placement, keyed)
+  proof shares_follow_weights(request.targets, outlook.asked)
+  proof whole_weights_have_no_fade(request.targets)
+  outlook
 }
 
 // Whether `checked` is the request, with its quaternions scaled to a length of 1.

@@ -72,26 +72,23 @@ spec fn is_gap(shortfall: Shortfall, target: Target, reached: Transform) -> Bool
 // weight changes a target's joint or rank.
 spec fn is_asked_of(targets: [Target], asked: [Target]) -> Bool {
   kept = targets.filter(target => (target.weight else 1.0) > 0.0)
-  asked.size == kept.size and every index, target in kept {
-    (weight, rotation_weight) = (target.weight else 1.0, target.rotation_weight else 1.0)
-    asked[index].joint == target.joint
-      and asked[index].rank == target.rank
-      and (if weight == 1.0 { identical(asked[index].position, target.position) })
-      and (if weight == 1.0 and rotation_weight == 1.0 {
-        identical(asked[index].rotation, target.rotation)
-      })
-      and if rotation_weight == 0.0 { asked[index].rotation is none }
-  }
+  asked.size == kept.size and every index, target in kept { asks_as_given(target, asked[index]) }
+}
+
+spec fn asks_as_given(target: Target, asked: Target) -> Bool {
+  (weight, rotation_weight) = (target.weight else 1.0, target.rotation_weight else 1.0)
+  asked.joint == target.joint
+    and asked.rank == target.rank
+    and (if weight == 1.0 { identical(asked.position, target.position) })
+    and (if weight == 1.0 and rotation_weight == 1.0 { identical(asked.rotation, target.rotation) })
+    and if rotation_weight == 0.0 { asked.rotation is none }
 }
 
 // Whether the next frame asks for that. And once two frames in a row have no fade, the second sets
 // out from just what the first one left.
-spec fn Follower.heeds_weights(self, request: Request, after: Fader) -> Bool {
-  require have_joints(request.targets, @skeleton), @skeleton.has_joints_of(request.pose)
-
-  outlook = @outlook(request)
-  is_asked_of(request.targets, outlook.asked)
-    and if every target in request.targets { is_all_or_nothing(target) } {
+spec fn Follower.heeds_weights(self, targets: [Target], outlook: Outlook, after: Fader) -> Bool {
+  is_asked_of(targets, outlook.asked)
+    and if every target in targets { is_all_or_nothing(target) } {
       after.is_at_rest() and if @fader.is_at_rest() { identical(outlook.trail, @trail) }
     }
 }
@@ -107,10 +104,11 @@ spec fn is_all_or_nothing(target: Target) -> Bool {
 fn as_asked(skeleton: Skeleton, request: Request) -> Request {
   proved require have_joints(request.targets, skeleton) and skeleton.has_joints_of(request.pose)
 
-  Request {
-    ..request,
-    targets: asked_alone(skeleton, request.targets, request.placement, request.pose),
-  }
+  claim is_asked_of(request.targets, result.targets)
+
+  targets = asked_alone(skeleton, request.targets, request.placement, request.pose)
+  proof shares_follow_weights(request.targets, targets)
+  Request { ..request, targets }
 }
 
 // Whether each target's joint is where the search would put it if there were no lower ranks.
@@ -131,26 +129,23 @@ fn turns_without_lower(skeleton: Skeleton, request: Request, rank: Int) -> List<
   turns_of(stages_of(at_least(request.targets, rank), skeleton, request.placement), none)
 }
 
-// Whether the next frame serves the ranks of what's asked for, and moves calmly.
-spec fn Follower.follows_well(self, request: Request, after: Trail) -> Bool {
-  require have_joints(request.targets, @skeleton), @skeleton.has_joints_of(request.pose)
-  require after.is_for(@skeleton)
+// Whether each asked target's joint is where the next frame's search would put it if there were no
+// lower ranks. That leaves out only a target that may be let go of, for its own rank or a higher
+// one.
+spec fn Follower.serves_ranks(self, request: Request, outlook: Outlook, pose: Pose) -> Bool {
+  require outlook.is_for(@skeleton)
 
-  Outlook { trail, asked, fader } = @outlook(request)
-  ready = Follower { ..self, trail, fader }
-  ready.serves_ranks(Request { ..request, targets: asked }, after.pose)
-    and ready.moves_calmly(Request { ..request, targets: asked }, after)
-}
-
-// Whether each target's joint is where the next frame's search would put it if there were no lower
-// ranks. That leaves out only a target that may be let go of, for its own rank or a higher one.
-spec fn Follower.serves_ranks(self, request: Request, pose: Pose) -> Bool {
-  stages = stages_of(request.targets, @skeleton, request.placement)
-  outset = outset_after(@trail.pose, @skeleton, @limit)
-  is_fit = have_joints(request.targets, @skeleton) and @skeleton.has_joints_of(request.pose)
-  is_fit and every target in request.targets {
-    if @trail.spares(target.rank, stages) {
-      if @turns_without_lower(request, target.rank, @trail.goes_around(stages)) returns turns {
+  Outlook { trail, asked, .. } = outlook
+  stages = stages_of(asked, @skeleton, request.placement)
+  outset = outset_after(trail.pose, @skeleton, @limit)
+  @skeleton.has_joints_of(request.pose) and every target in asked {
+    if trail.spares(target.rank, stages) {
+      if @turns_without_lower(
+        request,
+        outlook,
+        target.rank,
+        trail.goes_around(stages),
+      ) returns turns {
         target.is_served(pose, @skeleton, outset, turns)
       }
     }
@@ -160,35 +155,38 @@ spec fn Follower.serves_ranks(self, request: Request, pose: Pose) -> Bool {
 fn Follower.turns_without_lower(
   self,
   request: Request,
+  outlook: Outlook,
   rank: Int,
   goes_around: Bool,
 ) -> List<Turn> {
-  proved require have_joints(request.targets, @skeleton) and @skeleton.has_joints_of(request.pose)
+  proved require outlook.is_for(@skeleton) and @skeleton.has_joints_of(request.pose)
 
-  stages = stages_of(at_least(request.targets, rank), @skeleton, request.placement)
-  keyed = @trail.keyed_from(@skeleton, request.pose)
-  @trail.turns(@skeleton, @limit, stages, request.placement, keyed, goes_around)
+  Outlook { trail, asked, .. } = outlook
+  stages = stages_of(at_least(asked, rank), @skeleton, request.placement)
+  keyed = trail.keyed_from(@skeleton, request.pose)
+  trail.turns(@skeleton, @limit, stages, request.placement, keyed, goes_around)
 }
 
 // Whether, at any speed that the targets and the keyed pose have kept to, no joint moves over six
 // times as far, or turns to match, or twelve times if the placement moves. That holds even if the
 // speed limit is infinite.
-spec fn Follower.moves_calmly(self, request: Request, after: Trail) -> Bool {
-  require have_joints(request.targets, @skeleton), @skeleton.has_joints_of(request.pose)
+spec fn Follower.moves_calmly(self, request: Request, outlook: Outlook, after: Trail) -> Bool {
+  require outlook.is_for(@skeleton), @skeleton.has_joints_of(request.pose)
   require after.is_for(@skeleton)
 
-  stages = stages_of(request.targets, @skeleton, request.placement)
-  keyed = @trail.keyed_from(@skeleton, request.pose)
+  Outlook { trail, asked, .. } = outlook
+  stages = stages_of(asked, @skeleton, request.placement)
+  keyed = trail.keyed_from(@skeleton, request.pose)
   after.remembers(stages, request.placement, keyed) and every speed: F64 {
-    if @trail.is_steady(speed, @skeleton, stages, keyed) {
+    if trail.is_steady(speed, @skeleton, stages, keyed) {
       after.is_calm(speed)
         and is_stride(
           @skeleton,
           stages,
           keyed,
-          @trail.pose,
+          trail.pose,
           after.pose,
-          @trail.steady_stride(speed, request.placement),
+          trail.steady_stride(speed, request.placement),
         )
     }
   }

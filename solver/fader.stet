@@ -31,6 +31,10 @@ pub fn Fader.new() -> Fader { Fader {} }
 // What a frame's search sets out from, what it's asked for, and the fader for the frame after it.
 pub data Outlook { trail: Trail, asked: List<Target>, fader: Fader }
 
+pub spec fn Outlook.is_for(self, skeleton: Skeleton) -> Bool {
+  @trail.is_for(skeleton) and have_joints(@asked, skeleton) and @fader.is_for(skeleton)
+}
+
 // `trail` is the body that's shown, as the last frame left it.
 pub fn Fader.next(
   self,
@@ -44,8 +48,7 @@ pub fn Fader.next(
   proved require @is_for(skeleton) and trail.is_for(skeleton) and limit.is_positive()
   proved require have_joints(targets, skeleton) and skeleton.allows(keyed)
 
-  claim result.fader.is_for(skeleton) and result.trail.is_for(skeleton)
-  claim have_joints(result.asked, skeleton) and identical(result.trail.pose, trail.pose)
+  claim result.is_for(skeleton) and identical(result.trail.pose, trail.pose)
   claim are_asked(result.asked, in_play(targets))
   claim if not in_play(targets).any(target => target.has_fade()) {
     result.fader.is_at_rest() and if @is_at_rest() { identical(result.trail, trail) }
@@ -140,6 +143,8 @@ fn Fader.recalling(
   placement = @placement else return trail
   var targets = List<Target>(), drop = 0.0
   for index, fade in fades {
+    invariant have_joints(targets, skeleton)
+
     recalled = fade.recalled(placement.times(then[index]), placement.times(now[index]))
     if recalled is some(target) { targets.push(target) }
     drop = max(drop, fade.drop(skeleton, placement))

@@ -30,13 +30,15 @@ pub fn in_full(targets: [Target]) -> List<Target> {
 // Whether each is for its target's joint and rank, and has any position or rotation whose share
 // is 1.
 pub spec fn are_asked(asked: [Target], targets: [Target]) -> Bool {
-  asked.size == targets.size and every index, target in targets {
-    asked[index].joint == target.joint
-      and asked[index].rank == target.rank
-      and (asked[index].rotation is none) == (target.rotation is none)
-      and (if target.position_share() == 1.0 { identical(asked[index].position, target.position) })
-      and if target.rotation_share() == 1.0 { identical(asked[index].rotation, target.rotation) }
-  }
+  asked.size == targets.size and every index, target in targets { is_asked(asked[index], target) }
+}
+
+pub spec fn is_asked(asked: Target, target: Target) -> Bool {
+  asked.joint == target.joint
+    and asked.rank == target.rank
+    and (asked.rotation is none) == (target.rotation is none)
+    and (if target.position_share() == 1.0 { identical(asked.position, target.position) })
+    and if target.rotation_share() == 1.0 { identical(asked.rotation, target.rotation) }
 }
 
 // Returns what the targets ask for in a frame that stands alone.
