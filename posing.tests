@@ -627,7 +627,18 @@ test "no bone stretches, whatever sizes the numbers have" (seed: Int, size: Join
 
   var follower = Follower(skeleton, pose, limit)
   request = Request { pose, targets }
-  for solution in [solve(skeleton, request), follower.next(request), follower.next(request)] {
+  var solutions: List<Solution> = [
+    solve(skeleton, request),
+    follower.next(request),
+    follower.next(request),
+  ]
+  for frame in 0..3 {
+    weighted = Request { pose, targets: with_any_weights(edit rng, targets) }
+    solutions.push(follower.next(weighted))
+    if frame == 0 { solutions.push(solve(skeleton, weighted)) }
+  }
+
+  for solution in solutions {
     expect solution.shortfalls.all(
       shortfall => shortfall.distance.is_finite() and shortfall.angle.is_finite()
     )

@@ -246,9 +246,20 @@ void a_large_rig_is_posed() {
 
   Request request{human::standing(), with_feet_planted({tail_tip, {0.5, 1.8, -0.8}})};
   request.pose.angles.resize(large.size());
-  Solution solution = Skeleton(large, human::travel).solve(request);
+  const Skeleton rig(large, human::travel);
+  Solution solution = rig.solve(request);
   check_solution(large, human::travel, request, solution);
   for (Shortfall shortfall : solution.shortfalls) CHECK(shortfall.distance < 1e-6);
+
+  // The tail lets go.
+  Follower follower(rig, solution.pose, scenes::speed_limit);
+  for (int frame = 1; frame <= 20; frame++) {
+    request.targets[2].weight = 1 - scenes::ramp(frame, 0, 15);
+    solution = follower.next(request);
+    check_solution(large, human::travel, request, solution);
+    CHECK(solution.shortfalls[0].distance < 1e-4 && solution.shortfalls[1].distance < 1e-4);
+  }
+  CHECK(solution.shortfalls[2].distance > 1);
 }
 
 void bad_input_is_thrown_with_its_reason() {
