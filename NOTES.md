@@ -102,8 +102,9 @@ None.
   grow on the way. Higher ranks keep their targets, and so does any limb that ends up where it is.
 - That glide ends at once if the targets of its rank are added to, taken away or given another rank.
 - That glide is as calm as any other motion, unless the limb has to swing over a fifth of that chain
-  away to get around. Then only the speed limit holds it back, but it takes at least 48 frames if it
-  sets off during a fade. A wrist that unwinds does so calmly, and faces away from its target's rotation on the way.
+  away to get around. Then only the speed limit holds it back, but if it sets off during a fade, it
+  takes at least 48 frames, and lets go of its rotation too. A wrist that unwinds does so calmly, and
+  faces away from its target's rotation on the way.
 - Once every target is still, the body makes such a calm glide for as little as 0.3% of that chain,
   or 0.07% if that halves the shortfall. So it may shift its stance after a drag has ended.
 - Limits have to be within a full turn of 0, which catches most that were given in degrees. Offsets,

@@ -2,6 +2,7 @@
 // So can a body that has leaned when it should have squatted. Every small move then makes things
 // worse. A detour lets go of the target, and glides to a pose that does better.
 
+import ../rig/geometry { Axis }
 import ../rig/skeleton { Pose, Skeleton }
 import ./bounds { SpeedLimit }
 import ./leash { longest_change }
@@ -165,10 +166,16 @@ pub fn Detour.advance(edit self, limit: SpeedLimit, stride: F64) -> Pose {
 // A limb that sets off around during a fade takes about as long as it would at the scenes' limit.
 const fewest_frames_in_a_fade = 48
 
-pub fn Detour.slow_down(edit self) {
-  claim identical(self, Detour { ..old self, least_frames: @least_frames })
+// It also lets go of its rotation, since keeping that all the way around would snap the arm about.
+pub fn Detour.soften(edit self) {
+  claim identical(self, Detour { ..old self, least_frames: @least_frames, released: @released })
 
-  if @goes_around and @progress == 0.0 { @least_frames = fewest_frames_in_a_fade }
+  if not (@goes_around and @progress == 0.0) { return }
+  @least_frames = fewest_frames_in_a_fade
+  @released.append(@strays.flat_map(stray => Axis.all.map(axis => Marker {
+    joint: stray.joint,
+    axis,
+  })))
 }
 
 pub fn Detour.has_strays(self) -> Bool { not @strays.is_empty() }

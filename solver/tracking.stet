@@ -99,7 +99,7 @@ pub fn Trail.recalling(
   is_let_go = List.filled_by(carries.size, joint => carried[joint] and not carries[joint])
   leftover = @leftover_with(skeleton, is_let_go, drop)
   var trail = Trail { ..self, pace, leftover }
-  if edit trail.detour is some(detour) { detour.slow_down() }
+  if edit trail.detour is some(detour) { detour.soften() }
   trail
 }
 

@@ -25,8 +25,8 @@ void report(const Scene &scene, const std::vector<Frame> &frames, double millise
     }
   }
 
-  std::printf("%-6s  %zu frames, %.1f ms each. Worst shortfall at full weight: feet %.2f mm, hands %.2f mm\n", scene.name,
-              frames.size(), milliseconds / frames.size(), feet * 1000, hands * 1000);
+  std::printf("%-6s  %zu frames, %.1f ms each. Worst shortfall at full weight: feet %.2f mm, hands %.2f mm\n",
+              scene.name, frames.size(), milliseconds / frames.size(), feet * 1000, hands * 1000);
 }
 
 // Draws in one cell of the sheet.

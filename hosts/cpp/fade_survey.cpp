@@ -19,12 +19,12 @@ int main() {
       {"slow, anywhere in front, crouched", any_slow(drags::anywhere, {crouch})},
       {"slow, far along the floor", any_slow(drags::far_floor), {}, {18, 0.09}},
       {"one hand, in easy reach", any_hand(drags::easy)},
-      {"one hand, anywhere in front", any_hand(drags::anywhere), {11, 0.29}, {1, 0.047}},
+      {"one hand, anywhere in front", any_hand(drags::anywhere), {11, 0.12}, {1, 0.047}},
       {"overlapping, in easy reach", any_overlap(drags::easy)},
-      {"overlapping, anywhere in front", any_overlap(drags::anywhere), {}, {25, 0.55}, {1, 0.43}},
+      {"overlapping, anywhere in front", any_overlap(drags::anywhere), {}, {26, 0.98}, {1, 0.43}},
       {"a rail over a strain", any_rail_over_a_strain, {2, 0.033}, {}, {1, 0.015}},
-      {"a pull under a rail", any_pull_under_a_rail, {5, 0.121}, {3, 0.04}},
-      {"carried", any_carried, {}, {5, 0.124}, {1, 0.38}},
+      {"a pull under a rail", any_pull_under_a_rail, {5, 0.12}, {3, 0.04}},
+      {"carried", any_carried, {}, {5, 0.124}, {2, 0.38}},
   };
 
   unsigned seed = 300;

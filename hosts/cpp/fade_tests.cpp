@@ -114,7 +114,8 @@ void a_hand_takes_a_handle_and_lets_go(SpeedLimit limit, bool is_crouched) {
 
 // The weight hardly changes by then, so nothing else should.
 void an_arm_does_not_twitch_as_its_weight_reaches_zero(SpeedLimit limit) {
-  const std::vector<Solution> solutions = play(fading({{hand_on_handle, less(full, eased(10, 70))}, {crouch}}, 130, limit));
+  Fade hand{hand_on_handle, less(full, eased(10, 70))};
+  const std::vector<Solution> solutions = play(fading({hand, {crouch}}, 130, limit));
   CHECK(longest_move({solutions.begin() + 68, solutions.end()}) <= 0.004);
   for (int joint = human::right_collar; joint <= human::right_hand; joint++) {
     CHECK(distance(solutions.back().pose.angles[joint], human::standing().angles[joint]) == 0);
@@ -203,7 +204,8 @@ void a_foot_lets_go_and_lifts_as_it_is_keyed(SpeedLimit limit) {
     request.targets[1].weight = 1 - ramp(frame, 40, 60);
     return request;
   };
-  CHECK(gap_between(checked_play({190, request_at, limit}, 0.035).back(), posed_alone({request_at(190).pose})) <= 0.005);
+  Solution keyed = posed_alone({request_at(190).pose});
+  CHECK(gap_between(checked_play({190, request_at, limit}, 0.035).back(), keyed) <= 0.005);
 }
 
 void a_foot_is_freed_to_roll_and_keeps_its_place(SpeedLimit limit) {
@@ -229,8 +231,10 @@ void drawn_fades_are_smooth_and_on_time() {
 }
 
 void no_drawn_fade_moves_a_pin_or_leaves_a_limb_behind() {
-  // In two of these, the arm starts out wound over the head.
-  for (Faults faults : faults_in_all(36, any_hand(drags::anywhere), 307)) CHECK(faults.slip == 0 && faults.last_gap == 0);
+  // In three of these, the arm starts out wound over the head, and the last has to swing around.
+  for (Faults faults : faults_in_all(40, any_hand(drags::anywhere), 307)) {
+    CHECK(faults.slip == 0 && faults.last_gap == 0 && faults.jump <= 0.13);
+  }
   for (auto any_fade : {any_pull_under_a_rail, any_carried}) {
     for (Faults faults : faults_in_all(16, any_fade)) CHECK(faults.slip == 0);
   }
