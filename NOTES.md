@@ -1,7 +1,13 @@
 # Notes
 
 ## Open questions about the spec
-None.
+- **May a target that's fading out give in to another for the same joint, even a lower-ranked one?**
+  By the rule for shares alone, the first would hold the hand near its free place until it reached 0,
+  and the hand would then have to jump to the second. Smoothness is taken to win while the weights
+  change. Once they're held, ranks decide again.
+- **Is "three times as long" meant against a full-weight target in the same place?** It's taken so.
+  Letting go of a rail while the other hand strains takes 4 times as long as holding the rail still,
+  since the poses on the way are slower to find at any weight.
 
 ## Rules that must always hold
 1. A bone never stretches or shrinks, at any weight.
@@ -46,7 +52,7 @@ None.
   of 1. A fading position asks for its share of the straight line from its joint's place in the free
   pose to the target, and a fading rotation for its share of the shorter turn.
 - Ranks decide among what's asked for. As a target fades out, a lower rank that it held back gains
-  its reach by degrees. So no rank defers to a target while its share is changing.
+  its reach by degrees. No rank defers to a target while its share is changing.
 - A weight that's under 0, over 1 or not a number is refused, even the second weight of a target with
   no rotation. A target at 0 is checked like any other.
 - In a clip, the free pose is the one that a Follower would have. It jumps when a share leaves or
@@ -79,8 +85,8 @@ None.
   nearer to the last frame's. So 179 degrees and then -179 is a turn of 2, where the limits allow 181.
 - A joint that moves no target takes its keyed angles. A Follower's speed limit applies to it too.
   If its target has just faded out, it plays the keyed animation while the rest of the gap is eased
-  out. That takes 30 frames, or up to 90 frames if the gap is over 12% of the longest
-  chain of bones.
+  out. That takes 30 frames, or up to 90 if the gap is over 12% of the longest chain of bones, and
+  less if the weight jumped.
 - In one of a Follower's frames, no joint moves over 1.2% of the longest chain of bones, or six times
   as far as the targets or the keyed pose do, if that's more. After a jump, or when a target is added
   or taken away, the body may go on moving quickly for a second or two, or five after an absurd jump.

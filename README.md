@@ -10,8 +10,9 @@ targets for each frame. It gets back joint rotations, and how far each limb fell
     c++ -std=c++17 -O2 -Iinclude -Idist/c hosts/cpp/demo.cpp dist/c/libposing.a -pthread -o dist/demo
     dist/demo dist/scenes.svg
 
-The demo stands in for the tool. It plays a reach, a crouch and a ladder climb, prints the
-shortfalls, and draws the scenes in dist/scenes.svg. The scripts in test/ run the C++ tests.
+The demo stands in for the tool. It plays a reach, a crouch, a ladder climb, and a crouching
+character who takes a handle and lets go. It prints the shortfalls, and draws the scenes in
+dist/scenes.svg. The scripts in test/ run the C++ tests.
 
 ## Use it
 
@@ -40,10 +41,17 @@ int main() {
     posing::Solution solution = follower.next(request);  // Draw with solution.rotations.
     if (frame % 30 == 0) std::printf("short by %.3f\n", solution.shortfalls[0].distance);
   }
+
+  // The hand lets go over a second, and the arm goes back to its keyed pose.
+  for (int frame = 1; frame <= 60; frame++) {
+    request.targets[0].weight = 1 - frame / 60.0;
+    posing::Solution solution = follower.next(request);
+    if (frame % 30 == 0) std::printf("short by %.3f\n", solution.shortfalls[0].distance);
+  }
 }
 ```
 
-It prints shortfalls of 0.000, 0.000 and 0.082.
+It prints shortfalls of 0.000, 0.000 and 0.082, and then 0.347 and 0.687 as the hand lets go.
 
 - **`Skeleton::solve`** poses a frame that stands alone. Requests that are much alike may get very
   different poses from it, so use a **`Follower`** for a clip or a drag. After a cut, a scrub or an
@@ -57,6 +65,11 @@ It prints shortfalls of 0.000, 0.000 and 0.082.
   request's `placement` puts the whole character in the world. Any unit of length will do.
 - **A target** is a position in the world for any joint, with a `rotation` if you like, as for a foot
   that's flat on the floor. The greater `rank` wins. To pin a foot, give it the greatest.
+- **To take hold or let go,** change a target's `weight` smoothly between 0 and 1. The joint goes
+  that share of the straight way to the target, from where it would be with only the targets at 1. At
+  0 it's as if the target weren't listed, but its shortfall is still the gap to the target as given.
+  A rotation's share is `weight` times `rotation_weight`, so lower just the second to let a pinned
+  foot roll. Both are 1 unless you give them, in the C struct too, where they're optional.
 - **Bad input** throws `posing::Error`, which says what was wrong.
 
 On the sample human, a followed frame takes about 0.3 ms. While a target is out of reach it takes
@@ -65,14 +78,20 @@ about 1 ms, with 5 to 40 ms now and then to look for a better pose. `solve` take
 take 5 to 15 ms. Joints that move no target cost little, but the time grows with the cube of the
 longest chain that does.
 
+A frame with a fade takes up to about 2.5 times as long as at full weight, since a second body is
+posed to find the free pose. It can take more where the fade leads through poses that are slower in
+themselves. Letting go of a rail while the other hand strains takes 4 times as long as holding it,
+but under twice as long as holding on along the way.
+
 ## How it works
 
 Each rank in turn gets as close as it can by Newton's method, within the limits, while the ranks
 above it are held in place. What freedom is left goes to the keyed pose. A Follower also keeps
 knees and other joints a little off their limits, and leashes every joint to where it last was, so
 that a slow target gives a slow body. While a higher rank moves, lower ones give up some reach to
-leave its joints room. Start reading at posing.stet, and then solver/search.stet. NOTES.md has the
-finer rules.
+leave its joints room. Weights are turned into plain targets before any of that, by
+solver/weights.stet and solver/fader.stet. Start reading at posing.stet, and then solver/search.stet.
+NOTES.md has the finer rules.
 
 ## How slow drags do
 
@@ -128,6 +147,39 @@ played with no speed limit, since the scenes' limit would force the feet behind.
 `test/clips.sh` plays a few clips of most of these kinds, and `test/ranks.sh` a few in which a foot
 steps, a hand is pinned or the right hand swings around. The higher ranks hold in all of them.
 
+## How fades do
+
+`slow/fade_survey.sh` plays 100 fades of each of these kinds on the sample human, with the feet
+pinned, at three speed limits. In none does a foot, or a held hand that outranks the fades, slip 1 mm.
+A slow fade goes in and out at 2 mm a frame. The others take 30 to 120 frames. The survey fails if
+any of these numbers gets worse.
+
+| The fade | Too fast | Late | Ended off |
+|-|-|-|-|
+| Slow: low, high, far or anywhere in front, or crouched (five kinds) | 0 | 0 | 0 |
+| Slow, far along the floor | 0 | 18, by up to 9 cm | 0 |
+| One hand in easy reach, with or without a rotation or a crouch | 0 | 0 | 0 |
+| The same, anywhere in front | 11, up to 12 cm | 1, by 5 cm | 0 |
+| Both hands in easy reach, overlapping, and in half the crouch too | 0 | 0 | 0 |
+| The same, anywhere in front | 0 | 26, by up to 97 cm | 1, by 42 cm |
+| A hand on a rail, while a lower-ranked one strains | 2, up to 33 mm | 0 | 1, by 15 mm |
+| A pull anywhere in front, under a hand that holds a rail | 5, up to 12 cm | 3, by up to 4 cm | 0 |
+| A pull anywhere in front, while the placement moves | 0 | 5, by up to 12 cm | 2, by up to 37 cm |
+
+- *Too fast* gives a joint's longest move in a frame. It counts if that's over 15 mm, and for a fade
+  that isn't slow, also over three times the speeds of the fades and the placement, added up.
+- *Late* is over 2 cm behind the closest pose as a weight reaches 1, or at any time in a slow fade.
+- *Ended off* is after 120 still frames. A held target is then over 1 mm off, or 5 mm behind the
+  closest pose if it's out of reach. Or all has faded out, and a joint is over 3 cm from where it
+  would have been with no fade, as when the hips have settled to the other side after a sink.
+
+Most of "anywhere in front" is out of reach. A body that leans out after a quick target moves much
+faster than the hand does, and a limb can get trapped and have to swing around, as in a drag. The
+floor's lag is a drag's too: along the same 120 lines, 22 fades and 22 drags lagged.
+
+`test/fades.sh` plays a few of most of these kinds, along with a foot that lifts or rolls, and a hand
+that goes from one handle to another.
+
 ## What's proved
 
 These are about the library's Stet code. The claims are in posing.stet, with their terms in
@@ -139,15 +191,22 @@ rules.stet, and in rig/skeleton.stet. A *span* is the skeleton's longest chain o
   an earlier parent, its limits and travel go from low to high, its numbers are in the ranges that
   NOTES.md gives, and each stiffness is finite and above 0. A request is refused only for the wrong
   number of angles, a joint that doesn't exist, a number that isn't finite, a quaternion of zeros,
-  or a placement beyond 1e150. No target is too far. A refused request leaves a Follower as it was.
+  a weight outside 0 to 1, or a placement beyond 1e150, and it always is for those. No target is too
+  far. A refused request leaves a Follower as it was.
 - **Limits.** Every angle in a solution is within the limits that the skeleton was given, and the
-  root is within its travel, whatever the targets.
+  root is within its travel, whatever the targets and their weights.
 - **A solution is true to its pose.** The rotations are worked out from its angles. `world` is those
   rotations and the skeleton's bones, chained from the placement. Each shortfall is the gap between
-  its target and that joint in `world`.
+  its target, as it was given, and that joint in `world`.
 - **Bones keep their lengths** in `world`. The square of a length is off by at most a millionth,
   which is 0.002 mm on a forearm in meters. That's for a bone of up to 100 units that starts within
   100,000 of the origin. Other sizes are only tested.
+- **Weights of 0 and 1.** A target whose weight is 0 asks the search for nothing, and a rotation whose
+  second weight is 0 isn't asked for. A position or a rotation whose share is 1 is asked for just as
+  it was given, whatever else fades. No weight changes a target's joint or rank. The claims below are
+  about what's asked for, at any weight.
+  - In a frame with a fade, or the first one after it, they take the last frame as the Follower
+    recalls it, which has the same pose. Any other frame sets out from just what the last one left.
 - **Ranks, within a frame.** In what `solve` and `next` return, each target's joint is within 0.01%
   of a span (0.1 mm on a human) of where the search puts it when it's given no lower-ranked targets.
   So are the axes of a target that has a rotation, to 0.0001. The proof stops at these:
@@ -172,7 +231,8 @@ rules.stet, and in rig/skeleton.stet. A *span* is the skeleton's longest chain o
   - It says nothing while a trapped limb swings around. When a limb does that is only tested.
   - While a joint that moves no target is being turned to its keyed angles, it only covers the
     joints on the way from the root to a target.
-  - That the body calms down again after a jump is only tested.
+  - That the body calms down again after a jump is only tested, and so is that a slow fade counts
+    as a slow target.
 
 ## What's checked as it runs
 
@@ -202,6 +262,8 @@ A search that never moved would keep the rules on ranks and speed, so the first 
 - A Follower plays the keyed animation on time, and settles back to it whatever the stiffnesses.
 - No elbow flips, and motion is smooth well within the speed limit. So it is while a lower rank gives
   way and goes back.
+- What a fading share asks for, and that fades are smooth and on time, as far as the section above
+  says. So is that a share of 0 gives the very same poses as leaving it out.
 - A trapped limb finds its way out. Of 500 wild drags, 7 ended over 1 cm farther off than `solve`
   does, by up to 11 cm. All 7 ended far across the body, over a meter to the other side.
 - The C++ wrapper, include/posing.hpp. It refuses a twist axis that's none of the three, which would
