@@ -37,6 +37,8 @@ pub proof fn only_carriers_move(
     if carries[joint] { identical(frames[joint], other_frames[joint]) }
   } by {
     prove skeleton.is_joined(joint, base, pose.angles, frames)
+
+    // The prover finds this one by itself, but the argument needs both poses.
     prove skeleton.is_joined(joint, base, other.angles, other_frames)
   }
 }
