@@ -1,13 +1,12 @@
 # Notes
 
 ## Open questions about the spec
-- **May a target that's fading out give in to another for the same joint, even a lower-ranked one?**
-  By the rule for shares alone, the first would hold the hand near its free place until it reached 0,
-  and the hand would then have to jump to the second. Smoothness is taken to win while the weights
-  change. Once they're held, ranks decide again.
-- **Is "three times as long" meant against a full-weight target in the same place?** It's taken so.
-  Letting go of a rail while the other hand strains takes 4 times as long as holding the rail still,
-  since the poses on the way are slower to find at any weight.
+- **May a joint that's locked in the middle of a clip take a second or two to get to its keyed
+  angles?** If a target had it bent, going there at once would snap the body, against rule 5. So it's
+  eased there, and no target has a say in that. For a lock that holds at once, pose that frame alone
+  and make a new Follower.
+- **Does a Follower's speed limit apply to a locked joint?** It's taken to, as it does to every other
+  joint. So a locked joint falls behind keys that are faster than the limit.
 
 ## Rules that must always hold
 1. A bone never stretches or shrinks, at any weight.
@@ -45,8 +44,16 @@
      animation again, and settles.
 10. A share of 0 gives exactly the poses that leaving it out gives, so a target may be listed or
     dropped at 0 in any frame.
+11. No target bends a locked joint, whatever its rank or weight. It plays its keyed animation in all
+    three angles, as far as rules 2 and 5 and the speed limit let it.
+12. With no locks, the poses and the speed are what they'd be if the library had no locks.
 
 ## Other rules
+- A lock is on the joint's own angles. The joint is still carried by its parent and may have a target,
+  and a locked root still shifts. A target that's out of reach because of a lock just falls short.
+- Locks may be listed in any order, and twice is the same as once. One for a joint that the skeleton
+  doesn't have is refused, with its place in the list, counted from 0.
+- The free pose of a fade has the same locks.
 - A position's share is its target's weight, and a rotation's is that times the second weight. A share
   between 0 and 1 is fading. The free pose is the one that the body would have with only the shares
   of 1. A fading position asks for its share of the straight line from its joint's place in the free
@@ -63,7 +70,8 @@
   its rank. So the other is met as soon as the first is at 0 and it's at 1.
 - When a fading rotation's shorter turn changes sides, the joint turns over to it calmly.
 - A weight that jumps is like a target that jumps.
-- A frame with a fade takes at most about three times as long as at full weight.
+- A frame with a fade takes at most about three times as long as with a full-weight target in the same
+  place.
 - Targets of equal rank share the shortfall.
 - Targets may be listed in any order in each frame, but for those that share a joint and a rank.
 - A pinned foot falls behind if the tool carries the character off faster than the speed limit lets
