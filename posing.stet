@@ -25,6 +25,9 @@ pub data Request {
   // The keyed pose, which the solution stays as near to as the targets allow.
   pose: Pose,
   targets: List<Target> = [],
+  // The joints that play their keyed animation, and are never bent to help a target. Their order
+  // doesn't matter, and nor does naming one twice.
+  locks: List<Int> = [],
 }
 
 pub data Solution {
@@ -47,20 +50,42 @@ export fn solve(skeleton: Skeleton, request: Request) -> Solution fails Problem 
   }
 
   claim if succeeds {
-    serves_ranks(skeleton, as_asked(skeleton, check_request(skeleton, request)), result.pose)
+    checked = check_request(skeleton, request)
+    rig = with_locks(skeleton, checked)
+    serves_ranks(rig, as_asked(rig, checked), result.pose)
   }
 
   claim if succeeds {
     checked = check_request(skeleton, request)
-    is_asked_of(checked.targets, as_asked(skeleton, checked).targets)
+    is_asked_of(checked.targets, as_asked(with_locks(skeleton, checked), checked).targets)
   }
 
   checked = check_request(skeleton, request)
-  asked = as_asked(skeleton, checked)
-  stages = stages_of(asked.targets, skeleton, asked.placement)
-  pose = search_afresh(skeleton, stages, asked.pose, thorough_restarts)
-  proof kept_stages_serve_ranks(skeleton, asked, pose)
+  rig = with_locks(skeleton, checked)
+  asked = as_asked(rig, checked)
+  stages = stages_of(asked.targets, rig, asked.placement)
+  pose = search_afresh(rig, stages, asked.pose, thorough_restarts)
+  proof kept_stages_serve_ranks(rig, asked, pose)
   describe(skeleton, checked, pose)
+}
+
+// Returns the skeleton that's searched in a frame that stands alone.
+fn with_locks(skeleton: Skeleton, request: Request) -> Skeleton {
+  proved require are_joints(request.locks, skeleton) and skeleton.has_joints_of(request.pose)
+
+  skeleton.locked_at(locked_joints(skeleton, request.locks), request.pose)
+}
+
+// Returns, for each joint, whether it's locked.
+fn locked_joints(skeleton: Skeleton, locks: [Int]) -> List<Bool> {
+  proved require are_joints(locks, skeleton)
+
+  claim result.size == skeleton.joints.size
+  claim every joint, is_locked in result { is_locked == locks.has(joint) }
+
+  var is_locked = List.filled(skeleton.joints.size, false)
+  for joint in locks { is_locked[joint] = true }
+  is_locked
 }
 
 // Poses the frames of a clip or a drag in order, so that each follows smoothly from the last.
@@ -144,6 +169,7 @@ fn Follower.outlook(self, request: Request) -> Outlook {
 // Whether `checked` is the request, with its quaternions scaled to a length of 1.
 spec fn is_scaled(request: Request, checked: Request) -> Bool {
   identical(checked.pose, request.pose)
+    and identical(checked.locks, request.locks)
     and identical(checked.placement.at, request.placement.at)
     and identical(some(checked.placement.turn), to_unit(request.placement.turn))
     and checked.targets.size == request.targets.size
@@ -172,7 +198,11 @@ fn check_request(skeleton: Skeleton, request: Request) -> Request fails Problem 
 
   var targets = List<Target>()
   for index, target in request.targets { targets.push(check_target(skeleton, target, index)) }
-  Request { placement: Transform { turn, at: request.placement.at }, pose: request.pose, targets }
+  for index, joint in request.locks {
+    if not 0 <= joint < skeleton.joints.size { fail :bad_lock(index) }
+  }
+
+  Request { ..request, placement: Transform { turn, at: request.placement.at }, targets }
 }
 
 fn check_target(skeleton: Skeleton, target: Target, index: Int) -> Target fails Problem {

@@ -786,3 +786,49 @@ test "a fading rotation doesn't snap as its shorter turn changes sides" {
 
   expect shown.angles[0].y.is_near((3.299 - 2.0 * pi) / 2.0, 1e-3)
 }
+
+test "a locked elbow keeps its keyed bend, and the hand falls short by what that costs" {
+  pose = Pose { shift: zero, angles: [zero, vec3(-1.0, 0.0, 0.0), zero] }
+  request = Request { pose, targets: [hand_at(vec3(0.0, -0.2, 0.3))] }
+  expect solve(arm(), request).shortfalls[0].distance < 1e-7
+
+  solution = solve(arm(), Request { ..request, locks: [arm_elbow] })
+  length = (0.3 * 0.3 + 0.25 * 0.25 + 2.0 * 0.3 * 0.25 * F64.cos(1.0)).sqrt()
+  expect solution.pose.angles[arm_elbow] == pose.angles[arm_elbow]
+  expect solution.shortfalls[0].distance.is_near(length - F64.hypot(0.2, 0.3), 1e-7)
+}
+
+test "a locked joint that's keyed past its limits stops at them" {
+  pose = Pose { shift: zero, angles: [zero, vec3(-9.0, 1.0, 0.0), zero] }
+  request = Request { pose, targets: [hand_at(vec3(0.0, -0.2, 0.3))], locks: [arm_elbow] }
+  expect solve(arm(), request).pose.angles[arm_elbow] == vec3(-2.6, 0.0, 0.0)
+}
+
+test "a lock for a joint that doesn't exist is refused" {
+  request = Request { pose: arm().rest_pose(), locks: [0, each(-1, 3, Int.min_value()), 99] }
+  expect solve(arm(), request) fails :bad_lock(1)
+}
+
+fn random_locks(edit rng: random.Rng, size: JointCount) -> List<Int> {
+  List.filled_by(rng.below(size + 1), _ => rng.below(size))
+}
+
+test "a locked joint is posed as one with no room is, however the locks are listed" (
+  seed: Int,
+  size: JointCount,
+) {
+  var rng = random.new(seed)
+  skeleton = random_skeleton(edit rng, size)
+  (pose, locks) = (random_pose(edit rng, skeleton), random_locks(edit rng, size))
+  targets = with_any_weights(edit rng, random_targets(edit rng, skeleton))
+  var joints = copy skeleton.joints
+  for index in locks {
+    joints[index].limits = Range { low: pose.angles[index], high: pose.angles[index] }
+  }
+
+  // A rest rotation may be rounded anew each time that a skeleton is built from it.
+  (usual, rigid) = (Skeleton(skeleton.joints, skeleton.travel), Skeleton(joints, skeleton.travel))
+  solved = solve(usual, Request { pose, targets, locks: locks.reversed() + locks }).pose
+  expect solved == solve(rigid, Request { pose, targets }).pose
+  expect locks.all(index => solved.angles[index] == pose.angles[index])
+}

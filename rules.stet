@@ -7,7 +7,12 @@ spec fn is_sound(skeleton: Skeleton, request: Request) -> Bool {
   skeleton.fits(request.pose)
     and cube(max_length).has(request.placement.at)
     and is_rotation(request.placement.turn)
+    and are_joints(request.locks, skeleton)
     and every target in request.targets { is_sound_target(skeleton, target) }
+}
+
+spec fn are_joints(locks: [Int], skeleton: Skeleton) -> Bool {
+  every joint in locks { 0 <= joint < skeleton.joints.size }
 }
 
 spec fn is_sound_target(skeleton: Skeleton, target: Target) -> Bool {

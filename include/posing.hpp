@@ -54,6 +54,7 @@ struct Request {
   Pose pose;
   std::vector<Target> targets{};
   Transform placement{no_turn, {}};
+  std::vector<int> locks{};  // The joints that keep to their keyed angles, whatever the targets.
 };
 
 struct Solution {
@@ -126,9 +127,20 @@ inline posing_Pose lend(const Pose &pose) {
   return {pose.shift, {const_cast<Vec3 *>(pose.angles.data()), pose.angles.size(), 0}};
 }
 
-inline posing_Request lend(const Request &request, std::vector<posing_Target> &targets) {
-  return {request.placement, lend(request.pose), {targets.data(), targets.size(), 0}};
-}
+// Holds the lists that the C struct only points to.
+struct LentRequest {
+  explicit LentRequest(const Request &request)
+      : targets(all_to_c<posing_Target>(request.targets)),
+        locks(request.locks.begin(), request.locks.end()),
+        plain{request.placement, lend(request.pose), {targets.data(), targets.size(), 0},
+              {locks.data(), locks.size(), 0}} {}
+
+  LentRequest(const LentRequest &) = delete;
+
+  std::vector<posing_Target> targets;
+  std::vector<int64_t> locks;
+  posing_Request plain;
+};
 
 template <typename List>
 auto to_vector(const List &list) {
@@ -176,9 +188,8 @@ class Skeleton {
 
   // Poses a frame that stands alone, such as the first of a clip.
   Solution solve(const Request &request) const {
-    auto targets = detail::all_to_c<posing_Target>(request.targets);
-    posing_Request plain = detail::lend(request, targets);
-    return detail::receive(posing_solve(handle_.get(), &plain));
+    detail::LentRequest lent(request);
+    return detail::receive(posing_solve(handle_.get(), &lent.plain));
   }
 
  private:
@@ -203,9 +214,8 @@ class Follower {
   ~Follower() { posing_drop_Follower(&handle_); }
 
   Solution next(const Request &request) {
-    auto targets = detail::all_to_c<posing_Target>(request.targets);
-    posing_Request plain = detail::lend(request, targets);
-    return detail::receive(posing_Follower_next(&handle_, &plain));
+    detail::LentRequest lent(request);
+    return detail::receive(posing_Follower_next(&handle_, &lent.plain));
   }
 
  private:

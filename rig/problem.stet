@@ -15,6 +15,7 @@ pub type Problem =
   // Only the C++ wrapper can be given this, since Stet has no such Axis.
   | bad_twist_axis(Int)
   | bad_weight(Int)
+  | bad_lock(Int)
 
 // Says what was wrong, for a person to read.
 export fn Problem.message(self) -> Text {
@@ -34,5 +35,6 @@ export fn Problem.message(self) -> Text {
     :bad_speed_limit => "a speed limit has to be above 0"
     :bad_twist_axis(joint) => "joint {joint} needs x, y or z as its twist axis"
     :bad_weight(target) => "target {target} needs weights from 0 to 1"
+    :bad_lock(lock) => "lock {lock} is for a joint that the skeleton doesn't have"
   }
 }

@@ -253,6 +253,25 @@ pub fn Skeleton.rest_pose(self) -> Pose {
   Pose { shift: zero, angles: List.filled(@joints.size, zero) }
 }
 
+// Returns the skeleton with each locked joint's limits closed in on its angles in the pose, or on
+// the nearest that they allow. No search of it can bend those joints.
+pub fn Skeleton.locked_at(self, is_locked: [Bool], pose: Pose) -> Skeleton {
+  proved require is_locked.size == @joints.size and @has_joints_of(pose)
+
+  if not is_locked.has(true) { return self }
+  joints = List.filled_by(@joints.size, index => {
+    joint = @joints[index]
+    angles = joint.limits.nearest(pose.angles[index])
+    if is_locked[index] {
+      Joint { ..joint, limits: Range { low: angles, high: angles } }
+    } else {
+      joint
+    }
+  })
+
+  Skeleton { joints, travel: @travel, span: @span }
+}
+
 // Whether the pose is one of this skeleton's, and is all finite. It may be past the limits.
 pub fn Skeleton.fits(self, pose: Pose) -> Bool {
   pose.angles.size == @joints.size

@@ -1,0 +1,106 @@
+// Tests locked joints, in frames that are posed alone and in clips.
+#include <numeric>
+
+#include "locks.hpp"
+
+using namespace locks;
+
+namespace {
+
+constexpr double max_lock_gap = 1e-6;
+
+Target hand_at(Vec3 place) { return {human::right_hand, place}; }
+
+// Also checks the locks and the feet.
+Solution posed_with(const Locks &locks, const std::vector<Target> &others) {
+  Request request = locking(locks, standing_with(others));
+  Solution solution = posed_alone(request);
+  CHECK(lock_gap(request, solution) <= max_lock_gap && foot_slip({solution}) <= max_foot_slip);
+  return solution;
+}
+
+void a_locked_elbow_leaves_the_hand_short() {
+  Skeleton arm({
+      {{}, {0, 1.4, 0}, {{-2, -1.5, -2}, {2, 1.5, 2}}},
+      {0, {0, -0.3, 0}, {{-2.6, 0, 0}, {0, 0, 0}}},
+      {1, {0, -0.25, 0}},
+  });
+  Request request{arm.rest_pose(), {{2, {0, 1.2, 0.3}, 1}}};
+  request.pose.angles[1].x = -1;
+  CHECK(arm.solve(request).shortfalls[0].distance < 1e-6);
+
+  request.locks = {1};
+  Solution solution = arm.solve(request);
+  CHECK(lock_gap(request, solution) <= max_lock_gap);
+  CHECK(std::abs(solution.shortfalls[0].distance - 0.123) <= 0.001);
+}
+
+void a_locked_back_stays_upright() {
+  CHECK(posed_with(back, {hand_at(handle)}).shortfalls[2].distance <= 0.001);
+
+  Solution low = posed_with(back, {hand_at({-0.2, 0.7, 0.5})});
+  CHECK(low.shortfalls[2].distance <= 0.015);
+  CHECK(angle_between(low.world[human::chest].turn, no_turn) <= max_lock_gap);
+
+  Target far = hand_at({-0.35, 1.15, 1.1});
+  CHECK(posed_with({}, {far}).shortfalls[2].distance <= 0.001);
+  double shortfall = posed_with(back, {far}).shortfalls[2].distance;
+  CHECK(0.28 <= shortfall && shortfall <= 0.30);
+}
+
+void locked_knees_do_not_crouch_even_in_the_free_pose() {
+  Solution free = posed_with(knees, {crouch});
+  Solution halfway = posed_with(knees, {crouch, weighted(hand_at(handle), 0.5)});
+  for (const Solution &solution : {free, halfway}) {
+    CHECK(0.30 <= solution.shortfalls[2].distance && solution.shortfalls[2].distance <= 0.31);
+  }
+  Vec3 middle = mix(free.world[human::right_hand].at, handle, 0.5);
+  CHECK(distance(halfway.world[human::right_hand].at, middle) <= 0.002);
+}
+
+void a_body_that_is_locked_all_over_still_shifts() {
+  Request request{human::standing(), {hand_at(handle)}};
+  request.locks.resize(human::joints().size());
+  std::iota(request.locks.begin(), request.locks.end(), 0);
+  Solution solution = posed_alone(request);
+  CHECK(lock_gap(request, solution) <= max_lock_gap);
+  CHECK(distance(solution.pose.shift, {0.086, 0.1, 0.2}) <= 0.001);
+  CHECK(std::abs(solution.shortfalls[0].distance - 0.334) <= 0.001);
+}
+
+void locks_are_a_set() {
+  auto pose_with = [](const Locks &locks) { return posed_with(locks, {hand_at(handle)}).pose; };
+  CHECK(is_same(pose_with({human::chest, human::waist, human::chest}), pose_with({human::waist, human::chest})));
+  CHECK(is_same(pose_with({}), posed_alone(standing_with({hand_at(handle)})).pose));
+}
+
+template <typename Call>
+bool is_refused_for_lock_1(Call call) {
+  try {
+    call();
+  } catch (const Error &error) {
+    return std::string(error.what()) == "lock 1 is for a joint that the skeleton doesn't have" &&
+           error.problem.kind == posing_Problem_bad_lock && error.problem.bad_lock == 1;
+  }
+  return false;
+}
+
+void a_lock_for_no_joint_is_refused() {
+  Follower follower(Skeleton(human::joints(), human::travel), human::standing(), scenes::speed_limit);
+  for (int joint : {21, -1}) {
+    Request request = locking({human::waist, joint}, standing_with({hand_at(handle)}));
+    CHECK(is_refused_for_lock_1([&] { posed_alone(request); }));
+    CHECK(is_refused_for_lock_1([&] { follower.next(request); }));
+  }
+}
+
+}  // namespace
+
+int main() {
+  a_locked_elbow_leaves_the_hand_short();
+  a_locked_back_stays_upright();
+  locked_knees_do_not_crouch_even_in_the_free_pose();
+  a_body_that_is_locked_all_over_still_shifts();
+  locks_are_a_set();
+  a_lock_for_no_joint_is_refused();
+}
