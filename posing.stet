@@ -148,19 +148,23 @@ export fn Follower.next(edit self, request: Request) -> Solution fails Problem {
   @fader = outlook.fader
   @trail = outlook.trail
   keyed = @trail.keyed_from(@skeleton, checked.pose)
-  @trail.advance(@skeleton, @limit, stages, checked.placement, keyed)
+  rig = @trail.lock(@skeleton, @limit, locked_joints(@skeleton, checked.locks), keyed)
+  @trail.advance(rig, @limit, stages, checked.placement, keyed)
   proof followed_stages_serve_ranks(old self, checked, planned, @trail.pose)
   describe(@skeleton, checked, @trail.pose)
 }
 
 fn Follower.outlook(self, request: Request) -> Outlook {
   proved require have_joints(request.targets, @skeleton) and @skeleton.has_joints_of(request.pose)
+  proved require are_joints(request.locks, @skeleton)
 
   claim result.is_for(@skeleton) and identical(result.trail.pose, @trail.pose)
   claim @heeds_weights(request.targets, result, result.fader)
 
   keyed = @trail.keyed_from(@skeleton, request.pose)
-  outlook = @fader.next(@skeleton, @limit, @trail, request.targets, request.placement, keyed)
+  is_locked = locked_joints(@skeleton, request.locks)
+  outlook =
+    @fader.next(@skeleton, @limit, @trail, request.targets, request.placement, keyed, is_locked)
   proof shares_follow_weights(request.targets, outlook.asked)
   proof whole_weights_have_no_fade(request.targets)
   outlook

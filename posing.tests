@@ -832,3 +832,51 @@ test "a locked joint is posed as one with no room is, however the locks are list
   expect solved == solve(rigid, Request { pose, targets }).pose
   expect locks.all(index => solved.angles[index] == pose.angles[index])
 }
+
+test "a locked joint plays its keyed animation, however the targets below it jump and fade" (
+  seed: Int,
+  size: JointCount,
+) {
+  var rng = random.new(seed)
+  skeleton = random_skeleton(edit rng, size)
+  (from, to) = (random_pose(edit rng, skeleton), random_pose(edit rng, skeleton))
+  (given, locks) = (random_targets(edit rng, skeleton), random_locks(edit rng, size))
+  start = solve(skeleton, Request { pose: from, targets: given, locks }).pose
+  var follower = Follower(skeleton, start, gentle)
+  for frame in 1..=12 {
+    pose = from.plus_change(from, to, F64(frame) / 40.0)
+    solved = follower.next(Request { pose, targets: with_any_weights(edit rng, given), locks }).pose
+    expect locks.all(index => solved.angles[index] == pose.angles[index])
+  }
+}
+
+test "a locked joint whose keys jump keeps to the speed limit, and catches up at that speed" {
+  var pose = arm().rest_pose(), follower = Follower(arm(), pose, gentle)
+  (targets, locks) = ([hand_at(vec3(0.0, -0.55, 0.0))], [arm_elbow])
+  _ = follower.next(Request { pose, targets, locks })
+  pose.angles[arm_elbow].x = -0.25
+  bends = List.filled_by(4, _ => follower.next(Request { pose, targets, locks }).pose.angles[1].x)
+  expect bends == [-0.1, -0.2, -0.25, -0.25]
+}
+
+test "a limb stops going around once it's locked, and goes around once it's unlocked" {
+  request = Request { pose: clock().rest_pose(), targets: [trap(2, 0)] }
+  var follower = Follower(clock(), request.pose, gentle)
+  expect play(edit follower, request.targets, 50)[49].world[2].at.y > 0.5
+
+  for _ in 0..600 { _ = follower.next(Request { ..request, locks: [1] }) }
+  expect follower.trail.pose == request.pose
+  expect play(edit follower, request.targets, 200)[199].shortfalls[0].distance < 1e-6
+}
+
+test "locking a joint that moves no target changes no pose, even while a limb goes around" {
+  var pose = clock().rest_pose()
+  var plain = Follower(clock(), pose, gentle), locking = Follower(clock(), pose, gentle)
+  for frame in 0..150 {
+    pose.angles[3].z = 0.02 * F64(frame)
+    request = Request { pose, targets: [trap(2, 0)] }
+    locks: List<Int> = if frame % 20 < 10 { [3] } else { [] }
+    expect largest_turn(plain.next(request).pose, locking.next(Request { ..request, locks }).pose)
+      < 1e-6
+  }
+}

@@ -178,6 +178,22 @@ pub fn Detour.soften(edit self) {
   })))
 }
 
+// Returns the detour once the locked joints have turned from one pose to the other, or none if it
+// would bend one of them.
+pub fn Detour.with_locks(take self, is_locked: [Bool], before: Pose, after: Pose) -> Detour? {
+  proved require before.angles.size == is_locked.size and after.angles.size == is_locked.size
+  proved require @end.angles.size == is_locked.size
+
+  var detour = self
+  for joint, is_held in is_locked {
+    if not is_held { continue }
+    if detour.end.angles[joint] != before.angles[joint] { return none }
+    detour.end.angles[joint] = after.angles[joint]
+  }
+
+  detour
+}
+
 pub fn Detour.has_strays(self) -> Bool { not @strays.is_empty() }
 
 pub fn Detour.is_over(self) -> Bool { @progress >= 1.0 }

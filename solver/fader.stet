@@ -44,9 +44,11 @@ pub fn Fader.next(
   targets: [Target],
   placement: Transform,
   keyed: Pose,
+  is_locked: [Bool],
 ) -> Outlook {
   proved require @is_for(skeleton) and trail.is_for(skeleton) and limit.is_positive()
   proved require have_joints(targets, skeleton) and skeleton.allows(keyed)
+  proved require is_locked.size == skeleton.joints.size
 
   claim result.is_for(skeleton) and identical(result.trail.pose, trail.pose)
   claim are_asked(result.asked, in_play(targets))
@@ -68,12 +70,12 @@ pub fn Fader.next(
     // first would drag the limb that's letting go along with it.
     stages = stages_of(in_full(playing), skeleton, placement)
     if @placement is none or fades.any(fade => fade.crosses_one()) {
-      free = FreeBody(skeleton, trail.afresh(skeleton, stages, keyed))
+      free = FreeBody(skeleton, trail.afresh(skeleton, stages, keyed, is_locked))
     } else if @free is some(last) {
       free = last
     }
 
-    free.advance(skeleton, limit, stages, placement, keyed)
+    free.advance(skeleton, limit, stages, placement, keyed, is_locked)
   }
 
   (then, now) = @origins(skeleton, fades, placement, trail.pose, free)

@@ -40,16 +40,19 @@ pub fn FreeBody.advance(
   stages: Stages,
   placement: Transform,
   keyed: Pose,
+  is_locked: [Bool],
 ) {
   proved require @is_for(skeleton) and limit.is_positive()
   proved require suit(stages, skeleton) and skeleton.allows(keyed)
+  proved require is_locked.size == skeleton.joints.size
 
   claim @is_for(skeleton)
 
   @before = @after
+  rig = @trail.lock(skeleton, limit, is_locked, keyed)
   if @has_settled and @trail.is_idle_in(stages, keyed) { return }
 
-  @trail.advance(skeleton, limit, stages, placement, keyed)
+  @trail.advance(rig, limit, stages, placement, keyed)
   @after = skeleton.frames(@trail.pose)
   @has_settled = longest_change(skeleton, @before, @after) < settled_move
 }

@@ -151,6 +151,27 @@ pub fn Pace.recalling(self, stages: Stages, changing: [Part], drop: F64) -> Pace
   Pace { stages: paces, relaxing: capped(max(@relaxing, drop)), placement: @placement }
 }
 
+// Returns the pace as if the last frame's goals had been carried along with their markers, from one
+// list of frames to the other. So a pin counts as moving while a locked joint turns above it, as it
+// does while the placement moves.
+pub fn Pace.carried(self, skeleton: Skeleton, before: [Transform], after: [Transform]) -> Pace {
+  proved require @is_for(skeleton)
+  proved require before.size == skeleton.joints.size and after.size == before.size
+
+  claim result.is_for(skeleton)
+
+  stages = @stages.map(last => {
+    aims = last.stage.aims.map(aim => aim.carried(skeleton, before, after))
+    StagePace {
+      ..last,
+      stage: Stage { ..last.stage, aims },
+      course: last.course.carried(last.stage.aims, aims),
+    }
+  })
+
+  Pace { ..self, stages }
+}
+
 // Whether anything has lately moved fast enough to lengthen a stride.
 pub fn Pace.is_brisk(self) -> Bool { @relaxing > least_pace }
 

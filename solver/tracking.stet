@@ -9,6 +9,7 @@ import ./detour { Detour, Look, any_stage_gains, fewest_frames, improved_stage, 
 import ./freedoms { Habit }
 import ./leash { Leash, spans_between, turn_between }
 import ./leftover { Leftover }
+import ./locks { played }
 import ./marker { Aim, are_for, carriers, full_effort, is_carried, only_carriers_move, total_miss }
 import ./pace { Pace, keyed_pace, lower_ranks_change_no_stride }
 import ./search {
@@ -56,6 +57,8 @@ pub type Trail {
   // Whether any rank had to defer to a higher one that was moving.
   was_deferring: Bool = false,
   leftover: Leftover? = none,
+  // Whether each joint was locked. It's empty if none was.
+  was_locked: List<Bool> = [],
 }
 
 pub spec fn Trail.is_for(self, skeleton: Skeleton) -> Bool {
@@ -69,13 +72,50 @@ pub spec fn Trail.is_for(self, skeleton: Skeleton) -> Bool {
 pub fn Trail.new(start: Pose) -> Trail { Trail { pose: start } }
 
 // Returns the trail of a body that was posed alone for these stages, a frame before `keyed`.
-pub fn Trail.afresh(self, skeleton: Skeleton, stages: Stages, keyed: Pose) -> Trail {
+pub fn Trail.afresh(
+  self,
+  skeleton: Skeleton,
+  stages: Stages,
+  keyed: Pose,
+  is_locked: [Bool],
+) -> Trail {
   proved require @is_for(skeleton) and suit(stages, skeleton) and skeleton.has_joints_of(keyed)
+  proved require is_locked.size == skeleton.joints.size
 
   claim result.is_for(skeleton)
 
   last_keyed = @keyed else keyed
-  Trail { pose: search_afresh(skeleton, stages, last_keyed, thorough_restarts), keyed: last_keyed }
+  rig = skeleton.locked_at(is_locked, last_keyed)
+  Trail { pose: search_afresh(rig, stages, last_keyed, thorough_restarts), keyed: last_keyed }
+}
+
+// Turns the locked joints for the next frame, and returns the skeleton for that frame to search,
+// which holds them there.
+pub fn Trail.lock(
+  edit self,
+  skeleton: Skeleton,
+  limit: SpeedLimit,
+  is_locked: [Bool],
+  keyed: Pose,
+) -> Skeleton {
+  proved require @is_for(skeleton) and limit.is_positive()
+  proved require is_locked.size == skeleton.joints.size and skeleton.allows(keyed)
+
+  has_lock = is_locked.has(true)
+  if not has_lock and @was_locked.is_empty() { return skeleton }
+
+  // A body that had come to rest may now have a better pose to look for.
+  pose = played(skeleton, limit, is_locked, @pose, keyed)
+  if pose != @pose or is_locked != @was_locked { @frames_until_rest = frames_to_rest }
+  @was_locked = if has_lock { is_locked } else { [] }
+
+  if @detour.take() is some(detour) { @detour = detour.with_locks(is_locked, @pose, pose) }
+  if pose != @pose {
+    @pace = @pace.carried(skeleton, skeleton.frames(@pose), skeleton.frames(pose))
+    @pose = pose
+  }
+
+  skeleton.locked_at(is_locked, @pose)
 }
 
 // Returns the trail as if the last frame had had these stages, as `Pace.recalling` says. A joint

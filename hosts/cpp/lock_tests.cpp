@@ -94,6 +94,56 @@ void a_lock_for_no_joint_is_refused() {
   }
 }
 
+// Also checks the locks and the feet in every frame.
+std::vector<Solution> played_with(const Locks &locks, Clip clip) {
+  clip.request_at = [=, plain = clip.request_at](int frame) { return locking(locks, plain(frame)); };
+  std::vector<Solution> solutions = play(clip);
+  for (int frame = 0; frame <= clip.frames; frame++) {
+    CHECK(lock_gap(clip.request_at(frame), solutions[frame]) <= max_lock_gap);
+  }
+  CHECK(foot_slip(solutions) <= max_foot_slip);
+  return solutions;
+}
+
+void a_hand_is_dragged_with_the_back_locked(SpeedLimit limit) {
+  const Vec3 keyed = posed_alone(standing_with({})).world[human::right_hand].at;
+  auto request_at = [=](int frame) { return standing_with({hand_at(mix(keyed, handle, steady(0, 600)(frame)))}); };
+  std::vector<Solution> solutions = played_with(back, {720, request_at, limit});
+  CHECK(longest_move(solutions) <= 0.015 && solutions.back().shortfalls[2].distance <= 0.001);
+}
+
+void a_hand_holds_still_while_a_locked_chest_turns(SpeedLimit limit) {
+  auto request_at = [](int frame) {
+    Request request = standing_with({hand_at({-0.2, 1.05, 0.4})});
+    request.pose.angles[human::chest].y = -0.4 * ramp(frame, 30, 90);
+    return request;
+  };
+  CHECK(worst_shortfall(played_with({human::waist, human::chest}, {150, request_at, limit}), 2) <= 0.002);
+}
+
+void a_hand_fades_in_a_crouch_with_the_back_locked(SpeedLimit limit) {
+  Fade hand{hand_at({-0.2, 0.95, 0.3}), less(eased(30, 90), eased(150, 210))};
+  std::vector<Solution> solutions = played_with(back, fading({{crouch}, hand}, 330, limit));
+  CHECK(longest_move(solutions) <= 0.03 && worst_shortfall(solutions, 2) <= 0.001);
+  for (int frame = 100; frame <= 150; frame++) CHECK(solutions[frame].shortfalls[3].distance <= 0.001);
+}
+
+void a_followed_free_pose_has_the_same_locks(SpeedLimit limit) {
+  Solution last = played_with(knees, fading({{crouch}, {hand_at(handle), steady(0, 400)}}, 200, limit)).back();
+  Vec3 free = played_with(knees, fading({{crouch}}, 200, limit)).back().world[human::right_hand].at;
+  CHECK(distance(last.world[human::right_hand].at, mix(free, handle, 0.5)) <= 0.002);
+}
+
+// Each frame's turn would take the feet 4 cm away, which is farther than a slow body may move.
+void feet_stay_pinned_under_a_locked_pelvis_that_bows_quickly(SpeedLimit limit) {
+  auto request_at = [](int frame) {
+    Request request = standing_with({});
+    request.pose.angles[human::pelvis].x = 0.7 * steady(0, 15)(frame);
+    return request;
+  };
+  played_with({human::pelvis}, {30, request_at, limit});
+}
+
 }  // namespace
 
 int main() {
@@ -103,4 +153,11 @@ int main() {
   a_body_that_is_locked_all_over_still_shifts();
   locks_are_a_set();
   a_lock_for_no_joint_is_refused();
+  for (SpeedLimit limit : {scenes::speed_limit, no_limit}) {
+    a_hand_is_dragged_with_the_back_locked(limit);
+    a_hand_holds_still_while_a_locked_chest_turns(limit);
+    a_hand_fades_in_a_crouch_with_the_back_locked(limit);
+    a_followed_free_pose_has_the_same_locks(limit);
+    feet_stay_pinned_under_a_locked_pelvis_that_bows_quickly(limit);
+  }
 }
