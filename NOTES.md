@@ -54,6 +54,14 @@
 - Locks may be listed in any order, and twice is the same as once. One for a joint that the skeleton
   doesn't have is refused, with its place in the list, counted from 0.
 - The free pose of a fade has the same locks.
+- In a clip, joints that are off their keyed angles as they're locked are eased there together, on top
+  of their keyed animation. That turns them by up to 0.025 radians a frame, and by itself moves no joint
+  over 0.7% of the longest chain of bones. A joint that's unlocked goes back to work as calmly.
+- A Follower doesn't know what locks its start had. If the first frame's locked joints are all within
+  0.15 radians of their keyed angles, they take them without easing. A target that the start is short
+  of counts as having jumped, even if a lock was the reason.
+- No rank defers to a target because a locked joint turns above it, or a swaying back would cost a
+  hand much of its reach.
 - A position's share is its target's weight, and a rotation's is that times the second weight. A share
   between 0 and 1 is fading. The free pose is the one that the body would have with only the shares
   of 1. A fading position asks for its share of the straight line from its joint's place in the free
@@ -98,7 +106,8 @@
 - In one of a Follower's frames, no joint moves over 1.2% of the longest chain of bones, or six times
   as far as the targets or the keyed pose do, if that's more. After a jump, or when a target is added
   or taken away, the body may go on moving quickly for a second or two, or five after an absurd jump.
-  What the placement does, and the turning of joints that move no target, come on top of that.
+  What the placement does, a locked joint's keyed animation, and the turning of joints that move no
+  target, come on top of that. A target counts as moving as far as that animation carries its joint.
 - A turn counts as a move there, at 8% of that chain for each radian. So while the targets are slow,
   no joint turns over 0.15 radians in a frame.
 - A straight limb whose target sets off at full speed falls a few millimeters behind while it
@@ -114,7 +123,8 @@
 - If a followed limb is trapped, and another pose would halve its shortfall (by at least 1% of the
   longest chain of bones) or gain 10% of that chain, it lets go and glides there. Its shortfall may
   grow on the way. Higher ranks keep their targets, and so does any limb that ends up where it is.
-- That glide ends at once if the targets of its rank are added to, taken away or given another rank.
+- That glide ends at once if the targets of its rank are added to, taken away or given another rank,
+  or if a joint that it would turn is locked.
 - That glide is as calm as any other motion, unless the limb has to swing over a fifth of that chain
   away to get around. Then only the speed limit holds it back, but if it sets off during a fade, it
   takes at least 48 frames, and lets go of its rotation too. A wrist that unwinds does so calmly, and

@@ -91,6 +91,7 @@ fn locked_joints(skeleton: Skeleton, locks: [Int]) -> List<Bool> {
 // Poses the frames of a clip or a drag in order, so that each follows smoothly from the last.
 pub type Follower { skeleton: Skeleton, limit: SpeedLimit, trail: Trail, fader: Fader }
   claim @trail.is_for(@skeleton) and @fader.is_for(@skeleton) and @limit.is_positive()
+  claim @skeleton.allows(@trail.pose)
 
 // `start` is the pose before the first frame. It's brought within the limits.
 export fn Follower.new(skeleton: Skeleton, start: Pose, limit: SpeedLimit) -> Follower

@@ -880,3 +880,84 @@ test "locking a joint that moves no target changes no pose, even while a limb go
       < 1e-6
   }
 }
+
+const unlimited = SpeedLimit { turn: F64.infinity(), shift: F64.infinity() }
+
+// The hand's target bends the elbow by about 1.7 radians, where it's keyed straight.
+fn bent_arm() -> (Request, Follower) {
+  request = Request { pose: arm().rest_pose(), targets: [hand_at(vec3(0.0, -0.2, 0.3))] }
+  (request, Follower(arm(), solve(arm(), request).pose, unlimited))
+}
+
+test "a bent elbow that's locked straightens calmly, even in a follower's first frame" {
+  (request, start) = bent_arm()
+  var follower = start
+  for _ in 0..each(0, 5) { _ = follower.next(request) }
+
+  for _ in 0..150 {
+    before = copy follower.trail.pose
+    pose = follower.next(Request { ..request, locks: [arm_elbow] }).pose
+    expect 0.0 <= pose.angles[arm_elbow].x - before.angles[arm_elbow].x <= 0.025
+  }
+
+  expect follower.trail.pose.angles[arm_elbow] == zero
+}
+
+test "a joint that's keyed where it is as it's locked stays there" {
+  (request, start) = bent_arm()
+  var follower = start
+  pose = follower.next(request).pose
+  solved = follower.next(Request { ..request, pose, locks: [arm_elbow] }).pose
+  expect solved.angles[arm_elbow] == pose.angles[arm_elbow]
+}
+
+test "an elbow with no target doesn't snap if it's unlocked halfway to its keyed angles" {
+  (request, start) = bent_arm()
+  var follower = start
+  _ = follower.next(request)
+  for frame in 0..150 {
+    before = follower.trail.pose.angles[arm_elbow]
+    locks: List<Int> = if frame < 20 { [arm_elbow] } else { [] }
+    pose = follower.next(Request { pose: request.pose, locks }).pose
+    expect is_near(pose.angles[arm_elbow], before, 0.05)
+  }
+
+  expect follower.trail.pose == request.pose
+}
+
+test "no target has a say in how a bent joint that's locked is eased" (
+  seed: Int,
+  size: JointCount,
+) {
+  var rng = random.new(seed)
+  skeleton = random_skeleton(edit rng, size)
+  (pose, locks) = (random_pose(edit rng, skeleton), random_locks(edit rng, size))
+  start = Follower(skeleton, random_pose(edit rng, skeleton), gentle)
+  angles = List.filled_by(2, _ => {
+    var follower = copy start
+    targets = with_any_weights(edit rng, random_targets(edit rng, skeleton))
+    solved = follower.next(Request { pose, targets, locks }).pose
+    locks.map(index => solved.angles[index])
+  })
+
+  expect angles[0] == angles[1]
+}
+
+test "bent joints that are locked get to their keyed angles, even as those move" (
+  seed: Int,
+  size: JointCount,
+) {
+  var rng = random.new(seed)
+  skeleton = random_skeleton(edit rng, size)
+  (from, to) = (random_pose(edit rng, skeleton), random_pose(edit rng, skeleton))
+  locks = random_locks(edit rng, size)
+  var follower = Follower(skeleton, random_pose(edit rng, skeleton), gentle)
+  var frame = 0
+  loop {
+    pose = from.plus_change(from, to, 0.5 + 0.4 * F64.sin(F64(frame) / 20.0))
+    solved = follower.next(Request { pose, locks }).pose
+    if locks.all(index => solved.angles[index] == pose.angles[index]) { break }
+    frame += 1
+    expect frame < 1000
+  }
+}

@@ -126,6 +126,11 @@ pub fn Range.nearest(self, value: Vec3) -> Vec3 {
   }
 }
 
+// The same, but a value that's in the range keeps even the signs of its zeros.
+pub fn Range.admitted(self, value: Vec3) -> Vec3 {
+  if @has(value) { value } else { @nearest(value) }
+}
+
 // Whether each component stays as it is if it's in the range, and otherwise stops at the bound that
 // it's past.
 pub spec fn Range.clamps(self, value: Vec3, to: Vec3) -> Bool {
@@ -164,6 +169,10 @@ pub fn Range.is_empty(self) -> Bool { not @has(@low) }
 // Whether the range has something in it, and nothing beyond `extent` along any axis.
 pub fn Range.is_within(self, extent: F64) -> Bool {
   not @is_empty() and cube(extent).has(@low) and cube(extent).has(@high)
+}
+
+pub fn box_between(corner: Vec3, other: Vec3) -> Range {
+  Range { low: corner.min(other), high: corner.max(other) }
 }
 
 pub fn cube(extent: F64) -> Range {

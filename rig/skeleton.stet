@@ -272,6 +272,21 @@ pub fn Skeleton.locked_at(self, is_locked: [Bool], pose: Pose) -> Skeleton {
   Skeleton { joints, travel: @travel, span: @span }
 }
 
+// Returns the pose with each joint that's past its limits brought within them.
+pub fn Skeleton.admitted(self, pose: Pose) -> Pose {
+  proved require @has_joints_of(pose)
+
+  claim @allows(result) and if @allows(pose) { identical(result, pose) }
+
+  Pose {
+    shift: @travel.admitted(pose.shift),
+    angles: List.filled_by(
+      @joints.size,
+      joint => @joints[joint].limits.admitted(pose.angles[joint]),
+    ),
+  }
+}
+
 // Whether the pose is one of this skeleton's, and is all finite. It may be past the limits.
 pub fn Skeleton.fits(self, pose: Pose) -> Bool {
   pose.angles.size == @joints.size

@@ -59,21 +59,6 @@ pub fn Course.recalling(self, aims: [Aim], fading: [Int]) -> Course {
   Course { ..self, origin, fading }
 }
 
-// Returns the course of goals that are taken to have been at `aims` in the last frame, and not at
-// `last`.
-pub fn Course.carried(self, last: [Aim], aims: [Aim]) -> Course {
-  require last.size == aims.size, @origin.size == aims.size
-
-  claim result.origin.size == aims.size
-
-  origin = List.filled_by(aims.size, index => Aim {
-    ..@origin[index],
-    goal: @origin[index].goal + (aims[index].goal - last[index].goal),
-  })
-
-  Course { ..self, origin }
-}
-
 // Returns 0 for goals at rest, and up to 1 for goals that are under way. It fades with a long tail,
 // since a little of it holds a lower rank back, and the body would lurch as the last of it went.
 pub fn Course.headway(self) -> F64 {

@@ -93,7 +93,7 @@ pub type Detour {
 }
 
 pub spec fn Detour.is_for(self, skeleton: Skeleton) -> Bool {
-  skeleton.has_joints_of(@start) and skeleton.allows(@end)
+  skeleton.has_joints_of(@start) and skeleton.has_joints_of(@end)
 }
 
 pub fn Detour.new(

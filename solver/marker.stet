@@ -109,13 +109,6 @@ pub fn Aim.miss(self, skeleton: Skeleton, frames: [Transform]) -> Vec3 {
   @marker.value(skeleton, frames) - @goal
 }
 
-// Returns the aim with its goal moved as its marker is, from one list of frames to the other.
-pub fn Aim.carried(self, skeleton: Skeleton, before: [Transform], after: [Transform]) -> Aim {
-  require 0 <= @marker.joint < before.size, after.size == before.size
-
-  Aim { ..self, goal: @goal + (@marker.value(skeleton, after) - @marker.value(skeleton, before)) }
-}
-
 // How far a lower rank may draw a marker from where it's held. That's 0.1 mm on a human. The usual
 // slip is thousands of times less, and only nears this when the held limb is at full stretch.
 pub const max_slip = 1e-4

@@ -90,7 +90,7 @@ pub fn Pace.next(
   last_keyed: Pose,
   keyed: Pose,
 ) -> Pace {
-  proved require @is_for(skeleton) and suit(stages, skeleton) and skeleton.allows(pose)
+  proved require @is_for(skeleton) and suit(stages, skeleton) and skeleton.has_joints_of(pose)
   proved require skeleton.has_joints_of(last_keyed) and skeleton.has_joints_of(keyed)
 
   claim result.is_for(skeleton) and result.stages.size == stages.size
@@ -151,9 +151,8 @@ pub fn Pace.recalling(self, stages: Stages, changing: [Part], drop: F64) -> Pace
   Pace { stages: paces, relaxing: capped(max(@relaxing, drop)), placement: @placement }
 }
 
-// Returns the pace as if the last frame's goals had been carried along with their markers, from one
-// list of frames to the other. So a pin counts as moving while a locked joint turns above it, as it
-// does while the placement moves.
+// Returns the pace once locked joints have carried the markers from one list of frames to the
+// other. A stage may go as fast to undo that. Its goals haven't moved, so no rank defers to it.
 pub fn Pace.carried(self, skeleton: Skeleton, before: [Transform], after: [Transform]) -> Pace {
   proved require @is_for(skeleton)
   proved require before.size == skeleton.joints.size and after.size == before.size
@@ -161,12 +160,8 @@ pub fn Pace.carried(self, skeleton: Skeleton, before: [Transform], after: [Trans
   claim result.is_for(skeleton)
 
   stages = @stages.map(last => {
-    aims = last.stage.aims.map(aim => aim.carried(skeleton, before, after))
-    StagePace {
-      ..last,
-      stage: Stage { ..last.stage, aims },
-      course: last.course.carried(last.stage.aims, aims),
-    }
+    moves = last.stage.aims.map(aim => aim.marker.move(skeleton, before, after))
+    StagePace { ..last, pace: capped(max(last.pace, moves.max() else 0.0)) }
   })
 
   Pace { ..self, stages }
@@ -271,7 +266,7 @@ pub spec fn Pace.leads_to(
   placement: Transform,
   pose: Pose,
 ) -> Bool {
-  require stages.size <= Size.max_items(), suit(stages, skeleton), skeleton.allows(pose)
+  require stages.size <= Size.max_items(), suit(stages, skeleton), skeleton.has_joints_of(pose)
 
   next.stages.size == stages.size and every index, each_stage in next.stages {
     identical(each_stage.stage, stages[index])
@@ -302,7 +297,7 @@ fn capped(pace: F64) -> F64 { pace.min_ignoring_nan(greatest_pace).max_ignoring_
 
 // Returns the new pace of the last of the stages. It's given no lower ranks, so they can't matter.
 fn Pace.of_last(self, skeleton: Skeleton, stages: [Stage], pose: Pose) -> F64 {
-  proved require stages.size > 0 and suit(stages, skeleton) and skeleton.allows(pose)
+  proved require stages.size > 0 and suit(stages, skeleton) and skeleton.has_joints_of(pose)
 
   spec this = stages[stages.size - 1]
   claim every speed: F64 {
@@ -384,9 +379,10 @@ pub fn Pace.is_still(self, stages: Stages) -> Bool {
 // When the last of the stages is new, its targets count as having jumped, but only by as much of a
 // miss as can be made up.
 fn jump_of_new(skeleton: Skeleton, stages: [Stage], pose: Pose) -> F64 {
-  proved require stages.size > 0 and suit(stages, skeleton) and skeleton.allows(pose)
+  proved require stages.size > 0 and suit(stages, skeleton) and skeleton.has_joints_of(pose)
 
-  best = search(skeleton, Bounds.of(skeleton), stages, pose, Style { restarts: 1 })
+  best =
+    search(skeleton, Bounds.of(skeleton), stages, skeleton.admitted(pose), Style { restarts: 1 })
   (before, after) = (skeleton.frames(pose), skeleton.frames(best))
   var longest = 0.0
   for aim in stages[stages.size - 1].aims {

@@ -9,7 +9,7 @@ import ./detour { Detour, Look, any_stage_gains, fewest_frames, improved_stage, 
 import ./freedoms { Habit }
 import ./leash { Leash, spans_between, turn_between }
 import ./leftover { Leftover }
-import ./locks { played }
+import ./locks { Lock, Locking }
 import ./marker { Aim, are_for, carriers, full_effort, is_carried, only_carriers_move, total_miss }
 import ./pace { Pace, keyed_pace, lower_ranks_change_no_stride }
 import ./search {
@@ -45,7 +45,7 @@ const frames_to_rest = 4
 // lets go of could hold it back.
 const lead_weight = 1.0
 
-// What one frame leaves for the next. Its poses are within the skeleton's limits.
+// What one frame leaves for the next.
 pub type Trail {
   pub readonly pose: Pose,
   keyed: Pose? = none,
@@ -57,12 +57,12 @@ pub type Trail {
   // Whether any rank had to defer to a higher one that was moving.
   was_deferring: Bool = false,
   leftover: Leftover? = none,
-  // Whether each joint was locked. It's empty if none was.
-  was_locked: List<Bool> = [],
+  // One for each joint, unless none was locked.
+  locks: List<Lock> = [],
 }
 
 pub spec fn Trail.is_for(self, skeleton: Skeleton) -> Bool {
-  skeleton.allows(@pose)
+  skeleton.has_joints_of(@pose)
     and (if @keyed is some(keyed) { skeleton.has_joints_of(keyed) })
     and @pace.is_for(skeleton)
     and (if @leftover is some(leftover) { leftover.is_for(skeleton) })
@@ -89,8 +89,8 @@ pub fn Trail.afresh(
   Trail { pose: search_afresh(rig, stages, last_keyed, thorough_restarts), keyed: last_keyed }
 }
 
-// Turns the locked joints for the next frame, and returns the skeleton for that frame to search,
-// which holds them there.
+// Plays the locked joints' keyed animation for the next frame, and returns the skeleton for that
+// frame to search.
 pub fn Trail.lock(
   edit self,
   skeleton: Skeleton,
@@ -102,20 +102,38 @@ pub fn Trail.lock(
   proved require is_locked.size == skeleton.joints.size and skeleton.allows(keyed)
 
   has_lock = is_locked.has(true)
-  if not has_lock and @was_locked.is_empty() { return skeleton }
+  if not has_lock and @locks.is_empty() { return skeleton }
+
+  Locking { locks, played, rig } = Locking(skeleton, limit, @pose, @locks, @keyed, is_locked, keyed)
+  @leftover = @leftover_with(skeleton, @left_halfway(skeleton, is_locked), 0.0)
 
   // A body that had come to rest may now have a better pose to look for.
-  pose = played(skeleton, limit, is_locked, @pose, keyed)
-  if pose != @pose or is_locked != @was_locked { @frames_until_rest = frames_to_rest }
-  @was_locked = if has_lock { is_locked } else { [] }
+  start = rig.admitted(played)
+  if start != @pose or locks != @locks { @frames_until_rest = frames_to_rest }
+  @locks = if has_lock { locks } else { [] }
 
-  if @detour.take() is some(detour) { @detour = detour.with_locks(is_locked, @pose, pose) }
-  if pose != @pose {
-    @pace = @pace.carried(skeleton, skeleton.frames(@pose), skeleton.frames(pose))
-    @pose = pose
+  if @detour.take() is some(detour) { @detour = detour.with_locks(is_locked, @pose, start) }
+  if played != @pose {
+    @pace = @pace.carried(skeleton, skeleton.frames(@pose), skeleton.frames(played))
+    @pose = played
   }
 
-  skeleton.locked_at(is_locked, @pose)
+  rig
+}
+
+// Returns, for each joint, whether it's unlocked away from its resting angles, with no target to
+// keep it from snapping to them.
+fn Trail.left_halfway(self, skeleton: Skeleton, is_locked: [Bool]) -> List<Bool> {
+  proved require @is_for(skeleton) and is_locked.size == skeleton.joints.size
+
+  claim result.size == skeleton.joints.size
+
+  resting = @resting(skeleton, @keyed else @pose)
+  carried = carriers_in(skeleton, @pace.stages.map(last => last.stage))
+  List.filled_by(is_locked.size, joint => {
+    is_unlocked = @locks.get(joint) is some(:closing | :closed) and not is_locked[joint]
+    is_unlocked and not carried[joint] and @pose.angles[joint] != resting.angles[joint]
+  })
 }
 
 // Returns the trail as if the last frame had had these stages, as `Pace.recalling` says. A joint
@@ -511,11 +529,13 @@ spec fn Frame.as_taken(self, goes_around: Bool) -> Frame {
 
 fn unlimited(strides: [F64]) -> List<F64> { strides.map(_ => F64.infinity()) }
 
-// A followed frame chooses among the poses that are one frame from the previous one.
+// A followed frame chooses among the poses that are one frame from the previous one. Only a lock
+// that's closing makes it start from another.
 pub fn outset_after(previous: Pose, skeleton: Skeleton, limit: SpeedLimit) -> Outset {
-  proved require skeleton.allows(previous) and limit.is_positive()
+  proved require skeleton.has_joints_of(previous) and limit.is_positive()
 
-  Outset { bounds: Bounds.around(skeleton, previous, limit), start: copy previous, restarts: 1 }
+  start = skeleton.admitted(previous)
+  Outset { bounds: Bounds.around(skeleton, start, limit), start, restarts: 1 }
 }
 
 fn restraint_of(
@@ -577,7 +597,7 @@ fn Frame.with_idle_joints(self, pose: Pose, previous: Pose, bounds: Bounds) -> P
 // Returns this frame's pose. Where the targets leave a choice, it eases from `expected` toward the
 // keyed pose.
 fn Frame.step(self, previous: Pose, expected: Pose) -> Pose {
-  proved require @skeleton.allows(previous) and @skeleton.has_joints_of(expected)
+  proved require @skeleton.has_joints_of(previous) and @skeleton.has_joints_of(expected)
 
   claim @may_follow(previous, result) and @keeps_stride(previous, result)
   claim every count in 1..=@stages.size { @keeps_stage(previous, result, count) }
@@ -600,7 +620,7 @@ fn Frame.search_from(
   relaxing: [Habit],
   wishes: [Aim],
 ) -> Pose {
-  proved require @skeleton.allows(previous) and are_for(wishes, @skeleton)
+  proved require @skeleton.has_joints_of(previous) and are_for(wishes, @skeleton)
   proved require suit(stages, @skeleton) and stages.size == @stages.size
   proved require every habit in relaxing { @skeleton.has_joints_of(habit.pose) }
 
@@ -645,7 +665,7 @@ fn Frame.cushion(self, expected: Pose) -> Habit {
 }
 
 fn Frame.glide(self, previous: Pose, edit detour: Detour) -> Pose {
-  proved require @skeleton.allows(previous) and detour.is_for(@skeleton)
+  proved require @skeleton.has_joints_of(previous) and detour.is_for(@skeleton)
 
   claim detour.is_for(@skeleton)
   claim @may_follow(previous, result)

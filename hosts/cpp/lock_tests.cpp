@@ -107,7 +107,9 @@ std::vector<Solution> played_with(const Locks &locks, Clip clip) {
 
 void a_hand_is_dragged_with_the_back_locked(SpeedLimit limit) {
   const Vec3 keyed = posed_alone(standing_with({})).world[human::right_hand].at;
-  auto request_at = [=](int frame) { return standing_with({hand_at(mix(keyed, handle, steady(0, 600)(frame)))}); };
+  auto request_at = [=](int frame) {
+    return standing_with({hand_at(mix(keyed, handle, steady(0, 600)(frame)))});
+  };
   std::vector<Solution> solutions = played_with(back, {720, request_at, limit});
   CHECK(longest_move(solutions) <= 0.015 && solutions.back().shortfalls[2].distance <= 0.001);
 }
@@ -144,6 +146,60 @@ void feet_stay_pinned_under_a_locked_pelvis_that_bows_quickly(SpeedLimit limit) 
   played_with({human::pelvis}, {30, request_at, limit});
 }
 
+void a_hand_keeps_its_reach_while_a_locked_back_sways(SpeedLimit limit) {
+  auto request_at = [](int frame) {
+    Request request = standing_with({hand_at({-0.2, 0.7, 0.5})});
+    request.pose.angles[human::pelvis].z = 0.05 * std::sin(frame / 20.0);
+    return request;
+  };
+  std::vector<Solution> solutions = played_with(back, {250, request_at, limit});
+  for (int frame = 0; frame <= 250; frame += 10) {
+    double least = posed_alone(locking(back, request_at(frame))).shortfalls[2].distance;
+    CHECK(solutions[frame].shortfalls[2].distance <= least + max_last_gap);
+  }
+}
+
+// The locks are on from frame 31 to frame 270, and have to have closed by frame 150.
+void locks_come_and_go_calmly(const Locks &locks, const Target &target, SpeedLimit limit) {
+  auto request_at = [=](int frame) {
+    return locking(30 < frame && frame <= 270 ? locks : Locks{}, standing_with({target}));
+  };
+  std::vector<Solution> solutions = play({390, request_at, limit});
+  CHECK(longest_move(solutions) <= drags::max_move && foot_slip(solutions) <= max_foot_slip);
+  CHECK(lock_gap(request_at(31), solutions[30]) > 0.1);  // Otherwise there was nothing to ease.
+  for (int frame = 31; frame <= 270; frame++) {
+    double last_gap = lock_gap(request_at(frame), solutions[frame - 1]);
+    CHECK(lock_gap(request_at(frame), solutions[frame]) <= (frame < 150 ? last_gap : 0));
+  }
+  for (int frame : {270, 390}) {
+    double least = posed_alone(request_at(frame)).shortfalls[2].distance;
+    CHECK(solutions[frame].shortfalls[2].distance <= least + (least < 1e-5 ? 0.001 : max_last_gap));
+  }
+}
+
+void a_back_is_locked_in_the_middle_of_a_fade(SpeedLimit limit) {
+  Clip clip = fading({{hand_at({-0.2, 0.7, 0.5}), less(steady(0, 200), steady(200, 400))}}, 520, limit);
+  clip.request_at = [plain = clip.request_at](int frame) {
+    return locking(frame > 180 ? back : Locks{}, plain(frame));
+  };
+  std::vector<Solution> solutions = play(clip);
+  CHECK(longest_move(solutions) <= drags::max_move && foot_slip(solutions) <= max_foot_slip);
+  CHECK(lock_gap(clip.request_at(300), solutions[300]) == 0);
+  CHECK(gap_between(solutions.back(), solutions[0]) <= 0.03);
+}
+
+// If the knees are locked in the start, the Follower begins far from the crouch, which is a jump.
+void locks_that_flicker_move_no_pin(SpeedLimit limit) {
+  for (int first : {0, 2}) {
+    auto request_at = [=](int frame) {
+      return locking(frame < first ? Locks{} : frame % 2 ? back : knees, standing_with({crouch, hand_at(handle)}));
+    };
+    std::vector<Solution> solutions = play({120, request_at, limit});
+    CHECK(foot_slip(solutions) <= max_foot_slip);
+    if (first > 0) CHECK(longest_move(solutions) <= drags::max_move);
+  }
+}
+
 }  // namespace
 
 int main() {
@@ -159,5 +215,13 @@ int main() {
     a_hand_fades_in_a_crouch_with_the_back_locked(limit);
     a_followed_free_pose_has_the_same_locks(limit);
     feet_stay_pinned_under_a_locked_pelvis_that_bows_quickly(limit);
+    a_hand_keeps_its_reach_while_a_locked_back_sways(limit);
+    locks_come_and_go_calmly(back, hand_at({-0.2, 0.7, 0.5}), limit);
+    locks_come_and_go_calmly(back, hand_at({-0.35, 1.15, 1.1}), limit);
+    locks_come_and_go_calmly(knees, crouch, limit);
+    locks_come_and_go_calmly({human::left_hip, human::left_knee, human::left_foot}, crouch, limit);
+    locks_come_and_go_calmly({human::right_elbow}, hand_at({-0.2, 1.05, 0.3}), limit);
+    a_back_is_locked_in_the_middle_of_a_fade(limit);
+    locks_that_flicker_move_no_pin(limit);
   }
 }

@@ -15,7 +15,9 @@ pub proof fn lower_ranks_change_no_stride(
 ) {
   spec count = first.stages.size
 
-  require suit(stages, skeleton), skeleton.allows(pose), count <= stages.size <= Size.max_items()
+  require suit(stages, skeleton),
+    skeleton.has_joints_of(pose),
+    count <= stages.size <= Size.max_items()
   require last.leads_to(all, skeleton, stages, placement, pose), all.has_strides(all_strides)
   require last.leads_to(first, skeleton, stages[..count], placement, pose),
     first.has_strides(first_strides)

@@ -74,7 +74,7 @@ spec fn have_same_markers(aims: [Aim], skeleton: Skeleton, pose: Pose, other: Po
 }
 
 spec fn Frame.has_turns_of(self, stages: Stages, previous: Pose, count: Int) -> Bool {
-  require @skeleton.allows(previous), stages.size == @stages.size, 0 <= count <= stages.size
+  require @skeleton.has_joints_of(previous), stages.size == @stages.size, 0 <= count <= stages.size
 
   restraint = restraint_of(@skeleton, @limit, previous, @strides, @roles)
   identical(turns_of(stages, restraint)[..count], turns_of(@stages, restraint)[..count])
@@ -93,7 +93,9 @@ proof fn idle_joints_keep_a_stage(
   spec turns =
     turns_of(stages, restraint_of(skeleton, frame.limit, previous, frame.strides, frame.roles))
 
-  require skeleton.allows(previous), skeleton.has_joints_of(solved), skeleton.has_joints_of(pose)
+  require skeleton.has_joints_of(previous),
+    skeleton.has_joints_of(solved),
+    skeleton.has_joints_of(pose)
   require stages.size == frame.stages.size, 1 <= count <= stages.size
   require identical(stages[..count], frame.stages[..count])
   require outset.is_kept_by(solved, skeleton, turns[..count])
