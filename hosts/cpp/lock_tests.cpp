@@ -1,7 +1,7 @@
 // Tests locked joints, in frames that are posed alone and in clips.
 #include <numeric>
 
-#include "locks.hpp"
+#include "drawn_locks.hpp"
 
 using namespace locks;
 
@@ -200,6 +200,14 @@ void locks_that_flicker_move_no_pin(SpeedLimit limit) {
   }
 }
 
+void drawn_locks_hold() {
+  for (AnyLocks any_locks : {any_back, any_legs}) {
+    for (Faults faults : faults_in_all(8, any_locked_drag(any_locks))) CHECK(faults.is_none());
+    for (Faults faults : faults_in_all(8, any_switch(any_locks))) CHECK(faults.is_none());
+    for (Faults faults : faults_in_all(8, any_keyed(any_locks))) CHECK(faults.is_none());
+  }
+}
+
 }  // namespace
 
 int main() {
@@ -224,4 +232,5 @@ int main() {
     a_back_is_locked_in_the_middle_of_a_fade(limit);
     locks_that_flicker_move_no_pin(limit);
   }
+  drawn_locks_hold();
 }
