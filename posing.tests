@@ -638,6 +638,12 @@ test "no bone stretches, whatever sizes the numbers have" (seed: Int, size: Join
     if frame == 0 { solutions.push(solve(skeleton, weighted)) }
   }
 
+  for frame in 0..3 {
+    locking = Request { ..request, locks: random_locks(edit rng, size) }
+    solutions.push(follower.next(locking))
+    if frame == 0 { solutions.push(solve(skeleton, locking)) }
+  }
+
   for solution in solutions {
     expect solution.shortfalls.all(
       shortfall => shortfall.distance.is_finite() and shortfall.angle.is_finite()

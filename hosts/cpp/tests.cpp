@@ -260,6 +260,23 @@ void a_large_rig_is_posed() {
     CHECK(solution.shortfalls[0].distance < 1e-4 && solution.shortfalls[1].distance < 1e-4);
   }
   CHECK(solution.shortfalls[2].distance > 1);
+
+  // It takes hold again, with its first half locked, and the 10,000 too.
+  request.targets[2].weight = 1;
+  for (int joint = joints.size(); joint < int(large.size()); joint++) {
+    if (joint < tail_tip - 50 || joint > tail_tip) request.locks.push_back(joint);
+  }
+  const Pose alone = rig.solve(request).pose;
+  for (int joint : request.locks) CHECK(distance(alone.angles[joint], {}) == 0);
+  for (int frame = 1; frame <= 10; frame++) {
+    Solution next = follower.next(request);
+    check_solution(large, human::travel, request, next);
+    CHECK(next.shortfalls[0].distance < 1e-4 && next.shortfalls[1].distance < 1e-4);
+    for (int joint : request.locks) {
+      CHECK(distance(next.pose.angles[joint], {}) <= distance(solution.pose.angles[joint], {}));
+    }
+    solution = next;
+  }
 }
 
 void bad_input_is_thrown_with_its_reason() {
