@@ -5,12 +5,16 @@ must not panic
 
 part rules, proofs/posing
 
+import math { pi }
 import ./rig/bones { has_true_bones, joined_bones_are_true }
-import ./rig/geometry { Quat, Transform, cube, is_rotation, is_unit, to_unit }
+import ./rig/geometry {
+  Quat, Transform, Vec3, cube, is_between, is_rotation, is_step, is_unit, to_unit,
+}
 import ./rig/problem { Problem }
 import ./rig/skeleton { Pose, Skeleton, max_length }
 import ./solver/bounds { Bounds, SpeedLimit }
 import ./solver/fader { Fader, Outlook }
+import ./solver/locks { holds_toward, starts_gently, turns_only }
 import ./solver/search { Outset, Turn, search_afresh, thorough_restarts, turns_of }
 import ./solver/target {
   Shortfall, Target, at_least, have_joints, lower_ranks_come_last, stages_of,
@@ -49,10 +53,13 @@ export fn solve(skeleton: Skeleton, request: Request) -> Solution fails Problem 
     skeleton.allows(result.pose) and is_true_account(skeleton, request, result)
   }
 
+  claim if succeeds { keeps_locks(skeleton, request, result.pose) }
+
   claim if succeeds {
     checked = check_request(skeleton, request)
     rig = with_locks(skeleton, checked)
-    serves_ranks(rig, as_asked(rig, checked), result.pose)
+    rig.is_locking(skeleton, locked_joints(skeleton, request.locks))
+      and serves_ranks(rig, as_asked(rig, checked), result.pose)
   }
 
   claim if succeeds {
@@ -129,12 +136,22 @@ export fn Follower.next(edit self, request: Request) -> Solution fails Problem {
 
   claim if succeeds {
     checked = check_request(@skeleton, request)
-    (old self).serves_ranks(checked, (old self).outlook(checked), result.pose)
+    (old self).setup(checked).serves_ranks(result.pose)
   }
 
   claim if succeeds {
     checked = check_request(@skeleton, request)
-    (old self).moves_calmly(checked, (old self).outlook(checked), @trail)
+    (old self).setup(checked).moves_calmly(@trail)
+  }
+
+  claim if succeeds {
+    checked = check_request(@skeleton, request)
+    (old self).is_set_up(checked, (old self).outlook(checked), (old self).setup(checked))
+  }
+
+  claim if succeeds {
+    identical(@trail.locks, (old self).setup(check_request(@skeleton, request)).trail.locks)
+      and (old self).plays_locks(request.locks, request.pose, result.pose)
   }
 
   claim if succeeds {
@@ -143,23 +160,76 @@ export fn Follower.next(edit self, request: Request) -> Solution fails Problem {
   }
 
   checked = check_request(@skeleton, request)
-  outlook = @outlook(checked)
-  spec planned = outlook
-  stages = stages_of(outlook.asked, @skeleton, checked.placement)
-  @fader = outlook.fader
-  @trail = outlook.trail
-  keyed = @trail.keyed_from(@skeleton, checked.pose)
-  rig = @trail.lock(@skeleton, @limit, locked_joints(@skeleton, checked.locks), keyed)
-  @trail.advance(rig, @limit, stages, checked.placement, keyed)
-  proof followed_stages_serve_ranks(old self, checked, planned, @trail.pose)
+  setup = @setup(checked)
+  spec planned = setup
+  Setup { rig, limit, placement, keyed, .. } = setup
+  stages = stages_of(setup.asked, rig, placement)
+  @fader = setup.fader
+  var trail = setup.trail
+  trail.advance(rig, limit, stages, placement, keyed)
+  @trail = trail
+  proof followed_stages_serve_ranks(planned, @trail.pose)
   describe(@skeleton, checked, @trail.pose)
+}
+
+// What a followed frame is posed from, once its weights and locks have been worked out.
+data Setup {
+  // The skeleton, with its locked joints held where the frame has them.
+  rig: Skeleton,
+  limit: SpeedLimit,
+  trail: Trail,
+  asked: List<Target>,
+  placement: Transform,
+  keyed: Pose,
+  // For the frame after this one.
+  fader: Fader,
+}
+
+fn Follower.setup(self, request: Request) -> Setup {
+  proved require have_joints(request.targets, @skeleton) and @skeleton.has_joints_of(request.pose)
+  proved require are_joints(request.locks, @skeleton)
+
+  claim result.is_sound() and result.fader.is_for(@skeleton)
+  claim @is_set_up(request, @outlook(request), result)
+  claim every pose: Pose {
+    if result.rig.allows(pose) and @limit.allows(result.rig.admitted(result.trail.pose), pose) {
+      @skeleton.allows(pose)
+        and @limit.allows(@trail.pose, pose)
+        and @plays_locks(request.locks, request.pose, pose)
+    }
+  }
+
+  outlook = @outlook(request)
+  keyed = @trail.keyed_from(@skeleton, request.pose)
+  var trail = outlook.trail
+  is_locked = locked_joints(@skeleton, request.locks)
+  rig = trail.lock(@skeleton, @limit, is_locked, keyed)
+  prove every pose: Pose {
+    if rig.allows(pose) and @limit.allows(rig.admitted(trail.pose), pose) {
+      @limit.allows(@trail.pose, pose) and @plays_locks(request.locks, request.pose, pose)
+    }
+  } by {
+    if rig.allows(pose) and @limit.allows(rig.admitted(trail.pose), pose) {
+      held_joints_play_their_locks(self, request, is_locked, keyed, rig, trail.pose, pose)
+    }
+  }
+
+  Setup {
+    rig,
+    limit: @limit,
+    trail,
+    asked: outlook.asked,
+    placement: request.placement,
+    keyed,
+    fader: outlook.fader,
+  }
 }
 
 fn Follower.outlook(self, request: Request) -> Outlook {
   proved require have_joints(request.targets, @skeleton) and @skeleton.has_joints_of(request.pose)
   proved require are_joints(request.locks, @skeleton)
 
-  claim result.is_for(@skeleton) and identical(result.trail.pose, @trail.pose)
+  claim result.is_for(@skeleton) and result.trail.has_past_of(@trail)
   claim @heeds_weights(request.targets, result, result.fader)
 
   keyed = @trail.keyed_from(@skeleton, request.pose)

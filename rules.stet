@@ -134,64 +134,120 @@ fn turns_without_lower(skeleton: Skeleton, request: Request, rank: Int) -> List<
   turns_of(stages_of(at_least(request.targets, rank), skeleton, request.placement), none)
 }
 
+// Whether each locked joint has its keyed angles, as far as its limits allow.
+spec fn keeps_locks(skeleton: Skeleton, request: Request, pose: Pose) -> Bool {
+  are_joints(request.locks, skeleton)
+    and skeleton.has_joints_of(request.pose)
+    and skeleton.has_joints_of(pose)
+    and every joint in request.locks {
+      skeleton.joints[joint].limits.clamps(request.pose.angles[joint], pose.angles[joint])
+    }
+}
+
+// Whether each locked joint has angles that are worked out with no targets, and are on the way from
+// its last ones to its keyed ones. If it was on its keys, it stays on them wherever its limits and
+// the speed limit allow.
+spec fn Follower.plays_locks(self, locks: [Int], given: Pose, pose: Pose) -> Bool {
+  require are_joints(locks, @skeleton),
+    @skeleton.has_joints_of(given),
+    @skeleton.has_joints_of(pose)
+
+  every joint in locks {
+    (last, wanted, angles) = (@trail.pose.angles[joint], given.angles[joint], pose.angles[joint])
+    was_as_keyed = @trail.keyed is some(keyed)
+      and keyed.angles[joint] == last
+      and (wanted - keyed.angles[joint]).length() <= pi
+    is_allowed = @skeleton.joints[joint].limits.has(wanted) and is_step(last, wanted, @limit.turn)
+
+    (if @held(locks, given) returns rig { angles == rig.joints[joint].limits.low })
+      and is_between(angles, last, @trail.keyed_from(@skeleton, given).angles[joint])
+      and if was_as_keyed and is_allowed { angles == wanted }
+  }
+}
+
+fn Follower.held(self, locks: [Int], given: Pose) -> Skeleton {
+  proved require are_joints(locks, @skeleton) and @skeleton.has_joints_of(given)
+
+  keyed = @trail.keyed_from(@skeleton, given)
+  @trail.locking(@skeleton, @limit, locked_joints(@skeleton, locks), keyed).rig
+}
+
+// Whether the setup differs from the outlook only as the locks need. Once two frames in a row have
+// none, it doesn't differ at all.
+spec fn Follower.is_set_up(self, request: Request, outlook: Outlook, setup: Setup) -> Bool {
+  require are_joints(request.locks, @skeleton), @skeleton.has_joints_of(request.pose)
+
+  (before, after) = (outlook.trail, setup.trail)
+  identical(setup.limit, @limit)
+    and identical(setup.placement, request.placement)
+    and identical(setup.keyed, @trail.keyed_from(@skeleton, request.pose))
+    and identical(setup.asked, outlook.asked)
+    and identical(setup.fader, outlook.fader)
+    and identical(after.keyed, @trail.keyed)
+    and (if locked_joints(@skeleton, request.locks) returns is_locked {
+      setup.rig.is_locking(@skeleton, is_locked)
+        and turns_only(is_locked, @trail.pose, after.pose)
+        and if @trail.has_nothing_to_play(is_locked, setup.keyed) {
+          identical(after.pose, @trail.pose) and after.has_pace_of(before)
+        }
+    })
+    and if request.locks.is_empty() {
+      after.locks.is_empty()
+        and if @trail.locks.is_empty() {
+          identical(after, before) and identical(setup.rig, @skeleton)
+        }
+    }
+}
+
+spec fn Setup.is_sound(self) -> Bool {
+  @limit.is_positive()
+    and @trail.is_for(@rig)
+    and starts_gently(@rig, @trail.pose)
+    and have_joints(@asked, @rig)
+    and @rig.has_joints_of(@keyed)
+}
+
 // Whether each asked target's joint is where the next frame's search would put it if there were no
 // lower ranks. That leaves out only a target that may be let go of, for its own rank or a higher
 // one.
-spec fn Follower.serves_ranks(self, request: Request, outlook: Outlook, pose: Pose) -> Bool {
-  require outlook.is_for(@skeleton)
+spec fn Setup.serves_ranks(self, pose: Pose) -> Bool {
+  require @is_sound()
 
-  Outlook { trail, asked, .. } = outlook
-  stages = stages_of(asked, @skeleton, request.placement)
-  outset = outset_after(trail.pose, @skeleton, @limit)
-  @skeleton.has_joints_of(request.pose) and every target in asked {
-    if trail.spares(target.rank, stages) {
-      if @turns_without_lower(
-        request,
-        outlook,
-        target.rank,
-        trail.goes_around(stages),
-      ) returns turns {
-        target.is_served(pose, @skeleton, outset, turns)
+  stages = stages_of(@asked, @rig, @placement)
+  outset = outset_after(@trail.pose, @rig, @limit)
+  every target in @asked {
+    if @trail.spares(target.rank, stages) {
+      if @turns_without_lower(target.rank, @trail.goes_around(stages)) returns turns {
+        target.is_served(pose, @rig, outset, turns)
       }
     }
   }
 }
 
-fn Follower.turns_without_lower(
-  self,
-  request: Request,
-  outlook: Outlook,
-  rank: Int,
-  goes_around: Bool,
-) -> List<Turn> {
-  proved require outlook.is_for(@skeleton) and @skeleton.has_joints_of(request.pose)
+fn Setup.turns_without_lower(self, rank: Int, goes_around: Bool) -> List<Turn> {
+  proved require @is_sound()
 
-  Outlook { trail, asked, .. } = outlook
-  stages = stages_of(at_least(asked, rank), @skeleton, request.placement)
-  keyed = trail.keyed_from(@skeleton, request.pose)
-  trail.turns(@skeleton, @limit, stages, request.placement, keyed, goes_around)
+  stages = stages_of(at_least(@asked, rank), @rig, @placement)
+  @trail.turns(@rig, @limit, stages, @placement, @keyed, goes_around)
 }
 
 // Whether, at any speed that the targets and the keyed pose have kept to, no joint moves over six
 // times as far, or turns to match, or twelve times if the placement moves. That holds even if the
 // speed limit is infinite.
-spec fn Follower.moves_calmly(self, request: Request, outlook: Outlook, after: Trail) -> Bool {
-  require outlook.is_for(@skeleton), @skeleton.has_joints_of(request.pose)
-  require after.is_for(@skeleton)
+spec fn Setup.moves_calmly(self, after: Trail) -> Bool {
+  require @is_sound(), after.is_for(@rig)
 
-  Outlook { trail, asked, .. } = outlook
-  stages = stages_of(asked, @skeleton, request.placement)
-  keyed = trail.keyed_from(@skeleton, request.pose)
-  after.remembers(stages, request.placement, keyed) and every speed: F64 {
-    if trail.is_steady(speed, @skeleton, stages, keyed) {
+  stages = stages_of(@asked, @rig, @placement)
+  after.remembers(stages, @placement, @keyed) and every speed: F64 {
+    if @trail.is_steady(speed, @rig, stages, @keyed) {
       after.is_calm(speed)
         and is_stride(
-          @skeleton,
+          @rig,
           stages,
-          keyed,
-          trail.pose,
+          @keyed,
+          @trail.pose,
           after.pose,
-          trail.steady_stride(speed, request.placement),
+          @trail.steady_stride(speed, @placement),
         )
     }
   }

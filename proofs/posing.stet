@@ -27,47 +27,42 @@ proof fn kept_stages_serve_ranks(skeleton: Skeleton, request: Request, pose: Pos
   }
 }
 
-proof fn followed_stages_serve_ranks(
-  follower: Follower,
-  request: Request,
-  outlook: Outlook,
-  pose: Pose,
-) {
-  spec trail = outlook.trail
-  spec skeleton = follower.skeleton
-  spec limit = follower.limit
-  spec stages = stages_of(outlook.asked, skeleton, request.placement)
+proof fn followed_stages_serve_ranks(setup: Setup, pose: Pose) {
+  spec trail = setup.trail
+  spec skeleton = setup.rig
+  spec limit = setup.limit
+  spec keyed = setup.keyed
+  spec stages = stages_of(setup.asked, skeleton, setup.placement)
   spec outset = outset_after(trail.pose, skeleton, limit)
   spec goes_around = trail.goes_around(stages)
-  spec keyed = trail.keyed_from(skeleton, request.pose)
 
-  require outlook.is_for(skeleton), skeleton.has_joints_of(request.pose)
-  require stages_of(outlook.asked, skeleton, request.placement) returns _
+  require setup.is_sound()
+  require stages_of(setup.asked, skeleton, setup.placement) returns _
   require every count in 1..=stages.size {
     if every stage in stages[..count] { trail.spares(stage.rank, stages) } {
-      trail.keeps_stages(pose, skeleton, limit, stages, request.placement, keyed, count)
+      trail.keeps_stages(pose, skeleton, limit, stages, setup.placement, keyed, count)
     }
   }
 
-  claim follower.serves_ranks(request, outlook, pose)
+  claim setup.serves_ranks(pose)
 
-  prove every target in outlook.asked {
+  prove every target in setup.asked {
     if trail.spares(target.rank, stages) {
-      if follower.turns_without_lower(request, outlook, target.rank, goes_around) returns turns {
+      if setup.turns_without_lower(target.rank, goes_around) returns turns {
         target.is_served(pose, skeleton, outset, turns)
       }
     }
   } by {
-    if follower.turns_without_lower(request, outlook, target.rank, goes_around) returns turns {
-      lower_ranks_come_last(outlook.asked, target, skeleton, request.placement)
+    if setup.turns_without_lower(target.rank, goes_around) returns turns {
+      lower_ranks_come_last(setup.asked, target, skeleton, setup.placement)
       prove every stage in stages[..turns.size] { trail.spares(stage.rank, stages) }
 
       // The first stages have the same turns, whether they're cut from the targets or the stages.
       prove identical(
         turns,
-        trail.turns(skeleton, limit, stages[..turns.size], request.placement, keyed, goes_around),
+        trail.turns(skeleton, limit, stages[..turns.size], setup.placement, keyed, goes_around),
       )
-      prove trail.keeps_stages(pose, skeleton, limit, stages, request.placement, keyed, turns.size)
+      prove trail.keeps_stages(pose, skeleton, limit, stages, setup.placement, keyed, turns.size)
       prove outset.is_kept_by(pose, skeleton, turns)
       prove outset.is_kept_by(pose, skeleton, turns[..turns.size - 1])
     }
@@ -102,6 +97,46 @@ proof fn whole_weights_have_no_fade(targets: [Target]) {
   prove every target in targets {
     if is_all_or_nothing(target) and target.position_share() > 0.0 {
       not target.keeping_rotation(target.rotation_share() > 0.0).has_fade()
+    }
+  }
+}
+
+// `played` is the last pose with the locked joints' keys played, and `pose` is the one after it.
+proof fn held_joints_play_their_locks(
+  follower: Follower,
+  request: Request,
+  is_locked: [Bool],
+  keyed: Pose,
+  rig: Skeleton,
+  played: Pose,
+  pose: Pose,
+) {
+  spec skeleton = follower.skeleton
+  spec trail = follower.trail
+
+  require are_joints(request.locks, skeleton), skeleton.has_joints_of(request.pose)
+  require locked_joints(skeleton, request.locks) returns _
+  require identical(is_locked, locked_joints(skeleton, request.locks))
+  require trail.keyed_from(skeleton, request.pose) returns _
+  require identical(keyed, trail.keyed_from(skeleton, request.pose))
+  require rig.is_locking(skeleton, is_locked), turns_only(is_locked, trail.pose, played)
+  require holds_toward(rig, follower.limit, is_locked, trail.pose, trail.keyed else keyed, keyed)
+  require if is_locked.has(true)
+      and trail.locking(skeleton, follower.limit, is_locked, keyed) returns locking {
+    identical(rig, locking.rig)
+  }
+
+  require rig.admitted(played) returns _
+  require rig.allows(pose), follower.limit.allows(rig.admitted(played), pose)
+
+  claim follower.limit.allows(trail.pose, pose)
+  claim follower.plays_locks(request.locks, request.pose, pose)
+
+  prove every joint, angles in pose.angles {
+    if is_locked[joint] {
+      angles == rig.joints[joint].limits.low
+    } else {
+      identical(rig.admitted(played).angles[joint], trail.pose.angles[joint])
     }
   }
 }

@@ -171,8 +171,11 @@ pub fn Range.is_within(self, extent: F64) -> Bool {
   not @is_empty() and cube(extent).has(@low) and cube(extent).has(@high)
 }
 
-pub fn box_between(corner: Vec3, other: Vec3) -> Range {
-  Range { low: corner.min(other), high: corner.max(other) }
+// Whether no component of the value is outside the span of the other two's.
+pub spec fn is_between(value: Vec3, from: Vec3, to: Vec3) -> Bool {
+  (from.x <= value.x <= to.x or to.x <= value.x <= from.x)
+    and (from.y <= value.y <= to.y or to.y <= value.y <= from.y)
+    and (from.z <= value.z <= to.z or to.z <= value.z <= from.z)
 }
 
 pub fn cube(extent: F64) -> Range {

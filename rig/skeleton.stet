@@ -258,6 +258,13 @@ pub fn Skeleton.rest_pose(self) -> Pose {
 pub fn Skeleton.locked_at(self, is_locked: [Bool], pose: Pose) -> Skeleton {
   proved require is_locked.size == @joints.size and @has_joints_of(pose)
 
+  claim result.is_locking(self, is_locked)
+  claim every index, joint in @joints {
+    if is_locked[index] {
+      result.joints[index].limits.low == joint.limits.nearest(pose.angles[index])
+    }
+  }
+
   if not is_locked.has(true) { return self }
   joints = List.filled_by(@joints.size, index => {
     joint = @joints[index]
@@ -270,6 +277,25 @@ pub fn Skeleton.locked_at(self, is_locked: [Bool], pose: Pose) -> Skeleton {
   })
 
   Skeleton { joints, travel: @travel, span: @span }
+}
+
+// Whether it's the other skeleton, but that each locked joint's limits are one point of the
+// other's.
+pub spec fn Skeleton.is_locking(self, other: Skeleton, is_locked: [Bool]) -> Bool {
+  @joints.size == other.joints.size
+    and is_locked.size == other.joints.size
+    and identical(@travel, other.travel)
+    and identical(@span, other.span)
+    and every index, joint in other.joints {
+      limits = @joints[index].limits
+      if is_locked[index] {
+        identical(@joints[index], Joint { ..joint, limits })
+          and limits.low == limits.high
+          and joint.limits.has(limits.low)
+      } else {
+        identical(@joints[index], joint)
+      }
+    }
 }
 
 // Returns the pose with each joint that's past its limits brought within them.

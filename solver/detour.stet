@@ -180,11 +180,15 @@ pub fn Detour.soften(edit self) {
 
 // Returns the detour once the locked joints have turned from one pose to the other, or none if it
 // would bend one of them.
-pub fn Detour.with_locks(take self, is_locked: [Bool], before: Pose, after: Pose) -> Detour? {
+pub fn Detour.with_locks(self, is_locked: [Bool], before: Pose, after: Pose) -> Detour? {
   proved require before.angles.size == is_locked.size and after.angles.size == is_locked.size
   proved require @end.angles.size == is_locked.size
 
-  var detour = self
+  claim every skeleton: Skeleton {
+    if @is_for(skeleton) and result is some(detour) { detour.is_for(skeleton) }
+  }
+
+  var detour = copy self
   for joint, is_held in is_locked {
     if not is_held { continue }
     if detour.end.angles[joint] != before.angles[joint] { return none }

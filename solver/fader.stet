@@ -48,9 +48,9 @@ pub fn Fader.next(
 ) -> Outlook {
   proved require @is_for(skeleton) and trail.is_for(skeleton) and limit.is_positive()
   proved require have_joints(targets, skeleton) and skeleton.allows(keyed)
-  proved require is_locked.size == skeleton.joints.size
+  proved require is_locked.size == skeleton.joints.size and skeleton.allows(trail.pose)
 
-  claim result.is_for(skeleton) and identical(result.trail.pose, trail.pose)
+  claim result.is_for(skeleton) and result.trail.has_past_of(trail)
   claim are_asked(result.asked, in_play(targets))
   claim if not in_play(targets).any(target => target.has_fade()) {
     result.fader.is_at_rest() and if @is_at_rest() { identical(result.trail, trail) }
@@ -140,7 +140,7 @@ fn Fader.recalling(
   proved require trail.is_for(skeleton) and then.size == fades.size and now.size == fades.size
   proved require every fade in fades { fade.is_for(skeleton) }
 
-  claim result.is_for(skeleton) and identical(result.pose, trail.pose)
+  claim result.is_for(skeleton) and result.has_past_of(trail)
 
   placement = @placement else return trail
   var targets = List<Target>(), drop = 0.0

@@ -20,12 +20,13 @@ pub type FreeBody {
 
 pub spec fn FreeBody.is_for(self, skeleton: Skeleton) -> Bool {
   @trail.is_for(skeleton)
+    and skeleton.allows(@trail.pose)
     and @before.size == skeleton.joints.size
     and @after.size == skeleton.joints.size
 }
 
 pub fn FreeBody.new(skeleton: Skeleton, trail: Trail) -> FreeBody {
-  proved require trail.is_for(skeleton)
+  proved require trail.is_for(skeleton) and skeleton.allows(trail.pose)
 
   claim result.is_for(skeleton)
 

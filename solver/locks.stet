@@ -1,9 +1,10 @@
 // Turns a clip's locked joints from one frame to the next. Nothing here knows of any target.
 
-import ../rig/geometry { Range, Vec3, box_between }
+import math { tau }
+import ../rig/geometry { Range, Vec3, is_between, is_step, zero }
 import ../rig/skeleton { Pose, Skeleton }
 import ./bounds { SpeedLimit }
-import ./leash { longest_change }
+import ./leash { Leash, longest_change }
 
 // A joint that's bent as it's locked would snap to its keyed angles, and throw pinned feet off. So
 // its lock is closing until it has been eased there.
@@ -33,28 +34,163 @@ pub fn Locking.new(
   is_locked: [Bool],
   keyed: Pose,
 ) -> Locking {
-  proved require skeleton.has_joints_of(pose) and skeleton.has_joints_of(last_keyed else keyed)
-  proved require skeleton.allows(keyed) and is_locked.size == skeleton.joints.size
+  proved require skeleton.allows(pose) and skeleton.allows(keyed) and limit.is_positive()
+  proved require if last_keyed is some(before) { skeleton.has_joints_of(before) }
+  proved require is_locked.size == skeleton.joints.size
+
+  claim result.rig.is_locking(skeleton, is_locked) and skeleton.allows(result.played)
+  claim starts_gently(result.rig, result.played) and turns_only(is_locked, pose, result.played)
+  claim holds_toward(result.rig, limit, is_locked, pose, last_keyed else keyed, keyed)
+  claim if last_keyed is some(before)
+      and have_nothing_to_play(pose, last_locks, before, is_locked, keyed) {
+    identical(result.played, pose)
+  }
 
   before = last_keyed else keyed
-  starts_as_keyed = last_keyed is none and widest_gap(is_locked, pose, keyed) <= greatest_first_turn
-  var locks = List.filled(is_locked.size, Lock.open), played = copy pose, goal = copy pose
-  for joint, last in pose.angles {
-    if not is_locked[joint] { continue }
-    nearest = skeleton.joints[joint].limits.around(last, limit.turn).nearest(keyed.angles[joint])
-    goal.angles[joint] = nearest
-    if starts_as_keyed or last == before.angles[joint] or last_locks.get(joint) == some(:closed) {
-      locks[joint] = :closed
-      played.angles[joint] = nearest
-    } else {
-      // A key may have been set just where the joint already is, and mustn't push it on from there.
-      moved = last + (keyed.angles[joint] - before.angles[joint])
-      locks[joint] = :closing
-      played.angles[joint] = box_between(last, nearest).nearest(moved)
+  locks = if last_keyed is none and widest_gap(is_locked, pose, keyed) <= greatest_first_turn {
+    is_locked.map(is_held => if is_held { Lock.closed } else { Lock.open })
+  } else {
+    next_locks(pose, last_locks, before, is_locked)
+  }
+
+  goal = goal_of(skeleton, limit, pose, is_locked, keyed)
+  played = with_keys_played(locks, pose, goal, before, keyed)
+  prove if last_keyed is not none
+      and have_nothing_to_play(pose, last_locks, before, is_locked, keyed) {
+    every joint, last in pose.angles { identical(played.angles[joint], last) }
+  } by {
+    prove every joint, last in pose.angles {
+      if locks[joint] == :closing {
+        keyed.angles[joint] - before.angles[joint] == zero
+      } else {
+        identical(goal.angles[joint], last)
+      }
     }
   }
 
   Locking { locks, played, rig: eased(skeleton, is_locked, played, keyed, goal) }
+}
+
+// Whether the poses are the same but for the locked joints.
+pub spec fn turns_only(is_locked: [Bool], before: Pose, after: Pose) -> Bool {
+  identical(after.shift, before.shift)
+    and before.angles.size == is_locked.size
+    and after.angles.size == is_locked.size
+    and every joint, last in before.angles {
+      is_locked[joint] or identical(after.angles[joint], last)
+    }
+}
+
+// Whether the rig holds each locked joint a step from the pose toward its keyed angles, and at them
+// if it was on its keys and can keep up.
+pub spec fn holds_toward(
+  rig: Skeleton,
+  limit: SpeedLimit,
+  is_locked: [Bool],
+  pose: Pose,
+  last_keyed: Pose,
+  keyed: Pose,
+) -> Bool {
+  require rig.has_joints_of(pose), rig.has_joints_of(last_keyed), rig.has_joints_of(keyed)
+  require is_locked.size == rig.joints.size
+
+  every joint, last in pose.angles {
+    (held, wanted) = (rig.joints[joint].limits.low, keyed.angles[joint])
+    if is_locked[joint] {
+      is_between(held, last, wanted)
+        and is_step(last, held, limit.turn)
+        and if last == last_keyed.angles[joint] and is_step(last, wanted, limit.turn) {
+          held == wanted
+        }
+    }
+  }
+}
+
+// A lock that has closed stays so, even if the speed limit leaves its joint behind the keys.
+fn next_locks(pose: Pose, last_locks: [Lock], last_keyed: Pose, is_locked: [Bool]) -> List<Lock> {
+  proved require pose.angles.size == is_locked.size and last_keyed.angles.size == is_locked.size
+
+  List.filled_by(is_locked.size, joint => {
+    if not is_locked[joint] { return Lock.open }
+    was_as_keyed = pose.angles[joint] == last_keyed.angles[joint]
+    if was_as_keyed or last_locks.get(joint) == some(:closed) { :closed } else { :closing }
+  })
+}
+
+// Returns the pose that the locked joints would be turned to if none had to be eased.
+fn goal_of(
+  skeleton: Skeleton,
+  limit: SpeedLimit,
+  pose: Pose,
+  is_locked: [Bool],
+  keyed: Pose,
+) -> Pose {
+  proved require skeleton.allows(pose) and skeleton.allows(keyed) and limit.is_positive()
+  proved require is_locked.size == skeleton.joints.size
+
+  angles = List.filled_by(is_locked.size, joint => {
+    (limits, last) = (skeleton.joints[joint].limits, pose.angles[joint])
+    if is_locked[joint] { toward(limits, limit, last, keyed.angles[joint]) } else { last }
+  })
+
+  Pose { shift: pose.shift, angles }
+}
+
+// Returns `goal`, but that a joint whose lock is closing only turns from `pose` as its keys do.
+fn with_keys_played(locks: [Lock], pose: Pose, goal: Pose, last_keyed: Pose, keyed: Pose) -> Pose {
+  proved require pose.angles.size == locks.size and goal.angles.size == locks.size
+  proved require last_keyed.angles.size == locks.size and keyed.angles.size == locks.size
+
+  angles = List.filled_by(locks.size, joint => {
+    if locks[joint] != :closing { return goal.angles[joint] }
+    part_way(pose.angles[joint], goal.angles[joint], keyed.angles[joint] - last_keyed.angles[joint])
+  })
+
+  Pose { shift: goal.shift, angles }
+}
+
+// Returns the angles that are as near to the keyed ones as the speed limit lets them be.
+fn toward(limits: Range, limit: SpeedLimit, last: Vec3, keyed: Vec3) -> Vec3 {
+  proved require limits.is_within(tau) and limits.has(last) and limits.has(keyed)
+  proved require limit.is_positive()
+
+  claim is_between(result, last, keyed) and is_step(last, result, limit.turn)
+  claim if is_step(last, keyed, limit.turn) { result == keyed }
+  claim if last == keyed { identical(result, last) }
+
+  if last == keyed { last } else { limits.around(last, limit.turn).nearest(keyed) }
+}
+
+// Adds as much of the change as leads to the goal. A key may have been set just where the joint
+// already is, and mustn't push it on from there.
+fn part_way(from: Vec3, goal: Vec3, change: Vec3) -> Vec3 {
+  claim if from.is_finite() and goal.is_finite() { is_between(result, from, goal) }
+  claim if change == zero { identical(result, from) }
+
+  if change == zero {
+    from
+  } else {
+    Range { low: from.min(goal), high: from.max(goal) }.nearest(from + change)
+  }
+}
+
+// Whether each locked joint's keys are still, and the speed limit hasn't left it behind them.
+pub spec fn have_nothing_to_play(
+  pose: Pose,
+  last_locks: [Lock],
+  last_keyed: Pose,
+  is_locked: [Bool],
+  keyed: Pose,
+) -> Bool {
+  require pose.angles.size == is_locked.size, last_keyed.angles.size == is_locked.size
+  require keyed.angles.size == is_locked.size
+
+  every joint, last in last_keyed.angles {
+    if is_locked[joint] {
+      keyed.angles[joint] == last
+        and if last_locks.get(joint) == some(:closed) { pose.angles[joint] == last }
+    }
+  }
 }
 
 fn widest_gap(is_locked: [Bool], pose: Pose, keyed: Pose) -> F64 {
@@ -76,14 +212,31 @@ const least_turn = 0.002
 const greatest_turn = 0.025
 
 // It moves no joint over this many spans. The rest of a stride is for keeping the targets.
-const greatest_move = 0.007
+pub const greatest_move = 0.007
 const max_tries = 8
+
+// Whether it takes no more than that to bring the pose within the skeleton's limits.
+pub spec fn starts_gently(rig: Skeleton, pose: Pose) -> Bool {
+  rig.has_joints_of(pose)
+    and Leash { anchors: rig.frames(pose), length: greatest_move }.holds(
+      rig,
+      pose,
+      rig.admitted(pose),
+    )
+}
 
 // Returns the skeleton with its locked joints held a little nearer to `keyed` than they are in
 // `played`, but not past `goal`. They all arrive together.
 fn eased(skeleton: Skeleton, is_locked: [Bool], played: Pose, keyed: Pose, goal: Pose) -> Skeleton {
-  proved require skeleton.has_joints_of(played) and is_locked.size == skeleton.joints.size
-  proved require skeleton.has_joints_of(keyed) and skeleton.has_joints_of(goal)
+  proved require skeleton.allows(played) and is_locked.size == skeleton.joints.size
+  proved require skeleton.has_joints_of(keyed) and skeleton.allows(goal)
+
+  claim result.is_locking(skeleton, is_locked) and starts_gently(result, played)
+  claim every joint, from in played.angles {
+    if is_locked[joint] {
+      is_between(result.joints[joint].limits.low, from, goal.angles[joint])
+    }
+  }
 
   if played == goal { return skeleton.locked_at(is_locked, played) }
 
@@ -93,7 +246,7 @@ fn eased(skeleton: Skeleton, is_locked: [Bool], played: Pose, keyed: Pose, goal:
     angles = List.filled_by(is_locked.size, joint => {
       (from, to) = (played.angles[joint], goal.angles[joint])
       if share >= 1.0 { return to }
-      box_between(from, to).nearest(from + (keyed.angles[joint] - from) * share)
+      part_way(from, to, (keyed.angles[joint] - from) * share)
     })
 
     rig = skeleton.locked_at(is_locked, Pose { shift: played.shift, angles })

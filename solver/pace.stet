@@ -344,6 +344,7 @@ fn Pace.nearest(self, stage: Stage) -> StagePace? {
 pub fn Pace.strides(self) -> List<F64> {
   claim @has_strides(result)
   claim every stride in result { stride <= result[@stages.size] }
+  claim result[@stages.size] >= 0.01
   claim every speed: F64 {
     if 0.002 <= speed <= 1e4 and @is_under(speed) { result[@stages.size] <= 6.0 * speed }
   }

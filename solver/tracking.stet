@@ -2,6 +2,7 @@
 
 part proofs/tracking
 
+import math { pi }
 import ../rig/geometry { Transform, partly_moved }
 import ../rig/skeleton { Pose, Skeleton }
 import ./bounds { Bounds, SpeedLimit }
@@ -9,7 +10,9 @@ import ./detour { Detour, Look, any_stage_gains, fewest_frames, improved_stage, 
 import ./freedoms { Habit }
 import ./leash { Leash, spans_between, turn_between }
 import ./leftover { Leftover }
-import ./locks { Lock, Locking }
+import ./locks {
+  Lock, Locking, greatest_move, have_nothing_to_play, holds_toward, starts_gently, turns_only,
+}
 import ./marker { Aim, are_for, carriers, full_effort, is_carried, only_carriers_move, total_miss }
 import ./pace { Pace, keyed_pace, lower_ranks_change_no_stride }
 import ./search {
@@ -48,7 +51,7 @@ const lead_weight = 1.0
 // What one frame leaves for the next.
 pub type Trail {
   pub readonly pose: Pose,
-  keyed: Pose? = none,
+  pub readonly keyed: Pose? = none,
   pace: Pace = Pace(),
   pub readonly detour: Detour? = none,
   frames_until_look: Int = 0,
@@ -58,7 +61,7 @@ pub type Trail {
   was_deferring: Bool = false,
   leftover: Leftover? = none,
   // One for each joint, unless none was locked.
-  locks: List<Lock> = [],
+  pub readonly locks: List<Lock> = [],
 }
 
 pub spec fn Trail.is_for(self, skeleton: Skeleton) -> Bool {
@@ -82,7 +85,7 @@ pub fn Trail.afresh(
   proved require @is_for(skeleton) and suit(stages, skeleton) and skeleton.has_joints_of(keyed)
   proved require is_locked.size == skeleton.joints.size
 
-  claim result.is_for(skeleton)
+  claim result.is_for(skeleton) and skeleton.allows(result.pose)
 
   last_keyed = @keyed else keyed
   rig = skeleton.locked_at(is_locked, last_keyed)
@@ -98,13 +101,32 @@ pub fn Trail.lock(
   is_locked: [Bool],
   keyed: Pose,
 ) -> Skeleton {
-  proved require @is_for(skeleton) and limit.is_positive()
+  proved require @is_for(skeleton) and skeleton.allows(@pose) and limit.is_positive()
   proved require is_locked.size == skeleton.joints.size and skeleton.allows(keyed)
+
+  claim result.is_locking(skeleton, is_locked) and @is_for(result) and starts_gently(result, @pose)
+  claim skeleton.allows(@pose) and turns_only(is_locked, old @pose, @pose)
+  claim holds_toward(result, limit, is_locked, old @pose, @keyed else keyed, keyed)
+  claim if is_locked.has(true)
+      and (old self).locking(skeleton, limit, is_locked, keyed) returns locking {
+    identical(result, locking.rig)
+  }
+
+  claim if not is_locked.has(true) {
+    @locks.is_empty()
+      and if (old @locks).is_empty() { identical(self, old self) and identical(result, skeleton) }
+  }
+
+  claim if (old self).has_nothing_to_play(is_locked, keyed) {
+    identical(@pose, old @pose) and identical(@pace, old @pace)
+  }
+
+  claim identical(@keyed, old @keyed)
 
   has_lock = is_locked.has(true)
   if not has_lock and @locks.is_empty() { return skeleton }
 
-  Locking { locks, played, rig } = Locking(skeleton, limit, @pose, @locks, @keyed, is_locked, keyed)
+  Locking { locks, played, rig } = @locking(skeleton, limit, is_locked, keyed)
   @leftover = @leftover_with(skeleton, @left_halfway(skeleton, is_locked), 0.0)
 
   // A body that had come to rest may now have a better pose to look for.
@@ -115,10 +137,27 @@ pub fn Trail.lock(
   if @detour.take() is some(detour) { @detour = detour.with_locks(is_locked, @pose, start) }
   if played != @pose {
     @pace = @pace.carried(skeleton, skeleton.frames(@pose), skeleton.frames(played))
-    @pose = played
   }
 
+  @pose = played
   rig
+}
+
+pub fn Trail.locking(
+  self,
+  skeleton: Skeleton,
+  limit: SpeedLimit,
+  is_locked: [Bool],
+  keyed: Pose,
+) -> Locking {
+  proved require @is_for(skeleton) and skeleton.allows(@pose) and limit.is_positive()
+  proved require is_locked.size == skeleton.joints.size and skeleton.allows(keyed)
+
+  Locking(skeleton, limit, @pose, @locks, @keyed, is_locked, keyed)
+}
+
+pub spec fn Trail.has_nothing_to_play(self, is_locked: [Bool], keyed: Pose) -> Bool {
+  @keyed is some(last) and have_nothing_to_play(@pose, @locks, last, is_locked, keyed)
 }
 
 // Returns, for each joint, whether it's unlocked away from its resting angles, with no target to
@@ -149,7 +188,7 @@ pub fn Trail.recalling(
   proved require @is_for(skeleton) and suit(stages, skeleton)
 
   claim result.is_for(skeleton)
-  claim identical(result.pose, @pose) and identical(result.keyed, @keyed)
+  claim result.has_past_of(self)
 
   pace = @pace.recalling(stages, changing, drop)
   carried = carriers_in(skeleton, @pace.stages.map(last => last.stage))
@@ -160,6 +199,13 @@ pub fn Trail.recalling(
   if edit trail.detour is some(detour) { detour.soften() }
   trail
 }
+
+// Whether it has all of the other's that a lock goes by.
+pub spec fn Trail.has_past_of(self, other: Trail) -> Bool {
+  identical(@pose, other.pose) and identical(@keyed, other.keyed) and identical(@locks, other.locks)
+}
+
+pub spec fn Trail.has_pace_of(self, other: Trail) -> Bool { identical(@pace, other.pace) }
 
 // Adds the joints that are let go of to any that are still being eased.
 fn Trail.leftover_with(self, skeleton: Skeleton, is_let_go: [Bool], drop: F64) -> Leftover? {
@@ -211,7 +257,11 @@ pub spec fn Trail.goes_around(self, stages: Stages) -> Bool {
 pub spec fn Trail.is_calm(self, speed: F64) -> Bool { @pace.is_under(speed) }
 
 pub spec fn Trail.has_no_past(self) -> Bool {
-  @keyed is none and @pace.stages.size == 0 and @is_calm(0.0) and @detour is none
+  @keyed is none
+    and @pace.stages.size == 0
+    and @is_calm(0.0)
+    and @detour is none
+    and @locks.is_empty()
 }
 
 // Whether it's calm, the next frame's goals and keyed pose move no more than `speed`, and no limb
@@ -270,6 +320,10 @@ pub fn Trail.keyed_from(self, skeleton: Skeleton, given: Pose) -> Pose {
   proved require @is_for(skeleton) and skeleton.has_joints_of(given)
 
   claim skeleton.allows(result)
+  claim every joint, angles in given.angles {
+    is_near = (angles - (@keyed else @pose).angles[joint]).length() <= pi
+    if is_near and skeleton.joints[joint].limits.has(angles) { result.angles[joint] == angles }
+  }
 
   (joints, last) = (skeleton.joints, @keyed else @pose)
   angles = List.filled_by(joints.size, index => {
@@ -290,9 +344,11 @@ pub fn Trail.advance(
   keyed: Pose,
 ) {
   proved require @is_for(skeleton) and limit.is_positive()
-  proved require suit(stages, skeleton) and skeleton.allows(keyed)
+  proved require suit(stages, skeleton) and skeleton.has_joints_of(keyed)
+  proved require starts_gently(skeleton, @pose)
 
-  claim @is_for(skeleton) and limit.allows(old @pose, @pose)
+  claim @is_for(skeleton) and skeleton.allows(@pose) and identical(@locks, old @locks)
+  claim limit.allows(skeleton.admitted(old @pose), @pose)
   claim if not (old self).goes_around(stages) {
     is_stride(
       skeleton,
@@ -366,9 +422,10 @@ pub fn Trail.advance(
 // Takes the frame's step or glide, and looks for a detour if that's due.
 fn Trail.move_on(edit self, frame: Frame, last_keyed: Pose, is_still: Bool) {
   proved require @is_for(frame.skeleton) and frame.skeleton.has_joints_of(last_keyed)
+  proved require starts_gently(frame.skeleton, @pose)
 
-  claim @is_for(frame.skeleton) and frame.limit.allows(old @pose, @pose)
-  claim identical(@pace, old @pace)
+  claim @is_for(frame.skeleton) and frame.may_follow(old @pose, @pose)
+  claim identical(@pace, old @pace) and identical(@locks, old @locks)
   claim if not (old self).goes_around(frame.stages) { frame.keeps_stride(old @pose, @pose) }
   claim every count in 1..=frame.stages.size {
     if every stage in frame.stages[..count] { (old self).spares(stage.rank, frame.stages) } {
@@ -506,6 +563,7 @@ type Frame {
   claim @strides.size == @stages.size + 1 and @roles.size == @stages.size
   claim every role in @roles { role.is_for(@skeleton) }
   claim every stride in @strides { stride <= @strides[@stages.size] }
+  claim greatest_move <= @strides[@stages.size]
 
 spec fn longest_stride(strides: [F64], roles: [Role]) -> F64 {
   require roles.size < strides.size
@@ -518,7 +576,9 @@ spec fn Frame.keeps_stride(self, before: Pose, after: Pose) -> Bool {
 }
 
 spec fn Frame.may_follow(self, before: Pose, after: Pose) -> Bool {
-  @skeleton.allows(after) and @limit.allows(before, after)
+  require @skeleton.has_joints_of(before)
+
+  @skeleton.allows(after) and @limit.allows(@skeleton.admitted(before), after)
 }
 
 fn Frame.unleashed(self) -> Frame { Frame { ..self, strides: unlimited(@strides) } }
@@ -553,7 +613,7 @@ fn restraint_of(
 
 // Whether `after` has a stage's markers where a search that stops at that stage puts them.
 spec fn Frame.keeps_stage(self, before: Pose, after: Pose, count: Int) -> Bool {
-  require @skeleton.allows(before), 0 <= count <= @stages.size
+  require @skeleton.has_joints_of(before), 0 <= count <= @stages.size
 
   turns = turns_of(@stages, restraint_of(@skeleton, @limit, before, @strides, @roles))
   outset_after(before, @skeleton, @limit).is_kept_by(after, @skeleton, turns[..count])
@@ -599,7 +659,8 @@ fn Frame.with_idle_joints(self, pose: Pose, previous: Pose, bounds: Bounds) -> P
 fn Frame.step(self, previous: Pose, expected: Pose) -> Pose {
   proved require @skeleton.has_joints_of(previous) and @skeleton.has_joints_of(expected)
 
-  claim @may_follow(previous, result) and @keeps_stride(previous, result)
+  claim @may_follow(previous, result)
+  claim if starts_gently(@skeleton, previous) { @keeps_stride(previous, result) }
   claim every count in 1..=@stages.size { @keeps_stage(previous, result, count) }
 
   ease = Habit {
@@ -624,7 +685,8 @@ fn Frame.search_from(
   proved require suit(stages, @skeleton) and stages.size == @stages.size
   proved require every habit in relaxing { @skeleton.has_joints_of(habit.pose) }
 
-  claim @may_follow(previous, result) and @keeps_stride(previous, result)
+  claim @may_follow(previous, result)
+  claim if starts_gently(@skeleton, previous) { @keeps_stride(previous, result) }
   claim every count in 1..=@stages.size {
     if identical(stages[..count], @stages[..count]) { @keeps_stage(previous, result, count) }
   }
@@ -635,6 +697,14 @@ fn Frame.search_from(
 
   // These come last, since which joints are idle depends on every rank.
   pose = @with_idle_joints(solved, previous, bounds)
+  prove if starts_gently(@skeleton, previous) { @keeps_stride(previous, pose) } by {
+    stride = longest_stride(@strides, @roles)
+    doubling_keeps_order(0.0, @strides[@stages.size])
+    prove Leash { anchors: @skeleton.frames(previous), length: stride }.holds(
+      @skeleton, previous, solved,
+    )
+  }
+
   prove every count in 1..=@stages.size {
     if identical(stages[..count], @stages[..count]) { @keeps_stage(previous, pose, count) }
   } by {
@@ -669,7 +739,10 @@ fn Frame.glide(self, previous: Pose, edit detour: Detour) -> Pose {
 
   claim detour.is_for(@skeleton)
   claim @may_follow(previous, result)
-    and if not detour.goes_around { @keeps_stride(previous, result) }
+    and if starts_gently(@skeleton, previous) and not detour.goes_around {
+      @keeps_stride(previous, result)
+    }
+
   claim every count in 1..=@stages.size {
     if every stage in @stages[..count] { stage.rank > detour.cause.rank } {
       @as_taken(detour.goes_around).keeps_stage(previous, result, count)
