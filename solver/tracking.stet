@@ -698,11 +698,7 @@ fn Frame.search_from(
   // These come last, since which joints are idle depends on every rank.
   pose = @with_idle_joints(solved, previous, bounds)
   prove if starts_gently(@skeleton, previous) { @keeps_stride(previous, pose) } by {
-    stride = longest_stride(@strides, @roles)
     doubling_keeps_order(0.0, @strides[@stages.size])
-    prove Leash { anchors: @skeleton.frames(previous), length: stride }.holds(
-      @skeleton, previous, solved,
-    )
   }
 
   prove every count in 1..=@stages.size {
