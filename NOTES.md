@@ -1,12 +1,15 @@
 # Notes
 
 ## Open questions about the spec
-- **May a joint that's locked in the middle of a clip take a second or two to get to its keyed
+- **May a joint that's locked in the middle of a clip take up to a few seconds to get to its keyed
   angles?** If a target had it bent, going there at once would snap the body, against rule 5. So it's
   eased there, and no target has a say in that. For a lock that holds at once, pose that frame alone
   and make a new Follower.
 - **Does a Follower's speed limit apply to a locked joint?** It's taken to, as it does to every other
   joint. So a locked joint falls behind keys that are faster than the limit.
+- **May a pinned foot slip a little while a leg's lock is eased in?** In 2 of 100 such clips, it does by
+  up to 1 cm. Easing at about half the speed stopped that in a trial, but then locked knees took over
+  three seconds to leave a crouch.
 
 ## Rules that must always hold
 1. A bone never stretches or shrinks, at any weight.
@@ -28,7 +31,8 @@
    even at a weight of 0.
 7. Bad input is refused with a reason, and never takes the animation tool down.
 8. Drag the sample human's hand from its side to a place in front, or back into reach, at up to 2 mm
-   a frame, with its feet pinned. At the scenes' speed limit, a higher one or none:
+   a frame, with its feet pinned. At the scenes' speed limit, a higher one or none, and with locks but
+   for the few drags that README.md counts:
    - No joint moves over 15 mm in a frame.
    - While the target moves, the hand is at most 2 cm farther from it than in the closest pose.
      Far along the floor, it may lag by up to 10 cm while the body shifts calmly.

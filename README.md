@@ -48,10 +48,17 @@ int main() {
     posing::Solution solution = follower.next(request);
     if (frame % 30 == 0) std::printf("short by %.3f\n", solution.shortfalls[0].distance);
   }
+
+  // The elbow is locked at its keyed bend, which is too straight for the first target.
+  posing::Request splinted{arm.rest_pose(), {{2, {0, 1.2, 0.3}, 1}}};
+  splinted.pose.angles[1].x = -1;
+  splinted.locks = {1};
+  std::printf("short by %.3f\n", arm.solve(splinted).shortfalls[0].distance);
 }
 ```
 
-It prints shortfalls of 0.000, 0.000 and 0.082, and then 0.347 and 0.687 as the hand lets go.
+It prints shortfalls of 0.000, 0.000 and 0.082, then 0.347 and 0.687 as the hand lets go, and 0.123
+with the elbow locked.
 
 - **`Skeleton::solve`** poses a frame that stands alone. Requests that are much alike may get very
   different poses from it, so use a **`Follower`** for a clip or a drag. After a cut, a scrub or an
@@ -70,6 +77,11 @@ It prints shortfalls of 0.000, 0.000 and 0.082, and then 0.347 and 0.687 as the 
   0 it's as if the target weren't listed, but its shortfall is still the gap to the target as given.
   A rotation's share is `weight` times `rotation_weight`, so lower just the second to let a pinned
   foot roll. Both are 1 unless you give them, in the C struct too, where they're optional.
+- **To leave a joint alone,** name it in the request's `locks`. It plays its keyed animation, within
+  its limits and a Follower's speed limit, and the other joints do what they can. Its parent still
+  carries it, and a locked root still shifts. Locks may change in any frame. If a target had the joint
+  bent, a Follower eases it to its keyed angles: in 0.7 s for the back in a low reach, and 2 s for the
+  knees in a crouch. For a lock that holds at once, `solve` that frame and make a new Follower.
 - **Bad input** throws `posing::Error`, which says what was wrong.
 
 On the sample human, a followed frame takes about 0.3 ms. While a target is out of reach it takes
@@ -90,7 +102,8 @@ above it are held in place. What freedom is left goes to the keyed pose. A Follo
 knees and other joints a little off their limits, and leashes every joint to where it last was, so
 that a slow target gives a slow body. While a higher rank moves, lower ones give up some reach to
 leave its joints room. Weights are turned into plain targets before any of that, by
-solver/weights.stet and solver/fader.stet. Start reading at posing.stet, and then solver/search.stet.
+solver/weights.stet and solver/fader.stet. A lock closes a joint's limits in on one set of angles,
+which solver/locks.stet chooses in a clip. Start reading at posing.stet, and then solver/search.stet.
 NOTES.md has the finer rules.
 
 ## How slow drags do
@@ -180,6 +193,38 @@ floor's lag is a drag's too: along the same 120 lines, 22 fades and 22 drags lag
 `test/fades.sh` plays a few of most of these kinds, along with a foot that lifts or rolls, and a hand
 that goes from one handle to another.
 
+## How locks do
+
+`slow/lock_survey.sh` plays 100 clips of each of these kinds on the sample human, with the feet
+pinned and the right hand's target anywhere in front, at the scenes' speed limit or none. The survey
+fails if any of these numbers gets worse.
+
+| The clip | What's locked | A foot slipped | Too fast | Ended short | Longest easing |
+|-|-|-|-|-|-|
+| A slow drag | The back | 0 | 0 | 0 | |
+| | Knees, or more of one leg | 0 | 1, at 46 mm | 0 | |
+| | Part of the arm | 0 | 0 | 4, by up to 22 mm | |
+| | A quarter of all joints | 0 | 0 | 2, by up to 18 cm | |
+| Locks go on and come off | The back | 0 | 0 | 0 | 190 frames |
+| | Knees, or more of one leg | 2, by up to 10 mm | 1, at 44 mm | 4, by up to 26 mm | 138 |
+| | Part of the arm | 0 | 4, up to 13 cm | 1, by 12 mm | 149 |
+| | A quarter of all joints | 8, by up to 11 mm | 2, up to 27 cm | 1, by 5 mm | 210 |
+| Locked joints are keyed to move | The back | 0 | | 1, by 12 mm | |
+| | Knees, or more of one leg | 1, by 2 mm | | 0 | |
+| | Part of the arm | 0 | | 0 | |
+| | A quarter of all joints | 1, by 4 mm | | 1, by 7 mm | |
+
+- *Too fast* is a joint that moves over 15 mm in a frame. In those that were looked at, a trapped
+  limb was swinging around.
+- *Ended short* is behind the closest pose after at least 120 still frames, by 1 mm, or by 5 mm if
+  the target is out of reach.
+- A foot slips over 1 mm only where leg joints are locked. Either their angles on the way leave no
+  pose that keeps both feet, or the hand has drawn the hips far out, and the body can't come back
+  fast enough.
+
+`test/locks.sh` plays a few with the back or the legs locked, along with locks that flicker, and one
+that's set during a fade.
+
 ## What's proved
 
 These are about the library's Stet code. The claims are in posing.stet, with their terms in
@@ -190,9 +235,9 @@ rules.stet, and in rig/skeleton.stet. A *span* is the skeleton's longest chain o
 - **What's accepted.** A skeleton is accepted just when it has a joint, each joint but the first has
   an earlier parent, its limits and travel go from low to high, its numbers are in the ranges that
   NOTES.md gives, and each stiffness is finite and above 0. A request is refused only for the wrong
-  number of angles, a joint that doesn't exist, a number that isn't finite, a quaternion of zeros,
-  a weight outside 0 to 1, or a placement beyond 1e150, and it always is for those. No target is too
-  far. A refused request leaves a Follower as it was.
+  number of angles, a target or a lock for a joint that doesn't exist, a number that isn't finite, a
+  quaternion of zeros, a weight outside 0 to 1, or a placement beyond 1e150, and it always is for
+  those. No target is too far. A refused request leaves a Follower as it was.
 - **Limits.** Every angle in a solution is within the limits that the skeleton was given, and the
   root is within its travel, whatever the targets and their weights.
 - **A solution is true to its pose.** The rotations are worked out from its angles. `world` is those
@@ -206,7 +251,15 @@ rules.stet, and in rig/skeleton.stet. A *span* is the skeleton's longest chain o
   it was given, whatever else fades. No weight changes a target's joint or rank. The claims below are
   about what's asked for, at any weight.
   - In a frame with a fade, or the first one after it, they take the last frame as the Follower
-    recalls it, which has the same pose. Any other frame sets out from just what the last one left.
+    recalls it, which has the same pose. Any other frame sets out from just what the last one left,
+    but for its locks.
+- **No target bends a locked joint.** From `solve`, it has its keyed angles, brought within its limits.
+  From `next`, its angles are worked out without the targets, and each is between its last and its
+  keyed value. If it had its keyed angles in the last frame, it has them in this one, so long as they're
+  within its limits, the speed limit and half a turn of the last.
+  - The claims below are about a search of the same skeleton, with the locked joints held there.
+  - With no locks in a frame or the one before it, `next` searches the skeleton as it was given, and
+    locks change nothing that it sets out from.
 - **Ranks, within a frame.** In what `solve` and `next` return, each target's joint is within 0.01%
   of a span (0.1 mm on a human) of where the search puts it when it's given no lower-ranked targets.
   So are the axes of a target that has a rotation, to 0.0001. The proof stops at these:
@@ -228,6 +281,9 @@ rules.stet, and in rig/skeleton.stet. A *span* is the skeleton's longest chain o
     only goes so fast where a pin needs it is only tested.
   - Turns count too. To be that slow, a target's rotation may turn by 0.002 radians a frame, and a
     keyed joint that moves a target by 0.025.
+  - Locks may be set and taken off in any frame, and their easing is within the bounds. But a locked
+    joint's keyed animation comes on top of them, and so does any turn to its keys in a Follower's
+    first frame. As far as that carries a target's joint, the target counts as moving.
   - It says nothing while a trapped limb swings around. When a limb does that is only tested.
   - While a joint that moves no target is being turned to its keyed angles, it only covers the
     joints on the way from the root to a target.
@@ -264,6 +320,9 @@ A search that never moved would keep the rules on ranks and speed, so the first 
   way and goes back.
 - What a fading share asks for, and that fades are smooth and on time, as far as the section above
   says. So is that a share of 0 gives the very same poses as leaving it out.
+- A joint that's being eased does get to its keyed angles, and one that the speed limit left behind
+  catches up. A locked joint is on its keys from a Follower's first frame, and a fade's free pose has
+  the same locks. The order of the locks doesn't matter, and a refusal names the right one.
 - A trapped limb finds its way out. Of 500 wild drags, 7 ended over 1 cm farther off than `solve`
   does, by up to 11 cm. All 7 ended far across the body, over a meter to the other side.
 - The C++ wrapper, include/posing.hpp. It refuses a twist axis that's none of the three, which would
