@@ -1,5 +1,58 @@
 # Reviews
 
+## 2027-01-07: fades and locks
+
+Read the library and its claims, and tried a release build from C++: about 1,400 drawn clips with locks
+set, taken off or keyed to move, under one hand or two; a walk with fading feet; two targets for one
+joint; weights next to 0 and 1; reordered targets and locks; centimeters; 2,000 locked requests built
+from known poses, all of which were met; and 400 random skeletons with changing locks and weights.
+
+The cases below use the sample human, standing, with its usual travel and its feet pinned flat at
+rank 2. Frame 0 is posed alone, and the clip follows at the scenes' speed limit unless it says
+otherwise. The back is the pelvis, the waist and the chest. The handle is at (-0.2, 1.05, 0.6).
+
+### Bugs
+Neither has been fixed.
+1. **A lower rank takes a hand off its rail when the back is locked in the middle of a clip.**
+   - Input: the left hand's target is still, at (0.28, 1.3, -0.08), with rank 1. The right hand's is
+     still, at (0.66, 0.09, 1.15), with rank 0. The back is locked from frame 31 to the end, at 400.
+   - Right answer: the left hand stays on its target, since the higher rank wins (SPEC.md, and rule 3
+     of NOTES.md, which allows 2 cm). With no target for the right hand, it does stay. And `solve` meets
+     it and both feet with the back locked at any of the angles that the back goes through.
+   - What happened: the left hand was up to 204 mm off, and over 2 cm off for 93 frames. With no speed
+     limit it was 193 mm. With the targets at (0.35, 1.44, 0.08) and (0.64, 0.62, 0.46), it was 84 mm.
+     It lost over 2 cm in 14 of 200 clips with the left hand in `clips::left_near` and the right in
+     `drags::anywhere`, and in none of 100 with the right in `drags::easy`. README.md counts none.
+2. **A target whose weight is steady gives way to a lower-ranked one that fades in on the same joint.**
+   - Input: the right hand has the handle with rank 1, at a weight of 0.5 throughout. It also has a
+     target at (-0.5, 1.4, 0.2) with rank 0, whose weight rises from 0 to 0.8 over frames 30 to 60, with
+     the scenes' easing, and stays there.
+   - Right answer: the hand stays halfway to the handle, as it does in every frame from `solve`, and in
+     the clip without the second target. Rule 3 holds however a lower rank fades. The owner let a target
+     that's *fading out* give in, and this one's weight never changes. Nor does the free pose.
+   - What happened: the hand was drawn 119 mm from there, and then drifted back. It was over 2 cm off
+     for 52 frames. If the second weight rises to 0.95, it's 216 mm, or 87 mm if that takes 300 frames.
+     It's the same with no speed limit.
+
+### For the owner to decide
+NOTES.md or README.md names each of these gaps.
+- **Changing a lock in a Follower's first frame jolts the body.** A tool makes a new Follower after
+  each scrub or undo, so this can happen anywhere in a clip. The right hand's target is still, and
+  there's no speed limit. Made one frame later, neither change moves a joint over 13 mm in a frame.
+  - With the hand at (-0.2, 0.9, 0.55), lock the back from frame 1. A joint moves 104 mm in that frame,
+    or 85 mm at the scenes' limit.
+  - With the hand at (-0.35, 1.15, 1.1), lock the back in frame 0 only. A joint moves 357 mm in frame 1,
+    or 189 mm at the scenes' limit.
+- **A locked joint falls behind keys that are fast in a Follower's first frame,** even with no speed
+  limit, and though no target ever bent it. Lock the left elbow throughout, and key its y angle to fall
+  by 0.2 radians in each of frames 1 to 8. It's up to 0.175 off its keys, for 19 frames. If the key steps
+  to -1.5 in frame 1, it's off for 60. If either starts a frame later, it's never off.
+- **A lock on a bent joint can take over three seconds to hold.** The back takes 200 frames in bug 1.
+- **A pinned foot can slip for a lower rank while leg joints are locked.** With the right hand at
+  (0.7, 1.95, 0.72), lock both hips from frame 31. A foot is up to 6 mm off, and over 1 mm for 65 frames.
+  With no target for the hand, it stays put. That happened in 14 of 100 such clips, and in none of 200
+  with both knees locked, or one knee and its ankle.
+
 ## 2027-01-06: an independent review
 
 Read the library and its claims, and tried it from C++: slow drags with one and two hands, with and
