@@ -246,28 +246,28 @@ rules.stet, and in rig/skeleton.stet. A *span* is the skeleton's longest chain o
 - **Bones keep their lengths** in `world`. The square of a length is off by at most a millionth,
   which is 0.002 mm on a forearm in meters. That's for a bone of up to 100 units that starts within
   100,000 of the origin. Other sizes are only tested.
-- **Weights of 0 and 1.** A target whose weight is 0 asks the search for nothing, and a rotation whose
-  second weight is 0 isn't asked for. A position or a rotation whose share is 1 is asked for just as
-  it was given, whatever else fades. No weight changes a target's joint or rank. The claims below are
-  about what's asked for, at any weight.
-  - In a frame with a fade, or the first one after it, they take the last frame as the Follower
-    recalls it, which has the same pose. Any other frame sets out from just what the last one left,
-    but for its locks.
-- **No target bends a locked joint.** From `solve`, it has its keyed angles, brought within its limits.
-  From `next`, its angles are worked out without the targets, and each is between its last and its
-  keyed value. If it had its keyed angles in the last frame, it has them in this one, so long as they're
-  within its limits, the speed limit and half a turn of the last.
-  - The claims below are about a search of the same skeleton, with the locked joints held there.
-  - With no locks in a frame or the one before it, `next` searches the skeleton as it was given, and
-    locks change nothing that it sets out from.
+- **Weights of 0 and 1.** A target whose weight is 0 is left out of the search, and so is a rotation
+  whose second weight is 0. A position or a rotation whose share is 1 is asked for just as it was
+  given, whatever else fades. No weight changes a target's joint or rank.
+- **No target bends a locked joint.**
+  - From `solve`, it has its keyed angles, brought within its limits.
+  - From `next`, each of its angles is between its last and its keyed value, and the frame's targets
+    have no say in where.
+  - From a Follower's second frame on, a locked joint that was on its keys stays on them, so long as
+    they're within its limits, the speed limit and half a turn of the last.
+  - With no locks in a frame or the one before it, locks change nothing that `next` sets out from.
 - **Ranks, within a frame.** In what `solve` and `next` return, each target's joint is within 0.01%
-  of a span (0.1 mm on a human) of where the search puts it when it's given no lower-ranked targets.
-  So are the axes of a target that has a rotation, to 0.0001. The proof stops at these:
+  of a span (0.1 mm on a human) of where the search puts it when it's given no lower-ranked targets,
+  and the same locks. So are the axes of a target that has a rotation, to 0.0001. The proof stops at
+  these:
+  - `next` is compared with a search from the same last frame, and not with a whole other clip. So
+    it isn't proved that a pinned foot or a held hand stays on its target. A lower rank can cost a
+    held hand 20 cm while a lock is eased in (REVIEWS.md).
+  - For a fading target, it only covers getting to the place that the target asks for. A lower rank
+    can move that place: through the free pose, or by fading in on the same joint (REVIEWS.md).
   - While a Follower leads a trapped limb to a better pose, it only covers the ranks above that
     limb's. If the limb has to swing around, they're compared with a search that has no leash
     either.
-  - `next` is compared with a search from the same last frame, and not with a whole other clip. So
-    it isn't proved that a pinned foot stays on its pin.
   - It leaves out a joint that's so many spans away that the number overflows.
 - **The speed limit.** A Follower starts from the pose that it was given, brought within the limits.
   In each frame from the first, no angle and no part of the root's shift changes by more than the
@@ -281,22 +281,22 @@ rules.stet, and in rig/skeleton.stet. A *span* is the skeleton's longest chain o
     only goes so fast where a pin needs it is only tested.
   - Turns count too. To be that slow, a target's rotation may turn by 0.002 radians a frame, and a
     keyed joint that moves a target by 0.025.
-  - Locks may be set and taken off in any frame, and their easing is within the bounds. But a locked
-    joint's keyed animation comes on top of them, and so does any turn to its keys in a Follower's
-    first frame. As far as that carries a target's joint, the target counts as moving.
+  - Locks may be set and taken off from the second frame on, so long as the locked joints' keys are
+    still. Their easing is within the bounds.
+  - It's only tested once a clip has had a jump, a fade, a locked joint whose keys move, or a lock in
+    its first frame. A lock that changes in that first frame can jolt the body (REVIEWS.md).
   - It says nothing while a trapped limb swings around. When a limb does that is only tested.
   - While a joint that moves no target is being turned to its keyed angles, it only covers the
     joints on the way from the root to a target.
-  - That the body calms down again after a jump is only tested, and so is that a slow fade counts
-    as a slow target.
 
 ## What's checked as it runs
 
 Three of those hold because of a check on every call, and it's proved that nothing gets around it.
-- The search turns down any step that would draw a higher rank's joint from its place.
-- It also turns down any step that would break the leash.
-- Each rotation is checked to have a length of 1, and is scaled back if it hasn't. The prover can't
-  follow a sine.
+- Ranks: the search turns down any step that would draw a higher rank's joint from its place.
+- A slow body: it also turns down any step that would break the leash, and a lock's easing is cut back
+  until it fits.
+- Bones: each rotation is checked to have a length of 1, and is scaled back if it hasn't. The prover
+  can't follow a sine.
 
 ## What's only tested
 
@@ -321,8 +321,9 @@ A search that never moved would keep the rules on ranks and speed, so the first 
 - What a fading share asks for, and that fades are smooth and on time, as far as the section above
   says. So is that a share of 0 gives the very same poses as leaving it out.
 - A joint that's being eased does get to its keyed angles, and one that the speed limit left behind
-  catches up. A locked joint is on its keys from a Follower's first frame, and a fade's free pose has
-  the same locks. The order of the locks doesn't matter, and a refusal names the right one.
+  catches up. Locked joints take their keys in a Follower's first frame if all are within 0.15 radians
+  of them, and are otherwise eased there. A fade's free pose has the same locks. The order of the locks
+  doesn't matter, and a refusal names the right one.
 - A trapped limb finds its way out. Of 500 wild drags, 7 ended over 1 cm farther off than `solve`
   does, by up to 11 cm. All 7 ended far across the body, over a meter to the other side.
 - The C++ wrapper, include/posing.hpp. It refuses a twist axis that's none of the three, which would
