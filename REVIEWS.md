@@ -1,5 +1,69 @@
 # Reviews
 
+## 2027-01-07: other joints, other rigs and keyed animation
+
+Looked where the review below didn't, with a release build from C++. About 2,500 drawn clips had
+targets for the head, chest, pelvis, elbows and knees; hands that outrank the feet; ranks that swap;
+targets that come and go; tremor and single-precision input; a placement thousands of kilometers
+out; low speed limits; and a new Follower in the middle of a drag or a fade. Also tried keyed walks
+and flips, a target on every joint, a quadruped, and tails of up to 80 joints. As a host, tried
+20,000 short-lived threads, 64 KB stacks, other floating-point modes and a clip of 40,000 frames,
+with no crash or leak.
+
+The cases below use the sample human, standing, with its usual travel and its feet pinned flat at
+rank 2. Frame 0 is posed alone, and the clip follows at the scenes' speed limit unless it says
+otherwise. Every motion has the scenes' easing.
+
+### Bugs
+None has been fixed.
+1. **A lower-ranked hand keeps its target while a ducking head loses its own by 34 cm.** There are no
+   locks or fades.
+   - Input: the head's target has rank 1, and goes from (0, 1.64, 0) to (0.01, 1.17, 0.04) over frames
+     60 to 180, at under 6 mm a frame. The right hand's is still, at (-0.16, 1.12, 0.52), with rank 0.
+     The clip ends at frame 420.
+   - Right answer: the head stays within 2 cm of its target, since the higher rank wins (SPEC.md, and
+     rule 3 of NOTES.md). With no target for the hand, it's within 0.1 mm throughout. And `solve` meets
+     both targets in every frame.
+   - What happened: the head was 338 mm off in frame 192, with the hand on its own target, and over
+     2 cm off for 94 frames. It was 314 mm with no speed limit, and 330 mm if the duck takes 400 frames.
+     The hand cost the head over 2 cm in 14 of 200 ducks with the hand in easy reach, half of them with
+     no speed limit. README.md counts none. With the chest's target in place of the head's, none did.
+2. **A keyed turn from quaternions throws the body about as it swings past 180 degrees,** unless it
+   has no lean at all.
+   - Input: give the pelvis limits of 2 pi each way on every axis, and have no targets or pins. In each
+     frame, get the keyed pose from `pose_from_rotations`. The pelvis's rotation is Rx(a) times
+     Rz(0.05), which is a lean of 3 degrees, and a goes from 0 to 200 degrees over frames 10 to 130, as
+     in a handstand. The other joints have their standing rotations. The clip ends at frame 220.
+   - Right answer: the keyed animation, on time (README.md, and NOTES.md on a joint that moves no
+     target). It's within the limits, and turns by at most 0.044 radians a frame, where the speed limit
+     is 0.15. It's played exactly with no lean, or with no speed limit.
+   - What happened: a joint was 1.85 m from its keyed place in frame 121, and the body was over 2 cm
+     off for 37 frames. A joint moved 195 mm in a frame, where the keys move 42 mm at most.
+   - An arm that's raised overhead does it too. Take README.md's arm, with those limits on the shoulder
+     and the elbow keyed to (-0.5, 0, 0). Turn the shoulder about the axis (-1, 0.02, 0) over the same
+     frames. The arm was 100 mm off its keys on the way to 180 degrees, and 1.03 m on the way to 200.
+     With no speed limit and a target on the hand's own keyed place, the turn to 200 spun the upper arm
+     by 0.57 radians in a frame.
+3. **Pinned feet go through the floor as the placement sinks, if the root is free to shift.**
+   - Input: there are no targets but the feet. The placement goes from the origin to (0, -0.25, 0) over
+     frames 10 to 40.
+   - Right answer: the feet stay within 1 mm (rule 3). The speed limit doesn't force them off, since
+     they do stay, at that limit, when the root can't shift.
+   - What happened: in frame 24 the feet were 5.7 and 5.4 mm off, with the left one below its pin. If
+     the placement sinks by 0.35 over frames 10 to 34, it's 9.8 mm, and over 1 mm for 3 frames. Of 500
+     clips from `clips::any_sinking`, a foot slipped in 38 with the usual travel, by up to 12 mm, and in
+     none with no travel, which is how the survey plays them.
+
+### For the owner to decide
+NOTES.md or README.md names each of these gaps.
+- **Planting one foot can move the other,** since equal ranks share a shortfall. With the right hand at
+  (-0.11, 0.57, 0.27) and rank 0, pin just the left foot, and add the right one's pin from frame 61.
+  The left foot is up to 15 mm off, for 2 frames. It slipped in 12 of 40 such clips.
+- **A ducking head can get trapped with no lower rank at all.** Take bug 1's head to
+  (-0.02, 1.2, -0.01), with no target for the hand. It's up to 111 mm off, and over 2 cm for 64 frames.
+- **A pin has to be still to the last bit.** Play bug 3's clip with no travel, and add 1e-9 to the pins'
+  z in every other frame, as a tool's rounding might. A foot slips 2.5 mm, even with no speed limit.
+
 ## 2027-01-07: fades and locks
 
 Read the library and its claims, and tried a release build from C++: about 1,400 drawn clips with locks
