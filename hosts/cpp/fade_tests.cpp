@@ -196,6 +196,18 @@ void a_hand_goes_from_one_handle_to_another(SpeedLimit limit) {
   }
 }
 
+void a_hand_at_a_steady_weight_stays_as_a_lower_rank_fades_in(SpeedLimit limit) {
+  for (double last_weight : {0.95, 0.8}) {
+    Fade held{{human::right_hand, handle, 1}, [](int) { return 0.5; }};
+    Fade lower{{human::right_hand, {-0.5, 1.4, 0.2}, 0}, [=](int frame) { return last_weight * ramp(frame, 30, 60); }};
+    const std::vector<Solution> solutions = play(fading({held, lower}, 200, limit));
+    CHECK(foot_slip(solutions) <= max_foot_slip);
+    for (const Solution &solution : solutions) {
+      CHECK(distance(solution.world[human::right_hand].at, {-0.243, 0.974, 0.335}) <= 0.002);
+    }
+  }
+}
+
 void a_foot_lets_go_and_lifts_as_it_is_keyed(SpeedLimit limit) {
   auto request_at = [](int frame) {
     Request request = standing_with({});
@@ -258,6 +270,7 @@ int main() {
     a_hand_is_free_as_its_weight_reaches_zero_soon_after_the_crouch_is_full(limit);
     a_hand_that_strayed_comes_to_what_it_asks_for(limit);
     a_hand_goes_from_one_handle_to_another(limit);
+    a_hand_at_a_steady_weight_stays_as_a_lower_rank_fades_in(limit);
     a_foot_lets_go_and_lifts_as_it_is_keyed(limit);
     a_foot_is_freed_to_roll_and_keeps_its_place(limit);
   }
