@@ -132,6 +132,11 @@ pub fn Fade.handing_over(self, origin: Transform, heir: Fade, asked: Transform) 
   }
 }
 
+pub spec fn Fade.keeps_unless_falling(self, origin: Transform, after: Transform) -> Bool {
+  (@position().to < @position().from or identical(after.at, origin.at))
+    and (@rotation().to < @rotation().from or identical(after.turn, origin.turn))
+}
+
 fn Change.handed_to(self, heir: Change) -> F64 {
   is_leaving = is_fading(@to) and @to <= @from
   is_coming = heir.to > 0.0 and heir.from < 1.0 and heir.from <= heir.to

@@ -77,10 +77,14 @@ pub fn handed_over(fades: [Fade], origins: [Transform], placement: Transform) ->
   proved require origins.size == fades.size
 
   claim result.size == fades.size
+  // Only a share that's falling gives in to another target.
+  claim every index, fade in fades { fade.keeps_unless_falling(origins[index], result[index]) }
 
   List.filled_by(fades.size, index => {
     var origin = origins[index]
     for other, heir in fades {
+      invariant fades[index].keeps_unless_falling(origins[index], origin)
+
       if other == index or heir.target.joint != fades[index].target.joint { continue }
       origin =
         fades[index].handing_over(origin, heir, asked_frame(heir.target, placement, origins[other]))

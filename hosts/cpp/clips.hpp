@@ -136,14 +136,17 @@ struct Cost {
   double last_gap = 0;   // How much farther off than in the closest pose the lowest rank ends.
 };
 
-inline Cost cost_in(const Clip &clip) {
-  Clip without = clip;
-  without.request_at = [&](int frame) {
-    Request request = clip.request_at(frame);
+inline Clip without_lowest(Clip clip) {
+  clip.request_at = [with = clip.request_at](int frame) {
+    Request request = with(frame);
     request.targets.pop_back();
     return request;
   };
-  const std::vector<Solution> together = play(clip), alone = play(without);
+  return clip;
+}
+
+inline Cost cost_in(const Clip &clip) {
+  const std::vector<Solution> together = play(clip), alone = play(without_lowest(clip));
 
   Cost cost;
   if (foot_slip(alone) <= max_foot_slip) cost.foot_slip = foot_slip(together);

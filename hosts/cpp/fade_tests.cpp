@@ -252,6 +252,36 @@ void no_drawn_fade_moves_a_pin_or_leaves_a_limb_behind() {
   }
 }
 
+// The hand's weight is steady or rises. The lower rank's never gets to 1, which would change the free pose.
+void a_lower_rank_never_draws_a_hand_that_is_not_fading_out() {
+  auto any_pair = [](std::mt19937 &random) {
+    Target held{human::right_hand, random_within(random, drags::easy), 1};
+    Target lower{human::right_hand, random_within(random, drags::anywhere), 0};
+    if (random() % 2) {
+      held.rotation = posed_alone(standing_with({held})).world[human::right_hand].turn;
+      lower.rotation = from_rotation_vector(random_within(random, {{-1, -1, -1}, {1, 1, 1}}));
+    }
+    double first = between(random, 0.1, 0.7), rise = random() % 2 * 0.2, peak = between(random, 0.3, 0.99);
+    Weight shape = less(eased(10, between(random, 30, 70)), eased(80, 110));
+    return fading({{held, [=](int frame) { return first + rise * ramp(frame, 0, 100); }},
+                   {lower, [=](int frame) { return peak * shape(frame); }}},
+                  120, any_limit(random));
+  };
+  auto drawn_by = [](const Clip &clip) {
+    const std::vector<Solution> together = play(clip), alone = play(without_lowest(clip));
+    double farthest = 0;
+    for (int frame = 0; frame <= clip.frames; frame++) {
+      Transform hand = together[frame].world[human::right_hand], wanted = alone[frame].world[human::right_hand];
+      farthest = std::max(farthest, distance(hand.at, wanted.at));
+      if (clip.request_at(frame).targets[2].rotation) {
+        farthest = std::max(farthest, meters_per_radian * angle_between(hand.turn, wanted.turn));
+      }
+    }
+    return farthest;
+  };
+  for (double farthest : map_in_threads(draw(24, any_pair), drawn_by)) CHECK(farthest <= 0.002);
+}
+
 }  // namespace
 
 int main() {
@@ -274,6 +304,7 @@ int main() {
     a_foot_lets_go_and_lifts_as_it_is_keyed(limit);
     a_foot_is_freed_to_roll_and_keeps_its_place(limit);
   }
+  a_lower_rank_never_draws_a_hand_that_is_not_fading_out();
   drawn_fades_are_smooth_and_on_time();
   no_drawn_fade_moves_a_pin_or_leaves_a_limb_behind();
 }
