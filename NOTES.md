@@ -79,7 +79,8 @@
   chain of bones a frame, plus the fade's own speed if it's falling. So it does from wherever a limb
   is as its share leaves 0.
 - While a joint fades from one target to another, the one that it leaves gives in by degrees, whatever
-  its rank. So the other is met as soon as the first is at 0 and it's at 1.
+  its rank. So the other is met as soon as the first is at 0 and it's at 1. Only a share that's
+  falling gives in.
 - When a fading rotation's shorter turn changes sides, the joint turns over to it calmly.
 - A weight that jumps is like a target that jumps.
 - A frame with a fade takes at most about three times as long as with a full-weight target in the same

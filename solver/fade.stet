@@ -122,9 +122,9 @@ fn Fade.origin_at(self, share: F64, shown: Transform, free: Transform) -> Transf
   if share == 0.0 { shown } else if share == 1.0 { free } else { @last.origin }
 }
 
-// One joint may be handed from this target to another that's fading in. Then it mustn't be held
-// back as this share reaches 0, or the other reaches 1. So this returns the origin, drawn toward
-// what the other has `asked` for by enough to get there on time.
+// As this target fades out, its joint may be handed to another that's fading in. Then it mustn't be
+// held back as this share reaches 0, or the other reaches 1. So this returns the origin, drawn
+// toward what the other has `asked` for by enough to get there on time.
 pub fn Fade.handing_over(self, origin: Transform, heir: Fade, asked: Transform) -> Transform {
   Transform {
     at: partly_moved(origin.at, asked.at, @position().handed_to(heir.position())),
@@ -138,7 +138,7 @@ pub spec fn Fade.keeps_unless_falling(self, origin: Transform, after: Transform)
 }
 
 fn Change.handed_to(self, heir: Change) -> F64 {
-  is_leaving = is_fading(@to) and @to <= @from
+  is_leaving = is_fading(@to) and @to < @from
   is_coming = heir.to > 0.0 and heir.from < 1.0 and heir.from <= heir.to
   if not (is_leaving and is_coming) { return 0.0 }
   1.0 - (@to / @from) * ((1.0 - heir.to) / (1.0 - heir.from))
