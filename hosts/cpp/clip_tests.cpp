@@ -18,6 +18,18 @@ void feet_stay_put_however_the_placement_sinks() {
   for (double slip : map_in_threads(draw(100, any_sinking), slip_in)) CHECK(slip <= max_foot_slip);
 }
 
+void feet_stay_put_as_a_root_that_can_shift_runs_out_of_travel() {
+  for (SpeedLimit limit : {scenes::speed_limit, no_limit}) {
+    for (Move move : {Move{{0, -0.35, 0}, 0, 24}, {{0, -0.25, 0}, 0, 30}}) {
+      Clip clip = with_travel(sinking(move, limit));
+      clip.frames = 100;
+      std::vector<Solution> solutions = play(clip);
+      CHECK(foot_slip(solutions) <= max_foot_slip);
+      for (int joint = 0; joint <= human::right_toe; joint++) CHECK(longest_move(solutions, joint) <= 0.110);
+    }
+  }
+}
+
 // After the Follower's first frame, the placement sinks at 2 mm a frame, which comes on top of each bound.
 void the_body_only_hurries_where_a_pin_needs_it() {
   auto request_at = [](int frame) {
@@ -107,6 +119,7 @@ void a_lower_rank_gives_way_and_goes_back_smoothly() {
 int main() {
   straight_legs_bend_in_time_as_the_placement_sinks();
   feet_stay_put_however_the_placement_sinks();
+  feet_stay_put_as_a_root_that_can_shift_runs_out_of_travel();
   the_body_only_hurries_where_a_pin_needs_it();
   a_reaching_hand_pulls_no_foot_off_its_pin_as_the_placement_moves();
   a_lower_ranked_hand_does_not_corner_one_on_a_rail();

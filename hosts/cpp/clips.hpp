@@ -44,6 +44,11 @@ inline Clip sinking(Move move, SpeedLimit limit = scenes::speed_limit) {
   return {move.frames + 60, request_at, limit, {}};
 }
 
+inline Clip with_travel(Clip clip, Range travel = human::travel) {
+  clip.travel = travel;
+  return clip;
+}
+
 // The right hand reaches for a place, and then the placement moves.
 inline Clip carrying(Vec3 hand, Move move, SpeedLimit limit = scenes::speed_limit) {
   auto request_at = [=](int frame) {
