@@ -48,6 +48,20 @@ int main() {
   }
 
   auto slip_in = [](const Clip &clip) { return foot_slip(play(clip)); };
-  for (double slip : map_in_threads(draw(1000, any_sinking, seed), slip_in)) CHECK(slip <= max_foot_slip);
+  const struct {
+    const char *name;
+    Clip (*any_clip)(std::mt19937 &);
+    Misses feet{};
+  } sinks[] = {
+      {"no travel", any_sinking},
+      {"the usual travel", any_sinking_with_travel},
+      {"any travel", any_sinking_with_any_travel},
+  };
+  for (const auto &kind : sinks) {
+    Misses feet;
+    for (double slip : map_in_threads(draw(1000, kind.any_clip, seed), slip_in)) feet.add(slip, max_foot_slip);
+    std::printf("sunk with %s: of 1000, %d slip a foot (worst %.1f mm)\n", kind.name, feet.count, feet.worst * 1000);
+    is_as_reported &= feet.is_within(kind.feet);
+  }
   CHECK(is_as_reported);
 }

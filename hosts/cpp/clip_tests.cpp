@@ -15,7 +15,9 @@ void straight_legs_bend_in_time_as_the_placement_sinks() {
 
 void feet_stay_put_however_the_placement_sinks() {
   auto slip_in = [](const Clip &clip) { return foot_slip(play(clip)); };
-  for (double slip : map_in_threads(draw(100, any_sinking), slip_in)) CHECK(slip <= max_foot_slip);
+  for (auto any_clip : {any_sinking, any_sinking_with_travel, any_sinking_with_any_travel}) {
+    for (double slip : map_in_threads(draw(100, any_clip), slip_in)) CHECK(slip <= max_foot_slip);
+  }
 }
 
 void feet_stay_put_as_a_root_that_can_shift_runs_out_of_travel() {

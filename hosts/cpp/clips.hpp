@@ -192,6 +192,14 @@ inline Clip any_sinking(std::mt19937 &random) {
   return sinking(move, move.frames < 22 || random() % 3 == 0 ? no_limit : scenes::speed_limit);
 }
 
+// The same, with any part of the usual travel, or a little more.
+inline Clip any_sinking_with_any_travel(std::mt19937 &random) {
+  Clip clip = any_sinking(random);
+  return with_travel(clip, {random_within(random, {human::travel.low, {}}), random_within(random, {{}, {0.3, 0.2, 0.3}})});
+}
+
+inline Clip any_sinking_with_travel(std::mt19937 &random) { return with_travel(any_sinking(random)); }
+
 // A pull that's high and far straightens the legs, and one across the body winds up the left arm.
 constexpr Range all_around{{-1.5, 0, -1}, {1.5, 2.3, 1.5}};
 constexpr Range high_and_far{{-0.9, 1.3, 0.7}, {1.2, 2.3, 1.6}}, across{{0.6, 1.5, 0.5}, {1.3, 2.2, 1.3}};
