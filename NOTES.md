@@ -18,7 +18,7 @@
    whatever a lower rank does, and however it fades. On the sample human, but for the few clips that
    README.md counts:
    - Feet that stay put with no lower rank stay within 1 mm with it, even while the placement moves.
-   - So do feet under straight legs as the placement eases down, even if the root can't shift.
+   - So do feet under straight legs as the placement eases down, however far the root can shift.
    - A target that moves at up to 8 mm a frame loses at most 2 cm to a lower rank.
    - 120 frames after the placement stops, a reaching hand is at most 5 mm farther from its target
      than in the closest pose. After a deep sink the feet win, even if the hand then ends short.
@@ -120,6 +120,9 @@
 - A pin is a target that stays where it is in the world, whatever its rank. In a frame in which the
   placement moves, the body may move and turn twice as far as those bounds say, if a pin needs that.
   A Follower's first frame has no placement before it, so it doesn't count as moving.
+- As the placement moves under a pin, the root takes that up by shifting. If it would run out of
+  travel within 12 frames, and too fast for the speed limit to let the pin's limb take over, that limb
+  starts to bend beforehand.
 - A Follower keeps angles out of the last 15% of their range where it can, so a human's knees bend
   by about 20 degrees during a reach. That fades out as the targets get back to where the keyed pose
   meets them, and a fading limb does it by its share. `solve` doesn't do it.

@@ -153,9 +153,10 @@ lets go and swings around. On the rails, the right hand was on its own target un
 never gave way. A right hand that ends short is either still gliding to a better pose, or has found
 no way there that keeps the higher ranks, as when the legs are wedged against the ankles' limits.
 
-The survey also sinks, slides and turns the placement over straight legs and a root that can't
-shift, with no other target. The feet stay within 1 mm in all 1,000 of those clips. The quickest are
-played with no speed limit, since the scenes' limit would force the feet behind.
+The survey also sinks, slides and turns the placement over straight legs, with no other target. It
+plays 1,000 such clips with a root that can't shift, 1,000 with the usual travel, and 1,000 with a
+drawn one. The feet stay within 1 mm in all of them. The quickest are played with no speed limit,
+since the scenes' limit would force the feet behind.
 
 `test/clips.sh` plays a few clips of most of these kinds, and `test/ranks.sh` a few in which a foot
 steps, a hand is pinned or the right hand swings around. The higher ranks hold in all of them.

@@ -77,6 +77,7 @@ pub fn handed_over(fades: [Fade], origins: [Transform], placement: Transform) ->
   proved require origins.size == fades.size
 
   claim result.size == fades.size
+
   // Only a share that's falling gives in to another target.
   claim every index, fade in fades { fade.keeps_unless_falling(origins[index], result[index]) }
 

@@ -7,6 +7,7 @@ import random
 import ../rig/geometry { Transform }
 import ../rig/skeleton { Pose, Skeleton }
 import ./bounds { Bounds }
+import ./brake { braking }
 import ./deference { Deference }
 import ./descent { Grip, Objective, descend }
 import ./freedoms { Habit }
@@ -544,9 +545,28 @@ fn Search.relax(edit self, style: Style, turns: [Turn]) {
       else Leash { ..gentle, slack: share_used.clamp(gentle_slack, brisk_slack) }
   })
 
-  // If a stage gave way, easing back to the last frame's pose would take away the room that it
-  // made.
-  var habits = copy style.relaxing
+  // A stage that gives way has the root retreat already.
+  var habits = @room_kept(turns)
+  if habits.is_empty() and @brake(turns) is some(habit) { habits.push(habit) }
+
+  objective = Objective {
+    aims: style.wishes,
+    holds: @holds,
+    habits: style.relaxing + habits,
+    leash,
+  }
+
+  @pose = descend(@skeleton, @bounds, objective, :firm, @pose)
+}
+
+// If a stage gave way, easing back to the last frame's pose would take away the room that it made.
+// These habits keep it.
+fn Search.room_kept(self, turns: [Turn]) -> List<Habit> {
+  proved require every turn in turns { turn.is_for(@skeleton) }
+
+  claim every habit in result { @skeleton.has_joints_of(habit.pose) }
+
+  var habits = List<Habit>()
   for turn in turns {
     invariant every habit in habits { @skeleton.has_joints_of(habit.pose) }
 
@@ -558,6 +578,14 @@ fn Search.relax(edit self, style: Style, turns: [Turn]) {
     }
   }
 
-  objective = Objective { aims: style.wishes, holds: @holds, habits, leash }
-  @pose = descend(@skeleton, @bounds, objective, :firm, @pose)
+  habits
+}
+
+fn Search.brake(self, turns: [Turn]) -> Habit? {
+  proved require every turn in turns { turn.is_for(@skeleton) }
+
+  claim if result is some(habit) { @skeleton.has_joints_of(habit.pose) }
+
+  pin = try turns.first_where(turn => turn.tether is some(tether) and tether.role.is_pin)
+  braking(@skeleton, @bounds, pin.aims, (try pin.tether).drag.pose, @pose)
 }
