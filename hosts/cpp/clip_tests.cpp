@@ -77,6 +77,16 @@ void a_lower_ranked_hand_does_not_corner_one_on_a_rail() {
   }
 }
 
+void a_lower_ranked_hand_does_not_corner_a_head_that_ducks() {
+  for (SpeedLimit limit : {scenes::speed_limit, no_limit}) {
+    std::vector<Solution> solutions =
+        play(ducking(human::head, {{0, 1.64, 0}, {0.01, 1.17, 0.04}}, {-0.16, 1.12, 0.52}, 120, limit));
+    CHECK(foot_slip(solutions) <= max_foot_slip && worst_shortfall(solutions, 2) <= 0.02);
+    for (Shortfall last : solutions.back().shortfalls) CHECK(last.distance <= 0.001);
+    for (int joint = 0; joint <= human::right_toe; joint++) CHECK(longest_move(solutions, joint) <= 0.036);
+  }
+}
+
 void check_ranks_hold(const std::vector<Clip> &drawn) {
   for (Cost cost : map_in_threads(drawn, cost_in)) {
     CHECK(cost.foot_slip <= max_foot_slip);
@@ -125,6 +135,7 @@ int main() {
   the_body_only_hurries_where_a_pin_needs_it();
   a_reaching_hand_pulls_no_foot_off_its_pin_as_the_placement_moves();
   a_lower_ranked_hand_does_not_corner_one_on_a_rail();
+  a_lower_ranked_hand_does_not_corner_a_head_that_ducks();
   feet_stay_put_whatever_the_pull_and_the_placement();
   a_sliding_hand_keeps_its_rail_whatever_pulls_across_it();
   a_lower_rank_in_easy_reach_gives_up_nothing();

@@ -74,6 +74,17 @@ inline Clip sliding(Line pull, Line rail, int frames) {
   return {130 + frames + drags::still_frames, request_at};
 }
 
+// The right hand's target is still, while a joint that outranks it leaves its standing place.
+inline Clip ducking(int joint, Line way, Vec3 hand, int frames, SpeedLimit limit) {
+  auto request_at = [=](int frame) {
+    Request request{human::standing(), scenes::planted_feet()};
+    request.targets.push_back({joint, mix(way.from, way.to, ramp(frame, 60, 60 + frames)), 1});
+    request.targets.push_back({human::right_hand, hand, 0});
+    return request;
+  };
+  return {60 + frames + 2 * drags::still_frames, request_at, limit};
+}
+
 // Frame 0 is posed alone. Also checks the bones and the limits in every frame.
 inline std::vector<Solution> play(const Clip &clip) {
   const std::vector<Joint> joints = human::joints();
