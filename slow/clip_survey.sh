@@ -1,5 +1,5 @@
 #!/bin/sh
-# Plays 4,500 clips, which takes several minutes. It runs in the package's folder.
+# Plays 5,000 clips, which takes several minutes. It runs in the package's folder.
 set -eu
 
 stet build --lib c posing.stet -o dist/clip_survey_lib

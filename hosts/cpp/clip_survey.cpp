@@ -30,6 +30,9 @@ int main() {
       {"any rail, pulled all around", 200, any_sliding(all_around, left_near, left_easy), {}, {2, 0.84}, {6, 0.82}},
       {"wild, in reach", 100, any_wild(left_easy, 240), {}, {}, {7, 0.59}},
       {"wild, out of reach", 100, any_wild(left_far, 360), {}, {1, 0.62}, {10, 0.19}},
+      {"a duck, over a hand in easy reach", 200, any_duck(drags::easy), {}, {}, {}},
+      {"a duck, over a hand anywhere in front", 100, any_duck(drags::anywhere), {}, {}, {}},
+      {"another joint, over a hand in easy reach", 200, any_other_joint, {}, {}, {}},
   };
 
   unsigned seed = 200;
@@ -41,7 +44,7 @@ int main() {
       hand.add(cost.hand_loss, max_hand_loss);
       last_gap.add(cost.last_gap, max_last_gap);
     }
-    std::printf("%s: of %d, %d slip a foot (worst %.1f mm), %d cost a hand (%.1f), and %d end short (%.1f)\n",
+    std::printf("%s: of %d, %d slip a foot (worst %.1f mm), %d cost a higher rank (%.1f), and %d end short (%.1f)\n",
                 kind.name, kind.count, feet.count, feet.worst * 1000, hand.count, hand.worst * 1000,
                 last_gap.count, last_gap.worst * 1000);
     is_as_reported &= feet.is_within(kind.feet) && hand.is_within(kind.hand) && last_gap.is_within(kind.last_gap);
@@ -59,7 +62,7 @@ int main() {
   };
   for (const auto &kind : sinks) {
     Misses feet;
-    for (double slip : map_in_threads(draw(1000, kind.any_clip, seed), slip_in)) feet.add(slip, max_foot_slip);
+    for (double slip : map_in_threads(draw(1000, kind.any_clip, 208), slip_in)) feet.add(slip, max_foot_slip);
     std::printf("sunk with %s: of 1000, %d slip a foot (worst %.1f mm)\n", kind.name, feet.count, feet.worst * 1000);
     is_as_reported &= feet.is_within(kind.feet);
   }

@@ -104,6 +104,11 @@ void a_sliding_hand_keeps_its_rail_whatever_pulls_across_it() {
   check_ranks_hold(draw(24, any_sliding(across, by_left_hip, left_front)));
 }
 
+void the_higher_rank_wins_on_any_joint() {
+  check_ranks_hold(draw(24, any_duck(drags::easy)));
+  check_ranks_hold(draw(12, any_other_joint));
+}
+
 void a_lower_rank_in_easy_reach_gives_up_nothing() {
   auto worst_in = [](const Clip &clip) { return worst_shortfall(play(clip), 2); };
   for (double worst : map_in_threads(draw(16, any_carrying(drags::easy)), worst_in)) CHECK(worst <= 0.001);
@@ -138,6 +143,7 @@ int main() {
   a_lower_ranked_hand_does_not_corner_a_head_that_ducks();
   feet_stay_put_whatever_the_pull_and_the_placement();
   a_sliding_hand_keeps_its_rail_whatever_pulls_across_it();
+  the_higher_rank_wins_on_any_joint();
   a_lower_rank_in_easy_reach_gives_up_nothing();
   a_lower_rank_gives_way_and_goes_back_smoothly();
 }

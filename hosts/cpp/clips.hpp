@@ -16,7 +16,7 @@ constexpr double max_foot_slip = 0.001, max_hand_loss = 0.02;
 // How much farther off than in the closest pose the lowest rank may end.
 constexpr double max_last_gap = 0.005;
 
-// The targets are the two feet, and then any hands, the lowest rank last.
+// The targets are the two feet, and then any others, the lowest rank last.
 struct Clip {
   int frames;
   std::function<Request(int frame)> request_at;
@@ -148,7 +148,7 @@ inline int shudders(const std::vector<Solution> &solutions, std::size_t first_fr
 // What the lowest rank costs the others, next to the same clip without it, and how it ends itself.
 struct Cost {
   double foot_slip = 0;  // It's 0 if the feet don't stay put even with no lower rank.
-  double hand_loss = 0;  // The most that a higher-ranked hand is farther off in any frame.
+  double hand_loss = 0;  // The most that a higher-ranked hand or other joint is farther off in any frame.
   double last_gap = 0;   // How much farther off than in the closest pose the lowest rank ends.
 };
 
@@ -253,6 +253,35 @@ inline auto any_wild(Range places, int frames) {
     };
     return Clip{30 + frames + drags::still_frames, request_at};
   };
+}
+
+// Where the head may duck to.
+constexpr Range under_head{{-0.15, 1.05, -0.1}, {0.15, 1.45, 0.3}};
+
+// Half have no speed limit. The joint goes 2 to 6 mm a frame on average.
+inline Clip any_move_over_a_hand(std::mt19937 &random, int joint, Range ends, Range hands) {
+  Vec3 from = Skeleton(human::joints()).solve({human::standing()}).world[joint].at;
+  Line way{from, random_within(random, ends)};
+  Vec3 hand = random_within(random, hands);
+  int frames = std::ceil(distance(way.from, way.to) / between(random, 0.002, 0.006));
+  return ducking(joint, way, hand, frames, random() % 2 ? scenes::speed_limit : no_limit);
+}
+
+inline auto any_duck(Range hands) {
+  return [=](std::mt19937 &random) { return any_move_over_a_hand(random, human::head, under_head, hands); };
+}
+
+inline Clip any_other_joint(std::mt19937 &random) {
+  const std::pair<int, Range> all[] = {
+      {human::pelvis, {{-0.15, 0.5, -0.25}, {0.15, 0.85, 0.1}}},
+      {human::chest, {{-0.15, 0.75, -0.2}, {0.15, 1.1, 0.2}}},
+      {human::neck, {{-0.15, 0.95, -0.1}, {0.15, 1.3, 0.3}}},
+      {human::left_shoulder, {{0, 0.9, -0.1}, {0.35, 1.3, 0.3}}},
+      {human::left_elbow, {{0, 0.6, -0.2}, {0.5, 1.3, 0.4}}},
+      {human::left_knee, {{0, 0.38, 0.05}, {0.25, 0.46, 0.25}}},
+  };
+  auto [joint, ends] = all[random() % 6];
+  return any_move_over_a_hand(random, joint, ends, drags::easy);
 }
 
 inline std::vector<Clip> draw(int count, std::function<Clip(std::mt19937 &)> any_clip, unsigned seed = 1) {
