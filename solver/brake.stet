@@ -2,7 +2,7 @@
 // travel at speed, a knee that's still straight can't bend fast enough to take over. So the root is
 // braked before it gets there, and the pin's limb takes over by degrees.
 
-import ../rig/geometry { Range, Vec3 }
+import ../rig/geometry { Range }
 import ../rig/skeleton { Pose, Skeleton }
 import ./bounds { Bounds }
 import ./descent { Objective, descend }
@@ -40,7 +40,7 @@ pub fn braking(
   ahead = pose.shift + step * frames_ahead
   overrun = (ahead - skeleton.travel.nearest(ahead)).length() / (step.length() * frames_ahead)
   share = overrun * (step.length() / skeleton.span / gentle_speed - 1.0).clamp(0.0, 1.0)
-  if not share > 0.0 or could_take_over(skeleton, bounds, pins, previous, step) { return none }
+  if not share > 0.0 or could_take_over(skeleton, bounds, pins, previous) { return none }
 
   roomy = Bounds.of(skeleton).narrowed(room_share).nearest(previous)
   Habit {
@@ -52,19 +52,14 @@ pub fn braking(
 }
 
 // Whether the limb could have kept to its pins by itself, even at twice the speed.
-fn could_take_over(
-  skeleton: Skeleton,
-  bounds: Bounds,
-  pins: [Aim],
-  previous: Pose,
-  step: Vec3,
-) -> Bool {
+fn could_take_over(skeleton: Skeleton, bounds: Bounds, pins: [Aim], previous: Pose) -> Bool {
   proved require are_for(pins, skeleton) and skeleton.has_joints_of(previous)
   proved require bounds.is_for(skeleton)
 
   start = bounds.nearest(previous)
   halted = Bounds { ..bounds, shift: Range { low: start.shift, high: start.shift } }
-  aims = pins.map(pin => Aim { ..pin, goal: pin.goal + step / skeleton.span })
+  frames = skeleton.frames(previous)
+  aims = pins.map(pin => Aim { ..pin, goal: pin.goal - pin.miss(skeleton, frames) })
   pose = descend(skeleton, halted, Objective { aims, holds: [] }, :firm, start)
   total_miss(aims, skeleton, skeleton.frames(pose)) <= max_slip
 }
