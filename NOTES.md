@@ -19,7 +19,7 @@
    README.md counts:
    - Feet that stay put with no lower rank stay within 1 mm with it, even while the placement moves.
    - So do feet under straight legs as the placement eases down, however far the root can shift.
-   - A target that moves at up to 8 mm a frame loses at most 2 cm to a lower rank.
+   - A target on any joint that moves at up to 8 mm a frame loses at most 2 cm to a lower rank.
    - 120 frames after the placement stops, a reaching hand is at most 5 mm farther from its target
      than in the closest pose. After a deep sink the feet win, even if the hand then ends short.
 4. In a frame that's posed alone, a hand gets to a target that it can reach, and otherwise comes as
@@ -94,6 +94,8 @@
   move it are near their limits, they ease off them, and the root retreats toward its keyed shift. A
   lower rank gives up reach for that, or all but lets go, even of a target that it had met. It gives
   up nothing while it could stay on its target as they ease off.
+- If the moving target has under 60% of the longest chain of bones to itself, as a head or an elbow
+  has, the body eases off its limits even while the lower rank stays on its own target.
 - Deferring sets in over the target's first 2% of the longest chain of bones, at any speed over 0.001%
   of that chain a frame. It fades out over 20 still frames, and then the lower rank goes back.
 - Limits are hard stops, and no joint turns without end. A character that goes around and around is

@@ -132,11 +132,11 @@ fails if any of those numbers gets worse.
 `slow/clip_survey.sh` plays the sample human with its feet pinned, with and without a lowest-ranked
 target for the right hand. Nobody can see a target's future, so a few clips miss the numbers in
 NOTES.md. In none does a foot that stays put without that target slip 1 mm with it. The table counts
-those in which it costs a higher-ranked left hand over 2 cm, and those in which the right hand is
+those in which it costs a higher-ranked joint over 2 cm, and those in which the right hand is
 over 5 mm farther off than in the closest pose after 120 still frames. The survey fails if any of
 that gets worse.
 
-| The clip | Clips | Cost the left hand | Ended short |
+| The clip | Clips | Cost the higher rank | Ended short |
 |-|-|-|-|
 | The placement moves during a pull in front | 300 | | 1, by 26 mm |
 | The same, with a pull anywhere around | 300 | | 1, by 96 mm |
@@ -146,12 +146,16 @@ that gets worse.
 | It slides on any rail in easy reach, after a pull anywhere | 200 | 2, by up to 83 cm | 6, by up to 81 cm |
 | It moves within reach during a wild pull | 100 | 0 | 7, by up to 58 cm |
 | It goes out of reach during a wild pull | 100 | 1, by 61 cm | 10, by up to 18 cm |
+| The head ducks 20 to 60 cm, over a hand in easy reach | 200 | 0 | 0 |
+| The same, over a hand anywhere in front | 100 | 0 | 3, by up to 73 mm |
+| The pelvis, chest, neck, or a shoulder, elbow or knee moves, over a hand in easy reach | 200 | 1, by 13 cm | 0 |
 
 The placement moves up to 0.15 m each way, 0.25 m down and 0.7 radians around, in half a second. The
-left hand moves at up to 8 mm a frame. Where it loses, its arm has been wound into a corner, and it
-lets go and swings around. On the rails, the right hand was on its own target until then, and so
-never gave way. A right hand that ends short is either still gliding to a better pose, or has found
-no way there that keeps the higher ranks, as when the legs are wedged against the ankles' limits.
+left hand moves at up to 8 mm a frame, and the other joints at up to 9. Where the left hand loses,
+its arm has been wound into a corner, and it lets go and swings around. On the rails, the right hand
+was on its own target until then, and so never gave way. A right hand that ends short is either
+still gliding to a better pose, or has found no way there that keeps the higher ranks, as when the
+legs are wedged against the ankles' limits.
 
 The survey also sinks, slides and turns the placement over straight legs, with no other target. It
 plays 1,000 such clips with a root that can't shift, 1,000 with the usual travel, and 1,000 with a

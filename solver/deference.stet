@@ -6,6 +6,7 @@ import ../rig/geometry { Axis, Range, Vec3 }
 import ../rig/skeleton { Pose, Skeleton }
 import ./bounds { Bounds }
 import ./freedoms { Habit }
+import ./marker { Marker }
 
 // An angle is cramped in this share of its range at each end, and the more so the nearer its limit.
 // A lower rank defers in full once that adds up to `full_cramp` angles that are on their limits.
@@ -29,10 +30,41 @@ const retreat_rate = 0.2
 const retreat_weight = 500.0
 const cornered_cramp = 10.0
 
+// A head has no limb to follow its target with, so the whole body has to go, and can lean into a
+// corner while the lower rank is at ease. A marker counts as such if it has fewer spans of bones to
+// itself than this, as any does on a human but a hand or a foot.
+const least_limb = 0.6
+
+// For such a marker, the body makes room with no strain, and in full from this much cramp.
+const first_cramp = 0.5
+
+// Whether little but the joints that are `shared` moves the marker.
+pub fn lacks_a_limb(skeleton: Skeleton, marker: Marker, shared: [Bool]) -> Bool {
+  proved require marker.is_on(skeleton) and shared.size == skeleton.joints.size
+
+  // No angle moves the root, so none can corner it.
+  if marker.carrier(skeleton) is none { return false }
+
+  var own = 0.0, at = marker.joint
+  while not shared[at] {
+    invariant 0 <= at < shared.size
+    decreases at
+
+    joint = skeleton.joints[at]
+    at = joint.parent else break
+    own += joint.offset.length()
+  }
+
+  own < least_limb * skeleton.span
+}
+
 // What a stage owes to the higher ranks that are moving.
 pub data Deference {
   // From 0 to 1.
   share: F64,
+  // Whether one of them has no limb of its own. Then the legs have to make room too, so the higher
+  // ranks that are still count in `carries`.
+  is_for_body: Bool,
   // Which joints move their markers. The stage is free to use the others.
   carries: List<Bool>,
   keyed_shift: Vec3,
@@ -54,13 +86,21 @@ pub fn Deference.habit(self, skeleton: Skeleton, previous: Pose, strain: F64) ->
   share = owed * (cramp / full_cramp).clamp(least_share, 1.0)
 
   roomy = Bounds.of(skeleton).narrowed(room_share).nearest(previous)
-  retreat = retreat_rate * owed * min(cramp / cornered_cramp, 1.0)
+  corner = if @is_for_body { full_cramp } else { cornered_cramp }
+  retreat = retreat_rate * owed * min(cramp / corner, 1.0)
   pose = Pose {
     ..previous.plus_change(previous, roomy, room_rate * share),
     shift: previous.shift + (@keyed_shift - previous.shift) * retreat,
   }
 
   Habit { pose, evenly: room_weight * share, on_shift: retreat_weight * share, joints: @carries }
+}
+
+// Returns the strain that the body makes room for, even if the stage has none.
+pub fn Deference.least_strain(self, skeleton: Skeleton, previous: Pose) -> F64 {
+  proved require @is_for(skeleton) and skeleton.has_joints_of(previous)
+
+  if @is_for_body { min(@cramp(skeleton, previous) / first_cramp, 1.0) } else { 0.0 }
 }
 
 // Returns how near their limits the joints are that move the higher ranks.

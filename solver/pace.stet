@@ -6,7 +6,7 @@ import ../rig/geometry { Transform }
 import ../rig/skeleton { Pose, Skeleton }
 import ./bounds { Bounds }
 import ./course { Course }
-import ./deference { Deference }
+import ./deference { Deference, lacks_a_limb }
 import ./leash { longest_move, spans_turned }
 import ./marker { are_for, carriers, full_effort, goal_move, total_miss }
 import ./search { Role, Style, search }
@@ -225,7 +225,8 @@ fn role_of_last(stages: [StagePace], skeleton: Skeleton, keyed: Pose) -> Role {
   }
 }
 
-// A stage that the keyed pose meets asks nothing of the body, and so has nothing to give up.
+// A stage that the keyed pose meets asks nothing of the body, and so has nothing to give up, unless
+// a higher rank takes the whole body away from that pose.
 fn deference_of_last(stages: [StagePace], skeleton: Skeleton, keyed: Pose) -> Deference? {
   proved require stages.size > 0 and skeleton.has_joints_of(keyed)
   proved require every each_stage in stages { are_for(each_stage.stage.aims, skeleton) }
@@ -233,11 +234,26 @@ fn deference_of_last(stages: [StagePace], skeleton: Skeleton, keyed: Pose) -> De
   claim if result is some(deference) { deference.is_for(skeleton) }
 
   stage = stages[stages.size - 1].stage
-  moving = stages.filter(other => other.stage.rank > stage.rank and other.course.headway() > 0.0)
-  headway = try moving.map(other => other.course.headway()).max()
-  effort = min(total_miss(stage.aims, skeleton, skeleton.frames(keyed)) / full_effort, 1.0)
-  carries = carriers(skeleton, markers_of(moving.map(other => other.stage)))
-  Deference { share: headway * effort, carries, keyed_shift: keyed.shift }
+  if stage.aims.is_empty() { return none }
+
+  higher = stages.filter(other => other.stage.rank > stage.rank)
+  under_way = higher.filter(other => other.course.headway() > 0.0)
+  headway = try under_way.map(other => other.course.headway()).max()
+  moving = under_way.map(other => other.stage)
+
+  shared = carriers(skeleton, markers_of([stage]))
+  is_for_body = markers_of(moving).any(marker => lacks_a_limb(skeleton, marker, shared))
+  cramped = if is_for_body { higher.map(other => other.stage) } else { copy moving }
+
+  frames = skeleton.frames(keyed)
+  body_miss = moving.sum(other => total_miss(other.aims, skeleton, frames))
+  miss = max(total_miss(stage.aims, skeleton, frames), if is_for_body { body_miss } else { 0.0 })
+  Deference {
+    share: headway * min(miss / full_effort, 1.0),
+    is_for_body,
+    carries: carriers(skeleton, markers_of(cramped)),
+    keyed_shift: keyed.shift,
+  }
 }
 
 // Returns how far the keyed pose goes from one frame to the next. Only the turns of joints that

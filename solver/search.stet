@@ -560,7 +560,7 @@ fn Search.relax(edit self, style: Style, turns: [Turn]) {
 }
 
 // If a stage gave way, easing back to the last frame's pose would take away the room that it made.
-// These habits keep it.
+// These habits keep it, or make it for a higher rank that has no limb of its own.
 fn Search.room_kept(self, turns: [Turn]) -> List<Habit> {
   proved require every turn in turns { turn.is_for(@skeleton) }
 
@@ -572,7 +572,7 @@ fn Search.room_kept(self, turns: [Turn]) -> List<Habit> {
 
     tether = turn.tether else continue
     deference = tether.role.deference else continue
-    strain = @strain(turn.aims, @pose)
+    strain = max(@strain(turn.aims, @pose), deference.least_strain(@skeleton, tether.drag.pose))
     if strain > 0.0 {
       habits.push(deference.habit(@skeleton, tether.drag.pose, strain))
     }

@@ -31,8 +31,8 @@ int main() {
       {"wild, in reach", 100, any_wild(left_easy, 240), {}, {}, {7, 0.59}},
       {"wild, out of reach", 100, any_wild(left_far, 360), {}, {1, 0.62}, {10, 0.19}},
       {"a duck, over a hand in easy reach", 200, any_duck(drags::easy), {}, {}, {}},
-      {"a duck, over a hand anywhere in front", 100, any_duck(drags::anywhere), {}, {}, {}},
-      {"another joint, over a hand in easy reach", 200, any_other_joint, {}, {}, {}},
+      {"a duck, over a hand anywhere in front", 100, any_duck(drags::anywhere), {}, {}, {3, 0.073}},
+      {"another joint, over a hand in easy reach", 200, any_other_joint, {}, {1, 0.134}, {}},
   };
 
   unsigned seed = 200;
