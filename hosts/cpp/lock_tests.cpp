@@ -177,6 +177,31 @@ void locks_come_and_go_calmly(const Locks &locks, const Target &target, SpeedLim
   }
 }
 
+// Also checks the feet, the body's speed and the easing.
+std::vector<Solution> played_locking_late(const Locks &locks, const std::vector<Target> &others, SpeedLimit limit) {
+  const Clip clip = locked_late(locks, others, 640, limit);
+  std::vector<Solution> solutions = play(clip);
+  CHECK(foot_slip(solutions) <= max_foot_slip && longest_move(solutions) <= drags::max_move);
+  CHECK(closes_in_time(clip, solutions));
+  return solutions;
+}
+
+void a_hand_keeps_its_rail_as_the_back_is_locked(SpeedLimit limit) {
+  Target rail{human::left_hand, {0.28, 1.3, -0.08}, 1};
+  std::vector<Solution> solutions = played_locking_late(back, {rail, hand_at({0.66, 0.09, 1.15})}, limit);
+  CHECK(worst_shortfall(solutions, 2) <= 0.02 && solutions.back().shortfalls[2].distance <= 0.001);
+  CHECK(solutions.back().shortfalls[3].distance <= 1.008);
+}
+
+void a_lone_hand_keeps_its_target_as_the_back_is_locked(SpeedLimit limit) {
+  std::vector<Solution> solutions = played_locking_late(back, {hand_at({-0.035, 0.574, 0.437})}, limit);
+  CHECK(worst_shortfall(solutions, 2) <= 0.02 && solutions.back().shortfalls[2].distance <= 0.001);
+}
+
+void feet_stay_pinned_as_the_hips_are_locked(SpeedLimit limit) {
+  CHECK(played_locking_late(hips, {hand_at({0.7, 1.95, 0.72})}, limit).back().shortfalls[2].distance <= 0.264);
+}
+
 void a_back_is_locked_in_the_middle_of_a_fade(SpeedLimit limit) {
   Clip clip = fading({{hand_at({-0.2, 0.7, 0.5}), less(steady(0, 200), steady(200, 400))}}, 520, limit);
   clip.request_at = [plain = clip.request_at](int frame) {
@@ -229,6 +254,9 @@ int main() {
     locks_come_and_go_calmly(knees, crouch, limit);
     locks_come_and_go_calmly({human::left_hip, human::left_knee, human::left_foot}, crouch, limit);
     locks_come_and_go_calmly({human::right_elbow}, hand_at({-0.2, 1.05, 0.3}), limit);
+    a_hand_keeps_its_rail_as_the_back_is_locked(limit);
+    a_lone_hand_keeps_its_target_as_the_back_is_locked(limit);
+    feet_stay_pinned_as_the_hips_are_locked(limit);
     a_back_is_locked_in_the_middle_of_a_fade(limit);
     locks_that_flicker_move_no_pin(limit);
   }
