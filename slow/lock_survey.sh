@@ -1,5 +1,5 @@
 #!/bin/sh
-# Plays 1,200 clips with locks, which takes several minutes. It runs in the package's folder.
+# Plays 1,800 clips with locks, which takes several minutes. It runs in the package's folder.
 set -eu
 
 stet build --lib c posing.stet -o dist/lock_survey_lib

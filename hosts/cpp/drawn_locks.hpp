@@ -126,4 +126,37 @@ inline std::vector<Faults> faults_in_all(int count, std::function<Locked(std::mt
   return map_in_threads(drawn, faults_in);
 }
 
+// Where a hand reaches low, so that the back is well bent.
+constexpr Range low_reach{{-0.5, 0.45, 0.2}, {0.3, 1.0, 0.6}};
+
+// The right hand's target is still, and so is a higher-ranked left hand's, if there are `rails`.
+inline auto any_late_lock(std::function<Locks(std::mt19937 &)> any_locks, Range hands, std::optional<Range> rails = {}) {
+  return [=](std::mt19937 &random) {
+    Locks locks = any_locks(random);
+    std::vector<Target> others;
+    if (rails) others.push_back({human::left_hand, random_within(random, *rails), 1});
+    others.push_back({human::right_hand, random_within(random, hands)});
+    return locked_late(locks, others, 30 + most_closing_frames + 60, either_limit(random));
+  };
+}
+
+inline auto just(Locks locks) {
+  return [=](std::mt19937 &) { return locks; };
+}
+
+// How far a lock's easing knocks the limbs off their targets.
+struct Knock {
+  double foot = 0;
+  double hand = 0;  // The higher-ranked one, if it's in reach both with the locks and without.
+};
+
+// Also checks the easing.
+inline Knock knock_in(const Clip &clip) {
+  const std::vector<Solution> solutions = play(clip);
+  CHECK(closes_in_time(clip, solutions));
+  auto is_met = [](const Solution &solution) { return solution.shortfalls[2].distance < 1e-4; };
+  bool stays_in_reach = is_met(solutions[0]) && is_met(posed_alone(clip.request_at(clip.frames)));
+  return {foot_slip(solutions), stays_in_reach ? worst_shortfall(solutions, 2) : 0};
+}
+
 }  // namespace locks

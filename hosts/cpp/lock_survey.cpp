@@ -44,5 +44,27 @@ int main() {
     is_as_reported &= slip.is_within(kind.slip) && jump.is_within(kind.jump) && last_gap.is_within(kind.last_gap) &&
                       closing <= kind.closing;
   }
+
+  const struct {
+    const char *name;
+    int count;
+    std::function<Clip(std::mt19937 &)> any_clip;
+    Misses feet{}, hand{};
+  } late[] = {
+      {"late, back, over a rail", 200, any_late_lock(just(back), drags::anywhere, left_near)},
+      {"late, back, a low hand", 200, any_late_lock(just(back), low_reach)},
+      {"late, hips", 100, any_late_lock(just(hips), drags::anywhere)},
+      {"late, any joints, over a rail", 100, any_late_lock(any_joints, drags::anywhere, left_near)},
+  };
+  for (const auto &kind : late) {
+    Misses feet, hand;
+    for (Knock knock : map_in_threads(draw(kind.count, kind.any_clip, seed++), knock_in)) {
+      feet.add(knock.foot, max_foot_slip);
+      hand.add(knock.hand, max_hand_loss);
+    }
+    std::printf("%s: of %d, %d slip a foot (worst %.1f mm), and %d knock a hand off (%.1f)\n", kind.name, kind.count,
+                feet.count, feet.worst * 1000, hand.count, hand.worst * 1000);
+    is_as_reported &= feet.is_within(kind.feet) && hand.is_within(kind.hand);
+  }
   CHECK(is_as_reported);
 }

@@ -233,6 +233,15 @@ void drawn_locks_hold() {
   }
 }
 
+// slow/lock_survey.sh plays many more, and README.md says how many of those miss.
+void no_drawn_lock_knocks_a_held_limb_off() {
+  for (const std::vector<Clip> &drawn : {draw(24, any_late_lock(just(back), drags::anywhere, left_near)),
+                                         draw(40, any_late_lock(just(back), low_reach)),
+                                         draw(16, any_late_lock(just(hips), drags::anywhere))}) {
+    for (Knock knock : map_in_threads(drawn, knock_in)) CHECK(knock.foot <= max_foot_slip && knock.hand <= max_hand_loss);
+  }
+}
+
 }  // namespace
 
 int main() {
@@ -261,4 +270,5 @@ int main() {
     locks_that_flicker_move_no_pin(limit);
   }
   drawn_locks_hold();
+  no_drawn_lock_knocks_a_held_limb_off();
 }
