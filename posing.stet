@@ -14,7 +14,7 @@ import ./rig/problem { Problem }
 import ./rig/skeleton { Pose, Skeleton, max_length }
 import ./solver/bounds { Bounds, SpeedLimit }
 import ./solver/fader { Fader, Outlook }
-import ./solver/locks { holds_toward, starts_gently, turns_only }
+import ./solver/locks { Locking, holds_toward, starts_gently, turns_only }
 import ./solver/search { Outset, Turn, search_afresh, thorough_restarts, turns_of }
 import ./solver/target {
   Shortfall, Target, at_least, have_joints, lower_ranks_come_last, stages_of,
@@ -203,7 +203,8 @@ fn Follower.setup(self, request: Request) -> Setup {
   keyed = @trail.keyed_from(@skeleton, request.pose)
   var trail = outlook.trail
   is_locked = locked_joints(@skeleton, request.locks)
-  rig = trail.lock(@skeleton, @limit, is_locked, keyed)
+  easing = @trail.easing(@skeleton, @limit, is_locked, keyed)
+  rig = trail.lock(@skeleton, @limit, is_locked, keyed, easing)
   prove every pose: Pose {
     if rig.allows(pose) and @limit.allows(rig.admitted(trail.pose), pose) {
       @limit.allows(@trail.pose, pose) and @plays_locks(request.locks, request.pose, pose)

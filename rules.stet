@@ -144,9 +144,9 @@ spec fn keeps_locks(skeleton: Skeleton, request: Request, pose: Pose) -> Bool {
     }
 }
 
-// Whether each locked joint has angles that are worked out with no targets, and are on the way from
-// its last ones to its keyed ones. If it was on its keys, it stays on them wherever its limits and
-// the speed limit allow.
+// Whether each locked joint has angles that are worked out without this frame's targets, and are
+// on the way from its last ones to its keyed ones. If it was on its keys, it stays on them wherever
+// its limits and the speed limit allow.
 spec fn Follower.plays_locks(self, locks: [Int], given: Pose, pose: Pose) -> Bool {
   require are_joints(locks, @skeleton),
     @skeleton.has_joints_of(given),
@@ -169,7 +169,14 @@ fn Follower.held(self, locks: [Int], given: Pose) -> Skeleton {
   proved require are_joints(locks, @skeleton) and @skeleton.has_joints_of(given)
 
   keyed = @trail.keyed_from(@skeleton, given)
-  @trail.locking(@skeleton, @limit, locked_joints(@skeleton, locks), keyed).rig
+  @locking(locked_joints(@skeleton, locks), keyed).rig
+}
+
+fn Follower.locking(self, is_locked: [Bool], keyed: Pose) -> Locking {
+  proved require is_locked.size == @skeleton.joints.size and @skeleton.allows(keyed)
+
+  easing = @trail.easing(@skeleton, @limit, is_locked, keyed)
+  @trail.locking(@skeleton, @limit, is_locked, keyed, easing.haste)
 }
 
 // Whether the setup differs from the outlook only as the locks need. Once two frames in a row have

@@ -121,8 +121,7 @@ proof fn held_joints_play_their_locks(
   require identical(keyed, trail.keyed_from(skeleton, request.pose))
   require rig.is_locking(skeleton, is_locked), turns_only(is_locked, trail.pose, played)
   require holds_toward(rig, follower.limit, is_locked, trail.pose, trail.keyed else keyed, keyed)
-  require if is_locked.has(true)
-      and trail.locking(skeleton, follower.limit, is_locked, keyed) returns locking {
+  require if is_locked.has(true) and follower.locking(is_locked, keyed) returns locking {
     identical(rig, locking.rig)
   }
 

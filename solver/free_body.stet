@@ -50,7 +50,8 @@ pub fn FreeBody.advance(
   claim @is_for(skeleton)
 
   @before = @after
-  rig = @trail.lock(skeleton, limit, is_locked, keyed)
+  easing = @trail.easing(skeleton, limit, is_locked, keyed)
+  rig = @trail.lock(skeleton, limit, is_locked, keyed, easing)
   if @has_settled and @trail.is_idle_in(stages, keyed) { return }
 
   @trail.advance(rig, limit, stages, placement, keyed)

@@ -1,4 +1,5 @@
-// Turns a clip's locked joints from one frame to the next. Nothing here knows of any target.
+// Turns a clip's locked joints from one frame to the next. Nothing here knows of any target,
+// though the easing may be slowed for one.
 
 import math { tau }
 import ../rig/geometry { Range, Vec3, is_between, is_step, zero }
@@ -25,6 +26,7 @@ pub data Locking {
 const greatest_first_turn = 0.15
 
 // Returns what the locks do in the frame after `pose`, which had `last_locks` and `last_keyed`.
+// The easing goes at the share `haste` of its usual speed.
 pub fn Locking.new(
   skeleton: Skeleton,
   limit: SpeedLimit,
@@ -33,6 +35,7 @@ pub fn Locking.new(
   last_keyed: Pose?,
   is_locked: [Bool],
   keyed: Pose,
+  haste: F64,
 ) -> Locking {
   proved require skeleton.allows(pose) and skeleton.allows(keyed) and limit.is_positive()
   proved require if last_keyed is some(before) { skeleton.has_joints_of(before) }
@@ -68,7 +71,22 @@ pub fn Locking.new(
     }
   }
 
-  Locking { locks, played, rig: eased(skeleton, is_locked, played, keyed, goal) }
+  Locking { locks, played, rig: eased(skeleton, is_locked, played, keyed, goal, haste) }
+}
+
+// Returns how many frames the easing would take at this frame's speed.
+pub fn Locking.frames_left(self, is_locked: [Bool], keyed: Pose) -> F64 {
+  proved require @rig.has_joints_of(@played) and @rig.has_joints_of(keyed)
+  proved require is_locked.size == @rig.joints.size
+
+  widest_gap(is_locked, @played, keyed) / widest_gap(is_locked, @played, @rig.admitted(@played))
+}
+
+// Whether any lock has a joint to ease in the frame after `pose`.
+pub fn is_closing(pose: Pose, last_locks: [Lock], last_keyed: Pose, is_locked: [Bool]) -> Bool {
+  proved require pose.angles.size == is_locked.size and last_keyed.angles.size == is_locked.size
+
+  is_locked.has(true) and next_locks(pose, last_locks, last_keyed, is_locked).has(:closing)
 }
 
 // Whether the poses are the same but for the locked joints.
@@ -227,7 +245,14 @@ pub spec fn starts_gently(rig: Skeleton, pose: Pose) -> Bool {
 
 // Returns the skeleton with its locked joints held a little nearer to `keyed` than they are in
 // `played`, but not past `goal`. They all arrive together.
-fn eased(skeleton: Skeleton, is_locked: [Bool], played: Pose, keyed: Pose, goal: Pose) -> Skeleton {
+fn eased(
+  skeleton: Skeleton,
+  is_locked: [Bool],
+  played: Pose,
+  keyed: Pose,
+  goal: Pose,
+  haste: F64,
+) -> Skeleton {
   proved require skeleton.allows(played) and is_locked.size == skeleton.joints.size
   proved require skeleton.has_joints_of(keyed) and skeleton.allows(goal)
 
@@ -241,7 +266,8 @@ fn eased(skeleton: Skeleton, is_locked: [Bool], played: Pose, keyed: Pose, goal:
   if played == goal { return skeleton.locked_at(is_locked, played) }
 
   gap = widest_gap(is_locked, played, keyed)
-  var share = (closing_share * gap).clamp(least_turn, greatest_turn) / gap
+  allowed = greatest_move.min_ignoring_nan(haste * greatest_move)
+  var share = haste * (closing_share * gap).clamp(least_turn, greatest_turn) / gap
   for _ in 0..max_tries {
     angles = List.filled_by(is_locked.size, joint => {
       (from, to) = (played.angles[joint], goal.angles[joint])
@@ -251,8 +277,8 @@ fn eased(skeleton: Skeleton, is_locked: [Bool], played: Pose, keyed: Pose, goal:
 
     rig = skeleton.locked_at(is_locked, Pose { shift: played.shift, angles })
     move = longest_change(rig, rig.frames(played), rig.frames(rig.admitted(played)))
-    if move <= greatest_move { return rig }
-    share = min(share, 1.0) * 0.95 * greatest_move / move
+    if move <= allowed { return rig }
+    share = min(share, 1.0) * 0.95 * allowed / move
   }
 
   skeleton.locked_at(is_locked, played)

@@ -1,6 +1,6 @@
 // Solves each frame from the one before, so that limbs move smoothly.
 
-part proofs/tracking
+part waiting, proofs/tracking
 
 import math { pi }
 import ../rig/geometry { Transform, partly_moved }
@@ -8,10 +8,12 @@ import ../rig/skeleton { Pose, Skeleton }
 import ./bounds { Bounds, SpeedLimit }
 import ./detour { Detour, Look, any_stage_gains, fewest_frames, improved_stage, is_short }
 import ./freedoms { Habit }
+import ./held { on_goal, ranks_within, worst_miss }
 import ./leash { Leash, spans_between, turn_between }
 import ./leftover { Leftover }
 import ./locks {
-  Lock, Locking, greatest_move, have_nothing_to_play, holds_toward, starts_gently, turns_only,
+  Lock, Locking, greatest_move, have_nothing_to_play, holds_toward, is_closing, starts_gently,
+  turns_only,
 }
 import ./marker { Aim, are_for, carriers, full_effort, is_carried, only_carriers_move, total_miss }
 import ./pace { Pace, keyed_pace, lower_ranks_change_no_stride }
@@ -62,6 +64,7 @@ pub type Trail {
   leftover: Leftover? = none,
   // One for each joint, unless none was locked.
   pub readonly locks: List<Lock> = [],
+  wait: Wait = Wait {},
 }
 
 pub spec fn Trail.is_for(self, skeleton: Skeleton) -> Bool {
@@ -100,6 +103,7 @@ pub fn Trail.lock(
   limit: SpeedLimit,
   is_locked: [Bool],
   keyed: Pose,
+  easing: Easing,
 ) -> Skeleton {
   proved require @is_for(skeleton) and skeleton.allows(@pose) and limit.is_positive()
   proved require is_locked.size == skeleton.joints.size and skeleton.allows(keyed)
@@ -108,7 +112,7 @@ pub fn Trail.lock(
   claim skeleton.allows(@pose) and turns_only(is_locked, old @pose, @pose)
   claim holds_toward(result, limit, is_locked, old @pose, @keyed else keyed, keyed)
   claim if is_locked.has(true)
-      and (old self).locking(skeleton, limit, is_locked, keyed) returns locking {
+      and (old self).locking(skeleton, limit, is_locked, keyed, easing.haste) returns locking {
     identical(result, locking.rig)
   }
 
@@ -126,7 +130,8 @@ pub fn Trail.lock(
   has_lock = is_locked.has(true)
   if not has_lock and @locks.is_empty() { return skeleton }
 
-  Locking { locks, played, rig } = @locking(skeleton, limit, is_locked, keyed)
+  Locking { locks, played, rig } = @locking(skeleton, limit, is_locked, keyed, easing.haste)
+  @wait = easing.wait
   @leftover = @leftover_with(skeleton, @left_halfway(skeleton, is_locked), 0.0)
 
   // A body that had come to rest may now have a better pose to look for.
@@ -149,11 +154,12 @@ pub fn Trail.locking(
   limit: SpeedLimit,
   is_locked: [Bool],
   keyed: Pose,
+  haste: F64,
 ) -> Locking {
   proved require @is_for(skeleton) and skeleton.allows(@pose) and limit.is_positive()
   proved require is_locked.size == skeleton.joints.size and skeleton.allows(keyed)
 
-  Locking(skeleton, limit, @pose, @locks, @keyed, is_locked, keyed)
+  Locking(skeleton, limit, @pose, @locks, @keyed, is_locked, keyed, haste)
 }
 
 pub spec fn Trail.has_nothing_to_play(self, is_locked: [Bool], keyed: Pose) -> Bool {
