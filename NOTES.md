@@ -1,15 +1,10 @@
 # Notes
 
 ## Open questions about the spec
-- **May a joint that's locked in the middle of a clip take up to a few seconds to get to its keyed
-  angles?** If a target had it bent, going there at once would snap the body, against rule 5. So it's
-  eased there, and no target has a say in that. For a lock that holds at once, pose that frame alone
-  and make a new Follower.
-- **Does a Follower's speed limit apply to a locked joint?** It's taken to, as it does to every other
-  joint. So a locked joint falls behind keys that are faster than the limit.
-- **May a pinned foot slip a little while a leg's lock is eased in?** In 2 of 100 such clips, it does by
-  up to 1 cm. Easing at about half the speed stopped that in a trial, but then locked knees took over
-  three seconds to leave a crouch.
+- **May a lock's easing take over 400 frames where calmness or the speed limit needs that?** Waiting for
+  a held target never makes it, and on the sample human at the scenes' limit nothing else does. But a
+  far lower speed limit would, and so would a long chain that has most of a circle to turn. Rule 5 and
+  the speed limit are taken to win there.
 
 ## Rules that must always hold
 1. A bone never stretches or shrinks, at any weight.
@@ -51,6 +46,11 @@
 11. No target bends a locked joint, whatever its rank or weight. It plays its keyed animation in all
     three angles, as far as rules 2 and 5 and the speed limit let it.
 12. With no locks, the poses and the speed are what they'd be if the library had no locks.
+13. A joint that's bent as it's locked is eased to its keyed angles. That never turns back, and it's
+    over within 400 frames. Meanwhile, but for the few clips that README.md counts:
+    - A pinned foot stays within 1 mm, unless the locked angles on the way leave no pose that keeps
+      both feet.
+    - Any other held target that stays in reach is kept within 2 cm.
 
 ## Other rules
 - A lock is on the joint's own angles. The joint is still carried by its parent and may have a target,
@@ -61,6 +61,10 @@
 - In a clip, joints that are off their keyed angles as they're locked are eased there together, on top
   of their keyed animation. That turns them by up to 0.025 radians a frame, and by itself moves no joint
   over 0.7% of the longest chain of bones. A joint that's unlocked goes back to work as calmly.
+- The easing slows down or waits for a held target. That's a position whose whole rank is within 1.5% of
+  that chain of its targets, and can be met once the locks have closed. Rotations aren't waited for.
+- If the easing would lead a held limb into a corner, the body first shifts calmly to a better pose.
+  Ranks below the lowest that's held let go until the locks have closed.
 - A Follower doesn't know what locks its start had. If the first frame's locked joints are all within
   0.15 radians of their keyed angles, they take them without easing. A target that the start is short
   of counts as having jumped, even if a lock was the reason.

@@ -81,7 +81,8 @@ with the elbow locked.
   its limits and a Follower's speed limit, and the other joints do what they can. Its parent still
   carries it, and a locked root still shifts. Locks may change in any frame. If a target had the joint
   bent, a Follower eases it to its keyed angles: in 0.7 s for the back in a low reach, and 2 s for the
-  knees in a crouch. For a lock that holds at once, `solve` that frame and make a new Follower.
+  knees in a crouch. To keep held limbs on their targets, that may wait, for up to 400 frames in all,
+  and lower ranks may let go meanwhile. For a lock that holds at once, `solve` that frame and make a new Follower.
 - **Bad input** throws `posing::Error`, which says what was wrong.
 
 On the sample human, a followed frame takes about 0.3 ms. While a target is out of reach it takes
@@ -211,9 +212,9 @@ fails if any of these numbers gets worse.
 | | Part of the arm | 0 | 0 | 4, by up to 22 mm | |
 | | A quarter of all joints | 0 | 0 | 2, by up to 18 cm | |
 | Locks go on and come off | The back | 0 | 0 | 0 | 190 frames |
-| | Knees, or more of one leg | 2, by up to 10 mm | 1, at 44 mm | 4, by up to 26 mm | 138 |
+| | Knees, or more of one leg | 0 | 1, at 44 mm | 4, by up to 26 mm | 138 |
 | | Part of the arm | 0 | 4, up to 13 cm | 1, by 12 mm | 149 |
-| | A quarter of all joints | 8, by up to 11 mm | 2, up to 27 cm | 1, by 5 mm | 210 |
+| | A quarter of all joints | 5, by up to 6 mm | 2, up to 27 cm | 1, by 5 mm | 301 |
 | Locked joints are keyed to move | The back | 0 | | 1, by 12 mm | |
 | | Knees, or more of one leg | 1, by 2 mm | | 0 | |
 | | Part of the arm | 0 | | 0 | |
@@ -223,9 +224,22 @@ fails if any of these numbers gets worse.
   limb was swinging around.
 - *Ended short* is behind the closest pose after at least 120 still frames, by 1 mm, or by 5 mm if
   the target is out of reach.
-- A foot slips over 1 mm only where leg joints are locked. Either their angles on the way leave no
-  pose that keeps both feet, or the hand has drawn the hips far out, and the body can't come back
-  fast enough.
+- A foot slips over 1 mm only where leg joints are locked. In the easings that were looked at, their
+  angles on the way left no pose that keeps both feet.
+
+The survey also sets locks in mid-clip over still targets, and looks at every frame of the easing.
+That never turns back, and is over within 400 frames. The table counts the clips in which a foot slips
+over 1 mm, and those in which the higher-ranked hand is over 2 cm off a target that stays in reach.
+
+| What's locked | The hands | Clips | A foot slipped | The hand was lost |
+|-|-|-|-|-|
+| The back | The left on a rail, and the right anywhere in front | 200 | 0 | 1, by 10 cm |
+| The back | The right, low | 200 | 0 | 0 |
+| Both hips | The right, anywhere in front | 100 | 0 | 0 |
+| A quarter of all joints | The left on a rail, and the right anywhere in front | 100 | 3, by up to 11 mm | 3, by up to 20 cm |
+
+A rail is still lost where a pull far across the body has already wound that arm behind the back. It
+then has to let go and swing around. The 40 rails in `test/locks.sh` have 3 of those, by up to 46 cm.
 
 `test/locks.sh` plays a few with the back or the legs locked, along with locks that flicker, and one
 that's set during a fade.

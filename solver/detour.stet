@@ -6,7 +6,7 @@ import ../rig/geometry { Axis }
 import ../rig/skeleton { Pose, Skeleton }
 import ./bounds { SpeedLimit }
 import ./leash { longest_change }
-import ./marker { Aim, Marker, are_for, total_miss }
+import ./marker { Aim, Marker, are_for, are_on, total_miss }
 import ./search { thorough_restarts }
 import ./stage { Stage, Stages, markers_of, suit }
 
@@ -85,15 +85,20 @@ pub type Detour {
   // Whether a joint has to swing far from its target. Otherwise the body just shifts behind it,
   // which may turn it any way.
   pub readonly goes_around: Bool,
+  // Whether it makes way for locks that are closing, and so lasts until they have.
+  pub readonly is_route: Bool = false,
   // About how many spans the joint that moves most has to go.
   length: F64,
   least_frames: Int = fewest_frames,
   // From 0 to 1.
-  progress: F64 = 0.0,
+  pub readonly progress: F64 = 0.0,
 }
 
 pub spec fn Detour.is_for(self, skeleton: Skeleton) -> Bool {
-  skeleton.has_joints_of(@start) and skeleton.has_joints_of(@end)
+  skeleton.has_joints_of(@start)
+    and skeleton.has_joints_of(@end)
+    and are_on(@released, skeleton)
+    and are_on(@strays, skeleton)
 }
 
 pub fn Detour.new(
@@ -104,7 +109,7 @@ pub fn Detour.new(
   first_stage: Int,
 ) -> Detour {
   proved require suit(stages, skeleton) and 0 <= first_stage < stages.size
-  proved require skeleton.has_joints_of(start) and skeleton.allows(end)
+  proved require skeleton.has_joints_of(start) and skeleton.has_joints_of(end)
 
   claim result.is_for(skeleton)
 
@@ -117,6 +122,27 @@ pub fn Detour.new(
   goes_around = strays.any(marker => marker.axis is none)
   length = longest_change(skeleton, before, halfway) + longest_change(skeleton, halfway, after)
   Detour { start, end, cause: stages[first_stage], released, strays, goes_around, length }
+}
+
+// Returns a calm glide that keeps the first `count` stages, and lets go of all the rest. It's none
+// if there are no stages.
+pub fn Detour.as_route(
+  skeleton: Skeleton,
+  stages: Stages,
+  start: Pose,
+  end: Pose,
+  count: Size,
+) -> Detour? {
+  proved require suit(stages, skeleton)
+    and skeleton.has_joints_of(start)
+    and skeleton.has_joints_of(end)
+
+  claim if result is some(route) { route.is_for(skeleton) }
+
+  if stages.is_empty() { return none }
+  detour = Detour(skeleton, stages, start, end, min(count, stages.size - 1))
+  released = markers_of(stages[min(count, stages.size)..])
+  Detour { ..detour, released, strays: released, goes_around: false, is_route: true }
 }
 
 // Even with no speed limit, a detour takes this many frames.
@@ -169,6 +195,9 @@ const fewest_frames_in_a_fade = 48
 // It also lets go of its rotation, since keeping that all the way around would snap the arm about.
 pub fn Detour.soften(edit self) {
   claim identical(self, Detour { ..old self, least_frames: @least_frames, released: @released })
+  claim every skeleton: Skeleton {
+    if (old self).is_for(skeleton) { @is_for(skeleton) }
+  }
 
   if not (@goes_around and @progress == 0.0) { return }
   @least_frames = fewest_frames_in_a_fade
@@ -238,4 +267,16 @@ pub fn Detour.wishes(self, stages: Stages) -> List<Aim> {
   stages.flat_map(
     stage => stage.aims.filter(aim => @lets_go_of(stage, aim) and not @strays.has(aim.marker))
   )
+}
+
+// Returns aims that take a route's released limbs along with it. They'd be left as they were if no
+// marker needed them, and their own goals would draw the body back into the corner.
+pub fn Detour.escorts(self, rig: Skeleton, waypoint: Pose) -> List<Aim> {
+  proved require rig.has_joints_of(waypoint) and @is_for(rig)
+
+  claim are_for(result, rig)
+
+  frames = rig.frames(rig.admitted(waypoint))
+  positions = @released.filter(marker => marker.axis is none)
+  positions.map(marker => Aim { marker, goal: marker.value(rig, frames) })
 }

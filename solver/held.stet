@@ -1,7 +1,7 @@
 // The ranks whose positions are met as a lock starts to close, and so have to stay met.
 
 import ../rig/skeleton { Pose, Skeleton }
-import ./stage { Stage, suit }
+import ./stage { Stage, Stages, suit }
 
 // A marker is on its goal if it's within this many spans, which is 0.7 mm on a human.
 pub const on_goal = 6e-4
@@ -26,4 +26,13 @@ pub fn ranks_within(skeleton: Skeleton, stages: [Stage], pose: Pose, reach: F64)
 
   ranks = stages.filter(stage => not stage.is_for_rotations).map(stage => stage.rank)
   ranks.filter(rank => worst_miss(skeleton, stages, [rank], pose) <= reach)
+}
+
+// Returns the stages of these ranks, and of any that outrank one.
+pub fn down_to(stages: [Stage], ranks: [Int]) -> Stages {
+  claim every skeleton: Skeleton {
+    if suit(stages, skeleton) { suit(result, skeleton) }
+  }
+
+  stages.filter(stage => ranks.any(rank => rank <= stage.rank))
 }

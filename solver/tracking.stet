@@ -17,6 +17,7 @@ import ./locks {
 }
 import ./marker { Aim, are_for, carriers, full_effort, is_carried, only_carriers_move, total_miss }
 import ./pace { Pace, keyed_pace, lower_ranks_change_no_stride }
+import ./route { Closing, Plan, is_setting_out }
 import ./search {
   Outset, Restraint, Role, Style, Turn, doubling_keeps_order, has_hurry, keyed_habit, keyed_weight,
   search, search_afresh, thorough_restarts, turns_of,
@@ -107,6 +108,7 @@ pub fn Trail.lock(
 ) -> Skeleton {
   proved require @is_for(skeleton) and skeleton.allows(@pose) and limit.is_positive()
   proved require is_locked.size == skeleton.joints.size and skeleton.allows(keyed)
+  proved require easing.is_for(skeleton)
 
   claim result.is_locking(skeleton, is_locked) and @is_for(result) and starts_gently(result, @pose)
   claim skeleton.allows(@pose) and turns_only(is_locked, old @pose, @pose)
@@ -139,7 +141,11 @@ pub fn Trail.lock(
   if start != @pose or locks != @locks { @frames_until_rest = frames_to_rest }
   @locks = if has_lock { locks } else { [] }
 
-  if @detour.take() is some(detour) { @detour = detour.with_locks(is_locked, @pose, start) }
+  if @detour.take() is some(detour) and not detour.is_route {
+    @detour = detour.with_locks(is_locked, @pose, start)
+  }
+
+  if easing.route is some(route) { @detour = route }
   if played != @pose {
     @pace = @pace.carried(skeleton, skeleton.frames(@pose), skeleton.frames(played))
   }
@@ -449,9 +455,10 @@ fn Trail.move_on(edit self, frame: Frame, last_keyed: Pose, is_still: Bool) {
 
   // Only the solver's own corrections are eased, so the keyed animation keeps its timing.
   if edit @detour is some(detour) {
-    detour.end = frame.step(detour.end, detour.end.plus_change(last_keyed, frame.keyed))
+    end = detour.end.plus_change(last_keyed, frame.keyed)
+    detour.end = if detour.is_route { end } else { frame.step(detour.end, end) }
     @pose = frame.glide(@pose, edit detour)
-    if detour.is_over() { @detour = none }
+    if detour.is_over() and not detour.is_route { @detour = none }
   } else {
     previous = copy @pose
     @pose = frame.step(previous, previous.plus_change(last_keyed, frame.keyed))
@@ -776,7 +783,13 @@ fn Frame.glide(self, previous: Pose, edit detour: Detour) -> Pose {
   }
 
   lead = Habit { pose: waypoint, evenly: lead_weight }
-  @search_from(previous, stages, [lead], detour.wishes(@stages))
+  wishes = if detour.is_route {
+    detour.escorts(@skeleton, waypoint)
+  } else {
+    detour.wishes(@stages)
+  }
+
+  @search_from(previous, stages, [lead], wishes)
 }
 
 fn Frame.find_detour(self, pose: Pose, look: Look) -> Detour? {

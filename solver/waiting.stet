@@ -1,5 +1,5 @@
-// Slows a lock's easing down where it would knock a held target off. This goes by the last frame's
-// targets, so the next frame's have no say in its locked joints.
+// Slows a lock's easing down where it would knock a held target off, or has it wait for a route.
+// This goes by the last frame's targets, so the next frame's have no say in its locked joints.
 
 part of tracking
 
@@ -14,9 +14,13 @@ const held_within = 0.015
 // The shares of its usual speed that the easing is tried at.
 const hastes = [1.0, 0.5, 0.25, 0.125]
 
-// If none of them keeps the targets, it goes on at this one for as long as they're nearly kept.
+// If none of them keeps the targets, it waits while they gain this many spans a frame.
+const least_gain = 3e-6
+
+// After that it goes on at this one for as long as they're nearly kept.
 const creep = 0.25
 
+// Planning takes as long as many frames do.
 const frames_between_plans = 40
 
 type FrameCount = Int where 0 <= it <= deadline
@@ -35,6 +39,11 @@ pub type Easing {
   // The share of its usual speed.
   pub readonly haste: F64 = 1.0,
   wait: Wait = Wait {},
+  route: Detour? = none,
+}
+
+pub spec fn Easing.is_for(self, skeleton: Skeleton) -> Bool {
+  if @route is some(route) { route.is_for(skeleton) }
 }
 
 pub fn Trail.easing(
@@ -47,33 +56,70 @@ pub fn Trail.easing(
   proved require @is_for(skeleton) and skeleton.allows(@pose) and limit.is_positive()
   proved require is_locked.size == skeleton.joints.size and skeleton.allows(keyed)
 
+  claim result.is_for(skeleton)
+
   if not is_closing(@pose, @locks, @keyed else keyed, is_locked) { return Easing {} }
 
-  var wait = Wait { ..@wait, frames: min(@wait.frames + 1, deadline) }
-  frames_left = @locking(skeleton, limit, is_locked, keyed, 1.0).frames_left(is_locked, keyed)
-  if not F64(wait.frames) + caution * frames_left <= F64(deadline) { return Easing { wait } }
-
-  stages = @pace.stages.map(last => last.stage)
-  held = ranks_within(skeleton, stages, @pose, held_within)
-  if held.is_empty() { return Easing { wait } }
-
-  if wait.is_locked != is_locked and wait.frames >= wait.next_plan {
-    rig = skeleton.locked_at(is_locked, keyed)
-    ranks =
-      ranks_within(skeleton, stages, search_afresh(rig, stages, keyed, thorough_restarts), on_goal)
-    wait = Wait { ..wait, is_locked, ranks, next_plan: wait.frames + frames_between_plans }
+  var easing = Easing {
+    wait: Wait { ..@wait, frames: min(@wait.frames + 1, deadline) },
+    route: if @detour is some(detour) and detour.is_route { detour } else { none },
   }
 
-  ranks = held.filter(rank => wait.ranks.has(rank))
+  frames_left = @locking(skeleton, limit, is_locked, keyed, 1.0).frames_left(is_locked, keyed)
+  has_time = F64(easing.wait.frames) + caution * frames_left <= F64(deadline)
+  stages = @pace.stages.map(last => last.stage)
+  held = ranks_within(skeleton, stages, @pose, held_within)
+  if not has_time or held.is_empty() { return easing }
+
+  closing = Closing(skeleton, is_locked, @pose, keyed, stages, frames_left)
+  if easing.wait.is_locked != is_locked and easing.may_plan() {
+    easing.adopt(closing.plan(held, false, easing.wait.frames), is_locked)
+  }
+
+  ranks = held.filter(rank => easing.wait.ranks.has(rank))
+  if ranks.is_empty() { return easing }
+  if easing.route is some(route) and is_setting_out(route) {
+    return Easing { ..easing, haste: 0.0 }
+  }
+
   miss = worst_miss(skeleton, stages, ranks, @pose)
   for haste in hastes {
     locking = @locking(skeleton, limit, is_locked, keyed, haste)
     if @miss_after(locking, limit, keyed, ranks) <= max(miss, on_goal) {
-      return Easing { haste, wait }
+      return Easing { ..easing, haste }
     }
   }
 
-  Easing { haste: if miss < 2.0 * on_goal { creep } else { 1.0 }, wait }
+  // A leashed body may need a few frames to get back to a target.
+  halted = @locking(skeleton, limit, is_locked, keyed, 0.0)
+  if @miss_after(halted, limit, keyed, ranks) < miss - least_gain {
+    return Easing { ..easing, haste: 0.0 }
+  }
+
+  if not easing.is_gliding() and easing.may_plan() {
+    easing.adopt(closing.plan(held, true, easing.wait.frames), is_locked)
+  }
+
+  haste = if easing.is_gliding() { 0.0 } else if miss < 2.0 * on_goal { creep } else { 1.0 }
+  Easing { ..easing, haste }
+}
+
+fn Easing.is_gliding(self) -> Bool { @route is some(route) and not route.is_over() }
+
+fn Easing.may_plan(self) -> Bool { @wait.frames >= @wait.next_plan }
+
+// A rehearsal can be wrong, so a first plan that has no route may be made over at any time.
+fn Easing.adopt(edit self, take plan: Plan, is_locked: [Bool]) {
+  claim every skeleton: Skeleton {
+    if (old self).is_for(skeleton) and (if plan.route is some(route) { route.is_for(skeleton) }) {
+      @is_for(skeleton)
+    }
+  }
+
+  is_open = @wait.is_locked.is_empty() and plan.route is none
+  next_plan = @wait.frames + (if is_open { 0 } else { frames_between_plans })
+  @wait = Wait { frames: @wait.frames, is_locked, ranks: plan.ranks, next_plan }
+  if plan.route is some(route) { @route = route }
 }
 
 // Returns how far off the ranks would be after a frame with those locks, if no target moved.

@@ -5,7 +5,7 @@
 
 namespace locks {
 
-// A lock that's set on a bent joint has this many frames to get it to its keyed angles.
+// A lock that's set on a bent joint seldom takes over this many frames to get it to its keyed angles.
 constexpr int closing_frames = 240;
 
 struct Locked {

@@ -18,9 +18,9 @@ int main() {
       {"a drag, arm", any_locked_drag(any_arm), {}, {}, {4, 0.023}},
       {"a drag, any joints", any_locked_drag(any_joints), {}, {}, {2, 0.18}},
       {"switched, back", any_switch(any_back), {}, {}, {}, 190},
-      {"switched, legs", any_switch(any_legs), {2, 0.011}, {1, 0.045}, {4, 0.026}, 138},
+      {"switched, legs", any_switch(any_legs), {}, {1, 0.045}, {4, 0.026}, 138},
       {"switched, arm", any_switch(any_arm), {}, {4, 0.14}, {1, 0.013}, 149},
-      {"switched, any joints", any_switch(any_joints), {8, 0.012}, {2, 0.28}, {1, 0.006}, 210},
+      {"switched, any joints", any_switch(any_joints), {5, 0.007}, {2, 0.28}, {1, 0.006}, 301},
       {"keyed, back", any_keyed(any_back), {}, {}, {1, 0.013}},
       {"keyed, legs", any_keyed(any_legs), {1, 0.003}},
       {"keyed, arm", any_keyed(any_arm)},
@@ -51,10 +51,10 @@ int main() {
     std::function<Clip(std::mt19937 &)> any_clip;
     Misses feet{}, hand{};
   } late[] = {
-      {"late, back, over a rail", 200, any_late_lock(just(back), drags::anywhere, left_near)},
+      {"late, back, over a rail", 200, any_late_lock(just(back), drags::anywhere, left_near), {}, {1, 0.098}},
       {"late, back, a low hand", 200, any_late_lock(just(back), low_reach)},
       {"late, hips", 100, any_late_lock(just(hips), drags::anywhere)},
-      {"late, any joints, over a rail", 100, any_late_lock(any_joints, drags::anywhere, left_near)},
+      {"late, any joints, over a rail", 100, any_late_lock(any_joints, drags::anywhere, left_near), {3, 0.011}, {3, 0.197}},
   };
   for (const auto &kind : late) {
     Misses feet, hand;
