@@ -27,9 +27,38 @@ void a_raised_arm_is_played_as_keyed_and_keeps_a_target_there() {
   }
 }
 
+std::vector<Played> play_swings(std::function<void(Request &, const Solution &)> add_to) {
+  std::mt19937 random(1);
+  std::vector<Turn> drawn;
+  for (int index = 0; index < 300; index++) {
+    drawn.push_back(any_swing(random));
+    drawn.back().add_to = add_to;
+  }
+  return map_in_threads(drawn, [](const Turn &turn) { return play(turn); });
+}
+
+void any_swing_is_played_as_keyed_whether_it_is_locked_or_not() {
+  for (Played played : play_swings([](Request &, const Solution &) {})) CHECK(played.off_keys <= 0.001);
+  for (Played played : play_swings([](Request &request, const Solution &) { request.locks = {0}; })) {
+    CHECK(played.off_keys <= 0.001);
+  }
+}
+
+void any_swing_keeps_a_target_on_its_keyed_path_without_spinning() {
+  for (Played played : play_swings(hold_hand)) CHECK(played.shortfall <= 0.001 && played.turn <= 0.15);
+
+  auto hold_hand_turned = [](Request &request, const Solution &keyed) {
+    hold_hand(request, keyed);
+    request.targets[0].rotation = keyed.world[2].turn;
+  };
+  for (Played played : play_swings(hold_hand_turned)) CHECK(played.off_keys <= 0.001 && played.turn <= 0.15);
+}
+
 }  // namespace
 
 int main() {
   a_leaning_handstand_is_played_as_keyed();
   a_raised_arm_is_played_as_keyed_and_keeps_a_target_there();
+  any_swing_is_played_as_keyed_whether_it_is_locked_or_not();
+  any_swing_keeps_a_target_on_its_keyed_path_without_spinning();
 }

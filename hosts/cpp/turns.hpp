@@ -70,4 +70,24 @@ inline Played play(const Turn &turn) {
   return played;
 }
 
+// The arm swings 190 to 260 degrees any way, at up to 0.14 radians a frame. It leans by anything
+// from nothing to half a radian. Half of the shoulders are limited to half a turn each way, so it starts
+// from a twist that the lean won't take to that hard stop. Half of the Followers start on the way.
+inline Turn any_swing(std::mt19937 &random) {
+  double heading = between(random, -pi, pi), twist = random() % 2 * between(random, -2.5, 2.5);
+  double lean = (random() % 2 ? 0.5 : -0.5) * (random() % 8 ? std::pow(10, between(random, -3, 0)) : 0);
+  double angle = between(random, 190, 260) * human::degree;
+  int frames = std::ceil(1.5 * angle / between(random, 0.02, 0.14));
+  Vec3 axis{std::cos(heading), 0, std::sin(heading)}, across{-axis.z, 0, axis.x};
+  auto rotation_at = [=](int frame) {
+    Quat swing = times(turn_about(axis, angle * ramp(frame, 10, 10 + frames)), turn_about(across, lean));
+    return times(swing, from_rotation_vector({0, twist, 0}));
+  };
+  Turn turn = of_arm(rotation_at, random() % 3 ? scenes::speed_limit : no_limit);
+  turn.joints[0].limits = cube(random() % 2 ? pi : 2 * pi);
+  turn.frames = frames + 40;
+  turn.first_frame = random() % 2 * int(between(random, 0, frames));
+  return turn;
+}
+
 }  // namespace turns
