@@ -5,6 +5,9 @@
   a held target never makes it, and on the sample human at the scenes' limit nothing else does. But a
   far lower speed limit would, and so would a long chain that has most of a circle to turn. Rule 5 and
   the speed limit are taken to win there.
+- **Is a keyed turn "within the joint's limits" if it goes out through one limit and comes back in from
+  the other,** as a hinge of half a turn each way does from 179 degrees to -179? It's taken not to be,
+  since limits are hard stops. So the joint goes the long way back, at the speed limit.
 
 ## Rules that must always hold
 1. A bone never stretches or shrinks, at any weight.
@@ -51,6 +54,9 @@
     - A pinned foot stays within 1 mm, unless the locked angles on the way leave no pose that keeps
       both feet.
     - Any other held target that stays in reach is kept within 2 cm.
+14. A keyed turn that's within the joint's limits, and really turns no faster than the speed limit, is
+    played on time, locked or not. Its three angles change as fast as that takes. Elsewhere no angle
+    changes faster than the speed limit, even a locked joint's.
 
 ## Other rules
 - A lock is on the joint's own angles. The joint is still carried by its parent and may have a target,
@@ -110,6 +116,9 @@
 - A keyed pose that's past the limits is brought within them, and isn't refused.
 - A Follower takes a keyed angle a full turn from where it's given, if that's within the limits and
   nearer to the last frame's. So 179 degrees and then -179 is a turn of 2, where the limits allow 181.
+- A joint's angles only outrun the speed limit in a frame in which its keyed ones do, and only if no
+  target has it over 0.2 radians from its keys. As a limb swings past pointing straight backward, they
+  may then jump by a full turn, if the joint can twist and its limits allow every rotation on the way.
 - A joint that moves no target takes its keyed angles. A Follower's speed limit applies to it too.
   If its target has just faded out, it plays the keyed animation while the rest of the gap is eased
   out. That takes 30 frames, or up to 90 if the gap is over 12% of the longest chain of bones, and

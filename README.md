@@ -68,6 +68,9 @@ with the elbow locked.
   quaternions, `Skeleton::pose_from_rotations` converts them. A joint with a greater `stiffness`
   takes less of a bend. Limits are hard stops, even at a full turn, so turn a character that goes
   around and around by its `placement`.
+- **The speed limit** is on each angle, with one exception. As a limb swings past 180 degrees, its
+  angles change far faster than it turns. If it's keyed to do that, and really turns no faster than
+  the limit, it's played on time.
 - **The root can shift** within the skeleton's `travel`, which is nothing unless you give one. The
   request's `placement` puts the whole character in the world. Any unit of length will do.
 - **A target** is a position in the world for any joint, with a `rotation` if you like, as for a foot
@@ -244,6 +247,16 @@ then has to let go and swing around. The 40 rails in `test/locks.sh` have 3 of t
 `test/locks.sh` plays a few with the back or the legs locked, along with locks that flicker, and one
 that's set during a fade.
 
+## How keyed turns do
+
+`test/turns.sh` keys an arm by quaternions to swing 190 to 260 degrees, in 300 drawn ways. Every joint
+is within 1 mm of its keyed place in every frame, whether the shoulder is locked or not. A target on
+the hand's keyed place is kept within 1 mm, and no joint then really turns over 0.15 radians in a frame.
+
+A target that draws the arm off its keys has it pass 180 degrees at another time than they do, where
+the speed limit or the joint's limits can hold it back. With the hand drawn in by 4 cm, it was over 2 cm
+off in 33 of the 300, by up to 1 m. The test fails if that gets worse.
+
 ## What's proved
 
 These are about the library's Stet code. The claims are in posing.stet, with their terms in
@@ -290,7 +303,8 @@ rules.stet, and in rig/skeleton.stet. A *span* is the skeleton's longest chain o
   - It leaves out a joint that's so many spans away that the number overflows.
 - **The speed limit.** A Follower starts from the pose that it was given, brought within the limits.
   In each frame from the first, no angle and no part of the root's shift changes by more than the
-  limit.
+  limit. The one exception is a joint whose keyed angles do so in that frame, while its keys really
+  turn by no more than the limit. How far such a joint really turns is only tested.
 - **Slow targets give a slow body,** even with no speed limit. Say that a Follower started with its
   targets met, and has had the same ones since. If they and the keyed pose move at most 0.2% of a
   span in a frame (2.4 mm on a human), no joint moves over 1.2% (14.5 mm) or turns over 0.15 radians.

@@ -12,7 +12,7 @@ import ./rig/geometry {
 }
 import ./rig/problem { Problem }
 import ./rig/skeleton { Pose, Skeleton, max_length }
-import ./solver/bounds { Bounds, SpeedLimit }
+import ./solver/bounds { Bounds, SpeedLimit, Speeds }
 import ./solver/fader { Fader, Outlook }
 import ./solver/locks { Locking, holds_toward, starts_gently, turns_only }
 import ./solver/search { Outset, Turn, search_afresh, thorough_restarts, turns_of }
@@ -21,6 +21,7 @@ import ./solver/target {
 }
 import ./solver/tracking { Trail, is_stride, outset_after }
 import ./solver/weights { are_asked, asked_alone, in_play, is_asked }
+import ./solver/whirl { outruns }
 
 // What the animator wants in one frame.
 pub data Request {
@@ -131,7 +132,7 @@ export fn Follower.next(edit self, request: Request) -> Solution fails Problem {
   }
 
   claim if succeeds {
-    @limit.allows(old @trail.pose, result.pose) and identical(@trail.pose, result.pose)
+    (old self).keeps_speed_limit(request.pose, result.pose) and identical(@trail.pose, result.pose)
   }
 
   claim if succeeds {
@@ -176,7 +177,7 @@ export fn Follower.next(edit self, request: Request) -> Solution fails Problem {
 data Setup {
   // The skeleton, with its locked joints held where the frame has them.
   rig: Skeleton,
-  limit: SpeedLimit,
+  limit: Speeds,
   trail: Trail,
   asked: List<Target>,
   placement: Transform,
@@ -192,9 +193,10 @@ fn Follower.setup(self, request: Request) -> Setup {
   claim result.is_sound() and result.fader.is_for(@skeleton)
   claim @is_set_up(request, @outlook(request), result)
   claim every pose: Pose {
-    if result.rig.allows(pose) and @limit.allows(result.rig.admitted(result.trail.pose), pose) {
+    if result.rig.allows(pose)
+        and result.limit.allows(result.rig.admitted(result.trail.pose), pose) {
       @skeleton.allows(pose)
-        and @limit.allows(@trail.pose, pose)
+        and @keeps_speed_limit(request.pose, pose)
         and @plays_locks(request.locks, request.pose, pose)
     }
   }
@@ -203,21 +205,22 @@ fn Follower.setup(self, request: Request) -> Setup {
   keyed = @trail.keyed_from(@skeleton, request.pose)
   var trail = outlook.trail
   is_locked = locked_joints(@skeleton, request.locks)
-  easing = @trail.easing(@skeleton, @limit, is_locked, keyed)
-  rig = trail.lock(@skeleton, @limit, is_locked, keyed, easing)
+  limit = @trail.speeds(@skeleton, @limit, keyed)
+  easing = @trail.easing(@skeleton, limit, is_locked, keyed)
+  rig = trail.lock(@skeleton, limit, is_locked, keyed, easing)
   prove every pose: Pose {
-    if rig.allows(pose) and @limit.allows(rig.admitted(trail.pose), pose) {
-      @limit.allows(@trail.pose, pose) and @plays_locks(request.locks, request.pose, pose)
+    if rig.allows(pose) and limit.allows(rig.admitted(trail.pose), pose) {
+      @keeps_speed_limit(request.pose, pose) and @plays_locks(request.locks, request.pose, pose)
     }
   } by {
-    if rig.allows(pose) and @limit.allows(rig.admitted(trail.pose), pose) {
+    if rig.allows(pose) and limit.allows(rig.admitted(trail.pose), pose) {
       held_joints_play_their_locks(self, request, is_locked, keyed, rig, trail.pose, pose)
     }
   }
 
   Setup {
     rig,
-    limit: @limit,
+    limit,
     trail,
     asked: outlook.asked,
     placement: request.placement,

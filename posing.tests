@@ -422,6 +422,51 @@ test "any keyed turn within the limits is played as it's keyed" (seed: Int, has_
   check_keyed_turn(shoulder, Axis.all[rng.below(3)].times(0.11 * (rng.float() - 0.5)), has_target)
 }
 
+fn free_shouldered(limits: Range) -> Skeleton {
+  Skeleton([Joint { ..arm().joints[0], limits }] + arm().joints[1..], locked)
+}
+
+// The shoulder swings past pointing straight backward, by `step` radians a frame.
+fn passing_behind(skeleton: Skeleton, step: F64, frame: Int) -> Pose {
+  var rotations = List.filled(3, Quat.identity())
+  swing = Quat.from_rotation_vector(vec3(pi + step * (F64(frame) - 4.5), 0.0, 0.0))
+  rotations[0] = swing.times(Quat.from_rotation_vector(vec3(0.0, 0.0, 0.05)))
+  skeleton.pose_from_rotations(zero, rotations)
+}
+
+test "a keyed swing past half a turn keeps to the speed limit if it's really faster" {
+  skeleton = free_shouldered(cube(2.0 * pi))
+  var pose = passing_behind(skeleton, 0.11, 0), follower = Follower(skeleton, pose, gentle)
+  for frame in 1..10 {
+    next = follower.next(Request { pose: passing_behind(skeleton, 0.11, frame) }).pose
+    expect largest_turn(pose, next) <= 0.1 + 1e-9
+    pose = next
+  }
+}
+
+test "the elbow keeps to the speed limit while the shoulder's angles outrun it" {
+  skeleton = free_shouldered(cube(2.0 * pi))
+  var follower = Follower(skeleton, passing_behind(skeleton, 0.09, 0), gentle)
+  for frame in 1..10 {
+    var pose = passing_behind(skeleton, 0.09, frame)
+    pose.angles[arm_elbow].x = -2.0
+    solved = follower.next(Request { pose }).pose
+    expect skeleton.joints[0].turn_between(solved.angles[0], pose.angles[0]) < 1e-6
+    expect solved.angles[arm_elbow].x.is_near(-0.1 * F64(frame), 1e-9)
+  }
+}
+
+test "a hinge or a twist that's keyed through its limit doesn't come back in from the other" {
+  for axis in Axis.all {
+    skeleton = free_shouldered(Range { low: axis.times(-pi), high: axis.times(pi) })
+    (before, after) = (axis.times(pi - 0.01), axis.times(0.01 - pi))
+    start = Pose { shift: zero, angles: [before, zero, zero] }
+    var follower = Follower(skeleton, start, gentle)
+    solved = follower.next(Request { pose: Pose { shift: zero, angles: [after, zero, zero] } })
+    expect largest_turn(start, solved.pose) <= 0.1 + 1e-9
+  }
+}
+
 fn swinging_arm(frame: Int) -> Pose {
   swing = F64.sin(F64(frame) / 15.0)
   Pose { shift: zero, angles: [vec3(swing, swing, 0.2), vec3(-1.2 + 0.5 * swing, 0.0, 0.0), zero] }

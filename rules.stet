@@ -144,6 +144,21 @@ spec fn keeps_locks(skeleton: Skeleton, request: Request, pose: Pose) -> Bool {
     }
 }
 
+// Whether nothing changes faster than the speed limit, but the angles of a joint whose keyed ones
+// do so while it really turns no faster.
+spec fn Follower.keeps_speed_limit(self, given: Pose, pose: Pose) -> Bool {
+  require @skeleton.has_joints_of(given)
+
+  (last, last_keyed) = (@trail.pose, @trail.keyed else @trail.pose)
+  keyed = @trail.keyed_from(@skeleton, given)
+  @trail.speeds(@skeleton, @limit, keyed).allows(last, pose)
+    and is_step(last.shift, pose.shift, @limit.shift)
+    and every index, joint in @skeleton.joints {
+      is_step(last.angles[index], pose.angles[index], @limit.turn)
+        or outruns(joint, last_keyed.angles[index], keyed.angles[index], @limit)
+    }
+}
+
 // Whether each locked joint has angles that are worked out without this frame's targets, and are
 // on the way from its last ones to its keyed ones. If it was on its keys, it stays on them wherever
 // its limits and the speed limit allow.
@@ -175,8 +190,9 @@ fn Follower.held(self, locks: [Int], given: Pose) -> Skeleton {
 fn Follower.locking(self, is_locked: [Bool], keyed: Pose) -> Locking {
   proved require is_locked.size == @skeleton.joints.size and @skeleton.allows(keyed)
 
-  easing = @trail.easing(@skeleton, @limit, is_locked, keyed)
-  @trail.locking(@skeleton, @limit, is_locked, keyed, easing.haste)
+  limit = @trail.speeds(@skeleton, @limit, keyed)
+  easing = @trail.easing(@skeleton, limit, is_locked, keyed)
+  @trail.locking(@skeleton, limit, is_locked, keyed, easing.haste)
 }
 
 // Whether the setup differs from the outlook only as the locks need. Once two frames in a row have
@@ -185,7 +201,7 @@ spec fn Follower.is_set_up(self, request: Request, outlook: Outlook, setup: Setu
   require are_joints(request.locks, @skeleton), @skeleton.has_joints_of(request.pose)
 
   (before, after) = (outlook.trail, setup.trail)
-  identical(setup.limit, @limit)
+  identical(setup.limit, @trail.speeds(@skeleton, @limit, setup.keyed))
     and identical(setup.placement, request.placement)
     and identical(setup.keyed, @trail.keyed_from(@skeleton, request.pose))
     and identical(setup.asked, outlook.asked)

@@ -113,22 +113,24 @@ proof fn held_joints_play_their_locks(
 ) {
   spec skeleton = follower.skeleton
   spec trail = follower.trail
+  spec limit = trail.speeds(skeleton, follower.limit, keyed)
 
   require are_joints(request.locks, skeleton), skeleton.has_joints_of(request.pose)
   require locked_joints(skeleton, request.locks) returns _
   require identical(is_locked, locked_joints(skeleton, request.locks))
   require trail.keyed_from(skeleton, request.pose) returns _
   require identical(keyed, trail.keyed_from(skeleton, request.pose))
+  require trail.speeds(skeleton, follower.limit, keyed) returns _
   require rig.is_locking(skeleton, is_locked), turns_only(is_locked, trail.pose, played)
-  require holds_toward(rig, follower.limit, is_locked, trail.pose, trail.keyed else keyed, keyed)
+  require holds_toward(rig, limit, is_locked, trail.pose, trail.keyed else keyed, keyed)
   require if is_locked.has(true) and follower.locking(is_locked, keyed) returns locking {
     identical(rig, locking.rig)
   }
 
   require rig.admitted(played) returns _
-  require rig.allows(pose), follower.limit.allows(rig.admitted(played), pose)
+  require rig.allows(pose), limit.allows(rig.admitted(played), pose)
 
-  claim follower.limit.allows(trail.pose, pose)
+  claim follower.keeps_speed_limit(request.pose, pose)
   claim follower.plays_locks(request.locks, request.pose, pose)
 
   prove every joint, angles in pose.angles {

@@ -170,9 +170,14 @@ pub fn Joint.rotation(self, angles: Vec3) -> Quat {
   without_drift(@rest.times(Quat.from_rotation_vector(swing)).times(twist))
 }
 
+// Returns how many radians the joint really turns from one set of angles to the other.
+pub fn Joint.turn_between(self, from: Vec3, to: Vec3) -> F64 {
+  @rotation(from).inverse().times(@rotation(to)).to_rotation_vector().length()
+}
+
 // Returns the angles for a rotation from the parent's frame, which has a length of 1. Of those that
 // give it, this picks the ones nearest to the limits.
-fn Joint.angles_for(self, rotation: Quat) -> Vec3 {
+pub fn Joint.angles_for(self, rotation: Quat) -> Vec3 {
   turn = @rest.inverse().times(rotation)
   [x, y, z, real] = turn.parts
   twist = @twist_axis.times(2.0 * @twist_axis.of(Vec3 { x, y, z }).atan2(real))

@@ -50,11 +50,12 @@ pub fn FreeBody.advance(
   claim @is_for(skeleton)
 
   @before = @after
-  easing = @trail.easing(skeleton, limit, is_locked, keyed)
-  rig = @trail.lock(skeleton, limit, is_locked, keyed, easing)
+  speeds = @trail.speeds(skeleton, limit, keyed)
+  easing = @trail.easing(skeleton, speeds, is_locked, keyed)
+  rig = @trail.lock(skeleton, speeds, is_locked, keyed, easing)
   if @has_settled and @trail.is_idle_in(stages, keyed) { return }
 
-  @trail.advance(rig, limit, stages, placement, keyed)
+  @trail.advance(rig, speeds, stages, placement, keyed)
   @after = skeleton.frames(@trail.pose)
   @has_settled = longest_change(skeleton, @before, @after) < settled_move
 }

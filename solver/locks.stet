@@ -4,7 +4,7 @@
 import math { tau }
 import ../rig/geometry { Range, Vec3, is_between, is_step, zero }
 import ../rig/skeleton { Pose, Skeleton }
-import ./bounds { SpeedLimit }
+import ./bounds { Speeds }
 import ./leash { Leash, longest_change }
 
 // A joint that's bent as it's locked would snap to its keyed angles, and throw pinned feet off. So
@@ -29,7 +29,7 @@ const greatest_first_turn = 0.15
 // The easing goes at the share `haste` of its usual speed.
 pub fn Locking.new(
   skeleton: Skeleton,
-  limit: SpeedLimit,
+  limit: Speeds,
   pose: Pose,
   last_locks: [Lock],
   last_keyed: Pose?,
@@ -50,7 +50,7 @@ pub fn Locking.new(
   }
 
   before = last_keyed else keyed
-  locks = if last_keyed is none and widest_gap(is_locked, pose, keyed) <= greatest_first_turn {
+  locks = if last_keyed is none and is_as_keyed(skeleton, limit, is_locked, pose, keyed) {
     is_locked.map(is_held => if is_held { Lock.closed } else { Lock.open })
   } else {
     next_locks(pose, last_locks, before, is_locked)
@@ -72,6 +72,28 @@ pub fn Locking.new(
   }
 
   Locking { locks, played, rig: eased(skeleton, is_locked, played, keyed, goal, haste) }
+}
+
+fn is_as_keyed(
+  skeleton: Skeleton,
+  limit: Speeds,
+  is_locked: [Bool],
+  pose: Pose,
+  keyed: Pose,
+) -> Bool {
+  proved require skeleton.has_joints_of(pose) and skeleton.has_joints_of(keyed)
+  proved require is_locked.size == skeleton.joints.size
+
+  every index, joint in skeleton.joints {
+    (last, wanted) = (pose.angles[index], keyed.angles[index])
+    turn = if limit.whirl_of(index) is none {
+      (wanted - last).max_abs_component()
+    } else {
+      joint.turn_between(last, wanted)
+    }
+
+    not is_locked[index] or turn <= greatest_first_turn
+  }
 }
 
 // Returns how many frames the easing would take at this frame's speed.
@@ -103,7 +125,7 @@ pub spec fn turns_only(is_locked: [Bool], before: Pose, after: Pose) -> Bool {
 // if it was on its keys and can keep up.
 pub spec fn holds_toward(
   rig: Skeleton,
-  limit: SpeedLimit,
+  limit: Speeds,
   is_locked: [Bool],
   pose: Pose,
   last_keyed: Pose,
@@ -116,8 +138,8 @@ pub spec fn holds_toward(
     (held, wanted) = (rig.joints[joint].limits.low, keyed.angles[joint])
     if is_locked[joint] {
       is_between(held, last, wanted)
-        and is_step(last, held, limit.turn)
-        and if last == last_keyed.angles[joint] and is_step(last, wanted, limit.turn) {
+        and is_step(last, held, limit.turn_of(joint))
+        and if last == last_keyed.angles[joint] and is_step(last, wanted, limit.turn_of(joint)) {
           held == wanted
         }
     }
@@ -136,19 +158,17 @@ fn next_locks(pose: Pose, last_locks: [Lock], last_keyed: Pose, is_locked: [Bool
 }
 
 // Returns the pose that the locked joints would be turned to if none had to be eased.
-fn goal_of(
-  skeleton: Skeleton,
-  limit: SpeedLimit,
-  pose: Pose,
-  is_locked: [Bool],
-  keyed: Pose,
-) -> Pose {
+fn goal_of(skeleton: Skeleton, limit: Speeds, pose: Pose, is_locked: [Bool], keyed: Pose) -> Pose {
   proved require skeleton.allows(pose) and skeleton.allows(keyed) and limit.is_positive()
   proved require is_locked.size == skeleton.joints.size
 
   angles = List.filled_by(is_locked.size, joint => {
     (limits, last) = (skeleton.joints[joint].limits, pose.angles[joint])
-    if is_locked[joint] { toward(limits, limit, last, keyed.angles[joint]) } else { last }
+    if is_locked[joint] {
+      toward(limits, limit.turn_of(joint), last, keyed.angles[joint])
+    } else {
+      last
+    }
   })
 
   Pose { shift: pose.shift, angles }
@@ -168,15 +188,15 @@ fn with_keys_played(locks: [Lock], pose: Pose, goal: Pose, last_keyed: Pose, key
 }
 
 // Returns the angles that are as near to the keyed ones as the speed limit lets them be.
-fn toward(limits: Range, limit: SpeedLimit, last: Vec3, keyed: Vec3) -> Vec3 {
+fn toward(limits: Range, turn: F64, last: Vec3, keyed: Vec3) -> Vec3 {
   proved require limits.is_within(tau) and limits.has(last) and limits.has(keyed)
-  proved require limit.is_positive()
+  proved require turn > 0.0
 
-  claim is_between(result, last, keyed) and is_step(last, result, limit.turn)
-  claim if is_step(last, keyed, limit.turn) { result == keyed }
+  claim is_between(result, last, keyed) and is_step(last, result, turn)
+  claim if is_step(last, keyed, turn) { result == keyed }
   claim if last == keyed { identical(result, last) }
 
-  if last == keyed { last } else { limits.around(last, limit.turn).nearest(keyed) }
+  if last == keyed { last } else { limits.around(last, turn).nearest(keyed) }
 }
 
 // Adds as much of the change as leads to the goal. A key may have been set just where the joint

@@ -5,7 +5,7 @@
 import random
 import ../rig/geometry { vec3 }
 import ../rig/skeleton { Pose, Skeleton }
-import ./bounds { Bounds, SpeedLimit }
+import ./bounds { Bounds, Speeds }
 import ./detour { Detour }
 import ./freedoms { Freedoms, Habit }
 import ./held { down_to, on_goal, ranks_within, worst_miss }
@@ -22,7 +22,7 @@ const max_ends = 16
 // One step of a rehearsal stands for 8 frames of a calm body, and it has 400 frames' worth.
 const frames_per_step = 8.0
 const step_stride = 0.012 * frames_per_step
-const step_limit = SpeedLimit { turn: 0.4, shift: F64.infinity() }
+const step_limit = Speeds { turn: 0.4, shift: F64.infinity() }
 const max_steps = 50
 
 // A step closes no more than this share of the locks, or it could leap over a corner.

@@ -6,7 +6,7 @@ part proofs/search
 import random
 import ../rig/geometry { Transform }
 import ../rig/skeleton { Pose, Skeleton }
-import ./bounds { Bounds }
+import ./bounds { Bounds, Whirl, whirled }
 import ./brake { braking }
 import ./deference { Deference }
 import ./descent { Grip, Objective, descend }
@@ -48,6 +48,7 @@ pub data Restraint {
   strides: List<F64>,
   // One for each stage.
   roles: List<Role>,
+  whirls: List<Whirl?>,
 }
 
 // What a stage may do in a followed frame, because of how it and the earlier ones are moving.
@@ -80,7 +81,7 @@ pub spec fn Restraint.longest_leash(self) -> Leash {
 }
 
 // The part of a restraint that's one stage's.
-pub data Tether { leash: Leash, drag: Habit, role: Role }
+pub data Tether { leash: Leash, drag: Habit, role: Role, whirls: List<Whirl?> }
 
 spec fn Tether.longest_leash(self) -> Leash {
   if @role.may_hurry { @leash.doubled() } else { @leash }
@@ -91,7 +92,7 @@ pub data Turn { aims: List<Aim>, tether: Tether? = none }
 
 pub spec fn Turn.is_for(self, skeleton: Skeleton) -> Bool {
   are_for(@aims, skeleton)
-    and if @tether is some(Tether { leash, drag, role }) {
+    and if @tether is some(Tether { leash, drag, role, whirls: _ }) {
       leash.anchors.size == skeleton.joints.size
         and skeleton.has_joints_of(drag.pose)
         and role.is_for(skeleton)
@@ -181,6 +182,7 @@ pub fn turns_of(stages: [Stage], restraint: Restraint?) -> List<Turn> {
       leash: each.leash(index),
       drag: each.drag,
       role: each.roles[index],
+      whirls: each.whirls,
     }),
   })
 }
@@ -292,13 +294,38 @@ fn Search.reach(edit self, turn: Turn) {
 
   objective = Objective { aims: turn.aims, holds: @holds }
   nearby = descend(@skeleton, @bounds, objective, :firm, @pose)
-  restarted = @better_by_restarts(objective, nearby)
+  restarted =
+    @as_good_past_whirls(objective, turn, nearby) else @better_by_restarts(objective, nearby)
+
   best = restarted else nearby
   @pose = if turn.tether is some(tether) {
     @tethered(objective, tether, best, restarted is not none)
   } else {
     best
   }
+}
+
+// No descent would get through a whirl of angles. So this starts from their far side, and returns
+// where that leads. It returns none if no joint whirls, or if that would lose the holds.
+fn Search.past(self, whirls: [Whirl?], objective: Objective) -> Pose? {
+  proved require objective.is_for(@skeleton)
+
+  claim if result is some(pose) { @may_take(pose) }
+
+  if whirls.all(whirl => whirl is none) { return none }
+  pose = descend(@skeleton, @bounds, objective, :firm, @bounds.nearest(whirled(@pose, whirls)))
+  if are_held(@holds, @skeleton, @skeleton.frames(pose)) { pose } else { none }
+}
+
+fn Search.as_good_past_whirls(self, objective: Objective, turn: Turn, nearby: Pose) -> Pose? {
+  proved require objective.is_for(@skeleton) and @bounds.allows(nearby)
+
+  claim if result is some(pose) { @may_take(pose) }
+
+  tether = try turn.tether
+  pose = try @past(tether.whirls, objective)
+  is_as_good = @miss(objective.aims, pose) <= @miss(objective.aims, nearby) + resolution
+  if is_as_good { pose } else { none }
 }
 
 // A stage that gets within this many spans of its goals while it makes room has no need to give
@@ -554,6 +581,15 @@ fn Search.relax(edit self, style: Style, turns: [Turn]) {
     holds: @holds,
     habits: style.relaxing + habits,
     leash,
+  }
+
+  if style.restraint is some(restraint) and @past(restraint.whirls, objective) is some(pose) {
+    frames = @skeleton.frames(pose)
+    is_leashed = if leash is some(taut) { taut.allows(@skeleton, frames) } else { true }
+    if is_leashed {
+      @pose = pose
+      return
+    }
   }
 
   @pose = descend(@skeleton, @bounds, objective, :firm, @pose)

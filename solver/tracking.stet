@@ -5,7 +5,7 @@ part waiting, proofs/tracking
 import math { pi }
 import ../rig/geometry { Transform, partly_moved }
 import ../rig/skeleton { Pose, Skeleton }
-import ./bounds { Bounds, SpeedLimit }
+import ./bounds { Bounds, SpeedLimit, Speeds, whirled }
 import ./detour { Detour, Look, any_stage_gains, fewest_frames, improved_stage, is_short }
 import ./freedoms { Habit }
 import ./held { on_goal, ranks_within, worst_miss }
@@ -23,6 +23,7 @@ import ./search {
   search, search_afresh, thorough_restarts, turns_of,
 }
 import ./stage { Part, Stage, Stages, markers_of, shares_carried, suit }
+import ./whirl { speeds_after }
 
 // A joint only turns at the speed limit if a radian would gain this many spans. Otherwise a body at
 // full stretch would thrash about for the last hair's breadth.
@@ -101,7 +102,7 @@ pub fn Trail.afresh(
 pub fn Trail.lock(
   edit self,
   skeleton: Skeleton,
-  limit: SpeedLimit,
+  limit: Speeds,
   is_locked: [Bool],
   keyed: Pose,
   easing: Easing,
@@ -157,7 +158,7 @@ pub fn Trail.lock(
 pub fn Trail.locking(
   self,
   skeleton: Skeleton,
-  limit: SpeedLimit,
+  limit: Speeds,
   is_locked: [Bool],
   keyed: Pose,
   haste: F64,
@@ -313,7 +314,7 @@ pub spec fn Trail.remembers(self, stages: Stages, placement: Transform, keyed: P
 pub fn Trail.turns(
   self,
   skeleton: Skeleton,
-  limit: SpeedLimit,
+  limit: Speeds,
   stages: Stages,
   placement: Transform,
   keyed: Pose,
@@ -346,11 +347,18 @@ pub fn Trail.keyed_from(self, skeleton: Skeleton, given: Pose) -> Pose {
   Bounds.of(skeleton).nearest(Pose { shift: given.shift, angles })
 }
 
+// Returns the speed limit as it is for the next frame, whose keyed pose this is.
+pub fn Trail.speeds(self, skeleton: Skeleton, limit: SpeedLimit, keyed: Pose) -> Speeds {
+  proved require @is_for(skeleton) and skeleton.has_joints_of(keyed)
+
+  speeds_after(skeleton, limit, @pose, @keyed else @pose, keyed)
+}
+
 // Moves on by one frame.
 pub fn Trail.advance(
   edit self,
   skeleton: Skeleton,
-  limit: SpeedLimit,
+  limit: Speeds,
   stages: Stages,
   placement: Transform,
   keyed: Pose,
@@ -461,7 +469,8 @@ fn Trail.move_on(edit self, frame: Frame, last_keyed: Pose, is_still: Bool) {
     if detour.is_over() and not detour.is_route { @detour = none }
   } else {
     previous = copy @pose
-    @pose = frame.step(previous, previous.plus_change(last_keyed, frame.keyed))
+    expected = whirled(previous.plus_change(last_keyed, frame.keyed), frame.limit.whirls)
+    @pose = frame.step(previous, expected)
     due = if is_set_free {
       some(Look.at_rest)
     } else {
@@ -478,7 +487,7 @@ pub spec fn Trail.keeps_stages(
   self,
   pose: Pose,
   skeleton: Skeleton,
-  limit: SpeedLimit,
+  limit: Speeds,
   stages: Stages,
   placement: Transform,
   keyed: Pose,
@@ -563,7 +572,7 @@ fn Trail.due_look(edit self, skeleton: Skeleton, stages: Stages, previous: Pose)
 
 type Frame {
   skeleton: read Skeleton,
-  limit: SpeedLimit,
+  limit: Speeds,
   stages: read Stages,
   keyed: read Pose,
   // The keyed pose, but for what a fade has left over.
@@ -604,7 +613,7 @@ fn unlimited(strides: [F64]) -> List<F64> { strides.map(_ => F64.infinity()) }
 
 // A followed frame chooses among the poses that are one frame from the previous one. Only a lock
 // that's closing makes it start from another.
-pub fn outset_after(previous: Pose, skeleton: Skeleton, limit: SpeedLimit) -> Outset {
+pub fn outset_after(previous: Pose, skeleton: Skeleton, limit: Speeds) -> Outset {
   proved require skeleton.has_joints_of(previous) and limit.is_positive()
 
   start = skeleton.admitted(previous)
@@ -613,7 +622,7 @@ pub fn outset_after(previous: Pose, skeleton: Skeleton, limit: SpeedLimit) -> Ou
 
 fn restraint_of(
   skeleton: Skeleton,
-  limit: SpeedLimit,
+  limit: Speeds,
   previous: Pose,
   strides: [F64],
   roles: [Role],
@@ -621,7 +630,7 @@ fn restraint_of(
   proved require skeleton.has_joints_of(previous)
 
   drag = Habit { pose: copy previous, evenly: min(full_speed_leverage / limit.turn, max_drag) }
-  Restraint { drag, anchors: skeleton.frames(previous), strides, roles }
+  Restraint { drag, anchors: skeleton.frames(previous), strides, roles, whirls: limit.whirls }
 }
 
 // Whether `after` has a stage's markers where a search that stops at that stage puts them.

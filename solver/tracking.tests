@@ -19,7 +19,7 @@ fn check_slow_targets(seed: Int, size: JointCount) {
   skeleton = random_skeleton(edit rng, size)
   keyed = random_pose(edit rng, skeleton)
   fastest = [0.15, 1.0, F64.infinity()][rng.below(3)]
-  limit = SpeedLimit { turn: fastest, shift: fastest }
+  limit = Speeds { turn: fastest, shift: fastest }
 
   var frames = skeleton.frames(keyed)
   var targets = List.filled_by(1 + rng.below(3), _ => {

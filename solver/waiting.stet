@@ -49,7 +49,7 @@ pub spec fn Easing.is_for(self, skeleton: Skeleton) -> Bool {
 pub fn Trail.easing(
   self,
   skeleton: Skeleton,
-  limit: SpeedLimit,
+  limit: Speeds,
   is_locked: [Bool],
   keyed: Pose,
 ) -> Easing {
@@ -123,7 +123,7 @@ fn Easing.adopt(edit self, take plan: Plan, is_locked: [Bool]) {
 }
 
 // Returns how far off the ranks would be after a frame with those locks, if no target moved.
-fn Trail.miss_after(self, locking: Locking, limit: SpeedLimit, keyed: Pose, ranks: [Int]) -> F64 {
+fn Trail.miss_after(self, locking: Locking, limit: Speeds, keyed: Pose, ranks: [Int]) -> F64 {
   proved require @is_for(locking.rig) and limit.is_positive()
   proved require locking.rig.has_joints_of(locking.played) and locking.rig.has_joints_of(keyed)
 

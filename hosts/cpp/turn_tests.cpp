@@ -54,6 +54,16 @@ void any_swing_keeps_a_target_on_its_keyed_path_without_spinning() {
   for (Played played : play_swings(hold_hand_turned)) CHECK(played.off_keys <= 0.001 && played.turn <= 0.15);
 }
 
+// The arm then passes behind at another time than its keys do, so the speed limit may hold it back.
+void a_target_off_the_keyed_path_is_lost_no_more_often_than_readme_says() {
+  auto draw_hand_in = [](Request &request, const Solution &keyed) {
+    request.targets = {{2, mix(keyed.world[0].at, keyed.world[2].at, 0.93)}};
+  };
+  Misses lost;
+  for (Played played : play_swings(draw_hand_in)) lost.add(played.shortfall, 0.02);
+  CHECK(lost.is_within({33, 1.0}));
+}
+
 }  // namespace
 
 int main() {
@@ -61,4 +71,5 @@ int main() {
   a_raised_arm_is_played_as_keyed_and_keeps_a_target_there();
   any_swing_is_played_as_keyed_whether_it_is_locked_or_not();
   any_swing_keeps_a_target_on_its_keyed_path_without_spinning();
+  a_target_off_the_keyed_path_is_lost_no_more_often_than_readme_says();
 }

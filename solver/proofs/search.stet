@@ -21,6 +21,7 @@ proof fn a_turn_keeps_the_longest_leash(
         leash: each.leash(index),
         drag: each.drag,
         role: each.roles[index],
+        whirls: each.whirls,
       }.longest_leash().holds(skeleton, before, after)
   }
 
