@@ -140,4 +140,19 @@ proof fn held_joints_play_their_locks(
       identical(rig.admitted(played).angles[joint], trail.pose.angles[joint])
     }
   }
+
+  // A whirl only ever widens the speed limit.
+  prove every joint, last in trail.pose.angles {
+    if is_step(last, keyed.angles[joint], follower.limit.turn) {
+      is_step(last, keyed.angles[joint], limit.turn_of(joint))
+    }
+  } by {
+    a_wider_step(last, keyed.angles[joint], follower.limit.turn, limit.turn_of(joint))
+  }
+}
+
+proof fn a_wider_step(from: Vec3, to: Vec3, narrow: F64, wide: F64) {
+  claim if 0.0 < narrow <= wide and from.is_finite() and is_step(from, to, narrow) {
+    is_step(from, to, wide)
+  }
 }

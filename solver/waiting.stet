@@ -132,7 +132,11 @@ fn Trail.miss_after(self, locking: Locking, limit: Speeds, keyed: Pose, ranks: [
 
   // The last of their stages is for rotations, which can't change where a position gets to.
   count = stages.find_last_where(stage => ranks.has(stage.rank)) else return 0.0
-  restraint = restraint_of(rig, limit, played, @pace.strides(), @pace.roles(rig, keyed)[..count])
+
+  // No leash may be longer than the last, which is for relaxing.
+  all = @pace.strides()
+  strides = all.map(stride => if stride < all[count] { stride } else { all[count] })
+  restraint = restraint_of(rig, limit, played, strides, @pace.roles(rig, keyed)[..count])
   Outset { bounds, start, restarts } = outset_after(played, rig, limit)
   pose = search(rig, bounds, stages[..count], start, Style { restarts, restraint })
   worst_miss(rig, stages, ranks, pose)

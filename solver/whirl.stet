@@ -64,7 +64,7 @@ fn whirl_of(joint: Joint, limit: SpeedLimit, angles: Vec3, from: Vec3, to: Vec3)
   // What a target has added to the keys is kept as a rotation, and not as a gap in angles.
   gap = joint.rotation(from).inverse().times(joint.rotation(angles))
   carried = if angles == from { to } else { joint.angles_for(joint.rotation(to).times(gap)) }
-  if change <= limit.turn or joint.turn_between(from, angles) > greatest_gap {
+  if not (change > limit.turn and joint.turn_between(from, angles) <= greatest_gap) {
     return Whirl { angles: joint.angles_near(carried, angles) }
   }
 
