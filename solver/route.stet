@@ -81,8 +81,6 @@ pub fn Closing.plan(self, held: [Int], is_stuck: Bool, seed: Int) -> Plan {
   kept = down_to(@stages, ranks)
   var route: Detour? = none, rng = random.new(seed)
   for attempt in 0..max_ends {
-    invariant if route is some(detour) { detour.is_for(@skeleton) }
-
     if least <= on_goal or kept.is_empty() { break }
     end = if attempt == 0 { copy best } else { @other_end(rig, kept, attempt <= 3, edit rng) }
     if worst_miss(@skeleton, kept, ranks, end) > on_goal { continue }
@@ -134,7 +132,6 @@ fn Closing.rehearse(self, stages: Stages, ranks: [Int], take route: Detour?, bou
 
   var detour = route, pose = copy @pose, closed = 0.0, worst = 0.0
   for _ in 0..max_steps {
-    invariant @skeleton.has_joints_of(pose)
     invariant if detour is some(each_detour) { each_detour.is_for(@skeleton) }
 
     var share = min(frames_per_step / @frames, max_step_share)

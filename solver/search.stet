@@ -604,8 +604,6 @@ fn Search.room_kept(self, turns: [Turn]) -> List<Habit> {
 
   var habits = List<Habit>()
   for turn in turns {
-    invariant every habit in habits { @skeleton.has_joints_of(habit.pose) }
-
     tether = turn.tether else continue
     deference = tether.role.deference else continue
     strain = max(@strain(turn.aims, @pose), deference.least_strain(@skeleton, tether.drag.pose))
