@@ -306,15 +306,19 @@ fn Search.reach(edit self, turn: Turn) {
 }
 
 // No descent would get through a whirl of angles. So this starts from their far side, and returns
-// where that leads. It returns none if no joint whirls, or if that would lose the holds.
+// where that leads. It returns none if no joint whirls, or if that would break a hold or the leash.
 fn Search.past(self, whirls: [Whirl?], objective: Objective) -> Pose? {
   proved require objective.is_for(@skeleton)
 
-  claim if result is some(pose) { @may_take(pose) }
+  claim if result is some(pose) {
+    @may_take(pose) and if objective.leash is some(leash) { leash.holds(@skeleton, @pose, pose) }
+  }
 
   if whirls.all(whirl => whirl is none) { return none }
   pose = descend(@skeleton, @bounds, objective, :firm, @bounds.nearest(whirled(@pose, whirls)))
-  if are_held(@holds, @skeleton, @skeleton.frames(pose)) { pose } else { none }
+  frames = @skeleton.frames(pose)
+  if objective.leash is some(leash) and not leash.allows(@skeleton, frames) { return none }
+  if are_held(@holds, @skeleton, frames) { pose } else { none }
 }
 
 fn Search.as_good_past_whirls(self, objective: Objective, turn: Turn, nearby: Pose) -> Pose? {
@@ -583,16 +587,8 @@ fn Search.relax(edit self, style: Style, turns: [Turn]) {
     leash,
   }
 
-  if style.restraint is some(restraint) and @past(restraint.whirls, objective) is some(pose) {
-    frames = @skeleton.frames(pose)
-    is_leashed = if leash is some(taut) { taut.allows(@skeleton, frames) } else { true }
-    if is_leashed {
-      @pose = pose
-      return
-    }
-  }
-
-  @pose = descend(@skeleton, @bounds, objective, :firm, @pose)
+  whirls = style.restraint.map(restraint => restraint.whirls) else []
+  @pose = @past(whirls, objective) else descend(@skeleton, @bounds, objective, :firm, @pose)
 }
 
 // If a stage gave way, easing back to the last frame's pose would take away the room that it made.
