@@ -85,14 +85,25 @@ with the elbow locked.
   carries it, and a locked root still shifts. Locks may change in any frame. If a target had the joint
   bent, a Follower eases it to its keyed angles: in 0.7 s for the back in a low reach, and 2 s for the
   knees in a crouch. To keep held limbs on their targets, that may wait, for up to 400 frames in all,
-  and lower ranks may let go meanwhile. For a lock that holds at once, `solve` that frame and make a new Follower.
+  and lower ranks may let go meanwhile. For a lock that holds at once, `solve` that frame and make a
+  new Follower.
 - **Bad input** throws `posing::Error`, which says what was wrong.
+
+Watch out for these:
+- **In a new Follower's first frame,** a lock that has changed can jolt the body, and a locked joint can
+  lag behind fast keys. So first repeat the request of the frame that's on screen.
+- **A pin that's switched on at once** can jog another of its rank, so fade it in.
+- **A pin needs exactly the same position in every frame.** With so much as a rounding error it counts
+  as moving, and can slip as the placement moves.
+- **A head can get trapped,** as a limb can, even with no lower rank. It then leaves its target while
+  the body finds a way around.
 
 On the sample human, a followed frame takes about 0.3 ms. While a target is out of reach it takes
 about 1 ms, with 5 to 40 ms now and then to look for a better pose. `solve` takes about 2 ms, or
 15 ms with a target out of reach. With two hands or a rotation out of reach, a followed frame can
-take 5 to 15 ms. Joints that move no target cost little, but the time grows with the cube of the
-longest chain that does.
+take 5 to 15 ms. While a lock is eased in over held targets, a frame takes up to about twice as long,
+with 50 ms or so now and then to plan a way. Joints that move no target cost little, but the time
+grows with the cube of the longest chain that does.
 
 A frame with a fade takes up to about 2.5 times as long as at full weight, since a second body is
 posed to find the free pose. It can take more where the fade leads through poses that are slower in
@@ -107,8 +118,10 @@ knees and other joints a little off their limits, and leashes every joint to whe
 that a slow target gives a slow body. While a higher rank moves, lower ones give up some reach to
 leave its joints room. Weights are turned into plain targets before any of that, by
 solver/weights.stet and solver/fader.stet. A lock closes a joint's limits in on one set of angles,
-which solver/locks.stet chooses in a clip. Start reading at posing.stet, and then solver/search.stet.
-NOTES.md has the finer rules.
+which solver/locks.stet chooses in a clip. solver/waiting.stet slows that down for a held target, and
+solver/route.stet rehearses it, to shift the body first if a limb would be cornered. solver/whirl.stet
+widens the speed limit for keyed angles that outrun their joint. Start reading at posing.stet, and
+then solver/search.stet. NOTES.md has the finer rules.
 
 ## How slow drags do
 
@@ -284,7 +297,7 @@ rules.stet, and in rig/skeleton.stet. A *span* is the skeleton's longest chain o
 - **No target bends a locked joint.**
   - From `solve`, it has its keyed angles, brought within its limits.
   - From `next`, each of its angles is between its last and its keyed value, and the frame's targets
-    have no say in where.
+    have no say in where. The last frame's may have slowed its easing.
   - From a Follower's second frame on, a locked joint that was on its keys stays on them, so long as
     they're within its limits, the speed limit and half a turn of the last.
   - With no locks in a frame or the one before it, locks change nothing that `next` sets out from.
@@ -293,13 +306,16 @@ rules.stet, and in rig/skeleton.stet. A *span* is the skeleton's longest chain o
   and the same locks. So are the axes of a target that has a rotation, to 0.0001. The proof stops at
   these:
   - `next` is compared with a search from the same last frame, and not with a whole other clip. So
-    it isn't proved that a pinned foot or a held hand stays on its target. A lower rank can cost a
-    held hand 20 cm while a lock is eased in (REVIEWS.md).
+    it isn't proved that a pinned foot or a held hand stays on its target. The tables above say how
+    often one doesn't.
   - For a fading target, it only covers getting to the place that the target asks for. A lower rank
-    can move that place: through the free pose, or by fading in on the same joint (REVIEWS.md).
+    can move that place: through the free pose, or by fading in on the same joint while this one's
+    share is falling.
   - While a Follower leads a trapped limb to a better pose, it only covers the ranks above that
     limb's. If the limb has to swing around, they're compared with a search that has no leash
     either.
+  - From when the body starts to shift for a lock until that lock has closed, it only covers the ranks
+    above those that let go. If none does, it leaves out the lowest.
   - It leaves out a joint that's so many spans away that the number overflows.
 - **The speed limit.** A Follower starts from the pose that it was given, brought within the limits.
   In each frame from the first, no angle and no part of the root's shift changes by more than the
@@ -317,7 +333,7 @@ rules.stet, and in rig/skeleton.stet. A *span* is the skeleton's longest chain o
   - Locks may be set and taken off from the second frame on, so long as the locked joints' keys are
     still. Their easing is within the bounds.
   - It's only tested once a clip has had a jump, a fade, a locked joint whose keys move, or a lock in
-    its first frame. A lock that changes in that first frame can jolt the body (REVIEWS.md).
+    its first frame. A lock that changes in that first frame can jolt the body.
   - It says nothing while a trapped limb swings around. When a limb does that is only tested.
   - While a joint that moves no target is being turned to its keyed angles, it only covers the
     joints on the way from the root to a target.
@@ -348,15 +364,17 @@ A search that never moved would keep the rules on ranks and speed, so the first 
   code, so the C++ tests work it all out again with their own.
 - A target in the world is turned into the right goal in the character's frame. The proof of a slow
   body measures a target's speed by that goal.
-- A Follower plays the keyed animation on time, and settles back to it whatever the stiffnesses.
+- A Follower plays the keyed animation on time, even past 180 degrees, and settles back to it whatever
+  the stiffnesses.
 - No elbow flips, and motion is smooth well within the speed limit. So it is while a lower rank gives
   way and goes back.
 - What a fading share asks for, and that fades are smooth and on time, as far as the section above
   says. So is that a share of 0 gives the very same poses as leaving it out.
-- A joint that's being eased does get to its keyed angles, and one that the speed limit left behind
-  catches up. Locked joints take their keys in a Follower's first frame if all are within 0.15 radians
-  of them, and are otherwise eased there. A fade's free pose has the same locks. The order of the locks
-  doesn't matter, and a refusal names the right one.
+- A joint that's being eased gets to its keyed angles within 400 frames, and held targets are kept
+  meanwhile, as far as the section above says. One that the speed limit left behind catches up. Locked
+  joints take their keys in a Follower's first frame if all are within 0.15 radians of them, and are
+  otherwise eased there. A fade's free pose has the same locks. The order of the locks doesn't matter,
+  and a refusal names the right one.
 - A trapped limb finds its way out. Of 500 wild drags, 7 ended over 1 cm farther off than `solve`
   does, by up to 11 cm. All 7 ended far across the body, over a meter to the other side.
 - The C++ wrapper, include/posing.hpp. It refuses a twist axis that's none of the three, which would

@@ -15,7 +15,7 @@ rank 2. Frame 0 is posed alone, and the clip follows at the scenes' speed limit 
 otherwise. Every motion has the scenes' easing.
 
 ### Bugs
-None has been fixed.
+All three have since been fixed. The commits tell of each.
 1. **A lower-ranked hand keeps its target while a ducking head loses its own by 34 cm.** There are no
    locks or fades.
    - Input: the head's target has rank 1, and goes from (0, 1.64, 0) to (0.01, 1.17, 0.04) over frames
@@ -55,7 +55,7 @@ None has been fixed.
      none with no travel, which is how the survey plays them.
 
 ### For the owner to decide
-NOTES.md or README.md names each of these gaps.
+The owner has since decided that these stay, and README.md warns of them.
 - **Planting one foot can move the other,** since equal ranks share a shortfall. With the right hand at
   (-0.11, 0.57, 0.27) and rank 0, pin just the left foot, and add the right one's pin from frame 61.
   The left foot is up to 15 mm off, for 2 frames. It slipped in 12 of 40 such clips.
@@ -76,7 +76,7 @@ rank 2. Frame 0 is posed alone, and the clip follows at the scenes' speed limit 
 otherwise. The back is the pelvis, the waist and the chest. The handle is at (-0.2, 1.05, 0.6).
 
 ### Bugs
-Neither has been fixed.
+Both have since been fixed. The commits tell of each.
 1. **A lower rank takes a hand off its rail when the back is locked in the middle of a clip.**
    - Input: the left hand's target is still, at (0.28, 1.3, -0.08), with rank 1. The right hand's is
      still, at (0.66, 0.09, 1.15), with rank 0. The back is locked from frame 31 to the end, at 400.
@@ -99,7 +99,8 @@ Neither has been fixed.
      It's the same with no speed limit.
 
 ### For the owner to decide
-NOTES.md or README.md names each of these gaps.
+The owner has since decided these. The first two stay, and README.md warns of them. NOTES.md has the
+rules for the others.
 - **Changing a lock in a Follower's first frame jolts the body.** A tool makes a new Follower after
   each scrub or undo, so this can happen anywhere in a clip. The right hand's target is still, and
   there's no speed limit. Made one frame later, neither change moves a joint over 13 mm in a frame.
