@@ -199,7 +199,7 @@ any of these numbers gets worse.
 | The same, anywhere in front | 0 | 26, by up to 97 cm | 1, by 42 cm |
 | A hand on a rail, while a lower-ranked one strains | 2, up to 33 mm | 0 | 1, by 15 mm |
 | A pull anywhere in front, under a hand that holds a rail | 5, up to 12 cm | 3, by up to 4 cm | 0 |
-| A pull anywhere in front, while the placement moves | 0 | 5, by up to 12 cm | 2, by up to 37 cm |
+| A pull anywhere in front, while the placement moves | 0 | 5, by up to 12 cm | 1, by 33 cm |
 
 - *Too fast* gives a joint's longest move in a frame. It counts if that's over 15 mm, and for a fade
   that isn't slow, also over three times the speeds of the fades and the placement, added up.

@@ -24,7 +24,7 @@ int main() {
       {"overlapping, anywhere in front", any_overlap(drags::anywhere), {}, {26, 0.98}, {1, 0.43}},
       {"a rail over a strain", any_rail_over_a_strain, {2, 0.033}, {}, {1, 0.015}},
       {"a pull under a rail", any_pull_under_a_rail, {5, 0.12}, {3, 0.04}},
-      {"carried", any_carried, {}, {5, 0.124}, {2, 0.38}},
+      {"carried", any_carried, {}, {5, 0.124}, {1, 0.335}},
   };
 
   unsigned seed = 300;
