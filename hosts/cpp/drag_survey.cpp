@@ -1,4 +1,4 @@
-// Counts how many slow drags of each kind miss the numbers in NOTES.md. README.md has the results,
+// Counts how many slow drags of each kind miss the numbers in NOTES.md. SURVEYS.md has the results,
 // and this fails if they get any worse.
 #include "drags.hpp"
 
@@ -7,7 +7,7 @@ using namespace drags;
 int main() {
   constexpr int count = 200;
   constexpr Range at_side{side, side};
-  // README.md rounds each worst lag, so these leave room for that.
+  // SURVEYS.md rounds each worst lag, so these leave room for that.
   const struct {
     const char *name;
     std::vector<Range> regions;

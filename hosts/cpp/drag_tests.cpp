@@ -49,7 +49,7 @@ void the_body_shifts_calmly_to_a_better_stance() {
       &Outcome::is_good_between_stances);
 }
 
-// README.md says that about one in five lags by over 2 cm.
+// SURVEYS.md says that about one in five lags by over 2 cm.
 void any_drag_far_along_the_floor_is_calm_and_most_keep_up() {
   auto outcomes = check_all(random_drags(32, {far_floor}), &Outcome::is_good_between_stances);
   CHECK(std::count_if(outcomes.begin(), outcomes.end(), std::mem_fn(&Outcome::keeps_up)) >= 26);

@@ -1,4 +1,4 @@
-// Counts how many fades of each kind miss the numbers in NOTES.md. README.md has the results, and
+// Counts how many fades of each kind miss the numbers in NOTES.md. SURVEYS.md has the results, and
 // this fails if they get any worse.
 #include "drawn_fades.hpp"
 

@@ -233,7 +233,7 @@ void a_foot_is_freed_to_roll_and_keeps_its_place(SpeedLimit limit) {
   CHECK(std::abs(roll_in(90) - 0.6) <= 0.03 && roll_in(110) <= 0.005);
 }
 
-// slow/fade_survey.sh plays many more, and README.md says which kinds have some that miss.
+// slow/fade_survey.sh plays many more, and SURVEYS.md says which kinds have some that miss.
 void drawn_fades_are_smooth_and_on_time() {
   for (const std::vector<Faults> &all :
        {faults_in_all(8, any_slow(drags::low)), faults_in_all(4, any_slow(drags::high, {crouch})),

@@ -1,4 +1,4 @@
-// Counts how many clips with locks miss the numbers in NOTES.md. README.md has the results, and this
+// Counts how many clips with locks miss the numbers in NOTES.md. SURVEYS.md has the results, and this
 // fails if they get any worse.
 #include "drawn_locks.hpp"
 

@@ -233,7 +233,7 @@ void drawn_locks_hold() {
   }
 }
 
-// slow/lock_survey.sh plays many more, and README.md says how many of those miss.
+// slow/lock_survey.sh plays many more, and SURVEYS.md says how many of those miss.
 void drawn_locks_keep_held_limbs_on_their_targets() {
   for (const std::vector<Clip> &drawn :
        {draw(40, any_late_lock(just(back), low_reach)), draw(16, any_late_lock(just(hips), drags::anywhere))}) {
