@@ -6,7 +6,7 @@ scripts in slow/ take several minutes each, so run them by hand after a change t
 
 ## How slow drags do
 
-`slow/survey.sh` drags the sample human's hand from its side at 2 mm a frame or less, with the feet
+`slow/drag_survey.sh` drags the sample human's hand from its side at 2 mm a frame or less, with the feet
 pinned, at three speed limits. Of its 1,200 drags, none moves a joint over 15 mm in a frame. After
 120 still frames, every one is within 1 mm of its target, or at full stretch, within 5 mm of the
 closest pose's shortfall. But on the way, some lag over 2 cm behind the closest pose:

@@ -1,8 +1,3 @@
 #!/bin/sh
-# Plays 5,000 clips, which takes several minutes. It runs in the package's folder.
-set -eu
-
-stet build --lib c posing.stet -o dist/clip_survey_lib
-c++ -std=c++17 -O2 -Wall -Wextra -Werror -Iinclude -Idist/clip_survey_lib hosts/cpp/clip_survey.cpp \
-  dist/clip_survey_lib/libposing.a -pthread -o dist/clip_survey
-dist/clip_survey
+# Plays 5,000 clips with ranks and pins, which takes several minutes.
+exec hosts/cpp/run.sh hosts/cpp/clip_survey.cpp
