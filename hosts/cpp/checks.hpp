@@ -5,7 +5,6 @@
 #include <cmath>
 #include <cstdio>
 #include <cstdlib>
-#include <random>
 
 #include "posing.hpp"
 
@@ -63,12 +62,6 @@ inline Quat rotation_of(const Joint &joint, Vec3 angles) {
 inline bool is_within(Vec3 v, Range range) {
   auto [low, high] = range;
   return low.x <= v.x && v.x <= high.x && low.y <= v.y && v.y <= high.y && low.z <= v.z && v.z <= high.z;
-}
-
-inline Vec3 random_within(std::mt19937 &random, Range range) {
-  auto between = [&](double low, double high) { return low + (high - low) * (random() / 0x1p32); };
-  auto [low, high] = range;
-  return {between(low.x, high.x), between(low.y, high.y), between(low.z, high.z)};
 }
 
 // Checks what holds of every solution, whatever was asked for.

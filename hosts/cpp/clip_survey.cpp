@@ -1,13 +1,13 @@
 // Counts how many clips of each kind miss the numbers in NOTES.md. SURVEYS.md has the results, and
 // this fails if they get any worse.
-#include "clips.hpp"
+#include "ranks.hpp"
 
-using namespace clips;
+using namespace ranks;
 
 namespace {
 
 Clip any_carrying_with_no_travel(std::mt19937 &random) {
-  Clip clip = any_carrying(drags::anywhere)(random);
+  Clip clip = any_carrying(places::anywhere)(random);
   clip.travel = {};
   return clip;
 }
@@ -22,16 +22,16 @@ int main() {
     std::function<Clip(std::mt19937 &)> any_clip;
     Misses feet, hand, last_gap;
   } kinds[] = {
-      {"carried, pulled in front", 300, any_carrying(drags::anywhere), {}, {}, {1, 0.026}},
-      {"carried, pulled all around", 300, any_carrying(all_around), {}, {}, {1, 0.096}},
-      {"carried deep, pulled high and far", 200, any_carrying(high_and_far, 0.15), {}, {}, {4, 0.104}},
+      {"carried, pulled in front", 300, any_carrying(places::anywhere), {}, {}, {1, 0.026}},
+      {"carried, pulled all around", 300, any_carrying(places::all_around), {}, {}, {1, 0.096}},
+      {"carried deep, pulled high and far", 200, any_carrying(places::high_and_far, 0.15), {}, {}, {4, 0.104}},
       {"carried with no travel", 100, any_carrying_with_no_travel, {}, {}, {}},
-      {"a rail, pulled across", 200, any_sliding(across, by_left_hip, left_front), {}, {}, {}},
-      {"any rail, pulled all around", 200, any_sliding(all_around, left_near, left_easy), {}, {2, 0.84}, {6, 0.82}},
-      {"wild, in reach", 100, any_wild(left_easy, 240), {}, {}, {7, 0.59}},
-      {"wild, out of reach", 100, any_wild(left_far, 360), {}, {1, 0.62}, {10, 0.19}},
-      {"a duck, over a hand in easy reach", 200, any_duck(drags::easy), {}, {}, {}},
-      {"a duck, over a hand anywhere in front", 100, any_duck(drags::anywhere), {}, {}, {3, 0.073}},
+      {"a rail, pulled across", 200, any_sliding(places::across, places::by_left_hip, places::left_front), {}, {}, {}},
+      {"any rail, pulled all around", 200, any_sliding(places::all_around, places::left_near, places::left_easy), {}, {2, 0.84}, {6, 0.82}},
+      {"wild, in reach", 100, any_wild(places::left_easy, 240), {}, {}, {7, 0.59}},
+      {"wild, out of reach", 100, any_wild(places::left_far, 360), {}, {1, 0.62}, {10, 0.19}},
+      {"a duck, over a hand in easy reach", 200, any_duck(places::easy), {}, {}, {}},
+      {"a duck, over a hand anywhere in front", 100, any_duck(places::anywhere), {}, {}, {3, 0.073}},
       {"another joint, over a hand in easy reach", 200, any_other_joint, {}, {1, 0.134}, {}},
   };
 
@@ -41,7 +41,7 @@ int main() {
     Misses feet, hand, last_gap;
     for (Cost cost : map_in_threads(draw(kind.count, kind.any_clip, seed++), cost_in)) {
       feet.add(cost.foot_slip, max_foot_slip);
-      hand.add(cost.hand_loss, max_hand_loss);
+      hand.add(cost.hand_loss, max_loss);
       last_gap.add(cost.last_gap, max_last_gap);
     }
     std::printf("%s: of %d, %d slip a foot (worst %.1f mm), %d cost a higher rank (%.1f), and %d end short (%.1f)\n",

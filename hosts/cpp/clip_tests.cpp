@@ -1,7 +1,7 @@
 // Tests that pins and higher ranks hold over whole clips.
-#include "clips.hpp"
+#include "ranks.hpp"
 
-using namespace clips;
+using namespace ranks;
 
 namespace {
 
@@ -43,9 +43,9 @@ void the_body_only_hurries_where_a_pin_needs_it() {
   std::vector<Solution> once_bent(fixed.begin() + 4, fixed.end());
   CHECK(foot_slip(shifting) <= max_foot_slip && foot_slip(fixed) <= max_foot_slip);
   for (int joint = 0; joint <= human::right_toe; joint++) {
-    CHECK(longest_move(shifting, joint) <= drags::max_move + 0.002);
-    CHECK(longest_move(fixed, joint) <= 2 * drags::max_move + 0.002);
-    CHECK(longest_move(once_bent, joint) <= drags::max_move + 0.002);
+    CHECK(longest_move(shifting, joint) <= max_move + 0.002);
+    CHECK(longest_move(fixed, joint) <= 2 * max_move + 0.002);
+    CHECK(longest_move(once_bent, joint) <= max_move + 0.002);
   }
 }
 
@@ -71,7 +71,7 @@ void a_lower_ranked_hand_does_not_corner_one_on_a_rail() {
   };
   for (const auto &[pull, last_shortfall] : cases) {
     std::vector<Solution> solutions = play(sliding(pull, rail, 120));
-    CHECK(foot_slip(solutions) <= max_foot_slip && worst_shortfall(solutions, 2) <= max_hand_loss);
+    CHECK(foot_slip(solutions) <= max_foot_slip && worst_shortfall(solutions, 2) <= max_loss);
     CHECK(solutions.back().shortfalls[2].distance <= 0.001);
     CHECK(solutions.back().shortfalls[3].distance <= last_shortfall);
   }
@@ -90,28 +90,28 @@ void a_lower_ranked_hand_does_not_corner_a_head_that_ducks() {
 void check_ranks_hold(const std::vector<Clip> &drawn) {
   for (Cost cost : map_in_threads(drawn, cost_in)) {
     CHECK(cost.foot_slip <= max_foot_slip);
-    CHECK(cost.hand_loss <= max_hand_loss);
+    CHECK(cost.hand_loss <= max_loss);
     CHECK(cost.last_gap <= max_last_gap);
   }
 }
 
 void feet_stay_put_whatever_the_pull_and_the_placement() {
-  check_ranks_hold(draw(40, any_carrying(high_and_far, 0.15)));
-  check_ranks_hold(draw(16, any_carrying(all_around)));
+  check_ranks_hold(draw(40, any_carrying(places::high_and_far, 0.15)));
+  check_ranks_hold(draw(16, any_carrying(places::all_around)));
 }
 
 void a_sliding_hand_keeps_its_rail_whatever_pulls_across_it() {
-  check_ranks_hold(draw(24, any_sliding(across, by_left_hip, left_front)));
+  check_ranks_hold(draw(24, any_sliding(places::across, places::by_left_hip, places::left_front)));
 }
 
 void the_higher_rank_wins_on_any_joint() {
-  check_ranks_hold(draw(24, any_duck(drags::easy)));
+  check_ranks_hold(draw(24, any_duck(places::easy)));
   check_ranks_hold(draw(12, any_other_joint));
 }
 
 void a_lower_rank_in_easy_reach_gives_up_nothing() {
   auto worst_in = [](const Clip &clip) { return worst_shortfall(play(clip), 2); };
-  for (double worst : map_in_threads(draw(16, any_carrying(drags::easy)), worst_in)) CHECK(worst <= 0.001);
+  for (double worst : map_in_threads(draw(16, any_carrying(places::easy)), worst_in)) CHECK(worst <= 0.001);
 }
 
 // With no speed limit to hide it, from when the higher rank sets off.
@@ -124,11 +124,11 @@ void check_giving_way_is_smooth(std::vector<Clip> drawn, double max_degrees, int
 }
 
 void a_lower_rank_gives_way_and_goes_back_smoothly() {
-  check_giving_way_is_smooth(draw(30, any_carrying(high_and_far, 0.15), 11), 12, 2);
-  check_giving_way_is_smooth(draw(50, any_carrying(all_around), 11), 12, 2);
+  check_giving_way_is_smooth(draw(30, any_carrying(places::high_and_far, 0.15), 11), 12, 2);
+  check_giving_way_is_smooth(draw(50, any_carrying(places::all_around), 11), 12, 2);
 
   // Here a hand may be really trapped, and swing around.
-  check_giving_way_is_smooth(draw(25, any_sliding(all_around, left_near, left_easy), 11), 20, 4);
+  check_giving_way_is_smooth(draw(25, any_sliding(places::all_around, places::left_near, places::left_easy), 11), 20, 4);
 }
 
 }  // namespace

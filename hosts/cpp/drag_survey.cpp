@@ -3,10 +3,11 @@
 #include "drags.hpp"
 
 using namespace drags;
+using namespace places;
 
 int main() {
   constexpr int count = 200;
-  constexpr Range at_side{side, side};
+  constexpr Range at_side{right_side, right_side};
   // SURVEYS.md rounds each worst lag, so these leave room for that.
   const struct {
     const char *name;

@@ -2,6 +2,7 @@
 #include "drags.hpp"
 
 using namespace drags;
+using namespace places;
 
 namespace {
 
@@ -12,11 +13,11 @@ Drag in_frames(Vec3 from, Vec3 to, int frames, SpeedLimit limit = scenes::speed_
 void things_are_picked_up_from_the_floor() {
   Vec3 floor{-0.15, 0.1, 0.45};
   auto outcomes = check_all({
-      in_frames(side, floor, 600),
-      in_frames(side, floor, 2400),
-      in_frames(side, floor, 600, no_limit),
-      in_frames(side, {0.01, 0.3, 0.28}, 348),
-      in_frames(side, {0.04, 0.14, 0.41}, 444),
+      in_frames(right_side, floor, 600),
+      in_frames(right_side, floor, 2400),
+      in_frames(right_side, floor, 600, no_limit),
+      in_frames(right_side, {0.01, 0.3, 0.28}, 348),
+      in_frames(right_side, {0.04, 0.14, 0.41}, 444),
   });
   for (const Outcome &outcome : outcomes) CHECK(outcome.shortfall <= 0.001);
 }
@@ -24,9 +25,9 @@ void things_are_picked_up_from_the_floor() {
 void any_drag_to_a_low_place_is_calm() { check_all(random_drags(48, {low})); }
 
 void the_arm_runs_out_of_reach_and_comes_back() {
-  Vec3 handle{-0.2, 1.05, 0.6}, too_far{-0.35, 1.15, 1.5};
+  Vec3 too_far{-0.35, 1.15, 1.5};
   auto outcomes = check_all({
-      in_frames(side, {0.27, 1.0, 1.49}, 758),
+      in_frames(right_side, {0.27, 1.0, 1.49}, 758),
       in_frames(handle, too_far, 600),
       in_frames(too_far, handle, 600),
   });
@@ -42,9 +43,9 @@ void any_drag_to_a_high_or_far_place_and_back_is_calm() {
 void the_body_shifts_calmly_to_a_better_stance() {
   check_all(
       {
-          {{side, {-0.09, 0.07, 0.8}}, 0.002, no_limit},
-          {{side, {-0.45, 0.04, 0.93}}},
-          {{side, {0.23, 0.09, 0.96}}},
+          {{right_side, {-0.09, 0.07, 0.8}}, 0.002, no_limit},
+          {{right_side, {-0.45, 0.04, 0.93}}},
+          {{right_side, {0.23, 0.09, 0.96}}},
       },
       &Outcome::is_good_between_stances);
 }
@@ -57,9 +58,9 @@ void any_drag_far_along_the_floor_is_calm_and_most_keep_up() {
 
 void no_bone_spins_about_its_own_length() {
   check_all({
-      {{side, {0.075, 1.841, 1.075}}, 0.002, no_limit, true},
-      {{side, {-0.135, 2.012, 1.522}}, 0.002, no_limit, true},
-      {{side, {-0.6, 2.25, 0.23}}, 0.002, no_limit},
+      {{right_side, {0.075, 1.841, 1.075}}, 0.002, no_limit, true},
+      {{right_side, {-0.135, 2.012, 1.522}}, 0.002, no_limit, true},
+      {{right_side, {-0.6, 2.25, 0.23}}, 0.002, no_limit},
   });
 }
 

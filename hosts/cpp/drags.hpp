@@ -1,20 +1,11 @@
 // Drags the human's right hand slowly, with its feet pinned, and measures how it goes.
 #pragma once
 
-#include <atomic>
-#include <thread>
-
-#include "checks.hpp"
-#include "scenes.hpp"
+#include "clips.hpp"
 
 namespace drags {
 
-using namespace checks;
-
-constexpr Vec3 side{-0.28, 0.9, 0.08};
-constexpr SpeedLimit no_limit{INFINITY, INFINITY};
-constexpr int still_frames = 120;
-constexpr double max_move = 0.015, max_turn = 0.15, max_lag = 0.02;
+using namespace clips;
 
 // Far along the floor, the closest pose has the hips to the left, to the right or in a deep squat,
 // and which it is changes along the way. The hand may lag this far while the body shifts over.
@@ -70,7 +61,7 @@ inline std::vector<Vec3> path_of(const Drag &drag) {
     Vec3 from = drag.places[leg - 1], to = drag.places[leg];
     int frames = std::ceil(distance(from, to) / drag.speed - 1e-9);
     for (int frame = 1; frame <= frames; frame++) {
-      path.push_back(scenes::mix(from, to, double(frame) / frames));
+      path.push_back(mix(from, to, double(frame) / frames));
     }
   }
   return path;
@@ -113,20 +104,6 @@ inline Outcome play(const Drag &drag) {
   return outcome;
 }
 
-template <typename Item, typename Measure>
-auto map_in_threads(const std::vector<Item> &items, Measure measure) {
-  std::vector<decltype(measure(items[0]))> outcomes(items.size());
-  std::atomic<std::size_t> next = 0;
-  std::vector<std::thread> threads;
-  for (int thread = 0; thread < 4; thread++) {
-    threads.emplace_back([&] {
-      for (std::size_t index; (index = next++) < items.size();) outcomes[index] = measure(items[index]);
-    });
-  }
-  for (std::thread &thread : threads) thread.join();
-  return outcomes;
-}
-
 inline std::vector<Outcome> play_all(const std::vector<Drag> &drags) { return map_in_threads(drags, play); }
 
 // Describes each drag that goes wrong, before it fails.
@@ -140,21 +117,13 @@ inline std::vector<Outcome> check_all(const std::vector<Drag> &drags,
   return outcomes;
 }
 
-// Places in front of the character.
-constexpr Range low{{-0.6, 0.05, 0.2}, {0.4, 0.6, 0.7}};
-constexpr Range high{{-0.6, 1.4, 0.2}, {0.5, 2.4, 1.0}};
-constexpr Range far{{-0.8, 0.35, 1.1}, {0.7, 1.9, 1.7}};
-constexpr Range far_floor{{-0.6, 0.02, 0.7}, {0.6, 0.35, 1.4}};
-constexpr Range easy{{-0.5, 0.6, 0.3}, {0.2, 1.5, 0.7}};
-constexpr Range anywhere{{-0.9, 0.02, 0.15}, {0.8, 2.3, 1.7}};
-
 // Draws drags from the side through a place in each region, at several speeds and speed limits.
 inline std::vector<Drag> random_drags(int count, std::vector<Range> regions, unsigned seed = 1) {
   std::mt19937 random(seed);
   const SpeedLimit limits[] = {scenes::speed_limit, {0.5, 0.15}, no_limit};
   std::vector<Drag> drags;
   for (int index = 0; index < count; index++) {
-    Drag drag{{side}, index % 8 == 7 ? 0.0007 : 0.002, limits[index % 3]};
+    Drag drag{{places::right_side}, index % 8 == 7 ? 0.0007 : 0.002, limits[index % 3]};
     for (Range region : regions) drag.places.push_back(random_within(random, region));
     drags.push_back(drag);
   }

@@ -27,7 +27,7 @@ struct Drawn {
   Clip clip() const {
     std::vector<Fade> all = fades;
     for (const Target &other : others) all.push_back({other});
-    Clip clip = fading(all, stops.back() + drags::still_frames, limit);
+    Clip clip = fading(all, stops.back() + still_frames, limit);
     clip.request_at = [plain = clip.request_at, animate = animate](int frame) {
       Request request = plain(frame);
       animate(frame, request);
@@ -70,7 +70,7 @@ inline double max_move_in(const Drawn &drawn, const std::vector<Solution> &solut
     }
     speed += rate * worst_shortfall(solutions, 2 + index);
   }
-  return std::max(drags::max_move, max_haste * speed);
+  return std::max(max_move, max_haste * speed);
 }
 
 // Returns the most that a slow fade is farther from what it asks for than the closest pose is. That's
@@ -83,7 +83,7 @@ inline double slow_lag(const Clip &clip, const std::vector<Solution> &solutions)
     Vec3 asked = mix(solutions[0].world[target.joint].at, target.position, target.weight);
     double miss = distance(asked, solutions[frame].world[target.joint].at);
     closest_bound = std::max(closest_bound - slow_speed, 0.0);
-    if (target.weight != clip.request_at(frame - 1).targets[2].weight && miss - closest_bound > drags::max_lag) {
+    if (target.weight != clip.request_at(frame - 1).targets[2].weight && miss - closest_bound > max_lag) {
       closest_bound = distance(asked, posed_alone(request).world[target.joint].at);
       lag = std::max(lag, miss - closest_bound);
     }
@@ -102,17 +102,17 @@ inline Faults faults_in(const Drawn &drawn) {
 
   Faults faults;
   note(faults.jump, longest_move(solutions), max_move_in(drawn, solutions));
-  if (drawn.is_slow) note(faults.lag, slow_lag(clip, solutions), drags::max_lag);
+  if (drawn.is_slow) note(faults.lag, slow_lag(clip, solutions), max_lag);
   int top_rank = 0;
   for (const Fade &fade : drawn.fades) top_rank = std::max(top_rank, fade.target.rank);
   for (int frame = 1; frame <= clip.frames; frame++) {
     const Request request = clip.request_at(frame), last = clip.request_at(frame - 1);
-    bool is_rest = std::count(drawn.stops.begin(), drawn.stops.end(), frame - drags::still_frames) > 0;
+    bool is_rest = std::count(drawn.stops.begin(), drawn.stops.end(), frame - still_frames) > 0;
     for (std::size_t index = 0; index < request.targets.size(); index++) {
       if (request.targets[index].weight < 1) continue;
       double shortfall = solutions[frame].shortfalls[index].distance;
       if (index < 2 || request.targets[index].rank > top_rank) note(faults.slip, shortfall, max_foot_slip);
-      if (last.targets[index].weight < 1) note(faults.lag, behind(frame, index), drags::max_lag);
+      if (last.targets[index].weight < 1) note(faults.lag, behind(frame, index), max_lag);
       if (is_rest) {
         double gap = behind(frame, index);
         note(faults.last_gap, gap, shortfall - gap < 1e-5 ? 0.001 : max_last_gap);
@@ -132,17 +132,12 @@ inline Faults faults_in(const Drawn &drawn) {
   return faults;
 }
 
-inline SpeedLimit any_limit(std::mt19937 &random) {
-  const SpeedLimit limits[] = {scenes::speed_limit, {0.5, 0.15}, no_limit};
-  return limits[random() % 3];
-}
-
 // The right hand takes hold and lets go at 2 mm a frame.
-inline auto any_slow(Range places, std::vector<Target> others = {}) {
+inline auto any_slow(Range region, std::vector<Target> others = {}) {
   return [=](std::mt19937 &random) {
-    Target hand{human::right_hand, random_within(random, places)};
+    Target hand{human::right_hand, random_within(random, region)};
     Vec3 free = posed_alone(standing_with(others)).world[human::right_hand].at;
-    int frames = std::ceil(distance(free, hand.position) / slow_speed), fall = frames + drags::still_frames;
+    int frames = std::ceil(distance(free, hand.position) / slow_speed), fall = frames + still_frames;
     Fade fade{hand, less(steady(0, frames), steady(fall, fall + frames))};
     return Drawn{{fade}, {frames, fall + frames}, any_limit(random), true, others};
   };
@@ -169,9 +164,9 @@ inline Drawn any_quick(std::mt19937 &random, const std::vector<Target> &targets,
 }
 
 // Half are crouched, and half have a rotation that's up to 0.5 radians off about each axis.
-inline auto any_hand(Range places) {
+inline auto any_hand(Range region) {
   return [=](std::mt19937 &random) {
-    Target hand{human::right_hand, random_within(random, places)};
+    Target hand{human::right_hand, random_within(random, region)};
     if (random() % 2) {
       Quat off = from_rotation_vector(random_within(random, {{-0.5, -0.5, -0.5}, {0.5, 0.5, 0.5}}));
       hand.rotation = times(off, posed_alone(standing_with({hand})).world[human::right_hand].turn);
@@ -182,9 +177,9 @@ inline auto any_hand(Range places) {
 }
 
 // In half of these, the crouch fades too.
-inline auto any_overlap(Range places) {
+inline auto any_overlap(Range region) {
   return [=](std::mt19937 &random) {
-    Vec3 right = random_within(random, places), left = random_within(random, places);
+    Vec3 right = random_within(random, region), left = random_within(random, region);
     std::vector<Target> targets{{human::right_hand, right, int(random() % 2)},
                                 {human::left_hand, {-left.x, left.y, left.z}, int(random() % 2)}};
     if (random() % 2) targets.push_back(crouch);
@@ -193,19 +188,19 @@ inline auto any_overlap(Range places) {
 }
 
 inline Drawn any_rail_over_a_strain(std::mt19937 &random) {
-  Target rail{human::left_hand, random_within(random, left_near), 1};
-  Target strain{human::right_hand, random_within(random, drags::far)};
+  Target rail{human::left_hand, random_within(random, places::left_near), 1};
+  Target strain{human::right_hand, random_within(random, places::far)};
   return any_quick(random, {rail}, {strain});
 }
 
 inline Drawn any_pull_under_a_rail(std::mt19937 &random) {
-  Target rail{human::left_hand, random_within(random, left_near), 1};
-  Target pull{human::right_hand, random_within(random, drags::anywhere)};
+  Target rail{human::left_hand, random_within(random, places::left_near), 1};
+  Target pull{human::right_hand, random_within(random, places::anywhere)};
   return any_quick(random, {pull}, {rail});
 }
 
 inline Drawn any_carried(std::mt19937 &random) {
-  Drawn drawn = any_quick(random, {{human::right_hand, random_within(random, drags::anywhere)}});
+  Drawn drawn = any_quick(random, {{human::right_hand, random_within(random, places::anywhere)}});
   Move move{random_within(random, {{-0.15, -0.25, -0.15}, {0.15, 0, 0.15}}), between(random, -0.7, 0.7)};
   int start = between(random, 1, drawn.stops[0] - move.frames + 1);
   drawn.animate = [=](int frame, Request &request) { request.placement = move.at(frame - start); };

@@ -32,7 +32,7 @@ inline Faults faults_in(const Locked &drawn) {
   const std::vector<Solution> solutions = play(drawn.clip);
   Faults faults;
   note(faults.slip, foot_slip(solutions), max_foot_slip);
-  if (drawn.is_slow) note(faults.jump, longest_move(solutions), drags::max_move);
+  if (drawn.is_slow) note(faults.jump, longest_move(solutions), max_move);
   for (int frame = 0; frame <= drawn.clip.frames; frame++) {
     faults.closing += lock_gap(drawn.clip.request_at(frame), solutions[frame]) > 0;
   }
@@ -67,18 +67,16 @@ inline Locks any_joints(std::mt19937 &random) {
   return locks;
 }
 
-inline SpeedLimit either_limit(std::mt19937 &random) { return random() % 2 ? scenes::speed_limit : no_limit; }
-
 using AnyLocks = Locks (*)(std::mt19937 &);
 
 // The right hand is dragged from its keyed place at 2 mm a frame, with the same locks throughout.
 inline auto any_locked_drag(AnyLocks any_locks) {
   return [=](std::mt19937 &random) {
     Locks locks = any_locks(random);
-    Line line{posed_alone(standing_with({})).world[human::right_hand].at, random_within(random, drags::anywhere)};
-    int frames = std::ceil(distance(line.from, line.to) / 0.002), end = frames + drags::still_frames;
+    Line line{posed_alone(standing_with({})).world[human::right_hand].at, random_within(random, places::anywhere)};
+    int frames = std::ceil(distance(line.from, line.to) / 0.002), end = frames + still_frames;
     auto request_at = [=](int frame) {
-      return locking(locks, standing_with({{human::right_hand, mix(line.from, line.to, steady(0, frames)(frame))}}));
+      return locking(locks, standing_with({{human::right_hand, mix(line.from, line.to, steady_ramp(frame, 0, frames))}}));
     };
     return Locked{{end, request_at, either_limit(random)}, {end}};
   };
@@ -89,9 +87,9 @@ inline auto any_switch(AnyLocks any_locks) {
   return [=](std::mt19937 &random) {
     Locks locks = any_locks(random);
     bool is_crouched = random() % 2;
-    Request unlocked = standing_with({{human::right_hand, random_within(random, drags::anywhere)}});
+    Request unlocked = standing_with({{human::right_hand, random_within(random, places::anywhere)}});
     if (is_crouched) unlocked.targets.push_back(crouch);
-    const int on = 30, off = on + closing_frames + drags::still_frames, end = off + 2 * drags::still_frames;
+    const int on = 30, off = on + closing_frames + still_frames, end = off + 2 * still_frames;
     auto request_at = [=](int frame) {
       return locking(on < frame && frame <= off ? locks : Locks{}, unlocked);
     };
@@ -103,12 +101,12 @@ inline auto any_switch(AnyLocks any_locks) {
 inline auto any_keyed(AnyLocks any_locks) {
   return [=](std::mt19937 &random) {
     Locks locks = any_locks(random);
-    Target hand{human::right_hand, random_within(random, drags::anywhere)};
+    Target hand{human::right_hand, random_within(random, places::anywhere)};
     Target hips{human::pelvis, random_within(random, {{-0.1, 0.65, -0.15}, {0.1, 0.9, 0.05}}), 1,
                 from_rotation_vector(random_within(random, {{-0.2, -0.4, -0.1}, {0.6, 0.4, 0.1}}))};
     Pose to = posed_alone(standing_with({hips})).pose;
     to.angles[human::chest] = random_within(random, human::joints()[human::chest].limits);
-    int frames = between(random, 30, 120), end = 30 + frames + drags::still_frames;
+    int frames = between(random, 30, 120), end = 30 + frames + still_frames;
     auto request_at = [=](int frame) {
       Request request = locking(locks, standing_with({hand}));
       double share = ramp(frame, 30, 30 + frames);
@@ -125,9 +123,6 @@ inline std::vector<Faults> faults_in_all(int count, std::function<Locked(std::mt
   for (int index = 0; index < count; index++) drawn.push_back(any_clip(random));
   return map_in_threads(drawn, faults_in);
 }
-
-// Where a hand reaches low, so that the back is well bent.
-constexpr Range low_reach{{-0.5, 0.45, 0.2}, {0.3, 1.0, 0.6}};
 
 // The right hand's target is still, and so is a higher-ranked left hand's, if there are `rails`.
 inline auto any_late_lock(std::function<Locks(std::mt19937 &)> any_locks, Range hands, std::optional<Range> rails = {}) {

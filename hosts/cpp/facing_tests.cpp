@@ -4,13 +4,14 @@
 #include "drags.hpp"
 
 using namespace drags;
+using namespace places;
 
 namespace {
 
 void the_body_stays_calm_while_the_wrist_unwinds() {
   check_all({
-      {{side, {-0.3, 1.74, 0.21}}, 0.002, scenes::speed_limit, true},
-      {{side, {0.706, 1.465, 0.354}}, 0.002, no_limit, true},
+      {{right_side, {-0.3, 1.74, 0.21}}, 0.002, scenes::speed_limit, true},
+      {{right_side, {0.706, 1.465, 0.354}}, 0.002, no_limit, true},
   });
 }
 

@@ -12,16 +12,16 @@ int main() {
     std::function<Drawn(std::mt19937 &)> any_fade;
     Misses jumps{}, lags{}, last_gaps{};
   } kinds[] = {
-      {"slow, low", any_slow(drags::low)},
-      {"slow, high", any_slow(drags::high)},
-      {"slow, far", any_slow(drags::far)},
-      {"slow, anywhere in front", any_slow(drags::anywhere)},
-      {"slow, anywhere in front, crouched", any_slow(drags::anywhere, {crouch})},
-      {"slow, far along the floor", any_slow(drags::far_floor), {}, {18, 0.09}},
-      {"one hand, in easy reach", any_hand(drags::easy)},
-      {"one hand, anywhere in front", any_hand(drags::anywhere), {11, 0.12}, {1, 0.047}},
-      {"overlapping, in easy reach", any_overlap(drags::easy)},
-      {"overlapping, anywhere in front", any_overlap(drags::anywhere), {}, {26, 0.98}, {1, 0.43}},
+      {"slow, low", any_slow(places::low)},
+      {"slow, high", any_slow(places::high)},
+      {"slow, far", any_slow(places::far)},
+      {"slow, anywhere in front", any_slow(places::anywhere)},
+      {"slow, anywhere in front, crouched", any_slow(places::anywhere, {crouch})},
+      {"slow, far along the floor", any_slow(places::far_floor), {}, {18, 0.09}},
+      {"one hand, in easy reach", any_hand(places::easy)},
+      {"one hand, anywhere in front", any_hand(places::anywhere), {11, 0.12}, {1, 0.047}},
+      {"overlapping, in easy reach", any_overlap(places::easy)},
+      {"overlapping, anywhere in front", any_overlap(places::anywhere), {}, {26, 0.98}, {1, 0.43}},
       {"a rail over a strain", any_rail_over_a_strain, {2, 0.033}, {}, {1, 0.015}},
       {"a pull under a rail", any_pull_under_a_rail, {5, 0.12}, {3, 0.04}},
       {"carried", any_carried, {}, {5, 0.124}, {1, 0.335}},

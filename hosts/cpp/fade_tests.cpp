@@ -2,6 +2,7 @@
 #include "drawn_fades.hpp"
 
 using namespace fades;
+using places::handle;
 
 namespace {
 
@@ -236,15 +237,15 @@ void a_foot_is_freed_to_roll_and_keeps_its_place(SpeedLimit limit) {
 // slow/fade_survey.sh plays many more, and SURVEYS.md says which kinds have some that miss.
 void drawn_fades_are_smooth_and_on_time() {
   for (const std::vector<Faults> &all :
-       {faults_in_all(8, any_slow(drags::low)), faults_in_all(4, any_slow(drags::high, {crouch})),
-        faults_in_all(60, any_hand(drags::easy)), faults_in_all(60, any_overlap(drags::easy))}) {
+       {faults_in_all(8, any_slow(places::low)), faults_in_all(4, any_slow(places::high, {crouch})),
+        faults_in_all(60, any_hand(places::easy)), faults_in_all(60, any_overlap(places::easy))}) {
     for (Faults faults : all) CHECK(faults.is_none());
   }
 }
 
 void no_drawn_fade_moves_a_pin_or_leaves_a_limb_behind() {
   // In three of these, the arm starts out wound over the head, and the last has to swing around.
-  for (Faults faults : faults_in_all(40, any_hand(drags::anywhere), 307)) {
+  for (Faults faults : faults_in_all(40, any_hand(places::anywhere), 307)) {
     CHECK(faults.slip == 0 && faults.last_gap == 0 && faults.jump <= 0.13);
   }
   for (auto any_fade : {any_pull_under_a_rail, any_carried}) {
@@ -255,8 +256,8 @@ void no_drawn_fade_moves_a_pin_or_leaves_a_limb_behind() {
 // The hand's weight is steady or rises. The lower rank's never gets to 1, which would change the free pose.
 void a_lower_rank_never_draws_a_hand_that_is_not_fading_out() {
   auto any_pair = [](std::mt19937 &random) {
-    Target held{human::right_hand, random_within(random, drags::easy), 1};
-    Target lower{human::right_hand, random_within(random, drags::anywhere), 0};
+    Target held{human::right_hand, random_within(random, places::easy), 1};
+    Target lower{human::right_hand, random_within(random, places::anywhere), 0};
     if (random() % 2) {
       held.rotation = posed_alone(standing_with({held})).world[human::right_hand].turn;
       lower.rotation = from_rotation_vector(random_within(random, {{-1, -1, -1}, {1, 1, 1}}));

@@ -51,16 +51,16 @@ int main() {
     std::function<Clip(std::mt19937 &)> any_clip;
     Misses feet{}, hand{};
   } late[] = {
-      {"late, back, over a rail", 200, any_late_lock(just(back), drags::anywhere, left_near), {}, {1, 0.098}},
-      {"late, back, a low hand", 200, any_late_lock(just(back), low_reach)},
-      {"late, hips", 100, any_late_lock(just(hips), drags::anywhere)},
-      {"late, any joints, over a rail", 100, any_late_lock(any_joints, drags::anywhere, left_near), {3, 0.011}, {3, 0.197}},
+      {"late, back, over a rail", 200, any_late_lock(just(back), places::anywhere, places::left_near), {}, {1, 0.098}},
+      {"late, back, a low hand", 200, any_late_lock(just(back), places::low_reach)},
+      {"late, hips", 100, any_late_lock(just(hips), places::anywhere)},
+      {"late, any joints, over a rail", 100, any_late_lock(any_joints, places::anywhere, places::left_near), {3, 0.011}, {3, 0.197}},
   };
   for (const auto &kind : late) {
     Misses feet, hand;
     for (Knock knock : map_in_threads(draw(kind.count, kind.any_clip, seed++), knock_in)) {
       feet.add(knock.foot, max_foot_slip);
-      hand.add(knock.hand, max_hand_loss);
+      hand.add(knock.hand, max_loss);
     }
     std::printf("%s: of %d, %d slip a foot (worst %.1f mm), and %d knock a hand off (%.1f)\n", kind.name, kind.count,
                 feet.count, feet.worst * 1000, hand.count, hand.worst * 1000);

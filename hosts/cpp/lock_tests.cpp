@@ -2,8 +2,11 @@
 #include <numeric>
 
 #include "drawn_locks.hpp"
+#include "fades.hpp"
 
 using namespace locks;
+using fades::eased, fades::Fade, fades::fading, fades::less, fades::steady, fades::weighted;
+using places::handle;
 
 namespace {
 
@@ -108,7 +111,7 @@ std::vector<Solution> played_with(const Locks &locks, Clip clip) {
 void a_hand_is_dragged_with_the_back_locked(SpeedLimit limit) {
   const Vec3 keyed = posed_alone(standing_with({})).world[human::right_hand].at;
   auto request_at = [=](int frame) {
-    return standing_with({hand_at(mix(keyed, handle, steady(0, 600)(frame)))});
+    return standing_with({hand_at(mix(keyed, handle, steady_ramp(frame, 0, 600)))});
   };
   std::vector<Solution> solutions = played_with(back, {720, request_at, limit});
   CHECK(longest_move(solutions) <= 0.015 && solutions.back().shortfalls[2].distance <= 0.001);
@@ -140,7 +143,7 @@ void a_followed_free_pose_has_the_same_locks(SpeedLimit limit) {
 void feet_stay_pinned_under_a_locked_pelvis_that_bows_quickly(SpeedLimit limit) {
   auto request_at = [](int frame) {
     Request request = standing_with({});
-    request.pose.angles[human::pelvis].x = 0.7 * steady(0, 15)(frame);
+    request.pose.angles[human::pelvis].x = 0.7 * steady_ramp(frame, 0, 15);
     return request;
   };
   played_with({human::pelvis}, {30, request_at, limit});
@@ -165,7 +168,7 @@ void locks_come_and_go_calmly(const Locks &locks, const Target &target, SpeedLim
     return locking(30 < frame && frame <= 270 ? locks : Locks{}, standing_with({target}));
   };
   std::vector<Solution> solutions = play({390, request_at, limit});
-  CHECK(longest_move(solutions) <= drags::max_move && foot_slip(solutions) <= max_foot_slip);
+  CHECK(longest_move(solutions) <= max_move && foot_slip(solutions) <= max_foot_slip);
   CHECK(lock_gap(request_at(31), solutions[30]) > 0.1);  // Otherwise there was nothing to ease.
   for (int frame = 31; frame <= 270; frame++) {
     double last_gap = lock_gap(request_at(frame), solutions[frame - 1]);
@@ -181,7 +184,7 @@ void locks_come_and_go_calmly(const Locks &locks, const Target &target, SpeedLim
 std::vector<Solution> played_locking_late(const Locks &locks, const std::vector<Target> &others, SpeedLimit limit) {
   const Clip clip = locked_late(locks, others, 640, limit);
   std::vector<Solution> solutions = play(clip);
-  CHECK(foot_slip(solutions) <= max_foot_slip && longest_move(solutions) <= drags::max_move);
+  CHECK(foot_slip(solutions) <= max_foot_slip && longest_move(solutions) <= max_move);
   CHECK(closes_in_time(clip, solutions));
   return solutions;
 }
@@ -208,7 +211,7 @@ void a_back_is_locked_in_the_middle_of_a_fade(SpeedLimit limit) {
     return locking(frame > 180 ? back : Locks{}, plain(frame));
   };
   std::vector<Solution> solutions = play(clip);
-  CHECK(longest_move(solutions) <= drags::max_move && foot_slip(solutions) <= max_foot_slip);
+  CHECK(longest_move(solutions) <= max_move && foot_slip(solutions) <= max_foot_slip);
   CHECK(lock_gap(clip.request_at(300), solutions[300]) == 0);
   CHECK(gap_between(solutions.back(), solutions[0]) <= 0.03);
 }
@@ -221,7 +224,7 @@ void locks_that_flicker_move_no_pin(SpeedLimit limit) {
     };
     std::vector<Solution> solutions = play({120, request_at, limit});
     CHECK(foot_slip(solutions) <= max_foot_slip);
-    if (first > 0) CHECK(longest_move(solutions) <= drags::max_move);
+    if (first > 0) CHECK(longest_move(solutions) <= max_move);
   }
 }
 
@@ -236,16 +239,16 @@ void drawn_locks_hold() {
 // slow/lock_survey.sh plays many more, and SURVEYS.md says how many of those miss.
 void drawn_locks_keep_held_limbs_on_their_targets() {
   for (const std::vector<Clip> &drawn :
-       {draw(40, any_late_lock(just(back), low_reach)), draw(16, any_late_lock(just(hips), drags::anywhere))}) {
-    for (Knock knock : map_in_threads(drawn, knock_in)) CHECK(knock.foot <= max_foot_slip && knock.hand <= max_hand_loss);
+       {draw(40, any_late_lock(just(back), places::low_reach)), draw(16, any_late_lock(just(hips), places::anywhere))}) {
+    for (Knock knock : map_in_threads(drawn, knock_in)) CHECK(knock.foot <= max_foot_slip && knock.hand <= max_loss);
   }
 
   // In three of these, the pull has wound the left arm behind the back before the lock is set, with
   // its shoulder at its limits. No route is found out of there, and the arm has to let go.
   Misses hand;
-  for (Knock knock : map_in_threads(draw(40, any_late_lock(just(back), drags::anywhere, left_near)), knock_in)) {
+  for (Knock knock : map_in_threads(draw(40, any_late_lock(just(back), places::anywhere, places::left_near)), knock_in)) {
     CHECK(knock.foot <= max_foot_slip);
-    hand.add(knock.hand, max_hand_loss);
+    hand.add(knock.hand, max_loss);
   }
   CHECK(hand.is_within({3, 0.46}));
 }

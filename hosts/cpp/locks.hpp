@@ -1,11 +1,11 @@
 // Locks joints of the human, and measures how it goes.
 #pragma once
 
-#include "fades.hpp"
+#include "clips.hpp"
 
 namespace locks {
 
-using namespace fades;
+using namespace clips;
 
 using Locks = std::vector<int>;
 

@@ -2,18 +2,16 @@
 // the higher ranks do as well either way.
 #include <future>
 
-#include "drags.hpp"
+#include "clips.hpp"
 
-using namespace drags;
+using namespace checks;
+using namespace places;
+using namespace samples;
+using clips::max_lag;
 using scenes::mix;
 using scenes::ramp;
 
 namespace {
-
-constexpr Vec3 left_side{0.28, 0.9, 0.08};
-constexpr Range room{{-1.5, 0, -1}, {1.5, 2.3, 1.5}};
-constexpr Range left_easy{{-0.2, 0.6, 0.3}, {0.5, 1.5, 0.7}}, left_far{{-0.7, 0.35, 1.1}, {0.8, 1.9, 1.7}};
-constexpr Range left_step{{0.05, 0.07, -0.3}, {0.4, 0.5, 0.5}};
 
 // How far a lower rank may draw a target, in meters or radians.
 constexpr double max_slip = 1e-4;
@@ -91,8 +89,8 @@ Higher left_hand_goes_to(Vec3 place, double seconds) {
 
 // Most of these places are out of reach.
 Lower wild_pull(std::mt19937 &random) {
-  Vec3 first = random_within(random, room), second = random_within(random, room);
-  return [=](double time) { return mix(mix(side, first, ramp(time, 0, 1)), second, ramp(time, 1, 3)); };
+  Vec3 first = random_within(random, all_around), second = random_within(random, all_around);
+  return [=](double time) { return mix(mix(right_side, first, ramp(time, 0, 1)), second, ramp(time, 1, 3)); };
 }
 
 Vec3 behind_the_back_and_out(double time) {

@@ -34,6 +34,13 @@ inline std::vector<Target> planted_feet() {
   return {{human::left_foot, {0.1, 0.07, 0}, 2, no_turn}, {human::right_foot, {-0.1, 0.07, 0}, 2, no_turn}};
 }
 
+// The planted feet come first among its targets.
+inline Request standing_with(const std::vector<Target> &others) {
+  Request request{human::standing(), planted_feet()};
+  request.targets.insert(request.targets.end(), others.begin(), others.end());
+  return request;
+}
+
 // The right hand goes to a door handle, which then swings away, out of reach, and comes back.
 inline Request reach(double time) {
   Vec3 side{-0.28, 0.9, 0.08}, handle{-0.2, 1.05, 0.6}, too_far{-0.35, 1.15, 1.5};

@@ -1,11 +1,14 @@
 // Tests the built library from C++, on a whole character.
 #include <future>
-#include <random>
 
 #include "checks.hpp"
+#include "places.hpp"
+#include "samples.hpp"
 #include "scenes.hpp"
 
 using namespace checks;
+using samples::random_within;
+using scenes::standing_with;
 
 namespace {
 
@@ -178,9 +181,8 @@ void a_hand_that_is_led_behind_the_back_comes_around_with_the_feet_planted() {
 // Drags the hand between random places, most of them out of reach, and then holds it still.
 void a_wild_drag_ends_at_rest_and_near_the_best_pose() {
   std::mt19937 random(2);
-  Range room{{-1.5, 0, -1}, {1.5, 2.3, 1.5}};
   for (int round = 0; round < 40; round++) {
-    Vec3 from = random_within(random, room), to = random_within(random, room);
+    Vec3 from = random_within(random, places::all_around), to = random_within(random, places::all_around);
     auto frames = checked_play({"drag", 5, [&](double time) {
       Vec3 position = scenes::mix(from, to, scenes::ramp(time, 0, 2));
       return Request{human::standing(), with_feet_planted({human::right_hand, position})};
