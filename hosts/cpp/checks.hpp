@@ -64,6 +64,21 @@ inline bool is_within(Vec3 v, Range range) {
   return low.x <= v.x && v.x <= high.x && low.y <= v.y && v.y <= high.y && low.z <= v.z && v.z <= high.z;
 }
 
+struct Refusal {
+  std::string reason = "accepted";
+  posing_Problem problem{};
+};
+
+template <typename Call>
+Refusal refusal_of(Call call) {
+  try {
+    call();
+  } catch (const Error &error) {
+    return {error.what(), error.problem};
+  }
+  return {};
+}
+
 // Checks what holds of every solution, whatever was asked for.
 inline void check_solution(const std::vector<Joint> &joints, Range travel, const Request &request,
                            const Solution &solution) {

@@ -49,12 +49,6 @@ inline void describe(const Drag &drag, const Outcome &outcome) {
               outcome.least_shortfall * 1000);
 }
 
-inline Request request_for(Vec3 hand) {
-  Request request{human::standing(), scenes::planted_feet()};
-  request.targets.push_back({human::right_hand, hand, 1});
-  return request;
-}
-
 inline std::vector<Vec3> path_of(const Drag &drag) {
   std::vector<Vec3> path{drag.places[0]};
   for (std::size_t leg = 1; leg < drag.places.size(); leg++) {
@@ -72,6 +66,7 @@ inline Outcome play(const Drag &drag) {
   const std::vector<Joint> joints = human::joints();
   const Skeleton skeleton(joints, human::travel);
   const std::vector<Vec3> path = path_of(drag);
+  auto request_for = [](Vec3 hand) { return standing_with({{human::right_hand, hand, 1}}); };
   auto closest = [&](Vec3 hand) { return skeleton.solve(request_for(hand)).shortfalls[2].distance; };
 
   Outcome outcome;

@@ -26,7 +26,7 @@ void any_drag_that_keeps_its_facing_is_calm() {
 void turn_knob(Vec3 axis, SpeedLimit limit) {
   constexpr int frames = 4000;
   const Skeleton skeleton(human::joints(), human::travel);
-  Request request = request_for({-0.2, 1.05, 0.5});
+  Request request = standing_with({{human::right_hand, {-0.2, 1.05, 0.5}, 1}});
   Solution before = skeleton.solve(request);
   const Quat facing = before.world[human::right_hand].turn;
   Follower follower(skeleton, before.pose, limit);

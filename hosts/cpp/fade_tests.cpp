@@ -44,16 +44,6 @@ void a_foot_keeps_its_place_and_turns_by_both_weights() {
   }
 }
 
-template <typename Call>
-bool is_refused_for_target_2(Call call) {
-  try {
-    call();
-  } catch (const Error &error) {
-    return std::string(error.what()).rfind("target 2 ", 0) == 0;
-  }
-  return false;
-}
-
 void a_bad_weight_is_refused_and_leaves_no_trace() {
   std::vector<Target> bad{weighted({99, handle}, 0)};
   for (double weight : {-0.1, 1.5, double(INFINITY), double(NAN)}) {
@@ -66,8 +56,10 @@ void a_bad_weight_is_refused_and_leaves_no_trace() {
   Follower left_alone(skeleton, human::standing(), scenes::speed_limit);
   for (int frame = 0; frame <= 60; frame++) {
     for (const Target &target : bad) {
-      CHECK(is_refused_for_target_2([&] { skeleton.solve(standing_with({target})); }));
-      CHECK(is_refused_for_target_2([&] { pestered.next(standing_with({target})); }));
+      for (Refusal refusal : {refusal_of([&] { skeleton.solve(standing_with({target})); }),
+                              refusal_of([&] { pestered.next(standing_with({target})); })}) {
+        CHECK(refusal.reason.rfind("target 2 ", 0) == 0);
+      }
     }
     Request request = taking_handle(ramp(frame, 5, 25) - ramp(frame, 30, 50), false);
     CHECK(is_same(pestered.next(request).pose, left_alone.next(request).pose));

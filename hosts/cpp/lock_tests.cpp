@@ -77,23 +77,14 @@ void locks_are_a_set() {
   CHECK(is_same(pose_with({}), posed_alone(standing_with({hand_at(handle)})).pose));
 }
 
-template <typename Call>
-bool is_refused_for_lock_1(Call call) {
-  try {
-    call();
-  } catch (const Error &error) {
-    return std::string(error.what()) == "lock 1 is for a joint that the skeleton doesn't have" &&
-           error.problem.kind == posing_Problem_bad_lock && error.problem.bad_lock == 1;
-  }
-  return false;
-}
-
 void a_lock_for_no_joint_is_refused() {
   Follower follower(Skeleton(human::joints(), human::travel), human::standing(), scenes::speed_limit);
   for (int joint : {21, -1}) {
     Request request = locking({human::waist, joint}, standing_with({hand_at(handle)}));
-    CHECK(is_refused_for_lock_1([&] { posed_alone(request); }));
-    CHECK(is_refused_for_lock_1([&] { follower.next(request); }));
+    for (Refusal refusal : {refusal_of([&] { posed_alone(request); }), refusal_of([&] { follower.next(request); })}) {
+      CHECK(refusal.reason == "lock 1 is for a joint that the skeleton doesn't have");
+      CHECK(refusal.problem.kind == posing_Problem_bad_lock && refusal.problem.bad_lock == 1);
+    }
   }
 }
 

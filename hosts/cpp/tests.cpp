@@ -21,16 +21,6 @@ Solution checked_solve(const Request &request) {
   return solution;
 }
 
-template <typename Call>
-std::string refusal_of(Call call) {
-  try {
-    call();
-  } catch (const Error &error) {
-    return error.what();
-  }
-  return "accepted";
-}
-
 void the_character_stands_where_it_is_placed() {
   Transform placement{from_rotation_vector({0, 90 * human::degree, 0}), {5, 0, 0}};
   Solution solution = checked_solve({human::standing(), {}, placement});
@@ -43,17 +33,10 @@ void a_placed_character_reaches_a_target_in_the_world() {
   CHECK(solution.shortfalls[0].distance < 1e-6);
 }
 
-std::vector<Target> with_feet_planted(Target other) {
-  std::vector<Target> targets = scenes::planted_feet();
-  targets.push_back(other);
-  return targets;
-}
-
 void feet_stay_planted_however_absurd_the_target() {
   for (double far : {2.0, 1e3, 1e30, 1e300}) {
     for (Vec3 position : {Vec3{far, 1, 0}, {0, far, 0}, {0, -far, far}, {-far, far, -far}}) {
-      Solution solution =
-          checked_solve({human::standing(), with_feet_planted({human::right_hand, position})});
+      Solution solution = checked_solve(standing_with({{human::right_hand, position}}));
       CHECK(solution.shortfalls[0].distance < 1e-6 && solution.shortfalls[1].distance < 1e-6);
       CHECK(solution.shortfalls[0].angle < 1e-6 && solution.shortfalls[1].angle < 1e-6);
     }
@@ -166,7 +149,7 @@ void a_hand_that_is_led_behind_the_back_comes_around_with_the_feet_planted() {
   auto frames = checked_play({"behind", 5, [](double time) {
     Vec3 behind = scenes::mix({-0.4, 1.0, -0.3}, {0.5, 1.1, -0.3}, scenes::ramp(time, 0, 1));
     Vec3 position = scenes::mix(behind, {0.6, 1.2, 0.6}, scenes::ramp(time, 1, 2));
-    return Request{human::standing(), with_feet_planted({human::right_hand, position})};
+    return standing_with({{human::right_hand, position}});
   }});
 
   double worst = 0;
@@ -185,7 +168,7 @@ void a_wild_drag_ends_at_rest_and_near_the_best_pose() {
     Vec3 from = random_within(random, places::all_around), to = random_within(random, places::all_around);
     auto frames = checked_play({"drag", 5, [&](double time) {
       Vec3 position = scenes::mix(from, to, scenes::ramp(time, 0, 2));
-      return Request{human::standing(), with_feet_planted({human::right_hand, position})};
+      return standing_with({{human::right_hand, position}});
     }});
 
     for (const auto &[request, solution] : frames) {
@@ -246,7 +229,7 @@ void a_large_rig_is_posed() {
     large.push_back({extra % int(joints.size()), {0.01, 0, 0}, bendy});
   }
 
-  Request request{human::standing(), with_feet_planted({tail_tip, {0.5, 1.8, -0.8}})};
+  Request request = standing_with({{tail_tip, {0.5, 1.8, -0.8}}});
   request.pose.angles.resize(large.size());
   const Skeleton rig(large, human::travel);
   Solution solution = rig.solve(request);
@@ -282,17 +265,17 @@ void a_large_rig_is_posed() {
 }
 
 void bad_input_is_thrown_with_its_reason() {
-  CHECK(refusal_of([] { Skeleton({Joint{}, Joint{7}}); }) ==
+  CHECK(refusal_of([] { Skeleton({Joint{}, Joint{7}}); }).reason ==
         "joint 1 needs an earlier joint as its parent, unless it's the first");
-  CHECK(refusal_of([] { Skeleton({Joint{}, Joint{0, {}, {}, static_cast<Axis>(3)}}); }) ==
+  CHECK(refusal_of([] { Skeleton({Joint{}, Joint{0, {}, {}, static_cast<Axis>(3)}}); }).reason ==
         "joint 1 needs x, y or z as its twist axis");
-  CHECK(refusal_of([] { skeleton.solve({}); }) ==
+  CHECK(refusal_of([] { skeleton.solve({}); }).reason ==
         "the pose needs a finite shift, and finite angles or a rotation for each joint");
-  CHECK(refusal_of([] { Follower(skeleton, human::standing(), {0, 0}); }) ==
+  CHECK(refusal_of([] { Follower(skeleton, human::standing(), {0, 0}); }).reason ==
         "a speed limit has to be above 0");
 
   Follower follower(skeleton, human::standing(), scenes::speed_limit);
-  CHECK(refusal_of([&] { follower.next({human::standing(), {{human::head, {0, NAN, 0}}}}); }) ==
+  CHECK(refusal_of([&] { follower.next({human::standing(), {{human::head, {0, NAN, 0}}}}); }).reason ==
         "target 0 has a number that isn't finite, or a rotation of zeros");
   CHECK(follower.next(scenes::reach(0)).shortfalls[0].distance < 1e-6);
 }
