@@ -39,7 +39,7 @@ int main() {
   bool is_as_reported = true;
   for (const auto &kind : kinds) {
     Misses feet, hand, last_gap;
-    for (Cost cost : map_in_threads(draw(kind.count, kind.any_clip, seed++), cost_in)) {
+    for (Cost cost : measure_drawn(kind.count, kind.any_clip, cost_in, seed++)) {
       feet.add(cost.foot_slip, max_foot_slip);
       hand.add(cost.hand_loss, max_loss);
       last_gap.add(cost.last_gap, max_last_gap);
@@ -62,7 +62,7 @@ int main() {
   };
   for (const auto &kind : sinks) {
     Misses feet;
-    for (double slip : map_in_threads(draw(1000, kind.any_clip, 208), slip_in)) feet.add(slip, max_foot_slip);
+    for (double slip : measure_drawn(1000, kind.any_clip, slip_in, 208)) feet.add(slip, max_foot_slip);
     std::printf("sunk with %s: of 1000, %d slip a foot (worst %.1f mm)\n", kind.name, feet.count, feet.worst * 1000);
     is_as_reported &= feet.is_within(kind.feet);
   }

@@ -16,7 +16,7 @@ void straight_legs_bend_in_time_as_the_placement_sinks() {
 void feet_stay_put_however_the_placement_sinks() {
   auto slip_in = [](const Clip &clip) { return foot_slip(play(clip)); };
   for (auto any_clip : {any_sinking, any_sinking_with_travel, any_sinking_with_any_travel}) {
-    for (double slip : map_in_threads(draw(100, any_clip), slip_in)) CHECK(slip <= max_foot_slip);
+    for (double slip : measure_drawn(100, any_clip, slip_in)) CHECK(slip <= max_foot_slip);
   }
 }
 
@@ -111,7 +111,7 @@ void the_higher_rank_wins_on_any_joint() {
 
 void a_lower_rank_in_easy_reach_gives_up_nothing() {
   auto worst_in = [](const Clip &clip) { return worst_shortfall(play(clip), 2); };
-  for (double worst : map_in_threads(draw(16, any_carrying(places::easy)), worst_in)) CHECK(worst <= 0.001);
+  for (double worst : measure_drawn(16, any_carrying(places::easy), worst_in)) CHECK(worst <= 0.001);
 }
 
 // With no speed limit to hide it, from when the higher rank sets off.

@@ -2,6 +2,7 @@
 #pragma once
 
 #include "fades.hpp"
+#include "faults.hpp"
 
 namespace fades {
 
@@ -36,22 +37,6 @@ struct Drawn {
     return clip;
   }
 };
-
-// Each is 0 unless it's over its bound.
-struct Faults {
-  double slip = 0;  // Of a full target that outranks every fade, from its pin.
-  double jump = 0;  // Of any joint in one frame.
-  // Behind the closest pose as a weight reaches 1, and all along in a slow fade.
-  double lag = 0;
-  // After 120 still frames: behind the closest pose, or once all has faded out, from the free one.
-  double last_gap = 0;
-
-  bool is_none() const { return slip == 0 && jump == 0 && lag == 0 && last_gap == 0; }
-};
-
-inline void note(double &fault, double gap, double bound) {
-  if (gap > bound) fault = std::max(fault, gap);
-}
 
 // The lengths of the lines are taken from the shortfalls. The placement's speed counts too, as it is
 // a meter from its origin.
@@ -205,13 +190,6 @@ inline Drawn any_carried(std::mt19937 &random) {
   int start = between(random, 1, drawn.stops[0] - move.frames + 1);
   drawn.animate = [=](int frame, Request &request) { request.placement = move.at(frame - start); };
   return drawn;
-}
-
-inline std::vector<Faults> faults_in_all(int count, std::function<Drawn(std::mt19937 &)> any_fade, unsigned seed = 1) {
-  std::mt19937 random(seed);
-  std::vector<Drawn> drawn;
-  for (int index = 0; index < count; index++) drawn.push_back(any_fade(random));
-  return map_in_threads(drawn, faults_in);
 }
 
 }  // namespace fades

@@ -1,12 +1,10 @@
 // Draws clips that have locks, and measures each against the numbers in NOTES.md.
 #pragma once
 
+#include "faults.hpp"
 #include "locks.hpp"
 
 namespace locks {
-
-// A lock that's set on a bent joint seldom takes over this many frames to get it to its keyed angles.
-constexpr int closing_frames = 240;
 
 struct Locked {
   Clip clip;
@@ -14,21 +12,7 @@ struct Locked {
   bool is_slow = true;     // Whether the targets and the keyed pose are.
 };
 
-// Each distance is 0 unless it's over its bound.
-struct Faults {
-  double slip = 0;      // Of a foot, from its pin.
-  double jump = 0;      // Of any joint in one frame of a slow clip.
-  double last_gap = 0;  // Of any target, behind the closest pose at a rest.
-  int closing = 0;      // How many frames had a locked joint off its keyed angles.
-
-  bool is_none() const { return slip == 0 && jump == 0 && last_gap == 0 && closing <= closing_frames; }
-};
-
 inline Faults faults_in(const Locked &drawn) {
-  auto note = [](double &fault, double gap, double bound) {
-    if (gap > bound) fault = std::max(fault, gap);
-  };
-
   const std::vector<Solution> solutions = play(drawn.clip);
   Faults faults;
   note(faults.slip, foot_slip(solutions), max_foot_slip);
@@ -115,13 +99,6 @@ inline auto any_keyed(AnyLocks any_locks) {
     };
     return Locked{{end, request_at, either_limit(random)}, {end}, false};
   };
-}
-
-inline std::vector<Faults> faults_in_all(int count, std::function<Locked(std::mt19937 &)> any_clip, unsigned seed = 1) {
-  std::mt19937 random(seed);
-  std::vector<Locked> drawn;
-  for (int index = 0; index < count; index++) drawn.push_back(any_clip(random));
-  return map_in_threads(drawn, faults_in);
 }
 
 // The right hand's target is still, and so is a higher-ranked left hand's, if there are `rails`.

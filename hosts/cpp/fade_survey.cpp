@@ -30,13 +30,9 @@ int main() {
   unsigned seed = 300;
   bool is_as_reported = true;
   for (const auto &kind : kinds) {
-    Misses slips, jumps, lags, last_gaps;
-    for (Faults faults : faults_in_all(count, kind.any_fade, seed++)) {
-      slips.add(faults.slip, 0);
-      jumps.add(faults.jump, 0);
-      lags.add(faults.lag, 0);
-      last_gaps.add(faults.last_gap, 0);
-    }
+    Tally tally;
+    for (Faults faults : measure_drawn(count, kind.any_fade, faults_in, seed++)) tally.add(faults);
+    const auto &[slips, jumps, lags, last_gaps, closing] = tally;
     std::printf("%s: of %d, %d slip (worst %.1f mm), %d jump (%.1f), %d lag (%.1f), and %d end off (%.1f)\n", kind.name,
                 count, slips.count, slips.worst * 1000, jumps.count, jumps.worst * 1000, lags.count, lags.worst * 1000,
                 last_gaps.count, last_gaps.worst * 1000);

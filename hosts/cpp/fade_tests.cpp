@@ -229,19 +229,21 @@ void a_foot_is_freed_to_roll_and_keeps_its_place(SpeedLimit limit) {
 // slow/fade_survey.sh plays many more, and SURVEYS.md says which kinds have some that miss.
 void drawn_fades_are_smooth_and_on_time() {
   for (const std::vector<Faults> &all :
-       {faults_in_all(8, any_slow(places::low)), faults_in_all(4, any_slow(places::high, {crouch})),
-        faults_in_all(60, any_hand(places::easy)), faults_in_all(60, any_overlap(places::easy))}) {
+       {measure_drawn(8, any_slow(places::low), faults_in),
+        measure_drawn(4, any_slow(places::high, {crouch}), faults_in),
+        measure_drawn(60, any_hand(places::easy), faults_in),
+        measure_drawn(60, any_overlap(places::easy), faults_in)}) {
     for (Faults faults : all) CHECK(faults.is_none());
   }
 }
 
 void no_drawn_fade_moves_a_pin_or_leaves_a_limb_behind() {
   // In three of these, the arm starts out wound over the head, and the last has to swing around.
-  for (Faults faults : faults_in_all(40, any_hand(places::anywhere), 307)) {
+  for (Faults faults : measure_drawn(40, any_hand(places::anywhere), faults_in, 307)) {
     CHECK(faults.slip == 0 && faults.last_gap == 0 && faults.jump <= 0.13);
   }
   for (auto any_fade : {any_pull_under_a_rail, any_carried}) {
-    for (Faults faults : faults_in_all(16, any_fade)) CHECK(faults.slip == 0);
+    for (Faults faults : measure_drawn(16, any_fade, faults_in)) CHECK(faults.slip == 0);
   }
 }
 
@@ -272,7 +274,7 @@ void a_lower_rank_never_draws_a_hand_that_is_not_fading_out() {
     }
     return farthest;
   };
-  for (double farthest : map_in_threads(draw(24, any_pair), drawn_by)) CHECK(farthest <= 0.002);
+  for (double farthest : measure_drawn(24, any_pair, drawn_by)) CHECK(farthest <= 0.002);
 }
 
 }  // namespace

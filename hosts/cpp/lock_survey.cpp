@@ -30,14 +30,9 @@ int main() {
   unsigned seed = 400;
   bool is_as_reported = true;
   for (const auto &kind : kinds) {
-    Misses slip, jump, last_gap;
-    int closing = 0;
-    for (Faults faults : faults_in_all(count, kind.any_clip, seed++)) {
-      slip.add(faults.slip, 0);
-      jump.add(faults.jump, 0);
-      last_gap.add(faults.last_gap, 0);
-      closing = std::max(closing, faults.closing);
-    }
+    Tally tally;
+    for (Faults faults : measure_drawn(count, kind.any_clip, faults_in, seed++)) tally.add(faults);
+    const auto &[slip, jump, lag, last_gap, closing] = tally;
     std::printf("%s: of %d, %d slip a foot (worst %.1f mm), %d jump (%.1f), %d end short (%.1f), closing in %d frames\n",
                 kind.name, count, slip.count, slip.worst * 1000, jump.count, jump.worst * 1000, last_gap.count,
                 last_gap.worst * 1000, closing);
@@ -58,7 +53,7 @@ int main() {
   };
   for (const auto &kind : late) {
     Misses feet, hand;
-    for (Knock knock : map_in_threads(draw(kind.count, kind.any_clip, seed++), knock_in)) {
+    for (Knock knock : measure_drawn(kind.count, kind.any_clip, knock_in, seed++)) {
       feet.add(knock.foot, max_foot_slip);
       hand.add(knock.hand, max_loss);
     }

@@ -221,9 +221,9 @@ void locks_that_flicker_move_no_pin(SpeedLimit limit) {
 
 void drawn_locks_hold() {
   for (AnyLocks any_locks : {any_back, any_legs}) {
-    for (Faults faults : faults_in_all(8, any_locked_drag(any_locks))) CHECK(faults.is_none());
-    for (Faults faults : faults_in_all(8, any_switch(any_locks))) CHECK(faults.is_none());
-    for (Faults faults : faults_in_all(8, any_keyed(any_locks))) CHECK(faults.is_none());
+    for (Faults faults : measure_drawn(8, any_locked_drag(any_locks), faults_in)) CHECK(faults.is_none());
+    for (Faults faults : measure_drawn(8, any_switch(any_locks), faults_in)) CHECK(faults.is_none());
+    for (Faults faults : measure_drawn(8, any_keyed(any_locks), faults_in)) CHECK(faults.is_none());
   }
 }
 
@@ -237,7 +237,7 @@ void drawn_locks_keep_held_limbs_on_their_targets() {
   // In three of these, the pull has wound the left arm behind the back before the lock is set, with
   // its shoulder at its limits. No route is found out of there, and the arm has to let go.
   Misses hand;
-  for (Knock knock : map_in_threads(draw(40, any_late_lock(just(back), places::anywhere, places::left_near)), knock_in)) {
+  for (Knock knock : measure_drawn(40, any_late_lock(just(back), places::anywhere, places::left_near), knock_in)) {
     CHECK(knock.foot <= max_foot_slip);
     hand.add(knock.hand, max_loss);
   }

@@ -44,7 +44,12 @@ auto map_in_threads(const std::vector<Item> &items, Measure measure) {
   return outcomes;
 }
 
-// How many clips were over a bound, and the worst of them, in meters.
+template <typename AnyItem, typename Measure>
+auto measure_drawn(int count, AnyItem any_item, Measure measure, unsigned seed = 1) {
+  return map_in_threads(draw(count, any_item, seed), measure);
+}
+
+// How many samples were over a bound, and the worst of them.
 struct Misses {
   int count = 0;
   double worst = 0;
