@@ -20,7 +20,7 @@ int main() {
     const char *name;
     int count;
     std::function<Clip(std::mt19937 &)> any_clip;
-    Misses feet, hand, last_gap;
+    Misses feet, higher, last_gap;
   } kinds[] = {
       {"carried, pulled in front", 300, any_carrying(places::anywhere), {}, {}, {1, 0.026}},
       {"carried, pulled all around", 300, any_carrying(places::all_around), {}, {}, {1, 0.096}},
@@ -38,16 +38,16 @@ int main() {
   unsigned seed = 200;
   bool is_as_reported = true;
   for (const auto &kind : kinds) {
-    Misses feet, hand, last_gap;
+    Misses feet, higher, last_gap;
     for (Cost cost : measure_drawn(kind.count, kind.any_clip, cost_in, seed++)) {
       feet.add(cost.foot_slip, max_foot_slip);
-      hand.add(cost.hand_loss, max_loss);
+      higher.add(cost.loss, max_loss);
       last_gap.add(cost.last_gap, max_last_gap);
     }
     std::printf("%s: of %d, %d slip a foot (worst %.1f mm), %d cost a higher rank (%.1f), and %d end short (%.1f)\n",
-                kind.name, kind.count, feet.count, feet.worst * 1000, hand.count, hand.worst * 1000,
+                kind.name, kind.count, feet.count, feet.worst * 1000, higher.count, higher.worst * 1000,
                 last_gap.count, last_gap.worst * 1000);
-    is_as_reported &= feet.is_within(kind.feet) && hand.is_within(kind.hand) && last_gap.is_within(kind.last_gap);
+    is_as_reported &= feet.is_within(kind.feet) && higher.is_within(kind.higher) && last_gap.is_within(kind.last_gap);
   }
 
   auto slip_in = [](const Clip &clip) { return foot_slip(play(clip)); };

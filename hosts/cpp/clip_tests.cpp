@@ -90,7 +90,7 @@ void a_lower_ranked_hand_does_not_corner_a_head_that_ducks() {
 void check_ranks_hold(const std::vector<Clip> &drawn) {
   for (Cost cost : map_in_threads(drawn, cost_in)) {
     CHECK(cost.foot_slip <= max_foot_slip);
-    CHECK(cost.hand_loss <= max_loss);
+    CHECK(cost.loss <= max_loss);
     CHECK(cost.last_gap <= max_last_gap);
   }
 }

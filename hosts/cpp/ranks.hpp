@@ -30,24 +30,29 @@ inline Clip carrying(Vec3 hand, Move move, SpeedLimit limit = scenes::speed_limi
   return {120 + move.frames + still_frames, request_at, limit};
 }
 
-// The right hand pulls, and then the left, which outranks it, slides along a rail.
-inline Clip sliding(Line pull, Line rail, int frames) {
+// Where a target is in each frame.
+using Path = std::function<Vec3(int frame)>;
+
+// The left hand outranks the right.
+inline Clip both_hands(Path left, Path right, int frames) {
   auto request_at = [=](int frame) {
-    Request request{human::standing(), scenes::planted_feet()};
-    request.targets.push_back({human::left_hand, mix(rail.from, rail.to, ramp(frame, 130, 130 + frames)), 1});
-    request.targets.push_back({human::right_hand, mix(pull.from, pull.to, ramp(frame, 0, 120)), 0});
-    return request;
+    return standing_with({{human::left_hand, left(frame), 1}, {human::right_hand, right(frame), 0}});
   };
-  return {130 + frames + still_frames, request_at};
+  return {frames, request_at};
+}
+
+// The right hand pulls, and then the left slides along a rail.
+inline Clip sliding(Line pull, Line rail, int frames) {
+  return both_hands([=](int frame) { return mix(rail.from, rail.to, ramp(frame, 130, 130 + frames)); },
+                    [=](int frame) { return mix(pull.from, pull.to, ramp(frame, 0, 120)); },
+                    130 + frames + still_frames);
 }
 
 // The right hand's target is still, while a joint that outranks it leaves its standing place.
 inline Clip ducking(int joint, Line way, Vec3 hand, int frames, SpeedLimit limit) {
   auto request_at = [=](int frame) {
-    Request request{human::standing(), scenes::planted_feet()};
-    request.targets.push_back({joint, mix(way.from, way.to, ramp(frame, 60, 60 + frames)), 1});
-    request.targets.push_back({human::right_hand, hand, 0});
-    return request;
+    Target higher{joint, mix(way.from, way.to, ramp(frame, 60, 60 + frames)), 1};
+    return standing_with({higher, {human::right_hand, hand, 0}});
   };
   return {60 + frames + 2 * still_frames, request_at, limit};
 }
@@ -79,26 +84,37 @@ inline int shudders(const std::vector<Solution> &solutions, std::size_t first_fr
   return count;
 }
 
-// What the lowest rank costs the others, next to the same clip without it, and how it ends itself.
+// What the lowest rank costs the others, next to the same clip without it, and how it does itself.
+// A loss is how much farther off a target is, in meters or radians.
 struct Cost {
-  double foot_slip = 0;  // It's 0 if the feet don't stay put even with no lower rank.
-  double hand_loss = 0;  // The most that a higher-ranked hand or other joint is farther off in any frame.
-  double last_gap = 0;   // How much farther off than in the closest pose the lowest rank ends.
+  double foot_slip = 0;            // It's 0 if the feet don't stay put even with no lower rank.
+  double foot_loss = 0;            // The most in any frame.
+  double loss = 0, last_loss = 0;  // Of any other higher rank: the most in any frame, and in the last.
+
+  double worst_shortfall = 0, last_shortfall = 0;  // These are the lowest rank's own.
+  double last_gap = 0;                             // How much farther off than in the closest pose it ends.
 };
 
 inline Cost cost_in(const Clip &clip) {
   const std::vector<Solution> together = play(clip), alone = play(without_lowest(clip));
+  const std::size_t lowest = alone[0].shortfalls.size();
 
   Cost cost;
   if (foot_slip(alone) <= max_foot_slip) cost.foot_slip = foot_slip(together);
   for (int frame = 0; frame <= clip.frames; frame++) {
-    for (std::size_t hand = 2; hand < alone[frame].shortfalls.size(); hand++) {
-      double loss = together[frame].shortfalls[hand].distance - alone[frame].shortfalls[hand].distance;
-      cost.hand_loss = std::max(cost.hand_loss, loss);
+    for (std::size_t target = 0; target < lowest; target++) {
+      Shortfall with = together[frame].shortfalls[target], without = alone[frame].shortfalls[target];
+      double loss = std::max(with.distance - without.distance, with.angle - without.angle);
+      double &worst = target < 2 ? cost.foot_loss : cost.loss;
+      worst = std::max(worst, loss);
+      if (target >= 2 && frame == clip.frames) cost.last_loss = std::max(cost.last_loss, loss);
     }
   }
+
   Solution closest = Skeleton(human::joints(), clip.travel).solve(clip.request_at(clip.frames));
-  cost.last_gap = together.back().shortfalls.back().distance - closest.shortfalls.back().distance;
+  cost.worst_shortfall = worst_shortfall(together, lowest);
+  cost.last_shortfall = together.back().shortfalls[lowest].distance;
+  cost.last_gap = cost.last_shortfall - closest.shortfalls[lowest].distance;
   return cost;
 }
 
@@ -136,20 +152,21 @@ inline auto any_sliding(Range pulls, Range starts, Range ends) {
   };
 }
 
-// The right hand is flung to one place and then another, while the left goes slowly to its own.
-inline auto any_wild(Range ends, int frames) {
+// The right hand is flung to one place and then another. Most are out of reach.
+inline Path any_wild_pull(std::mt19937 &random) {
+  Vec3 first = random_within(random, places::all_around), second = random_within(random, places::all_around);
+  return [=](int frame) { return mix(mix(places::right_side, first, ramp(frame, 0, 60)), second, ramp(frame, 60, 180)); };
+}
+
+inline Path from_left_side(Vec3 place, int frames) {
+  return [=](int frame) { return mix(places::left_side, place, ramp(frame, 30, 30 + frames)); };
+}
+
+// The left hand goes slowly to its place during a wild pull.
+inline auto any_wild(Range ends, int frames, int frames_after = still_frames) {
   return [=](std::mt19937 &random) {
-    Vec3 place = random_within(random, ends);
-    Vec3 first = random_within(random, places::all_around), second = random_within(random, places::all_around);
-    auto request_at = [=](int frame) {
-      Vec3 left = mix(places::left_side, place, ramp(frame, 30, 30 + frames));
-      Vec3 right = mix(mix(places::right_side, first, ramp(frame, 0, 60)), second, ramp(frame, 60, 180));
-      Request request{human::standing(), scenes::planted_feet()};
-      request.targets.push_back({human::left_hand, left, 1});
-      request.targets.push_back({human::right_hand, right, 0});
-      return request;
-    };
-    return Clip{30 + frames + still_frames, request_at};
+    Path left = from_left_side(random_within(random, ends), frames);
+    return both_hands(left, any_wild_pull(random), 30 + frames + frames_after);
   };
 }
 
