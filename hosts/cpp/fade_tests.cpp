@@ -213,6 +213,17 @@ void a_foot_lets_go_and_lifts_as_it_is_keyed(SpeedLimit limit) {
   CHECK(gap_between(checked_play({190, request_at, limit}, 0.035).back(), keyed) <= 0.005);
 }
 
+void a_pin_that_fades_in_does_not_jog_the_other(SpeedLimit limit) {
+  auto request_at = [](int frame) {
+    Request request = standing_with({{human::right_hand, {-0.11, 0.57, 0.27}}});
+    request.targets[1].weight = ramp(frame, 60, 90);
+    return request;
+  };
+  const std::vector<Solution> solutions = play({200, request_at, limit});
+  CHECK(worst_shortfall(solutions, 0) <= max_foot_slip && longest_move(solutions) <= 0.02);
+  CHECK(worst_shortfall({solutions.begin() + 90, solutions.end()}, 1) <= max_foot_slip);
+}
+
 void a_foot_is_freed_to_roll_and_keeps_its_place(SpeedLimit limit) {
   auto request_at = [](int frame) {
     Request request = standing_with({});
@@ -297,6 +308,7 @@ int main() {
     a_hand_goes_from_one_handle_to_another(limit);
     a_hand_at_a_steady_weight_stays_as_a_lower_rank_fades_in(limit);
     a_foot_lets_go_and_lifts_as_it_is_keyed(limit);
+    a_pin_that_fades_in_does_not_jog_the_other(limit);
     a_foot_is_freed_to_roll_and_keeps_its_place(limit);
   }
   a_lower_rank_never_draws_a_hand_that_is_not_fading_out();

@@ -1,6 +1,7 @@
 // Tests locked joints, in frames that are posed alone and in clips.
 #include <numeric>
 
+#include "arm.hpp"
 #include "drawn_locks.hpp"
 #include "fades.hpp"
 
@@ -23,17 +24,13 @@ Solution posed_with(const Locks &locks, const std::vector<Target> &others) {
 }
 
 void a_locked_elbow_leaves_the_hand_short() {
-  Skeleton arm({
-      {{}, {0, 1.4, 0}, {{-2, -1.5, -2}, {2, 1.5, 2}}},
-      {0, {0, -0.3, 0}, {{-2.6, 0, 0}, {0, 0, 0}}},
-      {1, {0, -0.25, 0}},
-  });
-  Request request{arm.rest_pose(), {{2, {0, 1.2, 0.3}, 1}}};
-  request.pose.angles[1].x = -1;
-  CHECK(arm.solve(request).shortfalls[0].distance < 1e-6);
+  const Skeleton skeleton(arm::joints());
+  Request request{skeleton.rest_pose(), {{arm::hand, {0, 1.2, 0.3}, 1}}};
+  request.pose.angles[arm::elbow].x = -1;
+  CHECK(skeleton.solve(request).shortfalls[0].distance < 1e-6);
 
-  request.locks = {1};
-  Solution solution = arm.solve(request);
+  request.locks = {arm::elbow};
+  Solution solution = skeleton.solve(request);
   CHECK(lock_gap(request, solution) <= max_lock_gap);
   CHECK(std::abs(solution.shortfalls[0].distance - 0.123) <= 0.001);
 }
@@ -219,6 +216,61 @@ void locks_that_flicker_move_no_pin(SpeedLimit limit) {
   }
 }
 
+void the_speed_limit_wins_over_the_400_frames() {
+  const Skeleton skeleton(arm::joints());
+  Request request{skeleton.rest_pose(), {{arm::hand, {0, 1.2, 0.3}}}};
+  Solution solution = skeleton.solve(request);
+  Follower follower(skeleton, solution.pose, {0.002, 0.04});
+  auto bend = [&] { return -solution.pose.angles[arm::elbow].x; };
+  for (int frame = 1; frame <= 30; frame++) solution = follower.next(request);
+  CHECK(std::abs(bend() - 1.721) <= 0.0005);
+
+  request.locks = {arm::elbow};
+  for (int frame = 31; frame <= 1000; frame++) {
+    double last_bend = bend();
+    solution = follower.next(request);
+    CHECK(bend() <= last_bend && last_bend - bend() <= 0.002 + 1e-12);
+    CHECK((bend() == 0) == (frame >= 891));
+  }
+  CHECK(std::abs(solution.shortfalls[0].distance - 0.189) <= 0.0005);
+}
+
+// README.md tells the tool to do that, since a lock that changes in a Follower's first frame jolts.
+void repeating_the_frame_on_screen_spares_a_jolt(SpeedLimit limit) {
+  auto request_at = [](int frame) {
+    return locking(frame <= 1 ? back : Locks{}, standing_with({hand_at({-0.35, 1.15, 1.1})}));
+  };
+  std::vector<Solution> solutions = play({300, request_at, limit});
+  CHECK(longest_move(solutions) <= max_move && foot_slip(solutions) <= max_foot_slip);
+  CHECK(std::abs(solutions[0].shortfalls[2].distance - 0.293) <= 0.0005);
+  CHECK(solutions.back().shortfalls[2].distance <= 0.001);
+}
+
+void a_clip_is_the_same_in_centimeters(SpeedLimit limit) {
+  auto request_at = [](int frame) {
+    return locking(frame > 120 ? back : Locks{}, standing_with({weighted(hand_at(handle), ramp(frame, 30, 90))}));
+  };
+  const std::vector<Solution> in_meters = play({300, request_at, limit});
+
+  auto scaled = [](Vec3 length) { return mix({}, length, 100); };
+  auto scaled_request_at = [&](int frame) {
+    Request request = request_at(frame);
+    for (Target &target : request.targets) target.position = scaled(target.position);
+    return request;
+  };
+  std::vector<Joint> joints = human::joints();
+  for (Joint &joint : joints) joint.offset = scaled(joint.offset);
+  const Skeleton skeleton(joints, {scaled(human::travel.low), scaled(human::travel.high)});
+  Solution solution = skeleton.solve(scaled_request_at(0));
+  Follower follower(skeleton, solution.pose, {limit.turn, 100 * limit.shift});
+  for (int frame = 0; frame <= 300; frame++) {
+    if (frame > 0) solution = follower.next(scaled_request_at(frame));
+    for (std::size_t joint = 0; joint < joints.size(); joint++) {
+      CHECK(distance(solution.world[joint].at, scaled(in_meters[frame].world[joint].at)) <= 0.001);  // 0.01 mm.
+    }
+  }
+}
+
 void drawn_locks_hold() {
   for (AnyLocks any_locks : {any_back, any_legs}) {
     for (Faults faults : measure_drawn(8, any_locked_drag(any_locks), faults_in)) CHECK(faults.is_none());
@@ -253,6 +305,7 @@ int main() {
   a_body_that_is_locked_all_over_still_shifts();
   locks_are_a_set();
   a_lock_for_no_joint_is_refused();
+  the_speed_limit_wins_over_the_400_frames();
   for (SpeedLimit limit : {scenes::speed_limit, no_limit}) {
     a_hand_is_dragged_with_the_back_locked(limit);
     a_hand_holds_still_while_a_locked_chest_turns(limit);
@@ -270,6 +323,8 @@ int main() {
     feet_stay_pinned_as_the_hips_are_locked(limit);
     a_back_is_locked_in_the_middle_of_a_fade(limit);
     locks_that_flicker_move_no_pin(limit);
+    repeating_the_frame_on_screen_spares_a_jolt(limit);
+    a_clip_is_the_same_in_centimeters(limit);
   }
   drawn_locks_hold();
   drawn_locks_keep_held_limbs_on_their_targets();

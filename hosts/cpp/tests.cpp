@@ -43,6 +43,18 @@ void feet_stay_planted_however_absurd_the_target() {
   }
 }
 
+void a_hand_may_outrank_the_feet() {
+  auto hand_at_rank = [](int rank) { return Target{human::right_hand, {-0.35, 1.15, 1.5}, rank}; };
+  std::vector<Shortfall> under = checked_solve(standing_with({hand_at_rank(0)})).shortfalls;
+  CHECK(under[0].distance <= 0.001 && under[1].distance <= 0.001);
+  CHECK(std::abs(under[2].distance - 0.184) <= 0.001);
+
+  std::vector<Shortfall> over = checked_solve(standing_with({hand_at_rank(3)})).shortfalls;
+  Shortfall with_no_pins = checked_solve({human::standing(), {hand_at_rank(3)}}).shortfalls[0];
+  CHECK(over[0].distance > 0.05 && over[1].distance > 0.05);
+  CHECK(std::abs(over[2].distance - 0.168) <= 0.001 && std::abs(with_no_pins.distance - 0.168) <= 0.001);
+}
+
 Pose random_pose(std::mt19937 &random) {
   Pose pose{random_within(random, human::travel), {}};
   for (const Joint &joint : joints) pose.angles.push_back(random_within(random, joint.limits));
@@ -286,6 +298,7 @@ int main() {
   the_character_stands_where_it_is_placed();
   a_placed_character_reaches_a_target_in_the_world();
   feet_stay_planted_however_absurd_the_target();
+  a_hand_may_outrank_the_feet();
   a_solution_can_be_keyed_from_its_rotations();
   targets_that_some_pose_meets_are_met();
   the_scenes_meet_every_target_in_reach();

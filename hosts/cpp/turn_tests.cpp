@@ -49,7 +49,7 @@ void any_swing_keeps_a_target_on_its_keyed_path_without_spinning() {
 
   auto hold_hand_turned = [](Request &request, const Solution &keyed) {
     hold_hand(request, keyed);
-    request.targets[0].rotation = keyed.world[2].turn;
+    request.targets[0].rotation = keyed.world[arm::hand].turn;
   };
   for (Played played : play_swings(hold_hand_turned)) CHECK(played.off_keys <= 0.001 && played.turn <= 0.15);
 }

@@ -1,6 +1,7 @@
 // Keys a joint by quaternions as it swings far around, and measures how well that's played.
 #pragma once
 
+#include "arm.hpp"
 #include "clips.hpp"
 
 namespace turns {
@@ -27,11 +28,14 @@ struct Turn {
 
 // README.md's arm, with a shoulder that can turn any way.
 inline Turn of_arm(std::function<Quat(int)> rotation_at, SpeedLimit limit) {
-  std::vector<Joint> arm{{{}, {0, 1.4, 0}, cube(2 * pi)}, {0, {0, -0.3, 0}, {{-2.6, 0, 0}, {0, 0, 0}}}, {1, {0, -0.25, 0}}};
-  return {arm, {{}, {{}, {-0.5, 0, 0}, {}}}, rotation_at, limit};
+  std::vector<Joint> joints = arm::joints();
+  joints[arm::shoulder].limits = cube(2 * pi);
+  return {joints, {{}, {{}, {-0.5, 0, 0}, {}}}, rotation_at, limit};
 }
 
-inline void hold_hand(Request &request, const Solution &keyed) { request.targets = {{2, keyed.world[2].at}}; }
+inline void hold_hand(Request &request, const Solution &keyed) {
+  request.targets = {{arm::hand, keyed.world[arm::hand].at}};
+}
 
 // Each is the worst of any frame.
 struct Played {
