@@ -97,6 +97,10 @@ Watch out for these:
   as moving, and can slip as the placement moves.
 - **A head can get trapped,** as a limb can, even with no lower rank. It then leaves its target while
   the body finds a way around.
+- **A limb that swings past 180 degrees can spin if a target draws it off its keys.** With a speed
+  limit of 0.15 and the hand drawn in by 4 cm, a joint really turned over 0.15 radians in one frame in 65
+  of 204 drawn swings, over 0.26 in 13, and by up to 0.72. With no speed limit, it turned over 0.15 in
+  79 of 96, by up to 2.95. In 33 of all 300, the hand was also over 2 cm off its target, by up to 1 m.
 
 On the sample human, a followed frame takes about 0.3 ms. While a target is out of reach it takes
 about 1 ms, with 5 to 40 ms now and then to look for a better pose. `solve` takes about 2 ms, or

@@ -149,4 +149,13 @@ the hand's keyed place is kept within 1 mm, and no joint then really turns over 
 
 A target that draws the arm off its keys has it pass 180 degrees at another time than they do, where
 the speed limit or the joint's limits can hold it back. With the hand drawn in by 4 cm, it was over 2 cm
-off in 33 of the 300, by up to 1 m. The test fails if that gets worse.
+off in 33 of the 300, by up to 1 m. A joint can also really turn much faster than its keys do, which
+is at most 0.14 radians a frame. The test fails if any of these numbers gets worse.
+
+| The speed limit | Swings | With a turn over 0.15 radians in a frame | Over 0.26 | Turns over 0.15 in all | Largest turn |
+|-|-|-|-|-|-|
+| The scenes', 0.15 | 204 | 65 | 13 | 334 | 0.72 |
+| None | 96 | 79 | 70 | 695 | 2.95 |
+
+Three angles that each keep to the scenes' limit turn a joint by 0.26 at most, so anything over that is
+a joint whose keyed angles outran the limit.

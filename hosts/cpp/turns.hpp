@@ -37,11 +37,19 @@ inline void hold_hand(Request &request, const Solution &keyed) {
   request.targets = {{arm::hand, keyed.world[arm::hand].at}};
 }
 
-// Each is the worst of any frame.
+// The hand's target is 93% of the way from the shoulder to its keyed place, which is 4 cm short of that.
+inline void draw_hand_in(Request &request, const Solution &keyed) {
+  request.targets = {{arm::hand, mix(keyed.world[arm::shoulder].at, keyed.world[arm::hand].at, 0.93)}};
+}
+
 struct Played {
+  // These are the worst of any frame.
   double off_keys = 0;   // How far a joint is from its keyed place.
   double shortfall = 0;  // Of any target.
   double turn = 0;       // How far a joint really turns from its parent.
+
+  int fast_turns = 0;  // How many times a joint really turns over `max_turn` in a frame.
+  double last_shortfall = 0;
 };
 
 inline Played play(const Turn &turn) {
@@ -66,11 +74,14 @@ inline Played play(const Turn &turn) {
     check_solution(turn.joints, {}, request, after);
     for (std::size_t joint = 0; joint < turn.joints.size(); joint++) {
       played.off_keys = std::max(played.off_keys, distance(after.world[joint].at, keyed.world[joint].at));
-      played.turn = std::max(played.turn, angle_between(before.rotations[joint], after.rotations[joint]));
+      double angle = angle_between(before.rotations[joint], after.rotations[joint]);
+      played.turn = std::max(played.turn, angle);
+      played.fast_turns += angle > max_turn + 1e-9;
     }
     for (Shortfall shortfall : after.shortfalls) played.shortfall = std::max(played.shortfall, shortfall.distance);
     before = after;
   }
+  for (Shortfall last : before.shortfalls) played.last_shortfall = std::max(played.last_shortfall, last.distance);
   return played;
 }
 
