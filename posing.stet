@@ -14,8 +14,8 @@ import ./rig/problem { Problem }
 import ./rig/skeleton { Pose, Skeleton, max_length }
 import ./solver/bounds { Bounds, SpeedLimit, Speeds }
 import ./solver/fader { Fader, Outlook }
-import ./solver/locks { Locking, holds_toward, starts_gently, turns_only }
-import ./solver/search { Outset, Turn, search_afresh, thorough_restarts, turns_of }
+import ./solver/locks { Locking, locks_toward, starts_gently, turns_only }
+import ./solver/search { Outset, Round, search_afresh, thorough_restarts, rounds_of }
 import ./solver/target {
   Shortfall, Target, at_least, have_joints, lower_ranks_come_last, stages_of,
 }
@@ -175,7 +175,7 @@ export fn Follower.next(edit self, request: Request) -> Solution fails Problem {
 
 // What a followed frame is posed from, once its weights and locks have been worked out.
 data Setup {
-  // The skeleton, with its locked joints held where the frame has them.
+  // The skeleton, with its locked joints fixed where the frame has them.
   rig: Skeleton,
   limit: Speeds,
   trail: Trail,
@@ -214,7 +214,7 @@ fn Follower.setup(self, request: Request) -> Setup {
     }
   } by {
     if rig.allows(pose) and limit.allows(rig.admitted(trail.pose), pose) {
-      held_joints_play_their_locks(self, request, is_locked, keyed, rig, trail.pose, pose)
+      locked_joints_play_their_keys(self, request, is_locked, keyed, rig, trail.pose, pose)
     }
   }
 

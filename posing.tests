@@ -3,8 +3,8 @@ import random
 import ./rig/geometry { Axis, Range, Vec3, vec3, zero }
 import ./rig/skeleton { Joint }
 import ./rig/samples {
-  hinge, joint, locked, JointCount, arm, arm_elbow, arm_hand, is_near, random_pose, random_skeleton,
-  random_vector,
+  hinge, joint, no_range, JointCount, arm, arm_elbow, arm_hand, is_near, random_pose,
+  random_skeleton, random_vector,
 }
 
 test "a pose is brought within the limits" {
@@ -168,10 +168,10 @@ test "joints share a bend in inverse proportion to their stiffness" {
   joints: List<Joint> = [
     joint(none, zero, hinge(:z, -2.0, 2.0), 3.0),
     joint(0, zero, hinge(:z, -2.0, 2.0), 1.0),
-    joint(1, vec3(1.0, 0.0, 0.0), locked),
+    joint(1, vec3(1.0, 0.0, 0.0), no_range),
   ]
 
-  skeleton = Skeleton(joints, locked)
+  skeleton = Skeleton(joints, no_range)
   targets: List<Target> = [Target { joint: 2, position: vec3(F64.cos(1.2), F64.sin(1.2), 0.0) }]
   angles = solve(skeleton, Request { pose: skeleton.rest_pose(), targets }).pose.angles
   expect angles[0].z.is_near(0.3, 1e-5) and angles[1].z.is_near(0.9, 1e-5)
@@ -192,8 +192,8 @@ test "a straight arm bends for a target on its own line" {
 
 test "a joint goes the long way around when a limit blocks the short way" {
   skeleton = Skeleton(
-    [joint(none, zero, hinge(:z, -0.5, 5.0)), joint(0, vec3(1.0, 0.0, 0.0), locked)],
-    locked,
+    [joint(none, zero, hinge(:z, -0.5, 5.0)), joint(0, vec3(1.0, 0.0, 0.0), no_range)],
+    no_range,
   )
   targets: List<Target> = [Target { joint: 1, position: vec3(F64.cos(4.5), F64.sin(4.5), 0.0) }]
   solution = solve(skeleton, Request { pose: skeleton.rest_pose(), targets })
@@ -300,7 +300,7 @@ test "an arm settles to its keyed pose, however stiff its hand is" {
   hand = Target { ..hand_at(arm().frames(pose)[arm_hand].at), rank: 1 }
   elbow = Target { joint: arm_elbow, position: vec3(0.3, -0.15, 0.1) }
   var shown = solve(arm(), Request { pose, targets: [hand, elbow] }).pose
-  var follower = Follower(Skeleton(joints, locked), shown, gentle)
+  var follower = Follower(Skeleton(joints, no_range), shown, gentle)
   for _ in 0..180 {
     shown = follower.next(Request { pose, targets: [hand] }).pose
   }
@@ -321,8 +321,8 @@ test "joints settle to their keyed angles, whatever their stiffnesses" (seed: In
       any_stiffness(edit rng),
     ),
   )
-  joints.push(joint(2, vec3(1.0, 0.0, 0.0), locked, any_stiffness(edit rng)))
-  skeleton = Skeleton(joints, locked)
+  joints.push(joint(2, vec3(1.0, 0.0, 0.0), no_range, any_stiffness(edit rng)))
+  skeleton = Skeleton(joints, no_range)
 
   // The hinges share a pivot, so the tip is on its target all along.
   angles = [0.3, -0.1, -0.2, 0.0].map(angle => vec3(0.0, 0.0, angle))
@@ -397,7 +397,7 @@ test "a keyed twist plays without delay, though it moves no joint" {
 
 // Keys the shoulder by its rotation, as it turns for most of a circle about one axis.
 fn check_keyed_turn(shoulder: Joint, step: Vec3, has_target: Bool) {
-  skeleton = Skeleton([Joint { ..shoulder, limits: cube(2.0 * pi) }] + arm().joints[1..], locked)
+  skeleton = Skeleton([Joint { ..shoulder, limits: cube(2.0 * pi) }] + arm().joints[1..], no_range)
   var follower = Follower(skeleton, skeleton.rest_pose(), gentle)
   for frame in 0..=100 {
     var rotations = List.filled(3, Quat.identity())
@@ -423,7 +423,7 @@ test "any keyed turn within the limits is played as it's keyed" (seed: Int, has_
 }
 
 fn free_shouldered(limits: Range) -> Skeleton {
-  Skeleton([Joint { ..arm().joints[0], limits }] + arm().joints[1..], locked)
+  Skeleton([Joint { ..arm().joints[0], limits }] + arm().joints[1..], no_range)
 }
 
 // The shoulder swings past pointing straight backward, by `step` radians a frame.
@@ -474,8 +474,8 @@ fn swinging_arm(frame: Int) -> Pose {
 
 test "a trapped limb finds its way around, within the speed limit, and then stays" {
   skeleton = Skeleton(
-    [joint(none, zero, hinge(:z, -0.5, 5.0)), joint(0, vec3(1.0, 0.0, 0.0), locked)],
-    locked,
+    [joint(none, zero, hinge(:z, -0.5, 5.0)), joint(0, vec3(1.0, 0.0, 0.0), no_range)],
+    no_range,
   )
   targets: List<Target> = [Target { joint: 1, position: vec3(F64.cos(4.5), F64.sin(4.5), 0.0) }]
   request = Request { pose: skeleton.rest_pose(), targets }
@@ -492,8 +492,8 @@ test "a trapped limb finds its way around, within the speed limit, and then stay
 fn clock() -> Skeleton {
   (pivot, tip) = (joint(0, zero, hinge(:z, -0.5, 5.0)), vec3(1.0, 0.0, 0.0))
   Skeleton(
-    [joint(none, zero, locked), pivot, joint(1, tip, locked), pivot, joint(3, tip, locked)],
-    locked,
+    [joint(none, zero, no_range), pivot, joint(1, tip, no_range), pivot, joint(3, tip, no_range)],
+    no_range,
   )
 }
 
@@ -636,7 +636,7 @@ test "the unit of length makes no difference" {
   scale = each(1e-9, 100.0, 1e100)
   joints = arm().joints.map(each_joint => Joint { ..each_joint, offset: each_joint.offset * scale })
   position = vec3(0.1, -0.2, 0.3)
-  scaled = solve(Skeleton(joints, locked), Request {
+  scaled = solve(Skeleton(joints, no_range), Request {
     pose: arm().rest_pose(),
     targets: [hand_at(position * scale)],
   })
@@ -731,10 +731,10 @@ fn compare_with_grid(seed: Int) {
   joints: List<Joint> = [
     joint(none, zero, first),
     joint(0, vec3(0.6, 0.0, 0.0), second),
-    joint(1, vec3(0.4, 0.0, 0.0), locked),
+    joint(1, vec3(0.4, 0.0, 0.0), no_range),
   ]
 
-  skeleton = Skeleton(joints, locked)
+  skeleton = Skeleton(joints, no_range)
   (x, y) = (3.0 * rng.float() - 1.5, 3.0 * rng.float() - 1.5)
   targets: List<Target> = [Target { joint: 2, position: vec3(x, y, 0.0) }]
   solution = solve(skeleton, Request { pose: skeleton.rest_pose(), targets })

@@ -119,19 +119,19 @@ fn as_asked(skeleton: Skeleton, request: Request) -> Request {
 // Whether each target's joint is where the search would put it if there were no lower ranks.
 spec fn serves_ranks(skeleton: Skeleton, request: Request, pose: Pose) -> Bool {
   skeleton.has_joints_of(request.pose) and every target in request.targets {
-    if turns_without_lower(skeleton, request, target.rank) returns turns {
+    if rounds_without_lower(skeleton, request, target.rank) returns rounds {
       target.is_served(
         pose,
         skeleton,
         Outset.afresh(skeleton, request.pose, thorough_restarts),
-        turns,
+        rounds,
       )
     }
   }
 }
 
-fn turns_without_lower(skeleton: Skeleton, request: Request, rank: Int) -> List<Turn> {
-  turns_of(stages_of(at_least(request.targets, rank), skeleton, request.placement), none)
+fn rounds_without_lower(skeleton: Skeleton, request: Request, rank: Int) -> List<Round> {
+  rounds_of(stages_of(at_least(request.targets, rank), skeleton, request.placement), none)
 }
 
 // Whether each locked joint has its keyed angles, as far as its limits allow.
@@ -174,13 +174,13 @@ spec fn Follower.plays_locks(self, locks: [Int], given: Pose, pose: Pose) -> Boo
       and (wanted - keyed.angles[joint]).length() <= pi
     is_allowed = @skeleton.joints[joint].limits.has(wanted) and is_step(last, wanted, @limit.turn)
 
-    (if @held(locks, given) returns rig { angles == rig.joints[joint].limits.low })
+    (if @locked_rig(locks, given) returns rig { angles == rig.joints[joint].limits.low })
       and is_between(angles, last, @trail.keyed_from(@skeleton, given).angles[joint])
       and if was_as_keyed and is_allowed { angles == wanted }
   }
 }
 
-fn Follower.held(self, locks: [Int], given: Pose) -> Skeleton {
+fn Follower.locked_rig(self, locks: [Int], given: Pose) -> Skeleton {
   proved require are_joints(locks, @skeleton) and @skeleton.has_joints_of(given)
 
   keyed = @trail.keyed_from(@skeleton, given)
@@ -240,18 +240,18 @@ spec fn Setup.serves_ranks(self, pose: Pose) -> Bool {
   outset = outset_after(@trail.pose, @rig, @limit)
   every target in @asked {
     if @trail.spares(target.rank, stages) {
-      if @turns_without_lower(target.rank, @trail.goes_around(stages)) returns turns {
-        target.is_served(pose, @rig, outset, turns)
+      if @rounds_without_lower(target.rank, @trail.goes_around(stages)) returns rounds {
+        target.is_served(pose, @rig, outset, rounds)
       }
     }
   }
 }
 
-fn Setup.turns_without_lower(self, rank: Int, goes_around: Bool) -> List<Turn> {
+fn Setup.rounds_without_lower(self, rank: Int, goes_around: Bool) -> List<Round> {
   proved require @is_sound()
 
   stages = stages_of(at_least(@asked, rank), @rig, @placement)
-  @trail.turns(@rig, @limit, stages, @placement, @keyed, goes_around)
+  @trail.rounds(@rig, @limit, stages, @placement, @keyed, goes_around)
 }
 
 // Whether, at any speed that the targets and the keyed pose have kept to, no joint moves over six

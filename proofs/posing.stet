@@ -9,20 +9,20 @@ proof fn kept_stages_serve_ranks(skeleton: Skeleton, request: Request, pose: Pos
   require skeleton.has_joints_of(request.pose)
   require stages_of(request.targets, skeleton, request.placement) returns _
   require every count in 1..=stages.size {
-    outset.is_kept_by(pose, skeleton, turns_of(stages, none)[..count])
+    outset.is_kept_by(pose, skeleton, rounds_of(stages, none)[..count])
   }
 
   claim serves_ranks(skeleton, request, pose)
 
   prove every target in request.targets {
-    if turns_without_lower(skeleton, request, target.rank) returns turns {
-      target.is_served(pose, skeleton, outset, turns)
+    if rounds_without_lower(skeleton, request, target.rank) returns rounds {
+      target.is_served(pose, skeleton, outset, rounds)
     }
   } by {
-    if turns_without_lower(skeleton, request, target.rank) returns turns {
+    if rounds_without_lower(skeleton, request, target.rank) returns rounds {
       lower_ranks_come_last(request.targets, target, skeleton, request.placement)
-      prove identical(turns, turns_of(stages, none)[..turns.size])
-      prove identical(turns[..turns.size - 1], turns_of(stages, none)[..turns.size - 1])
+      prove identical(rounds, rounds_of(stages, none)[..rounds.size])
+      prove identical(rounds[..rounds.size - 1], rounds_of(stages, none)[..rounds.size - 1])
     }
   }
 }
@@ -48,23 +48,23 @@ proof fn followed_stages_serve_ranks(setup: Setup, pose: Pose) {
 
   prove every target in setup.asked {
     if trail.spares(target.rank, stages) {
-      if setup.turns_without_lower(target.rank, goes_around) returns turns {
-        target.is_served(pose, skeleton, outset, turns)
+      if setup.rounds_without_lower(target.rank, goes_around) returns rounds {
+        target.is_served(pose, skeleton, outset, rounds)
       }
     }
   } by {
-    if setup.turns_without_lower(target.rank, goes_around) returns turns {
+    if setup.rounds_without_lower(target.rank, goes_around) returns rounds {
       lower_ranks_come_last(setup.asked, target, skeleton, setup.placement)
-      prove every stage in stages[..turns.size] { trail.spares(stage.rank, stages) }
+      prove every stage in stages[..rounds.size] { trail.spares(stage.rank, stages) }
 
-      // The first stages have the same turns, whether they're cut from the targets or the stages.
+      // The first stages have the same rounds, whether they're cut from the targets or the stages.
       prove identical(
-        turns,
-        trail.turns(skeleton, limit, stages[..turns.size], setup.placement, keyed, goes_around),
+        rounds,
+        trail.rounds(skeleton, limit, stages[..rounds.size], setup.placement, keyed, goes_around),
       )
-      prove trail.keeps_stages(pose, skeleton, limit, stages, setup.placement, keyed, turns.size)
-      prove outset.is_kept_by(pose, skeleton, turns)
-      prove outset.is_kept_by(pose, skeleton, turns[..turns.size - 1])
+      prove trail.keeps_stages(pose, skeleton, limit, stages, setup.placement, keyed, rounds.size)
+      prove outset.is_kept_by(pose, skeleton, rounds)
+      prove outset.is_kept_by(pose, skeleton, rounds[..rounds.size - 1])
     }
   }
 }
@@ -102,7 +102,7 @@ proof fn whole_weights_have_no_fade(targets: [Target]) {
 }
 
 // `played` is the last pose with the locked joints' keys played, and `pose` is the one after it.
-proof fn held_joints_play_their_locks(
+proof fn locked_joints_play_their_keys(
   follower: Follower,
   request: Request,
   is_locked: [Bool],
@@ -122,7 +122,7 @@ proof fn held_joints_play_their_locks(
   require identical(keyed, trail.keyed_from(skeleton, request.pose))
   require trail.speeds(skeleton, follower.limit, keyed) returns _
   require rig.is_locking(skeleton, is_locked), turns_only(is_locked, trail.pose, played)
-  require holds_toward(rig, limit, is_locked, trail.pose, trail.keyed else keyed, keyed)
+  require locks_toward(rig, limit, is_locked, trail.pose, trail.keyed else keyed, keyed)
   require if is_locked.has(true) and follower.locking(is_locked, keyed) returns locking {
     identical(rig, locking.rig)
   }

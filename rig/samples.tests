@@ -12,7 +12,7 @@ pub fn hinge(axis: Axis, low: F64, high: F64) -> Range {
   Range { low: axis.times(low), high: axis.times(high) }
 }
 
-pub const locked = cube(0.0)
+pub const no_range = cube(0.0)
 pub const arm_elbow = 1
 pub const arm_hand = 2
 
@@ -21,11 +21,11 @@ pub fn arm_joints() -> List<Joint> {
   [
     joint(none, zero, cube(2.0)),
     joint(0, vec3(0.0, -0.3, 0.0), hinge(:x, -2.6, 0.0)),
-    joint(1, vec3(0.0, -0.25, 0.0), locked),
+    joint(1, vec3(0.0, -0.25, 0.0), no_range),
   ]
 }
 
-pub fn arm() -> Skeleton { Skeleton(arm_joints(), locked) }
+pub fn arm() -> Skeleton { Skeleton(arm_joints(), no_range) }
 
 pub fn is_near(a: Vec3, b: Vec3, tolerance: F64 = 1e-12) -> Bool { (a - b).length() <= tolerance }
 

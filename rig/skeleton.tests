@@ -3,13 +3,13 @@ import random
 import ./geometry { vec3 }
 import ./samples {
   JointCount, random_pose, random_skeleton, arm, arm_elbow, arm_hand, arm_joints, hinge, is_near,
-  locked,
+  no_range,
 }
 
 fn arm_with_elbow(change: fn(edit Joint)) -> Skeleton {
   var joints = arm_joints()
   change(edit joints[arm_elbow])
-  Skeleton(joints, locked)
+  Skeleton(joints, no_range)
 }
 
 test "a bent elbow carries the hand forward" {
@@ -56,8 +56,8 @@ test "rotations that mean nothing are refused" {
 }
 
 test "joints that don't form a tree are refused" {
-  expect Skeleton([], locked) fails :no_joints
-  expect Skeleton(arm_joints()[1..], locked) fails :bad_parent(0)
+  expect Skeleton([], no_range) fails :no_joints
+  expect Skeleton(arm_joints()[1..], no_range) fails :bad_parent(0)
   parent: Int? = each(none, some(-1), some(1), some(2))
   expect arm_with_elbow((edit elbow) => { elbow.parent = parent }) fails :bad_parent(1)
 }

@@ -115,7 +115,7 @@ pub fn Deference.cramp(self, skeleton: Skeleton, pose: Pose) -> F64 {
   cramp
 }
 
-// Each angle counts for 1 on a limit, and for nothing if it has room or is locked.
+// Each angle counts for 1 on a limit, and for nothing if it has room, or no range at all.
 fn cramp_of(angles: Vec3, limits: Range) -> F64 {
   Axis.all.sum(axis => {
     room = min(axis.of(angles - limits.low), axis.of(limits.high - angles))

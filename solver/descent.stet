@@ -84,7 +84,7 @@ pub fn descend(
   proved require bounds.is_for(skeleton) and objective.is_for(skeleton) and bounds.allows(start)
 
   claim bounds.allows(result)
-  claim if objective.leash is some(leash) { leash.holds(skeleton, start, result) }
+  claim if objective.leash is some(leash) { leash.is_kept(skeleton, start, result) }
   claim if grip == :firm and keeps(objective.holds, skeleton, start) {
     keeps(objective.holds, skeleton, result)
   }
@@ -98,14 +98,14 @@ fn Descent.run(self, start: Pose) -> Pose {
   proved require @bounds.allows(start)
 
   claim @bounds.allows(result)
-  claim if @objective.leash is some(leash) { leash.holds(@skeleton, start, result) }
+  claim if @objective.leash is some(leash) { leash.is_kept(@skeleton, start, result) }
   claim if must_keep { keeps(@objective.holds, @skeleton, result) }
 
   var stance = @stance(copy start), damping = first_damping
   var hold_forces = List.filled(@objective.holds.size, zero)
   for _ in 0..max_steps {
     // `breaks_leash` turns down any step that would break this.
-    invariant if @objective.leash is some(leash) { leash.holds(@skeleton, start, stance.pose) }
+    invariant if @objective.leash is some(leash) { leash.is_kept(@skeleton, start, stance.pose) }
 
     // `lets_go` turns down any step that would break this.
     invariant if must_keep { are_held(@objective.holds, @skeleton, stance.frames) }

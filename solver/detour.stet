@@ -218,8 +218,8 @@ pub fn Detour.with_locks(self, is_locked: [Bool], before: Pose, after: Pose) -> 
   }
 
   var detour = copy self
-  for joint, is_held in is_locked {
-    if not is_held { continue }
+  for joint, has_lock in is_locked {
+    if not has_lock { continue }
     if detour.end.angles[joint] != before.angles[joint] { return none }
     detour.end.angles[joint] = after.angles[joint]
   }

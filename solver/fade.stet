@@ -8,42 +8,42 @@ import ./stage { Part }
 import ./target { Target, have_joints, is_fading }
 
 // A target as a frame had it. Its fade started from `origin`, in the character's frame.
-pub data Hold { target: Target, origin: Transform = Transform.identity() }
+pub data Snapshot { target: Target, origin: Transform = Transform.identity() }
 
 // A target that isn't in one of the two frames has a weight of 0 there.
-pub data Fade { last: Hold, target: Target }
+pub data Fade { last: Snapshot, target: Target }
 
 pub spec fn Fade.is_for(self, skeleton: Skeleton) -> Bool {
   0 <= @target.joint < skeleton.joints.size and 0 <= @last.target.joint < skeleton.joints.size
 }
 
-pub spec fn are_held_on(holds: [Hold], skeleton: Skeleton) -> Bool {
-  every hold in holds { 0 <= hold.target.joint < skeleton.joints.size }
+pub spec fn are_taken_of(snapshots: [Snapshot], skeleton: Skeleton) -> Bool {
+  every snapshot in snapshots { 0 <= snapshot.target.joint < skeleton.joints.size }
 }
 
-// Returns a fade for each target, and then one for each hold whose target is gone.
-pub fn fades_of(targets: [Target], holds: [Hold], skeleton: Skeleton) -> List<Fade> {
+// Returns a fade for each target, and then one for each snapshot whose target is gone.
+pub fn fades_of(targets: [Target], snapshots: [Snapshot], skeleton: Skeleton) -> List<Fade> {
   claim result.size >= targets.size
   claim every index, target in targets { identical(result[index].target, target) }
-  claim if are_held_on(holds, skeleton) and have_joints(targets, skeleton) {
+  claim if are_taken_of(snapshots, skeleton) and have_joints(targets, skeleton) {
     every fade in result { fade.is_for(skeleton) }
   }
 
   // A joint may have several targets, in any order. Two are the same if each is the other's
   // nearest.
-  lasts = holds.map(hold => hold.target)
+  lasts = snapshots.map(snapshot => snapshot.target)
   heirs = lasts.map(last => nearest(last, targets, skeleton))
-  var fades = List<Fade>(), is_kept = List.filled(holds.size, false)
+  var fades = List<Fade>(), is_kept = List.filled(snapshots.size, false)
   for index, target in targets {
     if nearest(target, lasts, skeleton) is some(at) and heirs[at] == some(index) {
       is_kept[at] = true
-      fades.push(Fade { last: holds[at], target })
+      fades.push(Fade { last: snapshots[at], target })
     } else {
-      fades.push(Fade { last: Hold { target: Target { ..target, weight: 0.0 } }, target })
+      fades.push(Fade { last: Snapshot { target: Target { ..target, weight: 0.0 } }, target })
     }
   }
 
-  for at, last in holds {
+  for at, last in snapshots {
     if not is_kept[at] {
       fades.push(Fade { last, target: Target { ..last.target, weight: 0.0 } })
     }

@@ -3,7 +3,7 @@
 import ../rig/geometry { Transform }
 import ../rig/skeleton { Pose, Skeleton }
 import ./bounds { SpeedLimit }
-import ./fade { Fade, Hold, are_held_on, fades_of }
+import ./fade { Fade, Snapshot, are_taken_of, fades_of }
 import ./free_body { FreeBody }
 import ./origin { first_origin, handed_over, next_origin }
 import ./target { Target, have_joints, stages_of }
@@ -12,7 +12,7 @@ import ./weights { are_asked, in_full, in_play }
 
 // What one frame leaves for the next one's fades.
 pub type Fader {
-  holds: List<Hold> = [],
+  snapshots: List<Snapshot> = [],
   // It has none before the first frame.
   placement: Transform? = none,
   // It has none unless a share was fading.
@@ -20,7 +20,7 @@ pub type Fader {
 }
 
 pub spec fn Fader.is_for(self, skeleton: Skeleton) -> Bool {
-  are_held_on(@holds, skeleton) and if @free is some(free) { free.is_for(skeleton) }
+  are_taken_of(@snapshots, skeleton) and if @free is some(free) { free.is_for(skeleton) }
 }
 
 // Whether the last frame had no fade.
@@ -59,11 +59,11 @@ pub fn Fader.next(
   playing = in_play(targets)
   has_fade = playing.any(target => target.has_fade())
   if not has_fade and @free is none {
-    holds = playing.map(target => Hold { target })
-    return Outlook { trail, asked: playing, fader: Fader { holds, placement } }
+    snapshots = playing.map(target => Snapshot { target })
+    return Outlook { trail, asked: playing, fader: Fader { snapshots, placement } }
   }
 
-  fades = fades_of(playing, @holds, skeleton)
+  fades = fades_of(playing, @snapshots, skeleton)
   var free = FreeBody(skeleton, trail)
   if has_fade {
     // When a share leaves or reaches 1, the free pose is another one. A body that had to get there
@@ -79,7 +79,8 @@ pub fn Fader.next(
   }
 
   (then, now) = @origins(skeleton, fades, placement, trail.pose, free)
-  holds = List.filled_by(playing.size, index => Hold { target: playing[index], origin: now[index] })
+  snapshots =
+    List.filled_by(playing.size, index => Snapshot { target: playing[index], origin: now[index] })
 
   // An origin that only drifts is no reason to hurry, so it's taken to have been still.
   Outlook {
@@ -90,8 +91,8 @@ pub fn Fader.next(
       if has_fade and free.is_brisk() { then } else { now },
       now,
     ),
-    asked: holds.map(hold => hold.target.asked_from(placement.times(hold.origin))),
-    fader: Fader { holds, placement, free: if has_fade { free } else { none } },
+    asked: snapshots.map(snapshot => snapshot.target.asked_from(placement.times(snapshot.origin))),
+    fader: Fader { snapshots, placement, free: if has_fade { free } else { none } },
   }
 }
 

@@ -46,7 +46,7 @@ pub spec fn Freedoms.drives(self, linkage: Linkage) -> Bool {
   every depth, lever in linkage.levers { @shape.has_row_at(lever.row, depth) }
 }
 
-// Finds the freedoms that move any of the markers and aren't locked.
+// Finds the freedoms that move any of the markers and have some range.
 pub fn Freedoms.new(skeleton: Skeleton, markers: [Marker]) -> Freedoms {
   proved require are_on(markers, skeleton)
 

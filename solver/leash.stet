@@ -103,7 +103,7 @@ pub fn Leash.let_out_to(self, skeleton: Skeleton, frames: [Transform]) -> Leash 
 }
 
 // Whether `after` is within the leash, or hasn't moved at all.
-pub spec fn Leash.holds(self, skeleton: Skeleton, before: Pose, after: Pose) -> Bool {
+pub spec fn Leash.is_kept(self, skeleton: Skeleton, before: Pose, after: Pose) -> Bool {
   identical(after, before)
     or (skeleton.has_joints_of(after)
       and @anchors.size == skeleton.joints.size

@@ -17,7 +17,7 @@ pub data Locking {
   // The last frame's pose, with the locked joints' keyed animation played. Their easing isn't in
   // it, so that counts toward the frame's leash.
   played: Pose,
-  // The skeleton for the frame to search, which holds those joints where they've been eased to.
+  // The skeleton for the frame to search, which has those joints fixed where they've been eased to.
   rig: Skeleton,
 }
 
@@ -43,7 +43,7 @@ pub fn Locking.new(
 
   claim result.rig.is_locking(skeleton, is_locked) and skeleton.allows(result.played)
   claim starts_gently(result.rig, result.played) and turns_only(is_locked, pose, result.played)
-  claim holds_toward(result.rig, limit, is_locked, pose, last_keyed else keyed, keyed)
+  claim locks_toward(result.rig, limit, is_locked, pose, last_keyed else keyed, keyed)
   claim if last_keyed is some(before)
       and have_nothing_to_play(pose, last_locks, before, is_locked, keyed) {
     identical(result.played, pose)
@@ -51,7 +51,7 @@ pub fn Locking.new(
 
   before = last_keyed else keyed
   locks = if last_keyed is none and is_as_keyed(skeleton, limit, is_locked, pose, keyed) {
-    is_locked.map(is_held => if is_held { Lock.closed } else { Lock.open })
+    is_locked.map(has_lock => if has_lock { Lock.closed } else { Lock.open })
   } else {
     next_locks(pose, last_locks, before, is_locked)
   }
@@ -121,9 +121,9 @@ pub spec fn turns_only(is_locked: [Bool], before: Pose, after: Pose) -> Bool {
     }
 }
 
-// Whether the rig holds each locked joint a step from the pose toward its keyed angles, and at them
+// Whether the rig fixes each locked joint a step from the pose toward its keyed angles, and at them
 // if it was on its keys and can keep up.
-pub spec fn holds_toward(
+pub spec fn locks_toward(
   rig: Skeleton,
   limit: Speeds,
   is_locked: [Bool],
@@ -135,12 +135,12 @@ pub spec fn holds_toward(
   require is_locked.size == rig.joints.size
 
   every joint, last in pose.angles {
-    (held, wanted) = (rig.joints[joint].limits.low, keyed.angles[joint])
+    (fixed, wanted) = (rig.joints[joint].limits.low, keyed.angles[joint])
     if is_locked[joint] {
-      is_between(held, last, wanted)
-        and is_step(last, held, limit.turn_of(joint))
+      is_between(fixed, last, wanted)
+        and is_step(last, fixed, limit.turn_of(joint))
         and if last == last_keyed.angles[joint] and is_step(last, wanted, limit.turn_of(joint)) {
-          held == wanted
+          fixed == wanted
         }
     }
   }
@@ -256,14 +256,14 @@ const max_tries = 8
 // Whether it takes no more than that to bring the pose within the skeleton's limits.
 pub spec fn starts_gently(rig: Skeleton, pose: Pose) -> Bool {
   rig.has_joints_of(pose)
-    and Leash { anchors: rig.frames(pose), length: greatest_move }.holds(
+    and Leash { anchors: rig.frames(pose), length: greatest_move }.is_kept(
       rig,
       pose,
       rig.admitted(pose),
     )
 }
 
-// Returns the skeleton with its locked joints held a little nearer to `keyed` than they are in
+// Returns the skeleton with its locked joints fixed a little nearer to `keyed` than they are in
 // `played`, but not past `goal`. They all arrive together.
 fn eased(
   skeleton: Skeleton,

@@ -1,4 +1,4 @@
-// A lock that closes can leave a held limb in a corner, however slowly it goes, though another pose
+// A lock that closes can leave a limb in a corner, however slowly it goes, though another pose
 // would have kept its target all along. But where the locked joints will go is known. So the easing
 // is rehearsed, and if a target would be lost, the body looks for a better pose to shift to first.
 
@@ -8,7 +8,7 @@ import ../rig/skeleton { Pose, Skeleton }
 import ./bounds { Bounds, Speeds }
 import ./detour { Detour }
 import ./freedoms { Freedoms, Habit }
-import ./held { down_to, on_goal, ranks_within, worst_miss }
+import ./met { down_to, on_goal, ranks_within, worst_miss }
 import ./marker { carriers }
 import ./search { Style, keyed_habit, keyed_weight, search, search_afresh, thorough_restarts }
 import ./stage { Stages, markers_of, suit }
@@ -60,22 +60,22 @@ pub fn Closing.new(
 
 pub spec fn Closing.is_for(self, skeleton: Skeleton) -> Bool { identical(@skeleton, skeleton) }
 
-// The held ranks that the locks leave in reach, and a route if they need one.
+// The ranks that are met and that the locks leave in reach, and a route if they need one.
 pub data Plan { ranks: List<Int>, route: Detour? = none }
 
 // If the body `is_stuck`, it needs a route whatever a rehearsal without one says.
-pub fn Closing.plan(self, held: [Int], is_stuck: Bool, seed: Int) -> Plan {
+pub fn Closing.plan(self, met: [Int], is_stuck: Bool, seed: Int) -> Plan {
   claim every skeleton: Skeleton {
     if @is_for(skeleton) and result.route is some(route) { route.is_for(skeleton) }
   }
 
-  var least = @rehearse(@stages, held, none, F64.infinity())
-  if least <= on_goal and not is_stuck { return Plan { ranks: held } }
+  var least = @rehearse(@stages, met, none, F64.infinity())
+  if least <= on_goal and not is_stuck { return Plan { ranks: met } }
 
   rig = @skeleton.locked_at(@is_locked, @keyed)
   best = search_afresh(rig, @stages, @keyed, thorough_restarts)
-  ranks = ranks_within(@skeleton, @stages, best, on_goal).filter(rank => held.has(rank))
-  if ranks.size < held.size { least = @rehearse(@stages, ranks, none, F64.infinity()) }
+  ranks = ranks_within(@skeleton, @stages, best, on_goal).filter(rank => met.has(rank))
+  if ranks.size < met.size { least = @rehearse(@stages, ranks, none, F64.infinity()) }
   if is_stuck { least = max(least, 2.0 * on_goal) }
 
   kept = down_to(@stages, ranks)

@@ -87,10 +87,10 @@ spec fn Tether.longest_leash(self) -> Leash {
   if @role.may_hurry { @leash.doubled() } else { @leash }
 }
 
-// A stage's turn in a search. Nothing in it is about any later stage.
-pub data Turn { aims: List<Aim>, tether: Tether? = none }
+// A stage's round of a search. Nothing in it is about any later stage.
+pub data Round { aims: List<Aim>, tether: Tether? = none }
 
-pub spec fn Turn.is_for(self, skeleton: Skeleton) -> Bool {
+pub spec fn Round.is_for(self, skeleton: Skeleton) -> Bool {
   are_for(@aims, skeleton)
     and if @tether is some(Tether { leash, drag, role, whirls: _ }) {
       leash.anchors.size == skeleton.joints.size
@@ -114,7 +114,7 @@ pub fn search_afresh(skeleton: Skeleton, stages: Stages, keyed: Pose, restarts: 
   claim skeleton.allows(result)
   claim every count in 1..=stages.size {
     Outset.afresh(skeleton, keyed, restarts)
-      .is_kept_by(result, skeleton, turns_of(stages, none)[..count])
+      .is_kept_by(result, skeleton, rounds_of(stages, none)[..count])
   }
 
   Outset { bounds, start, .. } = Outset.afresh(skeleton, keyed, restarts)
@@ -138,45 +138,45 @@ pub fn search(
 
   claim bounds.allows(result)
   claim if style.restraint is some(restraint) {
-    restraint.longest_leash().holds(skeleton, start, result)
+    restraint.longest_leash().is_kept(skeleton, start, result)
   }
 
   claim every count in 1..=stages.size {
-    outset.is_kept_by(result, skeleton, turns_of(stages, style.restraint)[..count])
+    outset.is_kept_by(result, skeleton, rounds_of(stages, style.restraint)[..count])
   }
 
-  turns = turns_of(stages, style.restraint)
+  rounds = rounds_of(stages, style.restraint)
   var state = Search { skeleton, bounds, restarts: style.restarts, pose: copy start }
-  for index, turn in turns {
-    invariant identical(outset.after(skeleton, turns[..index]), some(state.progress()))
+  for index, round in rounds {
+    invariant identical(outset.after(skeleton, rounds[..index]), some(state.progress()))
     invariant if style.restraint is some(restraint) {
-      restraint.longest_leash().holds(skeleton, start, state.pose)
+      restraint.longest_leash().is_kept(skeleton, start, state.pose)
     }
 
     invariant keeps(state.holds, skeleton, state.pose)
     invariant every pose: Pose {
       if keeps(state.holds, skeleton, pose) {
-        every count in 1..=index { outset.is_kept_by(pose, skeleton, turns[..count]) }
+        every count in 1..=index { outset.is_kept_by(pose, skeleton, rounds[..count]) }
       }
     }
 
     spec before = state.pose
-    state.serve(turn)
-    proof a_turn_keeps_the_longest_leash(
+    state.serve(round)
+    proof a_round_keeps_the_longest_leash(
       skeleton, stages, style.restraint, index, start, before, state.pose,
     )
   }
 
-  state.relax(style, turns)
+  state.relax(style, rounds)
   state.pose
 }
 
-pub fn turns_of(stages: [Stage], restraint: Restraint?) -> List<Turn> {
+pub fn rounds_of(stages: [Stage], restraint: Restraint?) -> List<Round> {
   proved require if restraint is some(each) {
     each.strides.size >= stages.size and each.roles.size >= stages.size
   }
 
-  List.filled_by(stages.size, index => Turn {
+  List.filled_by(stages.size, index => Round {
     aims: stages[index].aims,
     tether: restraint.map(each => Tether {
       leash: each.leash(index),
@@ -198,28 +198,28 @@ pub fn Outset.afresh(skeleton: Skeleton, keyed: Pose, restarts: Int) -> Outset {
   Outset { start: bounds.nearest(keyed), bounds, restarts }
 }
 
-// Whether a search of just these turns puts the marker where the pose has it.
+// Whether a search of just these rounds puts the marker where the pose has it.
 pub spec fn Outset.puts(
   self,
   marker: Marker,
   pose: Pose,
   skeleton: Skeleton,
-  turns: [Turn],
+  rounds: [Round],
 ) -> Bool {
-  @after(skeleton, turns) is some(best) and marker.stays(skeleton, best.pose, pose)
+  @after(skeleton, rounds) is some(best) and marker.stays(skeleton, best.pose, pose)
 }
 
 // Whether it does so for every marker of the last of them.
-pub spec fn Outset.is_kept_by(self, pose: Pose, skeleton: Skeleton, turns: [Turn]) -> Bool {
-  turns.size > 0
-    and every aim in turns[turns.size - 1].aims { @puts(aim.marker, pose, skeleton, turns) }
+pub spec fn Outset.is_kept_by(self, pose: Pose, skeleton: Skeleton, rounds: [Round]) -> Bool {
+  rounds.size > 0
+    and every aim in rounds[rounds.size - 1].aims { @puts(aim.marker, pose, skeleton, rounds) }
 }
 
 data Progress { pose: Pose, holds: List<Aim> }
 
-spec fn Outset.after(self, skeleton: Skeleton, turns: [Turn]) -> Progress? {
-  last = turns.last() else return Progress { pose: @start, holds: [] }
-  before = try @after(skeleton, turns[..turns.size - 1])
+spec fn Outset.after(self, skeleton: Skeleton, rounds: [Round]) -> Progress? {
+  last = rounds.last() else return Progress { pose: @start, holds: [] }
+  before = try @after(skeleton, rounds[..rounds.size - 1])
   is_ready =
     @bounds.is_for(skeleton) and @bounds.allows(before.pose) and are_for(before.holds, skeleton)
   if not (is_ready and last.is_for(skeleton)) { return none }
@@ -232,13 +232,13 @@ fn served(
   bounds: Bounds,
   restarts: Int,
   before: Progress,
-  turn: Turn,
+  round: Round,
 ) -> Progress? {
   proved require bounds.is_for(skeleton) and bounds.allows(before.pose)
-  proved require are_for(before.holds, skeleton) and turn.is_for(skeleton)
+  proved require are_for(before.holds, skeleton) and round.is_for(skeleton)
 
   var state = Search { skeleton, bounds, restarts, pose: before.pose, holds: before.holds }
-  state.serve(turn)
+  state.serve(round)
   state.progress()
 }
 
@@ -259,21 +259,24 @@ type Search {
 
 fn Search.progress(self) -> Progress { Progress { pose: @pose, holds: @holds } }
 
-fn Search.serve(edit self, turn: Turn) {
-  proved require turn.is_for(@skeleton)
+fn Search.serve(edit self, round: Round) {
+  proved require round.is_for(@skeleton)
 
-  claim if turn.tether is some(tether) { tether.longest_leash().holds(@skeleton, old @pose, @pose) }
+  claim if round.tether is some(tether) {
+    tether.longest_leash().is_kept(@skeleton, old @pose, @pose)
+  }
+
   claim if keeps(old @holds, @skeleton, old @pose) { keeps(@holds, @skeleton, @pose) }
   claim every pose: Pose {
     if keeps(@holds, @skeleton, pose) {
       keeps(old @holds, @skeleton, pose)
-        and every aim in turn.aims { aim.marker.stays(@skeleton, @pose, pose) }
+        and every aim in round.aims { aim.marker.stays(@skeleton, @pose, pose) }
     }
   }
 
-  if turn.aims.is_empty() { return }
-  @reach(turn)
-  @hold(turn.aims)
+  if round.aims.is_empty() { return }
+  @reach(round)
+  @hold(round.aims)
 }
 
 // A miss that's under this many spans counts as none, and a restart has to gain more than this.
@@ -282,23 +285,25 @@ const resolution = 1e-5
 // A stage is at the edge of its reach unless it could go this many spans past its goals.
 const reach_to_spare = 0.01
 
-fn Search.reach(edit self, turn: Turn) {
-  proved require turn.is_for(@skeleton)
+fn Search.reach(edit self, round: Round) {
+  proved require round.is_for(@skeleton)
 
-  claim if turn.tether is some(tether) { tether.longest_leash().holds(@skeleton, old @pose, @pose) }
+  claim if round.tether is some(tether) {
+    tether.longest_leash().is_kept(@skeleton, old @pose, @pose)
+  }
 
-  if @giving_way(turn) is some(pose) {
+  if @giving_way(round) is some(pose) {
     @pose = pose
     return
   }
 
-  objective = Objective { aims: turn.aims, holds: @holds }
+  objective = Objective { aims: round.aims, holds: @holds }
   nearby = descend(@skeleton, @bounds, objective, :firm, @pose)
   restarted =
-    @as_good_past_whirls(objective, turn, nearby) else @better_by_restarts(objective, nearby)
+    @as_good_past_whirls(objective, round, nearby) else @better_by_restarts(objective, nearby)
 
   best = restarted else nearby
-  @pose = if turn.tether is some(tether) {
+  @pose = if round.tether is some(tether) {
     @tethered(objective, tether, best, restarted is not none)
   } else {
     best
@@ -311,7 +316,7 @@ fn Search.past(self, whirls: [Whirl?], objective: Objective) -> Pose? {
   proved require objective.is_for(@skeleton)
 
   claim if result is some(pose) {
-    @may_take(pose) and if objective.leash is some(leash) { leash.holds(@skeleton, @pose, pose) }
+    @may_take(pose) and if objective.leash is some(leash) { leash.is_kept(@skeleton, @pose, pose) }
   }
 
   if whirls.all(whirl => whirl is none) { return none }
@@ -321,12 +326,12 @@ fn Search.past(self, whirls: [Whirl?], objective: Objective) -> Pose? {
   if are_held(@holds, @skeleton, frames) { pose } else { none }
 }
 
-fn Search.as_good_past_whirls(self, objective: Objective, turn: Turn, nearby: Pose) -> Pose? {
+fn Search.as_good_past_whirls(self, objective: Objective, round: Round, nearby: Pose) -> Pose? {
   proved require objective.is_for(@skeleton) and @bounds.allows(nearby)
 
   claim if result is some(pose) { @may_take(pose) }
 
-  tether = try turn.tether
+  tether = try round.tether
   pose = try @past(tether.whirls, objective)
   is_as_good = @miss(objective.aims, pose) <= @miss(objective.aims, nearby) + resolution
   if is_as_good { pose } else { none }
@@ -345,26 +350,28 @@ fn Search.strain(self, aims: [Aim], pose: Pose) -> F64 {
 
 // Returns the pose in which the stage gives up some reach to make room for the higher ranks, or
 // none if it needn't.
-fn Search.giving_way(self, turn: Turn) -> Pose? {
-  proved require turn.is_for(@skeleton)
+fn Search.giving_way(self, round: Round) -> Pose? {
+  proved require round.is_for(@skeleton)
 
   claim if result is some(pose) {
     @bounds.allows(pose)
-      and (if turn.tether is some(tether) { tether.longest_leash().holds(@skeleton, @pose, pose) })
+      and (if round.tether is some(tether) {
+        tether.longest_leash().is_kept(@skeleton, @pose, pose)
+      })
       and if keeps(@holds, @skeleton, @pose) { keeps(@holds, @skeleton, pose) }
   }
 
-  tether = try turn.tether
+  tether = try round.tether
   deference = try tether.role.deference
   previous = tether.drag.pose
   has_room = deference.cramp(@skeleton, previous) == 0.0
-  if has_room and @strain(turn.aims, @pose) < 1.0 { return none }
+  if has_room and @strain(round.aims, @pose) < 1.0 { return none }
 
-  in_full = @making_room(turn.aims, tether, deference.habit(@skeleton, previous, 1.0))
-  strain = @strain(turn.aims, in_full)
+  in_full = @making_room(round.aims, tether, deference.habit(@skeleton, previous, 1.0))
+  strain = @strain(round.aims, in_full)
   if not strain > 0.0 { return none }
   if strain == 1.0 { return in_full }
-  @making_room(turn.aims, tether, deference.habit(@skeleton, previous, strain))
+  @making_room(round.aims, tether, deference.habit(@skeleton, previous, strain))
 }
 
 // The more that a joint does for the aims, the less that joint gives to the habit.
@@ -372,7 +379,7 @@ fn Search.making_room(self, aims: [Aim], tether: Tether, habit: Habit) -> Pose {
   proved require are_for(aims, @skeleton) and tether.leash.anchors.size == @skeleton.joints.size
   proved require @skeleton.has_joints_of(habit.pose) and @skeleton.has_joints_of(tether.drag.pose)
 
-  claim @bounds.allows(result) and tether.longest_leash().holds(@skeleton, @pose, result)
+  claim @bounds.allows(result) and tether.longest_leash().is_kept(@skeleton, @pose, result)
   claim if keeps(@holds, @skeleton, @pose) { keeps(@holds, @skeleton, result) }
 
   objective = Objective {
@@ -405,7 +412,7 @@ fn Search.tethered(
   proved require tether.leash.anchors.size == @skeleton.joints.size
   proved require @skeleton.has_joints_of(tether.drag.pose) and @bounds.allows(best)
 
-  claim @bounds.allows(result) and tether.longest_leash().holds(@skeleton, @pose, result)
+  claim @bounds.allows(result) and tether.longest_leash().is_kept(@skeleton, @pose, result)
   claim if was_held and keeps(@holds, @skeleton, best) { keeps(@holds, @skeleton, result) }
 
   leash = @leash_of(tether)
@@ -426,7 +433,9 @@ fn Search.leash_of(self, tether: Tether) -> Leash {
 
   claim result.anchors.size == @skeleton.joints.size
   claim every pose: Pose {
-    if result.holds(@skeleton, @pose, pose) { tether.longest_leash().holds(@skeleton, @pose, pose) }
+    if result.is_kept(@skeleton, @pose, pose) {
+      tether.longest_leash().is_kept(@skeleton, @pose, pose)
+    }
   }
 
   @after_hurry(tether.leash, tether.role.may_hurry) else tether.leash
@@ -460,7 +469,7 @@ fn Search.restrained(
   proved require leash.anchors.size == @skeleton.joints.size and @skeleton.has_joints_of(drag.pose)
   proved require @bounds.allows(best)
 
-  claim @bounds.allows(result) and leash.holds(@skeleton, @pose, result)
+  claim @bounds.allows(result) and leash.is_kept(@skeleton, @pose, result)
   claim if was_held and keeps(@holds, @skeleton, best) { keeps(@holds, @skeleton, result) }
 
   frames = @skeleton.frames(best)
@@ -560,25 +569,25 @@ fn Search.hold(edit self, aims: [Aim]) {
   @holds.append(aims.map(aim => Aim { ..aim, goal: aim.marker.value(@skeleton, frames) }))
 }
 
-fn Search.relax(edit self, style: Style, turns: [Turn]) {
-  proved require style.is_for(@skeleton, turns.size)
-    and every turn in turns { turn.is_for(@skeleton) }
+fn Search.relax(edit self, style: Style, rounds: [Round]) {
+  proved require style.is_for(@skeleton, rounds.size)
+    and every round in rounds { round.is_for(@skeleton) }
 
   claim if style.restraint is some(restraint) {
-    restraint.longest_leash().holds(@skeleton, old @pose, @pose)
+    restraint.longest_leash().is_kept(@skeleton, old @pose, @pose)
   }
 
   // The leash stays slack for as far as the stages had to go, or the body would twist to undo that.
   leash = style.restraint.map(restraint => {
-    gentle = restraint.leash(turns.size)
+    gentle = restraint.leash(rounds.size)
     share_used = gentle.share_used(@skeleton, @skeleton.frames(@pose))
     @after_hurry(gentle, has_hurry(restraint.roles))
       else Leash { ..gentle, slack: share_used.clamp(gentle_slack, brisk_slack) }
   })
 
   // A stage that gives way has the root retreat already.
-  var habits = @room_kept(turns)
-  if habits.is_empty() and @brake(turns) is some(habit) { habits.push(habit) }
+  var habits = @room_kept(rounds)
+  if habits.is_empty() and @brake(rounds) is some(habit) { habits.push(habit) }
 
   objective = Objective {
     aims: style.wishes,
@@ -593,16 +602,16 @@ fn Search.relax(edit self, style: Style, turns: [Turn]) {
 
 // If a stage gave way, easing back to the last frame's pose would take away the room that it made.
 // These habits keep it, or make it for a higher rank that has no limb of its own.
-fn Search.room_kept(self, turns: [Turn]) -> List<Habit> {
-  proved require every turn in turns { turn.is_for(@skeleton) }
+fn Search.room_kept(self, rounds: [Round]) -> List<Habit> {
+  proved require every round in rounds { round.is_for(@skeleton) }
 
   claim every habit in result { @skeleton.has_joints_of(habit.pose) }
 
   var habits = List<Habit>()
-  for turn in turns {
-    tether = turn.tether else continue
+  for round in rounds {
+    tether = round.tether else continue
     deference = tether.role.deference else continue
-    strain = max(@strain(turn.aims, @pose), deference.least_strain(@skeleton, tether.drag.pose))
+    strain = max(@strain(round.aims, @pose), deference.least_strain(@skeleton, tether.drag.pose))
     if strain > 0.0 {
       habits.push(deference.habit(@skeleton, tether.drag.pose, strain))
     }
@@ -611,11 +620,11 @@ fn Search.room_kept(self, turns: [Turn]) -> List<Habit> {
   habits
 }
 
-fn Search.brake(self, turns: [Turn]) -> Habit? {
-  proved require every turn in turns { turn.is_for(@skeleton) }
+fn Search.brake(self, rounds: [Round]) -> Habit? {
+  proved require every round in rounds { round.is_for(@skeleton) }
 
   claim if result is some(habit) { @skeleton.has_joints_of(habit.pose) }
 
-  pin = try turns.first_where(turn => turn.tether is some(tether) and tether.role.is_pin)
+  pin = try rounds.first_where(round => round.tether is some(tether) and tether.role.is_pin)
   braking(@skeleton, @bounds, pin.aims, (try pin.tether).drag.pose, @pose)
 }

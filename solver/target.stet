@@ -5,7 +5,7 @@ part proofs/target
 import ../rig/geometry { Axis, Quat, Transform, Vec3, partly_moved, partly_turned }
 import ../rig/skeleton { Pose, Skeleton }
 import ./marker { Aim, Marker, are_for }
-import ./search { Outset, Turn }
+import ./search { Outset, Round }
 import ./stage { Share, Stage, Stages, suit }
 
 // Where a joint should be, in the world.
@@ -171,20 +171,20 @@ pub fn at_least(targets: [Target], rank: Int) -> List<Target> {
   targets.filter(target => target.rank >= rank)
 }
 
-// Whether the pose has the target's joint where a search of just these turns puts it. The last two
+// Whether the pose has the target's joint where a search of just these rounds puts it. The last two
 // are for its rank's positions and rotations.
 pub spec fn Target.is_served(
   self,
   pose: Pose,
   skeleton: Skeleton,
   outset: Outset,
-  turns: [Turn],
+  rounds: [Round],
 ) -> Bool {
-  turns.size >= 2
-    and outset.puts(Marker { joint: @joint }, pose, skeleton, turns[..turns.size - 1])
+  rounds.size >= 2
+    and outset.puts(Marker { joint: @joint }, pose, skeleton, rounds[..rounds.size - 1])
     and if @rotation is not none {
       every axis: Axis {
-        outset.puts(Marker { joint: @joint, axis }, pose, skeleton, turns)
+        outset.puts(Marker { joint: @joint, axis }, pose, skeleton, rounds)
       }
     }
 }

@@ -8,19 +8,19 @@ import ../rig/skeleton { Pose, Skeleton }
 import ./bounds { Bounds, SpeedLimit, Speeds, whirled }
 import ./detour { Detour, Look, any_stage_gains, fewest_frames, improved_stage, is_short }
 import ./freedoms { Habit }
-import ./held { on_goal, ranks_within, worst_miss }
+import ./met { on_goal, ranks_within, worst_miss }
 import ./leash { Leash, spans_between, turn_between }
 import ./leftover { Leftover }
 import ./locks {
-  Lock, Locking, greatest_move, have_nothing_to_play, holds_toward, is_closing, starts_gently,
+  Lock, Locking, greatest_move, have_nothing_to_play, locks_toward, is_closing, starts_gently,
   turns_only,
 }
 import ./marker { Aim, are_for, carriers, full_effort, is_carried, only_carriers_move, total_miss }
 import ./pace { Pace, keyed_pace, lower_ranks_change_no_stride }
 import ./route { Closing, Plan, is_setting_out }
 import ./search {
-  Outset, Restraint, Role, Style, Turn, doubling_keeps_order, has_hurry, keyed_habit, keyed_weight,
-  search, search_afresh, thorough_restarts, turns_of,
+  Outset, Restraint, Role, Style, Round, doubling_keeps_order, has_hurry, keyed_habit, keyed_weight,
+  search, search_afresh, thorough_restarts, rounds_of,
 }
 import ./stage { Part, Stage, Stages, markers_of, shares_carried, suit }
 import ./whirl { speeds_after }
@@ -113,7 +113,7 @@ pub fn Trail.lock(
 
   claim result.is_locking(skeleton, is_locked) and @is_for(result) and starts_gently(result, @pose)
   claim skeleton.allows(@pose) and turns_only(is_locked, old @pose, @pose)
-  claim holds_toward(result, limit, is_locked, old @pose, @keyed else keyed, keyed)
+  claim locks_toward(result, limit, is_locked, old @pose, @keyed else keyed, keyed)
   claim if is_locked.has(true)
       and (old self).locking(skeleton, limit, is_locked, keyed, easing.haste) returns locking {
     identical(result, locking.rig)
@@ -310,8 +310,8 @@ pub spec fn Trail.remembers(self, stages: Stages, placement: Transform, keyed: P
     and every index, stage in stages { identical(@pace.stages[index].stage, stage) }
 }
 
-// Returns the turns that the next frame would have with just these stages, for claims to compare.
-pub fn Trail.turns(
+// Returns the rounds that the next frame would have with just these stages, for claims to compare.
+pub fn Trail.rounds(
   self,
   skeleton: Skeleton,
   limit: Speeds,
@@ -319,12 +319,12 @@ pub fn Trail.turns(
   placement: Transform,
   keyed: Pose,
   goes_around: Bool,
-) -> List<Turn> {
+) -> List<Round> {
   proved require @is_for(skeleton) and suit(stages, skeleton) and skeleton.has_joints_of(keyed)
 
   pace = @pace.next(skeleton, stages, placement, @pose, @pose, @pose)
   strides = if goes_around { unlimited(pace.strides()) } else { pace.strides() }
-  turns_of(stages, restraint_of(skeleton, limit, @pose, strides, pace.roles(skeleton, keyed)))
+  rounds_of(stages, restraint_of(skeleton, limit, @pose, strides, pace.roles(skeleton, keyed)))
 }
 
 // Returns a keyed pose as the next frame takes it, within the limits. Angles that were worked out
@@ -496,16 +496,16 @@ pub spec fn Trail.keeps_stages(
   require @is_for(skeleton), limit.is_positive(), suit(stages, skeleton), 0 <= count <= stages.size
   require skeleton.has_joints_of(keyed)
 
-  if @turns(
+  if @rounds(
     skeleton,
     limit,
     stages[..count],
     placement,
     keyed,
     @goes_around(stages),
-  ) returns turns {
+  ) returns rounds {
     outset = outset_after(@pose, skeleton, limit)
-    every first in 1..=count { outset.is_kept_by(pose, skeleton, turns[..first]) }
+    every first in 1..=count { outset.is_kept_by(pose, skeleton, rounds[..first]) }
   }
 }
 
@@ -637,8 +637,8 @@ fn restraint_of(
 spec fn Frame.keeps_stage(self, before: Pose, after: Pose, count: Int) -> Bool {
   require @skeleton.has_joints_of(before), 0 <= count <= @stages.size
 
-  turns = turns_of(@stages, restraint_of(@skeleton, @limit, before, @strides, @roles))
-  outset_after(before, @skeleton, @limit).is_kept_by(after, @skeleton, turns[..count])
+  rounds = rounds_of(@stages, restraint_of(@skeleton, @limit, before, @strides, @roles))
+  outset_after(before, @skeleton, @limit).is_kept_by(after, @skeleton, rounds[..count])
 }
 
 // Returns the pose with each joint that moves no marker as near to its resting angles as the
@@ -652,7 +652,7 @@ fn Frame.with_idle_joints(self, pose: Pose, previous: Pose, bounds: Bounds) -> P
   claim @skeleton.has_joints_of(result) and if bounds.allows(pose) { bounds.allows(result) }
   claim every stage in @stages { have_same_markers(stage.aims, @skeleton, pose, result) }
   claim every stride: F64 {
-    if Leash { anchors: @skeleton.frames(previous), length: stride }.holds(
+    if Leash { anchors: @skeleton.frames(previous), length: stride }.is_kept(
       @skeleton, previous, pose,
     ) {
       is_stride(@skeleton, @stages, @keyed, previous, result, stride)
@@ -733,7 +733,7 @@ fn Frame.search_from(
 }
 
 // Draws the angles away from their limits. A straight knee gains nothing from a small bend, so it
-// would stay locked while the rest of the body contorted, and then give way all at once.
+// would stay straight while the rest of the body contorted, and then give way all at once.
 fn Frame.cushion(self, expected: Pose) -> Habit {
   proved require @skeleton.has_joints_of(expected)
 
@@ -784,7 +784,7 @@ fn Frame.glide(self, previous: Pose, edit detour: Detour) -> Pose {
     frame = Frame { ..@unleashed(), stages, keyed: waypoint, resting: waypoint }
     prove every count in 1..=@stages.size {
       if identical(stages[..count], @stages[..count]) {
-        @unleashed().has_turns_of(stages, previous, count)
+        @unleashed().has_rounds_of(stages, previous, count)
       }
     }
 

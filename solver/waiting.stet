@@ -1,15 +1,16 @@
-// Slows a lock's easing down where it would knock a held target off, or has it wait for a route.
-// This goes by the last frame's targets, so the next frame's have no say in its locked joints.
+// Slows a lock's easing down where it would knock a limb off its target, or has it wait for a
+// route. This goes by the last frame's targets, so the next frame's have no say in its locked
+// joints.
 
 part of tracking
 
 // Nothing is waited for once the easing might no longer be over in 400 frames. The frames that it
-// has left are only an estimate, since they depend on how the limbs are held.
+// has left are only an estimate, since they depend on how the limbs are posed.
 const deadline = 380
 const caution = 1.5
 
-// A rank counts as held if its positions are within this many spans, which is 18 mm on a human.
-const held_within = 0.015
+// A rank counts as met if its positions are within this many spans, which is 18 mm on a human.
+const met_within = 0.015
 
 // The shares of its usual speed that the easing is tried at.
 const hastes = [1.0, 0.5, 0.25, 0.125]
@@ -68,15 +69,15 @@ pub fn Trail.easing(
   frames_left = @locking(skeleton, limit, is_locked, keyed, 1.0).frames_left(is_locked, keyed)
   has_time = F64(easing.wait.frames) + caution * frames_left <= F64(deadline)
   stages = @pace.stages.map(last => last.stage)
-  held = ranks_within(skeleton, stages, @pose, held_within)
-  if not has_time or held.is_empty() { return easing }
+  met = ranks_within(skeleton, stages, @pose, met_within)
+  if not has_time or met.is_empty() { return easing }
 
   closing = Closing(skeleton, is_locked, @pose, keyed, stages, frames_left)
   if easing.wait.is_locked != is_locked and easing.may_plan() {
-    easing.adopt(closing.plan(held, false, easing.wait.frames), is_locked)
+    easing.adopt(closing.plan(met, false, easing.wait.frames), is_locked)
   }
 
-  ranks = held.filter(rank => easing.wait.ranks.has(rank))
+  ranks = met.filter(rank => easing.wait.ranks.has(rank))
   if ranks.is_empty() { return easing }
   if easing.route is some(route) and is_setting_out(route) {
     return Easing { ..easing, haste: 0.0 }
@@ -97,7 +98,7 @@ pub fn Trail.easing(
   }
 
   if not easing.is_gliding() and easing.may_plan() {
-    easing.adopt(closing.plan(held, true, easing.wait.frames), is_locked)
+    easing.adopt(closing.plan(met, true, easing.wait.frames), is_locked)
   }
 
   haste = if easing.is_gliding() { 0.0 } else if miss < 2.0 * on_goal { creep } else { 1.0 }

@@ -11,7 +11,7 @@ import ./bounds { SpeedLimit, Speeds, Whirl }
 const least_ratio = 2.0
 const nearly_behind = 1.0
 
-// A joint that a target holds over this many radians from its keys isn't playing them.
+// A joint that a target has over this many radians from its keys isn't playing them.
 const greatest_gap = 0.2
 
 // A turn whose angles jump is checked against the limits in this many parts.

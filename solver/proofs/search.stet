@@ -2,7 +2,7 @@
 
 part of search
 
-proof fn a_turn_keeps_the_longest_leash(
+proof fn a_round_keeps_the_longest_leash(
   skeleton: Skeleton,
   stages: [Stage],
   restraint: Restraint?,
@@ -16,16 +16,16 @@ proof fn a_turn_keeps_the_longest_leash(
     each.roles.size == stages.size
       and each.strides.size > stages.size
       and each.strides[index] <= each.strides[stages.size]
-      and each.longest_leash().holds(skeleton, start, before)
+      and each.longest_leash().is_kept(skeleton, start, before)
       and Tether {
         leash: each.leash(index),
         drag: each.drag,
         role: each.roles[index],
         whirls: each.whirls,
-      }.longest_leash().holds(skeleton, before, after)
+      }.longest_leash().is_kept(skeleton, before, after)
   }
 
-  claim if restraint is some(each) { each.longest_leash().holds(skeleton, start, after) }
+  claim if restraint is some(each) { each.longest_leash().is_kept(skeleton, start, after) }
 
   if restraint is some(each) {
     doubling_keeps_order(each.strides[index], each.strides[stages.size])

@@ -1,4 +1,4 @@
-// Why a frame's first stages have the same turns with and without the later ones.
+// Why a frame's first stages have the same rounds with and without the later ones.
 
 part of tracking
 
@@ -15,7 +15,8 @@ proof fn a_frame_keeps_its_stages(
   spec stages = frame.stages
   spec keyed = frame.keyed
   spec taken = frame.as_taken(trail.goes_around(stages))
-  spec all = turns_of(stages, restraint_of(skeleton, limit, trail.pose, taken.strides, frame.roles))
+  spec all =
+    rounds_of(stages, restraint_of(skeleton, limit, trail.pose, taken.strides, frame.roles))
 
   require trail.is_for(skeleton), pace.is_for(skeleton), 1 <= count <= stages.size
   require stages.size <= Size.max_items(), frame.strides.size <= Size.max_items()
@@ -25,14 +26,14 @@ proof fn a_frame_keeps_its_stages(
 
   claim trail.keeps_stages(pose, skeleton, limit, stages, placement, keyed, count)
 
-  if trail.turns(
+  if trail.rounds(
     skeleton,
     limit,
     stages[..count],
     placement,
     keyed,
     trail.goes_around(stages),
-  ) returns turns {
+  ) returns rounds {
     first =
       trail.pace.next(skeleton, stages[..count], placement, trail.pose, trail.pose, trail.pose)
     lower_ranks_change_no_stride(
@@ -46,22 +47,22 @@ proof fn a_frame_keeps_its_stages(
       first,
       first.strides(),
     )
-    prove identical(turns, all[..count])
-    first_turns_are_kept(outset_after(trail.pose, skeleton, limit), pose, skeleton, all, turns)
+    prove identical(rounds, all[..count])
+    first_rounds_are_kept(outset_after(trail.pose, skeleton, limit), pose, skeleton, all, rounds)
   }
 }
 
-proof fn first_turns_are_kept(
+proof fn first_rounds_are_kept(
   outset: Outset,
   pose: Pose,
   skeleton: Skeleton,
-  all: [Turn],
-  turns: [Turn],
+  all: [Round],
+  rounds: [Round],
 ) {
-  require turns.size <= all.size, identical(turns, all[..turns.size])
-  require every count in 1..=turns.size { outset.is_kept_by(pose, skeleton, all[..count]) }
+  require rounds.size <= all.size, identical(rounds, all[..rounds.size])
+  require every count in 1..=rounds.size { outset.is_kept_by(pose, skeleton, all[..count]) }
 
-  claim every count in 1..=turns.size { outset.is_kept_by(pose, skeleton, turns[..count]) }
+  claim every count in 1..=rounds.size { outset.is_kept_by(pose, skeleton, rounds[..count]) }
 }
 
 spec fn have_same_markers(aims: [Aim], skeleton: Skeleton, pose: Pose, other: Pose) -> Bool {
@@ -73,11 +74,11 @@ spec fn have_same_markers(aims: [Aim], skeleton: Skeleton, pose: Pose, other: Po
   }
 }
 
-spec fn Frame.has_turns_of(self, stages: Stages, previous: Pose, count: Int) -> Bool {
+spec fn Frame.has_rounds_of(self, stages: Stages, previous: Pose, count: Int) -> Bool {
   require @skeleton.has_joints_of(previous), stages.size == @stages.size, 0 <= count <= stages.size
 
   restraint = restraint_of(@skeleton, @limit, previous, @strides, @roles)
-  identical(turns_of(stages, restraint)[..count], turns_of(@stages, restraint)[..count])
+  identical(rounds_of(stages, restraint)[..count], rounds_of(@stages, restraint)[..count])
 }
 
 proof fn idle_joints_keep_a_stage(
@@ -90,22 +91,22 @@ proof fn idle_joints_keep_a_stage(
 ) {
   spec skeleton = frame.skeleton
   spec outset = outset_after(previous, skeleton, frame.limit)
-  spec turns =
-    turns_of(stages, restraint_of(skeleton, frame.limit, previous, frame.strides, frame.roles))
+  spec rounds =
+    rounds_of(stages, restraint_of(skeleton, frame.limit, previous, frame.strides, frame.roles))
 
   require skeleton.has_joints_of(previous),
     skeleton.has_joints_of(solved),
     skeleton.has_joints_of(pose)
   require stages.size == frame.stages.size, 1 <= count <= stages.size
   require identical(stages[..count], frame.stages[..count])
-  require outset.is_kept_by(solved, skeleton, turns[..count])
+  require outset.is_kept_by(solved, skeleton, rounds[..count])
   require have_same_markers(frame.stages[count - 1].aims, skeleton, solved, pose)
 
   claim frame.keeps_stage(previous, pose, count)
 
-  prove frame.has_turns_of(stages, previous, count)
-  prove identical(turns[..count][count - 1].aims, frame.stages[count - 1].aims)
-  prove outset.is_kept_by(pose, skeleton, turns[..count])
+  prove frame.has_rounds_of(stages, previous, count)
+  prove identical(rounds[..count][count - 1].aims, frame.stages[count - 1].aims)
+  prove outset.is_kept_by(pose, skeleton, rounds[..count])
 }
 
 proof fn a_longer_stride_is_kept(frame: Frame, before: Pose, after: Pose, stride: F64) {
