@@ -12,10 +12,11 @@ import ./rig/geometry {
 }
 import ./rig/problem { Problem }
 import ./rig/skeleton { Pose, Skeleton, max_length }
-import ./solver/bounds { Bounds, SpeedLimit, Speeds }
+import ./solver/bounds { Bounds }
 import ./solver/fader { Fader, Outlook }
 import ./solver/locks { Locking, locks_toward, starts_gently, turns_only }
 import ./solver/search { Outset, Round, search_afresh, thorough_restarts, rounds_of }
+import ./solver/speeds { SpeedLimit, Speeds }
 import ./solver/target {
   Shortfall, Target, at_least, have_joints, lower_ranks_come_last, stages_of,
 }
@@ -163,11 +164,11 @@ export fn Follower.next(edit self, request: Request) -> Solution fails Problem {
   checked = check_request(@skeleton, request)
   setup = @setup(checked)
   spec planned = setup
-  Setup { rig, limit, placement, keyed, .. } = setup
+  Setup { rig, speeds, placement, keyed, .. } = setup
   stages = stages_of(setup.asked, rig, placement)
   @fader = setup.fader
   var trail = setup.trail
-  trail.advance(rig, limit, stages, placement, keyed)
+  trail.advance(rig, speeds, stages, placement, keyed)
   @trail = trail
   proof followed_stages_serve_ranks(planned, @trail.pose)
   describe(@skeleton, checked, @trail.pose)
@@ -177,7 +178,7 @@ export fn Follower.next(edit self, request: Request) -> Solution fails Problem {
 data Setup {
   // The skeleton, with its locked joints fixed where the frame has them.
   rig: Skeleton,
-  limit: Speeds,
+  speeds: Speeds,
   trail: Trail,
   asked: List<Target>,
   placement: Transform,
@@ -194,7 +195,7 @@ fn Follower.setup(self, request: Request) -> Setup {
   claim @is_set_up(request, @outlook(request), result)
   claim every pose: Pose {
     if result.rig.allows(pose)
-        and result.limit.allows(result.rig.admitted(result.trail.pose), pose) {
+        and result.speeds.allows(result.rig.admitted(result.trail.pose), pose) {
       @skeleton.allows(pose)
         and @keeps_speed_limit(request.pose, pose)
         and @plays_locks(request.locks, request.pose, pose)
@@ -205,22 +206,22 @@ fn Follower.setup(self, request: Request) -> Setup {
   keyed = @trail.keyed_from(@skeleton, request.pose)
   var trail = outlook.trail
   is_locked = locked_joints(@skeleton, request.locks)
-  limit = @trail.speeds(@skeleton, @limit, keyed)
-  easing = @trail.easing(@skeleton, limit, is_locked, keyed)
-  rig = trail.lock(@skeleton, limit, is_locked, keyed, easing)
+  speeds = @trail.speeds(@skeleton, @limit, keyed)
+  easing = @trail.easing(@skeleton, speeds, is_locked, keyed)
+  rig = trail.lock(@skeleton, speeds, is_locked, keyed, easing)
   prove every pose: Pose {
-    if rig.allows(pose) and limit.allows(rig.admitted(trail.pose), pose) {
+    if rig.allows(pose) and speeds.allows(rig.admitted(trail.pose), pose) {
       @keeps_speed_limit(request.pose, pose) and @plays_locks(request.locks, request.pose, pose)
     }
   } by {
-    if rig.allows(pose) and limit.allows(rig.admitted(trail.pose), pose) {
+    if rig.allows(pose) and speeds.allows(rig.admitted(trail.pose), pose) {
       locked_joints_play_their_keys(self, request, is_locked, keyed, rig, trail.pose, pose)
     }
   }
 
   Setup {
     rig,
-    limit,
+    speeds,
     trail,
     asked: outlook.asked,
     placement: request.placement,

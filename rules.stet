@@ -155,7 +155,7 @@ spec fn Follower.keeps_speed_limit(self, given: Pose, pose: Pose) -> Bool {
     and is_step(last.shift, pose.shift, @limit.shift)
     and every index, joint in @skeleton.joints {
       is_step(last.angles[index], pose.angles[index], @limit.turn)
-        or outruns(joint, last_keyed.angles[index], keyed.angles[index], @limit)
+        or outruns(joint, last_keyed.angles[index], keyed.angles[index], @limit.turn)
     }
 }
 
@@ -190,9 +190,9 @@ fn Follower.locked_rig(self, locks: [Int], given: Pose) -> Skeleton {
 fn Follower.locking(self, is_locked: [Bool], keyed: Pose) -> Locking {
   proved require is_locked.size == @skeleton.joints.size and @skeleton.allows(keyed)
 
-  limit = @trail.speeds(@skeleton, @limit, keyed)
-  easing = @trail.easing(@skeleton, limit, is_locked, keyed)
-  @trail.locking(@skeleton, limit, is_locked, keyed, easing.haste)
+  speeds = @trail.speeds(@skeleton, @limit, keyed)
+  easing = @trail.easing(@skeleton, speeds, is_locked, keyed)
+  @trail.locking(@skeleton, speeds, is_locked, keyed, easing.haste)
 }
 
 // Whether the setup differs from the outlook only as the locks need. Once two frames in a row have
@@ -201,7 +201,7 @@ spec fn Follower.is_set_up(self, request: Request, outlook: Outlook, setup: Setu
   require are_joints(request.locks, @skeleton), @skeleton.has_joints_of(request.pose)
 
   (before, after) = (outlook.trail, setup.trail)
-  identical(setup.limit, @trail.speeds(@skeleton, @limit, setup.keyed))
+  identical(setup.speeds, @trail.speeds(@skeleton, @limit, setup.keyed))
     and identical(setup.placement, request.placement)
     and identical(setup.keyed, @trail.keyed_from(@skeleton, request.pose))
     and identical(setup.asked, outlook.asked)
@@ -223,7 +223,7 @@ spec fn Follower.is_set_up(self, request: Request, outlook: Outlook, setup: Setu
 }
 
 spec fn Setup.is_sound(self) -> Bool {
-  @limit.is_positive()
+  @speeds.limit.is_positive()
     and @trail.is_for(@rig)
     and starts_gently(@rig, @trail.pose)
     and have_joints(@asked, @rig)
@@ -237,7 +237,7 @@ spec fn Setup.serves_ranks(self, pose: Pose) -> Bool {
   require @is_sound()
 
   stages = stages_of(@asked, @rig, @placement)
-  outset = outset_after(@trail.pose, @rig, @limit)
+  outset = outset_after(@trail.pose, @rig, @speeds)
   every target in @asked {
     if @trail.spares(target.rank, stages) {
       if @rounds_without_lower(target.rank, @trail.goes_around(stages)) returns rounds {
@@ -251,7 +251,7 @@ fn Setup.rounds_without_lower(self, rank: Int, goes_around: Bool) -> List<Round>
   proved require @is_sound()
 
   stages = stages_of(at_least(@asked, rank), @rig, @placement)
-  @trail.rounds(@rig, @limit, stages, @placement, @keyed, goes_around)
+  @trail.rounds(@rig, @speeds, stages, @placement, @keyed, goes_around)
 }
 
 // Whether, at any speed that the targets and the keyed pose have kept to, no joint moves over six

@@ -30,17 +30,17 @@ proof fn kept_stages_serve_ranks(skeleton: Skeleton, request: Request, pose: Pos
 proof fn followed_stages_serve_ranks(setup: Setup, pose: Pose) {
   spec trail = setup.trail
   spec skeleton = setup.rig
-  spec limit = setup.limit
+  spec speeds = setup.speeds
   spec keyed = setup.keyed
   spec stages = stages_of(setup.asked, skeleton, setup.placement)
-  spec outset = outset_after(trail.pose, skeleton, limit)
+  spec outset = outset_after(trail.pose, skeleton, speeds)
   spec goes_around = trail.goes_around(stages)
 
   require setup.is_sound()
   require stages_of(setup.asked, skeleton, setup.placement) returns _
   require every count in 1..=stages.size {
     if every stage in stages[..count] { trail.spares(stage.rank, stages) } {
-      trail.keeps_stages(pose, skeleton, limit, stages, setup.placement, keyed, count)
+      trail.keeps_stages(pose, skeleton, speeds, stages, setup.placement, keyed, count)
     }
   }
 
@@ -60,9 +60,9 @@ proof fn followed_stages_serve_ranks(setup: Setup, pose: Pose) {
       // The first stages have the same rounds, whether they're cut from the targets or the stages.
       prove identical(
         rounds,
-        trail.rounds(skeleton, limit, stages[..rounds.size], setup.placement, keyed, goes_around),
+        trail.rounds(skeleton, speeds, stages[..rounds.size], setup.placement, keyed, goes_around),
       )
-      prove trail.keeps_stages(pose, skeleton, limit, stages, setup.placement, keyed, rounds.size)
+      prove trail.keeps_stages(pose, skeleton, speeds, stages, setup.placement, keyed, rounds.size)
       prove outset.is_kept_by(pose, skeleton, rounds)
       prove outset.is_kept_by(pose, skeleton, rounds[..rounds.size - 1])
     }
@@ -113,7 +113,7 @@ proof fn locked_joints_play_their_keys(
 ) {
   spec skeleton = follower.skeleton
   spec trail = follower.trail
-  spec limit = trail.speeds(skeleton, follower.limit, keyed)
+  spec speeds = trail.speeds(skeleton, follower.limit, keyed)
 
   require are_joints(request.locks, skeleton), skeleton.has_joints_of(request.pose)
   require locked_joints(skeleton, request.locks) returns _
@@ -122,13 +122,13 @@ proof fn locked_joints_play_their_keys(
   require identical(keyed, trail.keyed_from(skeleton, request.pose))
   require trail.speeds(skeleton, follower.limit, keyed) returns _
   require rig.is_locking(skeleton, is_locked), turns_only(is_locked, trail.pose, played)
-  require locks_toward(rig, limit, is_locked, trail.pose, trail.keyed else keyed, keyed)
+  require locks_toward(rig, speeds, is_locked, trail.pose, trail.keyed else keyed, keyed)
   require if is_locked.has(true) and follower.locking(is_locked, keyed) returns locking {
     identical(rig, locking.rig)
   }
 
   require rig.admitted(played) returns _
-  require rig.allows(pose), limit.allows(rig.admitted(played), pose)
+  require rig.allows(pose), speeds.allows(rig.admitted(played), pose)
 
   claim follower.keeps_speed_limit(request.pose, pose)
   claim follower.plays_locks(request.locks, request.pose, pose)
@@ -144,10 +144,10 @@ proof fn locked_joints_play_their_keys(
   // A whirl only ever widens the speed limit.
   prove every joint, last in trail.pose.angles {
     if is_step(last, keyed.angles[joint], follower.limit.turn) {
-      is_step(last, keyed.angles[joint], limit.turn_of(joint))
+      is_step(last, keyed.angles[joint], speeds.turn_of(joint))
     }
   } by {
-    a_wider_step(last, keyed.angles[joint], follower.limit.turn, limit.turn_of(joint))
+    a_wider_step(last, keyed.angles[joint], follower.limit.turn, speeds.turn_of(joint))
   }
 }
 

@@ -4,10 +4,10 @@
 
 import ../rig/geometry { Axis }
 import ../rig/skeleton { Pose, Skeleton }
-import ./bounds { Speeds }
 import ./leash { longest_change }
 import ./marker { Aim, Marker, are_for, are_on, total_miss }
 import ./search { thorough_restarts }
+import ./speeds { SpeedLimit }
 import ./stage { Stage, Stages, markers_of, suit }
 
 // A detour is a motion that the animator didn't ask for. So it has to halve a stage's miss and gain
@@ -149,20 +149,20 @@ pub fn Detour.as_route(
 pub const fewest_frames = 12
 
 // Returns the speed limit, raised so that the glide would take just the fewest frames.
-pub fn Detour.brisk_limit(self, limit: Speeds) -> Speeds {
+pub fn Detour.brisk_limit(self, limit: SpeedLimit) -> SpeedLimit {
   proved require @start.angles.size == @end.angles.size
 
   claim if limit.is_positive() { result.is_positive() }
 
   haste = 1.0 / (@pace(limit) * F64(fewest_frames))
-  Speeds {
+  SpeedLimit {
     turn: limit.turn.max_ignoring_nan(limit.turn * haste),
     shift: limit.shift.max_ignoring_nan(limit.shift * haste),
   }
 }
 
 // Returns the progress for one frame.
-fn Detour.pace(self, limit: Speeds) -> F64 {
+fn Detour.pace(self, limit: SpeedLimit) -> F64 {
   proved require @start.angles.size == @end.angles.size
 
   var frames_at_limit = (@end.shift - @start.shift).max_abs_component() / limit.shift
@@ -177,7 +177,7 @@ fn Detour.pace(self, limit: Speeds) -> F64 {
 }
 
 // Moves on by a frame, and returns the pose to be in.
-pub fn Detour.advance(edit self, limit: Speeds, stride: F64) -> Pose {
+pub fn Detour.advance(edit self, limit: SpeedLimit, stride: F64) -> Pose {
   proved require @start.angles.size == @end.angles.size
 
   claim result.angles.size == @end.angles.size

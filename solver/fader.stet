@@ -2,10 +2,10 @@
 
 import ../rig/geometry { Transform }
 import ../rig/skeleton { Pose, Skeleton }
-import ./bounds { SpeedLimit }
 import ./fade { Fade, Snapshot, are_taken_of, fades_of }
 import ./free_body { FreeBody }
 import ./origin { first_origin, handed_over, next_origin }
+import ./speeds { SpeedLimit }
 import ./target { Target, have_joints, stages_of }
 import ./tracking { Trail }
 import ./weights { are_asked, in_full, in_play }

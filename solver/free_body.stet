@@ -2,8 +2,8 @@
 
 import ../rig/geometry { Transform }
 import ../rig/skeleton { Pose, Skeleton }
-import ./bounds { SpeedLimit }
 import ./leash { longest_change }
+import ./speeds { SpeedLimit }
 import ./stage { Stages, suit }
 import ./tracking { Trail }
 

@@ -4,8 +4,8 @@
 import math { tau }
 import ../rig/geometry { Range, Vec3, is_between, is_step, zero }
 import ../rig/skeleton { Pose, Skeleton }
-import ./bounds { Speeds }
 import ./leash { Leash, longest_change }
+import ./speeds { Speeds }
 
 // A joint that's bent as it's locked would snap to its keyed angles, and throw pinned feet off. So
 // its lock is closing until it has been eased there.
@@ -29,7 +29,7 @@ const greatest_first_turn = 0.15
 // The easing goes at the share `haste` of its usual speed.
 pub fn Locking.new(
   skeleton: Skeleton,
-  limit: Speeds,
+  speeds: Speeds,
   pose: Pose,
   last_locks: [Lock],
   last_keyed: Pose?,
@@ -37,26 +37,26 @@ pub fn Locking.new(
   keyed: Pose,
   haste: F64,
 ) -> Locking {
-  proved require skeleton.allows(pose) and skeleton.allows(keyed) and limit.is_positive()
+  proved require skeleton.allows(pose) and skeleton.allows(keyed) and speeds.limit.is_positive()
   proved require if last_keyed is some(before) { skeleton.has_joints_of(before) }
   proved require is_locked.size == skeleton.joints.size
 
   claim result.rig.is_locking(skeleton, is_locked) and skeleton.allows(result.played)
   claim starts_gently(result.rig, result.played) and turns_only(is_locked, pose, result.played)
-  claim locks_toward(result.rig, limit, is_locked, pose, last_keyed else keyed, keyed)
+  claim locks_toward(result.rig, speeds, is_locked, pose, last_keyed else keyed, keyed)
   claim if last_keyed is some(before)
       and have_nothing_to_play(pose, last_locks, before, is_locked, keyed) {
     identical(result.played, pose)
   }
 
   before = last_keyed else keyed
-  locks = if last_keyed is none and is_as_keyed(skeleton, limit, is_locked, pose, keyed) {
+  locks = if last_keyed is none and is_as_keyed(skeleton, speeds, is_locked, pose, keyed) {
     is_locked.map(has_lock => if has_lock { Lock.closed } else { Lock.open })
   } else {
     next_locks(pose, last_locks, before, is_locked)
   }
 
-  goal = goal_of(skeleton, limit, pose, is_locked, keyed)
+  goal = goal_of(skeleton, speeds, pose, is_locked, keyed)
   played = with_keys_played(locks, pose, goal, before, keyed)
   prove if last_keyed is not none
       and have_nothing_to_play(pose, last_locks, before, is_locked, keyed) {
@@ -76,7 +76,7 @@ pub fn Locking.new(
 
 fn is_as_keyed(
   skeleton: Skeleton,
-  limit: Speeds,
+  speeds: Speeds,
   is_locked: [Bool],
   pose: Pose,
   keyed: Pose,
@@ -86,7 +86,7 @@ fn is_as_keyed(
 
   every index, joint in skeleton.joints {
     (last, wanted) = (pose.angles[index], keyed.angles[index])
-    turn = if limit.whirl_of(index) is none {
+    turn = if speeds.whirl_of(index) is none {
       (wanted - last).max_abs_component()
     } else {
       joint.turn_between(last, wanted)
@@ -125,7 +125,7 @@ pub spec fn turns_only(is_locked: [Bool], before: Pose, after: Pose) -> Bool {
 // if it was on its keys and can keep up.
 pub spec fn locks_toward(
   rig: Skeleton,
-  limit: Speeds,
+  speeds: Speeds,
   is_locked: [Bool],
   pose: Pose,
   last_keyed: Pose,
@@ -138,8 +138,8 @@ pub spec fn locks_toward(
     (fixed, wanted) = (rig.joints[joint].limits.low, keyed.angles[joint])
     if is_locked[joint] {
       is_between(fixed, last, wanted)
-        and is_step(last, fixed, limit.turn_of(joint))
-        and if last == last_keyed.angles[joint] and is_step(last, wanted, limit.turn_of(joint)) {
+        and is_step(last, fixed, speeds.turn_of(joint))
+        and if last == last_keyed.angles[joint] and is_step(last, wanted, speeds.turn_of(joint)) {
           fixed == wanted
         }
     }
@@ -158,14 +158,14 @@ fn next_locks(pose: Pose, last_locks: [Lock], last_keyed: Pose, is_locked: [Bool
 }
 
 // Returns the pose that the locked joints would be turned to if none had to be eased.
-fn goal_of(skeleton: Skeleton, limit: Speeds, pose: Pose, is_locked: [Bool], keyed: Pose) -> Pose {
-  proved require skeleton.allows(pose) and skeleton.allows(keyed) and limit.is_positive()
+fn goal_of(skeleton: Skeleton, speeds: Speeds, pose: Pose, is_locked: [Bool], keyed: Pose) -> Pose {
+  proved require skeleton.allows(pose) and skeleton.allows(keyed) and speeds.limit.is_positive()
   proved require is_locked.size == skeleton.joints.size
 
   angles = List.filled_by(is_locked.size, joint => {
     (limits, last) = (skeleton.joints[joint].limits, pose.angles[joint])
     if is_locked[joint] {
-      toward(limits, limit.turn_of(joint), last, keyed.angles[joint])
+      toward(limits, speeds.turn_of(joint), last, keyed.angles[joint])
     } else {
       last
     }

@@ -5,12 +5,13 @@
 import random
 import ../rig/geometry { vec3 }
 import ../rig/skeleton { Pose, Skeleton }
-import ./bounds { Bounds, Speeds }
+import ./bounds { Bounds }
 import ./detour { Detour }
 import ./freedoms { Freedoms, Habit }
 import ./met { down_to, on_goal, ranks_within, worst_miss }
 import ./marker { carriers }
 import ./search { Style, keyed_habit, keyed_weight, search, search_afresh, thorough_restarts }
+import ./speeds { SpeedLimit, Speeds }
 import ./stage { Stages, markers_of, suit }
 
 // The locks wait until a route has made this much progress, since a limb has the most room then.
@@ -22,7 +23,7 @@ const max_ends = 16
 // One step of a rehearsal stands for 8 frames of a calm body, and it has 400 frames' worth.
 const frames_per_step = 8.0
 const step_stride = 0.012 * frames_per_step
-const step_limit = Speeds { turn: 0.4, shift: F64.infinity() }
+const step_limit = SpeedLimit { turn: 0.4, shift: F64.infinity() }
 const max_steps = 50
 
 // A step closes no more than this share of the locks, or it could leap over a corner.
@@ -178,5 +179,5 @@ fn Closing.step(self, pose: Pose, closed: F64, stages: Stages, style: Style) -> 
 
   rig = @rig_at(closed)
   start = rig.admitted(pose)
-  search(rig, Bounds.around(rig, start, step_limit), stages, start, style)
+  search(rig, Bounds.around(rig, start, Speeds { limit: step_limit }), stages, start, style)
 }

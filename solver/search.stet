@@ -6,7 +6,7 @@ part proofs/search
 import random
 import ../rig/geometry { Transform }
 import ../rig/skeleton { Pose, Skeleton }
-import ./bounds { Bounds, Whirl, whirled }
+import ./bounds { Bounds }
 import ./brake { braking }
 import ./deference { Deference }
 import ./descent { Grip, Objective, descend }
@@ -14,6 +14,7 @@ import ./freedoms { Habit }
 import ./leash { Leash, brisk_slack, gentle_slack }
 import ./marker { Aim, Marker, are_for, are_held, keeps, max_slip, total_miss }
 import ./stage { Stage, Stages, suit }
+import ./whirl { Whirl, whirled }
 
 pub data Style {
   // How many other starts a stage tries while it's short of its goals.

@@ -5,7 +5,7 @@ part waiting, proofs/tracking
 import math { pi }
 import ../rig/geometry { Transform, partly_moved }
 import ../rig/skeleton { Pose, Skeleton }
-import ./bounds { Bounds, SpeedLimit, Speeds, whirled }
+import ./bounds { Bounds }
 import ./detour { Detour, Look, any_stage_gains, fewest_frames, improved_stage, is_short }
 import ./freedoms { Habit }
 import ./met { on_goal, ranks_within, worst_miss }
@@ -22,8 +22,9 @@ import ./search {
   Outset, Restraint, Role, Style, Round, doubling_keeps_order, has_hurry, keyed_habit, keyed_weight,
   search, search_afresh, thorough_restarts, rounds_of,
 }
+import ./speeds { SpeedLimit, Speeds }
 import ./stage { Part, Stage, Stages, markers_of, shares_carried, suit }
-import ./whirl { speeds_after }
+import ./whirl { whirled }
 
 // A joint only turns at the speed limit if a radian would gain this many spans. Otherwise a body at
 // full stretch would thrash about for the last hair's breadth.
@@ -102,20 +103,20 @@ pub fn Trail.afresh(
 pub fn Trail.lock(
   edit self,
   skeleton: Skeleton,
-  limit: Speeds,
+  speeds: Speeds,
   is_locked: [Bool],
   keyed: Pose,
   easing: Easing,
 ) -> Skeleton {
-  proved require @is_for(skeleton) and skeleton.allows(@pose) and limit.is_positive()
+  proved require @is_for(skeleton) and skeleton.allows(@pose) and speeds.limit.is_positive()
   proved require is_locked.size == skeleton.joints.size and skeleton.allows(keyed)
   proved require easing.is_for(skeleton)
 
   claim result.is_locking(skeleton, is_locked) and @is_for(result) and starts_gently(result, @pose)
   claim skeleton.allows(@pose) and turns_only(is_locked, old @pose, @pose)
-  claim locks_toward(result, limit, is_locked, old @pose, @keyed else keyed, keyed)
+  claim locks_toward(result, speeds, is_locked, old @pose, @keyed else keyed, keyed)
   claim if is_locked.has(true)
-      and (old self).locking(skeleton, limit, is_locked, keyed, easing.haste) returns locking {
+      and (old self).locking(skeleton, speeds, is_locked, keyed, easing.haste) returns locking {
     identical(result, locking.rig)
   }
 
@@ -133,7 +134,7 @@ pub fn Trail.lock(
   has_lock = is_locked.has(true)
   if not has_lock and @locks.is_empty() { return skeleton }
 
-  Locking { locks, played, rig } = @locking(skeleton, limit, is_locked, keyed, easing.haste)
+  Locking { locks, played, rig } = @locking(skeleton, speeds, is_locked, keyed, easing.haste)
   @wait = easing.wait
   @leftover = @leftover_with(skeleton, @left_halfway(skeleton, is_locked), 0.0)
 
@@ -158,15 +159,15 @@ pub fn Trail.lock(
 pub fn Trail.locking(
   self,
   skeleton: Skeleton,
-  limit: Speeds,
+  speeds: Speeds,
   is_locked: [Bool],
   keyed: Pose,
   haste: F64,
 ) -> Locking {
-  proved require @is_for(skeleton) and skeleton.allows(@pose) and limit.is_positive()
+  proved require @is_for(skeleton) and skeleton.allows(@pose) and speeds.limit.is_positive()
   proved require is_locked.size == skeleton.joints.size and skeleton.allows(keyed)
 
-  Locking(skeleton, limit, @pose, @locks, @keyed, is_locked, keyed, haste)
+  Locking(skeleton, speeds, @pose, @locks, @keyed, is_locked, keyed, haste)
 }
 
 pub spec fn Trail.has_nothing_to_play(self, is_locked: [Bool], keyed: Pose) -> Bool {
@@ -314,7 +315,7 @@ pub spec fn Trail.remembers(self, stages: Stages, placement: Transform, keyed: P
 pub fn Trail.rounds(
   self,
   skeleton: Skeleton,
-  limit: Speeds,
+  speeds: Speeds,
   stages: Stages,
   placement: Transform,
   keyed: Pose,
@@ -324,7 +325,7 @@ pub fn Trail.rounds(
 
   pace = @pace.next(skeleton, stages, placement, @pose, @pose, @pose)
   strides = if goes_around { unlimited(pace.strides()) } else { pace.strides() }
-  rounds_of(stages, restraint_of(skeleton, limit, @pose, strides, pace.roles(skeleton, keyed)))
+  rounds_of(stages, restraint_of(skeleton, speeds, @pose, strides, pace.roles(skeleton, keyed)))
 }
 
 // Returns a keyed pose as the next frame takes it, within the limits. Angles that were worked out
@@ -351,24 +352,24 @@ pub fn Trail.keyed_from(self, skeleton: Skeleton, given: Pose) -> Pose {
 pub fn Trail.speeds(self, skeleton: Skeleton, limit: SpeedLimit, keyed: Pose) -> Speeds {
   proved require @is_for(skeleton) and skeleton.has_joints_of(keyed)
 
-  speeds_after(skeleton, limit, @pose, @keyed else @pose, keyed)
+  Speeds.after(skeleton, limit, @pose, @keyed else @pose, keyed)
 }
 
 // Moves on by one frame.
 pub fn Trail.advance(
   edit self,
   skeleton: Skeleton,
-  limit: Speeds,
+  speeds: Speeds,
   stages: Stages,
   placement: Transform,
   keyed: Pose,
 ) {
-  proved require @is_for(skeleton) and limit.is_positive()
+  proved require @is_for(skeleton) and speeds.limit.is_positive()
   proved require suit(stages, skeleton) and skeleton.has_joints_of(keyed)
   proved require starts_gently(skeleton, @pose)
 
   claim @is_for(skeleton) and skeleton.allows(@pose) and identical(@locks, old @locks)
-  claim limit.allows(skeleton.admitted(old @pose), @pose)
+  claim speeds.allows(skeleton.admitted(old @pose), @pose)
   claim if not (old self).goes_around(stages) {
     is_stride(
       skeleton,
@@ -397,7 +398,7 @@ pub fn Trail.advance(
 
   claim every count in 1..=stages.size {
     if every stage in stages[..count] { (old self).spares(stage.rank, stages) } {
-      (old self).keeps_stages(@pose, skeleton, limit, stages, placement, keyed, count)
+      (old self).keeps_stages(@pose, skeleton, speeds, stages, placement, keyed, count)
     }
   }
 
@@ -409,7 +410,7 @@ pub fn Trail.advance(
   resting = @resting(skeleton, keyed)
   frame = Frame {
     skeleton,
-    limit,
+    speeds,
     stages,
     keyed,
     resting,
@@ -421,7 +422,7 @@ pub fn Trail.advance(
 
   prove every count in 1..=stages.size {
     if every stage in stages[..count] { before.spares(stage.rank, stages) } {
-      before.keeps_stages(@pose, skeleton, limit, stages, placement, keyed, count)
+      before.keeps_stages(@pose, skeleton, speeds, stages, placement, keyed, count)
     }
   } by {
     a_frame_keeps_its_stages(before, @pace, frame, placement, @pose, count)
@@ -469,7 +470,7 @@ fn Trail.move_on(edit self, frame: Frame, last_keyed: Pose, is_still: Bool) {
     if detour.is_over() and not detour.is_route { @detour = none }
   } else {
     previous = copy @pose
-    expected = whirled(previous.plus_change(last_keyed, frame.keyed), frame.limit.whirls)
+    expected = whirled(previous.plus_change(last_keyed, frame.keyed), frame.speeds.whirls)
     @pose = frame.step(previous, expected)
     due = if is_set_free {
       some(Look.at_rest)
@@ -487,24 +488,27 @@ pub spec fn Trail.keeps_stages(
   self,
   pose: Pose,
   skeleton: Skeleton,
-  limit: Speeds,
+  speeds: Speeds,
   stages: Stages,
   placement: Transform,
   keyed: Pose,
   count: Int,
 ) -> Bool {
-  require @is_for(skeleton), limit.is_positive(), suit(stages, skeleton), 0 <= count <= stages.size
+  require @is_for(skeleton),
+    speeds.limit.is_positive(),
+    suit(stages, skeleton),
+    0 <= count <= stages.size
   require skeleton.has_joints_of(keyed)
 
   if @rounds(
     skeleton,
-    limit,
+    speeds,
     stages[..count],
     placement,
     keyed,
     @goes_around(stages),
   ) returns rounds {
-    outset = outset_after(@pose, skeleton, limit)
+    outset = outset_after(@pose, skeleton, speeds)
     every first in 1..=count { outset.is_kept_by(pose, skeleton, rounds[..first]) }
   }
 }
@@ -572,7 +576,7 @@ fn Trail.due_look(edit self, skeleton: Skeleton, stages: Stages, previous: Pose)
 
 type Frame {
   skeleton: read Skeleton,
-  limit: Speeds,
+  speeds: Speeds,
   stages: read Stages,
   keyed: read Pose,
   // The keyed pose, but for what a fade has left over.
@@ -580,7 +584,7 @@ type Frame {
   strides: List<F64>,
   roles: List<Role>,
 }
-  claim @limit.is_positive() and suit(@stages, @skeleton) and @skeleton.has_joints_of(@keyed)
+  claim @speeds.limit.is_positive() and suit(@stages, @skeleton) and @skeleton.has_joints_of(@keyed)
   claim @skeleton.has_joints_of(@resting)
   claim @strides.size == @stages.size + 1 and @roles.size == @stages.size
   claim every role in @roles { role.is_for(@skeleton) }
@@ -600,7 +604,7 @@ spec fn Frame.keeps_stride(self, before: Pose, after: Pose) -> Bool {
 spec fn Frame.may_follow(self, before: Pose, after: Pose) -> Bool {
   require @skeleton.has_joints_of(before)
 
-  @skeleton.allows(after) and @limit.allows(@skeleton.admitted(before), after)
+  @skeleton.allows(after) and @speeds.allows(@skeleton.admitted(before), after)
 }
 
 fn Frame.unleashed(self) -> Frame { Frame { ..self, strides: unlimited(@strides) } }
@@ -613,32 +617,36 @@ fn unlimited(strides: [F64]) -> List<F64> { strides.map(_ => F64.infinity()) }
 
 // A followed frame chooses among the poses that are one frame from the previous one. Only a lock
 // that's closing makes it start from another.
-pub fn outset_after(previous: Pose, skeleton: Skeleton, limit: Speeds) -> Outset {
-  proved require skeleton.has_joints_of(previous) and limit.is_positive()
+pub fn outset_after(previous: Pose, skeleton: Skeleton, speeds: Speeds) -> Outset {
+  proved require skeleton.has_joints_of(previous) and speeds.limit.is_positive()
 
   start = skeleton.admitted(previous)
-  Outset { bounds: Bounds.around(skeleton, start, limit), start, restarts: 1 }
+  Outset { bounds: Bounds.around(skeleton, start, speeds), start, restarts: 1 }
 }
 
 fn restraint_of(
   skeleton: Skeleton,
-  limit: Speeds,
+  speeds: Speeds,
   previous: Pose,
   strides: [F64],
   roles: [Role],
 ) -> Restraint {
   proved require skeleton.has_joints_of(previous)
 
-  drag = Habit { pose: copy previous, evenly: min(full_speed_leverage / limit.turn, max_drag) }
-  Restraint { drag, anchors: skeleton.frames(previous), strides, roles, whirls: limit.whirls }
+  drag = Habit {
+    pose: copy previous,
+    evenly: min(full_speed_leverage / speeds.limit.turn, max_drag),
+  }
+
+  Restraint { drag, anchors: skeleton.frames(previous), strides, roles, whirls: speeds.whirls }
 }
 
 // Whether `after` has a stage's markers where a search that stops at that stage puts them.
 spec fn Frame.keeps_stage(self, before: Pose, after: Pose, count: Int) -> Bool {
   require @skeleton.has_joints_of(before), 0 <= count <= @stages.size
 
-  rounds = rounds_of(@stages, restraint_of(@skeleton, @limit, before, @strides, @roles))
-  outset_after(before, @skeleton, @limit).is_kept_by(after, @skeleton, rounds[..count])
+  rounds = rounds_of(@stages, restraint_of(@skeleton, @speeds, before, @strides, @roles))
+  outset_after(before, @skeleton, @speeds).is_kept_by(after, @skeleton, rounds[..count])
 }
 
 // Returns the pose with each joint that moves no marker as near to its resting angles as the
@@ -687,8 +695,8 @@ fn Frame.step(self, previous: Pose, expected: Pose) -> Pose {
 
   ease = Habit {
     pose: copy expected,
-    by_stiffness: keyed_weight * full_speed_gap / @limit.turn,
-    evenly: keyed_weight * loose_joint_gap / @limit.turn,
+    by_stiffness: keyed_weight * full_speed_gap / @speeds.limit.turn,
+    evenly: keyed_weight * loose_joint_gap / @speeds.limit.turn,
   }
 
   relaxing: List<Habit> = [keyed_habit(@keyed), ease, @cushion(expected)]
@@ -713,8 +721,8 @@ fn Frame.search_from(
     if identical(stages[..count], @stages[..count]) { @keeps_stage(previous, result, count) }
   }
 
-  Outset { bounds, start, restarts } = outset_after(previous, @skeleton, @limit)
-  restraint = restraint_of(@skeleton, @limit, previous, @strides, @roles)
+  Outset { bounds, start, restarts } = outset_after(previous, @skeleton, @speeds)
+  restraint = restraint_of(@skeleton, @speeds, previous, @strides, @roles)
   solved = search(@skeleton, bounds, stages, start, Style { restarts, relaxing, wishes, restraint })
 
   // These come last, since which joints are idle depends on every rank.
@@ -771,7 +779,7 @@ fn Frame.glide(self, previous: Pose, edit detour: Detour) -> Pose {
 
   // Joints that move no marker take no part, and keep to the keyed animation.
   stride = if detour.goes_around { F64.infinity() } else { @strides[@stages.size] }
-  planned = detour.advance(@limit, stride)
+  planned = detour.advance(@speeds.limit, stride)
   waypoint = @with_idle_joints(planned, planned, Bounds.of(@skeleton))
   stages = detour.kept(@stages)
   prove every count in 1..=@stages.size {
@@ -816,7 +824,7 @@ fn Frame.find_detour(self, pose: Pose, look: Look) -> Detour? {
 
   // The targets that are kept may block the way, and then the limb would set out over and over. So
   // this rehearses the detour at high speed.
-  brisk = Frame { ..@unleashed(), limit: detour.brisk_limit(@limit) }
+  brisk = Frame { ..@unleashed(), speeds: Speeds { limit: detour.brisk_limit(@speeds.limit) } }
   var reached = copy pose, rehearsal = copy detour
   for _ in 0..fewest_frames { reached = brisk.glide(reached, edit rehearsal) }
 

@@ -19,7 +19,7 @@ fn check_slow_targets(seed: Int, size: JointCount) {
   skeleton = random_skeleton(edit rng, size)
   keyed = random_pose(edit rng, skeleton)
   fastest = [0.15, 1.0, F64.infinity()][rng.below(3)]
-  limit = Speeds { turn: fastest, shift: fastest }
+  speeds = Speeds { limit: SpeedLimit { turn: fastest, shift: fastest } }
 
   var frames = skeleton.frames(keyed)
   var targets = List.filled_by(1 + rng.below(3), _ => {
@@ -38,7 +38,7 @@ fn check_slow_targets(seed: Int, size: JointCount) {
     if trail.detour is some(detour) and detour.goes_around { return }
 
     for index, velocity in velocities { targets[index].position += velocity }
-    trail.advance(skeleton, limit, stages_of(targets, skeleton, placement), placement, keyed)
+    trail.advance(skeleton, speeds, stages_of(targets, skeleton, placement), placement, keyed)
     before = replace(edit frames, skeleton.frames(trail.pose))
     for joint, frame in frames {
       expect (frame.at - before[joint].at).length() <= max_move

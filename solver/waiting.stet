@@ -50,11 +50,11 @@ pub spec fn Easing.is_for(self, skeleton: Skeleton) -> Bool {
 pub fn Trail.easing(
   self,
   skeleton: Skeleton,
-  limit: Speeds,
+  speeds: Speeds,
   is_locked: [Bool],
   keyed: Pose,
 ) -> Easing {
-  proved require @is_for(skeleton) and skeleton.allows(@pose) and limit.is_positive()
+  proved require @is_for(skeleton) and skeleton.allows(@pose) and speeds.limit.is_positive()
   proved require is_locked.size == skeleton.joints.size and skeleton.allows(keyed)
 
   claim result.is_for(skeleton)
@@ -66,7 +66,7 @@ pub fn Trail.easing(
     route: if @detour is some(detour) and detour.is_route { detour } else { none },
   }
 
-  frames_left = @locking(skeleton, limit, is_locked, keyed, 1.0).frames_left(is_locked, keyed)
+  frames_left = @locking(skeleton, speeds, is_locked, keyed, 1.0).frames_left(is_locked, keyed)
   has_time = F64(easing.wait.frames) + caution * frames_left <= F64(deadline)
   stages = @pace.stages.map(last => last.stage)
   met = ranks_within(skeleton, stages, @pose, met_within)
@@ -85,15 +85,15 @@ pub fn Trail.easing(
 
   miss = worst_miss(skeleton, stages, ranks, @pose)
   for haste in hastes {
-    locking = @locking(skeleton, limit, is_locked, keyed, haste)
-    if @miss_after(locking, limit, keyed, ranks) <= max(miss, on_goal) {
+    locking = @locking(skeleton, speeds, is_locked, keyed, haste)
+    if @miss_after(locking, speeds, keyed, ranks) <= max(miss, on_goal) {
       return Easing { ..easing, haste }
     }
   }
 
   // A leashed body may need a few frames to get back to a target.
-  halted = @locking(skeleton, limit, is_locked, keyed, 0.0)
-  if @miss_after(halted, limit, keyed, ranks) < miss - least_gain {
+  halted = @locking(skeleton, speeds, is_locked, keyed, 0.0)
+  if @miss_after(halted, speeds, keyed, ranks) < miss - least_gain {
     return Easing { ..easing, haste: 0.0 }
   }
 
@@ -124,8 +124,8 @@ fn Easing.adopt(edit self, take plan: Plan, is_locked: [Bool]) {
 }
 
 // Returns how far off the ranks would be after a frame with those locks, if no target moved.
-fn Trail.miss_after(self, locking: Locking, limit: Speeds, keyed: Pose, ranks: [Int]) -> F64 {
-  proved require @is_for(locking.rig) and limit.is_positive()
+fn Trail.miss_after(self, locking: Locking, speeds: Speeds, keyed: Pose, ranks: [Int]) -> F64 {
+  proved require @is_for(locking.rig) and speeds.limit.is_positive()
   proved require locking.rig.has_joints_of(locking.played) and locking.rig.has_joints_of(keyed)
 
   Locking { rig, played, .. } = locking
@@ -137,8 +137,8 @@ fn Trail.miss_after(self, locking: Locking, limit: Speeds, keyed: Pose, ranks: [
   // No leash may be longer than the last, which is for relaxing.
   all = @pace.strides()
   strides = all.map(stride => if stride < all[count] { stride } else { all[count] })
-  restraint = restraint_of(rig, limit, played, strides, @pace.roles(rig, keyed)[..count])
-  Outset { bounds, start, restarts } = outset_after(played, rig, limit)
+  restraint = restraint_of(rig, speeds, played, strides, @pace.roles(rig, keyed)[..count])
+  Outset { bounds, start, restarts } = outset_after(played, rig, speeds)
   pose = search(rig, bounds, stages[..count], start, Style { restarts, restraint })
   worst_miss(rig, stages, ranks, pose)
 }

@@ -3,8 +3,7 @@
 
 import math { pi }
 import ../rig/geometry { Vec3 }
-import ../rig/skeleton { Joint, Pose, Skeleton }
-import ./bounds { SpeedLimit, Speeds, Whirl }
+import ../rig/skeleton { Joint, Pose }
 
 // Angles whirl even within the speed limit if they change this many times as fast as their joint
 // turns, or if its limb is within this many radians of pointing straight backward.
@@ -17,54 +16,43 @@ const greatest_gap = 0.2
 // A turn whose angles jump is checked against the limits in this many parts.
 const parts = 8
 
-// Returns the speeds for a frame that takes the keys from `last_keyed` to `keyed`.
-pub fn speeds_after(
-  skeleton: Skeleton,
-  limit: SpeedLimit,
-  pose: Pose,
-  last_keyed: Pose,
-  keyed: Pose,
-) -> Speeds {
-  proved require skeleton.has_joints_of(pose)
-  proved require skeleton.has_joints_of(last_keyed) and skeleton.has_joints_of(keyed)
+// Where the keys take a joint, and how far its angles may change, if that's over the limit.
+pub data Whirl { angles: Vec3, turn: F64? = none }
 
-  claim identical(result.turn, limit.turn) and identical(result.shift, limit.shift)
-  claim every index, joint in skeleton.joints {
-    identical(result.turn_of(index), limit.turn)
-      or outruns(joint, last_keyed.angles[index], keyed.angles[index], limit)
-  }
+// Returns the pose with each joint that whirls where its keys take it.
+pub fn whirled(pose: Pose, whirls: [Whirl?]) -> Pose {
+  claim result.angles.size == pose.angles.size
 
-  whirls = List.filled_by(skeleton.joints.size, index => {
-    whirl_of(
-      skeleton.joints[index],
-      limit,
-      pose.angles[index],
-      last_keyed.angles[index],
-      keyed.angles[index],
-    )
+  angles = List.filled_by(pose.angles.size, joint => {
+    if joint < whirls.size and whirls[joint] is some(whirl) {
+      whirl.angles
+    } else {
+      pose.angles[joint]
+    }
   })
 
-  Speeds { turn: limit.turn, shift: limit.shift, whirls }
+  Pose { shift: pose.shift, angles }
 }
 
 // Whether the angles change faster than the speed limit, though the joint really turns no faster.
-pub spec fn outruns(joint: Joint, from: Vec3, to: Vec3, limit: SpeedLimit) -> Bool {
-  joint.turn_between(from, to) <= limit.turn < (to - from).max_abs_component()
+pub spec fn outruns(joint: Joint, from: Vec3, to: Vec3, max_turn: F64) -> Bool {
+  joint.turn_between(from, to) <= max_turn < (to - from).max_abs_component()
 }
 
-fn whirl_of(joint: Joint, limit: SpeedLimit, angles: Vec3, from: Vec3, to: Vec3) -> Whirl? {
-  claim if result is some(whirl) and whirl.turn is not none { outruns(joint, from, to, limit) }
+// Returns the whirl of a joint at `angles` whose keys go from one set to the other, if it has one.
+pub fn find_whirl(joint: Joint, max_turn: F64, angles: Vec3, from: Vec3, to: Vec3) -> Whirl? {
+  claim if result is some(whirl) and whirl.turn is not none { outruns(joint, from, to, max_turn) }
 
   if from == to { return none }
   (change, turn) = ((to - from).max_abs_component(), joint.turn_between(from, to))
   is_behind = (joint.swing(from).length() - pi).abs() < nearly_behind
-  is_whirl = turn <= limit.turn and (is_behind or change > min(limit.turn, least_ratio * turn))
+  is_whirl = turn <= max_turn and (is_behind or change > min(max_turn, least_ratio * turn))
   if not (is_whirl and stays_within_limits(joint, from, to)) { return none }
 
   // What a target has added to the keys is kept as a rotation, and not as a gap in angles.
   gap = joint.rotation(from).inverse().times(joint.rotation(angles))
   carried = if angles == from { to } else { joint.angles_for(joint.rotation(to).times(gap)) }
-  if not (change > limit.turn and joint.turn_between(from, angles) <= greatest_gap) {
+  if not (change > max_turn and joint.turn_between(from, angles) <= greatest_gap) {
     return Whirl { angles: joint.angles_near(carried, angles) }
   }
 

@@ -11,12 +11,12 @@ proof fn a_frame_keeps_its_stages(
   count: Int,
 ) {
   spec skeleton = frame.skeleton
-  spec limit = frame.limit
+  spec speeds = frame.speeds
   spec stages = frame.stages
   spec keyed = frame.keyed
   spec taken = frame.as_taken(trail.goes_around(stages))
   spec all =
-    rounds_of(stages, restraint_of(skeleton, limit, trail.pose, taken.strides, frame.roles))
+    rounds_of(stages, restraint_of(skeleton, speeds, trail.pose, taken.strides, frame.roles))
 
   require trail.is_for(skeleton), pace.is_for(skeleton), 1 <= count <= stages.size
   require stages.size <= Size.max_items(), frame.strides.size <= Size.max_items()
@@ -24,11 +24,11 @@ proof fn a_frame_keeps_its_stages(
   require pace.has_strides(frame.strides), pace.has_roles(frame.roles, skeleton, keyed)
   require every first in 1..=count { taken.keeps_stage(trail.pose, pose, first) }
 
-  claim trail.keeps_stages(pose, skeleton, limit, stages, placement, keyed, count)
+  claim trail.keeps_stages(pose, skeleton, speeds, stages, placement, keyed, count)
 
   if trail.rounds(
     skeleton,
-    limit,
+    speeds,
     stages[..count],
     placement,
     keyed,
@@ -48,7 +48,7 @@ proof fn a_frame_keeps_its_stages(
       first.strides(),
     )
     prove identical(rounds, all[..count])
-    first_rounds_are_kept(outset_after(trail.pose, skeleton, limit), pose, skeleton, all, rounds)
+    first_rounds_are_kept(outset_after(trail.pose, skeleton, speeds), pose, skeleton, all, rounds)
   }
 }
 
@@ -77,7 +77,7 @@ spec fn have_same_markers(aims: [Aim], skeleton: Skeleton, pose: Pose, other: Po
 spec fn Frame.has_rounds_of(self, stages: Stages, previous: Pose, count: Int) -> Bool {
   require @skeleton.has_joints_of(previous), stages.size == @stages.size, 0 <= count <= stages.size
 
-  restraint = restraint_of(@skeleton, @limit, previous, @strides, @roles)
+  restraint = restraint_of(@skeleton, @speeds, previous, @strides, @roles)
   identical(rounds_of(stages, restraint)[..count], rounds_of(@stages, restraint)[..count])
 }
 
@@ -90,9 +90,9 @@ proof fn idle_joints_keep_a_stage(
   count: Int,
 ) {
   spec skeleton = frame.skeleton
-  spec outset = outset_after(previous, skeleton, frame.limit)
+  spec outset = outset_after(previous, skeleton, frame.speeds)
   spec rounds =
-    rounds_of(stages, restraint_of(skeleton, frame.limit, previous, frame.strides, frame.roles))
+    rounds_of(stages, restraint_of(skeleton, frame.speeds, previous, frame.strides, frame.roles))
 
   require skeleton.has_joints_of(previous),
     skeleton.has_joints_of(solved),
