@@ -8,19 +8,15 @@ import ./bounds { Bounds }
 import ./descent { Objective, descend }
 import ./freedoms { Habit }
 import ./marker { Aim, are_for, carriers, max_slip, total_miss }
+import ./room { room_habit }
 
 // Braking sets in once the travel would run out in this many frames. A limb has no trouble taking
 // over from a root that goes under `gentle_speed` spans a frame.
 const frames_ahead = 12.0
 const gentle_speed = 0.002
 
-const shift_weight = 500.0
-
-// A straight knee has no slope to tell it to bend. So the limb's angles are also drawn out of this
-// share of their range at each end, by up to `room_rate` of the way in a frame.
-const room_share = 0.25
-const room_rate = 0.3
-const room_weight = 20.0
+// The greatest share of the way that the limb goes in a frame, as it makes room.
+const braking_rate = 0.3
 
 // Returns the habit that brakes a root that has gone from `previous` to `pose`, if it needs one.
 // The bounds are that frame's.
@@ -42,13 +38,8 @@ pub fn braking(
   share = overrun * (step.length() / skeleton.span / gentle_speed - 1.0).clamp(0.0, 1.0)
   if not share > 0.0 or could_take_over(skeleton, bounds, pins, previous) { return none }
 
-  roomy = Bounds.of(skeleton).narrowed(room_share).nearest(previous)
-  Habit {
-    pose: previous.plus_change(previous, roomy, room_rate * share),
-    evenly: room_weight * share,
-    on_shift: shift_weight * share,
-    joints: carriers(skeleton, pins.map(pin => pin.marker)),
-  }
+  joints = carriers(skeleton, pins.map(pin => pin.marker))
+  room_habit(skeleton, previous, joints, braking_rate, share)
 }
 
 // Whether the limb could have kept to its pins by itself, even at twice the speed.

@@ -4,9 +4,9 @@
 
 import ../rig/geometry { Axis, Range, Vec3 }
 import ../rig/skeleton { Pose, Skeleton }
-import ./bounds { Bounds }
 import ./freedoms { Habit }
 import ./marker { Marker }
+import ./room { room_habit }
 
 // An angle is cramped in this share of its range at each end, and the more so the nearer its limit.
 // A lower rank defers in full once that adds up to `full_cramp` angles that are on their limits.
@@ -17,17 +17,13 @@ const full_cramp = 3.0
 // soon as that had room.
 const least_share = 0.1
 
-// The higher ranks' angles are drawn out of this share of their range at each end, so that a knee
-// isn't caught straight. A rate is the greatest share of the way that they go in a frame.
-const room_share = 0.25
+// The greatest share of the way that the higher ranks' joints go in a frame, as they make room.
 const room_rate = 0.15
-const room_weight = 20.0
 
 // The root also retreats to its keyed shift. A pull can draw the body past a higher-ranked hand,
 // which would then have to go through it to follow its target. That's a large motion, so it's only
 // made at the full rate for as much cramp as a cornered arm has.
 const retreat_rate = 0.2
-const retreat_weight = 500.0
 const cornered_cramp = 10.0
 
 // A head has no limb to follow its target with, so the whole body has to go, and can lean into a
@@ -84,16 +80,12 @@ pub fn Deference.habit(self, skeleton: Skeleton, previous: Pose, strain: F64) ->
   cramp = @cramp(skeleton, previous)
   owed = @share * strain
   share = owed * (cramp / full_cramp).clamp(least_share, 1.0)
+  var habit = room_habit(skeleton, previous, @carries, room_rate, share)
 
-  roomy = Bounds.of(skeleton).narrowed(room_share).nearest(previous)
   corner = if @is_for_body { full_cramp } else { cornered_cramp }
   retreat = retreat_rate * owed * min(cramp / corner, 1.0)
-  pose = Pose {
-    ..previous.plus_change(previous, roomy, room_rate * share),
-    shift: previous.shift + (@keyed_shift - previous.shift) * retreat,
-  }
-
-  Habit { pose, evenly: room_weight * share, on_shift: retreat_weight * share, joints: @carries }
+  habit.pose.shift = previous.shift + (@keyed_shift - previous.shift) * retreat
+  habit
 }
 
 // Returns the strain that the body makes room for, even if the stage has none.

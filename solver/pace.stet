@@ -18,6 +18,7 @@ const stride_per_pace = 6.0
 // A slower pace counts as this one, for a stride of 14.5 mm on a human. Straight knees need most of
 // that to start a crouch on time.
 const least_pace = 0.002
+pub const least_stride = stride_per_pace * least_pace
 
 // A faster pace counts as this one, which takes five seconds to fade. So does one that overflowed,
 // which would never fade, and as a NaN would leash the body to the spot for good.

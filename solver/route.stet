@@ -10,6 +10,7 @@ import ./detour { Detour }
 import ./freedoms { Freedoms, Habit }
 import ./met { down_to, on_goal, ranks_within, worst_miss }
 import ./marker { carriers }
+import ./pace { least_stride }
 import ./search { Style, keyed_habit, keyed_weight, search, search_afresh, thorough_restarts }
 import ./speeds { SpeedLimit, Speeds }
 import ./stage { Stages, markers_of, suit }
@@ -22,7 +23,7 @@ const max_ends = 16
 
 // One step of a rehearsal stands for 8 frames of a calm body, and it has 400 frames' worth.
 const frames_per_step = 8.0
-const step_stride = 0.012 * frames_per_step
+const step_stride = least_stride * frames_per_step
 const step_limit = SpeedLimit { turn: 0.4, shift: F64.infinity() }
 const max_steps = 50
 
