@@ -77,6 +77,9 @@ fn normalize_shares(x: F64, y: F64, z: F64, real: F64) -> Quat {
   Quat { parts: [x / length, y / length, z / length, real / length] }
 }
 
+// Goes from 0 to 1 as the progress does, but sets out and arrives at rest.
+pub fn smoothstep(progress: F64) -> F64 { progress * progress * (3.0 - 2.0 * progress) }
+
 // Goes a share of the straight line. Both ends are exact.
 pub fn partly_moved(from: Vec3, to: Vec3, share: F64) -> Vec3 {
   if share == 0.0 { from } else if share == 1.0 { to } else { from + (to - from) * share }

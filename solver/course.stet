@@ -1,6 +1,7 @@
 // Tells whether a stage's goals are on the move, as seen from the character. A pinned foot is,
 // while the placement moves.
 
+import ../rig/geometry { smoothstep }
 import ./marker { Aim, goal_move }
 
 // Goals are fully under way once they've got this many spans from where they rested, which is 24 mm
@@ -63,5 +64,5 @@ pub fn Course.recalling(self, aims: [Aim], fading: [Int]) -> Course {
 // since a little of it holds a lower rank back, and the body would lurch as the last of it went.
 pub fn Course.headway(self) -> F64 {
   left = 1.0 - F64(@still_frames) / F64(frames_to_stop)
-  @farthest * (left * left * (3.0 - 2.0 * left)).powi(2)
+  @farthest * smoothstep(left).powi(2)
 }

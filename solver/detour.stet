@@ -4,7 +4,7 @@
 
 import ../rig/geometry { Axis }
 import ../rig/skeleton { Pose, Skeleton }
-import ./leash { longest_change }
+import ./glide { Glide, fewest_frames }
 import ./marker { Aim, Marker, are_for, are_on, total_miss }
 import ./search { thorough_restarts }
 import ./speeds { SpeedLimit }
@@ -23,9 +23,6 @@ const least_change = 5e-4
 
 // A marker strays if it has moved this far halfway through a detour.
 const wide_berth = 0.2
-
-// Any other detour takes this share of a stride each frame, on average.
-const stride_share = 0.8
 
 pub fn is_short(skeleton: Skeleton, stages: Stages, pose: Pose, look: Look) -> Bool {
   proved require suit(stages, skeleton) and skeleton.has_joints_of(pose)
@@ -73,9 +70,8 @@ pub fn improved_stage(
 }
 
 pub type Detour {
-  start: Pose,
-  // This goes on following the targets, so that the glide ends where they've got to.
-  pub end: Pose,
+  // Its end goes on following the targets, so that it ends where they've got to.
+  pub glide: Glide,
   // The stage that it's for. Those before it keep all their goals, and the others keep all but the
   // released ones.
   pub readonly cause: Stage,
@@ -87,18 +83,11 @@ pub type Detour {
   pub readonly goes_around: Bool,
   // Whether it makes way for locks that are closing, and so lasts until they have.
   pub readonly is_route: Bool = false,
-  // About how many spans the joint that moves most has to go.
-  length: F64,
   least_frames: Int = fewest_frames,
-  // From 0 to 1.
-  pub readonly progress: F64 = 0.0,
 }
 
 pub spec fn Detour.is_for(self, skeleton: Skeleton) -> Bool {
-  skeleton.has_joints_of(@start)
-    and skeleton.has_joints_of(@end)
-    and are_on(@released, skeleton)
-    and are_on(@strays, skeleton)
+  @glide.is_for(skeleton) and are_on(@released, skeleton) and are_on(@strays, skeleton)
 }
 
 pub fn Detour.new(
@@ -120,8 +109,8 @@ pub fn Detour.new(
   halfway = skeleton.frames(start.plus_change(start, end, 0.5))
   strays = released.filter(marker => marker.move(skeleton, before, halfway) > wide_berth)
   goes_around = strays.any(marker => marker.axis is none)
-  length = longest_change(skeleton, before, halfway) + longest_change(skeleton, halfway, after)
-  Detour { start, end, cause: stages[first_stage], released, strays, goes_around, length }
+  glide = Glide(skeleton, start, end)
+  Detour { glide, cause: stages[first_stage], released, strays, goes_around }
 }
 
 // Returns a calm glide that keeps the first `count` stages, and lets go of all the rest. It's none
@@ -145,48 +134,11 @@ pub fn Detour.as_route(
   Detour { ..detour, released, strays: released, goes_around: false, is_route: true }
 }
 
-// Even with no speed limit, a detour takes this many frames.
-pub const fewest_frames = 12
-
-// Returns the speed limit, raised so that the glide would take just the fewest frames.
-pub fn Detour.brisk_limit(self, limit: SpeedLimit) -> SpeedLimit {
-  proved require @start.angles.size == @end.angles.size
-
-  claim if limit.is_positive() { result.is_positive() }
-
-  haste = 1.0 / (@pace(limit) * F64(fewest_frames))
-  SpeedLimit {
-    turn: limit.turn.max_ignoring_nan(limit.turn * haste),
-    shift: limit.shift.max_ignoring_nan(limit.shift * haste),
-  }
-}
-
-// Returns the progress for one frame.
-fn Detour.pace(self, limit: SpeedLimit) -> F64 {
-  proved require @start.angles.size == @end.angles.size
-
-  var frames_at_limit = (@end.shift - @start.shift).max_abs_component() / limit.shift
-  for joint, angles in @end.angles {
-    frames_at_limit =
-      max(frames_at_limit, (angles - @start.angles[joint]).max_abs_component() / limit.turn)
-  }
-
-  // The glide peaks at 1.5 times its mean speed, which this makes 60% of the limit. The rest is
-  // for keeping the other targets.
-  1.0 / max(2.5 * frames_at_limit, F64(@least_frames))
-}
-
 // Moves on by a frame, and returns the pose to be in.
 pub fn Detour.advance(edit self, limit: SpeedLimit, stride: F64) -> Pose {
-  proved require @start.angles.size == @end.angles.size
+  proved require @glide.start.angles.size == @glide.end.angles.size
 
-  claim result.angles.size == @end.angles.size
-  claim identical(self, Detour { ..old self, progress: @progress })
-
-  pace = min(@pace(limit), stride_share * stride / @length)
-  @progress = min(@progress + pace, 1.0)
-  share = @progress * @progress * (3.0 - 2.0 * @progress)
-  @start.plus_change(@start, @end, share)
+  @glide.advance(limit, stride, @least_frames)
 }
 
 // A limb that sets off around during a fade takes about as long as it would at the scenes' limit.
@@ -199,7 +151,7 @@ pub fn Detour.soften(edit self) {
     if (old self).is_for(skeleton) { @is_for(skeleton) }
   }
 
-  if not (@goes_around and @progress == 0.0) { return }
+  if not (@goes_around and @glide.progress == 0.0) { return }
   @least_frames = fewest_frames_in_a_fade
   @released.append(@strays.flat_map(stray => Axis.all.map(axis => Marker {
     joint: stray.joint,
@@ -211,7 +163,7 @@ pub fn Detour.soften(edit self) {
 // would bend one of them.
 pub fn Detour.with_locks(self, is_locked: [Bool], before: Pose, after: Pose) -> Detour? {
   proved require before.angles.size == is_locked.size and after.angles.size == is_locked.size
-  proved require @end.angles.size == is_locked.size
+  proved require @glide.end.angles.size == is_locked.size
 
   claim every skeleton: Skeleton {
     if @is_for(skeleton) and result is some(detour) { detour.is_for(skeleton) }
@@ -220,16 +172,14 @@ pub fn Detour.with_locks(self, is_locked: [Bool], before: Pose, after: Pose) -> 
   var detour = copy self
   for joint, has_lock in is_locked {
     if not has_lock { continue }
-    if detour.end.angles[joint] != before.angles[joint] { return none }
-    detour.end.angles[joint] = after.angles[joint]
+    if detour.glide.end.angles[joint] != before.angles[joint] { return none }
+    detour.glide.end.angles[joint] = after.angles[joint]
   }
 
   detour
 }
 
 pub fn Detour.has_strays(self) -> Bool { not @strays.is_empty() }
-
-pub fn Detour.is_over(self) -> Bool { @progress >= 1.0 }
 
 // Whether its stage is still there. Otherwise the targets that it lets go of might be giving way to
 // one that they now outrank.

@@ -30,7 +30,7 @@ const max_steps = 50
 // A step closes no more than this share of the locks, or it could leap over a corner.
 const max_step_share = 0.2
 
-pub fn is_setting_out(route: Detour) -> Bool { route.progress < head_start }
+pub fn is_setting_out(route: Detour) -> Bool { route.glide.progress < head_start }
 
 // Locks that have yet to close from `pose` to `keyed`, which would take about `frames` frames.
 pub type Closing {
@@ -142,7 +142,7 @@ fn Closing.rehearse(self, stages: Stages, ranks: [Int], take route: Detour?, bou
       relaxing: [keyed_habit(@keyed), Habit { pose: copy pose, by_stiffness: keyed_weight }],
     }
 
-    may_wait = detour is some(leading) and not leading.is_over()
+    may_wait = detour is some(leading) and not leading.glide.is_over()
     if edit detour is some(leading) {
       waypoint = leading.advance(step_limit, step_stride)
       wishes = leading.escorts(@rig_at(closed), waypoint)

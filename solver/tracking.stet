@@ -6,8 +6,9 @@ import math { pi }
 import ../rig/geometry { Transform, partly_moved }
 import ../rig/skeleton { Pose, Skeleton }
 import ./bounds { Bounds }
-import ./detour { Detour, Look, any_stage_gains, fewest_frames, improved_stage, is_short }
+import ./detour { Detour, Look, any_stage_gains, improved_stage, is_short }
 import ./freedoms { Habit }
+import ./glide { fewest_frames }
 import ./met { on_goal, ranks_within, worst_miss }
 import ./leash { Leash, spans_between, turn_between }
 import ./leftover { Leftover }
@@ -64,7 +65,7 @@ pub type Trail {
   frames_until_rest: Int = frames_to_rest,
   // Whether any rank had to defer to a higher one that was moving.
   was_deferring: Bool = false,
-  leftover: Leftover? = none,
+  leftover: Leftover = Leftover(),
   // One for each joint, unless none was locked.
   pub readonly locks: List<Lock> = [],
   wait: Wait = Wait {},
@@ -74,7 +75,7 @@ pub spec fn Trail.is_for(self, skeleton: Skeleton) -> Bool {
   skeleton.has_joints_of(@pose)
     and (if @keyed is some(keyed) { skeleton.has_joints_of(keyed) })
     and @pace.is_for(skeleton)
-    and (if @leftover is some(leftover) { leftover.is_for(skeleton) })
+    and @leftover.is_for(skeleton)
     and if @detour is some(detour) { detour.is_for(skeleton) }
 }
 
@@ -136,7 +137,7 @@ pub fn Trail.lock(
 
   Locking { locks, played, rig } = @locking(skeleton, speeds, is_locked, keyed, easing.haste)
   @wait = easing.wait
-  @leftover = @leftover_with(skeleton, @left_halfway(skeleton, is_locked), 0.0)
+  @let_go(skeleton, @left_halfway(skeleton, is_locked), 0.0)
 
   // A body that had come to rest may now have a better pose to look for.
   start = rig.admitted(played)
@@ -181,7 +182,7 @@ fn Trail.left_halfway(self, skeleton: Skeleton, is_locked: [Bool]) -> List<Bool>
 
   claim result.size == skeleton.joints.size
 
-  resting = @resting(skeleton, @keyed else @pose)
+  resting = @leftover.on_top_of(skeleton, @keyed else @pose)
   carried = carriers_in(skeleton, @pace.stages.map(last => last.stage))
   List.filled_by(is_locked.size, joint => {
     is_unlocked = @locks.get(joint) is some(:closing | :closed) and not is_locked[joint]
@@ -208,8 +209,8 @@ pub fn Trail.recalling(
   carried = carriers_in(skeleton, @pace.stages.map(last => last.stage))
   carries = carriers_in(skeleton, stages)
   is_let_go = List.filled_by(carries.size, joint => carried[joint] and not carries[joint])
-  leftover = @leftover_with(skeleton, is_let_go, drop)
-  var trail = Trail { ..self, pace, leftover }
+  var trail = Trail { ..self, pace }
+  trail.let_go(skeleton, is_let_go, drop)
   if edit trail.detour is some(detour) { detour.soften() }
   trail
 }
@@ -221,35 +222,18 @@ pub spec fn Trail.has_past_of(self, other: Trail) -> Bool {
 
 pub spec fn Trail.has_pace_of(self, other: Trail) -> Bool { identical(@pace, other.pace) }
 
-// Adds the joints that are let go of to any that are still being eased.
-fn Trail.leftover_with(self, skeleton: Skeleton, is_let_go: [Bool], drop: F64) -> Leftover? {
+fn Trail.let_go(edit self, skeleton: Skeleton, is_let_go: [Bool], drop: F64) {
   proved require @is_for(skeleton) and is_let_go.size == skeleton.joints.size
 
-  claim if result is some(leftover) { leftover.is_for(skeleton) }
+  claim @is_for(skeleton) and identical(self, Trail { ..old self, leftover: @leftover })
 
-  if not is_let_go.has(true) { return @leftover }
-  keyed = try @keyed
-  resting = @resting(skeleton, keyed)
-  angles = List.filled_by(is_let_go.size, joint => {
-    if is_let_go[joint] { @pose.angles[joint] } else { resting.angles[joint] }
-  })
-
-  Leftover(skeleton, Pose { shift: keyed.shift, angles }, keyed, drop)
-}
-
-// Returns the pose whose angles are for the joints that move no target.
-fn Trail.resting(self, skeleton: Skeleton, keyed: Pose) -> Pose {
-  proved require @is_for(skeleton) and skeleton.has_joints_of(keyed)
-
-  claim result.angles.size == keyed.angles.size
-
-  if @leftover is some(leftover) { leftover.on_top_of(keyed) } else { keyed }
+  if @keyed is some(keyed) { @leftover.add(skeleton, is_let_go, @pose, keyed, drop) }
 }
 
 // Whether a frame like this one would give it nothing new to do.
 pub fn Trail.is_idle_in(self, stages: Stages, keyed: Pose) -> Bool {
   @frames_until_rest < 0
-    and (@detour is none and @leftover is none and not @is_brisk())
+    and (@detour is none and @leftover.is_empty() and not @is_brisk())
     and (@keyed == some(keyed) and @pace.is_still(stages))
 }
 
@@ -406,8 +390,8 @@ pub fn Trail.advance(
   is_still = @pace.is_still(stages)
   last_keyed = @keyed else keyed
   @pace = @pace.next(skeleton, stages, placement, @pose, last_keyed, keyed)
-  if @leftover.take() is some(leftover) { @leftover = leftover.next() }
-  resting = @resting(skeleton, keyed)
+  @leftover.advance()
+  resting = @leftover.on_top_of(skeleton, keyed)
   frame = Frame {
     skeleton,
     speeds,
@@ -464,10 +448,10 @@ fn Trail.move_on(edit self, frame: Frame, last_keyed: Pose, is_still: Bool) {
 
   // Only the solver's own corrections are eased, so the keyed animation keeps its timing.
   if edit @detour is some(detour) {
-    end = detour.end.plus_change(last_keyed, frame.keyed)
-    detour.end = if detour.is_route { end } else { frame.step(detour.end, end) }
+    end = detour.glide.end.plus_change(last_keyed, frame.keyed)
+    detour.glide.end = if detour.is_route { end } else { frame.step(detour.glide.end, end) }
     @pose = frame.glide(@pose, edit detour)
-    if detour.is_over() and not detour.is_route { @detour = none }
+    if detour.glide.is_over() and not detour.is_route { @detour = none }
   } else {
     previous = copy @pose
     expected = whirled(previous.plus_change(last_keyed, frame.keyed), frame.speeds.whirls)
@@ -824,7 +808,11 @@ fn Frame.find_detour(self, pose: Pose, look: Look) -> Detour? {
 
   // The targets that are kept may block the way, and then the limb would set out over and over. So
   // this rehearses the detour at high speed.
-  brisk = Frame { ..@unleashed(), speeds: Speeds { limit: detour.brisk_limit(@speeds.limit) } }
+  brisk = Frame {
+    ..@unleashed(),
+    speeds: Speeds { limit: detour.glide.brisk_limit(@speeds.limit) },
+  }
+
   var reached = copy pose, rehearsal = copy detour
   for _ in 0..fewest_frames { reached = brisk.glide(reached, edit rehearsal) }
 

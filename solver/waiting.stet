@@ -105,7 +105,7 @@ pub fn Trail.easing(
   Easing { ..easing, haste }
 }
 
-fn Easing.is_gliding(self) -> Bool { @route is some(route) and not route.is_over() }
+fn Easing.is_gliding(self) -> Bool { @route is some(route) and not route.glide.is_over() }
 
 fn Easing.may_plan(self) -> Bool { @wait.frames >= @wait.next_plan }
 
