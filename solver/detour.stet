@@ -5,69 +5,13 @@
 import ../rig/geometry { Axis }
 import ../rig/skeleton { Pose, Skeleton }
 import ./glide { Glide, fewest_frames }
-import ./marker { Aim, Marker, are_for, are_on, total_miss }
-import ./search { thorough_restarts }
+import ./lookout { least_change }
+import ./marker { Aim, Marker, are_for, are_on }
 import ./speeds { SpeedLimit }
 import ./stage { Stage, Stages, markers_of, suit }
 
-// A detour is a motion that the animator didn't ask for. So it has to halve a stage's miss and gain
-// `noticeable` spans, or else gain `large_gain`. On a human, those are 12 and 120 mm while the
-// targets move, and 0.8 and 3.6 mm once they rest. A routine look has few restarts, to save time.
-pub table Look | noticeable: F64 | large_gain: F64 | restarts: Int {
-  routine      | 0.01            | 0.1             | 4
-  at_rest      | 7e-4            | 3e-3            | thorough_restarts
-}
-
-// A stage's miss or a marker has to change by this much to count as changed.
-const least_change = 5e-4
-
 // A marker strays if it has moved this far halfway through a detour.
 const wide_berth = 0.2
-
-pub fn is_short(skeleton: Skeleton, stages: Stages, pose: Pose, look: Look) -> Bool {
-  proved require suit(stages, skeleton) and skeleton.has_joints_of(pose)
-
-  frames = skeleton.frames(pose)
-  stages.any(stage => total_miss(stage.aims, skeleton, frames) > look.noticeable)
-}
-
-pub fn any_stage_gains(skeleton: Skeleton, stages: Stages, pose: Pose, other: Pose) -> Bool {
-  proved require suit(stages, skeleton)
-    and skeleton.has_joints_of(pose)
-    and skeleton.has_joints_of(other)
-
-  (frames, other_frames) = (skeleton.frames(pose), skeleton.frames(other))
-  stages.any(
-    stage => total_miss(stage.aims, skeleton, frames)
-        - total_miss(stage.aims, skeleton, other_frames)
-      > least_change
-  )
-}
-
-// Returns the first stage that's much better off in `other`, unless an earlier one is worse off.
-pub fn improved_stage(
-  skeleton: Skeleton,
-  stages: Stages,
-  pose: Pose,
-  other: Pose,
-  look: Look,
-) -> Int? {
-  proved require suit(stages, skeleton)
-    and skeleton.has_joints_of(pose)
-    and skeleton.has_joints_of(other)
-
-  claim if result is some(index) { 0 <= index < stages.size }
-
-  (frames, other_frames) = (skeleton.frames(pose), skeleton.frames(other))
-  for index, stage in stages {
-    miss = total_miss(stage.aims, skeleton, frames)
-    gain = miss - total_miss(stage.aims, skeleton, other_frames)
-    if gain > (miss / 2.0).clamp(look.noticeable, look.large_gain) { return index }
-    if gain < -least_change { return none }
-  }
-
-  none
-}
 
 pub type Detour {
   // Its end goes on following the targets, so that it ends where they've got to.

@@ -6,7 +6,7 @@ import math { pi }
 import ../rig/geometry { Transform, partly_moved }
 import ../rig/skeleton { Pose, Skeleton }
 import ./bounds { Bounds }
-import ./detour { Detour, Look, any_stage_gains, improved_stage, is_short }
+import ./detour { Detour }
 import ./freedoms { Habit }
 import ./glide { fewest_frames }
 import ./met { on_goal, ranks_within, worst_miss }
@@ -16,6 +16,7 @@ import ./locks {
   Lock, Locking, greatest_move, have_nothing_to_play, locks_toward, is_closing, starts_gently,
   turns_only,
 }
+import ./lookout { Look, Lookout, improved_stage, is_short }
 import ./marker { Aim, are_for, carriers, full_effort, is_carried, only_carriers_move, total_miss }
 import ./pace { Pace, keyed_pace, lower_ranks_change_no_stride }
 import ./route { Closing, Plan, is_setting_out }
@@ -45,11 +46,6 @@ const loose_joint_gap = 0.1
 const cushion_share = 0.15
 const cushion_weight = 0.5 * keyed_weight
 
-// Looking for a detour takes as long as several frames do, so it's only done this often. Once the
-// targets have been still for a few frames, and nothing is gaining on them, there's one last look.
-const frames_between_looks = 10
-const frames_to_rest = 4
-
 // How hard a detour that doesn't go around draws the body along. Any less, and the targets that it
 // lets go of could hold it back.
 const lead_weight = 1.0
@@ -60,11 +56,7 @@ pub type Trail {
   pub readonly keyed: Pose? = none,
   pace: Pace = Pace(),
   pub readonly detour: Detour? = none,
-  frames_until_look: Int = 0,
-  // Below 0 once the last look has been taken.
-  frames_until_rest: Int = frames_to_rest,
-  // Whether any rank had to defer to a higher one that was moving.
-  was_deferring: Bool = false,
+  lookout: Lookout = Lookout(),
   leftover: Leftover = Leftover(),
   // One for each joint, unless none was locked.
   pub readonly locks: List<Lock> = [],
@@ -139,9 +131,8 @@ pub fn Trail.lock(
   @wait = easing.wait
   @let_go(skeleton, @left_halfway(skeleton, is_locked), 0.0)
 
-  // A body that had come to rest may now have a better pose to look for.
   start = rig.admitted(played)
-  if start != @pose or locks != @locks { @frames_until_rest = frames_to_rest }
+  if start != @pose or locks != @locks { @lookout.stir() }
   @locks = if has_lock { locks } else { [] }
 
   if @detour.take() is some(detour) and not detour.is_route {
@@ -232,7 +223,7 @@ fn Trail.let_go(edit self, skeleton: Skeleton, is_let_go: [Bool], drop: F64) {
 
 // Whether a frame like this one would give it nothing new to do.
 pub fn Trail.is_idle_in(self, stages: Stages, keyed: Pose) -> Bool {
-  @frames_until_rest < 0
+  @lookout.has_taken_last_look()
     and (@detour is none and @leftover.is_empty() and not @is_brisk())
     and (@keyed == some(keyed) and @pace.is_still(stages))
 }
@@ -438,12 +429,7 @@ fn Trail.move_on(edit self, frame: Frame, last_keyed: Pose, is_still: Bool) {
     }
   }
 
-  // A rank that has deferred may have far to go, so it looks for the best pose before it goes back.
-  is_deferring = frame.roles.any(role => role.deference is not none)
-  is_set_free = @was_deferring and not is_deferring and is_still
-  @was_deferring = is_deferring
-  if is_deferring or not is_still { @frames_until_rest = frames_to_rest }
-
+  @lookout.watch(is_still, frame.roles.any(role => role.deference is not none))
   if @detour is some(detour) and not detour.is_needed(frame.stages) { @detour = none }
 
   // Only the solver's own corrections are eased, so the keyed animation keeps its timing.
@@ -456,13 +442,9 @@ fn Trail.move_on(edit self, frame: Frame, last_keyed: Pose, is_still: Bool) {
     previous = copy @pose
     expected = whirled(previous.plus_change(last_keyed, frame.keyed), frame.speeds.whirls)
     @pose = frame.step(previous, expected)
-    due = if is_set_free {
-      some(Look.at_rest)
-    } else {
-      @due_look(frame.skeleton, frame.stages, previous)
+    if @lookout.due(frame.skeleton, frame.stages, previous, @pose) is some(look) {
+      @detour = frame.find_detour(@pose, look)
     }
-
-    if due is some(look) { @detour = frame.find_detour(@pose, look) }
   }
 }
 
@@ -531,31 +513,6 @@ fn carriers_in(skeleton: Skeleton, stages: [Stage]) -> List<Bool> {
   proved require suit(stages, skeleton)
 
   carriers(skeleton, markers_of(stages))
-}
-
-// Counts down by a frame, and returns the look that's due in it.
-fn Trail.due_look(edit self, skeleton: Skeleton, stages: Stages, previous: Pose) -> Look? {
-  proved require suit(stages, skeleton)
-  proved require skeleton.has_joints_of(previous) and skeleton.has_joints_of(@pose)
-
-  claim identical(self, Trail {
-    ..old self,
-    frames_until_look: @frames_until_look,
-    frames_until_rest: @frames_until_rest,
-  })
-
-  if @frames_until_rest < 0 { return none }
-  if not any_stage_gains(skeleton, stages, previous, @pose) { @frames_until_rest -= 1 }
-  if @frames_until_rest < 0 { return :at_rest }
-
-  if @frames_until_look > 0 {
-    @frames_until_look -= 1
-    return none
-  }
-
-  if not is_short(skeleton, stages, @pose, :routine) { return none }
-  @frames_until_look = frames_between_looks
-  :routine
 }
 
 type Frame {
