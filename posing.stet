@@ -14,13 +14,14 @@ import ./rig/problem { Problem }
 import ./rig/skeleton { Pose, Skeleton, max_length }
 import ./solver/bounds { Bounds }
 import ./solver/fader { Fader, Outlook }
+import ./solver/frame { is_stride, outset_after }
 import ./solver/locks { Locking, locks_toward, starts_gently, turns_only }
 import ./solver/search { Outset, Round, search_afresh, thorough_restarts, rounds_of }
 import ./solver/speeds { SpeedLimit, Speeds }
 import ./solver/target {
   Shortfall, Target, at_least, have_joints, lower_ranks_come_last, stages_of,
 }
-import ./solver/tracking { Trail, is_stride, outset_after }
+import ./solver/tracking { Trail }
 import ./solver/weights { are_asked, asked_alone, in_play, is_asked }
 import ./solver/whirl { outruns }
 

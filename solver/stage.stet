@@ -2,7 +2,7 @@
 
 import ../rig/geometry { Vec3 }
 import ../rig/skeleton { Skeleton }
-import ./marker { Aim, Marker, are_for, are_on }
+import ./marker { Aim, Marker, are_for, are_on, carriers }
 
 // The aims of one rank's positions, or else of its rotations.
 pub data Stage {
@@ -84,4 +84,11 @@ pub fn markers_of(stages: [Stage]) -> List<Marker> {
   }
 
   stages.flat_map(stage => stage.aims.map(aim => aim.marker))
+}
+
+// Returns, for each joint, whether its angles move any of the stages' markers.
+pub fn carriers_in(skeleton: Skeleton, stages: [Stage]) -> List<Bool> {
+  proved require suit(stages, skeleton)
+
+  carriers(skeleton, markers_of(stages))
 }
