@@ -4,37 +4,35 @@
 
 import ../rig/geometry { Axis }
 import ../rig/skeleton { Pose, Skeleton }
+import ./bounds { Bounds }
+import ./frame { Frame }
 import ./glide { Glide, fewest_frames }
-import ./lookout { least_change }
+import ./locks { starts_gently }
+import ./lookout { Look, improved_stage, is_short, least_change }
 import ./marker { Aim, Marker, are_for, are_on }
-import ./speeds { SpeedLimit }
-import ./stage { Stage, Stages, markers_of, suit }
+import ./release { Release }
+import ./search { Style, search, search_afresh }
+import ./stage { Stages, markers_of, suit }
 
 // A marker strays if it has moved this far halfway through a detour.
 const wide_berth = 0.2
 
 pub type Detour {
-  // Its end goes on following the targets, so that it ends where they've got to.
-  pub glide: Glide,
-  // The stage that it's for. Those before it keep all their goals, and the others keep all but the
-  // released ones.
-  pub readonly cause: Stage,
-  released: List<Marker>,
+  glide: Glide,
+  pub readonly release: Release,
   // The released markers that stray. Their goals would only hold the glide back.
   strays: List<Marker>,
   // Whether a joint has to swing far from its target. Otherwise the body just shifts behind it,
   // which may turn it any way.
   pub readonly goes_around: Bool,
-  // Whether it makes way for locks that are closing, and so lasts until they have.
-  pub readonly is_route: Bool = false,
   least_frames: Int = fewest_frames,
 }
 
 pub spec fn Detour.is_for(self, skeleton: Skeleton) -> Bool {
-  @glide.is_for(skeleton) and are_on(@released, skeleton) and are_on(@strays, skeleton)
+  @glide.is_for(skeleton) and are_on(@release.markers, skeleton) and are_on(@strays, skeleton)
 }
 
-pub fn Detour.new(
+fn Detour.new(
   skeleton: Skeleton,
   stages: Stages,
   start: Pose,
@@ -53,36 +51,74 @@ pub fn Detour.new(
   halfway = skeleton.frames(start.plus_change(start, end, 0.5))
   strays = released.filter(marker => marker.move(skeleton, before, halfway) > wide_berth)
   goes_around = strays.any(marker => marker.axis is none)
-  glide = Glide(skeleton, start, end)
-  Detour { glide, cause: stages[first_stage], released, strays, goes_around }
+  release = Release { cause: stages[first_stage], markers: released }
+  Detour { glide: Glide(skeleton, start, end), release, strays, goes_around }
 }
 
-// Returns a calm glide that keeps the first `count` stages, and lets go of all the rest. It's none
-// if there are no stages.
-pub fn Detour.as_route(
-  skeleton: Skeleton,
-  stages: Stages,
-  start: Pose,
-  end: Pose,
-  count: Size,
-) -> Detour? {
-  proved require suit(stages, skeleton)
-    and skeleton.has_joints_of(start)
-    and skeleton.has_joints_of(end)
+// Returns a detour from the pose that the frame has come to, if one is worth it.
+pub fn find_detour(frame: Frame, pose: Pose, look: Look) -> Detour? {
+  proved require frame.skeleton.allows(pose)
 
-  claim if result is some(route) { route.is_for(skeleton) }
+  claim if result is some(detour) { detour.is_for(frame.skeleton) }
 
-  if stages.is_empty() { return none }
-  detour = Detour(skeleton, stages, start, end, min(count, stages.size - 1))
-  released = markers_of(stages[min(count, stages.size)..])
-  Detour { ..detour, released, strays: released, goes_around: false, is_route: true }
+  // A limb that's only behind will catch up by itself.
+  Frame { skeleton, stages, keyed, .. } = frame
+  caught_up = search(skeleton, Bounds.of(skeleton), stages, pose, Style { restarts: 0 })
+  if not is_short(skeleton, stages, caught_up, look) { return none }
+
+  end = search_afresh(skeleton, stages, keyed, look.restarts)
+  first_stage = try improved_stage(skeleton, stages, caught_up, end, look)
+  detour = Detour(skeleton, stages, pose, end, first_stage)
+
+  // The targets that are kept may block the way, and then the limb would set out over and over. So
+  // this rehearses the detour at high speed.
+  brisk = frame.sped_up(detour.glide.brisk_limit(frame.speeds.limit))
+  var reached = copy pose, trial = copy detour
+  for _ in 0..fewest_frames { reached = trial.advance(brisk, reached) }
+
+  // Straying is never worth it for a few millimeters.
+  standard = if detour.strays.is_empty() { look } else { Look.routine }
+  _ = try improved_stage(skeleton, stages, caught_up, brisk.step(reached, reached), standard)
+  detour
 }
 
-// Moves on by a frame, and returns the pose to be in.
-pub fn Detour.advance(edit self, limit: SpeedLimit, stride: F64) -> Pose {
-  proved require @glide.start.angles.size == @glide.end.angles.size
+// Returns the frame's pose, after one that had `previous` and `last_keyed`.
+pub fn Detour.follow(edit self, frame: Frame, previous: Pose, last_keyed: Pose) -> Pose {
+  proved require @is_for(frame.skeleton)
+  proved require frame.skeleton.has_joints_of(previous) and frame.skeleton.has_joints_of(last_keyed)
 
-  @glide.advance(limit, stride, @least_frames)
+  claim @is_for(frame.skeleton) and (old self).may_go(frame, previous, result)
+
+  // Its end goes on following the targets, so that it ends where they've got to.
+  @glide.end = frame.step(@glide.end, @glide.end.plus_change(last_keyed, frame.keyed))
+  @advance(frame, previous)
+}
+
+pub fn Detour.is_over(self) -> Bool { @glide.is_over() }
+
+fn Detour.advance(edit self, frame: Frame, previous: Pose) -> Pose {
+  proved require @is_for(frame.skeleton) and frame.skeleton.has_joints_of(previous)
+
+  claim @is_for(frame.skeleton) and (old self).may_go(frame, previous, result)
+
+  stride = if @goes_around { F64.infinity() } else { frame.stride() }
+  waypoint = frame.waypoint(@glide.advance(frame.speeds.limit, stride, @least_frames))
+  if @goes_around {
+    frame.swing_to(previous, waypoint, @release)
+  } else {
+    frame.lead_to(previous, waypoint, @release, @wishes(frame.stages))
+  }
+}
+
+// Whether the frame keeps the higher ranks and the speed limit, and is calm unless it goes around.
+pub spec fn Detour.may_go(self, frame: Frame, before: Pose, after: Pose) -> Bool {
+  require frame.skeleton.has_joints_of(before)
+
+  frame.may_follow(before, after)
+    and frame.as_taken(@goes_around).keeps_above(@release, before, after)
+    and if starts_gently(frame.skeleton, before) and not @goes_around {
+      frame.keeps_stride(before, after)
+    }
 }
 
 // A limb that sets off around during a fade takes about as long as it would at the scenes' limit.
@@ -90,14 +126,15 @@ const fewest_frames_in_a_fade = 48
 
 // It also lets go of its rotation, since keeping that all the way around would snap the arm about.
 pub fn Detour.soften(edit self) {
-  claim identical(self, Detour { ..old self, least_frames: @least_frames, released: @released })
+  claim identical(self, Detour { ..old self, least_frames: @least_frames, release: @release })
+  claim identical(@release.cause, old @release.cause)
   claim every skeleton: Skeleton {
     if (old self).is_for(skeleton) { @is_for(skeleton) }
   }
 
   if not (@goes_around and @glide.progress == 0.0) { return }
   @least_frames = fewest_frames_in_a_fade
-  @released.append(@strays.flat_map(stray => Axis.all.map(axis => Marker {
+  @release.markers.append(@strays.flat_map(stray => Axis.all.map(axis => Marker {
     joint: stray.joint,
     axis,
   })))
@@ -123,54 +160,15 @@ pub fn Detour.with_locks(self, is_locked: [Bool], before: Pose, after: Pose) -> 
   detour
 }
 
-pub fn Detour.has_strays(self) -> Bool { not @strays.is_empty() }
-
-// Whether its stage is still there. Otherwise the targets that it lets go of might be giving way to
-// one that they now outrank.
-pub fn Detour.is_needed(self, stages: Stages) -> Bool {
-  stages.any(stage => stage.rank == @cause.rank and stage.has_markers_of(@cause))
-}
-
-fn Detour.lets_go_of(self, stage: Stage, aim: Aim) -> Bool {
-  not stage.comes_before(@cause) and @released.has(aim.marker)
-}
-
-// Returns the stages without the aims that the detour lets go of.
-pub fn Detour.kept(self, stages: Stages) -> Stages {
-  claim result.size == stages.size
-  claim every index, stage in stages {
-    if stage.rank > @cause.rank { identical(result[index], stage) }
-  }
-
-  claim every skeleton: Skeleton {
-    if suit(stages, skeleton) { suit(result, skeleton) }
-  }
-
-  stages.map(stage => Stage {
-    ..stage,
-    aims: stage.aims.filter(aim => not @lets_go_of(stage, aim)),
-  })
-}
-
 // Returns the aims that it lets go of, but can stay near.
-pub fn Detour.wishes(self, stages: Stages) -> List<Aim> {
+fn Detour.wishes(self, stages: Stages) -> List<Aim> {
   claim every skeleton: Skeleton {
     if suit(stages, skeleton) { are_for(result, skeleton) }
   }
 
   stages.flat_map(
-    stage => stage.aims.filter(aim => @lets_go_of(stage, aim) and not @strays.has(aim.marker))
+    stage => stage.aims.filter(
+      aim => @release.lets_go_of(stage, aim) and not @strays.has(aim.marker)
+    )
   )
-}
-
-// Returns aims that take a route's released limbs along with it. They'd be left as they were if no
-// marker needed them, and their own goals would draw the body back into the corner.
-pub fn Detour.escorts(self, rig: Skeleton, waypoint: Pose) -> List<Aim> {
-  proved require rig.has_joints_of(waypoint) and @is_for(rig)
-
-  claim are_for(result, rig)
-
-  frames = rig.frames(rig.admitted(waypoint))
-  positions = @released.filter(marker => marker.axis is none)
-  positions.map(marker => Aim { marker, goal: marker.value(rig, frames) })
 }

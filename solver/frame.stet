@@ -5,19 +5,17 @@ part proofs/frame
 import ../rig/geometry { partly_moved }
 import ../rig/skeleton { Pose, Skeleton }
 import ./bounds { Bounds }
-import ./detour { Detour }
 import ./freedoms { Habit }
-import ./glide { fewest_frames }
 import ./leash { Leash, spans_between, turn_between }
 import ./locks { greatest_move, starts_gently }
-import ./lookout { Look, improved_stage, is_short }
 import ./marker { Aim, are_for, full_effort, is_carried, only_carriers_move, total_miss }
 import ./pace { Pace }
+import ./release { Release }
 import ./search {
   Outset, Restraint, Role, Style, doubling_keeps_order, has_hurry, keyed_habit, keyed_weight,
-  rounds_of, search, search_afresh,
+  rounds_of, search,
 }
-import ./speeds { Speeds }
+import ./speeds { SpeedLimit, Speeds }
 import ./stage { Stage, Stages, carriers_in, markers_of, shares_carried, suit }
 
 // A joint only turns at the speed limit if a radian would gain this many spans. Otherwise a body at
@@ -38,8 +36,8 @@ const loose_joint_gap = 0.1
 const cushion_share = 0.15
 const cushion_weight = 0.5 * keyed_weight
 
-// How hard a detour that doesn't go around draws the body along. Any less, and the targets that it
-// lets go of could hold it back.
+// How hard a calm glide draws the body along. Any less, and the targets that it lets go of could
+// hold it back.
 const lead_weight = 1.0
 
 pub type Frame {
@@ -128,6 +126,13 @@ pub spec fn Frame.may_follow(self, before: Pose, after: Pose) -> Bool {
 }
 
 fn Frame.unleashed(self) -> Frame { Frame { ..self, strides: unlimited(@strides) } }
+
+// Returns the frame with no leash and another speed limit, for rehearsing a glide in a few steps.
+pub fn Frame.sped_up(self, limit: SpeedLimit) -> Frame {
+  proved require limit.is_positive()
+
+  Frame { ..@unleashed(), speeds: Speeds { limit } }
+}
 
 pub spec fn Frame.as_taken(self, goes_around: Bool) -> Frame {
   if goes_around { @unleashed() } else { self }
@@ -280,80 +285,76 @@ fn Frame.cushion(self, expected: Pose) -> Habit {
   Habit { pose: Pose { shift: roomy.shift, angles }, evenly: cushion_weight * effort }
 }
 
-pub fn Frame.glide(self, previous: Pose, edit detour: Detour) -> Pose {
-  proved require @skeleton.has_joints_of(previous) and detour.is_for(@skeleton)
+// Returns how far any joint may move, unless a pin has to hurry.
+pub fn Frame.stride(self) -> F64 { @strides[@stages.size] }
 
-  claim detour.is_for(@skeleton)
-  claim @may_follow(previous, result)
-    and if starts_gently(@skeleton, previous) and not detour.goes_around {
-      @keeps_stride(previous, result)
-    }
+// Returns a glide's pose as this frame takes it. Joints that move no marker take no part, and keep
+// to the keyed animation.
+pub fn Frame.waypoint(self, planned: Pose) -> Pose {
+  proved require @skeleton.has_joints_of(planned)
 
-  claim every count in 1..=@stages.size {
-    if every stage in @stages[..count] { stage.rank > detour.cause.rank } {
-      @as_taken(detour.goes_around).keeps_stage(previous, result, count)
-    }
-  }
+  claim @skeleton.has_joints_of(result)
 
-  claim identical(detour.cause, old detour.cause) and detour.goes_around == old detour.goes_around
+  @with_idle_joints(planned, planned, Bounds.of(@skeleton))
+}
 
-  // Joints that move no marker take no part, and keep to the keyed animation.
-  stride = if detour.goes_around { F64.infinity() } else { @strides[@stages.size] }
-  planned = detour.advance(@speeds.limit, stride)
-  waypoint = @with_idle_joints(planned, planned, Bounds.of(@skeleton))
-  stages = detour.kept(@stages)
+// Returns this frame's pose in a calm glide, which draws the body toward the waypoint.
+pub fn Frame.lead_to(
+  self,
+  previous: Pose,
+  waypoint: Pose,
+  release: Release,
+  wishes: [Aim],
+) -> Pose {
+  proved require @skeleton.has_joints_of(previous) and @skeleton.has_joints_of(waypoint)
+  proved require are_for(wishes, @skeleton)
+
+  claim @is_led(release, previous, result)
+
+  stages = release.kept(@stages)
   prove every count in 1..=@stages.size {
-    if every stage in @stages[..count] { stage.rank > detour.cause.rank } {
+    if every stage in @stages[..count] { stage.rank > release.cause.rank } {
       identical(stages[..count], @stages[..count])
     }
   }
 
-  if detour.goes_around {
-    frame = Frame { ..@unleashed(), stages, keyed: waypoint, resting: waypoint }
-    prove every count in 1..=@stages.size {
-      if identical(stages[..count], @stages[..count]) {
-        @unleashed().has_rounds_of(stages, previous, count)
-      }
-    }
-
-    return frame.step(previous, waypoint)
-  }
-
-  lead = Habit { pose: waypoint, evenly: lead_weight }
-  wishes = if detour.is_route {
-    detour.escorts(@skeleton, waypoint)
-  } else {
-    detour.wishes(@stages)
-  }
-
-  @search_from(previous, stages, [lead], wishes)
+  @search_from(previous, stages, [Habit { pose: waypoint, evenly: lead_weight }], wishes)
 }
 
-pub fn Frame.find_detour(self, pose: Pose, look: Look) -> Detour? {
-  proved require @skeleton.allows(pose)
+// Returns this frame's pose while a limb swings around. It has no leash, and takes the waypoint for
+// its keyed pose.
+pub fn Frame.swing_to(self, previous: Pose, waypoint: Pose, release: Release) -> Pose {
+  proved require @skeleton.has_joints_of(previous) and @skeleton.has_joints_of(waypoint)
 
-  claim if result is some(detour) { detour.is_for(@skeleton) }
+  claim @may_follow(previous, result) and @unleashed().keeps_above(release, previous, result)
 
-  // A limb that's only behind will catch up by itself.
-  caught_up = search(@skeleton, Bounds.of(@skeleton), @stages, pose, Style { restarts: 0 })
-  if not is_short(@skeleton, @stages, caught_up, look) { return none }
-
-  end = search_afresh(@skeleton, @stages, @keyed, look.restarts)
-  first_stage = try improved_stage(@skeleton, @stages, caught_up, end, look)
-  detour = Detour(@skeleton, @stages, pose, end, first_stage)
-
-  // The targets that are kept may block the way, and then the limb would set out over and over. So
-  // this rehearses the detour at high speed.
-  brisk = Frame {
-    ..@unleashed(),
-    speeds: Speeds { limit: detour.glide.brisk_limit(@speeds.limit) },
+  stages = release.kept(@stages)
+  prove every count in 1..=@stages.size {
+    if every stage in @stages[..count] { stage.rank > release.cause.rank } {
+      identical(stages[..count], @stages[..count])
+        and @unleashed().has_rounds_of(stages, previous, count)
+    }
   }
 
-  var reached = copy pose, rehearsal = copy detour
-  for _ in 0..fewest_frames { reached = brisk.glide(reached, edit rehearsal) }
+  Frame { ..@unleashed(), stages, keyed: waypoint, resting: waypoint }.step(previous, waypoint)
+}
 
-  // Straying is never worth it for a few millimeters.
-  standard = if detour.has_strays() { Look.routine } else { look }
-  _ = try improved_stage(@skeleton, @stages, caught_up, brisk.step(reached, reached), standard)
-  detour
+// Whether it keeps each of the first stages, as far as they outrank what's let go of.
+pub spec fn Frame.keeps_above(self, release: Release, before: Pose, after: Pose) -> Bool {
+  require @skeleton.has_joints_of(before)
+
+  every count in 1..=@stages.size {
+    if every stage in @stages[..count] { stage.rank > release.cause.rank } {
+      @keeps_stage(before, after, count)
+    }
+  }
+}
+
+// Whether it's a frame of a calm glide.
+pub spec fn Frame.is_led(self, release: Release, before: Pose, after: Pose) -> Bool {
+  require @skeleton.has_joints_of(before)
+
+  @may_follow(before, after)
+    and @keeps_above(release, before, after)
+    and if starts_gently(@skeleton, before) { @keeps_stride(before, after) }
 }

@@ -30,6 +30,7 @@ pub fn ranks_within(skeleton: Skeleton, stages: [Stage], pose: Pose, reach: F64)
 
 // Returns the stages of these ranks, and of any that outrank one.
 pub fn down_to(stages: [Stage], ranks: [Int]) -> Stages {
+  claim result.size <= stages.size
   claim every skeleton: Skeleton {
     if suit(stages, skeleton) { suit(result, skeleton) }
   }

@@ -6,7 +6,7 @@ import math { pi }
 import ../rig/geometry { Transform }
 import ../rig/skeleton { Pose, Skeleton }
 import ./bounds { Bounds }
-import ./detour { Detour }
+import ./detour { Detour, find_detour }
 import ./frame {
   Frame, a_longer_stride_is_kept, is_stride, longest_stride, outset_after, restraint_of, unlimited,
 }
@@ -17,7 +17,8 @@ import ./locks {
 import ./lookout { Lookout }
 import ./met { on_goal, ranks_within, worst_miss }
 import ./pace { Pace, keyed_pace, lower_ranks_change_no_stride }
-import ./route { Closing, Plan, is_setting_out }
+import ./rehearsal { Closing, Plan }
+import ./route { Route }
 import ./search {
   Outset, Round, Style, doubling_keeps_order, rounds_of, search, search_afresh, thorough_restarts,
 }
@@ -43,6 +44,7 @@ pub spec fn Trail.is_for(self, skeleton: Skeleton) -> Bool {
     and (if @keyed is some(keyed) { skeleton.has_joints_of(keyed) })
     and @pace.is_for(skeleton)
     and @leftover.is_for(skeleton)
+    and (if @wait.route is some(route) { route.is_for(skeleton) })
     and if @detour is some(detour) { detour.is_for(skeleton) }
 }
 
@@ -110,11 +112,10 @@ pub fn Trail.lock(
   if start != @pose or locks != @locks { @lookout.stir() }
   @locks = if has_lock { locks } else { [] }
 
-  if @detour.take() is some(detour) and not detour.is_route {
+  if @detour.take() is some(detour) and @wait.route is none {
     @detour = detour.with_locks(is_locked, @pose, start)
   }
 
-  if easing.route is some(route) { @detour = route }
   if played != @pose {
     @pace = @pace.carried(skeleton, skeleton.frames(@pose), skeleton.frames(played))
   }
@@ -199,22 +200,21 @@ fn Trail.let_go(edit self, skeleton: Skeleton, is_let_go: [Bool], drop: F64) {
 // Whether a frame like this one would give it nothing new to do.
 pub fn Trail.is_idle_in(self, stages: Stages, keyed: Pose) -> Bool {
   @lookout.has_taken_last_look()
-    and (@detour is none and @leftover.is_empty() and not @is_brisk())
+    and (@detour is none and @wait.route is none and @leftover.is_empty() and not @is_brisk())
     and (@keyed == some(keyed) and @pace.is_still(stages))
 }
 
 pub fn Trail.is_brisk(self) -> Bool { @pace.is_brisk() }
 
-// Whether the next frame's detour, if it has one, is only for a rank below this one.
+// Whether the next frame's detour or route, if it has one, is only for a rank below this one.
 pub spec fn Trail.spares(self, rank: Int, stages: [Stage]) -> Bool {
-  if @detour is some(detour) and stages.any(stage => stage.rank == detour.cause.rank) {
-    rank > detour.cause.rank
-  }
+  (if @detour is some(detour) { detour.release.spares(rank, stages) })
+    and if @wait.route is some(route) { route.release.spares(rank, stages) }
 }
 
 // Whether a limb is swinging around in the next frame, which then has no leash.
 pub spec fn Trail.goes_around(self, stages: Stages) -> Bool {
-  @detour is some(detour) and detour.goes_around and detour.is_needed(stages)
+  @detour is some(detour) and detour.goes_around and detour.release.is_needed(stages)
 }
 
 // Whether nothing has lately moved over `speed` spans in a frame.
@@ -225,6 +225,7 @@ pub spec fn Trail.has_no_past(self) -> Bool {
     and @pace.stages.size == 0
     and @is_calm(0.0)
     and @detour is none
+    and @wait.route is none
     and @locks.is_empty()
 }
 
@@ -396,20 +397,21 @@ fn Trail.move_on(edit self, frame: Frame, last_keyed: Pose, is_still: Bool) {
   }
 
   @lookout.watch(is_still, frame.has_deference())
-  if @detour is some(detour) and not detour.is_needed(frame.stages) { @detour = none }
+  if @detour is some(detour) and not detour.release.is_needed(frame.stages) { @detour = none }
+  if @wait.route is some(route) and not route.release.is_needed(frame.stages) { @wait.route = none }
 
-  // Only the solver's own corrections are eased, so the keyed animation keeps its timing.
   if edit @detour is some(detour) {
-    end = detour.glide.end.plus_change(last_keyed, frame.keyed)
-    detour.glide.end = if detour.is_route { end } else { frame.step(detour.glide.end, end) }
-    @pose = frame.glide(@pose, edit detour)
-    if detour.glide.is_over() and not detour.is_route { @detour = none }
+    @pose = detour.follow(frame, @pose, last_keyed)
+    if detour.is_over() { @detour = none }
+  } else if edit @wait.route is some(route) {
+    @pose = route.follow(frame, @pose, last_keyed)
   } else {
+    // Only the solver's own corrections are eased, so the keyed animation keeps its timing.
     previous = copy @pose
     expected = whirled(previous.plus_change(last_keyed, frame.keyed), frame.speeds.whirls)
     @pose = frame.step(previous, expected)
     if @lookout.due(frame.skeleton, frame.stages, previous, @pose) is some(look) {
-      @detour = frame.find_detour(@pose, look)
+      @detour = find_detour(frame, @pose, look)
     }
   }
 }

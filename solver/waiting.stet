@@ -33,6 +33,7 @@ type Wait {
   is_locked: List<Bool> = [],
   ranks: List<Int> = [],
   next_plan: Int = 0,
+  route: Route? = none,
 }
 
 // How the locks are eased in one frame.
@@ -40,11 +41,10 @@ pub type Easing {
   // The share of its usual speed.
   pub readonly haste: F64 = 1.0,
   wait: Wait = Wait {},
-  route: Detour? = none,
 }
 
 pub spec fn Easing.is_for(self, skeleton: Skeleton) -> Bool {
-  if @route is some(route) { route.is_for(skeleton) }
+  if @wait.route is some(route) { route.is_for(skeleton) }
 }
 
 pub fn Trail.easing(
@@ -61,10 +61,7 @@ pub fn Trail.easing(
 
   if not is_closing(@pose, @locks, @keyed else keyed, is_locked) { return Easing {} }
 
-  var easing = Easing {
-    wait: Wait { ..@wait, frames: min(@wait.frames + 1, deadline) },
-    route: if @detour is some(detour) and detour.is_route { detour } else { none },
-  }
+  var easing = Easing { wait: Wait { ..@wait, frames: min(@wait.frames + 1, deadline) } }
 
   frames_left = @locking(skeleton, speeds, is_locked, keyed, 1.0).frames_left(is_locked, keyed)
   has_time = F64(easing.wait.frames) + caution * frames_left <= F64(deadline)
@@ -79,7 +76,7 @@ pub fn Trail.easing(
 
   ranks = met.filter(rank => easing.wait.ranks.has(rank))
   if ranks.is_empty() { return easing }
-  if easing.route is some(route) and is_setting_out(route) {
+  if easing.wait.route is some(route) and route.is_setting_out() {
     return Easing { ..easing, haste: 0.0 }
   }
 
@@ -105,7 +102,7 @@ pub fn Trail.easing(
   Easing { ..easing, haste }
 }
 
-fn Easing.is_gliding(self) -> Bool { @route is some(route) and not route.glide.is_over() }
+fn Easing.is_gliding(self) -> Bool { @wait.route is some(route) and not route.has_arrived() }
 
 fn Easing.may_plan(self) -> Bool { @wait.frames >= @wait.next_plan }
 
@@ -119,8 +116,8 @@ fn Easing.adopt(edit self, take plan: Plan, is_locked: [Bool]) {
 
   is_open = @wait.is_locked.is_empty() and plan.route is none
   next_plan = @wait.frames + (if is_open { 0 } else { frames_between_plans })
-  @wait = Wait { frames: @wait.frames, is_locked, ranks: plan.ranks, next_plan }
-  if plan.route is some(route) { @route = route }
+  @wait = Wait { ..@wait, is_locked, ranks: plan.ranks, next_plan }
+  if plan.route is some(route) { @wait.route = route }
 }
 
 // Returns how far off the ranks would be after a frame with those locks, if no target moved.
