@@ -15,7 +15,7 @@ import ./rig/skeleton { Pose, Skeleton, max_length }
 import ./solver/bounds { Bounds }
 import ./solver/fader { Fader, Outlook }
 import ./solver/frame { is_stride, outset_after }
-import ./solver/locks { Locking, locks_toward, starts_gently, turns_only }
+import ./solver/locks { locks_toward, starts_gently, turns_only }
 import ./solver/search { Outset, Round, search_afresh, thorough_restarts, rounds_of }
 import ./solver/speeds { SpeedLimit, Speeds }
 import ./solver/target {
@@ -208,8 +208,7 @@ fn Follower.setup(self, request: Request) -> Setup {
   var trail = outlook.trail
   is_locked = locked_joints(@skeleton, request.locks)
   speeds = @trail.speeds(@skeleton, @limit, keyed)
-  easing = @trail.easing(@skeleton, speeds, is_locked, keyed)
-  rig = trail.lock(@skeleton, speeds, is_locked, keyed, easing)
+  rig = trail.lock(@skeleton, speeds, is_locked, keyed, @trail)
   prove every pose: Pose {
     if rig.allows(pose) and speeds.allows(rig.admitted(trail.pose), pose) {
       @keeps_speed_limit(request.pose, pose) and @plays_locks(request.locks, request.pose, pose)

@@ -184,15 +184,8 @@ fn Follower.locked_rig(self, locks: [Int], given: Pose) -> Skeleton {
   proved require are_joints(locks, @skeleton) and @skeleton.has_joints_of(given)
 
   keyed = @trail.keyed_from(@skeleton, given)
-  @locking(locked_joints(@skeleton, locks), keyed).rig
-}
-
-fn Follower.locking(self, is_locked: [Bool], keyed: Pose) -> Locking {
-  proved require is_locked.size == @skeleton.joints.size and @skeleton.allows(keyed)
-
   speeds = @trail.speeds(@skeleton, @limit, keyed)
-  easing = @trail.easing(@skeleton, speeds, is_locked, keyed)
-  @trail.locking(@skeleton, speeds, is_locked, keyed, easing.haste)
+  @trail.next_locks(@skeleton, speeds, locked_joints(@skeleton, locks), keyed).0.rig
 }
 
 // Whether the setup differs from the outlook only as the locks need. Once two frames in a row have

@@ -123,8 +123,9 @@ proof fn locked_joints_play_their_keys(
   require trail.speeds(skeleton, follower.limit, keyed) returns _
   require rig.is_locking(skeleton, is_locked), turns_only(is_locked, trail.pose, played)
   require locks_toward(rig, speeds, is_locked, trail.pose, trail.keyed else keyed, keyed)
-  require if is_locked.has(true) and follower.locking(is_locked, keyed) returns locking {
-    identical(rig, locking.rig)
+  require if is_locked.has(true)
+      and trail.next_locks(skeleton, speeds, is_locked, keyed) returns next {
+    identical(rig, next.0.rig)
   }
 
   require rig.admitted(played) returns _

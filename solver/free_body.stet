@@ -51,8 +51,7 @@ pub fn FreeBody.advance(
 
   @before = @after
   speeds = @trail.speeds(skeleton, limit, keyed)
-  easing = @trail.easing(skeleton, speeds, is_locked, keyed)
-  rig = @trail.lock(skeleton, speeds, is_locked, keyed, easing)
+  rig = @trail.lock(skeleton, speeds, is_locked, keyed, @trail)
   if @has_settled and @trail.is_idle_in(stages, keyed) { return }
 
   @trail.advance(rig, speeds, stages, placement, keyed)

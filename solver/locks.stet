@@ -9,11 +9,42 @@ import ./speeds { Speeds }
 
 // A joint that's bent as it's locked would snap to its keyed angles, and throw pinned feet off. So
 // its lock is closing until it has been eased there.
-pub type Lock = open | closing | closed
+pub type LockState = open | closing | closed
 
-// What the locks do in one frame.
-pub data Locking {
-  locks: List<Lock>,
+// What one frame asks of the locked joints, and how the frame before it left them.
+pub type LockRequest {
+  pub readonly skeleton: read Skeleton,
+  pub readonly speeds: read Speeds,
+  pub readonly is_locked: [Bool],
+  pub readonly keyed: read Pose,
+  // These are the last frame's. Before a Follower's first, there's only a pose.
+  pub readonly pose: read Pose,
+  pub readonly last_states: [LockState],
+  pub readonly last_keyed: read Pose?,
+}
+  claim @skeleton.allows(@pose) and @skeleton.allows(@keyed) and @speeds.limit.is_positive()
+  claim if @last_keyed is some(before) { @skeleton.has_joints_of(before) }
+  claim @is_locked.size == @skeleton.joints.size
+
+pub fn LockRequest.new(
+  skeleton: Skeleton,
+  speeds: Speeds,
+  is_locked: [Bool],
+  keyed: Pose,
+  pose: Pose,
+  last_states: [LockState],
+  last_keyed: Pose?,
+) -> LockRequest {
+  proved require skeleton.allows(pose) and skeleton.allows(keyed) and speeds.limit.is_positive()
+  proved require if last_keyed is some(before) { skeleton.has_joints_of(before) }
+  proved require is_locked.size == skeleton.joints.size
+
+  LockRequest { skeleton, speeds, is_locked, keyed, pose, last_states, last_keyed }
+}
+
+// What the locked joints do in that frame.
+pub data LockStep {
+  states: List<LockState>,
   // The last frame's pose, with the locked joints' keyed animation played. Their easing isn't in
   // it, so that counts toward the frame's leash.
   played: Pose,
@@ -21,94 +52,67 @@ pub data Locking {
   rig: Skeleton,
 }
 
-// A Follower's start may be as it was keyed a frame earlier, or have been bent by a target. It's
-// taken to be as keyed if no locked angle is farther off than a calm joint turns in a frame.
-const greatest_first_turn = 0.15
-
-// Returns what the locks do in the frame after `pose`, which had `last_locks` and `last_keyed`.
 // The easing goes at the share `haste` of its usual speed.
-pub fn Locking.new(
-  skeleton: Skeleton,
-  speeds: Speeds,
-  pose: Pose,
-  last_locks: [Lock],
-  last_keyed: Pose?,
-  is_locked: [Bool],
-  keyed: Pose,
-  haste: F64,
-) -> Locking {
-  proved require skeleton.allows(pose) and skeleton.allows(keyed) and speeds.limit.is_positive()
-  proved require if last_keyed is some(before) { skeleton.has_joints_of(before) }
-  proved require is_locked.size == skeleton.joints.size
-
-  claim result.rig.is_locking(skeleton, is_locked) and skeleton.allows(result.played)
-  claim starts_gently(result.rig, result.played) and turns_only(is_locked, pose, result.played)
-  claim locks_toward(result.rig, speeds, is_locked, pose, last_keyed else keyed, keyed)
-  claim if last_keyed is some(before)
-      and have_nothing_to_play(pose, last_locks, before, is_locked, keyed) {
-    identical(result.played, pose)
+pub fn LockRequest.step(self, haste: F64) -> LockStep {
+  claim result.rig.is_locking(@skeleton, @is_locked) and @skeleton.allows(result.played)
+  claim starts_gently(result.rig, result.played) and turns_only(@is_locked, @pose, result.played)
+  claim locks_toward(result.rig, @speeds, @is_locked, @pose, @last_keyed else @keyed, @keyed)
+  claim if @last_keyed is some(before)
+      and have_nothing_to_play(@pose, @last_states, before, @is_locked, @keyed) {
+    identical(result.played, @pose)
   }
 
-  before = last_keyed else keyed
-  locks = if last_keyed is none and is_as_keyed(skeleton, speeds, is_locked, pose, keyed) {
-    is_locked.map(has_lock => if has_lock { Lock.closed } else { Lock.open })
+  before = @last_keyed else @keyed
+  states = if @last_keyed is none and @starts_as_keyed() {
+    @is_locked.map(has_lock => if has_lock { LockState.closed } else { LockState.open })
   } else {
-    next_locks(pose, last_locks, before, is_locked)
+    @next_states()
   }
 
-  goal = goal_of(skeleton, speeds, pose, is_locked, keyed)
-  played = with_keys_played(locks, pose, goal, before, keyed)
-  prove if last_keyed is not none
-      and have_nothing_to_play(pose, last_locks, before, is_locked, keyed) {
-    every joint, last in pose.angles { identical(played.angles[joint], last) }
+  goal = @goal()
+  played = with_keys_played(states, @pose, goal, before, @keyed)
+  prove if @last_keyed is not none
+      and have_nothing_to_play(@pose, @last_states, before, @is_locked, @keyed) {
+    every joint, last in @pose.angles { identical(played.angles[joint], last) }
   } by {
-    prove every joint, last in pose.angles {
-      if locks[joint] == :closing {
-        keyed.angles[joint] - before.angles[joint] == zero
+    prove every joint, last in @pose.angles {
+      if states[joint] == :closing {
+        @keyed.angles[joint] - before.angles[joint] == zero
       } else {
         identical(goal.angles[joint], last)
       }
     }
   }
 
-  Locking { locks, played, rig: eased(skeleton, is_locked, played, keyed, goal, haste) }
+  LockStep { states, played, rig: eased(@skeleton, @is_locked, played, @keyed, goal, haste) }
 }
 
-fn is_as_keyed(
-  skeleton: Skeleton,
-  speeds: Speeds,
-  is_locked: [Bool],
-  pose: Pose,
-  keyed: Pose,
-) -> Bool {
-  proved require skeleton.has_joints_of(pose) and skeleton.has_joints_of(keyed)
-  proved require is_locked.size == skeleton.joints.size
+// A Follower's start may be as it was keyed a frame earlier, or have been bent by a target. It's
+// taken to be as keyed if no locked angle is farther off than a calm joint turns in a frame.
+const greatest_first_turn = 0.15
 
-  every index, joint in skeleton.joints {
-    (last, wanted) = (pose.angles[index], keyed.angles[index])
-    turn = if speeds.whirl_of(index) is none {
+fn LockRequest.starts_as_keyed(self) -> Bool {
+  every index, joint in @skeleton.joints {
+    (last, wanted) = (@pose.angles[index], @keyed.angles[index])
+    turn = if @speeds.whirl_of(index) is none {
       (wanted - last).max_abs_component()
     } else {
       joint.turn_between(last, wanted)
     }
 
-    not is_locked[index] or turn <= greatest_first_turn
+    not @is_locked[index] or turn <= greatest_first_turn
   }
 }
 
-// Returns how many frames the easing would take at this frame's speed.
-pub fn Locking.frames_left(self, is_locked: [Bool], keyed: Pose) -> F64 {
-  proved require @rig.has_joints_of(@played) and @rig.has_joints_of(keyed)
-  proved require is_locked.size == @rig.joints.size
-
-  widest_gap(is_locked, @played, keyed) / widest_gap(is_locked, @played, @rig.admitted(@played))
+// Whether any lock has a joint to ease.
+pub fn LockRequest.is_closing(self) -> Bool {
+  @is_locked.has(true) and @next_states().has(:closing)
 }
 
-// Whether any lock has a joint to ease in the frame after `pose`.
-pub fn is_closing(pose: Pose, last_locks: [Lock], last_keyed: Pose, is_locked: [Bool]) -> Bool {
-  proved require pose.angles.size == is_locked.size and last_keyed.angles.size == is_locked.size
-
-  is_locked.has(true) and next_locks(pose, last_locks, last_keyed, is_locked).has(:closing)
+// Returns how many frames the easing would take at this frame's usual speed.
+pub fn LockRequest.frames_left(self) -> F64 {
+  LockStep { played, rig, .. } = @step(1.0)
+  widest_gap(@is_locked, played, @keyed) / widest_gap(@is_locked, played, rig.admitted(played))
 }
 
 // Whether the poses are the same but for the locked joints.
@@ -147,40 +151,42 @@ pub spec fn locks_toward(
 }
 
 // A lock that has closed stays so, even if the speed limit leaves its joint behind the keys.
-fn next_locks(pose: Pose, last_locks: [Lock], last_keyed: Pose, is_locked: [Bool]) -> List<Lock> {
-  proved require pose.angles.size == is_locked.size and last_keyed.angles.size == is_locked.size
-
-  List.filled_by(is_locked.size, joint => {
-    if not is_locked[joint] { return Lock.open }
-    was_as_keyed = pose.angles[joint] == last_keyed.angles[joint]
-    if was_as_keyed or last_locks.get(joint) == some(:closed) { :closed } else { :closing }
+fn LockRequest.next_states(self) -> List<LockState> {
+  last_keyed = @last_keyed else @keyed
+  List.filled_by(@is_locked.size, joint => {
+    if not @is_locked[joint] { return LockState.open }
+    was_as_keyed = @pose.angles[joint] == last_keyed.angles[joint]
+    if was_as_keyed or @last_states.get(joint) == some(:closed) { :closed } else { :closing }
   })
 }
 
 // Returns the pose that the locked joints would be turned to if none had to be eased.
-fn goal_of(skeleton: Skeleton, speeds: Speeds, pose: Pose, is_locked: [Bool], keyed: Pose) -> Pose {
-  proved require skeleton.allows(pose) and skeleton.allows(keyed) and speeds.limit.is_positive()
-  proved require is_locked.size == skeleton.joints.size
-
-  angles = List.filled_by(is_locked.size, joint => {
-    (limits, last) = (skeleton.joints[joint].limits, pose.angles[joint])
-    if is_locked[joint] {
-      toward(limits, speeds.turn_of(joint), last, keyed.angles[joint])
+fn LockRequest.goal(self) -> Pose {
+  angles = List.filled_by(@is_locked.size, joint => {
+    (limits, last) = (@skeleton.joints[joint].limits, @pose.angles[joint])
+    if @is_locked[joint] {
+      toward(limits, @speeds.turn_of(joint), last, @keyed.angles[joint])
     } else {
       last
     }
   })
 
-  Pose { shift: pose.shift, angles }
+  Pose { shift: @pose.shift, angles }
 }
 
 // Returns `goal`, but that a joint whose lock is closing only turns from `pose` as its keys do.
-fn with_keys_played(locks: [Lock], pose: Pose, goal: Pose, last_keyed: Pose, keyed: Pose) -> Pose {
-  proved require pose.angles.size == locks.size and goal.angles.size == locks.size
-  proved require last_keyed.angles.size == locks.size and keyed.angles.size == locks.size
+fn with_keys_played(
+  states: [LockState],
+  pose: Pose,
+  goal: Pose,
+  last_keyed: Pose,
+  keyed: Pose,
+) -> Pose {
+  proved require pose.angles.size == states.size and goal.angles.size == states.size
+  proved require last_keyed.angles.size == states.size and keyed.angles.size == states.size
 
-  angles = List.filled_by(locks.size, joint => {
-    if locks[joint] != :closing { return goal.angles[joint] }
+  angles = List.filled_by(states.size, joint => {
+    if states[joint] != :closing { return goal.angles[joint] }
     part_way(pose.angles[joint], goal.angles[joint], keyed.angles[joint] - last_keyed.angles[joint])
   })
 
@@ -215,7 +221,7 @@ fn part_way(from: Vec3, goal: Vec3, change: Vec3) -> Vec3 {
 // Whether each locked joint's keys are still, and the speed limit hasn't left it behind them.
 pub spec fn have_nothing_to_play(
   pose: Pose,
-  last_locks: [Lock],
+  last_states: [LockState],
   last_keyed: Pose,
   is_locked: [Bool],
   keyed: Pose,
@@ -226,7 +232,7 @@ pub spec fn have_nothing_to_play(
   every joint, last in last_keyed.angles {
     if is_locked[joint] {
       keyed.angles[joint] == last
-        and if last_locks.get(joint) == some(:closed) { pose.angles[joint] == last }
+        and if last_states.get(joint) == some(:closed) { pose.angles[joint] == last }
     }
   }
 }

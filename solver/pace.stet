@@ -81,6 +81,16 @@ spec fn is_within(last: Stage, stage: Stage, speed: F64) -> Bool {
 
 pub fn Pace.new() -> Pace { Pace {} }
 
+// Returns the stages of the frame that it was worked out for.
+pub fn Pace.last_stages(self) -> Stages {
+  claim result.size == @stages.size
+  claim every skeleton: Skeleton {
+    if @is_for(skeleton) { suit(result, skeleton) }
+  }
+
+  @stages.map(last => last.stage)
+}
+
 // Returns the paces for the frame after the one that had `pose` and `last_keyed`.
 pub fn Pace.next(
   self,

@@ -8,6 +8,7 @@ import ../rig/skeleton { Pose, Skeleton }
 import ./bounds { Bounds }
 import ./freedoms { Freedoms, Habit }
 import ./met { down_to, on_goal, ranks_within, worst_miss }
+import ./locks { LockRequest }
 import ./marker { carriers }
 import ./pace { least_stride }
 import ./route { Route }
@@ -27,77 +28,86 @@ const max_steps = 50
 // A step closes no more than this share of the locks, or it could leap over a corner.
 const max_step_share = 0.2
 
-// Locks that have yet to close from `pose` to `keyed`, which would take about `frames` frames.
-pub type Closing {
-  skeleton: read Skeleton,
-  is_locked: [Bool],
-  pose: read Pose,
-  keyed: read Pose,
+// Locks that have yet to close, which would take about `frames` frames.
+pub type Rehearsal {
+  pub readonly request: read LockRequest,
+  // The last frame's stages, and the ranks that it met.
   stages: read Stages,
+  met: [Int],
   frames: F64,
 }
-  claim @is_locked.size == @skeleton.joints.size and suit(@stages, @skeleton)
-  claim @skeleton.has_joints_of(@pose) and @skeleton.has_joints_of(@keyed)
+  claim suit(@stages, @request.skeleton)
 
-pub fn Closing.new(
-  skeleton: Skeleton,
-  is_locked: [Bool],
-  pose: Pose,
-  keyed: Pose,
-  stages: Stages,
-  frames: F64,
-) -> Closing {
-  proved require is_locked.size == skeleton.joints.size and suit(stages, skeleton)
-  proved require skeleton.has_joints_of(pose) and skeleton.has_joints_of(keyed)
+pub fn Rehearsal.new(request: LockRequest, stages: Stages, met: [Int], frames: F64) -> Rehearsal {
+  proved require suit(stages, request.skeleton)
 
-  claim identical(result.skeleton, skeleton)
+  claim identical(result.request, request)
 
-  Closing { skeleton, is_locked, pose, keyed, stages, frames }
+  Rehearsal { request, stages, met, frames }
 }
 
-pub spec fn Closing.is_for(self, skeleton: Skeleton) -> Bool { identical(@skeleton, skeleton) }
+// Why a plan is wanted. A body that's stuck needs a route, whatever a rehearsal without one says.
+pub type Occasion = locks_changed | body_is_stuck
 
-// The ranks that are met and that the locks leave in reach, and a route if they need one.
-pub data Plan { ranks: List<Int>, route: Route? = none }
+// The met ranks that the locks leave in reach, and a route if they need one.
+pub data Advice { ranks: List<Int>, route: Route? = none }
 
-// If the body `is_stuck`, it needs a route whatever a rehearsal without one says.
-pub fn Closing.plan(self, met: [Int], is_stuck: Bool, seed: Int) -> Plan {
-  claim every skeleton: Skeleton {
-    if @is_for(skeleton) and result.route is some(route) { route.is_for(skeleton) }
-  }
+pub fn Rehearsal.advise(self, occasion: Occasion, edit rng: random.Rng) -> Advice {
+  claim if result.route is some(route) { route.is_for(@request.skeleton) }
 
-  var least = @rehearse(@stages, met, none, F64.infinity())
-  if least <= on_goal and not is_stuck { return Plan { ranks: met } }
+  var miss = @rehearse(@stages, @met, none, F64.infinity())
+  if miss <= on_goal and occasion == :locks_changed { return Advice { ranks: @met } }
 
-  rig = @skeleton.locked_at(@is_locked, @keyed)
-  best = search_afresh(rig, @stages, @keyed, thorough_restarts)
-  ranks = ranks_within(@skeleton, @stages, best, on_goal).filter(rank => met.has(rank))
-  if ranks.size < met.size { least = @rehearse(@stages, ranks, none, F64.infinity()) }
-  if is_stuck { least = max(least, 2.0 * on_goal) }
+  LockRequest { skeleton, is_locked, keyed, .. } = @request
+  rig = skeleton.locked_at(is_locked, keyed)
+  best = search_afresh(rig, @stages, keyed, thorough_restarts)
+  ranks = ranks_within(skeleton, @stages, best, on_goal).filter(rank => @met.has(rank))
+  if ranks.size < @met.size { miss = @rehearse(@stages, ranks, none, F64.infinity()) }
+  if occasion == :body_is_stuck { miss = max(miss, 2.0 * on_goal) }
+
+  route = @best_route(rig, best, ranks, miss, edit rng)
+  Advice { ranks, route }
+}
+
+// Looks for a route on which the ranks do much better than to `miss`. The rig has its locks closed,
+// and its `best` pose is the first end that's tried.
+fn Rehearsal.best_route(
+  self,
+  rig: Skeleton,
+  best: Pose,
+  ranks: [Int],
+  miss: F64,
+  edit rng: random.Rng,
+) -> Route? {
+  proved require rig.joints.size == @request.skeleton.joints.size and rig.has_joints_of(best)
+
+  claim if result is some(route) { route.is_for(@request.skeleton) }
 
   kept = down_to(@stages, ranks)
-  var route: Route? = none, rng = random.new(seed)
+  if kept.is_empty() { return none }
+
+  var route: Route? = none, least = miss
   for attempt in 0..max_ends {
-    if least <= on_goal or kept.is_empty() { break }
+    if least <= on_goal { break }
     end = if attempt == 0 { copy best } else { @other_end(rig, kept, attempt <= 3, edit rng) }
-    if worst_miss(@skeleton, kept, ranks, end) > on_goal { continue }
+    if worst_miss(@request.skeleton, kept, ranks, end) > on_goal { continue }
 
     // A route is a motion that the animator didn't ask for, so it has to halve the miss.
-    tried = Route(@skeleton, @stages, @pose, end, kept.size)
-    miss = @rehearse(kept, ranks, tried, least)
-    if miss <= on_goal or miss < least / 2.0 {
-      least = miss
+    tried = Route(@request.skeleton, @stages, @request.pose, end, kept.size)
+    tried_miss = @rehearse(kept, ranks, tried, least)
+    if tried_miss <= on_goal or tried_miss < least / 2.0 {
+      least = tried_miss
       route = tried
     }
   }
 
-  Plan { ranks, route }
+  route
 }
 
 // Returns a pose of the rig that serves the kept stages as if there were no others. Those then make
 // what they can of the joints that are left. It sets out from a random pose, and stays near that or
 // the keyed one.
-fn Closing.other_end(
+fn Rehearsal.other_end(
   self,
   rig: Skeleton,
   kept: Stages,
@@ -105,17 +115,18 @@ fn Closing.other_end(
   edit rng: random.Rng,
 ) -> Pose {
   proved require suit(kept, rig) and suit(@stages, rig)
-  proved require rig.has_joints_of(@pose) and rig.has_joints_of(@keyed)
+  proved require rig.has_joints_of(@request.pose) and rig.has_joints_of(@request.keyed)
 
   claim rig.has_joints_of(result)
 
   (bounds, markers) = (Bounds.of(rig), markers_of(kept))
-  shift = @pose.shift + vec3(rng.float() - 0.5, rng.float() - 0.5, rng.float() - 0.5) * rig.span
-  start = Freedoms(rig, markers).bent(bounds, Pose { ..@pose, shift }, room => {
+  shift =
+    @request.pose.shift + vec3(rng.float() - 0.5, rng.float() - 0.5, rng.float() - 0.5) * rig.span
+  start = Freedoms(rig, markers).bent(bounds, Pose { ..@request.pose, shift }, room => {
     room.low + (room.high - room.low) * rng.float()
   })
 
-  habit = if is_near_keyed { keyed_habit(@keyed) } else { keyed_habit(start) }
+  habit = if is_near_keyed { keyed_habit(@request.keyed) } else { keyed_habit(start) }
   end = search(rig, bounds, kept, start, Style { restarts: 1, relaxing: [habit] })
   rest = rig.locked_at(carriers(rig, markers), end)
   search(rest, Bounds.of(rest), @stages, rest.admitted(end), Style { restarts: 0 })
@@ -123,18 +134,21 @@ fn Closing.other_end(
 
 // Returns the most that the ranks miss their goals by as the locks close, or gives up once that's
 // over `bound`.
-fn Closing.rehearse(self, stages: Stages, ranks: [Int], take given: Route?, bound: F64) -> F64 {
-  proved require suit(stages, @skeleton)
-  proved require if given is some(route) { route.is_for(@skeleton) }
+fn Rehearsal.rehearse(self, stages: Stages, ranks: [Int], take given: Route?, bound: F64) -> F64 {
+  proved require suit(stages, @request.skeleton)
+  proved require if given is some(route) { route.is_for(@request.skeleton) }
 
-  var route = given, pose = copy @pose, closed = 0.0, worst = 0.0
+  var route = given, pose = copy @request.pose, closed = 0.0, worst = 0.0
   for _ in 0..max_steps {
-    invariant if route is some(leading) { leading.is_for(@skeleton) }
+    invariant if route is some(leading) { leading.is_for(@request.skeleton) }
 
     var share = min(frames_per_step / @frames, max_step_share)
     var style = Style {
       restarts: 0,
-      relaxing: [keyed_habit(@keyed), Habit { pose: copy pose, by_stiffness: keyed_weight }],
+      relaxing: [
+        keyed_habit(@request.keyed),
+        Habit { pose: copy pose, by_stiffness: keyed_weight },
+      ],
     }
 
     may_wait = route is some(leading) and not leading.has_arrived()
@@ -146,14 +160,14 @@ fn Closing.rehearse(self, stages: Stages, ranks: [Int], take given: Route?, boun
     }
 
     var next = @step(pose, closed + share, stages, style)
-    if may_wait and share > 0.0 and worst_miss(@skeleton, stages, ranks, next) > on_goal {
+    if may_wait and share > 0.0 and worst_miss(@request.skeleton, stages, ranks, next) > on_goal {
       share = 0.0
       next = @step(pose, closed, stages, style)
     }
 
     pose = next
     closed += share
-    worst = max(worst, worst_miss(@skeleton, stages, ranks, pose))
+    worst = max(worst, worst_miss(@request.skeleton, stages, ranks, pose))
     if closed >= 1.0 or worst > bound { return worst }
   }
 
@@ -161,17 +175,20 @@ fn Closing.rehearse(self, stages: Stages, ranks: [Int], take given: Route?, boun
 }
 
 // Returns the skeleton once that share of the locks has closed.
-fn Closing.rig_at(self, closed: F64) -> Skeleton {
-  claim result.joints.size == @skeleton.joints.size
+fn Rehearsal.rig_at(self, closed: F64) -> Skeleton {
+  claim result.joints.size == @request.skeleton.joints.size
 
-  @skeleton.locked_at(@is_locked, @pose.plus_change(@pose, @keyed, min(closed, 1.0)))
+  @request.skeleton.locked_at(
+    @request.is_locked,
+    @request.pose.plus_change(@request.pose, @request.keyed, min(closed, 1.0)),
+  )
 }
 
-fn Closing.step(self, pose: Pose, closed: F64, stages: Stages, style: Style) -> Pose {
-  proved require @skeleton.has_joints_of(pose) and suit(stages, @skeleton)
-  proved require style.is_for(@skeleton, stages.size) and style.restraint is none
+fn Rehearsal.step(self, pose: Pose, closed: F64, stages: Stages, style: Style) -> Pose {
+  proved require @request.skeleton.has_joints_of(pose) and suit(stages, @request.skeleton)
+  proved require style.is_for(@request.skeleton, stages.size) and style.restraint is none
 
-  claim @skeleton.has_joints_of(result)
+  claim @request.skeleton.has_joints_of(result)
 
   rig = @rig_at(closed)
   start = rig.admitted(pose)

@@ -1,27 +1,23 @@
 // Solves each frame from the one before, so that limbs move smoothly.
 
-part waiting, proofs/tracking
+part proofs/tracking
 
 import math { pi }
 import ../rig/geometry { Transform }
 import ../rig/skeleton { Pose, Skeleton }
 import ./bounds { Bounds }
 import ./detour { Detour, find_detour }
+import ./easing { EasingPlan }
 import ./frame {
   Frame, a_longer_stride_is_kept, is_stride, longest_stride, outset_after, restraint_of, unlimited,
 }
 import ./leftover { Leftover }
 import ./locks {
-  Lock, Locking, have_nothing_to_play, is_closing, locks_toward, starts_gently, turns_only,
+  LockRequest, LockState, LockStep, have_nothing_to_play, locks_toward, starts_gently, turns_only,
 }
 import ./lookout { Lookout }
-import ./met { on_goal, ranks_within, worst_miss }
 import ./pace { Pace, keyed_pace, lower_ranks_change_no_stride }
-import ./rehearsal { Closing, Plan }
-import ./route { Route }
-import ./search {
-  Outset, Round, Style, doubling_keeps_order, rounds_of, search, search_afresh, thorough_restarts,
-}
+import ./search { Outset, Round, doubling_keeps_order, rounds_of, search_afresh, thorough_restarts }
 import ./speeds { SpeedLimit, Speeds }
 import ./stage { Part, Stage, Stages, carriers_in, suit }
 import ./whirl { whirled }
@@ -35,8 +31,8 @@ pub type Trail {
   lookout: Lookout = Lookout(),
   leftover: Leftover = Leftover(),
   // One for each joint, unless none was locked.
-  pub readonly locks: List<Lock> = [],
-  wait: Wait = Wait {},
+  pub readonly locks: List<LockState> = [],
+  plan: EasingPlan = EasingPlan(),
 }
 
 pub spec fn Trail.is_for(self, skeleton: Skeleton) -> Bool {
@@ -44,7 +40,7 @@ pub spec fn Trail.is_for(self, skeleton: Skeleton) -> Bool {
     and (if @keyed is some(keyed) { skeleton.has_joints_of(keyed) })
     and @pace.is_for(skeleton)
     and @leftover.is_for(skeleton)
-    and (if @wait.route is some(route) { route.is_for(skeleton) })
+    and @plan.is_for(skeleton)
     and if @detour is some(detour) { detour.is_for(skeleton) }
 }
 
@@ -76,18 +72,17 @@ pub fn Trail.lock(
   speeds: Speeds,
   is_locked: [Bool],
   keyed: Pose,
-  easing: Easing,
+  last: Trail,
 ) -> Skeleton {
   proved require @is_for(skeleton) and skeleton.allows(@pose) and speeds.limit.is_positive()
   proved require is_locked.size == skeleton.joints.size and skeleton.allows(keyed)
-  proved require easing.is_for(skeleton)
 
   claim result.is_locking(skeleton, is_locked) and @is_for(result) and starts_gently(result, @pose)
   claim skeleton.allows(@pose) and turns_only(is_locked, old @pose, @pose)
   claim locks_toward(result, speeds, is_locked, old @pose, @keyed else keyed, keyed)
   claim if is_locked.has(true)
-      and (old self).locking(skeleton, speeds, is_locked, keyed, easing.haste) returns locking {
-    identical(result, locking.rig)
+      and last.next_locks(skeleton, speeds, is_locked, keyed) returns next {
+    identical(result, next.0.rig)
   }
 
   claim if not is_locked.has(true) {
@@ -104,15 +99,16 @@ pub fn Trail.lock(
   has_lock = is_locked.has(true)
   if not has_lock and @locks.is_empty() { return skeleton }
 
-  Locking { locks, played, rig } = @locking(skeleton, speeds, is_locked, keyed, easing.haste)
-  @wait = easing.wait
+  (step, plan) = last.next_locks(skeleton, speeds, is_locked, keyed)
+  LockStep { states, played, rig } = step
+  @plan = plan
   @let_go(skeleton, @left_halfway(skeleton, is_locked), 0.0)
 
   start = rig.admitted(played)
-  if start != @pose or locks != @locks { @lookout.stir() }
-  @locks = if has_lock { locks } else { [] }
+  if start != @pose or states != @locks { @lookout.stir() }
+  @locks = if has_lock { states } else { [] }
 
-  if @detour.take() is some(detour) and @wait.route is none {
+  if @detour.take() is some(detour) and @plan.route is none {
     @detour = detour.with_locks(is_locked, @pose, start)
   }
 
@@ -124,18 +120,21 @@ pub fn Trail.lock(
   rig
 }
 
-pub fn Trail.locking(
+// Returns what the locked joints do in the next frame, and the plan for the frame after it.
+pub fn Trail.next_locks(
   self,
   skeleton: Skeleton,
   speeds: Speeds,
   is_locked: [Bool],
   keyed: Pose,
-  haste: F64,
-) -> Locking {
+) -> (LockStep, EasingPlan) {
   proved require @is_for(skeleton) and skeleton.allows(@pose) and speeds.limit.is_positive()
   proved require is_locked.size == skeleton.joints.size and skeleton.allows(keyed)
 
-  Locking(skeleton, speeds, @pose, @locks, @keyed, is_locked, keyed, haste)
+  request = LockRequest(skeleton, speeds, is_locked, keyed, @pose, @locks, @keyed)
+  var plan = copy @plan
+  haste = plan.advance(request, @pace)
+  (request.step(haste), plan)
 }
 
 pub spec fn Trail.has_nothing_to_play(self, is_locked: [Bool], keyed: Pose) -> Bool {
@@ -150,7 +149,7 @@ fn Trail.left_halfway(self, skeleton: Skeleton, is_locked: [Bool]) -> List<Bool>
   claim result.size == skeleton.joints.size
 
   resting = @leftover.on_top_of(skeleton, @keyed else @pose)
-  carried = carriers_in(skeleton, @pace.stages.map(last => last.stage))
+  carried = carriers_in(skeleton, @pace.last_stages())
   List.filled_by(is_locked.size, joint => {
     is_unlocked = @locks.get(joint) is some(:closing | :closed) and not is_locked[joint]
     is_unlocked and not carried[joint] and @pose.angles[joint] != resting.angles[joint]
@@ -173,7 +172,7 @@ pub fn Trail.recalling(
   claim result.has_past_of(self)
 
   pace = @pace.recalling(stages, changing, drop)
-  carried = carriers_in(skeleton, @pace.stages.map(last => last.stage))
+  carried = carriers_in(skeleton, @pace.last_stages())
   carries = carriers_in(skeleton, stages)
   is_let_go = List.filled_by(carries.size, joint => carried[joint] and not carries[joint])
   var trail = Trail { ..self, pace }
@@ -200,7 +199,7 @@ fn Trail.let_go(edit self, skeleton: Skeleton, is_let_go: [Bool], drop: F64) {
 // Whether a frame like this one would give it nothing new to do.
 pub fn Trail.is_idle_in(self, stages: Stages, keyed: Pose) -> Bool {
   @lookout.has_taken_last_look()
-    and (@detour is none and @wait.route is none and @leftover.is_empty() and not @is_brisk())
+    and (@detour is none and @plan.route is none and @leftover.is_empty() and not @is_brisk())
     and (@keyed == some(keyed) and @pace.is_still(stages))
 }
 
@@ -209,7 +208,7 @@ pub fn Trail.is_brisk(self) -> Bool { @pace.is_brisk() }
 // Whether the next frame's detour or route, if it has one, is only for a rank below this one.
 pub spec fn Trail.spares(self, rank: Int, stages: [Stage]) -> Bool {
   (if @detour is some(detour) { detour.release.spares(rank, stages) })
-    and if @wait.route is some(route) { route.release.spares(rank, stages) }
+    and if @plan.route is some(route) { route.release.spares(rank, stages) }
 }
 
 // Whether a limb is swinging around in the next frame, which then has no leash.
@@ -225,7 +224,7 @@ pub spec fn Trail.has_no_past(self) -> Bool {
     and @pace.stages.size == 0
     and @is_calm(0.0)
     and @detour is none
-    and @wait.route is none
+    and @plan.route is none
     and @locks.is_empty()
 }
 
@@ -398,13 +397,12 @@ fn Trail.move_on(edit self, frame: Frame, last_keyed: Pose, is_still: Bool) {
 
   @lookout.watch(is_still, frame.has_deference())
   if @detour is some(detour) and not detour.release.is_needed(frame.stages) { @detour = none }
-  if @wait.route is some(route) and not route.release.is_needed(frame.stages) { @wait.route = none }
 
   if edit @detour is some(detour) {
     @pose = detour.follow(frame, @pose, last_keyed)
     if detour.is_over() { @detour = none }
-  } else if edit @wait.route is some(route) {
-    @pose = route.follow(frame, @pose, last_keyed)
+  } else if @plan.follow_route(frame, @pose, last_keyed) is some(pose) {
+    @pose = pose
   } else {
     // Only the solver's own corrections are eased, so the keyed animation keeps its timing.
     previous = copy @pose
