@@ -21,7 +21,7 @@ import ./solver/speeds { SpeedLimit, Speeds }
 import ./solver/target {
   Shortfall, Target, at_least, have_joints, lower_ranks_come_last, stages_of,
 }
-import ./solver/tracking { Trail }
+import ./solver/tracking { Leeway, Trail }
 import ./solver/weights { are_asked, asked_alone, in_play, is_asked }
 import ./solver/whirl { outruns }
 
@@ -205,10 +205,9 @@ fn Follower.setup(self, request: Request) -> Setup {
 
   outlook = @outlook(request)
   keyed = @trail.keyed_from(@skeleton, request.pose)
-  var trail = outlook.trail
   is_locked = locked_joints(@skeleton, request.locks)
-  speeds = @trail.speeds(@skeleton, @limit, keyed)
-  rig = trail.lock(@skeleton, speeds, is_locked, keyed, @trail)
+  var trail = copy @trail
+  Leeway { rig, speeds } = trail.prepare(@skeleton, @limit, is_locked, keyed, outlook.recall)
   prove every pose: Pose {
     if rig.allows(pose) and speeds.allows(rig.admitted(trail.pose), pose) {
       @keeps_speed_limit(request.pose, pose) and @plays_locks(request.locks, request.pose, pose)
@@ -234,7 +233,7 @@ fn Follower.outlook(self, request: Request) -> Outlook {
   proved require have_joints(request.targets, @skeleton) and @skeleton.has_joints_of(request.pose)
   proved require are_joints(request.locks, @skeleton)
 
-  claim result.is_for(@skeleton) and result.trail.has_past_of(@trail)
+  claim result.is_for(@skeleton)
   claim @heeds_weights(request.targets, result, result.fader)
 
   keyed = @trail.keyed_from(@skeleton, request.pose)

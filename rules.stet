@@ -94,7 +94,7 @@ spec fn asks_as_given(target: Target, asked: Target) -> Bool {
 spec fn Follower.heeds_weights(self, targets: [Target], outlook: Outlook, after: Fader) -> Bool {
   is_asked_of(targets, outlook.asked)
     and if every target in targets { is_all_or_nothing(target) } {
-      after.is_at_rest() and if @fader.is_at_rest() { identical(outlook.trail, @trail) }
+      after.is_at_rest() and if @fader.is_at_rest() { outlook.recall is none }
     }
 }
 
@@ -192,8 +192,10 @@ fn Follower.locked_rig(self, locks: [Int], given: Pose) -> Skeleton {
 // none, it doesn't differ at all.
 spec fn Follower.is_set_up(self, request: Request, outlook: Outlook, setup: Setup) -> Bool {
   require are_joints(request.locks, @skeleton), @skeleton.has_joints_of(request.pose)
+  require outlook.is_for(@skeleton)
 
-  (before, after) = (outlook.trail, setup.trail)
+  before = if outlook.recall is none { @trail } else { @trail.recalling(@skeleton, outlook.recall) }
+  after = setup.trail
   identical(setup.speeds, @trail.speeds(@skeleton, @limit, setup.keyed))
     and identical(setup.placement, request.placement)
     and identical(setup.keyed, @trail.keyed_from(@skeleton, request.pose))

@@ -6,8 +6,9 @@ import ./fade { Fade, Snapshot, are_taken_of, fades_of }
 import ./free_body { FreeBody }
 import ./origin { first_origin, handed_over, next_origin }
 import ./speeds { SpeedLimit }
+import ./stage { suit }
 import ./target { Target, have_joints, stages_of }
-import ./tracking { Trail }
+import ./tracking { Recall, Trail }
 import ./weights { are_asked, in_full, in_play }
 
 // What one frame leaves for the next one's fades.
@@ -28,11 +29,13 @@ pub spec fn Fader.is_at_rest(self) -> Bool { @free is none }
 
 pub fn Fader.new() -> Fader { Fader {} }
 
-// What a frame's search sets out from, what it's asked for, and the fader for the frame after it.
-pub data Outlook { trail: Trail, asked: List<Target>, fader: Fader }
+// How a frame recalls the one before it, what it's asked for, and the fader for the one after it.
+pub data Outlook { recall: Recall? = none, asked: List<Target>, fader: Fader }
 
 pub spec fn Outlook.is_for(self, skeleton: Skeleton) -> Bool {
-  @trail.is_for(skeleton) and have_joints(@asked, skeleton) and @fader.is_for(skeleton)
+  have_joints(@asked, skeleton)
+    and @fader.is_for(skeleton)
+    and if @recall is some(recall) { suit(recall.stages, skeleton) }
 }
 
 // `trail` is the body that's shown, as the last frame left it.
@@ -50,17 +53,17 @@ pub fn Fader.next(
   proved require have_joints(targets, skeleton) and skeleton.allows(keyed)
   proved require is_locked.size == skeleton.joints.size and skeleton.allows(trail.pose)
 
-  claim result.is_for(skeleton) and result.trail.has_past_of(trail)
+  claim result.is_for(skeleton)
   claim are_asked(result.asked, in_play(targets))
   claim if not in_play(targets).any(target => target.has_fade()) {
-    result.fader.is_at_rest() and if @is_at_rest() { identical(result.trail, trail) }
+    result.fader.is_at_rest() and if @is_at_rest() { result.recall is none }
   }
 
   playing = in_play(targets)
   has_fade = playing.any(target => target.has_fade())
   if not has_fade and @free is none {
     snapshots = playing.map(target => Snapshot { target })
-    return Outlook { trail, asked: playing, fader: Fader { snapshots, placement } }
+    return Outlook { asked: playing, fader: Fader { snapshots, placement } }
   }
 
   fades = fades_of(playing, @snapshots, skeleton)
@@ -83,14 +86,9 @@ pub fn Fader.next(
     List.filled_by(playing.size, index => Snapshot { target: playing[index], origin: now[index] })
 
   // An origin that only drifts is no reason to hurry, so it's taken to have been still.
+  recalled = if has_fade and free.is_brisk() { then } else { now }
   Outlook {
-    trail: @recalling(
-      trail,
-      skeleton,
-      fades,
-      if has_fade and free.is_brisk() { then } else { now },
-      now,
-    ),
+    recall: @recall(skeleton, fades, recalled, now),
     asked: snapshots.map(snapshot => snapshot.target.asked_from(placement.times(snapshot.origin))),
     fader: Fader { snapshots, placement, free: if has_fade { free } else { none } },
   }
@@ -128,22 +126,21 @@ fn Fader.origins(
   (then, handed_over(fades, glided, placement))
 }
 
-// Returns the trail as if the last frame's fades had started from the origins `then`. This frame's
-// start from `now`.
-fn Fader.recalling(
+// Returns the last frame as if its fades had started from the origins `then`, or none if there was
+// none. This frame's start from `now`.
+fn Fader.recall(
   self,
-  trail: Trail,
   skeleton: Skeleton,
   fades: [Fade],
   then: [Transform],
   now: [Transform],
-) -> Trail {
-  proved require trail.is_for(skeleton) and then.size == fades.size and now.size == fades.size
+) -> Recall? {
+  proved require then.size == fades.size and now.size == fades.size
   proved require every fade in fades { fade.is_for(skeleton) }
 
-  claim result.is_for(skeleton) and result.has_past_of(trail)
+  claim if result is some(recall) { suit(recall.stages, skeleton) }
 
-  placement = @placement else return trail
+  placement = try @placement
   var targets = List<Target>(), drop = 0.0
   for index, fade in fades {
     invariant have_joints(targets, skeleton)
@@ -153,10 +150,9 @@ fn Fader.recalling(
     drop = max(drop, fade.drop(skeleton, placement))
   }
 
-  trail.recalling(
-    skeleton,
-    stages_of(targets, skeleton, placement),
-    fades.flat_map(fade => fade.changing()),
+  Recall {
+    stages: stages_of(targets, skeleton, placement),
+    changing: fades.flat_map(fade => fade.changing()),
     drop,
-  )
+  }
 }

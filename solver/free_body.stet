@@ -5,7 +5,7 @@ import ../rig/skeleton { Pose, Skeleton }
 import ./leash { longest_change }
 import ./speeds { SpeedLimit }
 import ./stage { Stages, suit }
-import ./tracking { Trail }
+import ./tracking { Leeway, Trail }
 
 // A body that moves fewer spans than this in a frame needn't be posed until something changes.
 const settled_move = 1e-4
@@ -50,8 +50,7 @@ pub fn FreeBody.advance(
   claim @is_for(skeleton)
 
   @before = @after
-  speeds = @trail.speeds(skeleton, limit, keyed)
-  rig = @trail.lock(skeleton, speeds, is_locked, keyed, @trail)
+  Leeway { rig, speeds } = @trail.prepare(skeleton, limit, is_locked, keyed, none)
   if @has_settled and @trail.is_idle_in(stages, keyed) { return }
 
   @trail.advance(rig, speeds, stages, placement, keyed)

@@ -1,6 +1,6 @@
 // Solves each frame from the one before, so that limbs move smoothly.
 
-part proofs/tracking
+part preparing, trail_rules, proofs/tracking
 
 import math { pi }
 import ../rig/geometry { Transform }
@@ -64,138 +64,6 @@ pub fn Trail.afresh(
   Trail { pose: search_afresh(rig, stages, last_keyed, thorough_restarts), keyed: last_keyed }
 }
 
-// Plays the locked joints' keyed animation for the next frame, and returns the skeleton for that
-// frame to search.
-pub fn Trail.lock(
-  edit self,
-  skeleton: Skeleton,
-  speeds: Speeds,
-  is_locked: [Bool],
-  keyed: Pose,
-  last: Trail,
-) -> Skeleton {
-  proved require @is_for(skeleton) and skeleton.allows(@pose) and speeds.limit.is_positive()
-  proved require is_locked.size == skeleton.joints.size and skeleton.allows(keyed)
-
-  claim result.is_locking(skeleton, is_locked) and @is_for(result) and starts_gently(result, @pose)
-  claim skeleton.allows(@pose) and turns_only(is_locked, old @pose, @pose)
-  claim locks_toward(result, speeds, is_locked, old @pose, @keyed else keyed, keyed)
-  claim if is_locked.has(true)
-      and last.next_locks(skeleton, speeds, is_locked, keyed) returns next {
-    identical(result, next.0.rig)
-  }
-
-  claim if not is_locked.has(true) {
-    @locks.is_empty()
-      and if (old @locks).is_empty() { identical(self, old self) and identical(result, skeleton) }
-  }
-
-  claim if (old self).has_nothing_to_play(is_locked, keyed) {
-    identical(@pose, old @pose) and identical(@pace, old @pace)
-  }
-
-  claim identical(@keyed, old @keyed)
-
-  has_lock = is_locked.has(true)
-  if not has_lock and @locks.is_empty() { return skeleton }
-
-  (step, plan) = last.next_locks(skeleton, speeds, is_locked, keyed)
-  LockStep { states, played, rig } = step
-  @plan = plan
-  @let_go(skeleton, @left_halfway(skeleton, is_locked), 0.0)
-
-  start = rig.admitted(played)
-  if start != @pose or states != @locks { @lookout.stir() }
-  @locks = if has_lock { states } else { [] }
-
-  if @detour.take() is some(detour) and @plan.route is none {
-    @detour = detour.with_locks(is_locked, @pose, start)
-  }
-
-  if played != @pose {
-    @pace = @pace.carried(skeleton, skeleton.frames(@pose), skeleton.frames(played))
-  }
-
-  @pose = played
-  rig
-}
-
-// Returns what the locked joints do in the next frame, and the plan for the frame after it.
-pub fn Trail.next_locks(
-  self,
-  skeleton: Skeleton,
-  speeds: Speeds,
-  is_locked: [Bool],
-  keyed: Pose,
-) -> (LockStep, EasingPlan) {
-  proved require @is_for(skeleton) and skeleton.allows(@pose) and speeds.limit.is_positive()
-  proved require is_locked.size == skeleton.joints.size and skeleton.allows(keyed)
-
-  request = LockRequest(skeleton, speeds, is_locked, keyed, @pose, @locks, @keyed)
-  var plan = copy @plan
-  haste = plan.advance(request, @pace)
-  (request.step(haste), plan)
-}
-
-pub spec fn Trail.has_nothing_to_play(self, is_locked: [Bool], keyed: Pose) -> Bool {
-  @keyed is some(last) and have_nothing_to_play(@pose, @locks, last, is_locked, keyed)
-}
-
-// Returns, for each joint, whether it's unlocked away from its resting angles, with no target to
-// keep it from snapping to them.
-fn Trail.left_halfway(self, skeleton: Skeleton, is_locked: [Bool]) -> List<Bool> {
-  proved require @is_for(skeleton) and is_locked.size == skeleton.joints.size
-
-  claim result.size == skeleton.joints.size
-
-  resting = @leftover.on_top_of(skeleton, @keyed else @pose)
-  carried = carriers_in(skeleton, @pace.last_stages())
-  List.filled_by(is_locked.size, joint => {
-    is_unlocked = @locks.get(joint) is some(:closing | :closed) and not is_locked[joint]
-    is_unlocked and not carried[joint] and @pose.angles[joint] != resting.angles[joint]
-  })
-}
-
-// Returns the trail as if the last frame had had these stages, as `Pace.recalling` says. A joint
-// that moved one of its real stages, and moves none of these, is eased to its keyed angles. And a
-// limb that's about to swing around takes its time.
-pub fn Trail.recalling(
-  self,
-  skeleton: Skeleton,
-  stages: Stages,
-  changing: [Part],
-  drop: F64,
-) -> Trail {
-  proved require @is_for(skeleton) and suit(stages, skeleton)
-
-  claim result.is_for(skeleton)
-  claim result.has_past_of(self)
-
-  pace = @pace.recalling(stages, changing, drop)
-  carried = carriers_in(skeleton, @pace.last_stages())
-  carries = carriers_in(skeleton, stages)
-  is_let_go = List.filled_by(carries.size, joint => carried[joint] and not carries[joint])
-  var trail = Trail { ..self, pace }
-  trail.let_go(skeleton, is_let_go, drop)
-  if edit trail.detour is some(detour) { detour.soften() }
-  trail
-}
-
-// Whether it has all of the other's that a lock goes by.
-pub spec fn Trail.has_past_of(self, other: Trail) -> Bool {
-  identical(@pose, other.pose) and identical(@keyed, other.keyed) and identical(@locks, other.locks)
-}
-
-pub spec fn Trail.has_pace_of(self, other: Trail) -> Bool { identical(@pace, other.pace) }
-
-fn Trail.let_go(edit self, skeleton: Skeleton, is_let_go: [Bool], drop: F64) {
-  proved require @is_for(skeleton) and is_let_go.size == skeleton.joints.size
-
-  claim @is_for(skeleton) and identical(self, Trail { ..old self, leftover: @leftover })
-
-  if @keyed is some(keyed) { @leftover.add(skeleton, is_let_go, @pose, keyed, drop) }
-}
-
 // Whether a frame like this one would give it nothing new to do.
 pub fn Trail.is_idle_in(self, stages: Stages, keyed: Pose) -> Bool {
   @lookout.has_taken_last_look()
@@ -204,79 +72,6 @@ pub fn Trail.is_idle_in(self, stages: Stages, keyed: Pose) -> Bool {
 }
 
 pub fn Trail.is_brisk(self) -> Bool { @pace.is_brisk() }
-
-// Whether the next frame's detour or route, if it has one, is only for a rank below this one.
-pub spec fn Trail.spares(self, rank: Int, stages: [Stage]) -> Bool {
-  (if @detour is some(detour) { detour.release.spares(rank, stages) })
-    and if @plan.route is some(route) { route.release.spares(rank, stages) }
-}
-
-// Whether a limb is swinging around in the next frame, which then has no leash.
-pub spec fn Trail.goes_around(self, stages: Stages) -> Bool {
-  @detour is some(detour) and detour.goes_around and detour.release.is_needed(stages)
-}
-
-// Whether nothing has lately moved over `speed` spans in a frame.
-pub spec fn Trail.is_calm(self, speed: F64) -> Bool { @pace.is_under(speed) }
-
-pub spec fn Trail.has_no_past(self) -> Bool {
-  @keyed is none
-    and @pace.stages.size == 0
-    and @is_calm(0.0)
-    and @detour is none
-    and @plan.route is none
-    and @locks.is_empty()
-}
-
-// Whether it's calm, the next frame's goals and keyed pose move no more than `speed`, and no limb
-// is swinging around.
-pub spec fn Trail.is_steady(
-  self,
-  speed: F64,
-  skeleton: Skeleton,
-  stages: Stages,
-  keyed: Pose,
-) -> Bool {
-  require @is_for(skeleton), suit(stages, skeleton), skeleton.has_joints_of(keyed)
-
-  not @goes_around(stages)
-    and @pace.is_steady(speed, skeleton, stages, @pose)
-    and keyed_pace(skeleton, stages, @keyed else keyed, keyed) <= speed
-}
-
-// Returns how far a joint may move in a steady frame. That's twice as far if the placement moves.
-pub spec fn Trail.steady_stride(self, speed: F64, placement: Transform) -> F64 {
-  if @pace.placement is some(last) and last != placement {
-    2.0 * (6.0 * speed)
-  } else {
-    6.0 * speed
-  }
-}
-
-// Whether the next frame's goals, placement and keyed pose will be compared with these.
-pub spec fn Trail.remembers(self, stages: Stages, placement: Transform, keyed: Pose) -> Bool {
-  identical(@keyed, some(keyed))
-    and identical(@pace.placement, some(placement))
-    and @pace.stages.size == stages.size
-    and every index, stage in stages { identical(@pace.stages[index].stage, stage) }
-}
-
-// Returns the rounds that the next frame would have with just these stages, for claims to compare.
-pub fn Trail.rounds(
-  self,
-  skeleton: Skeleton,
-  speeds: Speeds,
-  stages: Stages,
-  placement: Transform,
-  keyed: Pose,
-  goes_around: Bool,
-) -> List<Round> {
-  proved require @is_for(skeleton) and suit(stages, skeleton) and skeleton.has_joints_of(keyed)
-
-  pace = @pace.next(skeleton, stages, placement, @pose, @pose, @pose)
-  strides = if goes_around { unlimited(pace.strides()) } else { pace.strides() }
-  rounds_of(stages, restraint_of(skeleton, speeds, @pose, strides, pace.roles(skeleton, keyed)))
-}
 
 // Returns a keyed pose as the next frame takes it, within the limits. Angles that were worked out
 // from a rotation can jump by a full turn between frames, which mustn't be played as a spin.
@@ -298,14 +93,7 @@ pub fn Trail.keyed_from(self, skeleton: Skeleton, given: Pose) -> Pose {
   Bounds.of(skeleton).nearest(Pose { shift: given.shift, angles })
 }
 
-// Returns the speed limit as it is for the next frame, whose keyed pose this is.
-pub fn Trail.speeds(self, skeleton: Skeleton, limit: SpeedLimit, keyed: Pose) -> Speeds {
-  proved require @is_for(skeleton) and skeleton.has_joints_of(keyed)
-
-  Speeds.after(skeleton, limit, @pose, @keyed else @pose, keyed)
-}
-
-// Moves on by one frame.
+// Moves on by one frame, once it has been prepared for that.
 pub fn Trail.advance(
   edit self,
   skeleton: Skeleton,
@@ -411,36 +199,5 @@ fn Trail.move_on(edit self, frame: Frame, last_keyed: Pose, is_still: Bool) {
     if @lookout.due(frame.skeleton, frame.stages, previous, @pose) is some(look) {
       @detour = find_detour(frame, @pose, look)
     }
-  }
-}
-
-// Whether the pose has the markers of each of the first stages where the next frame would put
-// them with no later stages.
-pub spec fn Trail.keeps_stages(
-  self,
-  pose: Pose,
-  skeleton: Skeleton,
-  speeds: Speeds,
-  stages: Stages,
-  placement: Transform,
-  keyed: Pose,
-  count: Int,
-) -> Bool {
-  require @is_for(skeleton),
-    speeds.limit.is_positive(),
-    suit(stages, skeleton),
-    0 <= count <= stages.size
-  require skeleton.has_joints_of(keyed)
-
-  if @rounds(
-    skeleton,
-    speeds,
-    stages[..count],
-    placement,
-    keyed,
-    @goes_around(stages),
-  ) returns rounds {
-    outset = outset_after(@pose, skeleton, speeds)
-    every first in 1..=count { outset.is_kept_by(pose, skeleton, rounds[..first]) }
   }
 }
