@@ -1,22 +1,37 @@
 # Hand and foot posing
 
-A library that bends a character's limbs toward ranked hand and foot targets, within its joint
-limits (inverse kinematics). An animation tool in C++ gives it a skeleton, and then a pose and
-targets for each frame. It gets back joint rotations, and how far each limb fell short.
+This library bends an animated character's limbs toward targets, which is known as inverse kinematics.
+When an animator drags a hand to a door handle, the spine, shoulder and elbow follow while both feet
+stay planted. Bones never stretch, joints stay within their limits, and when targets compete, the one
+with the higher rank wins.
+
+It's written in Stet, for an animation tool in C++ to call. The tool gives it a skeleton once, and then
+a keyed pose and targets for each frame. It gets back each joint's rotation, and how far each limb fell
+short. Keyframes, undo and drawing stay with the tool.
 
 ## Try it
 
-    stet release --lib c posing.stet -o dist/c
+These commands build the library and a demo that stands in for the tool, and run it.
+
+    stet build --lib c posing.stet -o dist/c
     c++ -std=c++17 -O2 -Iinclude -Idist/c hosts/cpp/demo.cpp dist/c/libposing.a -pthread -o dist/demo
     dist/demo dist/scenes.svg
 
-The demo stands in for the tool. It plays a reach, a crouch, a ladder climb, and a crouching
-character who takes a handle and lets go. It prints the shortfalls, and draws the scenes in
-dist/scenes.svg. The scripts in test/ run the C++ tests.
+The demo plays four scenes on a sample human: a reach, a crouch, a ladder climb, and a hand that takes a
+handle and lets go. It prints the shortfalls, and draws the scenes in dist/scenes.svg. To ship the
+library, use `stet release` in place of `stet build`, which also proves and tests it.
 
-## Use it
+## Pose a clip
 
-Compile this as the demo is compiled.
+1. Make a `Skeleton` from a list of joints, with parents before their children.
+2. Fill in a `Request` with the first frame's keyed pose and targets, and call the skeleton's `solve`.
+3. Make a `Follower` from that pose and a speed limit, and call its `next` for each frame in order.
+
+`solve` poses a frame that stands alone, and requests that are much alike may get very different poses
+from it. A Follower poses each frame from the one before, so that the body moves smoothly. After a cut, a
+scrub or an undo, make a new Follower from the pose that's on screen.
+
+This program poses an arm. Compile it as the demo is compiled.
 
 ```cpp
 #include <cstdio>
@@ -57,12 +72,20 @@ int main() {
 }
 ```
 
-It prints shortfalls of 0.000, 0.000 and 0.082, then 0.347 and 0.687 as the hand lets go, and 0.123
-with the elbow locked.
+It prints three shortfalls as the target moves out of reach, two as the hand lets go, and one with the
+elbow locked.
 
-- **`Skeleton::solve`** poses a frame that stands alone. Requests that are much alike may get very
-  different poses from it, so use a **`Follower`** for a clip or a drag. After a cut, a scrub or an
-  undo, make a new Follower from the pose that's on screen.
+```text
+short by 0.000
+short by 0.000
+short by 0.082
+short by 0.347
+short by 0.687
+short by 0.123
+```
+
+## What you can ask for
+
 - **A joint has three angles,** in radians, about the axes of its own frame. The one on
   `twist_axis` twists the limb, and the other two swing it, as one rotation vector. If the tool keeps
   quaternions, `Skeleton::pose_from_rotations` converts them. A joint with a greater `stiffness`
@@ -84,12 +107,15 @@ with the elbow locked.
   its limits and a Follower's speed limit, and the other joints do what they can. Its parent still
   carries it, and a locked root still shifts. Locks may change in any frame. If a target had the joint
   bent, a Follower eases it to its keyed angles: in 0.7 s for the back in a low reach, and 2 s for the
-  knees in a crouch. To keep held limbs on their targets, that may wait, for up to 400 frames in all,
-  and lower ranks may let go meanwhile. For a lock that holds at once, `solve` that frame and make a
-  new Follower.
+  knees in a crouch. To keep limbs on their targets, that may wait, for up to 400 frames in all,
+  and lower ranks may let go meanwhile. A very low speed limit or a long chain of bones can make it take
+  longer still. For a lock that holds at once, `solve` that frame and make a new Follower.
 - **Bad input** throws `posing::Error`, which says what was wrong.
 
-Watch out for these:
+NOTES.md has the finer rules.
+
+## Watch out for these
+
 - **In a new Follower's first frame,** a lock that has changed can jolt the body, and a locked joint can
   lag behind fast keys. So first repeat the request of the frame that's on screen.
 - **A pin that's switched on at once** can jog another of its rank, so fade it in.
@@ -101,6 +127,29 @@ Watch out for these:
   limit of 0.15 and the hand drawn in by 4 cm, a joint really turned over 0.15 radians in one frame in 65
   of 204 drawn swings, over 0.26 in 13, and by up to 0.72. With no speed limit, it turned over 0.15 in
   79 of 96, by up to 2.95. In 33 of all 300, the hand was also over 2 cm off its target, by up to 1 m.
+- **Nothing keeps a character balanced,** or keeps its limbs out of its body or the scenery.
+
+## How well it does
+
+A Follower can't see where a target will go next, so now and then a limb gets cornered. Four surveys
+count how often that happens, in over 9,000 drawn clips of the sample human with its feet pinned.
+SURVEYS.md has all their numbers.
+
+- **Slow drags** were all calm, and the hand always arrived. It lagged by over 2 cm only far along the
+  floor, where about one drag in five did, by up to 9 cm.
+- **Ranks** nearly always held. A lower rank never moved a pinned foot by 1 mm, and cost a higher-ranked
+  hand or other joint over 2 cm in 4 of the 1,100 clips that had one, by up to 83 cm.
+- **Fades** never moved a pinned foot by 1 mm. They were smooth and on time if they were slow or in easy
+  reach, though they lagged along the floor as drags do. Some quick ones toward far targets were jerky or
+  late.
+- **Locks** let a foot slip in 10 of 1,800 clips, by up to 11 mm, and only where leg joints were locked.
+  A lock that was set in mid-clip knocked a hand off its target in 4 of 600, by up to 20 cm, and by up to
+  46 cm in the tests.
+
+Keyed swings past 180 degrees were played to within 1 mm in all 300 that were drawn, so long as no target
+drew the arm off its keys.
+
+## How fast it is
 
 On the sample human, a followed frame takes about 0.3 ms. While a target is out of reach it takes
 about 1 ms, with 5 to 40 ms now and then to look for a better pose. `solve` takes about 2 ms, or
@@ -114,27 +163,11 @@ posed to find the free pose. It can take more where the fade leads through poses
 themselves. Letting go of a rail while the other hand strains takes 4 times as long as holding it,
 but under twice as long as holding on along the way.
 
-## How it works
-
-Each rank in turn gets as close as it can by Newton's method, within the limits, while the ranks
-above it are held in place. What freedom is left goes to the keyed pose. A Follower also keeps
-knees and other joints a little off their limits, and leashes every joint to where it last was, so
-that a slow target gives a slow body. While a higher rank moves, lower ones give up some reach to
-leave its joints room. Weights are turned into plain targets before any of that, by
-solver/weights.stet and solver/fader.stet. A lock closes a joint's limits in on one set of angles,
-which solver/locks.stet chooses in a clip. solver/waiting.stet slows that down for a held target, and
-solver/route.stet rehearses it, to shift the body first if a limb would be cornered. solver/whirl.stet
-widens the speed limit for keyed angles that outrun their joint. Start reading at posing.stet, and
-then solver/search.stet. NOTES.md has the finer rules.
-
-## How well clips do
-
-SURVEYS.md counts the few drawn clips that miss the numbers in NOTES.md.
-
 ## What's proved
 
-These are about the library's Stet code. The claims are in posing.stet, with their terms in
-rules.stet, and in rig/skeleton.stet. A *span* is the skeleton's longest chain of bones.
+Stet's prover has shown that each of these always holds, with the exceptions that it names. They're about
+the library's Stet code, and not its C++ wrapper. The claims are in posing.stet and rig/skeleton.stet, and
+rules.stet defines their terms. A *span* is the skeleton's longest chain of bones.
 
 - **No call panics,** and `solve` and `next` always end. Running out of memory or stack would still
   end the tool's process.
@@ -181,7 +214,8 @@ rules.stet, and in rig/skeleton.stet. A *span* is the skeleton's longest chain o
 - **The speed limit.** A Follower starts from the pose that it was given, brought within the limits.
   In each frame from the first, no angle and no part of the root's shift changes by more than the
   limit. The one exception is a joint whose keyed angles do so in that frame, while its keys really
-  turn by no more than the limit. How far such a joint really turns is only tested.
+  turn by no more than the limit. How far such a joint really turns is only tested, and there's a
+  warning about it above.
 - **Slow targets give a slow body,** even with no speed limit. Say that a Follower started with its
   targets met, and has had the same ones since. If they and the keyed pose move at most 0.2% of a
   span in a frame (2.4 mm on a human), no joint moves over 1.2% (14.5 mm) or turns over 0.15 radians.
@@ -202,11 +236,11 @@ rules.stet, and in rig/skeleton.stet. A *span* is the skeleton's longest chain o
 ## What's checked as it runs
 
 Three of those hold because of a check on every call, and it's proved that nothing gets around it.
-- Ranks: the search turns down any step that would draw a higher rank's joint from its place.
-- A slow body: it also turns down any step that would break the leash, and a lock's easing is cut back
-  until it fits.
-- Bones: each rotation is checked to have a length of 1, and is scaled back if it hasn't. The prover
-  can't follow a sine.
+- To keep the ranks, the search turns down any step that would draw a higher rank's joint from its place.
+- To keep the body slow, it also turns down any step that would move a joint too far, and a lock's
+  easing is cut back until it fits.
+- To keep the bones' lengths, each rotation is checked to have a length of 1, and is scaled back if it
+  hasn't. The prover can't follow a sine.
 
 ## What's only tested
 
@@ -218,8 +252,8 @@ A search that never moved would keep the rules on ranks and speed, so the first 
   out of reach. It can also miss a pose that exists. A review gave it 3,000 sets of four targets with
   rotations, each built from a known pose, and it missed 18, by 3.5 cm and 11 degrees in the worst
   that were looked at.
-- A dragged hand keeps up, and pinned feet and higher ranks hold over a whole clip, as far as
-  SURVEYS.md says.
+- A dragged hand keeps up, and pinned feet and higher ranks hold over a whole clip, as far as SURVEYS.md
+  says.
 - The rotations are the right ones for their angles, a scaled quaternion is the same rotation, and
   the arithmetic of rotations and distances is right. The claims share that arithmetic with the
   code, so the C++ tests work it all out again with their own.
@@ -229,14 +263,26 @@ A search that never moved would keep the rules on ranks and speed, so the first 
   the stiffnesses.
 - No elbow flips, and motion is smooth well within the speed limit. So it is while a lower rank gives
   way and goes back.
-- What a fading share asks for, and that fades are smooth and on time, as far as SURVEYS.md
-  says. So is that a share of 0 gives the very same poses as leaving it out.
-- A joint that's being eased gets to its keyed angles within 400 frames, and held targets are kept
-  meanwhile, as far as SURVEYS.md says. One that the speed limit left behind catches up. Locked
-  joints take their keys in a Follower's first frame if all are within 0.15 radians of them, and are
-  otherwise eased there. A fade's free pose has the same locks. The order of the locks doesn't matter,
-  and a refusal names the right one.
+- A fading share asks for the right place, and fades are smooth and on time, as far as SURVEYS.md says.
+  A share of 0 gives the very same poses as leaving it out.
+- A joint that's being eased gets to its keyed angles within 400 frames, at the scenes' speed limit or
+  none, and targets that were met are kept meanwhile, as far as SURVEYS.md says. One that the speed
+  limit left behind catches up. Locked joints take their keys in a Follower's first frame if all are
+  within 0.15 radians of them, and are otherwise eased there. A fade's free pose has the same locks.
+  The order of the locks doesn't matter, and a refusal names the right one.
 - A trapped limb finds its way out. Of 500 wild drags, 7 ended over 1 cm farther off than `solve`
   does, by up to 11 cm. All 7 ended far across the body, over a meter to the other side.
-- The C++ wrapper, include/posing.hpp. It refuses a twist axis that's none of the three, which would
-  end the process if it were passed to the C interface directly.
+- The C++ wrapper in include/posing.hpp passes everything on unchanged. It refuses a twist axis that's
+  none of the three, which would end the process if it were passed to the C interface directly.
+
+## How it works
+
+Each rank in turn gets as close as it can by Newton's method, within the limits, while the ranks
+above it are held in place. What freedom is left goes to the keyed pose. A Follower also keeps
+knees and other joints a little off their limits, and leashes every joint to where it last was, so
+that a slow target gives a slow body. While a higher rank moves, lower ones give up some reach to
+leave its joints room. Weights are turned into plain targets before any of that, and a lock closes a
+joint's limits in on one set of angles.
+
+Start reading at posing.stet, and then solver/search.stet. AGENTS.md says where the rest is, and how to
+run the tests.

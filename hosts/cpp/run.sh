@@ -10,7 +10,7 @@ shift
 name=$(basename "$source" .cpp)
 folder=dist/builds/$name
 
-stet build --lib c posing.stet -o "$folder"
+stet build --lib c posing.stet -o "$folder" >&2
 c++ -std=c++17 -O2 -Wall -Wextra -Werror -Iinclude -I"$folder" "$source" "$folder/libposing.a" \
   -pthread -o "$folder/$name"
 exec "$folder/$name" "$@"
