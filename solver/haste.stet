@@ -60,7 +60,8 @@ fn Trial.miss_after(self, haste: F64) -> F64 {
 
   // No leash may be longer than the last, which is for relaxing.
   all = @pace.strides()
-  strides = all.map(stride => if stride < all[count] { stride } else { all[count] })
+  longest = all[count]
+  strides = all.map(stride => if stride < longest { stride } else { longest })
   roles = @pace.roles(rig, @request.keyed)
   restraint = restraint_of(rig, @request.speeds, played, strides, roles[..count])
   Outset { bounds, start, restarts } = outset_after(played, rig, @request.speeds)

@@ -52,8 +52,7 @@ pub fn Trail.prepare(
   (step, plan) = @next_locks(skeleton, speeds, is_locked, keyed)
   self = @recalling(skeleton, recall)
   @plan = plan
-  @play(skeleton, is_locked, step)
-  Leeway { rig: step.rig, speeds }
+  Leeway { rig: @play(skeleton, is_locked, step), speeds }
 }
 
 // Returns the speed limit as it is for the next frame, whose keyed pose this is.
@@ -80,16 +79,18 @@ pub fn Trail.next_locks(
   (request.step(haste), plan)
 }
 
-// Takes the locked joints as far as their keyed animation does. The frame's search does the easing.
-fn Trail.play(edit self, skeleton: Skeleton, is_locked: [Bool], step: LockStep) {
+// Takes the locked joints as far as their keyed animation does, and returns the step's rig. The
+// frame's search does the easing.
+fn Trail.play(edit self, skeleton: Skeleton, is_locked: [Bool], take step: LockStep) -> Skeleton {
   proved require @is_for(skeleton) and step.rig.is_locking(skeleton, is_locked)
   proved require skeleton.has_joints_of(step.played)
 
   claim @is_for(skeleton) and identical(@pose, step.played) and identical(@keyed, old @keyed)
+  claim identical(result, step.rig)
   claim is_locked.has(true) or @locks.is_empty()
   claim if step.played == old @pose { identical(@pace, old @pace) }
 
-  LockStep { states, played, rig } = step
+  LockStep { states, played, rig } = take step
   @let_go(skeleton, @left_halfway(skeleton, is_locked), 0.0)
 
   start = rig.admitted(played)
@@ -106,6 +107,7 @@ fn Trail.play(edit self, skeleton: Skeleton, is_locked: [Bool], step: LockStep) 
   }
 
   @pose = played
+  rig
 }
 
 // Returns, for each joint, whether it's unlocked away from its resting angles, with no target to
