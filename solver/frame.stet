@@ -311,14 +311,8 @@ pub fn Frame.lead_to(
 
   claim @is_led(release, previous, result)
 
-  stages = release.kept(@stages)
-  prove every count in 1..=@stages.size {
-    if every stage in @stages[..count] { stage.rank > release.cause.rank } {
-      identical(stages[..count], @stages[..count])
-    }
-  }
-
-  @search_from(previous, stages, [Habit { pose: waypoint, evenly: lead_weight }], wishes)
+  lead = Habit { pose: waypoint, evenly: lead_weight }
+  @search_from(previous, release.kept(@stages), [lead], wishes)
 }
 
 // Returns this frame's pose while a limb swings around. It has no leash, and takes the waypoint for

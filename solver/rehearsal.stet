@@ -140,8 +140,6 @@ fn Rehearsal.rehearse(self, stages: Stages, ranks: [Int], take given: Route?, bo
 
   var route = given, pose = copy @request.pose, closed = 0.0, worst = 0.0
   for _ in 0..max_steps {
-    invariant if route is some(leading) { leading.is_for(@request.skeleton) }
-
     var share = min(frames_per_step / @frames, max_step_share)
     var style = Style {
       restarts: 0,

@@ -17,7 +17,7 @@ import ./locks {
 }
 import ./lookout { Lookout }
 import ./pace { Pace, keyed_pace, lower_ranks_change_no_stride }
-import ./search { Outset, Round, doubling_keeps_order, rounds_of, search_afresh, thorough_restarts }
+import ./search { Round, doubling_keeps_order, rounds_of, search_afresh, thorough_restarts }
 import ./speeds { SpeedLimit, Speeds }
 import ./stage { Part, Stage, Stages, carriers_in, suit }
 import ./whirl { whirled }

@@ -48,19 +48,5 @@ proof fn a_frame_keeps_its_stages(
       first.strides(),
     )
     prove identical(rounds, all[..count])
-    first_rounds_are_kept(outset_after(trail.pose, skeleton, speeds), pose, skeleton, all, rounds)
   }
-}
-
-proof fn first_rounds_are_kept(
-  outset: Outset,
-  pose: Pose,
-  skeleton: Skeleton,
-  all: [Round],
-  rounds: [Round],
-) {
-  require rounds.size <= all.size, identical(rounds, all[..rounds.size])
-  require every count in 1..=rounds.size { outset.is_kept_by(pose, skeleton, all[..count]) }
-
-  claim every count in 1..=rounds.size { outset.is_kept_by(pose, skeleton, rounds[..count]) }
 }
